@@ -1,0 +1,18 @@
+# Notes
+
+## Open questions
+- SPEC.md says that multiple return values are "fitted the same way". This is read as: a function
+  names its results, a caller picks them by position or by name, with defaults, and the moves are
+  saved in the call's plan. So asking for a result that isn't there is a fault, and not a silent nil.
+- "Spread a list into the rest" could mean the remaining parameters or a rest parameter. Both work.
+
+## Rules that must always hold
+1. Every parameter gets exactly one value: the argument that I gave for it, or else its default. No
+   argument is dropped or used twice.
+2. If an argument is missing, repeated or unknown, I'm told its name, and the function doesn't start.
+3. My arguments are evaluated once each, in the order that I wrote them.
+4. A saved plan is reused only when the target and the argument layout both match, and a binding is
+   worked out only once for each of those at a call site.
+5. Shuffling never overwrites a value that's still needed, whether it's an argument, a result or one
+   of the caller's variables.
+6. A call that has a plan doesn't allocate.
