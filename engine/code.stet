@@ -1,0 +1,40 @@
+// A program once it's compiled. Nothing here changes while it runs.
+import ./binding { Signature }
+import ./shuffle { Register }
+import ./values { Cell }
+
+// An index into the instructions.
+pub type Address = u32
+pub type FunctionId = u32
+
+// Where an instruction writes a register, that one comes first.
+pub type Instruction =
+  | load(Register, constant: u32)
+  | move(Register, Register)
+  | add(Register, Register, Register)
+  | subtract(Register, Register, Register)
+  | multiply(Register, Register, Register)
+  | divide(Register, Register, Register)
+  | remainder(Register, Register, Register)
+  | less(Register, Register, Register)
+  | equal(Register, Register, Register)
+  | jump(Address)
+  | jump_unless(Register, Address)
+  | give(first_result: Register)
+
+// A frame begins with one register for each slot of the signature.
+pub data Function {
+  name: Text,
+  signature: Signature,
+  defaults: List<Cell?>,
+  results: List<Text>,
+  entry: Address,
+  frame_size: Size,
+}
+
+pub data Code {
+  instructions: List<Instruction> = [],
+  constants: List<Cell> = [],
+  functions: List<Function> = [],
+  function_ids: Map<Text, FunctionId> = Map(),
+}

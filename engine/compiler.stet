@@ -1,0 +1,255 @@
+// Turns a Program into register code.
+//
+// Registers are handed out like a stack: parameters first, then variables, then temporaries. So
+// whatever lies above an instruction's operands is dead.
+import ./binding { Signature, Slot }
+import ./code { Address, Code, Function, Instruction }
+import ./shuffle { Register }
+import ./syntax { Definition, Expression, Operator, Program, Statement }
+import ./values { Cell, Value, to_cell }
+
+pub type Flaw =
+  | repeated_name(Text)
+  | unknown_variable(Text)
+  | wrong_result_count(given: Size, declared: Size)
+  | may_not_give
+
+pub data BuildError { function: Text, flaw: Flaw }
+
+BuildError is Shown {
+  fn text(self) -> Text {
+    reason = match @flaw {
+      :repeated_name(name) => "'{name}' is declared twice"
+      :unknown_variable(name) => "variable '{name}' has no value here"
+      :wrong_result_count(given, declared) =>
+        "gives {given.with_noun("result", "results")}, but declares {declared}"
+      :may_not_give => "can end without giving its results"
+    }
+
+    "in {@function}: {reason}"
+  }
+}
+
+pub fn compile(program: Program) -> Code fails BuildError {
+  var compiler = Compiler {}
+  for id, definition in program.definitions {
+    name = definition.name
+    if compiler.code.function_ids.has(name) {
+      fail BuildError { function: name, flaw: :repeated_name(name) }
+    }
+
+    compiler.code.function_ids[name] = u32(id)
+  }
+
+  for definition in program.definitions {
+    compiler.function(definition) catch flaw { fail BuildError { function: definition.name, flaw } }
+  }
+
+  compiler.code
+}
+
+type Compiler { code: Code = Code {}, frame: Frame = Frame {} }
+
+// What's known about the function that's being compiled.
+type Frame {
+  variables: Map<Text, Register> = Map(),
+  next_register: Register = 0,
+  size: Size = 0,
+  result_count: Size = 0,
+}
+
+fn Compiler.function(edit self, definition: Definition) fails Flaw {
+  check_distinct(definition.results)
+  @frame = Frame { result_count: definition.results.size }
+  (signature, defaults) = @parameters(definition)
+
+  entry = @here()
+  @block(definition.body)
+  if not always_gives(definition.body) {
+    if not definition.results.is_empty() { fail Flaw.may_not_give }
+    @give([])
+  }
+
+  @code.functions.push(Function {
+    name: definition.name,
+    signature,
+    defaults,
+    results: definition.results,
+    entry,
+    frame_size: @frame.size,
+  })
+}
+
+fn Compiler.parameters(edit self, definition: Definition) -> (Signature, List<Cell?>) fails Flaw {
+  var slots = List<Slot>(), defaults = List<Cell?>()
+  for parameter in definition.parameters {
+    match parameter {
+      :required(name) => {
+        slots.push(Slot { name })
+        defaults.push(none)
+      }
+      :optional(name, default) => {
+        slots.push(Slot { name, has_default: true })
+        defaults.push(to_cell(default))
+      }
+    }
+  }
+
+  check_distinct(slots.map(slot => slot.name))
+  for slot in slots { @frame.variables[slot.name] = @reserve(1) }
+  (Signature { positional_limit: slots.size, slots }, defaults)
+}
+
+fn check_distinct(names: [Text]) fails Flaw {
+  var seen = Set<Text>()
+  for name in names {
+    if seen.has(name) { fail Flaw.repeated_name(name) }
+    seen.add(name)
+  }
+}
+
+fn always_gives(body: [Statement]) -> Bool {
+  body.any(
+    statement => statement is :give(_)
+      or (statement is :when(_, then, otherwise) and always_gives(then) and always_gives(otherwise))
+  )
+}
+
+// A variable lasts until the end of the block that first assigns it. So it can't be read before it
+// has a value, and a call never has to clear its frame.
+fn Compiler.block(edit self, body: [Statement]) fails Flaw {
+  first_free = @frame.next_register
+  for statement in body { @statement(statement) }
+  if @frame.next_register > first_free {
+    @frame.variables.retain((_, register) => register < first_free)
+  }
+
+  @frame.next_register = first_free
+}
+
+fn Compiler.statement(edit self, statement: Statement) fails Flaw {
+  match statement {
+    :assign(name, value) => {
+      register = @register_for(name)
+      @evaluate(value, register)
+      @frame.variables[name] = register
+    }
+    :when(condition, then, otherwise) => {
+      test_at = @jump_unless(condition)
+      @block(then)
+      if otherwise.is_empty() { return @land(test_at) }
+      skip_at = @emit(:jump(0))
+      @land(test_at)
+      @block(otherwise)
+      @land(skip_at)
+    }
+    :repeat_while(condition, body) => {
+      start = @here()
+      test_at = @jump_unless(condition)
+      @block(body)
+      _ = @emit(:jump(start))
+      @land(test_at)
+    }
+    :give(results) => @give(results)
+  }
+}
+
+// Returns a variable's register, or a new one if this is its first assignment.
+fn Compiler.register_for(edit self, name: Str) -> Register {
+  if @frame.variables.get(name) is some(register) { register } else { @reserve(1) }
+}
+
+fn Compiler.give(edit self, results: [Expression]) fails Flaw {
+  if results.size != @frame.result_count {
+    fail Flaw.wrong_result_count(results.size, @frame.result_count)
+  }
+
+  first_free = @frame.next_register
+  first = if results is [only] { @operand(only) } else { @evaluate_all(results) }
+  _ = @emit(:give(first))
+  @frame.next_register = first_free
+}
+
+// Emits a jump whose address `land` fills in.
+fn Compiler.jump_unless(edit self, condition: Expression) -> Address fails Flaw {
+  first_free = @frame.next_register
+  jump: Instruction = :jump_unless(@operand(condition), 0)
+  @frame.next_register = first_free
+  @emit(jump)
+}
+
+// Points an earlier jump at the next instruction.
+fn Compiler.land(edit self, jump_at: Address) {
+  here = @here()
+  @code.instructions[jump_at] = match @code.instructions[jump_at] {
+    :jump(_) => :jump(here)
+    :jump_unless(condition, _) => :jump_unless(condition, here)
+    else => panic("only a jump can land")
+  }
+}
+
+// Only the last instruction writes to `to`, so it can be a variable that the expression reads.
+fn Compiler.evaluate(edit self, expression: Expression, to: Register) fails Flaw {
+  first_free = @frame.next_register
+  last: Instruction = match expression {
+    :literal(value) => :load(to, @constant(value))
+    :variable(name) => :move(to, @variable(name))
+    :binary(operator, left, right) => binary(operator, to, @operand(left), @operand(right))
+  }
+
+  _ = @emit(last)
+  @frame.next_register = first_free
+}
+
+// Evaluates into consecutive new registers, and returns the first.
+fn Compiler.evaluate_all(edit self, expressions: [Expression]) -> Register fails Flaw {
+  first = @reserve(expressions.size)
+  for at, expression in expressions { @evaluate(expression, first + u32(at)) }
+  first
+}
+
+// Returns a register that holds the expression's value. A variable is used where it is, which is
+// safe because no expression can assign to one.
+fn Compiler.operand(edit self, expression: Expression) -> Register fails Flaw {
+  if expression is :variable(name) { return @variable(name) }
+
+  register = @reserve(1)
+  @evaluate(expression, register)
+  register
+}
+
+fn binary(operator: Operator, to: Register, left: Register, right: Register) -> Instruction {
+  match operator {
+    :add => :add(to, left, right)
+    :subtract => :subtract(to, left, right)
+    :multiply => :multiply(to, left, right)
+    :divide => :divide(to, left, right)
+    :remainder => :remainder(to, left, right)
+    :less => :less(to, left, right)
+    :equal => :equal(to, left, right)
+  }
+}
+
+fn Compiler.variable(self, name: Str) -> Register fails Flaw {
+  @frame.variables.get(name) else fail Flaw.unknown_variable(name)
+}
+
+fn Compiler.constant(edit self, value: Value) -> u32 {
+  @code.constants.push(to_cell(value))
+  u32(@code.constants.size - 1)
+}
+
+fn Compiler.reserve(edit self, count: Size) -> Register {
+  first = @frame.next_register
+  @frame.next_register += u32(count)
+  @frame.size = max(@frame.size, @frame.next_register)
+  first
+}
+
+fn Compiler.here(self) -> Address { u32(@code.instructions.size) }
+
+fn Compiler.emit(edit self, instruction: Instruction) -> Address {
+  address = @here()
+  @code.instructions.push(instruction)
+  address
+}

@@ -1,0 +1,50 @@
+import ./syntax { Parameter }
+
+fn compiled(body: List<Statement>, parameters: List<Parameter> = [:required("x")]) -> Code {
+  var program = Program.new()
+  program.define("f", parameters, ["result"], body)
+  compile(program)
+}
+
+fn x() -> Expression { :variable("x") }
+
+test "a variable is used in its own register" {
+  code = compiled([:assign("x", :binary(:add, x(), x())), :give([x()])])
+  expect code.instructions == [:add(0, 0, 0), :give(0)]
+  expect code.functions[0].frame_size == 1
+}
+
+test "a loop tests its condition before each pass" {
+  code = compiled([:repeat_while(x(), [:assign("x", :literal(:bool(false)))]), :give([x()])])
+  expect code.instructions == [:jump_unless(0, 3), :load(0, 0), :jump(0), :give(0)]
+}
+
+test "a variable can't be read where it might have no value" {
+  unknown = BuildError { function: "f", flaw: :unknown_variable("y") }
+  expect compiled([:assign("y", :variable("y"))]) fails BuildError(error) and error == unknown
+  expect compiled([:when(x(), [:assign("y", x())], []), :give([:variable("y")])]) fails BuildError {
+    flaw: :unknown_variable("y"),
+    ..,
+  }
+}
+
+test "every path has to give the declared results" {
+  expect compiled([:give([x(), x()])]) fails BuildError { flaw: :wrong_result_count(2, 1), .. }
+  expect compiled([:when(x(), [:give([x()])], [])]) fails BuildError { flaw: :may_not_give, .. }
+  expect compiled([:when(x(), [:give([x()])], [:give([x()])])]) succeeds
+}
+
+test "a parameter, a result or a function can't be declared twice" {
+  expect compiled([], [:required("x"), :optional("x", :nil)]) fails BuildError {
+    flaw: :repeated_name("x"),
+    ..,
+  }
+
+  var results = Program.new()
+  results.define("f", [], ["r", "r"], [])
+  expect compile(results) fails BuildError { flaw: :repeated_name("r"), .. }
+
+  var functions = Program.new()
+  for _ in 0..2 { functions.define("f", [], [], []) }
+  expect compile(functions) fails BuildError { flaw: :repeated_name("f"), .. }
+}
