@@ -38,3 +38,7 @@ pub data Code {
   functions: List<Function> = [],
   function_ids: Map<Text, FunctionId> = Map(),
 }
+
+pub fn Code.function_at(self, address: Address) -> read Function {
+  @functions[@functions.partition_point(function => function.entry <= address) - 1]
+}

@@ -22,3 +22,21 @@ pub fn to_cell(value: Value) -> Cell {
     :int(number) => :int(number)
   }
 }
+
+pub fn to_value(cell: Cell) -> Value {
+  match cell {
+    :nil => :nil
+    :bool(truth) => :bool(truth)
+    :int(number) => :int(number)
+  }
+}
+
+pub type Kind = nil | bool | int
+
+pub fn Cell.kind(self) -> Kind {
+  match self {
+    :nil => :nil
+    :bool(_) => :bool
+    :int(_) => :int
+  }
+}

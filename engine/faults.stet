@@ -1,0 +1,31 @@
+// What can go wrong while a program runs.
+import ./binding { Mismatch }
+import ./values { Kind }
+
+pub type Problem =
+  | mismatch(callee: Text, Mismatch)
+  | unknown_function(Text)
+  | wrong_kind(expected: Kind, found: Kind)
+  | overflow
+  | division_by_zero
+
+Problem is Shown {
+  fn text(self) -> Text {
+    match self {
+      :mismatch(callee, mismatch) => "can't call {callee}: {mismatch}"
+      :unknown_function(name) => "there's no function named '{name}'"
+      :wrong_kind(expected, found) => "expected {expected.name}, but found {found.name}"
+      :overflow => "the result doesn't fit in 64 bits"
+      :division_by_zero => "division by zero"
+    }
+  }
+}
+
+// `function` is the one that was running, or none if the host's own call was at fault.
+pub data Fault { function: Text?, problem: Problem }
+
+Fault is Shown {
+  fn text(self) -> Text {
+    if @function is some(name) { "in {name}: {@problem}" } else { "{@problem}" }
+  }
+}
