@@ -17,9 +17,12 @@ pub type Program = syntax.Program
 pub type Parameter = syntax.Parameter
 pub type Expression = syntax.Expression
 pub type Operator = syntax.Operator
+pub type Argument = syntax.Argument
 pub type Statement = syntax.Statement
 
 pub type Machine = machine.Machine
+pub type Options = machine.Options
+pub type StackLimit = machine.StackLimit
 pub type Value = values.Value
 pub type Kind = values.Kind
 
@@ -31,6 +34,7 @@ pub type Mismatch = binding.Mismatch
 
 pub fn literal(take value: Value) -> Expression { :literal(value) }
 pub fn int(number: Int) -> Expression { :literal(:int(number)) }
+pub fn function(name: Str) -> Expression { :literal(:function(name)) }
 pub fn variable(name: Str) -> Expression { :variable(name) }
 
 pub fn add(take a: Expression, take b: Expression) -> Expression { :binary(:add, a, b) }
@@ -47,6 +51,11 @@ pub fn less(take a: Expression, take b: Expression) -> Expression { :binary(:les
 
 // Values of different kinds are unequal.
 pub fn equal(take a: Expression, take b: Expression) -> Expression { :binary(:equal, a, b) }
+
+// Evaluates the callee, then the arguments in written order, and has the value of the first result.
+pub fn call(take callee: Expression, take arguments: List<Argument> = []) -> Expression {
+  :call(callee, arguments)
+}
 
 // A variable lasts until the end of the block that first assigns it.
 pub fn assign(name: Str, take value: Expression) -> Statement { :assign(name, value) }

@@ -1,11 +1,11 @@
 // A program once it's compiled. Nothing here changes while it runs.
 import ./binding { Signature }
 import ./shuffle { Register }
-import ./values { Cell }
+import ./values { Cell, FunctionId }
 
 // An index into the instructions.
 pub type Address = u32
-pub type FunctionId = u32
+pub type SiteId = u32
 
 // Where an instruction writes a register, that one comes first.
 pub type Instruction =
@@ -20,6 +20,8 @@ pub type Instruction =
   | equal(Register, Register, Register)
   | jump(Address)
   | jump_unless(Register, Address)
+  | call(SiteId, FunctionId)
+  | call_value(SiteId, callee: Register)
   | give(first_result: Register)
 
 // A frame begins with one register for each slot of the signature.
@@ -32,9 +34,20 @@ pub data Function {
   frame_size: Size,
 }
 
+// A place in the code that makes a call. Its arguments are in the registers from `window` on, with
+// the positional ones first, and the register below them is kept for the link.
+pub data Site {
+  address: Address,
+  window: Register,
+  positional_count: Size,
+  names: List<Text>,
+  result_to: Register,
+}
+
 pub data Code {
   instructions: List<Instruction> = [],
   constants: List<Cell> = [],
+  sites: List<Site> = [],
   functions: List<Function> = [],
   function_ids: Map<Text, FunctionId> = Map(),
 }

@@ -3,14 +3,16 @@
 // Registers are handed out like a stack: parameters first, then variables, then temporaries. So
 // whatever lies above an instruction's operands is dead.
 import ./binding { Signature, Slot }
-import ./code { Address, Code, Function, Instruction }
+import ./code { Address, Code, Function, Instruction, Site, SiteId }
+import ./convert { to_cell }
 import ./shuffle { Register }
-import ./syntax { Definition, Expression, Operator, Program, Statement }
-import ./values { Cell, Value, to_cell }
+import ./syntax { Argument, Definition, Expression, Operator, Program, Statement }
+import ./values { Cell, Value }
 
 pub type Flaw =
   | repeated_name(Text)
   | unknown_variable(Text)
+  | unknown_function(Text)
   | wrong_result_count(given: Size, declared: Size)
   | may_not_give
 
@@ -21,6 +23,7 @@ BuildError is Shown {
     reason = match @flaw {
       :repeated_name(name) => "'{name}' is declared twice"
       :unknown_variable(name) => "variable '{name}' has no value here"
+      :unknown_function(name) => "there's no function named '{name}'"
       :wrong_result_count(given, declared) =>
         "gives {given.with_noun("result", "results")}, but declares {declared}"
       :may_not_give => "can end without giving its results"
@@ -90,7 +93,7 @@ fn Compiler.parameters(edit self, definition: Definition) -> (Signature, List<Ce
       }
       :optional(name, default) => {
         slots.push(Slot { name, has_default: true })
-        defaults.push(to_cell(default))
+        defaults.push(@cell(default))
       }
     }
   }
@@ -190,15 +193,57 @@ fn Compiler.land(edit self, jump_at: Address) {
 
 // Only the last instruction writes to `to`, so it can be a variable that the expression reads.
 fn Compiler.evaluate(edit self, expression: Expression, to: Register) fails Flaw {
+  claim terminates
+
   first_free = @frame.next_register
   last: Instruction = match expression {
     :literal(value) => :load(to, @constant(value))
     :variable(name) => :move(to, @variable(name))
     :binary(operator, left, right) => binary(operator, to, @operand(left), @operand(right))
+    :call(callee, arguments) => @call(callee, arguments, to)
   }
 
   _ = @emit(last)
   @frame.next_register = first_free
+}
+
+// Emits the code for the callee and the arguments, and returns the call, which has to be emitted
+// next.
+// allow(deep-input): it follows an expression that the host has already built.
+fn Compiler.call(
+  edit self,
+  callee: Expression,
+  arguments: [Argument],
+  result_to: Register,
+) -> Instruction fails Flaw {
+  if callee is :literal(value) and @cell(value) is :function(target) {
+    return :call(@site(arguments, result_to), target)
+  }
+
+  register = @operand(callee)
+  :call_value(@site(arguments, result_to), register)
+}
+
+// Each argument is evaluated in written order, straight into its place in the window.
+fn Compiler.site(edit self, arguments: [Argument], result_to: Register) -> SiteId fails Flaw {
+  window = @reserve(1 + arguments.size) + 1
+  positional_count = arguments.count(argument => argument is not :named(_, _))
+  var next_positional = window, names = List<Text>()
+  for argument in arguments {
+    match argument {
+      :positional(value) => {
+        @evaluate(value, next_positional)
+        next_positional += 1
+      }
+      :named(name, value) => {
+        @evaluate(value, window + u32(positional_count + names.size))
+        names.push(name)
+      }
+    }
+  }
+
+  @code.sites.push(Site { address: @here(), window, positional_count, names, result_to })
+  u32(@code.sites.size - 1)
 }
 
 // Evaluates into consecutive new registers, and returns the first.
@@ -234,9 +279,13 @@ fn Compiler.variable(self, name: Str) -> Register fails Flaw {
   @frame.variables.get(name) else fail Flaw.unknown_variable(name)
 }
 
-fn Compiler.constant(edit self, value: Value) -> u32 {
-  @code.constants.push(to_cell(value))
+fn Compiler.constant(edit self, value: Value) -> u32 fails Flaw {
+  @code.constants.push(@cell(value))
   u32(@code.constants.size - 1)
+}
+
+fn Compiler.cell(self, value: Value) -> Cell fails Flaw {
+  to_cell(value, @code) catch error { fail Flaw.unknown_function(error.name) }
 }
 
 fn Compiler.reserve(edit self, count: Size) -> Register {

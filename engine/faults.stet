@@ -4,19 +4,23 @@ import ./values { Kind }
 
 pub type Problem =
   | mismatch(callee: Text, Mismatch)
+  | no_result(callee: Text)
   | unknown_function(Text)
   | wrong_kind(expected: Kind, found: Kind)
   | overflow
   | division_by_zero
+  | stack_overflow(max_stack: Size)
 
 Problem is Shown {
   fn text(self) -> Text {
     match self {
       :mismatch(callee, mismatch) => "can't call {callee}: {mismatch}"
+      :no_result(callee) => "can't call {callee}: it has no result"
       :unknown_function(name) => "there's no function named '{name}'"
       :wrong_kind(expected, found) => "expected {expected.name}, but found {found.name}"
       :overflow => "the result doesn't fit in 64 bits"
       :division_by_zero => "division by zero"
+      :stack_overflow(limit) => "the stack needs more than max_stack, which is {limit} registers"
     }
   }
 }

@@ -2,77 +2,114 @@
 // deals with that and starts it again.
 import ./code { Address, Code }
 import ./faults { Problem }
+import ./plans { Key, Plans }
 import ./shuffle { Register }
-import ./values { Cell }
+import ./values { Cell, FunctionId }
 
 // The instruction to run next, and where its frame starts on the stack.
 pub data Position { address: Address, base: Size }
 
-pub type Pause = finished(first_result: Register) | failed(Problem)
+// An instruction that needs something has changed nothing yet, so it can be run again.
+pub type Pause =
+  | finished(first_result: Register)
+  | failed(Problem)
+  | needs_plan(Key)
+  | needs_stack(Size)
 
 // Runs until it has to pause, and leaves `position` at the instruction that paused.
-pub fn execute(code: Code, edit stack: [Cell], edit position: Position) -> Pause {
+pub fn execute(
+  code: Code,
+  edit plans: Plans,
+  edit stack: [Cell],
+  edit position: Position,
+) -> Pause {
   claim never allocates
 
-  instructions = code.instructions[..]
-  var address = position.address, base = position.base
-  pause: Pause = {
-    loop {
-      match instructions[address] {
-        :load(to, constant) => stack[base + to] = code.constants[constant]
-        :move(to, from) => stack[base + to] = stack[base + from]
-        :add(to, left, right) => {
-          (a, b) = integers(stack, base, left, right)
-          stack[base + to] = :int(a.checked_add(b) else fail Problem.overflow)
-        }
-        :subtract(to, left, right) => {
-          (a, b) = integers(stack, base, left, right)
-          stack[base + to] = :int(a.checked_sub(b) else fail Problem.overflow)
-        }
-        :multiply(to, left, right) => {
-          (a, b) = integers(stack, base, left, right)
-          stack[base + to] = :int(a.checked_mul(b) else fail Problem.overflow)
-        }
-        :divide(to, left, right) => {
-          (a, b) = integers(stack, base, left, right)
-          if b == 0 { fail Problem.division_by_zero }
-          stack[base + to] = :int(a.checked_div(b) else fail Problem.overflow)
-        }
-        :remainder(to, left, right) => {
-          (a, b) = integers(stack, base, left, right)
-          if b == 0 { fail Problem.division_by_zero }
-
-          // The smallest Int divided by -1 overflows, though its remainder doesn't.
-          stack[base + to] = :int(if b == -1 { 0 } else { a % b })
-        }
-        :less(to, left, right) => {
-          (a, b) = integers(stack, base, left, right)
-          stack[base + to] = :bool(a < b)
-        }
-        :equal(to, left, right) =>
-          stack[base + to] = :bool(stack[base + left] == stack[base + right])
-        :jump(target) => {
-          address = target
-          continue
-        }
-        :jump_unless(condition, target) => if not truth(stack[base + condition]) {
-          address = target
-          continue
-        }
-        :give(first_result) => {
-          position = Position { address, base }
-          return :finished(first_result)
-        }
-      }
-
-      address += 1
-    }
-  } catch problem {
-    :failed(problem)
-  }
-
-  position = Position { address, base }
+  var here = position
+  pause = run_from(edit here, code, edit plans, edit stack) catch problem { :failed(problem) }
+  position = here
   pause
+}
+
+inline fn run_from(edit here: Position, code: Code, edit plans: Plans, edit stack: [Cell]) -> Pause
+    fails Problem {
+  loop {
+    base = here.base
+    match code.instructions[here.address] {
+      :load(to, constant) => stack[base + to] = code.constants[constant]
+      :move(to, from) => stack[base + to] = stack[base + from]
+      :add(to, left, right) => {
+        (a, b) = integers(stack, base, left, right)
+        stack[base + to] = :int(a.checked_add(b) else fail Problem.overflow)
+      }
+      :subtract(to, left, right) => {
+        (a, b) = integers(stack, base, left, right)
+        stack[base + to] = :int(a.checked_sub(b) else fail Problem.overflow)
+      }
+      :multiply(to, left, right) => {
+        (a, b) = integers(stack, base, left, right)
+        stack[base + to] = :int(a.checked_mul(b) else fail Problem.overflow)
+      }
+      :divide(to, left, right) => {
+        (a, b) = integers(stack, base, left, right)
+        if b == 0 { fail Problem.division_by_zero }
+        stack[base + to] = :int(a.checked_div(b) else fail Problem.overflow)
+      }
+      :remainder(to, left, right) => {
+        (a, b) = integers(stack, base, left, right)
+        if b == 0 { fail Problem.division_by_zero }
+
+        // The smallest Int divided by -1 overflows, though its remainder doesn't.
+        stack[base + to] = :int(if b == -1 { 0 } else { a % b })
+      }
+      :less(to, left, right) => {
+        (a, b) = integers(stack, base, left, right)
+        stack[base + to] = :bool(a < b)
+      }
+      :equal(to, left, right) => stack[base + to] = :bool(stack[base + left] == stack[base + right])
+      :jump(target) => {
+        here.address = target
+        continue
+      }
+      :jump_unless(condition, target) => if not truth(stack[base + condition]) {
+        here.address = target
+        continue
+      }
+      :call(site, target) => {
+        key = Key { site, target, positional_count: code.sites[site].positional_count }
+        if enter(key, edit plans, edit stack, edit here) is some(pause) { return pause }
+        continue
+      }
+      :call_value(site, callee) => {
+        target = function(stack[base + callee])
+        key = Key { site, target, positional_count: code.sites[site].positional_count }
+        if enter(key, edit plans, edit stack, edit here) is some(pause) { return pause }
+        continue
+      }
+      :give(first_result) => {
+        :link(id) = stack[base - 1] else return :finished(first_result)
+        plan = plans.all[id]
+        here = Position { address: plan.resume, base: base - plan.entrance.frame_offset }
+        plan.results.replay(edit stack, here.base, base + first_result)
+        continue
+      }
+    }
+
+    here.address += 1
+  }
+}
+
+// Starts a call by replaying its plan, or says what's needed first.
+inline fn enter(key: Key, edit plans: Plans, edit stack: [Cell], edit here: Position) -> Pause? {
+  id = plans.find(key) else return :needs_plan(key)
+  plan = plans.all[id]
+  needed = here.base + plan.entrance.stack_needed
+  if needed > stack.size { return :needs_stack(needed) }
+
+  plan.entrance.shuffle.replay(edit stack, here.base, here.base)
+  here = Position { address: plan.entry, base: here.base + plan.entrance.frame_offset }
+  stack[here.base - 1] = :link(id)
+  none
 }
 
 inline fn integers(stack: [Cell], base: Size, left: Register, right: Register) -> (Int, Int)
@@ -88,4 +125,9 @@ inline fn integer(cell: Cell) -> Int fails Problem {
 inline fn truth(cell: Cell) -> Bool fails Problem {
   :bool(is_true) = cell else fail Problem.wrong_kind(:bool, cell.kind())
   is_true
+}
+
+inline fn function(cell: Cell) -> FunctionId fails Problem {
+  :function(id) = cell else fail Problem.wrong_kind(:function, cell.kind())
+  id
 }

@@ -1,18 +1,32 @@
 // Owns a running program's memory, and does whatever the interpreter pauses for.
 import ./binding { Layout }
-import ./code { Code, FunctionId }
+import ./code { Code }
 import ./compiler { BuildError, compile }
+import ./convert { to_cell, to_value }
 import ./faults { Fault, Problem }
 import ./interpreter { Position, execute }
-import ./plans { plan_entrance }
+import ./plans { Plans, plan_entrance }
 import ./syntax { Program }
-import ./values { Cell, Value, to_cell, to_value }
+import ./values { Cell, FunctionId, Value }
 
-pub type Machine { code: Code, stack: List<Cell> = [] }
+// Small enough that an offset into the stack fits in a Register.
+pub type StackLimit = Int where 0 <= it <= 1 << 30
 
-pub fn Machine.new(program: Program) -> Machine fails BuildError {
-  Machine { code: compile(program) }
+pub data Options {
+  // Stops runaway recursion. It counts registers, of 16 bytes each, and the stack only grows as
+  // it's needed.
+  max_stack: StackLimit = 1 << 22,
 }
+
+pub type Machine { code: Code, options: Options, plans: Plans, stack: List<Cell> = [] }
+
+pub fn Machine.new(program: Program, options: Options = Options {}) -> Machine fails BuildError {
+  code = compile(program)
+  Machine { plans: Plans.new(code.sites.size), code, options }
+}
+
+// How many bindings have been worked out and saved.
+pub fn Machine.plan_count(self) -> Size { @plans.all.size }
 
 // Calls one of the program's functions, and returns all of its results. The machine can be used
 // again after a fault.
@@ -28,24 +42,47 @@ pub fn Machine.run(
     fail Fault { function: none, problem }
   }
 
-  match execute(@code, edit @stack, edit position) {
-    :finished(first) => {
-      @stack[position.base + first..][..@code.functions[id].results.size].map(
-        cell => to_value(cell)
-      )
-    }
-    :failed(problem) => fail Fault { function: @code.function_at(position.address).name, problem }
+  @finish(id, edit position) catch problem {
+    fail Fault { function: @code.function_at(position.address).name, problem }
   }
 }
 
 // Makes the first frame. The host has no call site, so this binding isn't saved.
 fn Machine.enter(edit self, id: FunctionId, positional: [Value], named: [(Str, Value)]) -> Position
     fails Problem {
+  // There's no link in the register below the window, which is how the frame is known to be the
+  // first.
+  window = 1
   layout = Layout { positional_count: positional.size, names: named.map(((name, _)) => copy name) }
-  entrance = plan_entrance(@code.functions[id], layout, 0)
-  @stack.grow_to(entrance.stack_needed, :nil)
-  for at, value in positional { @stack[at] = to_cell(value) }
-  for at, (_, value) in named { @stack[positional.size + at] = to_cell(value) }
+  entrance = plan_entrance(@code.functions[id], layout, u32(window))
+  @grow_stack(entrance.stack_needed)
+  for at, value in positional { @store(window + at, value) }
+  for at, (_, value) in named { @store(window + positional.size + at, value) }
   entrance.shuffle.replay(edit @stack, 0, 0)
   Position { address: @code.functions[id].entry, base: entrance.frame_offset }
+}
+
+fn Machine.finish(edit self, id: FunctionId, edit position: Position) -> List<Value> fails Problem {
+  loop {
+    match execute(@code, edit @plans, edit @stack, edit position) {
+      :finished(first) => return @load(position.base + first, @code.functions[id].results.size)
+      :failed(problem) => fail problem
+      :needs_plan(key) => @plans.add(@code, key)
+      :needs_stack(size) => @grow_stack(size)
+    }
+  }
+}
+
+fn Machine.grow_stack(edit self, needed: Size) fails Problem {
+  limit = @options.max_stack
+  if needed > limit { fail Problem.stack_overflow(limit) }
+  if needed > @stack.size { @stack.grow_to(min(2 * needed, limit), :nil) }
+}
+
+fn Machine.store(edit self, at: Size, value: Value) fails Problem {
+  @stack[at] = to_cell(value, @code) catch error { fail Problem.unknown_function(error.name) }
+}
+
+fn Machine.load(self, first: Size, count: Size) -> List<Value> {
+  @stack[first..first + count].map(cell => to_value(cell, @code))
 }

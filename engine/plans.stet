@@ -1,12 +1,78 @@
-// Works out the moves that a call needs.
+// Works out the moves that a call needs, and remembers them.
 import ./binding { Layout, bind }
-import ./code { Function }
+import ./code { Address, Code, Function, SiteId }
 import ./faults { Problem }
 import ./shuffle { Fill, Move, Register, Shuffle, in_safe_order }
-import ./values { Cell }
+import ./values { Cell, FunctionId, PlanId }
+
+// All that a plan depends on. A site's names never change, so the count completes the layout.
+pub data Key { site: SiteId, target: FunctionId, positional_count: Size }
+
+pub data Plan {
+  key: Key,
+  entrance: Entrance,
+  entry: Address,
+  // Its sources are offsets from the callee's first result.
+  results: Shuffle<Cell>,
+  resume: Address,
+}
 
 // How to get from a call's arguments to the callee's frame. All offsets are from the caller's base.
 pub data Entrance { shuffle: Shuffle<Cell>, frame_offset: Register, stack_needed: Size }
+
+// A plan is never dropped, since a frame that's still running may need it to return. `latest` has
+// the one that each site used last, which usually saves a look in `ids`.
+pub type Plans { pub readonly all: List<Plan>, ids: Map<Key, PlanId>, latest: List<PlanId> }
+  claim every key, id in @ids { id < @all.size and @all[id].key == key }
+  // No binding is saved twice.
+  claim every id, plan in @all { @ids.get(plan.key) is some(found) and found == id }
+
+pub fn Plans.new(site_count: Size) -> Plans {
+  Plans { all: [], ids: Map(), latest: List.filled(site_count, 0) }
+}
+
+pub inline fn Plans.find(edit self, key: Key) -> PlanId? {
+  claim if result is some(id) { id < @all.size and @all[id].key == key }
+  claim if result is none {
+    every plan in @all { plan.key != key }
+  }
+
+  claim identical(@all, old @all)
+
+  latest = @latest[key.site]
+  if @all.get(latest) is some(plan) and plan.key == key { return latest }
+
+  id = try @ids.get(key)
+  @latest[key.site] = id
+  id
+}
+
+// Makes and saves the plan for a key, unless it has one.
+pub fn Plans.add(edit self, code: Code, key: Key) fails Problem {
+  claim if succeeds {
+    any plan in @all { plan.key == key }
+  }
+
+  claim @all.size >= old @all.size and every id, plan in old @all { identical(@all[id], plan) }
+
+  if @ids.has(key) { return }
+  plan = plan_call(code, key)
+  @ids[key] = u32(@all.size)
+  @all.push(plan)
+}
+
+fn plan_call(code: Code, key: Key) -> Plan fails Problem {
+  claim if succeeds { result.key == key }
+
+  site = code.sites[key.site]
+  callee = code.functions[key.target]
+  layout = Layout { positional_count: key.positional_count, names: site.names }
+  entrance = plan_entrance(callee, layout, site.window)
+  if callee.results.is_empty() { fail Problem.no_result(callee.name) }
+
+  results = Shuffle<Cell> { moves: [Move { to: site.result_to, from: 0 }] }
+  Plan { key, entrance, entry: callee.entry, results, resume: site.address + 1 }
+}
 
 // The arguments are in the registers from `window` on, with the positional ones first. The callee's
 // frame starts there too, so a call that gives every argument by position needs no moves.

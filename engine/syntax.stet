@@ -3,7 +3,13 @@ import ./values { Value }
 
 pub type Operator = add | subtract | multiply | divide | remainder | less | equal
 
-pub type Expression = literal(Value) | variable(Text) | binary(Operator, Expression, Expression)
+pub type Expression =
+  | literal(Value)
+  | variable(Text)
+  | binary(Operator, Expression, Expression)
+  | call(Expression, List<Argument>)
+
+pub type Argument = positional(Expression) | named(Text, Expression)
 
 pub type Statement =
   | assign(Text, Expression)

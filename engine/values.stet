@@ -1,6 +1,9 @@
 // Values as the host sees them, and as the machine stores them.
 
-pub type Value = nil | bool(Bool) | int(Int)
+pub type FunctionId = u32
+pub type PlanId = u32
+
+pub type Value = nil | bool(Bool) | int(Int) | function(Text)
 
 Value is Shown {
   fn text(self) -> Text {
@@ -8,35 +11,28 @@ Value is Shown {
       :nil => "nil"
       :bool(truth) => "{truth}"
       :int(number) => "{number}"
+      :function(name) => name
     }
   }
 }
 
 // What a register holds. It owns no memory, so a move is a plain copy.
-pub type Cell = nil | bool(Bool) | int(Int)
+pub type Cell =
+  | nil
+  | bool(Bool)
+  | int(Int)
+  | function(FunctionId)
+  // Lies just below a frame, and says how to return from it. No script can get hold of one.
+  | link(PlanId)
 
-pub fn to_cell(value: Value) -> Cell {
-  match value {
-    :nil => :nil
-    :bool(truth) => :bool(truth)
-    :int(number) => :int(number)
-  }
-}
-
-pub fn to_value(cell: Cell) -> Value {
-  match cell {
-    :nil => :nil
-    :bool(truth) => :bool(truth)
-    :int(number) => :int(number)
-  }
-}
-
-pub type Kind = nil | bool | int
+pub type Kind = nil | bool | int | function
 
 pub fn Cell.kind(self) -> Kind {
   match self {
     :nil => :nil
     :bool(_) => :bool
     :int(_) => :int
+    :function(_) => :function
+    :link(_) => panic("a link isn't a value")
   }
 }

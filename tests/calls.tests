@@ -1,0 +1,100 @@
+import namedcalls {
+  Argument, BuildError, Fault, Machine, Options, Program, Value, add, call, equal, function, give,
+  int, subtract, variable, when,
+}
+import ./helpers { digit_functions, ints, value_of }
+
+fn abc(arguments: List<Argument>) -> Value {
+  value_of(call(function("abc"), arguments), digit_functions())
+}
+
+test "arguments reach their parameters in any order" {
+  (a, b, c) =
+    (Argument.named("a", int(1)), Argument.named("b", int(2)), Argument.named("c", int(3)))
+  expect abc([:positional(int(1)), :positional(int(2)), :positional(int(3))]) == :int(123)
+  expect abc([b, c, a]) == :int(123)
+  expect abc([c, b, a]) == :int(123)
+  expect abc([c, :positional(int(1)), b]) == :int(123)
+  expect abc([b, a]) == :int(129)
+}
+
+test "a call inside an argument leaves the earlier arguments alone" {
+  inner = call(function("cba"), [:named("a", int(0)), :named("b", int(0)), :named("c", int(2))])
+  expect abc([:named("c", int(3)), :named("b", inner), :positional(int(1))]) == :int(123)
+}
+
+test "a bad argument is named, along with the caller and the callee" {
+  one = Argument.positional(int(1))
+  expect abc([one]) fails Fault(fault)
+    and "{fault}" == "in main: can't call abc: argument 'b' is missing"
+  expect abc([one, one, :named("a", int(1))]) fails Fault {
+    problem: :mismatch("abc", :repeated("a")),
+    ..,
+  }
+
+  expect abc([one, one, :named("d", int(1))]) fails Fault {
+    problem: :mismatch("abc", :unknown("d")),
+    ..,
+  }
+
+  expect abc([one, one, one, one]) fails Fault { problem: :mismatch("abc", :too_many(4, 3)), .. }
+}
+
+test "only a function can be called" {
+  expect value_of(call(int(1))) fails Fault { problem: :wrong_kind(:function, :int), .. }
+  expect value_of(call(function("f"))) fails BuildError { flaw: :unknown_function("f"), .. }
+}
+
+test "a site keeps one plan for each target" {
+  var program = digit_functions()
+  program.define(
+    "apply",
+    [:required("f")],
+    ["result"],
+    [give([call(variable("f"), [:named("b", int(2)), :positional(int(1))])])],
+  )
+  var machine = Machine.new(program)
+  for _ in 0..3 {
+    expect machine.run("apply", [:function("abc")]) == ints([129])
+    expect machine.run("apply", [:function("cba")]) == ints([721])
+  }
+
+  expect machine.plan_count() == 2
+  expect machine.run("apply", [:function("apply")]) fails Fault {
+    problem: :mismatch("apply", :unknown("b")),
+    ..,
+  }
+
+  expect machine.run("apply", [:function("g")]) fails Fault {
+    function: none,
+    problem: :unknown_function("g"),
+  }
+
+  expect machine.plan_count() == 2
+}
+
+// triangle(n) is n + triangle(n: n - 1)
+fn triangles(options: Options) -> Machine {
+  var program = Program.new()
+  smaller = call(function("triangle"), [:named("n", subtract(variable("n"), int(1)))])
+  program.define(
+    "triangle",
+    [:required("n")],
+    ["sum"],
+    [when(equal(variable("n"), int(0)), [give([int(0)])]), give([add(variable("n"), smaller)])],
+  )
+
+  Machine.new(program, options)
+}
+
+test "deep recursion grows the stack, and shares one plan" {
+  var machine = triangles(Options {})
+  expect machine.run("triangle", ints([10_000])) == ints([50_005_000])
+  expect machine.plan_count() == 1
+}
+
+test "runaway recursion is a fault, and leaves the machine usable" {
+  var machine = triangles(Options { max_stack: 100 })
+  expect machine.run("triangle", ints([-1])) fails Fault { problem: :stack_overflow(100), .. }
+  expect machine.run("triangle", ints([4])) == ints([10])
+}
