@@ -19,6 +19,8 @@ pub type Expression = syntax.Expression
 pub type Operator = syntax.Operator
 pub type Argument = syntax.Argument
 pub type Statement = syntax.Statement
+pub type Receiver = syntax.Receiver
+pub type Pick = syntax.Pick
 
 pub type Machine = machine.Machine
 pub type Options = machine.Options
@@ -59,6 +61,26 @@ pub fn call(take callee: Expression, take arguments: List<Argument> = []) -> Exp
 
 // A variable lasts until the end of the block that first assigns it.
 pub fn assign(name: Str, take value: Expression) -> Statement { :assign(name, value) }
+
+// Makes a call, and assigns the results that the receivers pick. Any others are dropped.
+pub fn receive(
+  take receivers: List<Receiver>,
+  take callee: Expression,
+  take arguments: List<Argument> = [],
+) -> Statement {
+  :receive(receivers, callee, arguments)
+}
+
+// Assigns the result at a position, starting at 0, to the variable `name`. Without a default, it's
+// a fault if the function has no such result.
+pub fn result_at(position: Size, name: Str, take default: Value? = none) -> Receiver {
+  Receiver { variable: name, pick: :at(position), default }
+}
+
+// Like `result_at`, but picks the result by the name that its function declares.
+pub fn result_named(result_name: Str, name: Str, take default: Value? = none) -> Receiver {
+  Receiver { variable: name, pick: :named(result_name), default }
+}
 
 // The condition has to be a bool, here and in `repeat_while`.
 pub fn when(

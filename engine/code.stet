@@ -1,6 +1,7 @@
 // A program once it's compiled. Nothing here changes while it runs.
 import ./binding { Signature }
 import ./shuffle { Register }
+import ./syntax { Pick }
 import ./values { Cell, FunctionId }
 
 // An index into the instructions.
@@ -41,8 +42,11 @@ pub data Site {
   window: Register,
   positional_count: Size,
   names: List<Text>,
-  result_to: Register,
+  destinations: List<Destination>,
 }
+
+// The register is below the site's link, so it's never part of the callee's frame.
+pub data Destination { to: Register, pick: Pick, default: Cell? = none }
 
 pub data Code {
   instructions: List<Instruction> = [],

@@ -3,10 +3,10 @@
 // Registers are handed out like a stack: parameters first, then variables, then temporaries. So
 // whatever lies above an instruction's operands is dead.
 import ./binding { Signature, Slot }
-import ./code { Address, Code, Function, Instruction, Site, SiteId }
+import ./code { Address, Code, Destination, Function, Instruction, Site, SiteId }
 import ./convert { to_cell }
 import ./shuffle { Register }
-import ./syntax { Argument, Definition, Expression, Operator, Program, Statement }
+import ./syntax { Argument, Definition, Expression, Operator, Program, Receiver, Statement }
 import ./values { Cell, Value }
 
 pub type Flaw =
@@ -137,6 +137,7 @@ fn Compiler.statement(edit self, statement: Statement) fails Flaw {
       @evaluate(value, register)
       @frame.variables[name] = register
     }
+    :receive(receivers, callee, arguments) => @receive(receivers, callee, arguments)
     :when(condition, then, otherwise) => {
       test_at = @jump_unless(condition)
       @block(then)
@@ -155,6 +156,21 @@ fn Compiler.statement(edit self, statement: Statement) fails Flaw {
     }
     :give(results) => @give(results)
   }
+}
+
+fn Compiler.receive(edit self, receivers: [Receiver], callee: Expression, arguments: [Argument])
+    fails Flaw {
+  check_distinct(receivers.map(receiver => receiver.variable))
+  destinations = receivers.map(receiver => Destination {
+    to: @register_for(receiver.variable),
+    pick: receiver.pick,
+    default: if receiver.default is some(value) { @cell(value) } else { none },
+  })
+
+  first_free = @frame.next_register
+  _ = @emit(@call(callee, arguments, destinations))
+  @frame.next_register = first_free
+  for at, receiver in receivers { @frame.variables[receiver.variable] = destinations[at].to }
 }
 
 // Returns a variable's register, or a new one if this is its first assignment.
@@ -200,7 +216,7 @@ fn Compiler.evaluate(edit self, expression: Expression, to: Register) fails Flaw
     :literal(value) => :load(to, @constant(value))
     :variable(name) => :move(to, @variable(name))
     :binary(operator, left, right) => binary(operator, to, @operand(left), @operand(right))
-    :call(callee, arguments) => @call(callee, arguments, to)
+    :call(callee, arguments) => @call(callee, arguments, [Destination { to, pick: :at(0) }])
   }
 
   _ = @emit(last)
@@ -214,18 +230,19 @@ fn Compiler.call(
   edit self,
   callee: Expression,
   arguments: [Argument],
-  result_to: Register,
+  take destinations: List<Destination>,
 ) -> Instruction fails Flaw {
   if callee is :literal(value) and @cell(value) is :function(target) {
-    return :call(@site(arguments, result_to), target)
+    return :call(@site(arguments, destinations), target)
   }
 
   register = @operand(callee)
-  :call_value(@site(arguments, result_to), register)
+  :call_value(@site(arguments, destinations), register)
 }
 
 // Each argument is evaluated in written order, straight into its place in the window.
-fn Compiler.site(edit self, arguments: [Argument], result_to: Register) -> SiteId fails Flaw {
+fn Compiler.site(edit self, arguments: [Argument], take destinations: List<Destination>) -> SiteId
+    fails Flaw {
   window = @reserve(1 + arguments.size) + 1
   positional_count = arguments.count(argument => argument is not :named(_, _))
   var next_positional = window, names = List<Text>()
@@ -242,7 +259,7 @@ fn Compiler.site(edit self, arguments: [Argument], result_to: Register) -> SiteI
     }
   }
 
-  @code.sites.push(Site { address: @here(), window, positional_count, names, result_to })
+  @code.sites.push(Site { address: @here(), window, positional_count, names, destinations })
   u32(@code.sites.size - 1)
 }
 

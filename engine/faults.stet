@@ -1,10 +1,11 @@
 // What can go wrong while a program runs.
 import ./binding { Mismatch }
+import ./syntax { Pick }
 import ./values { Kind }
 
 pub type Problem =
   | mismatch(callee: Text, Mismatch)
-  | no_result(callee: Text)
+  | missing_result(callee: Text, Pick)
   | unknown_function(Text)
   | wrong_kind(expected: Kind, found: Kind)
   | overflow
@@ -15,7 +16,10 @@ Problem is Shown {
   fn text(self) -> Text {
     match self {
       :mismatch(callee, mismatch) => "can't call {callee}: {mismatch}"
-      :no_result(callee) => "can't call {callee}: it has no result"
+      :missing_result(callee, :at(position)) =>
+        "can't call {callee}: it has no result at position {position}"
+      :missing_result(callee, :named(name)) =>
+        "can't call {callee}: it has no result named '{name}'"
       :unknown_function(name) => "there's no function named '{name}'"
       :wrong_kind(expected, found) => "expected {expected.name}, but found {found.name}"
       :overflow => "the result doesn't fit in 64 bits"

@@ -1,8 +1,9 @@
 // Works out the moves that a call needs, and remembers them.
 import ./binding { Layout, bind }
-import ./code { Address, Code, Function, SiteId }
+import ./code { Address, Code, Destination, Function, SiteId }
 import ./faults { Problem }
 import ./shuffle { Fill, Move, Register, Shuffle, in_safe_order }
+import ./syntax { Pick }
 import ./values { Cell, FunctionId, PlanId }
 
 // All that a plan depends on. A site's names never change, so the count completes the layout.
@@ -68,9 +69,7 @@ fn plan_call(code: Code, key: Key) -> Plan fails Problem {
   callee = code.functions[key.target]
   layout = Layout { positional_count: key.positional_count, names: site.names }
   entrance = plan_entrance(callee, layout, site.window)
-  if callee.results.is_empty() { fail Problem.no_result(callee.name) }
-
-  results = Shuffle<Cell> { moves: [Move { to: site.result_to, from: 0 }] }
+  results = plan_results(callee, site.destinations)
   Plan { key, entrance, entry: callee.entry, results, resume: site.address + 1 }
 }
 
@@ -100,5 +99,29 @@ pub fn plan_entrance(callee: Function, layout: Layout, window: Register) -> Entr
     shuffle: Shuffle { moves: in_safe_order(moves, spare), fills },
     frame_offset,
     stack_needed: max(frame_offset + callee.frame_size, Int(spare) + 1),
+  }
+}
+
+// No destination overlaps a result, so the moves can run in any order. Results that nobody picks
+// cost nothing.
+fn plan_results(callee: Function, destinations: [Destination]) -> Shuffle<Cell> fails Problem {
+  var shuffle = Shuffle<Cell> {}
+  for destination in destinations {
+    to = destination.to
+    if find_result(callee.results, destination.pick) is some(position) {
+      shuffle.moves.push(Move { to, from: u32(position) })
+    } else {
+      value = destination.default else fail Problem.missing_result(callee.name, destination.pick)
+      shuffle.fills.push(Fill { to, value })
+    }
+  }
+
+  shuffle
+}
+
+fn find_result(results: [Text], pick: Pick) -> Int? {
+  match pick {
+    :at(position) => if position < results.size { position } else { none }
+    :named(name) => results.find(name)
   }
 }

@@ -13,9 +13,16 @@ pub type Argument = positional(Expression) | named(Text, Expression)
 
 pub type Statement =
   | assign(Text, Expression)
+  | receive(List<Receiver>, Expression, List<Argument>)
   | when(Expression, List<Statement>, List<Statement>)
   | repeat_while(Expression, List<Statement>)
   | give(List<Expression>)
+
+// Picks one of a function's results. Positions start at 0.
+pub type Pick = at(Size) | named(Text)
+
+// A variable that takes a result, or the default if the function has no such result.
+pub data Receiver { variable: Text, pick: Pick, default: Value? = none }
 
 pub type Parameter = required(Text) | optional(Text, Value)
 
