@@ -51,8 +51,17 @@ pub fn remainder(take a: Expression, take b: Expression) -> Expression { :binary
 
 pub fn less(take a: Expression, take b: Expression) -> Expression { :binary(:less, a, b) }
 
-// Values of different kinds are unequal.
+// Values of different kinds are unequal. It's a fault to compare two lists.
 pub fn equal(take a: Expression, take b: Expression) -> Expression { :binary(:equal, a, b) }
+
+// A list can't be changed once it's made.
+pub fn list(take items: List<Expression>) -> Expression { :list(items) }
+pub fn size(take items: Expression) -> Expression { :size(items) }
+
+// Indexes start at 0.
+pub fn item(take items: Expression, take index: Expression) -> Expression {
+  :binary(:item, items, index)
+}
 
 // Evaluates the callee, then the arguments in written order, and has the value of the first result.
 pub fn call(take callee: Expression, take arguments: List<Argument> = []) -> Expression {

@@ -1,5 +1,6 @@
 // A program once it's compiled. Nothing here changes while it runs.
 import ./binding { Signature }
+import ./heap { ListHeap }
 import ./shuffle { Register }
 import ./syntax { Pick }
 import ./values { Cell, FunctionId }
@@ -19,6 +20,9 @@ pub type Instruction =
   | remainder(Register, Register, Register)
   | less(Register, Register, Register)
   | equal(Register, Register, Register)
+  | list(Register, first_item: Register, size: u32)
+  | size(Register, Register)
+  | item(Register, Register, index: Register)
   | jump(Address)
   | jump_unless(Register, Address)
   | call(SiteId, FunctionId)
@@ -51,6 +55,7 @@ pub data Destination { to: Register, pick: Pick, default: Cell? = none }
 pub data Code {
   instructions: List<Instruction> = [],
   constants: List<Cell> = [],
+  constant_lists: ListHeap = ListHeap.new(),
   sites: List<Site> = [],
   functions: List<Function> = [],
   function_ids: Map<Text, FunctionId> = Map(),

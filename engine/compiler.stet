@@ -48,6 +48,7 @@ pub fn compile(program: Program) -> Code fails BuildError {
     compiler.function(definition) catch flaw { fail BuildError { function: definition.name, flaw } }
   }
 
+  compiler.code.constant_lists.make_permanent()
   compiler.code
 }
 
@@ -216,6 +217,8 @@ fn Compiler.evaluate(edit self, expression: Expression, to: Register) fails Flaw
     :literal(value) => :load(to, @constant(value))
     :variable(name) => :move(to, @variable(name))
     :binary(operator, left, right) => binary(operator, to, @operand(left), @operand(right))
+    :list(items) => :list(to, @evaluate_all(items), u32(items.size))
+    :size(list) => :size(to, @operand(list))
     :call(callee, arguments) => @call(callee, arguments, [Destination { to, pick: :at(0) }])
   }
 
@@ -232,7 +235,7 @@ fn Compiler.call(
   arguments: [Argument],
   take destinations: List<Destination>,
 ) -> Instruction fails Flaw {
-  if callee is :literal(value) and @cell(value) is :function(target) {
+  if callee is :literal(:function(name)) and @code.function_ids.get(name) is some(target) {
     return :call(@site(arguments, destinations), target)
   }
 
@@ -289,6 +292,7 @@ fn binary(operator: Operator, to: Register, left: Register, right: Register) -> 
     :remainder => :remainder(to, left, right)
     :less => :less(to, left, right)
     :equal => :equal(to, left, right)
+    :item => :item(to, left, right)
   }
 }
 
@@ -301,8 +305,10 @@ fn Compiler.constant(edit self, value: Value) -> u32 fails Flaw {
   u32(@code.constants.size - 1)
 }
 
-fn Compiler.cell(self, value: Value) -> Cell fails Flaw {
-  to_cell(value, @code) catch error { fail Flaw.unknown_function(error.name) }
+fn Compiler.cell(edit self, value: Value) -> Cell fails Flaw {
+  to_cell(value, @code.function_ids, edit @code.constant_lists) catch error {
+    fail Flaw.unknown_function(error.name)
+  }
 }
 
 fn Compiler.reserve(edit self, count: Size) -> Register {

@@ -10,7 +10,10 @@ pub type Problem =
   | wrong_kind(expected: Kind, found: Kind)
   | overflow
   | division_by_zero
+  | out_of_range(index: Int, size: Size)
+  | lists_compared
   | stack_overflow(max_stack: Size)
+  | too_deep(max_nesting: Size)
 
 Problem is Shown {
   fn text(self) -> Text {
@@ -24,7 +27,10 @@ Problem is Shown {
       :wrong_kind(expected, found) => "expected {expected.name}, but found {found.name}"
       :overflow => "the result doesn't fit in 64 bits"
       :division_by_zero => "division by zero"
+      :out_of_range(index, size) => "index {index} is outside a list of size {size}"
+      :lists_compared => "two lists can't be compared"
       :stack_overflow(limit) => "the stack needs more than max_stack, which is {limit} registers"
+      :too_deep(limit) => "lists are nested deeper than max_nesting, which is {limit}"
     }
   }
 }

@@ -2,6 +2,7 @@
 // deals with that and starts it again.
 import ./code { Address, Code }
 import ./faults { Problem }
+import ./heap { ListHeap }
 import ./plans { Key, Plans }
 import ./shuffle { Register }
 import ./values { Cell, FunctionId }
@@ -9,16 +10,19 @@ import ./values { Cell, FunctionId }
 // The instruction to run next, and where its frame starts on the stack.
 pub data Position { address: Address, base: Size }
 
-// An instruction that needs something has changed nothing yet, so it can be run again.
+// An instruction that needs something has changed nothing yet, so it can be run again. The machine
+// carries out a `make_list` itself.
 pub type Pause =
   | finished(first_result: Register)
   | failed(Problem)
   | needs_plan(Key)
   | needs_stack(Size)
+  | make_list(to: Size, first_item: Size, size: Size)
 
 // Runs until it has to pause, and leaves `position` at the instruction that paused.
 pub fn execute(
   code: Code,
+  heap: ListHeap,
   edit plans: Plans,
   edit stack: [Cell],
   edit position: Position,
@@ -26,13 +30,18 @@ pub fn execute(
   claim never allocates
 
   var here = position
-  pause = run_from(edit here, code, edit plans, edit stack) catch problem { :failed(problem) }
+  pause = run_from(edit here, code, heap, edit plans, edit stack) catch problem { :failed(problem) }
   position = here
   pause
 }
 
-inline fn run_from(edit here: Position, code: Code, edit plans: Plans, edit stack: [Cell]) -> Pause
-    fails Problem {
+inline fn run_from(
+  edit here: Position,
+  code: Code,
+  heap: ListHeap,
+  edit plans: Plans,
+  edit stack: [Cell],
+) -> Pause fails Problem {
   loop {
     base = here.base
     match code.instructions[here.address] {
@@ -66,7 +75,15 @@ inline fn run_from(edit here: Position, code: Code, edit plans: Plans, edit stac
         (a, b) = integers(stack, base, left, right)
         stack[base + to] = :bool(a < b)
       }
-      :equal(to, left, right) => stack[base + to] = :bool(stack[base + left] == stack[base + right])
+      :equal(to, left, right) =>
+        stack[base + to] = :bool(are_equal(stack[base + left], stack[base + right]))
+      :list(to, first_item, size) => return :make_list(base + to, base + first_item, size)
+      :size(to, list) => stack[base + to] = :int(items(stack[base + list], heap).size)
+      :item(to, list, index) => {
+        cells = items(stack[base + list], heap)
+        at = integer(stack[base + index])
+        stack[base + to] = cells.get(at) else fail Problem.out_of_range(at, cells.size)
+      }
       :jump(target) => {
         here.address = target
         continue
@@ -130,4 +147,15 @@ inline fn truth(cell: Cell) -> Bool fails Problem {
 inline fn function(cell: Cell) -> FunctionId fails Problem {
   :function(id) = cell else fail Problem.wrong_kind(:function, cell.kind())
   id
+}
+
+inline fn items(cell: Cell, heap: ListHeap) -> [Cell] fails Problem {
+  :list(place) = cell else fail Problem.wrong_kind(:list, cell.kind())
+  heap.items(place)
+}
+
+inline fn are_equal(a: Cell, b: Cell) -> Bool fails Problem {
+  // Comparing their places would call two lists with the same items unequal.
+  if a is :list(_) and b is :list(_) { fail Problem.lists_compared }
+  a == b
 }

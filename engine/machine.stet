@@ -4,6 +4,7 @@ import ./code { Code }
 import ./compiler { BuildError, compile }
 import ./convert { to_cell, to_value }
 import ./faults { Fault, Problem }
+import ./heap { ListHeap }
 import ./interpreter { Position, execute }
 import ./plans { Plans, plan_entrance }
 import ./syntax { Program }
@@ -16,13 +17,21 @@ pub data Options {
   // Stops runaway recursion. It counts registers, of 16 bytes each, and the stack only grows as
   // it's needed.
   max_stack: StackLimit = 1 << 22,
+  // How deeply lists may be nested in a value that's given to the host. Copying one is recursive.
+  max_nesting: Size = 1000,
 }
 
-pub type Machine { code: Code, options: Options, plans: Plans, stack: List<Cell> = [] }
+pub type Machine {
+  code: Code,
+  options: Options,
+  plans: Plans,
+  heap: ListHeap,
+  stack: List<Cell> = [],
+}
 
 pub fn Machine.new(program: Program, options: Options = Options {}) -> Machine fails BuildError {
   code = compile(program)
-  Machine { plans: Plans.new(code.sites.size), code, options }
+  Machine { plans: Plans.new(code.sites.size), heap: code.constant_lists, code, options }
 }
 
 // How many bindings have been worked out and saved.
@@ -56,6 +65,7 @@ fn Machine.enter(edit self, id: FunctionId, positional: [Value], named: [(Str, V
   layout = Layout { positional_count: positional.size, names: named.map(((name, _)) => copy name) }
   entrance = plan_entrance(@code.functions[id], layout, u32(window))
   @grow_stack(entrance.stack_needed)
+  @heap.collect_if_due(edit @stack, 0)
   for at, value in positional { @store(window + at, value) }
   for at, (_, value) in named { @store(window + positional.size + at, value) }
   entrance.shuffle.replay(edit @stack, 0, 0)
@@ -64,11 +74,16 @@ fn Machine.enter(edit self, id: FunctionId, positional: [Value], named: [(Str, V
 
 fn Machine.finish(edit self, id: FunctionId, edit position: Position) -> List<Value> fails Problem {
   loop {
-    match execute(@code, edit @plans, edit @stack, edit position) {
+    match execute(@code, @heap, edit @plans, edit @stack, edit position) {
       :finished(first) => return @load(position.base + first, @code.functions[id].results.size)
       :failed(problem) => fail problem
       :needs_plan(key) => @plans.add(@code, key)
       :needs_stack(size) => @grow_stack(size)
+      :make_list(to, first_item, size) => {
+        @heap.collect_if_due(edit @stack, first_item + size)
+        @stack[to] = @heap.add(@stack[first_item..first_item + size])
+        position.address += 1
+      }
     }
   }
 }
@@ -80,9 +95,11 @@ fn Machine.grow_stack(edit self, needed: Size) fails Problem {
 }
 
 fn Machine.store(edit self, at: Size, value: Value) fails Problem {
-  @stack[at] = to_cell(value, @code) catch error { fail Problem.unknown_function(error.name) }
+  @stack[at] = to_cell(value, @code.function_ids, edit @heap) catch error {
+    fail Problem.unknown_function(error.name)
+  }
 }
 
-fn Machine.load(self, first: Size, count: Size) -> List<Value> {
-  @stack[first..first + count].map(cell => to_value(cell, @code))
+fn Machine.load(self, first: Size, count: Size) -> List<Value> fails Problem {
+  @stack[first..first + count].map(cell => to_value(cell, @code, @heap, @options.max_nesting))
 }

@@ -1,12 +1,14 @@
 // A program as its author builds it.
 import ./values { Value }
 
-pub type Operator = add | subtract | multiply | divide | remainder | less | equal
+pub type Operator = add | subtract | multiply | divide | remainder | less | equal | item
 
 pub type Expression =
   | literal(Value)
   | variable(Text)
   | binary(Operator, Expression, Expression)
+  | list(List<Expression>)
+  | size(Expression)
   | call(Expression, List<Argument>)
 
 pub type Argument = positional(Expression) | named(Text, Expression)

@@ -3,7 +3,7 @@
 pub type FunctionId = u32
 pub type PlanId = u32
 
-pub type Value = nil | bool(Bool) | int(Int) | function(Text)
+pub type Value = nil | bool(Bool) | int(Int) | function(Text) | list(List<Value>)
 
 Value is Shown {
   fn text(self) -> Text {
@@ -12,6 +12,7 @@ Value is Shown {
       :bool(truth) => "{truth}"
       :int(number) => "{number}"
       :function(name) => name
+      :list(items) => "[{items.map(item => item.text()).join(", ")}]"
     }
   }
 }
@@ -22,10 +23,11 @@ pub type Cell =
   | bool(Bool)
   | int(Int)
   | function(FunctionId)
+  | list(place: Size)
   // Lies just below a frame, and says how to return from it. No script can get hold of one.
   | link(PlanId)
 
-pub type Kind = nil | bool | int | function
+pub type Kind = nil | bool | int | function | list
 
 pub fn Cell.kind(self) -> Kind {
   match self {
@@ -33,6 +35,7 @@ pub fn Cell.kind(self) -> Kind {
     :bool(_) => :bool
     :int(_) => :int
     :function(_) => :function
+    :list(_) => :list
     :link(_) => panic("a link isn't a value")
   }
 }
