@@ -27,6 +27,7 @@ pub type Instruction =
   | jump_unless(Register, Address)
   | call(SiteId, FunctionId)
   | call_value(SiteId, callee: Register)
+  | call_spreading(SiteId, callee: Register)
   | give(first_result: Register)
 
 // A frame begins with one register for each slot of the signature.
@@ -44,10 +45,19 @@ pub data Function {
 pub data Site {
   address: Address,
   window: Register,
+  // A spread list counts as one here.
   positional_count: Size,
+  // One for each of those. If any is true, the arguments are evaluated into the registers just
+  // below the link, and are copied to the window when the call is made.
+  is_spread: List<Bool>,
   names: List<Text>,
   destinations: List<Destination>,
 }
+
+pub fn Site.argument_count(self) -> Size { @positional_count + @names.size }
+
+// Where a site that spreads has its arguments before they're spread.
+pub fn Site.first_unspread(self) -> Size { @window - 1 - @argument_count() }
 
 // The register is below the site's link, so it's never part of the callee's frame.
 pub data Destination { to: Register, pick: Pick, default: Cell? = none }

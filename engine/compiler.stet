@@ -235,6 +235,11 @@ fn Compiler.call(
   arguments: [Argument],
   take destinations: List<Destination>,
 ) -> Instruction fails Flaw {
+  if has_spread(arguments) {
+    register = @operand(callee)
+    return :call_spreading(@site(arguments, destinations), register)
+  }
+
   if callee is :literal(:function(name)) and @code.function_ids.get(name) is some(target) {
     return :call(@site(arguments, destinations), target)
   }
@@ -243,28 +248,46 @@ fn Compiler.call(
   :call_value(@site(arguments, destinations), register)
 }
 
-// Each argument is evaluated in written order, straight into its place in the window.
+// Each argument is evaluated in written order, straight into its place.
 fn Compiler.site(edit self, arguments: [Argument], take destinations: List<Destination>) -> SiteId
     fails Flaw {
-  window = @reserve(1 + arguments.size) + 1
+  // The link is below the window. Lists are spread into a window above, where their length can't
+  // get in the way of the other arguments.
+  lowest = @reserve(1 + arguments.size)
+  (first, window) = if has_spread(arguments) {
+    (lowest, @frame.next_register)
+  } else {
+    (lowest + 1, lowest + 1)
+  }
+
   positional_count = arguments.count(argument => argument is not :named(_, _))
-  var next_positional = window, names = List<Text>()
+  var is_spread = List<Bool>(), names = List<Text>()
   for argument in arguments {
     match argument {
-      :positional(value) => {
-        @evaluate(value, next_positional)
-        next_positional += 1
+      :positional(value) | :spread(value) => {
+        @evaluate(value, first + u32(is_spread.size))
+        is_spread.push(argument is :spread(_))
       }
       :named(name, value) => {
-        @evaluate(value, window + u32(positional_count + names.size))
+        @evaluate(value, first + u32(positional_count + names.size))
         names.push(name)
       }
     }
   }
 
-  @code.sites.push(Site { address: @here(), window, positional_count, names, destinations })
+  @code.sites.push(Site {
+    address: @here(),
+    window,
+    positional_count,
+    is_spread,
+    names,
+    destinations,
+  })
+
   u32(@code.sites.size - 1)
 }
+
+fn has_spread(arguments: [Argument]) -> Bool { arguments.any(argument => argument is :spread(_)) }
 
 // Evaluates into consecutive new registers, and returns the first.
 fn Compiler.evaluate_all(edit self, expressions: [Expression]) -> Register fails Flaw {

@@ -1,6 +1,6 @@
 // The machine's inner loop. It never allocates: when it needs something, it pauses, and the machine
 // deals with that and starts it again.
-import ./code { Address, Code }
+import ./code { Address, Code, Site }
 import ./faults { Problem }
 import ./heap { ListHeap }
 import ./plans { Key, Plans }
@@ -94,13 +94,27 @@ inline fn run_from(
       }
       :call(site, target) => {
         key = Key { site, target, positional_count: code.sites[site].positional_count }
-        if enter(key, edit plans, edit stack, edit here) is some(pause) { return pause }
+        if enter(key, edit plans, edit stack, edit here, _ => {}) is some(pause) { return pause }
         continue
       }
       :call_value(site, callee) => {
         target = function(stack[base + callee])
         key = Key { site, target, positional_count: code.sites[site].positional_count }
-        if enter(key, edit plans, edit stack, edit here) is some(pause) { return pause }
+        if enter(key, edit plans, edit stack, edit here, _ => {}) is some(pause) { return pause }
+        continue
+      }
+      :call_spreading(site_id, callee) => {
+        target = function(stack[base + callee])
+        site = code.sites[site_id]
+        key = Key { site: site_id, target, positional_count: spread_count(site, heap, stack, base) }
+        pause = enter(
+          key,
+          edit plans,
+          edit stack,
+          edit here,
+          (edit cells) => spread(site, heap, edit cells, base),
+        )
+        if pause is some(reason) { return reason }
         continue
       }
       :give(first_result) => {
@@ -116,17 +130,55 @@ inline fn run_from(
   }
 }
 
-// Starts a call by replaying its plan, or says what's needed first.
-inline fn enter(key: Key, edit plans: Plans, edit stack: [Cell], edit here: Position) -> Pause? {
+// Starts a call by replaying its plan, or says what's needed first. `prepare` runs once the stack
+// is known to have room for the arguments.
+inline fn enter(
+  key: Key,
+  edit plans: Plans,
+  edit stack: [Cell],
+  edit here: Position,
+  prepare: fn(edit [Cell]),
+) -> Pause? {
   id = plans.find(key) else return :needs_plan(key)
   plan = plans.all[id]
   needed = here.base + plan.entrance.stack_needed
   if needed > stack.size { return :needs_stack(needed) }
 
+  prepare(edit stack)
   plan.entrance.shuffle.replay(edit stack, here.base, here.base)
   here = Position { address: plan.entry, base: here.base + plan.entrance.frame_offset }
   stack[here.base - 1] = :link(id)
   none
+}
+
+// How many positional arguments a site has once its lists are spread.
+fn spread_count(site: Site, heap: ListHeap, stack: [Cell], base: Size) -> Size fails Problem {
+  first = base + site.first_unspread()
+  var count = 0
+  for at, is_spread in site.is_spread {
+    count += if is_spread { items(stack[first + at], heap).size } else { 1 }
+  }
+
+  count
+}
+
+// Copies a site's arguments to its window, with each list that it spreads replaced by its items.
+fn spread(site: Site, heap: ListHeap, edit stack: [Cell], base: Size) {
+  first = base + site.first_unspread()
+  var to = base + site.window
+  for at in 0..site.argument_count() {
+    cell = stack[first + at]
+    if at < site.is_spread.size and site.is_spread[at] {
+      :list(place) = cell else panic("spread_count has checked that it's a list")
+      for item in heap.items(place) {
+        stack[to] = item
+        to += 1
+      }
+    } else {
+      stack[to] = cell
+      to += 1
+    }
+  }
 }
 
 inline fn integers(stack: [Cell], base: Size, left: Register, right: Register) -> (Int, Int)

@@ -77,7 +77,11 @@ fn Machine.finish(edit self, id: FunctionId, edit position: Position) -> List<Va
     match execute(@code, @heap, edit @plans, edit @stack, edit position) {
       :finished(first) => return @load(position.base + first, @code.functions[id].results.size)
       :failed(problem) => fail problem
-      :needs_plan(key) => @plans.add(@code, key)
+      :needs_plan(key) => {
+        // Spread lists can hold more items than a plan's offsets could count.
+        @check_room(key.positional_count)
+        @plans.add(@code, key)
+      }
       :needs_stack(size) => @grow_stack(size)
       :make_list(to, first_item, size) => {
         @heap.collect_if_due(edit @stack, first_item + size)
@@ -88,10 +92,13 @@ fn Machine.finish(edit self, id: FunctionId, edit position: Position) -> List<Va
   }
 }
 
+fn Machine.check_room(self, needed: Size) fails Problem {
+  if needed > @options.max_stack { fail Problem.stack_overflow(@options.max_stack) }
+}
+
 fn Machine.grow_stack(edit self, needed: Size) fails Problem {
-  limit = @options.max_stack
-  if needed > limit { fail Problem.stack_overflow(limit) }
-  if needed > @stack.size { @stack.grow_to(min(2 * needed, limit), :nil) }
+  @check_room(needed)
+  if needed > @stack.size { @stack.grow_to(min(2 * needed, @options.max_stack), :nil) }
 }
 
 fn Machine.store(edit self, at: Size, value: Value) fails Problem {

@@ -11,7 +11,7 @@ pub type Expression =
   | size(Expression)
   | call(Expression, List<Argument>)
 
-pub type Argument = positional(Expression) | named(Text, Expression)
+pub type Argument = positional(Expression) | named(Text, Expression) | spread(Expression)
 
 pub type Statement =
   | assign(Text, Expression)
