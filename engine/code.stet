@@ -23,6 +23,8 @@ pub type Instruction =
   | list(Register, first_item: Register, size: u32)
   | size(Register, Register)
   | item(Register, Register, index: Register)
+  // Moves a rest parameter's list to the heap, if it isn't there yet.
+  | keep_rest(Register, live_size: Register)
   | jump(Address)
   | jump_unless(Register, Address)
   | call(SiteId, FunctionId)
@@ -30,7 +32,8 @@ pub type Instruction =
   | call_spreading(SiteId, callee: Register)
   | give(first_result: Register)
 
-// A frame begins with one register for each slot of the signature.
+// A frame begins with one register for each slot of the signature, and then one for the rest
+// parameter, if there is one.
 pub data Function {
   name: Text,
   signature: Signature,

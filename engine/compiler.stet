@@ -13,6 +13,7 @@ pub type Flaw =
   | repeated_name(Text)
   | unknown_variable(Text)
   | unknown_function(Text)
+  | second_rest(Text)
   | wrong_result_count(given: Size, declared: Size)
   | may_not_give
 
@@ -24,6 +25,7 @@ BuildError is Shown {
       :repeated_name(name) => "'{name}' is declared twice"
       :unknown_variable(name) => "variable '{name}' has no value here"
       :unknown_function(name) => "there's no function named '{name}'"
+      :second_rest(name) => "'{name}' is a second rest parameter"
       :wrong_result_count(given, declared) =>
         "gives {given.with_noun("result", "results")}, but declares {declared}"
       :may_not_give => "can end without giving its results"
@@ -57,6 +59,7 @@ type Compiler { code: Code = Code {}, frame: Frame = Frame {} }
 // What's known about the function that's being compiled.
 type Frame {
   variables: Map<Text, Register> = Map(),
+  rest: Register? = none,
   next_register: Register = 0,
   size: Size = 0,
   result_count: Size = 0,
@@ -86,6 +89,7 @@ fn Compiler.function(edit self, definition: Definition) fails Flaw {
 
 fn Compiler.parameters(edit self, definition: Definition) -> (Signature, List<Cell?>) fails Flaw {
   var slots = List<Slot>(), defaults = List<Cell?>()
+  var rest_name: Text? = none, positional_limit = definition.parameters.size
   for parameter in definition.parameters {
     match parameter {
       :required(name) => {
@@ -96,12 +100,23 @@ fn Compiler.parameters(edit self, definition: Definition) -> (Signature, List<Ce
         slots.push(Slot { name, has_default: true })
         defaults.push(@cell(default))
       }
+      :rest(name) => {
+        if rest_name is not none { fail Flaw.second_rest(name) }
+        rest_name = name
+        positional_limit = slots.size
+      }
     }
   }
 
-  check_distinct(slots.map(slot => slot.name))
-  for slot in slots { @frame.variables[slot.name] = @reserve(1) }
-  (Signature { positional_limit: slots.size, slots }, defaults)
+  var names = slots.map(slot => slot.name)
+  if rest_name is some(name) {
+    @frame.rest = u32(names.size)
+    names.push(name)
+  }
+
+  check_distinct(names)
+  for name in names { @frame.variables[name] = @reserve(1) }
+  (Signature { slots, positional_limit, has_rest: rest_name is not none }, defaults)
 }
 
 fn check_distinct(names: [Text]) fails Flaw {
@@ -216,9 +231,10 @@ fn Compiler.evaluate(edit self, expression: Expression, to: Register) fails Flaw
   last: Instruction = match expression {
     :literal(value) => :load(to, @constant(value))
     :variable(name) => :move(to, @variable(name))
+    :binary(:item, list, index) => :item(to, @list_operand(list), @operand(index))
     :binary(operator, left, right) => binary(operator, to, @operand(left), @operand(right))
     :list(items) => :list(to, @evaluate_all(items), u32(items.size))
-    :size(list) => :size(to, @operand(list))
+    :size(list) => :size(to, @list_operand(list))
     :call(callee, arguments) => @call(callee, arguments, [Destination { to, pick: :at(0) }])
   }
 
@@ -264,9 +280,14 @@ fn Compiler.site(edit self, arguments: [Argument], take destinations: List<Desti
   var is_spread = List<Bool>(), names = List<Text>()
   for argument in arguments {
     match argument {
-      :positional(value) | :spread(value) => {
+      :positional(value) => {
         @evaluate(value, first + u32(is_spread.size))
-        is_spread.push(argument is :spread(_))
+        is_spread.push(false)
+      }
+      :spread(list) => {
+        to = first + u32(is_spread.size)
+        if @as_rest(list) is some(rest) { _ = @emit(:move(to, rest)) } else { @evaluate(list, to) }
+        is_spread.push(true)
       }
       :named(name, value) => {
         @evaluate(value, first + u32(positional_count + names.size))
@@ -306,6 +327,17 @@ fn Compiler.operand(edit self, expression: Expression) -> Register fails Flaw {
   register
 }
 
+// Like `operand`, for a list that's only read, so that a rest parameter can stay on the stack.
+fn Compiler.list_operand(edit self, list: Expression) -> Register fails Flaw {
+  @as_rest(list) else @operand(list)
+}
+
+// Returns the rest parameter's register, if that's all that the expression is.
+fn Compiler.as_rest(self, expression: Expression) -> Register? {
+  :variable(name) = expression else return none
+  if @frame.variables.get(name) == @frame.rest { @frame.rest } else { none }
+}
+
 fn binary(operator: Operator, to: Register, left: Register, right: Register) -> Instruction {
   match operator {
     :add => :add(to, left, right)
@@ -319,8 +351,11 @@ fn binary(operator: Operator, to: Register, left: Register, right: Register) -> 
   }
 }
 
-fn Compiler.variable(self, name: Str) -> Register fails Flaw {
-  @frame.variables.get(name) else fail Flaw.unknown_variable(name)
+// Returns a variable's register, with a value in it that can outlive the frame.
+fn Compiler.variable(edit self, name: Str) -> Register fails Flaw {
+  register = @frame.variables.get(name) else fail Flaw.unknown_variable(name)
+  if register == @frame.rest { _ = @emit(:keep_rest(register, @frame.next_register)) }
+  register
 }
 
 fn Compiler.constant(edit self, value: Value) -> u32 fails Flaw {

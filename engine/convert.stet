@@ -38,6 +38,6 @@ pub fn to_value(cell: Cell, code: Code, heap: ListHeap, max_nesting: Size, depth
       if depth >= max_nesting { fail Problem.too_deep(max_nesting) }
       :list(heap.items(place).map(item => to_value(item, code, heap, max_nesting, depth + 1)))
     }
-    :link(_) => panic("a link isn't a value")
+    :rest(_, _) | :link(_) => panic("this cell never leaves its frame")
   }
 }

@@ -17,7 +17,7 @@ pub type Pause =
   | failed(Problem)
   | needs_plan(Key)
   | needs_stack(Size)
-  | make_list(to: Size, first_item: Size, size: Size)
+  | make_list(to: Size, first_item: Size, size: Size, live_size: Size)
 
 // Runs until it has to pause, and leaves `position` at the instruction that paused.
 pub fn execute(
@@ -77,10 +77,15 @@ inline fn run_from(
       }
       :equal(to, left, right) =>
         stack[base + to] = :bool(are_equal(stack[base + left], stack[base + right]))
-      :list(to, first_item, size) => return :make_list(base + to, base + first_item, size)
-      :size(to, list) => stack[base + to] = :int(items(stack[base + list], heap).size)
+      :list(to, first_item, size) => {
+        return :make_list(base + to, base + first_item, size, base + first_item + size)
+      }
+      :keep_rest(rest, live_size) => if stack[base + rest] is :rest(distance, size) {
+        return :make_list(base + rest, base - distance, size, base + live_size)
+      }
+      :size(to, list) => stack[base + to] = :int(items(stack[base + list], heap, stack, base).size)
       :item(to, list, index) => {
-        cells = items(stack[base + list], heap)
+        cells = items(stack[base + list], heap, stack, base)
         at = integer(stack[base + index])
         stack[base + to] = cells.get(at) else fail Problem.out_of_range(at, cells.size)
       }
@@ -156,7 +161,7 @@ fn spread_count(site: Site, heap: ListHeap, stack: [Cell], base: Size) -> Size f
   first = base + site.first_unspread()
   var count = 0
   for at, is_spread in site.is_spread {
-    count += if is_spread { items(stack[first + at], heap).size } else { 1 }
+    count += if is_spread { items(stack[first + at], heap, stack, base).size } else { 1 }
   }
 
   count
@@ -168,15 +173,20 @@ fn spread(site: Site, heap: ListHeap, edit stack: [Cell], base: Size) {
   var to = base + site.window
   for at in 0..site.argument_count() {
     cell = stack[first + at]
-    if at < site.is_spread.size and site.is_spread[at] {
-      :list(place) = cell else panic("spread_count has checked that it's a list")
-      for item in heap.items(place) {
+    is_spread = at < site.is_spread.size and site.is_spread[at]
+    match cell {
+      :list(place) if is_spread => for item in heap.items(place) {
         stack[to] = item
         to += 1
       }
-    } else {
-      stack[to] = cell
-      to += 1
+      :rest(distance, size) if is_spread => {
+        stack.copy_items(base - distance, to, size)
+        to += size
+      }
+      else => {
+        stack[to] = cell
+        to += 1
+      }
     }
   }
 }
@@ -201,9 +211,12 @@ inline fn function(cell: Cell) -> FunctionId fails Problem {
   id
 }
 
-inline fn items(cell: Cell, heap: ListHeap) -> [Cell] fails Problem {
-  :list(place) = cell else fail Problem.wrong_kind(:list, cell.kind())
-  heap.items(place)
+inline fn items(cell: Cell, heap: ListHeap, stack: [Cell], base: Size) -> [Cell] fails Problem {
+  match cell {
+    :list(place) => heap.items(place)
+    :rest(distance, size) => stack[base - distance..][..size]
+    else => fail Problem.wrong_kind(:list, cell.kind())
+  }
 }
 
 inline fn are_equal(a: Cell, b: Cell) -> Bool fails Problem {

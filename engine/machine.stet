@@ -59,9 +59,7 @@ pub fn Machine.run(
 // Makes the first frame. The host has no call site, so this binding isn't saved.
 fn Machine.enter(edit self, id: FunctionId, positional: [Value], named: [(Str, Value)]) -> Position
     fails Problem {
-  // There's no link in the register below the window, which is how the frame is known to be the
-  // first.
-  window = 1
+  window = 1  // Leaves room for a link.
   layout = Layout { positional_count: positional.size, names: named.map(((name, _)) => copy name) }
   entrance = plan_entrance(@code.functions[id], layout, u32(window))
   @grow_stack(entrance.stack_needed)
@@ -69,6 +67,9 @@ fn Machine.enter(edit self, id: FunctionId, positional: [Value], named: [(Str, V
   for at, value in positional { @store(window + at, value) }
   for at, (_, value) in named { @store(window + positional.size + at, value) }
   entrance.shuffle.replay(edit @stack, 0, 0)
+
+  // The first frame is the one that has no link.
+  @stack[entrance.frame_offset - 1] = :nil
   Position { address: @code.functions[id].entry, base: entrance.frame_offset }
 }
 
@@ -83,8 +84,8 @@ fn Machine.finish(edit self, id: FunctionId, edit position: Position) -> List<Va
         @plans.add(@code, key)
       }
       :needs_stack(size) => @grow_stack(size)
-      :make_list(to, first_item, size) => {
-        @heap.collect_if_due(edit @stack, first_item + size)
+      :make_list(to, first_item, size, live_size) => {
+        @heap.collect_if_due(edit @stack, live_size)
         @stack[to] = @heap.add(@stack[first_item..first_item + size])
         position.address += 1
       }

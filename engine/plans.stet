@@ -74,14 +74,18 @@ fn plan_call(code: Code, key: Key) -> Plan fails Problem {
 }
 
 // The arguments are in the registers from `window` on, with the positional ones first. The callee's
-// frame starts there too, so a call that gives every argument by position needs no moves.
+// frame usually starts there too, so a call that gives every argument by position needs no moves.
 pub fn plan_entrance(callee: Function, layout: Layout, window: Register) -> Entrance fails Problem {
   sources = bind(callee.signature, layout) catch mismatch {
     fail Problem.mismatch(callee.name, mismatch)
   }
 
   first_named = window + u32(layout.positional_count)
-  frame_offset = window
+  rest_size = u32(max(layout.positional_count - callee.signature.positional_limit, 0))
+
+  // A rest parameter's items stay where they are. The frame then starts above all of the arguments,
+  // and a register for its link.
+  frame_offset = if rest_size == 0 { window } else { first_named + u32(layout.names.size) + 1 }
   var moves = List<Move>(), fills = List<Fill<Cell>>()
   for slot, source in sources {
     to = frame_offset + u32(slot)
@@ -93,8 +97,14 @@ pub fn plan_entrance(callee: Function, layout: Layout, window: Register) -> Entr
     }
   }
 
-  // Every argument lies below the end of the parameters, so the register there is free.
+  // Every argument lies below the end of the parameters, so the register there is free until the
+  // fills, when a rest parameter takes it.
   spare = frame_offset + u32(sources.size)
+  if callee.signature.has_rest {
+    distance = if rest_size == 0 { 0 } else { frame_offset - (first_named - rest_size) }
+    fills.push(Fill { to: spare, value: :rest(distance, rest_size) })
+  }
+
   Entrance {
     shuffle: Shuffle { moves: in_safe_order(moves, spare), fills },
     frame_offset,

@@ -26,7 +26,9 @@ pub type Pick = at(Size) | named(Text)
 // A variable that takes a result, or the default if the function has no such result.
 pub data Receiver { variable: Text, pick: Pick, default: Value? = none }
 
-pub type Parameter = required(Text) | optional(Text, Value)
+// A rest parameter is a list of the positional arguments that are left over, so the parameters
+// after it can only be given by name.
+pub type Parameter = required(Text) | optional(Text, Value) | rest(Text)
 
 pub data Definition {
   name: Text,

@@ -24,6 +24,9 @@ pub type Cell =
   | int(Int)
   | function(FunctionId)
   | list(place: Size)
+  // A rest parameter's list, whose items are still where the caller put them, from `distance`
+  // registers below the frame. It never leaves that frame.
+  | rest(distance: u32, size: u32)
   // Lies just below a frame, and says how to return from it. No script can get hold of one.
   | link(PlanId)
 
@@ -35,7 +38,7 @@ pub fn Cell.kind(self) -> Kind {
     :bool(_) => :bool
     :int(_) => :int
     :function(_) => :function
-    :list(_) => :list
+    :list(_) | :rest(_, _) => :list
     :link(_) => panic("a link isn't a value")
   }
 }
