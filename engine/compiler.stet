@@ -6,7 +6,9 @@ import ./binding { Signature, Slot }
 import ./code { Address, Code, Destination, Function, Instruction, Site, SiteId }
 import ./convert { to_cell }
 import ./shuffle { Register }
-import ./syntax { Argument, Definition, Expression, Operator, Program, Receiver, Statement }
+import ./syntax {
+  Argument, Definition, Expression, Operator, Parameter, Program, Receiver, Statement,
+}
 import ./values { Cell, Value }
 
 pub type Flaw =
@@ -71,10 +73,9 @@ fn Compiler.function(edit self, definition: Definition) fails Flaw {
   (signature, defaults) = @parameters(definition)
 
   entry = @here()
-  @block(definition.body)
-  if not always_gives(definition.body) {
-    if not definition.results.is_empty() { fail Flaw.may_not_give }
-    @give([])
+  match definition.body {
+    :script(body) => @script_body(body)
+    :host => @host_body(definition.parameters)
   }
 
   @code.functions.push(Function {
@@ -85,6 +86,20 @@ fn Compiler.function(edit self, definition: Definition) fails Flaw {
     entry,
     frame_size: @frame.size,
   })
+}
+
+fn Compiler.script_body(edit self, body: [Statement]) fails Flaw {
+  @block(body)
+  if always_gives(body) { return }
+  if @frame.result_count > 0 { fail Flaw.may_not_give }
+  @give([])
+}
+
+fn Compiler.host_body(edit self, parameters: [Parameter]) fails Flaw {
+  first = @evaluate_all(parameters.map(parameter => Expression.variable(parameter.label())))
+  _ = @reserve(@frame.result_count)
+  _ = @emit(:ask_host(first, u32(parameters.size)))
+  _ = @emit(:give(first))
 }
 
 fn Compiler.parameters(edit self, definition: Definition) -> (Signature, List<Cell?>) fails Flaw {

@@ -14,6 +14,8 @@ pub type Problem =
   | lists_compared
   | stack_overflow(max_stack: Size)
   | too_deep(max_nesting: Size)
+  | no_host
+  | wrong_result_count(given: Size, declared: Size)
 
 Problem is Shown {
   fn text(self) -> Text {
@@ -30,6 +32,9 @@ Problem is Shown {
       :out_of_range(index, size) => "index {index} is outside a list of size {size}"
       :lists_compared => "two lists can't be compared"
       :stack_overflow(limit) => "the stack needs more than max_stack, which is {limit} registers"
+      :no_host => "this is a host function, so the program has to be run by run_with"
+      :wrong_result_count(given, declared) =>
+        "the host gave {given.with_noun("result", "results")}, and not {declared}"
       :too_deep(limit) => "lists are nested deeper than max_nesting, which is {limit}"
     }
   }

@@ -11,13 +11,14 @@ import ./values { Cell, FunctionId }
 pub data Position { address: Address, base: Size }
 
 // An instruction that needs something has changed nothing yet, so it can be run again. The machine
-// carries out a `make_list` itself.
+// carries out `make_list` and `ask_host` itself.
 pub type Pause =
   | finished(first_result: Register)
   | failed(Problem)
   | needs_plan(Key)
   | needs_stack(Size)
   | make_list(to: Size, first_item: Size, size: Size, live_size: Size)
+  | ask_host(first_value: Size, count: Size)
 
 // Runs until it has to pause, and leaves `position` at the instruction that paused.
 pub fn execute(
@@ -122,6 +123,7 @@ inline fn run_from(
         if pause is some(reason) { return reason }
         continue
       }
+      :ask_host(first_value, count) => return :ask_host(base + first_value, count)
       :give(first_result) => {
         :link(id) = stack[base - 1] else return :finished(first_result)
         plan = plans.all[id]

@@ -8,7 +8,7 @@ import ./heap { ListHeap }
 import ./interpreter { Position, execute }
 import ./plans { Plans, plan_entrance }
 import ./syntax { Program }
-import ./values { Cell, FunctionId, Value }
+import ./values { Cell, Value }
 
 // Small enough that an offset into the stack fits in a Register.
 pub type StackLimit = Int where 0 <= it <= 1 << 30
@@ -45,22 +45,52 @@ pub fn Machine.run(
   positional: [Value] = [],
   named: [(Str, Value)] = [],
 ) -> List<Value> fails Fault {
-  id = @code.function_ids.get(name)
-    else fail Fault { function: none, problem: :unknown_function(name) }
-  var position = @enter(id, positional, named) catch problem {
+  @run_with(name, positional, named, (asked, _) => fail Fault {
+    function: asked,
+    problem: :no_host,
+  })
+}
+
+// Like `run`, for a program that has host functions. `host` gets a function's name and the values
+// of its parameters, in the order that they were declared, and returns its results. If it fails, so
+// does the run.
+pub fn Machine.run_with<E>(
+  edit self,
+  name: Str,
+  positional: [Value],
+  named: [(Str, Value)],
+  host: fn(Str, [Value]) -> List<Value> fails E,
+) -> List<Value> fails Fault | E {
+  var position = @enter(name, positional, named) catch problem {
     fail Fault { function: none, problem }
   }
 
-  @finish(id, edit position) catch problem {
-    fail Fault { function: @code.function_at(position.address).name, problem }
+  loop {
+    // allow(may-not-terminate): a script may loop forever.
+    match @resume(edit position) catch problem { fail @fault(position, problem) } {
+      :finished(results) => return results
+      :asking(first, values) => {
+        results = host(@code.function_at(position.address).name, values)
+        @answer(edit position, first, results) catch problem { fail @fault(position, problem) }
+      }
+    }
   }
 }
 
+fn Machine.fault(self, position: Position, take problem: Problem) -> Fault {
+  Fault { function: @code.function_at(position.address).name, problem }
+}
+
 // Makes the first frame. The host has no call site, so this binding isn't saved.
-fn Machine.enter(edit self, id: FunctionId, positional: [Value], named: [(Str, Value)]) -> Position
+fn Machine.enter(edit self, name: Str, positional: [Value], named: [(Str, Value)]) -> Position
     fails Problem {
+  id = @code.function_ids.get(name) else fail Problem.unknown_function(name)
   window = 1  // Leaves room for a link.
-  layout = Layout { positional_count: positional.size, names: named.map(((name, _)) => copy name) }
+  layout = Layout {
+    positional_count: positional.size,
+    names: named.map(((label, _)) => copy label),
+  }
+
   entrance = plan_entrance(@code.functions[id], layout, u32(window))
   @grow_stack(entrance.stack_needed)
   @heap.collect_if_due(edit @stack, 0)
@@ -73,10 +103,21 @@ fn Machine.enter(edit self, id: FunctionId, positional: [Value], named: [(Str, V
   Position { address: @code.functions[id].entry, base: entrance.frame_offset }
 }
 
-fn Machine.finish(edit self, id: FunctionId, edit position: Position) -> List<Value> fails Problem {
+type Stop = finished(List<Value>) | asking(first: Size, values: List<Value>)
+
+// Runs until the program has finished, or needs the host.
+fn Machine.resume(edit self, edit position: Position) -> Stop fails Problem {
   loop {
     match execute(@code, @heap, edit @plans, edit @stack, edit position) {
-      :finished(first) => return @load(position.base + first, @code.functions[id].results.size)
+      :finished(first) => {
+        return :finished(
+          @load(position.base + first, @code.function_at(position.address).results.size)
+        )
+      }
+      :ask_host(first, count) => {
+        @heap.collect_if_due(edit @stack, first + count)
+        return :asking(first, @load(first, count))
+      }
       :failed(problem) => fail problem
       :needs_plan(key) => {
         // Spread lists can hold more items than a plan's offsets could count.
@@ -91,6 +132,14 @@ fn Machine.finish(edit self, id: FunctionId, edit position: Position) -> List<Va
       }
     }
   }
+}
+
+fn Machine.answer(edit self, edit position: Position, first: Size, results: [Value]) fails Problem {
+  declared = @code.function_at(position.address).results.size
+  if results.size != declared { fail Problem.wrong_result_count(results.size, declared) }
+
+  for at, value in results { @store(first + at, value) }
+  position.address += 1
 }
 
 fn Machine.check_room(self, needed: Size) fails Problem {

@@ -30,12 +30,15 @@ pub data Receiver { variable: Text, pick: Pick, default: Value? = none }
 // after it can only be given by name.
 pub type Parameter = required(Text) | optional(Text, Value) | rest(Text)
 
-pub data Definition {
-  name: Text,
-  parameters: List<Parameter>,
-  results: List<Text>,
-  body: List<Statement>,
+internal fn Parameter.label(self) -> Str {
+  match self {
+    :required(name) | :optional(name, _) | :rest(name) => name
+  }
 }
+
+pub type Body = script(List<Statement>) | host
+
+pub data Definition { name: Text, parameters: List<Parameter>, results: List<Text>, body: Body }
 
 pub type Program { internal definitions: List<Definition> }
 
@@ -50,5 +53,16 @@ pub fn Program.define(
   take results: List<Text>,
   take body: List<Statement>,
 ) {
-  @definitions.push(Definition { name, parameters, results, body })
+  @definitions.push(Definition { name, parameters, results, body: :script(body) })
+}
+
+// Adds a function that the host carries out, in the closure that it passes to `Machine.run_with`.
+// Scripts call it like any other.
+pub fn Program.declare_host(
+  edit self,
+  name: Str,
+  take parameters: List<Parameter>,
+  take results: List<Text>,
+) {
+  @definitions.push(Definition { name, parameters, results, body: :host })
 }
