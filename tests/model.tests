@@ -1,0 +1,177 @@
+// A plain interpreter to compare the machine with. It walks the tree, keeps variables in a Map, and
+// binds every call afresh, so it has no registers, plans or collector.
+import namedcalls {
+  Argument, Expression, Fault, Mismatch, Operator, Parameter, Pick, Problem, Statement, Value,
+}
+
+// A host function has no body.
+pub data Function {
+  name: Text,
+  parameters: List<Parameter>,
+  results: List<Text>,
+  body: List<Statement>?,
+}
+
+// Host functions give their one argument back, and `seen` has each of those.
+pub data Model { functions: List<Function>, seen: List<Value> = [] }
+
+data Scope { function: Text, variables: Map<Text, Value> }
+
+fn Scope.fault(self, problem: Problem) -> Fault { Fault { function: @function, problem } }
+
+pub fn Model.run(edit self, name: Str) -> List<Value> fails Fault {
+  @invoke(Scope { function: "", variables: Map() }, :literal(:function(name)), [], []).1
+}
+
+// `needed` is the results that the caller has no default for.
+fn Model.invoke(
+  edit self,
+  scope: Scope,
+  callee: Expression,
+  arguments: [Argument],
+  needed: [Pick],
+) -> (Function, List<Value>) fails Fault {
+  target = @evaluate(scope, callee)
+  var values = List<Value>()
+  for argument in arguments {
+    match argument {
+      :positional(value) | :named(_, value) | :spread(value) => values.push(@evaluate(scope, value))
+    }
+  }
+
+  var positional = List<Value>(), named = List<(Text, Value)>()
+  for at, argument in arguments {
+    match argument {
+      :positional(_) => positional.push(values[at])
+      :named(name, _) => named.push((name, values[at]))
+      :spread(_) => positional.extend(items(values[at]))
+    }
+  }
+
+  :function(name) = target else panic("the generator only calls functions")
+  function = copy (@functions.first_where(each => each.name == name) else panic("it's defined"))
+  variables = bound(function.parameters, positional, named) catch mismatch {
+    fail scope.fault(:mismatch(name, mismatch))
+  }
+
+  for pick in needed {
+    if position_of(pick, function) is none { fail scope.fault(:missing_result(name, pick)) }
+  }
+
+  body = function.body else {
+    @seen.extend(variables.values())
+    return (function, variables.values())
+  }
+
+  var inner = Scope { function: name, variables }
+  (function, @perform(edit inner, body) else [])
+}
+
+fn bound(parameters: [Parameter], positional: [Value], named: [(Text, Value)]) -> Map<Text, Value>
+    fails Mismatch {
+  var variables = Map<Text, Value>(), used = 0
+  for parameter in parameters {
+    match parameter {
+      :required(name) | :optional(name, _) => if used < positional.size {
+        variables[name] = positional[used]
+        used += 1
+      }
+      :rest(name) => {
+        variables[name] = :list(copy positional[used..])
+        used = positional.size
+      }
+    }
+  }
+
+  if used < positional.size { fail Mismatch.too_many(positional.size, used) }
+  for (name, value) in named {
+    is_known =
+      parameters.any(each => (each is :required(known) | :optional(known, _)) and known == name)
+    if not is_known { fail Mismatch.unknown(name) }
+    if variables.has(name) { fail Mismatch.repeated(name) }
+    variables[name] = value
+  }
+
+  for parameter in parameters {
+    if parameter is :required(name) and not variables.has(name) { fail Mismatch.missing(name) }
+    if parameter is :optional(name, default) and not variables.has(name) {
+      variables[name] = default
+    }
+  }
+
+  variables
+}
+
+fn position_of(pick: Pick, function: Function) -> Int? {
+  for at, name in function.results {
+    if pick == :at(at) or pick == :named(name) { return at }
+  }
+
+  none
+}
+
+// Returns the function's results, if the block gave them.
+fn Model.perform(edit self, edit scope: Scope, block: [Statement]) -> List<Value>? fails Fault {
+  for statement in block {
+    match statement {
+      :assign(name, expression) => {
+        value = @evaluate(scope, expression)
+        scope.variables[name] = value
+      }
+      :receive(receivers, callee, arguments) => {
+        needed = receivers.filter(each => each.default is none).map(each => each.pick)
+        (function, results) = @invoke(scope, callee, arguments, needed)
+        for receiver in receivers {
+          if position_of(receiver.pick, function) is some(at) {
+            scope.variables[receiver.variable] = results[at]
+          } else if receiver.default is some(default) {
+            scope.variables[receiver.variable] = default
+          }
+        }
+      }
+      :when(condition, then, otherwise) => {
+        chosen = if @evaluate(scope, condition) == :bool(true) { then } else { otherwise }
+        if @perform(edit scope, chosen) is some(results) { return results }
+      }
+      :repeat_while(condition, body) => while @evaluate(scope, condition) == :bool(true) {
+        if @perform(edit scope, body) is some(results) { return results }
+      }
+      :give(results) => return results.map(each => @evaluate(scope, each))
+    }
+  }
+
+  none
+}
+
+fn Model.evaluate(edit self, scope: Scope, expression: Expression) -> Value fails Fault {
+  match expression {
+    :literal(value) => value
+    :variable(name) => scope.variables.get(name) else panic("it's assigned")
+    :binary(operator, left, right) =>
+      apply(operator, @evaluate(scope, left), @evaluate(scope, right))
+    :list(parts) => :list(parts.map(part => @evaluate(scope, part)))
+    :size(list) => :int(items(@evaluate(scope, list)).size)
+    :call(callee, arguments) => @invoke(scope, callee, arguments, [:at(0)]).1[0]
+  }
+}
+
+fn apply(operator: Operator, a: Value, b: Value) -> Value {
+  match operator {
+    :add => :int(number(a) + number(b))
+    :subtract => :int(number(a) - number(b))
+    :multiply => :int(number(a) * number(b))
+    :divide => :int(number(a) / number(b))
+    :remainder => :int(number(a) % number(b))
+    :less => :bool(number(a) < number(b))
+    :equal => :bool(a == b)
+    :item => items(a)[number(b)]
+  }
+}
+
+fn number(value: Value) -> Int {
+  if value is :int(n) { n } else { panic("the generator gives an int") }
+}
+
+fn items(value: Value) -> [Value] {
+  if value is :list(all) { all } else { panic("the generator gives a list") }
+}
