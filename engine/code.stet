@@ -45,24 +45,23 @@ pub data Function {
   frame_size: Size,
 }
 
-// A place in the code that makes a call. Its arguments are in the registers from `window` on, with
-// the positional ones first, and the register below them is kept for the link.
+// A place in the code that makes a call. It has a register for each argument from `window` on, with
+// the positional ones first, and the register below those is kept for the link.
 pub data Site {
   address: Address,
   window: Register,
   // A spread list counts as one here.
   positional_count: Size,
-  // One for each of those. If any is true, the arguments are evaluated into the registers just
-  // below the link, and are copied to the window when the call is made.
-  is_spread: List<Bool>,
   names: List<Text>,
+  // In the window's order.
+  operands: List<Operand>,
   destinations: List<Destination>,
 }
 
-pub fn Site.argument_count(self) -> Size { @positional_count + @names.size }
-
-// Where a site that spreads has its arguments before they're spread.
-pub fn Site.first_unspread(self) -> Size { @window - 1 - @argument_count() }
+// Where an argument is when its call is made. A variable or a constant takes no instruction to
+// pass, since the plan fetches it. If a site spreads a list, all its operands are below the link,
+// and they're copied to the window before the plan is replayed.
+pub type Operand = register(Register) | constant(Cell) | spread(Register)
 
 // The register is below the site's link, so it's never part of the callee's frame.
 pub data Destination { to: Register, pick: Pick, default: Cell? = none }

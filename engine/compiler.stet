@@ -3,7 +3,7 @@
 // Registers are handed out like a stack: parameters first, then variables, then temporaries. So
 // whatever lies above an instruction's operands is dead.
 import ./binding { Signature, Slot }
-import ./code { Address, Code, Destination, Function, Instruction, Site, SiteId }
+import ./code { Address, Code, Destination, Function, Instruction, Operand, Site, SiteId }
 import ./convert { to_cell }
 import ./shuffle { Register }
 import ./syntax {
@@ -279,11 +279,10 @@ fn Compiler.call(
   :call_value(@site(arguments, destinations), register)
 }
 
-// Each argument is evaluated in written order, straight into its place.
+// The arguments are evaluated in written order, whatever their order in the window.
 fn Compiler.site(edit self, arguments: [Argument], take destinations: List<Destination>) -> SiteId
     fails Flaw {
-  // The link is below the window. Lists are spread into a window above, where their length can't
-  // get in the way of the other arguments.
+  // A window that lists are spread into has no fixed size, so it's above the arguments.
   lowest = @reserve(1 + arguments.size)
   (first, window) = if has_spread(arguments) {
     (lowest, @frame.next_register)
@@ -292,20 +291,13 @@ fn Compiler.site(edit self, arguments: [Argument], take destinations: List<Desti
   }
 
   positional_count = arguments.count(argument => argument is not :named(_, _))
-  var is_spread = List<Bool>(), names = List<Text>()
+  var positional = List<Operand>(), named = List<Operand>(), names = List<Text>()
   for argument in arguments {
     match argument {
-      :positional(value) => {
-        @evaluate(value, first + u32(is_spread.size))
-        is_spread.push(false)
-      }
-      :spread(list) => {
-        to = first + u32(is_spread.size)
-        if @as_rest(list) is some(rest) { _ = @emit(:move(to, rest)) } else { @evaluate(list, to) }
-        is_spread.push(true)
-      }
+      :positional(value) => positional.push(@argument(value, first + u32(positional.size)))
+      :spread(list) => positional.push(:spread(@spread_list(list, first + u32(positional.size))))
       :named(name, value) => {
-        @evaluate(value, first + u32(positional_count + names.size))
+        named.push(@argument(value, first + u32(positional_count + named.size)))
         names.push(name)
       }
     }
@@ -315,12 +307,29 @@ fn Compiler.site(edit self, arguments: [Argument], take destinations: List<Desti
     address: @here(),
     window,
     positional_count,
-    is_spread,
     names,
+    operands: positional + named,
     destinations,
   })
 
   u32(@code.sites.size - 1)
+}
+
+// `place` is where the argument goes if it has to be computed. A variable is only read when the
+// call is made, which is safe because no expression can assign to one.
+fn Compiler.argument(edit self, value: Expression, place: Register) -> Operand fails Flaw {
+  if value is :literal(constant) { return :constant(@cell(constant)) }
+  if value is :variable(name) { return :register(@variable(name)) }
+
+  @evaluate(value, place)
+  :register(place)
+}
+
+fn Compiler.spread_list(edit self, list: Expression, place: Register) -> Register fails Flaw {
+  if list is :variable(_) { return @list_operand(list) }
+
+  @evaluate(list, place)
+  place
 }
 
 fn has_spread(arguments: [Argument]) -> Bool { arguments.any(argument => argument is :spread(_)) }
@@ -344,13 +353,8 @@ fn Compiler.operand(edit self, expression: Expression) -> Register fails Flaw {
 
 // Like `operand`, for a list that's only read, so that a rest parameter can stay on the stack.
 fn Compiler.list_operand(edit self, list: Expression) -> Register fails Flaw {
-  @as_rest(list) else @operand(list)
-}
-
-// Returns the rest parameter's register, if that's all that the expression is.
-fn Compiler.as_rest(self, expression: Expression) -> Register? {
-  :variable(name) = expression else return none
-  if @frame.variables.get(name) == @frame.rest { @frame.rest } else { none }
+  if list is :variable(name) and @frame.variables.get(name) is some(register) { return register }
+  @operand(list)
 }
 
 fn binary(operator: Operator, to: Register, left: Register, right: Register) -> Instruction {

@@ -159,38 +159,39 @@ inline fn enter(
 }
 
 // How many positional arguments a site has once its lists are spread.
-fn spread_count(site: Site, heap: ListHeap, stack: [Cell], base: Size) -> Size fails Problem {
-  first = base + site.first_unspread()
-  var count = 0
-  for at, is_spread in site.is_spread {
-    count += if is_spread { items(stack[first + at], heap, stack, base).size } else { 1 }
+inline fn spread_count(site: Site, heap: ListHeap, stack: [Cell], base: Size) -> Size
+    fails Problem {
+  var count = site.positional_count
+  for operand in site.operands {
+    if operand is :spread(list) {
+      count += items(stack[base + list], heap, stack, base).size - 1
+    }
   }
 
   count
 }
 
 // Copies a site's arguments to its window, with each list that it spreads replaced by its items.
-fn spread(site: Site, heap: ListHeap, edit stack: [Cell], base: Size) {
-  first = base + site.first_unspread()
-  var to = base + site.window
-  for at in 0..site.argument_count() {
-    cell = stack[first + at]
-    is_spread = at < site.is_spread.size and site.is_spread[at]
-    match cell {
-      :list(place) if is_spread => for item in heap.items(place) {
-        stack[to] = item
-        to += 1
-      }
-      :rest(distance, size) if is_spread => {
-        stack.copy_items(base - distance, to, size)
-        to += size
-      }
-      else => {
-        stack[to] = cell
-        to += 1
+inline fn spread(site: Site, heap: ListHeap, edit stack: [Cell], base: Size) {
+  var to: Size = base + site.window
+  for operand in site.operands {
+    match operand {
+      :register(from) => put(stack[base + from], edit stack, edit to)
+      :constant(value) => put(value, edit stack, edit to)
+      :spread(list) => match stack[base + list] {
+        :list(place) => for item in heap.items(place) { put(item, edit stack, edit to) }
+        :rest(distance, size) => for at in 0..size {
+          put(stack[base - distance + at], edit stack, edit to)
+        }
+        else => panic("spread_count has checked that it's a list")
       }
     }
   }
+}
+
+inline fn put(cell: Cell, edit stack: [Cell], edit to: Size) {
+  stack[to] = cell
+  to += 1
 }
 
 inline fn integers(stack: [Cell], base: Size, left: Register, right: Register) -> (Int, Int)

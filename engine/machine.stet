@@ -14,7 +14,7 @@ import ./values { Cell, Value }
 pub type StackLimit = Int where 0 <= it <= 1 << 30
 
 pub data Options {
-  // Stops runaway recursion. It counts registers, of 16 bytes each, and the stack only grows as
+  // Stops runaway recursion. It counts registers, of 9 bytes each, and the stack only grows as
   // it's needed.
   max_stack: StackLimit = 1 << 22,
   // How deeply lists may be nested in a value that's given to the host. Copying one is recursive.

@@ -1,6 +1,6 @@
 // Works out the moves that a call needs, and remembers them.
 import ./binding { Layout, bind }
-import ./code { Address, Code, Destination, Function, SiteId }
+import ./code { Address, Code, Destination, Function, Operand, SiteId }
 import ./faults { Problem }
 import ./shuffle { Fill, Move, Register, Shuffle, in_safe_order }
 import ./syntax { Pick }
@@ -68,48 +68,86 @@ fn plan_call(code: Code, key: Key) -> Plan fails Problem {
   site = code.sites[key.site]
   callee = code.functions[key.target]
   layout = Layout { positional_count: key.positional_count, names: site.names }
-  entrance = plan_entrance(callee, layout, site.window)
+  is_spreading = site.operands.any(operand => operand is :spread(_))
+  entrance =
+    plan_entrance(callee, layout, site.window, if is_spreading { [] } else { site.operands[..] })
   results = plan_results(callee, site.destinations)
   Plan { key, entrance, entry: callee.entry, results, resume: site.address + 1 }
 }
 
-// The arguments are in the registers from `window` on, with the positional ones first. The callee's
-// frame usually starts there too, so a call that gives every argument by position needs no moves.
-pub fn plan_entrance(callee: Function, layout: Layout, window: Register) -> Entrance fails Problem {
-  sources = bind(callee.signature, layout) catch mismatch {
-    fail Problem.mismatch(callee.name, mismatch)
+// With no `operands`, every argument is in the window. The callee's frame usually starts there too,
+// so an argument that was computed in its parameter's position needs no move.
+pub fn plan_entrance(
+  callee: Function,
+  layout: Layout,
+  window: Register,
+  operands: [Operand] = [],
+) -> Entrance fails Problem {
+  signature = callee.signature
+  sources = bind(signature, layout) catch mismatch { fail Problem.mismatch(callee.name, mismatch) }
+
+  // A rest parameter's items stay in the window. The frame then starts above all of the arguments,
+  // and a register for its link.
+  rest_size = max(layout.positional_count - signature.positional_limit, 0)
+  frame_offset = if rest_size == 0 {
+    window
+  } else {
+    window + u32(layout.positional_count + layout.names.size + 1)
   }
 
-  first_named = window + u32(layout.positional_count)
-  rest_size = u32(max(layout.positional_count - callee.signature.positional_limit, 0))
-
-  // A rest parameter's items stay where they are. The frame then starts above all of the arguments,
-  // and a register for its link.
-  frame_offset = if rest_size == 0 { window } else { first_named + u32(layout.names.size) + 1 }
-  var moves = List<Move>(), fills = List<Fill<Cell>>()
+  // Each register that the callee will read, and where its value is now.
+  var wanted = List<(Register, Operand)>()
   for slot, source in sources {
-    to = frame_offset + u32(slot)
-    match source {
-      :positional(index) => moves.push(Move { to, from: window + u32(index) })
-      :named(index) => moves.push(Move { to, from: first_named + u32(index) })
-      :default =>
-        fills.push(Fill { to, value: callee.defaults[slot] else panic("the slot has a default") })
-    }
+    wanted.push(
+      (
+        frame_offset + u32(slot),
+        match source {
+          :positional(index) => operand_at(index, window, operands)
+          :named(index) => operand_at(layout.positional_count + index, window, operands)
+          :default => :constant(callee.defaults[slot] else panic("the slot has a default"))
+        },
+      )
+    )
   }
 
   // Every argument lies below the end of the parameters, so the register there is free until the
   // fills, when a rest parameter takes it.
   spare = frame_offset + u32(sources.size)
-  if callee.signature.has_rest {
-    distance = if rest_size == 0 { 0 } else { frame_offset - (first_named - rest_size) }
-    fills.push(Fill { to: spare, value: :rest(distance, rest_size) })
+  if signature.has_rest {
+    first_item = layout.positional_count - rest_size
+    for index in first_item..min(layout.positional_count, operands.size) {
+      wanted.push((window + u32(index), operands[index]))
+    }
+
+    distance = if rest_size == 0 { 0 } else { frame_offset - window - u32(first_item) }
+    wanted.push((spare, :constant(:rest(distance, u32(rest_size)))))
   }
 
   Entrance {
-    shuffle: Shuffle { moves: in_safe_order(moves, spare), fills },
+    shuffle: shuffle_for(wanted, window, spare),
     frame_offset,
     stack_needed: max(frame_offset + callee.frame_size, Int(spare) + 1),
   }
+}
+
+fn operand_at(index: Size, window: Register, operands: [Operand]) -> Operand {
+  if operands.is_empty() { :register(window + u32(index)) } else { operands[index] }
+}
+
+// Only the moves within the window can get in each other's way. Those from the caller's variables
+// go after them, and may overwrite what they've read.
+fn shuffle_for(wanted: [(Register, Operand)], window: Register, spare: Register) -> Shuffle<Cell> {
+  var within = List<Move>(), from_variables = List<Move>(), fills = List<Fill<Cell>>()
+  for (to, operand) in wanted {
+    match operand {
+      :register(from) if from >= window => within.push(Move { to, from })
+      :register(from) => from_variables.push(Move { to, from })
+      :constant(value) => fills.push(Fill { to, value })
+      :spread(_) => panic("a list is spread before the plan is replayed")
+    }
+  }
+
+  Shuffle { moves: in_safe_order(within, spare) + from_variables, fills }
 }
 
 // No destination overlaps a result, so the moves can run in any order. Results that nobody picks

@@ -1,0 +1,38 @@
+import ./compiler { compile }
+import ./syntax { Argument, Expression, Program }
+
+// The plan for main(x) calling f(a, b = 7). main's registers are x, its result, the link, and from
+// 3 on, the window.
+fn shuffle_of(arguments: List<Argument>) -> Shuffle<Cell> {
+  var program = Program.new()
+  program.define("f", [:required("a"), :optional("b", :int(7))], ["a"], [:give([:variable("a")])])
+  program.define(
+    "main",
+    [:required("x")],
+    ["a"],
+    [:give([:call(:literal(:function("f")), arguments)])],
+  )
+  code = compile(program)
+  plan_call(code, Key {
+    site: 0,
+    target: 0,
+    positional_count: code.sites[0].positional_count,
+  }).entrance.shuffle
+}
+
+fn computed() -> Expression { :size(:variable("x")) }
+
+test "arguments that are computed in their parameters' order need no moves" {
+  expect shuffle_of([:positional(computed()), :positional(computed())]) == Shuffle<Cell> {}
+  expect shuffle_of([:named("a", computed()), :named("b", computed())]) == Shuffle<Cell> {}
+}
+
+test "variables and constants go straight to their parameters" {
+  expect shuffle_of([:named("b", :variable("x")), :named("a", :literal(:nil))])
+    == Shuffle<Cell> { moves: [Move { to: 4, from: 0 }], fills: [Fill { to: 3, value: :nil }] }
+}
+
+test "a computed argument moves away before a variable takes its register" {
+  expect shuffle_of([:named("b", computed()), :named("a", :variable("x"))]).moves
+    == [Move { to: 4, from: 3 }, Move { to: 3, from: 0 }]
+}
