@@ -14,6 +14,7 @@ pub type Instruction =
   | load(Register, constant: u32)
   | move(Register, Register)
   | add(Register, Register, Register)
+  | add_small(Register, Register, i32)
   | subtract(Register, Register, Register)
   | multiply(Register, Register, Register)
   | divide(Register, Register, Register)
@@ -27,8 +28,9 @@ pub type Instruction =
   | keep_rest(Register, live_size: Register)
   | jump(Address)
   | jump_unless(Register, Address)
-  | call(SiteId, FunctionId)
-  | call_value(SiteId, callee: Register)
+  | jump_unless_less(Register, Register, Address)
+  | call(SiteId, FunctionId, positional_count: u32)
+  | call_value(SiteId, callee: Register, positional_count: u32)
   | call_spreading(SiteId, callee: Register)
   // The host replaces the values with its results.
   | ask_host(first_value: Register, count: u32)

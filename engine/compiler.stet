@@ -223,7 +223,11 @@ fn Compiler.give(edit self, results: [Expression]) fails Flaw {
 // Emits a jump whose address `land` fills in.
 fn Compiler.jump_unless(edit self, condition: Expression) -> Address fails Flaw {
   first_free = @frame.next_register
-  jump: Instruction = :jump_unless(@operand(condition), 0)
+  jump: Instruction = match condition {
+    :binary(:less, left, right) => :jump_unless_less(@operand(left), @operand(right), 0)
+    else => :jump_unless(@operand(condition), 0)
+  }
+
   @frame.next_register = first_free
   @emit(jump)
 }
@@ -234,6 +238,7 @@ fn Compiler.land(edit self, jump_at: Address) {
   @code.instructions[jump_at] = match @code.instructions[jump_at] {
     :jump(_) => :jump(here)
     :jump_unless(condition, _) => :jump_unless(condition, here)
+    :jump_unless_less(left, right, _) => :jump_unless_less(left, right, here)
     else => panic("only a jump can land")
   }
 }
@@ -246,6 +251,8 @@ fn Compiler.evaluate(edit self, expression: Expression, to: Register) fails Flaw
   last: Instruction = match expression {
     :literal(value) => :load(to, @constant(value))
     :variable(name) => :move(to, @variable(name))
+    :binary(operator, left, :literal(:int(number)))
+      if small_addend(operator, number) is some(addend) => :add_small(to, @operand(left), addend)
     :binary(:item, list, index) => :item(to, @list_operand(list), @operand(index))
     :binary(operator, left, right) => binary(operator, to, @operand(left), @operand(right))
     :list(items) => :list(to, @evaluate_all(items), u32(items.size))
@@ -271,12 +278,13 @@ fn Compiler.call(
     return :call_spreading(@site(arguments, destinations), register)
   }
 
+  count = u32(count_positional(arguments))
   if callee is :literal(:function(name)) and @code.function_ids.get(name) is some(target) {
-    return :call(@site(arguments, destinations), target)
+    return :call(@site(arguments, destinations), target, count)
   }
 
   register = @operand(callee)
-  :call_value(@site(arguments, destinations), register)
+  :call_value(@site(arguments, destinations), register, count)
 }
 
 // The arguments are evaluated in written order, whatever their order in the window.
@@ -290,7 +298,7 @@ fn Compiler.site(edit self, arguments: [Argument], take destinations: List<Desti
     (lowest + 1, lowest + 1)
   }
 
-  positional_count = arguments.count(argument => argument is not :named(_, _))
+  positional_count = count_positional(arguments)
   var positional = List<Operand>(), named = List<Operand>(), names = List<Text>()
   for argument in arguments {
     match argument {
@@ -332,6 +340,10 @@ fn Compiler.spread_list(edit self, list: Expression, place: Register) -> Registe
   place
 }
 
+fn count_positional(arguments: [Argument]) -> Size {
+  arguments.count(argument => argument is not :named(_, _))
+}
+
 fn has_spread(arguments: [Argument]) -> Bool { arguments.any(argument => argument is :spread(_)) }
 
 // Evaluates into consecutive new registers, and returns the first.
@@ -355,6 +367,17 @@ fn Compiler.operand(edit self, expression: Expression) -> Register fails Flaw {
 fn Compiler.list_operand(edit self, list: Expression) -> Register fails Flaw {
   if list is :variable(name) and @frame.variables.get(name) is some(register) { return register }
   @operand(list)
+}
+
+// Returns the number to add, if applying the operator to `number` comes to adding a small one.
+fn small_addend(operator: Operator, number: Int) -> i32? {
+  if operator == :add {
+    i32.of(number)
+  } else if operator == :subtract {
+    i32.of(-i128(number))
+  } else {
+    none
+  }
 }
 
 fn binary(operator: Operator, to: Register, left: Register, right: Register) -> Instruction {

@@ -48,3 +48,11 @@ test "a parameter, a result or a function can't be declared twice" {
   for _ in 0..2 { functions.define("f", [], [], []) }
   expect compile(functions) fails BuildError { flaw: :repeated_name("f"), .. }
 }
+
+test "a comparison is fused with its jump, and a small constant with its sum" {
+  code = compiled([
+    :when(:binary(:less, x(), x()), [:assign("x", :binary(:subtract, x(), :literal(:int(1))))], []),
+    :give([x()]),
+  ])
+  expect code.instructions == [:jump_unless_less(0, 0, 2), :add_small(0, 0, -1), :give(0)]
+}

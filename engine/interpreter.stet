@@ -52,6 +52,10 @@ inline fn run_from(
         (a, b) = integers(stack, base, left, right)
         stack[base + to] = :int(a.checked_add(b) else fail Problem.overflow)
       }
+      :add_small(to, left, addend) => {
+        stack[base + to] =
+          :int(integer(stack[base + left]).checked_add(addend) else fail Problem.overflow)
+      }
       :subtract(to, left, right) => {
         (a, b) = integers(stack, base, left, right)
         stack[base + to] = :int(a.checked_sub(b) else fail Problem.overflow)
@@ -98,14 +102,21 @@ inline fn run_from(
         here.address = target
         continue
       }
-      :call(site, target) => {
-        key = Key { site, target, positional_count: code.sites[site].positional_count }
+      :jump_unless_less(left, right, target) => {
+        (a, b) = integers(stack, base, left, right)
+        if a >= b {
+          here.address = target
+          continue
+        }
+      }
+      :call(site, target, positional_count) => {
+        key = Key { site, target, positional_count }
         if enter(key, edit plans, edit stack, edit here, _ => {}) is some(pause) { return pause }
         continue
       }
-      :call_value(site, callee) => {
+      :call_value(site, callee, positional_count) => {
         target = function(stack[base + callee])
-        key = Key { site, target, positional_count: code.sites[site].positional_count }
+        key = Key { site, target, positional_count }
         if enter(key, edit plans, edit stack, edit here, _ => {}) is some(pause) { return pause }
         continue
       }

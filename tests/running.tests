@@ -83,3 +83,17 @@ test "a value is never converted to another kind" {
   var machine = machine_with_main(Program.new(), [when(int(1), []), give([int(0)])])
   expect machine.run("main") fails Fault { problem: :wrong_kind(:bool, :int), .. }
 }
+
+test "a sum with a constant is exact whatever the constant's size" {
+  number = each(1, -1, (1 << 31) - 1, 1 << 31, -(1 << 31), -(1 << 31) - 1, Int.min_value() + 1)
+  expect value_of(add(int(0), int(number))) == :int(number)
+  expect value_of(subtract(int(0), int(number))) == :int(-number)
+  expect value_of(subtract(int(-1), int(Int.min_value()))) == :int(Int.max_value())
+  expect value_of(add(int(1), int(Int.max_value()))) fails Fault { problem: :overflow, .. }
+  expect value_of(subtract(int(0), int(Int.min_value()))) fails Fault { problem: :overflow, .. }
+}
+
+test "a comparison has a value outside a condition too" {
+  expect value_of(less(int(1), int(2))) == :bool(true)
+  expect value_of(less(int(2), int(2))) == :bool(false)
+}
