@@ -15,4 +15,19 @@
    worked out only once for each of those at a call site.
 5. Shuffling never overwrites a value that's still needed, whether it's an argument, a result or one
    of the caller's variables.
-6. A call that has a plan doesn't allocate.
+6. A call that has a plan doesn't allocate, unless the stack has to grow or it calls the host.
+
+## Other rules
+- Positional arguments and spread items fill parameters from the left, wherever the named ones are
+  written. A layout is the site's names and its count of positional arguments after spreading.
+- Parameters after a rest parameter can only be given by name, and the rest parameter itself can't be.
+- A default is a constant. Passing nil doesn't bring it in.
+- The callee is evaluated first. A call is checked when it's made, after all of its arguments have
+  been evaluated, so a bad call that's never reached isn't an error.
+- Only a call's first problem is reported. The order is: a callee that isn't a function, a spread of
+  something that isn't a list, too many positional arguments, an unknown or repeated name in written
+  order, a missing argument in declared order, and then a missing result.
+- A refused call saves no plan. A saved plan is never dropped.
+- The host's own call in `run` has no site, so it's bound afresh each time.
+- Overflow and division by zero are faults.
+- A list is copied to the host as a tree, so one that's held twice is copied twice.
