@@ -98,22 +98,20 @@ pub fn plan_entrance(
   // Each register that the callee will read, and where its value is now.
   var wanted = List<(Register, Operand)>()
   for slot, source in sources {
-    wanted.push(
-      (
-        frame_offset + u32(slot),
-        match source {
-          :positional(index) => operand_at(index, window, operands)
-          :named(index) => operand_at(layout.positional_count + index, window, operands)
-          :default => :constant(callee.defaults[slot] else panic("the slot has a default"))
-        },
-      )
-    )
+    operand: Operand = match source {
+      :positional(index) => operand_at(index, window, operands)
+      :named(index) => operand_at(layout.positional_count + index, window, operands)
+      :default => :constant(callee.defaults[slot] else panic("the slot has a default"))
+    }
+
+    wanted.push((frame_offset + u32(slot), operand))
   }
 
   // Every argument lies below the end of the parameters, so the register there is free until the
   // fills, when a rest parameter takes it.
   spare = frame_offset + u32(sources.size)
   if signature.has_rest {
+    // Items that are variables or constants have to be brought into the window.
     first_item = layout.positional_count - rest_size
     for index in first_item..min(layout.positional_count, operands.size) {
       wanted.push((window + u32(index), operands[index]))
