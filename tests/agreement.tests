@@ -1,12 +1,12 @@
 // Runs random programs on both the machine and the model. Each function reports its parameters to
 // the host as it starts, and so do many arguments as they're evaluated.
 import namedcalls {
-  Argument, Expression, Fault, Machine, Parameter, Program, Receiver, Statement, Value, add, assign,
-  call, equal, function, give, int, item, less, list, literal, receive, remainder, repeat_while,
+  Argument, Expression, Fault, Machine, Parameter, Receiver, Statement, Value, add, assign, call,
+  equal, function, give, int, item, less, list, literal, receive, remainder, repeat_while,
   result_at, result_named, size, subtract, variable, when,
 }
 import random
-import ./model { Function, Model }
+import ./model { Function, Model, Outcome }
 
 const names: List<Text> = ["a", "b", "c", "d"]
 
@@ -168,17 +168,9 @@ fn compare(seed: u64) -> Text {
   }
 
   note = Function { name: "note", parameters: [:required("value")], results: ["value"], body: none }
-  var model = Model { functions: generator.callees + [note] }, program = Program.new()
-  for each in model.functions {
-    if each.body is some(body) {
-      program.define(each.name, each.parameters, each.results, body)
-    } else {
-      program.declare_host(each.name, each.parameters, each.results)
-    }
-  }
-
+  var model = Model { functions: generator.callees + [note] }
   expected = Outcome.gave(model.run("main")) catch fault { :failed(fault) }
-  var machine = Machine.new(program), plan_counts = List<Int>()
+  var machine = Machine.new(model.program()), plan_counts = List<Int>()
   for _ in 0..2 {
     var seen = List<Value>()
     outcome = Outcome.gave(machine.run_with("main", [], [], (_, values) => {
@@ -200,8 +192,6 @@ fn compare(seed: u64) -> Text {
     :failed(fault) => fault.problem.name
   }
 }
-
-type Outcome = gave(List<Value>) | failed(Fault)
 
 test "the machine agrees with the model" (seed: u64) { _ = compare(seed) }
 

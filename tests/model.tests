@@ -1,7 +1,8 @@
 // A plain interpreter to compare the machine with. It walks the tree, keeps variables in a Map, and
 // binds every call afresh, so it has no registers, plans or collector.
 import namedcalls {
-  Argument, Expression, Fault, Mismatch, Operator, Parameter, Pick, Problem, Statement, Value,
+  Argument, Expression, Fault, Kind, Mismatch, Operator, Parameter, Pick, Problem, Program,
+  Statement, Value,
 }
 
 // A host function has no body.
@@ -15,12 +16,19 @@ pub data Function {
 // Host functions give their one argument back, and `seen` has each of those.
 pub data Model { functions: List<Function>, seen: List<Value> = [] }
 
-data Scope { function: Text, variables: Map<Text, Value> }
+data Scope { function: Text?, variables: Map<Text, Value> }
 
 fn Scope.fault(self, problem: Problem) -> Fault { Fault { function: @function, problem } }
 
-pub fn Model.run(edit self, name: Str) -> List<Value> fails Fault {
-  @invoke(Scope { function: "", variables: Map() }, :literal(:function(name)), [], []).1
+pub fn Model.run(
+  edit self,
+  name: Str,
+  positional: [Value] = [],
+  named: [(Str, Value)] = [],
+) -> List<Value> fails Fault {
+  arguments = positional.map(value => Argument.positional(:literal(value)))
+    + named.map(((label, value)) => Argument.named(label, :literal(value)))
+  @invoke(Scope { function: none, variables: Map() }, :literal(:function(name)), arguments, []).1
 }
 
 // `needed` is the results that the caller has no default for.
@@ -39,16 +47,16 @@ fn Model.invoke(
     }
   }
 
+  :function(name) = target else fail scope.fault(:wrong_kind(:function, kind(target)))
   var positional = List<Value>(), named = List<(Text, Value)>()
   for at, argument in arguments {
     match argument {
       :positional(_) => positional.push(values[at])
-      :named(name, _) => named.push((name, values[at]))
-      :spread(_) => positional.extend(items(values[at]))
+      :named(label, _) => named.push((label, values[at]))
+      :spread(_) => positional.extend(items(values[at]) catch problem { fail scope.fault(problem) })
     }
   }
 
-  :function(name) = target else panic("the generator only calls functions")
   function = copy (@functions.first_where(each => each.name == name) else panic("it's defined"))
   variables = bound(function.parameters, positional, named) catch mismatch {
     fail scope.fault(:mismatch(name, mismatch))
@@ -130,10 +138,10 @@ fn Model.perform(edit self, edit scope: Scope, block: [Statement]) -> List<Value
         }
       }
       :when(condition, then, otherwise) => {
-        chosen = if @evaluate(scope, condition) == :bool(true) { then } else { otherwise }
+        chosen = if @holds(scope, condition) { then } else { otherwise }
         if @perform(edit scope, chosen) is some(results) { return results }
       }
-      :repeat_while(condition, body) => while @evaluate(scope, condition) == :bool(true) {
+      :repeat_while(condition, body) => while @holds(scope, condition) {
         if @perform(edit scope, body) is some(results) { return results }
       }
       :give(results) => return results.map(each => @evaluate(scope, each))
@@ -143,35 +151,85 @@ fn Model.perform(edit self, edit scope: Scope, block: [Statement]) -> List<Value
   none
 }
 
+fn Model.holds(edit self, scope: Scope, condition: Expression) -> Bool fails Fault {
+  value = @evaluate(scope, condition)
+  :bool(truth) = value else fail scope.fault(:wrong_kind(:bool, kind(value)))
+  truth
+}
+
 fn Model.evaluate(edit self, scope: Scope, expression: Expression) -> Value fails Fault {
   match expression {
     :literal(value) => value
     :variable(name) => scope.variables.get(name) else panic("it's assigned")
-    :binary(operator, left, right) =>
-      apply(operator, @evaluate(scope, left), @evaluate(scope, right))
+    :binary(operator, left, right) => {
+      (a, b) = (@evaluate(scope, left), @evaluate(scope, right))
+      apply(operator, a, b) catch problem { fail scope.fault(problem) }
+    }
     :list(parts) => :list(parts.map(part => @evaluate(scope, part)))
-    :size(list) => :int(items(@evaluate(scope, list)).size)
+    :size(list) => {
+      value = @evaluate(scope, list)
+      :int((items(value) catch problem { fail scope.fault(problem) }).size)
+    }
     :call(callee, arguments) => @invoke(scope, callee, arguments, [:at(0)]).1[0]
   }
 }
 
-fn apply(operator: Operator, a: Value, b: Value) -> Value {
+fn apply(operator: Operator, a: Value, b: Value) -> Value fails Problem {
   match operator {
-    :add => :int(number(a) + number(b))
-    :subtract => :int(number(a) - number(b))
-    :multiply => :int(number(a) * number(b))
-    :divide => :int(number(a) / number(b))
-    :remainder => :int(number(a) % number(b))
+    :add => exact(number(a) + number(b))
+    :subtract => exact(number(a) - number(b))
+    :multiply => exact(number(a) * number(b))
+    :divide => exact(number(a) / divisor(b))
+    :remainder => exact(number(a) % divisor(b))
     :less => :bool(number(a) < number(b))
-    :equal => :bool(a == b)
-    :item => items(a)[number(b)]
+    :equal => if a is :list(_) and b is :list(_) {
+      fail Problem.lists_compared
+    } else {
+      :bool(a == b)
+    }
+    :item => {
+      (all, at) = (items(a), Int(number(b)))
+      all.get(at) else fail Problem.out_of_range(at, all.size)
+    }
   }
 }
 
-fn number(value: Value) -> Int {
-  if value is :int(n) { n } else { panic("the generator gives an int") }
+fn exact(wide: i128) -> Value fails Problem { :int(Int.of(wide) else fail Problem.overflow) }
+
+fn number(value: Value) -> i128 fails Problem {
+  if value is :int(n) { n } else { fail Problem.wrong_kind(:int, kind(value)) }
 }
 
-fn items(value: Value) -> [Value] {
-  if value is :list(all) { all } else { panic("the generator gives a list") }
+fn divisor(value: Value) -> i128 fails Problem {
+  if number(value) == 0 { fail Problem.division_by_zero }
+  number(value)
 }
+
+fn items(value: Value) -> [Value] fails Problem {
+  if value is :list(all) { all } else { fail Problem.wrong_kind(:list, kind(value)) }
+}
+
+fn kind(value: Value) -> Kind {
+  match value {
+    :nil => :nil
+    :bool(_) => :bool
+    :int(_) => :int
+    :function(_) => :function
+    :list(_) => :list
+  }
+}
+
+pub fn Model.program(self) -> Program {
+  var program = Program.new()
+  for each in @functions {
+    if each.body is some(body) {
+      program.define(each.name, each.parameters, each.results, body)
+    } else {
+      program.declare_host(each.name, each.parameters, each.results)
+    }
+  }
+
+  program
+}
+
+pub type Outcome = gave(List<Value>) | failed(Fault)
