@@ -1,9 +1,10 @@
 // A program once it's compiled. Nothing here changes while it runs.
 import ./binding { Signature }
+import ./cells { Cell }
 import ./heap { ListHeap }
 import ./shuffle { Register }
 import ./syntax { Pick }
-import ./values { Cell, FunctionId }
+import ./values { FunctionId }
 
 // An index into the instructions.
 pub type Address = u32
@@ -25,7 +26,7 @@ pub type Instruction =
   | size(Register, Register)
   | item(Register, Register, index: Register)
   // Moves a rest parameter's list to the heap, if it isn't there yet.
-  | keep_rest(Register, live_size: Register)
+  | keep_rest(Register)
   | jump(Address)
   | jump_unless(Register, Address)
   | jump_unless_less(Register, Register, Address)

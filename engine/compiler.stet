@@ -3,13 +3,14 @@
 // Registers are handed out like a stack: parameters first, then variables, then temporaries. So
 // whatever lies above an instruction's operands is dead.
 import ./binding { Signature, Slot }
+import ./cells { Cell }
 import ./code { Address, Code, Destination, Function, Instruction, Operand, Site, SiteId }
 import ./convert { to_cell }
 import ./shuffle { Register }
 import ./syntax {
   Argument, Definition, Expression, Operator, Parameter, Program, Receiver, Statement,
 }
-import ./values { Cell, Value }
+import ./values { Value }
 
 pub type Flaw =
   | repeated_name(Text)
@@ -396,7 +397,7 @@ fn binary(operator: Operator, to: Register, left: Register, right: Register) -> 
 // Returns a variable's register, with a value in it that can outlive the frame.
 fn Compiler.variable(edit self, name: Str) -> Register fails Flaw {
   register = @frame.variables.get(name) else fail Flaw.unknown_variable(name)
-  if register == @frame.rest { _ = @emit(:keep_rest(register, @frame.next_register)) }
+  if register == @frame.rest { _ = @emit(:keep_rest(register)) }
   register
 }
 

@@ -1,68 +1,114 @@
 // Holds lists, which never change once they're made. Each is a header followed by its items. The
-// header is `:int(size)`, or during a collection `:list(new_place)` once the list has been moved.
-import ./values { Cell }
+// header is the size, or during a collection the list's new cell once it has been moved. A large
+// int is kept as a list of its two halves.
+import ./cells { Cell, zero_cell }
 
 // Small heaps aren't worth collecting.
-const first_collection = 1 << 12
+const first_collection = 1 << 11
 
-// The first `permanent_size` cells never move, so code and plans can refer to them.
+// `cells[..size]` is in use, and the rest is room for new lists. The first `permanent_size` cells
+// never move, so code and plans can refer to them.
 pub type ListHeap {
   cells: List<Cell> = [],
-  old_cells: List<Cell> = [],
+  pub readonly size: Size = 0,
   permanent_size: Size = 0,
   collect_at: Size = first_collection,
 }
 
 pub fn ListHeap.new() -> ListHeap { ListHeap {} }
 
-pub fn ListHeap.size(self) -> Size { @cells.size }
-
-pub inline fn ListHeap.items(self, place: Size) -> [Cell] {
-  :int(size) = @cells[place] else panic("a list starts with its size")
-  @cells[place + 1..place + 1 + size]
+pub inline fn ListHeap.items(self, list: Cell) -> [Cell] {
+  @cells[list.place() + 1..][..@cells[list.place()].small_int()]
 }
 
+pub fn ListHeap.large_int(self, cell: Cell) -> Int {
+  halves = @items(cell)
+  (halves[0].small_int() << 32) + halves[1].small_int()
+}
+
+// Returns none if there's no room. It never allocates, and nor does `try_add_int`.
+pub inline fn ListHeap.try_add(edit self, items: [Cell]) -> Cell? {
+  place = @size
+  if place + 1 + items.size > @cells.size { return none }
+
+  @cells[place] = Cell.of_size(items.size)
+  @cells[place + 1..][..items.size].copy_from(items)
+  @size = place + 1 + items.size
+  Cell.of_list(place)
+}
+
+pub inline fn ListHeap.try_add_int(edit self, number: Int) -> Cell? {
+  Cell.of_int(number) else @try_add_large_int(number)
+}
+
+fn ListHeap.try_add_large_int(edit self, number: Int) -> Cell? {
+  list = try @try_add([Cell { bits: 2 * (number >> 32) }, Cell.of_size(number & 0xffff_ffff)])
+  Cell.of_large_int(list.place())
+}
+
+// How many items' worth of room a large int takes.
+pub const large_int_size = 2
+
 pub fn ListHeap.add(edit self, items: [Cell]) -> Cell {
-  place = @cells.size
-  @cells.push(:int(items.size))
-  @cells.extend(items)
-  :list(place)
+  @make_room(items.size)
+  @try_add(items) else panic("there's room")
+}
+
+pub inline fn ListHeap.add_int(edit self, number: Int) -> Cell {
+  if Cell.of_int(number) is some(cell) { return cell }
+  @make_room(large_int_size)
+  @try_add_large_int(number) else panic("there's room")
+}
+
+// Makes room for a list of that size. The room runs out by the time that a collection is due.
+pub fn ListHeap.make_room(edit self, item_count: Size) {
+  needed = @size + 1 + item_count
+  if needed > @cells.size {
+    @cells.grow_to(max(needed, min(2 * needed, @collect_at)), zero_cell)
+  }
 }
 
 // Keeps every list so far for good.
-pub fn ListHeap.make_permanent(edit self) { @permanent_size = @cells.size }
+pub fn ListHeap.make_permanent(edit self) {
+  @permanent_size = @size
+  @collect_at = @size + first_collection
+}
 
-// If enough has been added since last time, frees each list that `stack[..live_size]` doesn't
-// reach. The rest of the stack is cleared, so that no register is left pointing at freed memory.
-pub fn ListHeap.collect_if_due(edit self, edit stack: [Cell], live_size: Size) {
-  if @cells.size < @collect_at { return }
+pub inline fn ListHeap.is_due(self, item_count: Size = 0) -> Bool {
+  @size + item_count >= @collect_at
+}
 
-  swap(edit @cells, edit @old_cells)
-  @cells.clear()
-  @cells.extend(@old_cells[..@permanent_size])
-  for edit cell in stack[..live_size] { cell = @moved(cell) }
-  stack[live_size..].fill(:nil)
+// Frees each list that `stack[..live_size]` doesn't reach. The rest of the stack is cleared, so
+// that no register is left pointing at freed memory.
+pub fn ListHeap.collect(edit self, edit stack: [Cell], live_size: Size) {
+  var kept = List<Cell>()
+  for edit cell in stack[..live_size] { cell = @moved(cell, edit kept) }
+  stack[live_size..].fill(zero_cell)
 
   // The lists that have been moved are the queue of work, so deep nesting needs no recursion.
-  var scanned = @permanent_size
-  while scanned < @cells.size {
+  var scanned = 0
+  while scanned < kept.size {
     // allow(may-not-terminate): each list is moved at most once.
-    @cells[scanned] = @moved(@cells[scanned])
+    kept[scanned] = @moved(kept[scanned], edit kept)
     scanned += 1
   }
 
+  @size = @permanent_size + kept.size
+  @cells[@permanent_size..@size].copy_from(kept)
+
   // The next collection waits until its cost is covered by the cells that have been added.
-  @collect_at = first_collection + 2 * @cells.size + stack.size
+  @collect_at = @size + first_collection + kept.size + stack.size
 }
 
 // Returns what a cell should hold after the collection, and moves its list if that's still to do.
-fn ListHeap.moved(edit self, cell: Cell) -> Cell {
-  :list(place) = cell else return cell
-  if place < @permanent_size { return cell }
+inline fn ListHeap.moved(edit self, cell: Cell, edit kept: List<Cell>) -> Cell {
+  if not cell.is_in_heap() or cell.place() < @permanent_size { return cell }
 
-  :int(size) = @old_cells[place] else return @old_cells[place]
-  new_place = @cells.size
-  @cells.extend(@old_cells[place..place + 1 + size])
-  @old_cells[place] = :list(new_place)
-  :list(new_place)
+  header = @cells[cell.place()]
+  if header.is_in_heap() { return header }
+
+  moved = cell.moved_to(@permanent_size + kept.size)
+  kept.extend(@cells[cell.place()..][..1 + header.small_int()])
+  @cells[cell.place()] = moved
+  moved
 }

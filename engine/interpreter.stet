@@ -1,29 +1,32 @@
 // The machine's inner loop. It never allocates: when it needs something, it pauses, and the machine
 // deals with that and starts it again.
+import hint
+import ./cells { Cell, false_cell, true_cell }
 import ./code { Address, Code, Site }
 import ./faults { Problem }
-import ./heap { ListHeap }
+import ./heap { ListHeap, large_int_size }
+import ./links { host_link, link_to_plan, plan_of }
 import ./plans { Key, Plans }
 import ./shuffle { Register }
-import ./values { Cell, FunctionId }
+import ./values { FunctionId }
 
 // The instruction to run next, and where its frame starts on the stack.
 pub data Position { address: Address, base: Size }
 
 // An instruction that needs something has changed nothing yet, so it can be run again. The machine
-// carries out `make_list` and `ask_host` itself.
+// carries out `ask_host` itself.
 pub type Pause =
   | finished(first_result: Register)
   | failed(Problem)
   | needs_plan(Key)
   | needs_stack(Size)
-  | make_list(to: Size, first_item: Size, size: Size, live_size: Size)
+  | needs_heap(item_count: Size)
   | ask_host(first_value: Size, count: Size)
 
 // Runs until it has to pause, and leaves `position` at the instruction that paused.
 pub fn execute(
   code: Code,
-  heap: ListHeap,
+  edit heap: ListHeap,
   edit plans: Plans,
   edit stack: [Cell],
   edit position: Position,
@@ -31,7 +34,10 @@ pub fn execute(
   claim never allocates
 
   var here = position
-  pause = run_from(edit here, code, heap, edit plans, edit stack) catch problem { :failed(problem) }
+  pause = run_from(edit here, code, edit heap, edit plans, edit stack) catch problem {
+    :failed(problem)
+  }
+
   position = here
   pause
 }
@@ -39,7 +45,7 @@ pub fn execute(
 inline fn run_from(
   edit here: Position,
   code: Code,
-  heap: ListHeap,
+  edit heap: ListHeap,
   edit plans: Plans,
   edit stack: [Cell],
 ) -> Pause fails Problem {
@@ -49,49 +55,57 @@ inline fn run_from(
       :load(to, constant) => stack[base + to] = code.constants[constant]
       :move(to, from) => stack[base + to] = stack[base + from]
       :add(to, left, right) => {
-        (a, b) = integers(stack, base, left, right)
-        stack[base + to] = :int(a.checked_add(b) else fail Problem.overflow)
+        (a, b) = integers(stack, base, left, right, heap)
+        sum = a.checked_add(b) else fail Problem.overflow
+        stack[base + to] = heap.try_add_int(sum) else return :needs_heap(large_int_size)
       }
       :add_small(to, left, addend) => {
-        stack[base + to] =
-          :int(integer(stack[base + left]).checked_add(addend) else fail Problem.overflow)
+        sum = integer(stack[base + left], heap).checked_add(addend) else fail Problem.overflow
+        stack[base + to] = heap.try_add_int(sum) else return :needs_heap(large_int_size)
       }
       :subtract(to, left, right) => {
-        (a, b) = integers(stack, base, left, right)
-        stack[base + to] = :int(a.checked_sub(b) else fail Problem.overflow)
+        (a, b) = integers(stack, base, left, right, heap)
+        difference = a.checked_sub(b) else fail Problem.overflow
+        stack[base + to] = heap.try_add_int(difference) else return :needs_heap(large_int_size)
       }
       :multiply(to, left, right) => {
-        (a, b) = integers(stack, base, left, right)
-        stack[base + to] = :int(a.checked_mul(b) else fail Problem.overflow)
+        (a, b) = integers(stack, base, left, right, heap)
+        product = a.checked_mul(b) else fail Problem.overflow
+        stack[base + to] = heap.try_add_int(product) else return :needs_heap(large_int_size)
       }
       :divide(to, left, right) => {
-        (a, b) = integers(stack, base, left, right)
+        (a, b) = integers(stack, base, left, right, heap)
         if b == 0 { fail Problem.division_by_zero }
-        stack[base + to] = :int(a.checked_div(b) else fail Problem.overflow)
+        quotient = a.checked_div(b) else fail Problem.overflow
+        stack[base + to] = heap.try_add_int(quotient) else return :needs_heap(large_int_size)
       }
       :remainder(to, left, right) => {
-        (a, b) = integers(stack, base, left, right)
+        (a, b) = integers(stack, base, left, right, heap)
         if b == 0 { fail Problem.division_by_zero }
 
         // The smallest Int divided by -1 overflows, though its remainder doesn't.
-        stack[base + to] = :int(if b == -1 { 0 } else { a % b })
+        left_over = if b == -1 { 0 } else { a % b }
+        stack[base + to] = heap.try_add_int(left_over) else return :needs_heap(large_int_size)
       }
       :less(to, left, right) => {
-        (a, b) = integers(stack, base, left, right)
-        stack[base + to] = :bool(a < b)
+        (a, b) = integers(stack, base, left, right, heap)
+        stack[base + to] = Cell.of_bool(a < b)
       }
       :equal(to, left, right) =>
-        stack[base + to] = :bool(are_equal(stack[base + left], stack[base + right]))
+        stack[base + to] = Cell.of_bool(are_equal(stack[base + left], stack[base + right], heap))
       :list(to, first_item, size) => {
-        return :make_list(base + to, base + first_item, size, base + first_item + size)
+        stack[base + to] =
+          heap.try_add(stack[base + first_item..][..size]) else return :needs_heap(size)
       }
-      :keep_rest(rest, live_size) => if stack[base + rest] is :rest(distance, size) {
-        return :make_list(base + rest, base - distance, size, base + live_size)
+      :keep_rest(rest) => if stack[base + rest].is_rest() {
+        cells = rest_items(stack[base + rest], stack, base)
+        stack[base + rest] = heap.try_add(cells) else return :needs_heap(cells.size)
       }
-      :size(to, list) => stack[base + to] = :int(items(stack[base + list], heap, stack, base).size)
+      :size(to, list) =>
+        stack[base + to] = Cell.of_size(items(stack[base + list], heap, stack, base).size)
       :item(to, list, index) => {
         cells = items(stack[base + list], heap, stack, base)
-        at = integer(stack[base + index])
+        at = integer(stack[base + index], heap)
         stack[base + to] = cells.get(at) else fail Problem.out_of_range(at, cells.size)
       }
       :jump(target) => {
@@ -103,7 +117,7 @@ inline fn run_from(
         continue
       }
       :jump_unless_less(left, right, target) => {
-        (a, b) = integers(stack, base, left, right)
+        (a, b) = integers(stack, base, left, right, heap)
         if a >= b {
           here.address = target
           continue
@@ -136,8 +150,8 @@ inline fn run_from(
       }
       :ask_host(first_value, count) => return :ask_host(base + first_value, count)
       :give(first_result) => {
-        :link(id) = stack[base - 1] else return :finished(first_result)
-        plan = plans.all[id]
+        if stack[base - 1] == host_link { return :finished(first_result) }
+        plan = plans.all[plan_of(stack[base - 1])]
         here = Position { address: plan.resume, base: base - plan.entrance.frame_offset }
         plan.results.replay(edit stack, here.base, base + first_result)
         continue
@@ -165,7 +179,7 @@ inline fn enter(
   prepare(edit stack)
   plan.entrance.shuffle.replay(edit stack, here.base, here.base)
   here = Position { address: plan.entry, base: here.base + plan.entrance.frame_offset }
-  stack[here.base - 1] = :link(id)
+  stack[here.base - 1] = link_to_plan(id)
   none
 }
 
@@ -189,12 +203,15 @@ inline fn spread(site: Site, heap: ListHeap, edit stack: [Cell], base: Size) {
     match operand {
       :register(from) => put(stack[base + from], edit stack, edit to)
       :constant(value) => put(value, edit stack, edit to)
-      :spread(list) => match stack[base + list] {
-        :list(place) => for item in heap.items(place) { put(item, edit stack, edit to) }
-        :rest(distance, size) => for at in 0..size {
-          put(stack[base - distance + at], edit stack, edit to)
+      :spread(list) => {
+        cell = stack[base + list]
+        if cell.is_rest() {
+          for at in 0..cell.rest_size() {
+            put(stack[base - cell.rest_distance() + at], edit stack, edit to)
+          }
+        } else {
+          for item in heap.items(cell) { put(item, edit stack, edit to) }
         }
-        else => panic("spread_count has checked that it's a list")
       }
     }
   }
@@ -205,36 +222,50 @@ inline fn put(cell: Cell, edit stack: [Cell], edit to: Size) {
   to += 1
 }
 
-inline fn integers(stack: [Cell], base: Size, left: Register, right: Register) -> (Int, Int)
-    fails Problem {
-  (integer(stack[base + left]), integer(stack[base + right]))
+inline fn integers(
+  stack: [Cell],
+  base: Size,
+  left: Register,
+  right: Register,
+  heap: ListHeap,
+) -> (Int, Int) fails Problem {
+  (integer(stack[base + left], heap), integer(stack[base + right], heap))
 }
 
-inline fn integer(cell: Cell) -> Int fails Problem {
-  :int(number) = cell else fail Problem.wrong_kind(:int, cell.kind())
-  number
+inline fn integer(cell: Cell, heap: ListHeap) -> Int fails Problem {
+  if cell.is_small_int() { return cell.small_int() }
+
+  hint.cold_path()
+  if not cell.is_large_int() { fail Problem.wrong_kind(:int, cell.kind()) }
+  heap.large_int(cell)
 }
 
 inline fn truth(cell: Cell) -> Bool fails Problem {
-  :bool(is_true) = cell else fail Problem.wrong_kind(:bool, cell.kind())
-  is_true
+  if cell != true_cell and cell != false_cell { fail Problem.wrong_kind(:bool, cell.kind()) }
+  cell == true_cell
 }
 
 inline fn function(cell: Cell) -> FunctionId fails Problem {
-  :function(id) = cell else fail Problem.wrong_kind(:function, cell.kind())
-  id
+  if not cell.is_function() { fail Problem.wrong_kind(:function, cell.kind()) }
+  cell.function()
 }
 
 inline fn items(cell: Cell, heap: ListHeap, stack: [Cell], base: Size) -> [Cell] fails Problem {
-  match cell {
-    :list(place) => heap.items(place)
-    :rest(distance, size) => stack[base - distance..][..size]
-    else => fail Problem.wrong_kind(:list, cell.kind())
-  }
+  if cell.is_list() { return heap.items(cell) }
+  if not cell.is_rest() { fail Problem.wrong_kind(:list, cell.kind()) }
+  rest_items(cell, stack, base)
 }
 
-inline fn are_equal(a: Cell, b: Cell) -> Bool fails Problem {
+inline fn rest_items(rest: Cell, stack: [Cell], base: Size) -> [Cell] {
+  stack[base - rest.rest_distance()..][..rest.rest_size()]
+}
+
+inline fn are_equal(a: Cell, b: Cell, heap: ListHeap) -> Bool fails Problem {
   // Comparing their places would call two lists with the same items unequal.
-  if a is :list(_) and b is :list(_) { fail Problem.lists_compared }
-  a == b
+  if a.is_list() and b.is_list() { fail Problem.lists_compared }
+  if a.is_large_int() and b.is_large_int() {
+    heap.large_int(a) == heap.large_int(b)
+  } else {
+    a == b
+  }
 }

@@ -1,20 +1,22 @@
 // Owns a running program's memory, and does whatever the interpreter pauses for.
 import ./binding { Layout }
+import ./cells { Cell, zero_cell }
 import ./code { Code }
 import ./compiler { BuildError, compile }
 import ./convert { to_cell, to_value }
 import ./faults { Fault, Problem }
 import ./heap { ListHeap }
 import ./interpreter { Position, execute }
+import ./links { host_link }
 import ./plans { Plans, plan_entrance }
 import ./syntax { Program }
-import ./values { Cell, Value }
+import ./values { Value }
 
 // Small enough that an offset into the stack fits in a Register.
 pub type StackLimit = Int where 0 <= it <= 1 << 30
 
 pub data Options {
-  // Stops runaway recursion. It counts registers, of 9 bytes each, and the stack only grows as
+  // Stops runaway recursion. It counts registers, of 8 bytes each, and the stack only grows as
   // it's needed.
   max_stack: StackLimit = 1 << 22,
   // How deeply lists may be nested in a value that's given to the host. Copying one is recursive.
@@ -93,13 +95,12 @@ fn Machine.enter(edit self, name: Str, positional: [Value], named: [(Str, Value)
 
   entrance = plan_entrance(@code.functions[id], layout, u32(window))
   @grow_stack(entrance.stack_needed)
-  @heap.collect_if_due(edit @stack, 0)
+  if @heap.is_due() { @heap.collect(edit @stack, 0) }
   for at, value in positional { @store(window + at, value) }
   for at, (_, value) in named { @store(window + positional.size + at, value) }
   entrance.shuffle.replay(edit @stack, 0, 0)
 
-  // The first frame is the one that has no link.
-  @stack[entrance.frame_offset - 1] = :nil
+  @stack[entrance.frame_offset - 1] = host_link
   Position { address: @code.functions[id].entry, base: entrance.frame_offset }
 }
 
@@ -108,14 +109,14 @@ type Stop = finished(List<Value>) | asking(first: Size, values: List<Value>)
 // Runs until the program has finished, or needs the host.
 fn Machine.resume(edit self, edit position: Position) -> Stop fails Problem {
   loop {
-    match execute(@code, @heap, edit @plans, edit @stack, edit position) {
+    match execute(@code, edit @heap, edit @plans, edit @stack, edit position) {
       :finished(first) => {
         return :finished(
           @load(position.base + first, @code.function_at(position.address).results.size)
         )
       }
       :ask_host(first, count) => {
-        @heap.collect_if_due(edit @stack, first + count)
+        if @heap.is_due() { @heap.collect(edit @stack, first + count) }
         return :asking(first, @load(first, count))
       }
       :failed(problem) => fail problem
@@ -125,10 +126,10 @@ fn Machine.resume(edit self, edit position: Position) -> Stop fails Problem {
         @plans.add(@code, key)
       }
       :needs_stack(size) => @grow_stack(size)
-      :make_list(to, first_item, size, live_size) => {
-        @heap.collect_if_due(edit @stack, live_size)
-        @stack[to] = @heap.add(@stack[first_item..first_item + size])
-        position.address += 1
+      :needs_heap(item_count) => {
+        frame_end = position.base + @code.function_at(position.address).frame_size
+        if @heap.is_due(item_count) { @heap.collect(edit @stack, frame_end) }
+        @heap.make_room(item_count)
       }
     }
   }
@@ -148,7 +149,9 @@ fn Machine.check_room(self, needed: Size) fails Problem {
 
 fn Machine.grow_stack(edit self, needed: Size) fails Problem {
   @check_room(needed)
-  if needed > @stack.size { @stack.grow_to(min(2 * needed, @options.max_stack), :nil) }
+  if needed > @stack.size {
+    @stack.grow_to(min(2 * needed, @options.max_stack), zero_cell)
+  }
 }
 
 fn Machine.store(edit self, at: Size, value: Value) fails Problem {

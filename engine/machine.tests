@@ -11,7 +11,7 @@ test "memory doesn't grow with the lists that a machine has finished with" {
   var machine = Machine.new(program)
   for n in 0..5000 {
     _ = machine.run("wrap", [:list([:int(n)])])
-    expect machine.heap.size() < 5000
+    expect machine.heap.size < 5000
   }
 }
 
@@ -33,5 +33,5 @@ test "a rest parameter that's only measured, indexed or spread makes no list" {
   )
   var machine = Machine.new(program)
   expect machine.run("forward", [:int(1), :int(2), :int(3)]) == [:int(3)]
-  expect machine.heap.size() == 0
+  expect machine.heap.size == 0
 }

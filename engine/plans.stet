@@ -1,10 +1,11 @@
 // Works out the moves that a call needs, and remembers them.
 import ./binding { Layout, bind }
+import ./cells { Cell }
 import ./code { Address, Code, Destination, Function, Operand, SiteId }
 import ./faults { Problem }
 import ./shuffle { Fill, Move, Register, Shuffle, in_safe_order }
 import ./syntax { Pick }
-import ./values { Cell, FunctionId, PlanId }
+import ./values { FunctionId, PlanId }
 
 // All that a plan depends on. A site's names never change, so the count completes the layout.
 pub data Key { site: SiteId, target: FunctionId, positional_count: Size }
@@ -118,7 +119,7 @@ pub fn plan_entrance(
     }
 
     distance = if rest_size == 0 { 0 } else { frame_offset - window - u32(first_item) }
-    wanted.push((spare, :constant(:rest(distance, u32(rest_size)))))
+    wanted.push((spare, :constant(Cell.of_rest(distance, rest_size))))
   }
 
   Entrance {

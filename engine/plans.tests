@@ -1,3 +1,4 @@
+import ./cells { nil_cell }
 import ./compiler { compile }
 import ./syntax { Argument, Expression, Program }
 
@@ -29,7 +30,7 @@ test "arguments that are computed in their parameters' order need no moves" {
 
 test "variables and constants go straight to their parameters" {
   expect shuffle_of([:named("b", :variable("x")), :named("a", :literal(:nil))])
-    == Shuffle<Cell> { moves: [Move { to: 4, from: 0 }], fills: [Fill { to: 3, value: :nil }] }
+    == Shuffle<Cell> { moves: [Move { to: 4, from: 0 }], fills: [Fill { to: 3, value: nil_cell }] }
 }
 
 test "a computed argument moves away before a variable takes its register" {

@@ -1,0 +1,70 @@
+// Values as the machine stores them, in one word each.
+import ./values { FunctionId, Kind }
+
+// It owns no memory, so a move is a plain copy. Its low bits say what it is:
+//
+//     ...0  an int that fits in 63 bits, doubled
+//     0001  a list, by its place in the heap
+//     0101  a function, by its id
+//     1001  a larger int, by its place in the heap
+//     1101  nil, false or true
+//     ..11  a rest parameter's list, whose items are still where the caller put them
+pub data Cell { bits: Int }
+
+const tag_bits = 4
+const list_tag = 0b0001
+const function_tag = 0b0101
+const large_int_tag = 0b1001
+
+pub const zero_cell = Cell { bits: 0 }
+pub const nil_cell = Cell { bits: 0b00_1101 }
+pub const false_cell = Cell { bits: 0b01_1101 }
+pub const true_cell = Cell { bits: 0b10_1101 }
+
+// Returns none for an int that needs all 64 bits.
+pub inline fn Cell.of_int(number: Int) -> Cell? { Cell { bits: try number.checked_add(number) } }
+
+pub inline fn Cell.of_size(size: Size) -> Cell { Cell { bits: 2 * size } }
+
+pub inline fn Cell.of_bool(truth: Bool) -> Cell {
+  Cell { bits: false_cell.bits + (Int(truth) << tag_bits) }
+}
+
+pub inline fn Cell.of_function(id: FunctionId) -> Cell { tagged(id, function_tag) }
+pub inline fn Cell.of_list(place: Size) -> Cell { tagged(place, list_tag) }
+pub inline fn Cell.of_large_int(place: Size) -> Cell { tagged(place, large_int_tag) }
+
+inline fn tagged(number: Size, tag: u8) -> Cell { Cell { bits: (number << tag_bits) + tag } }
+
+// The items start `distance` registers below the frame. The cell never leaves that frame.
+pub fn Cell.of_rest(distance: Size, size: Size) -> Cell {
+  require distance < 1 << 31, size < 1 << 31
+
+  Cell { bits: Int.wrap(u64(distance) << 33 | u64(size) << 2 | 0b11) }
+}
+
+pub inline fn Cell.is_small_int(self) -> Bool { @bits & 1 == 0 }
+pub inline fn Cell.is_large_int(self) -> Bool { @tag() == large_int_tag }
+pub inline fn Cell.is_function(self) -> Bool { @tag() == function_tag }
+pub inline fn Cell.is_list(self) -> Bool { @tag() == list_tag }
+pub inline fn Cell.is_rest(self) -> Bool { @bits & 0b11 == 0b11 }
+
+// Whether it's a list or a large int.
+pub inline fn Cell.is_in_heap(self) -> Bool { @bits & 0b111 == list_tag }
+
+inline fn Cell.tag(self) -> Int { @bits & 0b1111 }
+
+pub inline fn Cell.small_int(self) -> Int { @bits >> 1 }
+pub inline fn Cell.function(self) -> FunctionId { u32.wrap(@bits >> tag_bits) }
+pub inline fn Cell.place(self) -> Int { Int(u64.wrap(@bits) >> tag_bits) }
+pub inline fn Cell.rest_distance(self) -> Size { Int(u64.wrap(@bits) >> 33) }
+pub inline fn Cell.rest_size(self) -> Size { u32.wrap(@bits >> 2) & 0x7fff_ffff }
+
+// The same list or large int, at another place.
+pub inline fn Cell.moved_to(self, place: Size) -> Cell { tagged(place, u8(@tag())) }
+
+pub fn Cell.kind(self) -> Kind {
+  if @is_small_int() or @is_large_int() { return :int }
+  if @is_list() or @is_rest() { return :list }
+  if @is_function() { :function } else if self == nil_cell { :nil } else { :bool }
+}
