@@ -6,6 +6,9 @@ import ./shuffle { Register }
 import ./syntax { Pick }
 import ./values { FunctionId }
 
+// The instruction to run next, and where its frame starts on the stack.
+pub data Position { address: Address, base: Size }
+
 // An index into the instructions.
 pub type Address = u32
 pub type SiteId = u32
@@ -30,6 +33,7 @@ pub type Instruction =
   | jump(Address)
   | jump_unless(Register, Address)
   | jump_unless_less(Register, Register, Address)
+  | jump_unless_equal(Register, Register, Address)
   | call(SiteId, FunctionId, positional_count: u32)
   | call_value(SiteId, callee: Register, positional_count: u32)
   | call_spreading(SiteId, callee: Register)
@@ -71,6 +75,8 @@ pub data Destination { to: Register, pick: Pick, default: Cell? = none }
 
 pub data Code {
   instructions: List<Instruction> = [],
+  // For each instruction, whether its result is only there for one later instruction to read.
+  is_temporary: List<Bool> = [],
   constants: List<Cell> = [],
   constant_lists: ListHeap = ListHeap.new(),
   sites: List<Site> = [],

@@ -225,7 +225,16 @@ fn Compiler.give(edit self, results: [Expression]) fails Flaw {
 fn Compiler.jump_unless(edit self, condition: Expression) -> Address fails Flaw {
   first_free = @frame.next_register
   jump: Instruction = match condition {
-    :binary(:less, left, right) => :jump_unless_less(@operand(left), @operand(right), 0)
+    :binary(:less, left, right) => {
+      (a, b) = @operands(left, right)
+      :jump_unless_less(a, b, 0)
+    }
+    :binary(:equal, left, right) => {
+      // The result's register isn't used, but it counts toward `max_stack`.
+      _ = @reserve(1)
+      (a, b) = @operands(left, right)
+      :jump_unless_equal(a, b, 0)
+    }
     else => :jump_unless(@operand(condition), 0)
   }
 
@@ -240,6 +249,7 @@ fn Compiler.land(edit self, jump_at: Address) {
     :jump(_) => :jump(here)
     :jump_unless(condition, _) => :jump_unless(condition, here)
     :jump_unless_less(left, right, _) => :jump_unless_less(left, right, here)
+    :jump_unless_equal(left, right, _) => :jump_unless_equal(left, right, here)
     else => panic("only a jump can land")
   }
 }
@@ -255,7 +265,7 @@ fn Compiler.evaluate(edit self, expression: Expression, to: Register) fails Flaw
     :binary(operator, left, :literal(:int(number)))
       if small_addend(operator, number) is some(addend) => :add_small(to, @operand(left), addend)
     :binary(:item, list, index) => :item(to, @list_operand(list), @operand(index))
-    :binary(operator, left, right) => binary(operator, to, @operand(left), @operand(right))
+    :binary(operator, left, right) => binary(operator, to, @operands(left, right))
     :list(items) => :list(to, @evaluate_all(items), u32(items.size))
     :size(list) => :size(to, @list_operand(list))
     :call(callee, arguments) => @call(callee, arguments, [Destination { to, pick: :at(0) }])
@@ -360,8 +370,23 @@ fn Compiler.operand(edit self, expression: Expression) -> Register fails Flaw {
   if expression is :variable(name) { return @variable(name) }
 
   register = @reserve(1)
-  @evaluate(expression, register)
+  @evaluate_temporary(expression, register)
   register
+}
+
+// A constant is loaded last, where it can be joined to the instruction that reads it.
+fn Compiler.operands(edit self, left: Expression, right: Expression) -> (Register, Register)
+    fails Flaw {
+  :literal(value) = left else return (@operand(left), @operand(right))
+  (constant, first) = (@constant(value), @reserve(1))
+  second = @operand(right)
+  @code.is_temporary[@emit(:load(first, constant))] = true
+  (first, second)
+}
+
+fn Compiler.evaluate_temporary(edit self, expression: Expression, to: Register) fails Flaw {
+  @evaluate(expression, to)
+  @code.is_temporary[@here() - 1] = true
 }
 
 // Like `operand`, for a list that's only read, so that a rest parameter can stay on the stack.
@@ -381,7 +406,8 @@ fn small_addend(operator: Operator, number: Int) -> i32? {
   }
 }
 
-fn binary(operator: Operator, to: Register, left: Register, right: Register) -> Instruction {
+fn binary(operator: Operator, to: Register, operands: (Register, Register)) -> Instruction {
+  (left, right) = operands
   match operator {
     :add => :add(to, left, right)
     :subtract => :subtract(to, left, right)
@@ -424,5 +450,6 @@ fn Compiler.here(self) -> Address { u32(@code.instructions.size) }
 fn Compiler.emit(edit self, instruction: Instruction) -> Address {
   address = @here()
   @code.instructions.push(instruction)
+  @code.is_temporary.push(false)
   address
 }

@@ -2,16 +2,15 @@
 // deals with that and starts it again.
 import hint
 import ./cells { Cell, false_cell, true_cell }
-import ./code { Address, Code, Site }
+import ./code { Code, Position, Site }
 import ./faults { Problem }
 import ./heap { ListHeap, large_int_size }
 import ./links { host_link, link_to_plan, plan_of }
 import ./plans { Key, Plans }
 import ./shuffle { Register }
+import ./stepper { run_steps }
+import ./steps { Steps, no_step, view_size }
 import ./values { FunctionId }
-
-// The instruction to run next, and where its frame starts on the stack.
-pub data Position { address: Address, base: Size }
 
 // An instruction that needs something has changed nothing yet, so it can be run again. The machine
 // carries out `ask_host` itself.
@@ -26,6 +25,7 @@ pub type Pause =
 // Runs until it has to pause, and leaves `position` at the instruction that paused.
 pub fn execute(
   code: Code,
+  steps: Steps,
   edit heap: ListHeap,
   edit plans: Plans,
   edit stack: [Cell],
@@ -34,7 +34,7 @@ pub fn execute(
   claim never allocates
 
   var here = position
-  pause = run_from(edit here, code, edit heap, edit plans, edit stack) catch problem {
+  pause = run_from(edit here, code, steps, edit heap, edit plans, edit stack) catch problem {
     :failed(problem)
   }
 
@@ -45,11 +45,15 @@ pub fn execute(
 inline fn run_from(
   edit here: Position,
   code: Code,
+  steps: Steps,
   edit heap: ListHeap,
   edit plans: Plans,
   edit stack: [Cell],
 ) -> Pause fails Problem {
   loop {
+    first = steps.starting_at[here.address]
+    if first != no_step { here = run_steps(steps, first, here.base, edit stack) }
+
     base = here.base
     match code.instructions[here.address] {
       :load(to, constant) => stack[base + to] = code.constants[constant]
@@ -123,6 +127,14 @@ inline fn run_from(
           continue
         }
       }
+      :jump_unless_equal(left, right, target) => if not are_equal(
+        stack[base + left],
+        stack[base + right],
+        heap,
+      ) {
+        here.address = target
+        continue
+      }
       :call(site, target, positional_count) => {
         key = Key { site, target, positional_count }
         if enter(key, edit plans, edit stack, edit here, _ => {}) is some(pause) { return pause }
@@ -174,7 +186,7 @@ inline fn enter(
   id = plans.find(key) else return :needs_plan(key)
   plan = plans.all[id]
   needed = here.base + plan.entrance.stack_needed
-  if needed > stack.size { return :needs_stack(needed) }
+  if needed > stack.size - view_size { return :needs_stack(needed) }
 
   prepare(edit stack)
   plan.entrance.shuffle.replay(edit stack, here.base, here.base)

@@ -1,14 +1,16 @@
 // Owns a running program's memory, and does whatever the interpreter pauses for.
 import ./binding { Layout }
 import ./cells { Cell, zero_cell }
-import ./code { Code }
+import ./code { Code, Position }
 import ./compiler { BuildError, compile }
 import ./convert { to_cell, to_value }
 import ./faults { Fault, Problem }
+import ./grouping { steps_for }
 import ./heap { ListHeap }
-import ./interpreter { Position, execute }
+import ./interpreter { execute }
 import ./links { host_link }
 import ./plans { Plans, plan_entrance }
+import ./steps { Steps, view_size }
 import ./syntax { Program }
 import ./values { Value }
 
@@ -25,15 +27,23 @@ pub data Options {
 
 pub type Machine {
   code: Code,
+  steps: Steps,
   options: Options,
   plans: Plans,
   heap: ListHeap,
+  // No frame reaches into its last `view_size` registers.
   stack: List<Cell> = [],
 }
 
 pub fn Machine.new(program: Program, options: Options = Options {}) -> Machine fails BuildError {
   code = compile(program)
-  Machine { plans: Plans.new(code.sites.size), heap: code.constant_lists, code, options }
+  Machine {
+    steps: steps_for(code),
+    plans: Plans.new(code.sites.size),
+    heap: code.constant_lists,
+    code,
+    options,
+  }
 }
 
 // How many bindings have been worked out and saved.
@@ -109,7 +119,7 @@ type Stop = finished(List<Value>) | asking(first: Size, values: List<Value>)
 // Runs until the program has finished, or needs the host.
 fn Machine.resume(edit self, edit position: Position) -> Stop fails Problem {
   loop {
-    match execute(@code, edit @heap, edit @plans, edit @stack, edit position) {
+    match execute(@code, @steps, edit @heap, edit @plans, edit @stack, edit position) {
       :finished(first) => {
         return :finished(
           @load(position.base + first, @code.function_at(position.address).results.size)
@@ -149,8 +159,8 @@ fn Machine.check_room(self, needed: Size) fails Problem {
 
 fn Machine.grow_stack(edit self, needed: Size) fails Problem {
   @check_room(needed)
-  if needed > @stack.size {
-    @stack.grow_to(min(2 * needed, @options.max_stack), zero_cell)
+  if needed > @stack.size - view_size {
+    @stack.grow_to(min(2 * needed, @options.max_stack) + view_size, zero_cell)
   }
 }
 

@@ -1,0 +1,175 @@
+// Joins a function's instructions into the formulas and exits that steps are made of.
+import ./cells { Cell }
+import ./code { Address, Code, Instruction }
+import ./formulas { Divisor, DivisorId, Formula, Modulus, Near, Term, no_divisor }
+import ./shuffle { Register }
+import ./steps { Test }
+
+// The instructions in `start..end`. Nothing jumps into the middle of one.
+pub data Piece { start: Address, end: Address, action: Action }
+
+pub type Action =
+  | formula(Formula)
+  | jump(Address)
+  | branch(Test, if_true: Address, if_false: Address)
+  // The interpreter runs it, and goes on at one of these addresses.
+  | leave(List<Address>)
+
+// `divisors` are shared by all of a program's functions.
+pub type Joiner {
+  pieces: List<Piece> = [],
+  // Where the piece that's being made starts.
+  start: Address = 0,
+  divisors: Map<Divisor, DivisorId> = Map.of_pairs([(no_divisor, 0)]),
+}
+
+pub fn Joiner.new() -> Joiner { Joiner {} }
+
+pub fn Joiner.divisor_table(self) -> List<Divisor> { @divisors.keys() }
+
+// Every register in `first..end` has to be near.
+pub fn Joiner.join(edit self, code: Code, first: Address, end: Address) -> List<Piece> {
+  for address in first..end {
+    @start = address
+    action = @action(code, address)
+    @pieces.push(Piece { start: @start, end: address + 1, action })
+  }
+
+  @pieces.take()
+}
+
+fn Joiner.action(edit self, code: Code, address: Address) -> Action {
+  instruction = code.instructions[address]
+  if @formula(code, instruction) is some(formula) { return :formula(@widened(code, formula)) }
+
+  match instruction {
+    :jump(target) => :jump(target)
+    :jump_unless_less(left, right, target) => @less(code, u8(left), u8(right), address + 1, target)
+    :jump_unless_equal(left, right, target) =>
+      @equal(code, u8(left), u8(right), address + 1, target)
+    :jump_unless(_, target) => :leave([address + 1, target])
+    :give(_) => :leave([])
+    else => :leave([address + 1])
+  }
+}
+
+fn Joiner.formula(edit self, code: Code, instruction: Instruction) -> Formula? {
+  match instruction {
+    :load(to, constant) => Formula.making(u8(to), code.constants[constant])
+    :move(to, from) => Formula.copying(u8(to), u8(from))
+    :add(to, left, right) => Formula.sum(u8(to), [term(left), term(right)])
+    :add_small(to, left, addend) => Formula.sum(u8(to), [term(left)], addend)
+    :subtract(to, left, right) => Formula.sum(u8(to), [term(left), term(right, -1)])
+    :multiply(to, left, right) => Formula.product(u8(to), u8(left), u8(right))
+    :divide(to, left, right) =>
+      @dividing(code, to, left, right, modulus => Divisor.for_quotient(modulus))
+    :remainder(to, left, right) =>
+      @dividing(code, to, left, right, modulus => Divisor.for_remainder(modulus))
+    else => none
+  }
+}
+
+fn term(register: Register, scale: i32 = 1) -> Term { Term { register: u8(register), scale } }
+
+fn Joiner.dividing(
+  edit self,
+  code: Code,
+  to: Register,
+  left: Register,
+  right: Register,
+  divisor_for: fn(Modulus) -> Divisor,
+) -> Formula? {
+  constant = try @last_constant(code, u8(right))
+  if not constant.is_small_int() { return none }
+
+  unused_id = try u16.of(@divisors.size)
+  divisor = @divisors.get_or_insert(divisor_for(try Modulus.of(constant.small_int())), unused_id)
+  formula = Formula { ..try Formula.sum(u8(to), [term(left)]), divisor }
+  @absorb()
+  formula
+}
+
+// Takes in as many as it can of the formulas that compute this one's operands.
+fn Joiner.widened(edit self, code: Code, formula: Formula) -> Formula {
+  var widest = formula
+  while @last_temporary(code) is some(Piece { action: :formula(earlier), .. })
+      and widest.after(earlier) is some(joined) {
+    decreases @pieces.size
+
+    widest = joined
+    @absorb()
+  }
+
+  widest
+}
+
+fn Joiner.less(
+  edit self,
+  code: Code,
+  left: Near,
+  right: Near,
+  if_true: Address,
+  if_false: Address,
+) -> Action {
+  if @last_constant(code, right) is some(cell)
+      and cell.is_small_int()
+      and i32.of(cell.bits) is some(constant) {
+    @absorb()
+    return :branch(Test { left, right: left, right_mask: 0, constant }, if_true, if_false)
+  }
+
+  // k < n is the opposite of n < k + 1.
+  if @last_constant(code, left) is some(cell)
+      and cell.is_small_int()
+      and i32.of(i128(cell.bits) + 2) is some(constant) {
+    @absorb()
+    return :branch(Test { left: right, right, right_mask: 0, constant }, if_false, if_true)
+  }
+
+  :branch(Test { left, right }, if_true, if_false)
+}
+
+// A constant that isn't in the heap is only equal to a cell with the same bits.
+fn Joiner.equal(
+  edit self,
+  code: Code,
+  left: Near,
+  right: Near,
+  if_true: Address,
+  if_false: Address,
+) -> Action {
+  for (fixed, other) in [(right, left), (left, right)] {
+    if @last_constant(code, fixed) is some(cell)
+        and not cell.is_in_heap()
+        and i32.of(cell.bits) is some(constant) {
+      @absorb()
+      test = Test {
+        left: other,
+        right: other,
+        right_mask: 0,
+        int_mask: 0,
+        unequal_mask: -1,
+        constant,
+      }
+
+      return :branch(test, if_false, if_true)
+    }
+  }
+
+  :branch(Test { left, right, unequal_mask: -1 }, if_false, if_true)
+}
+
+// The last piece, if its result is only for one later instruction to read.
+fn Joiner.last_temporary(self, code: Code) -> Piece? {
+  last = try @pieces.last()
+  if code.is_temporary[last.end - 1] { last } else { none }
+}
+
+// The constant in a register, if the last piece does nothing but load it for this one.
+fn Joiner.last_constant(self, code: Code, register: Near) -> Cell? {
+  :load(to, constant) = code.instructions[(try @last_temporary(code)).end - 1] else return none
+  if to == register { code.constants[constant] } else { none }
+}
+
+// Makes the last piece part of the one that's being made.
+fn Joiner.absorb(edit self) { @start = (@pieces.pop() else panic("there's a piece")).start }
