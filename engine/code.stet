@@ -70,6 +70,9 @@ pub data Site {
 // and they're copied to the window before the plan is replayed.
 pub type Operand = register(Register) | constant(Cell) | spread(Register)
 
+// All that a plan depends on. A site's names never change, so the count completes the layout.
+pub data Key { site: SiteId, target: FunctionId, positional_count: Size }
+
 // The register is below the site's link, so it's never part of the callee's frame.
 pub data Destination { to: Register, pick: Pick, default: Cell? = none }
 

@@ -357,10 +357,21 @@ fn count_positional(arguments: [Argument]) -> Size {
 
 fn has_spread(arguments: [Argument]) -> Bool { arguments.any(argument => argument is :spread(_)) }
 
-// Evaluates into consecutive new registers, and returns the first.
+// Evaluates into consecutive new registers, and returns the first. Variables are copied last, where
+// the copies can be joined to the instruction that reads them.
 fn Compiler.evaluate_all(edit self, expressions: [Expression]) -> Register fails Flaw {
   first = @reserve(expressions.size)
-  for at, expression in expressions { @evaluate(expression, first + u32(at)) }
+  var copies = List<Instruction>()
+  for at, expression in expressions {
+    to = first + u32(at)
+    if expression is :variable(name) {
+      copies.push(:move(to, @variable(name)))
+    } else {
+      @evaluate(expression, to)
+    }
+  }
+
+  for each in copies { @code.is_temporary[@emit(each)] = true }
   first
 }
 

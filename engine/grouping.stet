@@ -3,7 +3,8 @@
 import ./code { Address, Code }
 import ./formulas { Formula }
 import ./pieces { Joiner, Piece }
-import ./steps { Step, StepId, Steps, max_formulas, max_frame_size, no_step }
+import ./short_plans { StepId }
+import ./steps { Step, Steps, max_formulas, max_frame_size, no_step }
 
 pub fn steps_for(code: Code) -> Steps {
   var joiner = Joiner.new()
@@ -70,6 +71,10 @@ fn make_step(edit steps: Steps, id: Size, pieces: [Piece]) -> Step {
       :branch(test, if_true, if_false) => {
         next = step_at(edit steps, if_true)
         return Step { ..step, next, exit: :branch(test, step_at(edit steps, if_false)) }
+      }
+      :exit(exit) => {
+        next = if exit is :give(_) { 0 } else { step_at(edit steps, piece.end) }
+        return Step { ..step, next, exit }
       }
       :leave(successors) => {
         for successor in successors { _ = step_at(edit steps, successor) }

@@ -14,13 +14,13 @@ fn int(number: Int) -> Expression { :literal(:int(number)) }
 test "a scaled sum and its remainder are one formula" {
   scaled: Expression = :binary(:multiply, int(31), :binary(:add, x(), int(1)))
   sum: Expression = :binary(:subtract, scaled, :variable("y"))
-  expect shapes([:assign("x", :binary(:remainder, sum, int(1009)))]) == ["1 interpret"]
+  expect shapes([:assign("x", :binary(:remainder, sum, int(1009)))]) == ["1 give"]
 }
 
 test "a pass of a loop is one step, with the next pass's test in it" {
   increment: Statement = :assign("x", :binary(:add, x(), int(1)))
   expect shapes([:repeat_while(:binary(:less, x(), int(9)), [increment])])
-    == ["0 branch", "1 branch", "0 interpret"]
+    == ["0 branch", "1 branch", "0 give"]
 }
 
 test "a function with a large frame has no steps" {

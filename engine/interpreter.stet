@@ -2,11 +2,13 @@
 // deals with that and starts it again.
 import hint
 import ./cells { Cell, false_cell, true_cell }
-import ./code { Code, Position, Site }
+import ./code { Code, Key, Position, Site }
 import ./faults { Problem }
 import ./heap { ListHeap, large_int_size }
-import ./links { host_link, link_to_plan, plan_of }
-import ./plans { Key, Plans }
+import ./links {
+  destination_of, frame_offset_of, host_link, long_link, max_short_results, plan_of, resume_of,
+}
+import ./plans { Plans }
 import ./shuffle { Register }
 import ./stepper { run_steps }
 import ./steps { Steps, no_step, view_size }
@@ -25,7 +27,7 @@ pub type Pause =
 // Runs until it has to pause, and leaves `position` at the instruction that paused.
 pub fn execute(
   code: Code,
-  steps: Steps,
+  edit steps: Steps,
   edit heap: ListHeap,
   edit plans: Plans,
   edit stack: [Cell],
@@ -34,7 +36,7 @@ pub fn execute(
   claim never allocates
 
   var here = position
-  pause = run_from(edit here, code, steps, edit heap, edit plans, edit stack) catch problem {
+  pause = run_from(edit here, code, edit steps, edit heap, edit plans, edit stack) catch problem {
     :failed(problem)
   }
 
@@ -45,14 +47,16 @@ pub fn execute(
 inline fn run_from(
   edit here: Position,
   code: Code,
-  steps: Steps,
+  edit steps: Steps,
   edit heap: ListHeap,
   edit plans: Plans,
   edit stack: [Cell],
 ) -> Pause fails Problem {
   loop {
     first = steps.starting_at[here.address]
-    if first != no_step { here = run_steps(steps, first, here.base, edit stack) }
+    if first != no_step {
+      here = run_steps(edit steps, first, here.base, edit plans, edit stack)
+    }
 
     base = here.base
     match code.instructions[here.address] {
@@ -137,13 +141,19 @@ inline fn run_from(
       }
       :call(site, target, positional_count) => {
         key = Key { site, target, positional_count }
-        if enter(key, edit plans, edit stack, edit here, _ => {}) is some(pause) { return pause }
+        if enter(key, steps, edit plans, edit stack, edit here, _ => {}) is some(pause) {
+          return pause
+        }
+
         continue
       }
       :call_value(site, callee, positional_count) => {
         target = function(stack[base + callee])
         key = Key { site, target, positional_count }
-        if enter(key, edit plans, edit stack, edit here, _ => {}) is some(pause) { return pause }
+        if enter(key, steps, edit plans, edit stack, edit here, _ => {}) is some(pause) {
+          return pause
+        }
+
         continue
       }
       :call_spreading(site_id, callee) => {
@@ -152,6 +162,7 @@ inline fn run_from(
         key = Key { site: site_id, target, positional_count: spread_count(site, heap, stack, base) }
         pause = enter(
           key,
+          steps,
           edit plans,
           edit stack,
           edit here,
@@ -163,9 +174,7 @@ inline fn run_from(
       :ask_host(first_value, count) => return :ask_host(base + first_value, count)
       :give(first_result) => {
         if stack[base - 1] == host_link { return :finished(first_result) }
-        plan = plans.all[plan_of(stack[base - 1])]
-        here = Position { address: plan.resume, base: base - plan.entrance.frame_offset }
-        plan.results.replay(edit stack, here.base, base + first_result)
+        here = leave(base, base + first_result, steps, plans, edit stack)
         continue
       }
     }
@@ -178,21 +187,55 @@ inline fn run_from(
 // is known to have room for the arguments.
 inline fn enter(
   key: Key,
+  steps: Steps,
   edit plans: Plans,
   edit stack: [Cell],
   edit here: Position,
   prepare: fn(edit [Cell]),
 ) -> Pause? {
   id = plans.find(key) else return :needs_plan(key)
-  plan = plans.all[id]
-  needed = here.base + plan.entrance.stack_needed
-  if needed > stack.size - view_size { return :needs_stack(needed) }
+  base = here.base
+  match plans.all[id].form {
+    :short(plan, rest) => {
+      needed = base + plan.stack_needed
+      if needed > stack.size - view_size { return :needs_stack(needed) }
+      prepare(edit stack)
+      plan.replay(rest, plans.constants, edit stack[base - 1..][..view_size])
+      here = Position { address: steps.origins[plan.entry][0], base: base + plan.parameters.to }
+    }
+    :long(plan) => {
+      needed = base + plan.entrance.stack_needed
+      if needed > stack.size - view_size { return :needs_stack(needed) }
+      prepare(edit stack)
+      plan.entrance.shuffle.replay(edit stack, base, base)
+      here = Position { address: plan.entry, base: base + plan.entrance.frame_offset }
+      stack[here.base - 1] = long_link(id)
+    }
+  }
 
-  prepare(edit stack)
-  plan.entrance.shuffle.replay(edit stack, here.base, here.base)
-  here = Position { address: plan.entry, base: here.base + plan.entrance.frame_offset }
-  stack[here.base - 1] = link_to_plan(id)
   none
+}
+
+// Moves a frame's results to its caller, and returns where that resumes.
+inline fn leave(
+  base: Size,
+  first_result: Size,
+  steps: Steps,
+  plans: Plans,
+  edit stack: [Cell],
+) -> Position {
+  link = stack[base - 1]
+  if frame_offset_of(link) == 0 {
+    :long(plan) = plans.all[plan_of(link)].form else panic("a long link is to a long plan")
+    caller = base - plan.entrance.frame_offset
+    plan.results.replay(edit stack, caller, first_result)
+    return Position { address: plan.resume, base: caller }
+  }
+
+  caller = base - frame_offset_of(link)
+  results = [stack[first_result], stack[first_result + 1], stack[first_result + 2]]
+  for at in 0..max_short_results { stack[caller + destination_of(link, at)] = results[at] }
+  Position { address: steps.origins[resume_of(link)][0], base: caller }
 }
 
 // How many positional arguments a site has once its lists are spread.

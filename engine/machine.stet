@@ -119,7 +119,7 @@ type Stop = finished(List<Value>) | asking(first: Size, values: List<Value>)
 // Runs until the program has finished, or needs the host.
 fn Machine.resume(edit self, edit position: Position) -> Stop fails Problem {
   loop {
-    match execute(@code, @steps, edit @heap, edit @plans, edit @stack, edit position) {
+    match execute(@code, edit @steps, edit @heap, edit @plans, edit @stack, edit position) {
       :finished(first) => {
         return :finished(
           @load(position.base + first, @code.function_at(position.address).results.size)
@@ -133,7 +133,7 @@ fn Machine.resume(edit self, edit position: Position) -> Stop fails Problem {
       :needs_plan(key) => {
         // Spread lists can hold more items than a plan's offsets could count.
         @check_room(key.positional_count)
-        @plans.add(@code, key)
+        @plans.add(@code, @steps, key)
       }
       :needs_stack(size) => @grow_stack(size)
       :needs_heap(item_count) => {

@@ -1,9 +1,10 @@
 // Joins a function's instructions into the formulas and exits that steps are made of.
 import ./cells { Cell }
-import ./code { Address, Code, Instruction }
+import ./code { Address, Code, Instruction, Key }
 import ./formulas { Divisor, DivisorId, Formula, Modulus, Near, Term, no_divisor }
+import ./links { max_short_results }
 import ./shuffle { Register }
-import ./steps { Test }
+import ./steps { Exit, Test }
 
 // The instructions in `start..end`. Nothing jumps into the middle of one.
 pub data Piece { start: Address, end: Address, action: Action }
@@ -12,6 +13,7 @@ pub type Action =
   | formula(Formula)
   | jump(Address)
   | branch(Test, if_true: Address, if_false: Address)
+  | exit(Exit)
   // The interpreter runs it, and goes on at one of these addresses.
   | leave(List<Address>)
 
@@ -48,7 +50,14 @@ fn Joiner.action(edit self, code: Code, address: Address) -> Action {
     :jump_unless_equal(left, right, target) =>
       @equal(code, u8(left), u8(right), address + 1, target)
     :jump_unless(_, target) => :leave([address + 1, target])
-    :give(_) => :leave([])
+    :call(site, target, positional_count) =>
+      :exit(:first_call(Key { site, target, positional_count }))
+    :call_value(site, callee, count) => :exit(:call_value(site, u8(callee), count))
+    :give(first) => if code.function_at(address).results.size <= max_short_results {
+      :exit(:give(@sources<max_short_results>(code, u8(first))))
+    } else {
+      :leave([])
+    }
     else => :leave([address + 1])
   }
 }
@@ -157,6 +166,23 @@ fn Joiner.equal(
   }
 
   :branch(Test { left, right, unequal_mask: -1 }, if_false, if_true)
+}
+
+// Returns where to find the values of the registers from `first` on. A variable that has only just
+// been copied to one of them is read where it is.
+fn Joiner.sources<count>(edit self, code: Code, first: Near) -> [Near; count] {
+  var sources = [u8(0); count]
+  for at, edit source in sources { source = first + u8(at) }
+  while @last_temporary(code) is some(piece)
+      and code.instructions[piece.start] is :move(to, from)
+      and first <= to < Int(first) + count {
+    decreases @pieces.size
+
+    sources[to - first] = u8(from)
+    @absorb()
+  }
+
+  sources
 }
 
 // The last piece, if its result is only for one later instruction to read.

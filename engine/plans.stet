@@ -1,17 +1,20 @@
 // Works out the moves that a call needs, and remembers them.
 import ./binding { Layout, bind }
 import ./cells { Cell }
-import ./code { Address, Code, Destination, Function, Operand, SiteId }
+import ./code { Address, Code, Destination, Function, Key, Operand, Site }
 import ./faults { Problem }
+import ./links { max_short_results, short_link }
+import ./short_plans { Constants, Gather, ShortPlan, StepId, discard, gather_for }
 import ./shuffle { Fill, Move, Register, Shuffle, in_safe_order }
+import ./steps { Steps, no_step }
 import ./syntax { Pick }
-import ./values { FunctionId, PlanId }
+import ./values { PlanId }
 
-// All that a plan depends on. A site's names never change, so the count completes the layout.
-pub data Key { site: SiteId, target: FunctionId, positional_count: Size }
+pub data Plan { key: Key, form: Form }
+pub type Form = short(ShortPlan, items: Gather?) | long(Box<LongPlan>)
 
-pub data Plan {
-  key: Key,
+// A plan of any size.
+pub data LongPlan {
   entrance: Entrance,
   entry: Address,
   // Its sources are offsets from the callee's first result.
@@ -22,15 +25,32 @@ pub data Plan {
 // How to get from a call's arguments to the callee's frame. All offsets are from the caller's base.
 pub data Entrance { shuffle: Shuffle<Cell>, frame_offset: Register, stack_needed: Size }
 
+// An entrance before its moves are put in order. They say which register the callee will read, and
+// where its value is now.
+data Transfer {
+  parameters: List<(Register, Operand)> = [],
+  // Those of a rest parameter's items that aren't in their place yet.
+  items: List<(Register, Operand)> = [],
+  window: Register,
+  frame_offset: Register,
+  spare: Register,
+  stack_needed: Size,
+}
+
 // A plan is never dropped, since a frame that's still running may need it to return. `latest` has
 // the one that each site used last, which usually saves a look in `ids`.
-pub type Plans { pub readonly all: List<Plan>, ids: Map<Key, PlanId>, latest: List<PlanId> }
+pub type Plans {
+  pub readonly all: List<Plan>,
+  pub readonly constants: Constants,
+  ids: Map<Key, PlanId>,
+  latest: List<PlanId>,
+}
   claim every key, id in @ids { id < @all.size and @all[id].key == key }
   // No binding is saved twice.
   claim every id, plan in @all { @ids.get(plan.key) is some(found) and found == id }
 
 pub fn Plans.new(site_count: Size) -> Plans {
-  Plans { all: [], ids: Map(), latest: List.filled(site_count, 0) }
+  Plans { all: [], constants: Constants.new(), ids: Map(), latest: List.filled(site_count, 0) }
 }
 
 pub inline fn Plans.find(edit self, key: Key) -> PlanId? {
@@ -50,7 +70,7 @@ pub inline fn Plans.find(edit self, key: Key) -> PlanId? {
 }
 
 // Makes and saves the plan for a key, unless it has one.
-pub fn Plans.add(edit self, code: Code, key: Key) fails Problem {
+pub fn Plans.add(edit self, code: Code, steps: Steps, key: Key) fails Problem {
   claim if succeeds {
     any plan in @all { plan.key == key }
   }
@@ -58,32 +78,69 @@ pub fn Plans.add(edit self, code: Code, key: Key) fails Problem {
   claim @all.size >= old @all.size and every id, plan in old @all { identical(@all[id], plan) }
 
   if @ids.has(key) { return }
-  plan = plan_call(code, key)
+  form = plan_call(code, steps, key, edit @constants)
   @ids[key] = u32(@all.size)
-  @all.push(plan)
+  @all.push(Plan { key, form })
 }
 
-fn plan_call(code: Code, key: Key) -> Plan fails Problem {
-  claim if succeeds { result.key == key }
-
+fn plan_call(code: Code, steps: Steps, key: Key, edit constants: Constants) -> Form fails Problem {
   site = code.sites[key.site]
   callee = code.functions[key.target]
-  layout = Layout { positional_count: key.positional_count, names: site.names }
-  is_spreading = site.operands.any(operand => operand is :spread(_))
-  entrance =
-    plan_entrance(callee, layout, site.window, if is_spreading { [] } else { site.operands[..] })
+  transfer = transfer_at(site, callee, key.positional_count)
   results = plan_results(callee, site.destinations)
-  Plan { key, entrance, entry: callee.entry, results, resume: site.address + 1 }
+  (entry, resume) = (callee.entry, site.address + 1)
+  shortened(transfer, results, steps.starting_at[entry], steps.starting_at[resume], edit constants)
+    else :long(Box.of(LongPlan { entrance: transfer.in_order(), entry, results, resume }))
+}
+
+fn transfer_at(site: Site, callee: Function, positional_count: Size) -> Transfer fails Problem {
+  layout = Layout { positional_count, names: site.names }
+  is_spreading = site.operands.any(operand => operand is :spread(_))
+  transfer_for(callee, layout, site.window, if is_spreading { [] } else { site.operands[..] })
+}
+
+fn shortened(
+  transfer: Transfer,
+  results: Shuffle<Cell>,
+  entry: StepId,
+  resume: StepId,
+  edit constants: Constants,
+) -> Form? {
+  if entry == no_step or resume >= 1 << 31 or not results.fills.is_empty() { return none }
+
+  var destinations = [discard; max_short_results]
+  for move in results.moves {
+    if destinations.get(move.from) != discard { return none }
+    destinations[move.from] = u8(move.to)
+  }
+
+  var staged = List<Cell>()
+  parameters = try gather_for(transfer.frame_offset, transfer.parameters, edit staged)
+  items: Gather? = if transfer.items.first() is some((first, _)) {
+    try gather_for(first, transfer.items, edit staged)
+  } else {
+    none
+  }
+
+  plan = ShortPlan {
+    link: short_link(parameters.to, destinations, resume),
+    entry,
+    first_constant: constants.add(staged),
+    stack_needed: u16(transfer.stack_needed),
+    parameters,
+  }
+
+  :short(plan, items)
+}
+
+pub fn plan_entrance(callee: Function, layout: Layout, window: Register) -> Entrance fails Problem {
+  transfer_for(callee, layout, window, []).in_order()
 }
 
 // With no `operands`, every argument is in the window. The callee's frame usually starts there too,
 // so an argument that was computed in its parameter's position needs no move.
-pub fn plan_entrance(
-  callee: Function,
-  layout: Layout,
-  window: Register,
-  operands: [Operand] = [],
-) -> Entrance fails Problem {
+fn transfer_for(callee: Function, layout: Layout, window: Register, operands: [Operand]) -> Transfer
+    fails Problem {
   signature = callee.signature
   sources = bind(signature, layout) catch mismatch { fail Problem.mismatch(callee.name, mismatch) }
 
@@ -96,8 +153,11 @@ pub fn plan_entrance(
     window + u32(layout.positional_count + layout.names.size + 1)
   }
 
-  // Each register that the callee will read, and where its value is now.
-  var wanted = List<(Register, Operand)>()
+  // Every argument lies below the end of the parameters, so the register there is free until the
+  // fills, when a rest parameter takes it.
+  spare = frame_offset + u32(sources.size)
+  stack_needed = max(frame_offset + callee.frame_size, Int(spare) + 1)
+  var transfer = Transfer { window, frame_offset, spare, stack_needed }
   for slot, source in sources {
     operand: Operand = match source {
       :positional(index) => operand_at(index, window, operands)
@@ -105,28 +165,21 @@ pub fn plan_entrance(
       :default => :constant(callee.defaults[slot] else panic("the slot has a default"))
     }
 
-    wanted.push((frame_offset + u32(slot), operand))
+    transfer.parameters.push((frame_offset + u32(slot), operand))
   }
 
-  // Every argument lies below the end of the parameters, so the register there is free until the
-  // fills, when a rest parameter takes it.
-  spare = frame_offset + u32(sources.size)
   if signature.has_rest {
-    // Items that are variables or constants have to be brought into the window.
     first_item = layout.positional_count - rest_size
     for index in first_item..min(layout.positional_count, operands.size) {
-      wanted.push((window + u32(index), operands[index]))
+      place = window + u32(index)
+      if operands[index] != :register(place) { transfer.items.push((place, operands[index])) }
     }
 
     distance = if rest_size == 0 { 0 } else { frame_offset - window - u32(first_item) }
-    wanted.push((spare, :constant(Cell.of_rest(distance, rest_size))))
+    transfer.parameters.push((spare, :constant(Cell.of_rest(distance, rest_size))))
   }
 
-  Entrance {
-    shuffle: shuffle_for(wanted, window, spare),
-    frame_offset,
-    stack_needed: max(frame_offset + callee.frame_size, Int(spare) + 1),
-  }
+  transfer
 }
 
 fn operand_at(index: Size, window: Register, operands: [Operand]) -> Operand {
@@ -135,18 +188,19 @@ fn operand_at(index: Size, window: Register, operands: [Operand]) -> Operand {
 
 // Only the moves within the window can get in each other's way. Those from the caller's variables
 // go after them, and may overwrite what they've read.
-fn shuffle_for(wanted: [(Register, Operand)], window: Register, spare: Register) -> Shuffle<Cell> {
+fn Transfer.in_order(self) -> Entrance {
   var within = List<Move>(), from_variables = List<Move>(), fills = List<Fill<Cell>>()
-  for (to, operand) in wanted {
+  for (to, operand) in @parameters + @items {
     match operand {
-      :register(from) if from >= window => within.push(Move { to, from })
+      :register(from) if from >= @window => within.push(Move { to, from })
       :register(from) => from_variables.push(Move { to, from })
       :constant(value) => fills.push(Fill { to, value })
       :spread(_) => panic("a list is spread before the plan is replayed")
     }
   }
 
-  Shuffle { moves: in_safe_order(within, spare) + from_variables, fills }
+  shuffle = Shuffle { moves: in_safe_order(within, @spare) + from_variables, fills }
+  Entrance { shuffle, frame_offset: @frame_offset, stack_needed: @stack_needed }
 }
 
 // No destination overlaps a result, so the moves can run in any order. Results that nobody picks

@@ -2,10 +2,11 @@
 // only their usual cases. When it meets anything else, the interpreter takes over at the
 // instruction where the step gave up.
 import ./cells { Cell }
-import ./code { Address }
+import ./code { Address, Key, SiteId }
 import ./formulas { Divisor, Formula, Near }
-
-pub type StepId = u32
+import ./links { max_short_results }
+import ./short_plans { ShortPlan, StepId }
+import ./values { PlanId }
 
 pub const max_formulas = 3
 
@@ -25,7 +26,16 @@ pub data Step {
 
 pub type FormulaCount = u8 where it <= max_formulas
 
-pub type Exit = proceed | branch(Test, otherwise: StepId) | interpret
+pub type Exit =
+  | proceed
+  | branch(Test, otherwise: StepId)
+  // Its target and layout never change, so it's replaced once it has a plan.
+  | first_call(Key)
+  | call(ShortPlan)
+  | call_with_items(PlanId)
+  | call_value(SiteId, callee: Near, positional_count: u32)
+  | give([Near; max_short_results])
+  | interpret
 
 // Compares `left - right - constant` with 0. It's one piece of code for the same reason that a
 // formula is.
