@@ -65,6 +65,16 @@ pub data Site {
   destinations: List<Destination>,
 }
 
+// If the site spreads exactly one list, returns its position among the arguments, and its register.
+pub fn Site.only_spread(self) -> (Size, Register)? {
+  if @operands.count(operand => operand is :spread(_)) != 1 { return none }
+  for at, operand in @operands {
+    if operand is :spread(list) { return (at, list) }
+  }
+
+  none
+}
+
 // Where an argument is when its call is made. A variable or a constant takes no instruction to
 // pass, since the plan fetches it. If a site spreads a list, all its operands are below the link,
 // and they're copied to the window before the plan is replayed.

@@ -68,9 +68,14 @@ fn make_step(edit steps: Steps, id: Size, pieces: [Piece]) -> Step {
         step.formula_count += 1
         address = piece.end
       }
-      :branch(test, if_true, if_false) => {
-        next = step_at(edit steps, if_true)
-        return Step { ..step, next, exit: :branch(test, step_at(edit steps, if_false)) }
+      :branch(condition, if_false) => {
+        var next = step_at(edit steps, piece.end), otherwise = step_at(edit steps, if_false)
+        if condition.is_opposite { swap(edit next, edit otherwise) }
+        return Step { ..step, next, exit: :branch(condition.test, otherwise) }
+      }
+      :branch_on(condition, if_false) => {
+        next = step_at(edit steps, piece.end)
+        return Step { ..step, next, exit: :branch_on(condition, step_at(edit steps, if_false)) }
       }
       :exit(exit) => {
         next = if exit is :give(_) { 0 } else { step_at(edit steps, piece.end) }

@@ -2,12 +2,14 @@
 // header is the size, or during a collection the list's new cell once it has been moved. A large
 // int is kept as a list of its two halves.
 import ./cells { Cell, zero_cell }
+import ./short_plans { gather_size }
 
 // Small heaps aren't worth collecting.
 const first_collection = 1 << 11
 
-// `cells[..size]` is in use, and the rest is room for new lists. The first `permanent_size` cells
-// never move, so code and plans can refer to them.
+// `cells[..size]` is in use, and the rest is room for new lists, apart from `gather_size` cells
+// that let a short list be copied in one piece. None of those points at freed memory. The first
+// `permanent_size` cells never move, so code and plans can refer to them.
 pub type ListHeap {
   cells: List<Cell> = [],
   pub readonly size: Size = 0,
@@ -29,12 +31,29 @@ pub fn ListHeap.large_int(self, cell: Cell) -> Int {
 // Returns none if there's no room. It never allocates, and nor does `try_add_int`.
 pub inline fn ListHeap.try_add(edit self, items: [Cell]) -> Cell? {
   place = @size
-  if place + 1 + items.size > @cells.size { return none }
+  if place + 1 + items.size + gather_size > @cells.size { return none }
 
   @cells[place] = Cell.of_size(items.size)
   @cells[place + 1..][..items.size].copy_from(items)
   @size = place + 1 + items.size
   Cell.of_list(place)
+}
+
+// The list has the first `size` of the cells.
+pub inline fn ListHeap.try_add_short(edit self, size: u8, cells: [Cell; gather_size]) -> Cell? {
+  place = @size
+  if place + 1 + 2 * gather_size > @cells.size { return none }
+
+  edit room = @cells[place..][..1 + gather_size]
+  room[0] = Cell.of_size(size)
+  for at in 0..gather_size { room[1 + at] = cells[at] }
+  @size = place + 1 + size
+  Cell.of_list(place)
+}
+
+// Returns a list's header and the cells after it, whether or not they're all its own.
+pub inline fn ListHeap.start_of(self, list: Cell) -> [Cell] {
+  @cells[list.place()..][..1 + gather_size]
 }
 
 pub inline fn ListHeap.try_add_int(edit self, number: Int) -> Cell? {
@@ -62,7 +81,7 @@ pub inline fn ListHeap.add_int(edit self, number: Int) -> Cell {
 
 // Makes room for a list of that size. The room runs out by the time that a collection is due.
 pub fn ListHeap.make_room(edit self, item_count: Size) {
-  needed = @size + 1 + item_count
+  needed = @size + 1 + item_count + gather_size
   if needed > @cells.size {
     @cells.grow_to(max(needed, min(2 * needed, @collect_at)), zero_cell)
   }
@@ -93,8 +112,10 @@ pub fn ListHeap.collect(edit self, edit stack: [Cell], live_size: Size) {
     scanned += 1
   }
 
+  used = min(@size + gather_size, @cells.size)
   @size = @permanent_size + kept.size
   @cells[@permanent_size..@size].copy_from(kept)
+  @cells[@size..used].fill(zero_cell)
 
   // The next collection waits until its cost is covered by the cells that have been added.
   @collect_at = @size + first_collection + kept.size + stack.size

@@ -55,7 +55,7 @@ inline fn run_from(
   loop {
     first = steps.starting_at[here.address]
     if first != no_step {
-      here = run_steps(edit steps, first, here.base, edit plans, edit stack)
+      here = run_steps(edit steps, first, here.base, edit heap, edit plans, edit stack)
     }
 
     base = here.base

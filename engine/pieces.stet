@@ -1,10 +1,11 @@
 // Joins a function's instructions into the formulas and exits that steps are made of.
 import ./cells { Cell }
-import ./code { Address, Code, Instruction, Key }
+import ./code { Address, Code, Instruction, Key, SiteId }
 import ./formulas { Divisor, DivisorId, Formula, Modulus, Near, Term, no_divisor }
 import ./links { max_short_results }
+import ./short_plans { gather_size }
 import ./shuffle { Register }
-import ./steps { Exit, Test }
+import ./steps { Condition, Exit, Test }
 
 // The instructions in `start..end`. Nothing jumps into the middle of one.
 pub data Piece { start: Address, end: Address, action: Action }
@@ -12,7 +13,8 @@ pub data Piece { start: Address, end: Address, action: Action }
 pub type Action =
   | formula(Formula)
   | jump(Address)
-  | branch(Test, if_true: Address, if_false: Address)
+  | branch(Condition, if_false: Address)
+  | branch_on(Near, if_false: Address)
   | exit(Exit)
   // The interpreter runs it, and goes on at one of these addresses.
   | leave(List<Address>)
@@ -46,10 +48,9 @@ fn Joiner.action(edit self, code: Code, address: Address) -> Action {
 
   match instruction {
     :jump(target) => :jump(target)
-    :jump_unless_less(left, right, target) => @less(code, u8(left), u8(right), address + 1, target)
-    :jump_unless_equal(left, right, target) =>
-      @equal(code, u8(left), u8(right), address + 1, target)
-    :jump_unless(_, target) => :leave([address + 1, target])
+    :jump_unless_less(left, right, target) => :branch(@less(code, u8(left), u8(right)), target)
+    :jump_unless_equal(left, right, target) => :branch(@equal(code, u8(left), u8(right)), target)
+    :jump_unless(condition, target) => :branch_on(u8(condition), target)
     :call(site, target, positional_count) =>
       :exit(:first_call(Key { site, target, positional_count }))
     :call_value(site, callee, count) => :exit(:call_value(site, u8(callee), count))
@@ -58,8 +59,30 @@ fn Joiner.action(edit self, code: Code, address: Address) -> Action {
     } else {
       :leave([])
     }
+    :call_spreading(site, callee) if spreading(code, site, u8(callee)) is some(exit) => :exit(exit)
+    :load(to, constant) => :exit(:load(u8(to), code.constants[constant]))
+    :list(to, first, size) if size <= gather_size =>
+      :exit(:list(u8(to), u8(size), @sources<gather_size>(code, u8(first))))
+    :size(to, list) => :exit(:size(u8(to), u8(list)))
+    :item(to, list, index) => :exit(:item(u8(to), u8(list), u8(index)))
+    :divide(to, left, right) => :exit(:divide(u8(to), u8(left), u8(right)))
+    :remainder(to, left, right) => :exit(:remainder(u8(to), u8(left), u8(right)))
+    :less(to, left, right) => :exit(:decide(u8(to), @less(code, u8(left), u8(right))))
+    :equal(to, left, right) => :exit(:decide(u8(to), @equal(code, u8(left), u8(right))))
     else => :leave([address + 1])
   }
+}
+
+fn spreading(code: Code, id: SiteId, callee: Near) -> Exit? {
+  site = code.sites[id]
+  (position, list) = try site.only_spread()
+  :call_spreading(
+    id,
+    callee,
+    u8(list),
+    try u8.of(site.window + position),
+    u8(site.positional_count - 1),
+  )
 }
 
 fn Joiner.formula(edit self, code: Code, instruction: Instruction) -> Formula? {
@@ -112,19 +135,12 @@ fn Joiner.widened(edit self, code: Code, formula: Formula) -> Formula {
   widest
 }
 
-fn Joiner.less(
-  edit self,
-  code: Code,
-  left: Near,
-  right: Near,
-  if_true: Address,
-  if_false: Address,
-) -> Action {
+fn Joiner.less(edit self, code: Code, left: Near, right: Near) -> Condition {
   if @last_constant(code, right) is some(cell)
       and cell.is_small_int()
       and i32.of(cell.bits) is some(constant) {
     @absorb()
-    return :branch(Test { left, right: left, right_mask: 0, constant }, if_true, if_false)
+    return Condition { test: Test { left, right: left, right_mask: 0, constant } }
   }
 
   // k < n is the opposite of n < k + 1.
@@ -132,21 +148,17 @@ fn Joiner.less(
       and cell.is_small_int()
       and i32.of(i128(cell.bits) + 2) is some(constant) {
     @absorb()
-    return :branch(Test { left: right, right, right_mask: 0, constant }, if_false, if_true)
+    return Condition {
+      test: Test { left: right, right, right_mask: 0, constant },
+      is_opposite: true,
+    }
   }
 
-  :branch(Test { left, right }, if_true, if_false)
+  Condition { test: Test { left, right } }
 }
 
 // A constant that isn't in the heap is only equal to a cell with the same bits.
-fn Joiner.equal(
-  edit self,
-  code: Code,
-  left: Near,
-  right: Near,
-  if_true: Address,
-  if_false: Address,
-) -> Action {
+fn Joiner.equal(edit self, code: Code, left: Near, right: Near) -> Condition {
   for (fixed, other) in [(right, left), (left, right)] {
     if @last_constant(code, fixed) is some(cell)
         and not cell.is_in_heap()
@@ -161,11 +173,11 @@ fn Joiner.equal(
         constant,
       }
 
-      return :branch(test, if_false, if_true)
+      return Condition { test, is_opposite: true }
     }
   }
 
-  :branch(Test { left, right, unequal_mask: -1 }, if_false, if_true)
+  Condition { test: Test { left, right, unequal_mask: -1 }, is_opposite: true }
 }
 
 // Returns where to find the values of the registers from `first` on. A variable that has only just
@@ -174,7 +186,7 @@ fn Joiner.sources<count>(edit self, code: Code, first: Near) -> [Near; count] {
   var sources = [u8(0); count]
   for at, edit source in sources { source = first + u8(at) }
   while @last_temporary(code) is some(piece)
-      and code.instructions[piece.start] is :move(to, from)
+      and code.instructions[piece.end - 1] is :move(to, from)
       and first <= to < Int(first) + count {
     decreases @pieces.size
 

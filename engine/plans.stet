@@ -4,7 +4,7 @@ import ./cells { Cell }
 import ./code { Address, Code, Destination, Function, Key, Operand, Site }
 import ./faults { Problem }
 import ./links { max_short_results, short_link }
-import ./short_plans { Constants, Gather, ShortPlan, StepId, discard, gather_for }
+import ./short_plans { Constants, Gather, ShortPlan, StepId, discard, gather_for, gather_size }
 import ./shuffle { Fill, Move, Register, Shuffle, in_safe_order }
 import ./steps { Steps, no_step }
 import ./syntax { Pick }
@@ -95,8 +95,20 @@ fn plan_call(code: Code, steps: Steps, key: Key, edit constants: Constants) -> F
 
 fn transfer_at(site: Site, callee: Function, positional_count: Size) -> Transfer fails Problem {
   layout = Layout { positional_count, names: site.names }
-  is_spreading = site.operands.any(operand => operand is :spread(_))
-  transfer_for(callee, layout, site.window, if is_spreading { [] } else { site.operands[..] })
+  transfer_for(callee, layout, site.window, spread_operands(site, positional_count))
+}
+
+// Returns where each argument is once the site's lists have been spread, or nothing if they're all
+// in the window. A step only copies a list's items there, and leaves the rest for the plan to
+// fetch.
+fn spread_operands(site: Site, positional_count: Size) -> List<Operand> {
+  if not site.operands.any(operand => operand is :spread(_)) { return site.operands }
+  (at, _) = site.only_spread() else return []
+  item_count = positional_count - site.positional_count + 1
+  if item_count > gather_size { return [] }
+
+  items = List.filled_by(item_count, index => Operand.register(site.window + u32(at + index)))
+  site.operands[..at].list() + items + site.operands[at + 1..].list()
 }
 
 fn shortened(

@@ -5,7 +5,7 @@ import ./cells { Cell }
 import ./code { Address, Key, SiteId }
 import ./formulas { Divisor, Formula, Near }
 import ./links { max_short_results }
-import ./short_plans { ShortPlan, StepId }
+import ./short_plans { ShortPlan, StepId, gather_size }
 import ./values { PlanId }
 
 pub const max_formulas = 3
@@ -35,7 +35,20 @@ pub type Exit =
   | call_with_items(PlanId)
   | call_value(SiteId, callee: Near, positional_count: u32)
   | give([Near; max_short_results])
+  // Its arguments are fetched by the plan, apart from the one list, whose items go from
+  // `first_item` on.
+  | call_spreading(SiteId, callee: Near, list: Near, first_item: Near, other_count: u8)
+  | load(Near, Cell)
+  | list(Near, size: ShortSize, sources: [Near; gather_size])
+  | size(Near, list: Near)
+  | item(Near, list: Near, index: Near)
+  | divide(Near, Near, Near)
+  | remainder(Near, Near, Near)
+  | decide(Near, Condition)
+  | branch_on(Near, otherwise: StepId)
   | interpret
+
+pub type ShortSize = u8 where it <= gather_size
 
 // Compares `left - right - constant` with 0. It's one piece of code for the same reason that a
 // formula is.
@@ -57,6 +70,8 @@ pub inline fn Test.apply(self, left: Cell, right: Cell) -> Bool? {
   subtracted = try (right.bits & @right_mask).checked_add(@constant)
   (try left.bits.checked_sub(subtracted)) & (Int.min_value() | @unequal_mask) != 0
 }
+
+pub data Condition { test: Test, is_opposite: Bool = false }
 
 pub data Steps {
   all: List<Step>,
