@@ -1,152 +1,84 @@
-// Does several arithmetic instructions at once. Every formula runs the same code, whatever it
-// computes, since a branch that the processor guesses wrongly costs more than the work it skips.
+// Arithmetic that one step can do in place of several instructions.
 import ./cells { Cell }
 
 // One of the first 256 registers of a frame.
 pub type Near = u8
 
-pub type DivisorId = u16
-
-// Computes
+// Sets `to` to a sum of up to two terms or a product, plus `number`, and then may divide that.
 //
-//     left * scale + right * right_scale + addend
-//
-// and then applies a divisor. In a product, `right` is added to the scale.
-pub data Formula {
-  to: Near,
-  left: Near = 0,
-  right: Near = 0,
-  // 1 if the operands have to be ints, and 0 if the formula only copies a cell or makes one.
-  int_mask: u8 = 1,
-  // -1 in a product, and otherwise 0.
-  product_mask: i8 = 0,
-  right_scale: i8 = 0,
-  divisor: DivisorId = 0,
-  scale: i32 = 0,
-  // A cell's bits, so an int is doubled.
-  addend: i32 = 0,
-}
+// A step gives up unless the operands, both terms and their sum are small ints. If they are, no
+// part of the original expression can have overflowed, since each is at most a term or their sum,
+// and a constant of 31 bits.
+pub data Formula { to: Near, core: Core, number: Addend = 0, division: Division = :whole }
 
-// Returns none unless the operands, both terms and both sums are small ints. If they are, no part
-// of the original expression can have overflowed, since each is at most a term or their sum, and a
-// constant of 31 bits.
-pub inline fn Formula.apply(self, left: Cell, right: Cell, divisor: Divisor) -> Cell? {
-  if (left.bits | right.bits) & @int_mask != 0 { return none }
-
-  first = try left.bits.checked_mul(@scale + (right.small_int() & @product_mask))
-  second = try right.bits.checked_mul(@right_scale)
-  sum = try first.checked_add(second)
-  divisor.apply(try sum.checked_add(@addend))
-}
-
-// Takes a quotient or a remainder by a constant, or does nothing, all by multiplying.
-pub data Divisor { reciprocal: Int, kept_mask: Int, factor: Int, shift: Shift }
-
-type Shift = u8 where it < 64
-
-// The divisor whose id is 0.
-pub const no_divisor = Divisor { reciprocal: 0, kept_mask: -1, factor: 0, shift: 0 }
-
-pub type Modulus = Int where 2 <= it < 1 << 62
-
-pub fn Divisor.for_remainder(modulus: Modulus) -> Divisor {
-  // The reciprocal is rounded up by less than 2^-62 of itself, which no small int can notice.
-  shift = (modulus - 1).bit_width() - 1
-  reciprocal = Int((i128(1) << (63 + shift)) / modulus + 1)
-  Divisor { reciprocal, kept_mask: -1, factor: 2 * modulus, shift: u8(shift) }
-}
-
-pub fn Divisor.for_quotient(modulus: Modulus) -> Divisor {
-  Divisor { ..Divisor.for_remainder(modulus), kept_mask: 0, factor: -2 }
-}
-
-inline fn Divisor.apply(self, bits: Int) -> Cell {
-  quotient = (Int((i128(bits) * @reciprocal) >> 64) >> @shift) - (bits >> 63)
-  Cell { bits: (bits & @kept_mask) - quotient * @factor }
-}
-
-pub fn Formula.copying(to: Near, from: Near) -> Formula {
-  Formula { to, left: from, right: from, int_mask: 0, scale: 1 }
-}
-
-pub fn Formula.making(to: Near, cell: Cell) -> Formula? {
-  Formula { to, int_mask: 0, addend: try i32.of(cell.bits) }
-}
-
-pub fn Formula.product(to: Near, left: Near, right: Near) -> Formula {
-  Formula { to, left, right, product_mask: -1 }
-}
-
+pub type Core = sum(List<Term>) | product(Near, Near)
 pub data Term { register: Near, scale: i32 = 1 }
+pub type Division = whole | quotient(Modulus) | remainder(Modulus)
 
-// Adds up the terms and the number, if they fit in a formula.
-pub fn Formula.sum(to: Near, terms: [Term], number: Int = 0) -> Formula? {
-  addend = try i32.of(2 * i128(number))
-  match terms {
-    [] => Formula { to, int_mask: 0, addend }
-    [only] => Formula { to, left: only.register, right: only.register, scale: only.scale, addend }
-    [a, b] => {
-      (large, small) = if i8.of(b.scale) is none { (b, a) } else { (a, b) }
-      right_scale = try i8.of(small.scale)
-      Formula {
-        to,
-        left: large.register,
-        right: small.register,
-        right_scale,
-        scale: large.scale,
-        addend,
-      }
-    }
-    else => none
-  }
-}
-
-// The int that it makes, if it reads no register.
-pub fn Formula.constant(self) -> Int? {
-  if @int_mask == 0 and @scale == 0 and @addend % 2 == 0 { @addend / 2 } else { none }
-}
+// It fits in an i32 when it's doubled, as it is in a cell.
+pub type Addend = Int where -(1 << 30) <= it < 1 << 30
+pub type Modulus = Int where 2 <= it < 1 << 32
 
 // Returns one formula that does the work of both, if there is one. Only this one may read what
 // `earlier` writes, and only once.
 pub fn Formula.after(self, earlier: Formula) -> Formula? {
-  if @int_mask == 0 or earlier.divisor != 0 { return none }
-  if @product_mask != 0 { return @product_after(earlier) }
+  if earlier.division != :whole { return none }
+  outer = match @core {
+    :sum(terms) => terms
+    :product(left, right) => return @product_after(left, right, earlier)
+  }
 
-  outer = @terms().first_where(term => term.register == earlier.to) else return none
-  if earlier.product_mask != 0 {
+  scale = (try outer.first_where(term => term.register == earlier.to)).scale
+  var terms = outer.filter(term => term.register != earlier.to)
+  number = try Addend.of(@number + earlier.number * scale)
+  :sum(inner) = earlier.core else {
     // Only a constant can be added to a product.
-    if @terms() != [Term { register: earlier.to }] { return none }
-    return Formula {
-      ..earlier,
-      to: @to,
-      divisor: @divisor,
-      addend: try @addend.checked_add(earlier.addend),
+    return if terms.is_empty() and scale == 1 {
+      Formula { ..self, core: earlier.core, number }
+    } else {
+      none
     }
   }
 
-  if earlier.int_mask == 0 and earlier.constant() is none { return none }
-  var terms = @terms().filter(term => term.register != earlier.to)
-  for inner in earlier.terms() {
-    terms.push(Term { register: inner.register, scale: try inner.scale.checked_mul(outer.scale) })
+  for term in inner {
+    terms.push(Term { ..term, scale: try term.scale.checked_mul(scale) })
   }
 
-  number = (@addend + Int(earlier.addend) * outer.scale) / 2
-  joined = try Formula.sum(@to, terms, number)
-
-  // A constant is never divided, so that `constant` needn't look at the divisor.
-  if terms.is_empty() and @divisor != 0 { none } else { Formula { ..joined, divisor: @divisor } }
+  if terms.size > 2 or (terms.is_empty() and @division != :whole) { return none }
+  Formula { ..self, core: :sum(terms), number }
 }
 
 // A product with a constant is a term. It can't be 0, which would hide an overflow in the other
 // factor.
-fn Formula.product_after(self, earlier: Formula) -> Formula? {
-  scale = i32(try earlier.constant())
-  if scale == 0 or (earlier.to != @left and earlier.to != @right) { return none }
-  other = if earlier.to == @left { @right } else { @left }
-  Formula { ..self, left: other, right: other, product_mask: 0, scale }
+fn Formula.product_after(self, left: Near, right: Near, earlier: Formula) -> Formula? {
+  if earlier.core is not :sum([]) or earlier.number == 0 { return none }
+  if earlier.to != left and earlier.to != right { return none }
+
+  register = if earlier.to == left { right } else { left }
+  Formula { ..self, core: :sum([Term { register, scale: i32(earlier.number) }]) }
 }
 
-fn Formula.terms(self) -> List<Term> {
-  both = [Term { register: @left, scale: @scale }, Term { register: @right, scale: @right_scale }]
-  both.filter(term => term.scale != 0)
+// Divides by multiplying, which is quicker, and takes as long whatever the number.
+pub data Divisor { reciprocal: Reciprocal, modulus: u32, shift: Shift }
+
+type Reciprocal = Int where it >= 0
+type Shift = u8 where it < 32
+
+pub fn Divisor.new(modulus: Modulus) -> Divisor {
+  // The reciprocal is rounded up by at most 2^-62 of itself, which no small int can notice.
+  shift = (modulus - 1).bit_width() - 1
+  reciprocal = Int((i128(1) << (63 + shift)) / modulus + 1)
+  Divisor { reciprocal, modulus: u32(modulus), shift: u8(shift) }
+}
+
+// These two take a small int.
+pub inline fn Divisor.quotient(self, cell: Cell) -> Cell { Cell { bits: 2 * @times_in(cell) } }
+
+pub inline fn Divisor.remainder(self, cell: Cell) -> Cell {
+  Cell { bits: cell.bits - @times_in(cell) * (2 * Int(@modulus)) }
+}
+
+inline fn Divisor.times_in(self, cell: Cell) -> Int {
+  high_half = Int.wrap((i128(cell.bits) * @reciprocal) >> 64)
+  (high_half >> @shift) - (cell.bits >> 63)
 }

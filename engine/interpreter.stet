@@ -2,7 +2,7 @@
 // deals with that and starts it again.
 import hint
 import ./cells { Cell, false_cell, true_cell }
-import ./code { Code, Key, Position, Site }
+import ./code { Address, Code, Key, Position, Site }
 import ./faults { Problem }
 import ./heap { ListHeap, large_int_size }
 import ./links {
@@ -10,8 +10,8 @@ import ./links {
 }
 import ./plans { Plans }
 import ./shuffle { Register }
-import ./stepper { run_steps }
-import ./steps { Steps, no_step, view_size }
+import ./stepper { Cursor, run_steps }
+import ./steps { Step, Steps, no_step, view_size }
 import ./values { FunctionId }
 
 // An instruction that needs something has changed nothing yet, so it can be run again. The machine
@@ -55,7 +55,17 @@ inline fn run_from(
   loop {
     first = steps.starting_at[here.address]
     if first != no_step {
-      here = run_steps(edit steps, first, here.base, edit heap, edit plans, edit stack)
+      stop = run_steps(
+        steps.all,
+        Cursor { at: first, base: here.base },
+        edit heap,
+        edit plans,
+        edit stack,
+      )
+      here = Position { address: steps.origins[stop.at], base: stop.base }
+      if steps.all[stop.at] is :first_call {
+        steps.all[stop.at] = planned_call(code, edit plans, here.address)
+      }
     }
 
     base = here.base
@@ -183,6 +193,17 @@ inline fn run_from(
   }
 }
 
+// The step for a call whose target and layout never change.
+fn planned_call(code: Code, edit plans: Plans, address: Address) -> Step {
+  :call(site, target, positional_count) = code.instructions[address] else panic("it's a call")
+  id = plans.find(Key { site, target, positional_count }) else return :first_call
+  match plans.all[id].form {
+    :short(plan, none) => :call(plan)
+    :short(_, _) => :call_with_items(id)
+    :long(_) => :interpret
+  }
+}
+
 // Starts a call by replaying its plan, or says what's needed first. `prepare` runs once the stack
 // is known to have room for the arguments.
 inline fn enter(
@@ -201,7 +222,7 @@ inline fn enter(
       if needed > stack.size - view_size { return :needs_stack(needed) }
       prepare(edit stack)
       plan.replay(rest, plans.constants, edit stack[base - 1..][..view_size])
-      here = Position { address: steps.origins[plan.entry][0], base: base + plan.parameters.to }
+      here = Position { address: steps.origins[plan.entry], base: base + plan.parameters.to }
     }
     :long(plan) => {
       needed = base + plan.entrance.stack_needed
@@ -235,7 +256,7 @@ inline fn leave(
   caller = base - frame_offset_of(link)
   results = [stack[first_result], stack[first_result + 1], stack[first_result + 2]]
   for at in 0..max_short_results { stack[caller + destination_of(link, at)] = results[at] }
-  Position { address: steps.origins[resume_of(link)][0], base: caller }
+  Position { address: steps.origins[resume_of(link)], base: caller }
 }
 
 // How many positional arguments a site has once its lists are spread.

@@ -5,9 +5,9 @@ import ./code { Code, Position }
 import ./compiler { BuildError, compile }
 import ./convert { to_cell, to_value }
 import ./faults { Fault, Problem }
-import ./grouping { steps_for }
 import ./heap { ListHeap }
 import ./interpreter { execute }
+import ./layout { steps_for }
 import ./links { host_link }
 import ./plans { Plans, plan_entrance }
 import ./steps { Steps, view_size }

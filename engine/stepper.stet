@@ -1,87 +1,147 @@
 // Runs steps, which is where a script spends nearly all of its time.
 import arrays
-import hint
-import ./cells { Cell, false_cell, true_cell }
-import ./code { Key, Position }
+import ./cells { Cell, false_cell, true_cell, zero_cell }
+import ./code { Key }
+import ./formulas { Near }
 import ./heap { ListHeap }
 import ./links { destination_of, frame_offset_of, max_short_results, resume_of }
 import ./plans { Plans }
 import ./short_plans { StepId, gather_size }
-import ./steps { Condition, Steps, view_size }
+import ./steps { Fork, Step, Sum, view_size }
 
-// Returns the first instruction that it can't do, of which it has done no part.
-pub fn run_steps(
-  edit steps: Steps,
-  first: StepId,
-  first_base: Size,
+// The step to run next, and where its frame starts on the stack.
+pub data Cursor { at: Int, base: Int }
+
+// Returns the first step that it can't do.
+pub simd fn run_steps(
+  steps: [Step],
+  start: Cursor,
   edit heap: ListHeap,
   edit plans: Plans,
   edit stack: [Cell],
-) -> Position {
-  hint.no_inline()
+) -> Cursor {
+  var cursor = start
+  _ = run_from(edit cursor, steps, edit heap, edit plans, edit stack)
+  cursor
+}
 
-  var at = first, base: Size = first_base
+// Each `try` gives up, which has to be before the step has changed anything.
+inline fn run_from(
+  edit cursor: Cursor,
+  steps: [Step],
+  edit heap: ListHeap,
+  edit plans: Plans,
+  edit stack: [Cell],
+) -> Bool? {
   room = stack.size - view_size
   loop {
-    edit view = stack[base - 1..][..view_size]
-    edit frame = view[1..]
-    step = steps.all[at]
-    for index in 0..step.formula_count {
-      formula = step.formulas[index]
-      divisor = steps.divisors[formula.divisor]
-      frame[formula.to] = formula.apply(frame[formula.left], frame[formula.right], divisor)
-        else return Position { address: steps.origins[at][index], base }
-    }
-
-    match step.exit {
-      :proceed => at = step.next
-      :branch(test, otherwise) => {
-        holds = test.apply(frame[test.left], frame[test.right]) else break
-        at = if holds { step.next } else { otherwise }
+    base = cursor.base
+    if not (1 <= base <= room) { panic("a frame is within the stack") }
+    edit frame = stack[base..base + view_size - 1]
+    match steps[cursor.at] {
+      :load(to, cell) => frame[to] = cell
+      :move(to, from) => frame[to] = frame[from]
+      :offset(to, from, addend) => frame[to] = try plus(try int(frame, from), addend)
+      :add(to, left, right) => frame[to] = try added(frame, left, right)
+      :sum(to, sum) => frame[to] = try summed(frame, sum)
+      :product(to, left, right, addend) => frame[to] = try product(frame, left, right, addend)
+      :reduce(to, from, divisor) => frame[to] = divisor.remainder(try int(frame, from))
+      :reduce_add(to, left, right, divisor) =>
+        frame[to] = divisor.remainder(try added(frame, left, right))
+      :reduce_sum(to, sum, divisor) => frame[to] = divisor.remainder(try summed(frame, sum))
+      :reduce_product(to, left, right, addend, divisor) =>
+        frame[to] = divisor.remainder(try product(frame, left, right, addend))
+      :divide_sum(to, sum, divisor) => frame[to] = divisor.quotient(try summed(frame, sum))
+      :divide(to, left, right) => {
+        (a, b) = try ints(frame, left, right)
+        if b <= 0 { return none }
+        frame[to] = Cell { bits: 2 * (a / b) }
       }
-      :first_call(key) => {
-        id = plans.find(key) else break
-        steps.all[at].exit = match plans.all[id].form {
-          :short(plan, none) => :call(plan)
-          :short(_, _) => :call_with_items(id)
-          :long(_) => :interpret
+      :remainder(to, left, right) => {
+        (a, b) = try ints(frame, left, right)
+        if b <= 0 { return none }
+        frame[to] = Cell { bits: a % b }
+      }
+      :less(to, left, right) => {
+        (a, b) = try ints(frame, left, right)
+        frame[to] = Cell.of_bool(a < b)
+      }
+      :equal(to, left, right) => frame[to] = Cell.of_bool(try are_equal(frame[left], frame[right]))
+      :list(to, size, sources) =>
+        frame[to] = try heap.try_add_short(size, arrays.map(sources, source => frame[source]))
+      :size(to, list) => {
+        cell = frame[list]
+        frame[to] = if cell.is_rest() {
+          Cell.of_size(cell.rest_size())
+        } else if cell.is_list() {
+          heap.start_of(cell)[0]
+        } else {
+          return none
         }
-
-        break
+      }
+      :item(to, list, index) => {
+        (cell, position) = (frame[list], (try int(frame, index)).small_int())
+        if cell.is_list() {
+          frame[to] = try heap.items(cell).get(position)
+        } else if cell.is_rest() and 0 <= position < cell.rest_size() {
+          stack[base + to] = stack[base - cell.rest_distance() + position]
+        } else {
+          return none
+        }
+      }
+      :jump(target) => {
+        cursor.at = target
+        continue
+      }
+      :if_true(condition, fork) => {
+        if frame[condition] != true_cell and frame[condition] != false_cell { return none }
+        cursor.at = follow(fork, frame[condition] == true_cell)
+        continue
+      }
+      :if_less(left, right, fork) => {
+        (a, b) = try ints(frame, left, right)
+        cursor.at = follow(fork, a < b)
+        continue
+      }
+      :if_equal(left, right, fork) => {
+        cursor.at = follow(fork, try are_equal(frame[left], frame[right]))
+        continue
+      }
+      :if_below(from, limit, fork) => {
+        cursor.at = follow(fork, (try int(frame, from)).bits < limit)
+        continue
+      }
+      :if_is(from, cell, fork) => {
+        cursor.at = follow(fork, frame[from] == cell)
+        continue
+      }
+      :if_remainder_below(from, limit, divisor, fork) => {
+        cursor.at = follow(fork, divisor.remainder(try int(frame, from)).bits < limit)
+        continue
+      }
+      :if_remainder_is(from, bits, divisor, fork) => {
+        cursor.at = follow(fork, divisor.remainder(try int(frame, from)).bits == bits)
+        continue
       }
       :call(plan) => {
-        if base + plan.stack_needed > room { break }
-        plan.replay(none, plans.constants, edit view)
-        (at, base) = (plan.entry, base + plan.parameters.to)
+        if base + plan.stack_needed > room { return none }
+        plan.replay(none, plans.constants, edit stack[base - 1..base - 1 + view_size])
+        cursor = Cursor { at: plan.entry, base: base + plan.parameters.to }
+        continue
       }
       :call_with_items(id) => {
-        :short(plan, items) = plans.all[id].form else break
-        if base + plan.stack_needed > room { break }
-        plan.replay(items, plans.constants, edit view)
-        (at, base) = (plan.entry, base + plan.parameters.to)
+        cursor = try enter(plans, id, base, edit stack, _ => {})
+        continue
       }
       :call_value(site, callee, positional_count) => {
-        if not frame[callee].is_function() { break }
-        id = plans.find(Key { site, target: frame[callee].function(), positional_count }) else break
-        :short(plan, items) = plans.all[id].form else break
-        if base + plan.stack_needed > room { break }
-        plan.replay(items, plans.constants, edit view)
-        (at, base) = (plan.entry, base + plan.parameters.to)
-      }
-      :give(sources) => {
-        results = arrays.map(sources, source => frame[source])
-        link = view[0]
-        if frame_offset_of(link) == 0 { break }
-        (at, base) = (resume_of(link), base - frame_offset_of(link))
-        edit caller = stack[base..][..256]
-        for position in 0..max_short_results {
-          caller[destination_of(link, position)] = results[position]
-        }
+        if not frame[callee].is_function() { return none }
+        id = try plans.find(Key { site, target: frame[callee].function(), positional_count })
+        cursor = try enter(plans, id, base, edit stack, _ => {})
+        continue
       }
       :call_spreading(site, callee, list, first_item, other_count) => {
-        cell = frame[list]
-        if not frame[callee].is_function() { break }
-        var items = [Cell { bits: 0 }; gather_size], count = 0
+        (target, cell) = (frame[callee], frame[list])
+        var items = [zero_cell; gather_size], count = 0
         if cell.is_list() {
           start = heap.start_of(cell)
           count = start[0].small_int()
@@ -90,84 +150,98 @@ pub fn run_steps(
           count = cell.rest_size()
           items.copy_from(stack[base - cell.rest_distance()..][..gather_size])
         } else {
-          break
+          return none
         }
 
-        if count > gather_size { break }
-        key = Key {
+        if count > gather_size or not target.is_function() { return none }
+        id = try plans.find(Key {
           site,
-          target: stack[base + callee].function(),
+          target: target.function(),
           positional_count: other_count + count,
-        }
+        })
 
-        id = plans.find(key) else break
-        :short(plan, rest) = plans.all[id].form else break
-        if base + plan.stack_needed > room { break }
-        edit again = stack[base - 1..][..view_size]
-        again[1 + Int(first_item)..][..gather_size].copy_from(items)
-        plan.replay(rest, plans.constants, edit again)
-        (at, base) = (plan.entry, base + plan.parameters.to)
+        cursor = try enter(
+          plans,
+          id,
+          base,
+          edit stack,
+          (edit view) => view[1 + Int(first_item)..][..gather_size].copy_from(items),
+        )
+        continue
       }
-      :load(to, cell) => (frame[to], at) = (cell, step.next)
-      :list(to, size, sources) => {
-        frame[to] =
-          heap.try_add_short(size, arrays.map(sources, source => frame[source])) else break
-        at = step.next
+      :give_one(from) => {
+        cursor = try leave([frame[from]], base, edit stack)
+        continue
       }
-      :size(to, list) => {
-        cell = frame[list]
-        frame[to] = if cell.is_rest() {
-          Cell.of_size(cell.rest_size())
-        } else if cell.is_list() {
-          heap.start_of(cell)[0]
-        } else {
-          break
-        }
-
-        at = step.next
+      :give(sources) => {
+        cursor = try leave(arrays.map(sources, source => frame[source]), base, edit stack)
+        continue
       }
-      :item(to, list, index) => {
-        (cell, position) = (frame[list], frame[index])
-        if not position.is_small_int() { break }
-        if cell.is_list() {
-          frame[to] = heap.items(cell).get(position.small_int()) else break
-        } else if cell.is_rest() and 0 <= position.small_int() < cell.rest_size() {
-          stack[base + to] = stack[base - cell.rest_distance() + position.small_int()]
-        } else {
-          break
-        }
-
-        at = step.next
-      }
-      :divide(to, left, right) => {
-        (a, b) = (frame[left], frame[right])
-        if not a.is_small_int() or not b.is_small_int() or b.bits <= 0 { break }
-        frame[to] = Cell { bits: 2 * (a.bits / b.bits) }
-        at = step.next
-      }
-      :remainder(to, left, right) => {
-        (a, b) = (frame[left], frame[right])
-        if not a.is_small_int() or not b.is_small_int() or b.bits <= 0 { break }
-        frame[to] = Cell { bits: a.bits % b.bits }
-        at = step.next
-      }
-      :decide(to, Condition { test, is_opposite }) => {
-        frame[to] =
-          Cell.of_bool((test.apply(frame[test.left], frame[test.right]) else break) != is_opposite)
-        at = step.next
-      }
-      :branch_on(condition, otherwise) => {
-        at = if frame[condition] == true_cell {
-          step.next
-        } else if frame[condition] == false_cell {
-          otherwise
-        } else {
-          break
-        }
-      }
-      :interpret => break
+      :first_call | :interpret => return none
     }
-  }
 
-  Position { address: steps.origins[at][steps.all[at].formula_count], base }
+    cursor.at += 1
+  }
+}
+
+inline fn enter(
+  plans: Plans,
+  id: u32,
+  base: Int,
+  edit stack: [Cell],
+  prepare: fn(edit [Cell]),
+) -> Cursor? {
+  :short(plan, items) = plans.all[id].form else return none
+  if base + plan.stack_needed > stack.size - view_size { return none }
+
+  edit view = stack[base - 1..base - 1 + view_size]
+  prepare(edit view)
+  plan.replay(items, plans.constants, edit view)
+  Cursor { at: plan.entry, base: base + plan.parameters.to }
+}
+
+inline fn leave<count>(results: [Cell; count], base: Int, edit stack: [Cell]) -> Cursor? {
+  link = stack[base - 1]
+  if frame_offset_of(link) == 0 { return none }
+
+  caller = base - frame_offset_of(link)
+  edit frame = stack[caller..caller + 256]
+  for position in 0..count { frame[destination_of(link, position)] = results[position] }
+  Cursor { at: resume_of(link), base: caller }
+}
+
+inline fn follow(fork: Fork, holds: Bool) -> StepId {
+  if holds { fork.yes } else { fork.no }
+}
+
+inline fn int(frame: [Cell], from: Near) -> Cell? {
+  if frame[from].is_small_int() { frame[from] } else { none }
+}
+
+// Returns the bits of both, if they're small ints.
+inline fn ints(frame: [Cell], left: Near, right: Near) -> (Int, Int)? {
+  (a, b) = (frame[left].bits, frame[right].bits)
+  if (Cell { bits: a | b }).is_small_int() { (a, b) } else { none }
+}
+
+inline fn plus(cell: Cell, bits: Int) -> Cell? { Cell { bits: try cell.bits.checked_add(bits) } }
+
+inline fn added(frame: [Cell], left: Near, right: Near) -> Cell? {
+  (a, b) = try ints(frame, left, right)
+  plus(Cell { bits: a }, b)
+}
+
+inline fn summed(frame: [Cell], sum: Sum) -> Cell? {
+  (a, b) = try ints(frame, sum.left, sum.right)
+  terms = try plus(Cell { bits: try a.checked_mul(sum.scale) }, try b.checked_mul(sum.right_scale))
+  plus(terms, sum.addend)
+}
+
+inline fn product(frame: [Cell], left: Near, right: Near, addend: i32) -> Cell? {
+  (a, b) = try ints(frame, left, right)
+  plus(Cell { bits: try a.checked_mul(b >> 1) }, addend)
+}
+
+inline fn are_equal(a: Cell, b: Cell) -> Bool? {
+  if a.is_in_heap() and b.is_in_heap() { none } else { a == b }
 }

@@ -1,14 +1,12 @@
 // The code again, in the form that runs fastest. A step stands for a run of instructions, and does
-// only their usual cases. When it meets anything else, the interpreter takes over at the
-// instruction where the step gave up.
+// only their usual cases. When it meets anything else it does nothing, and the interpreter runs
+// those instructions in its place.
 import ./cells { Cell }
-import ./code { Address, Key, SiteId }
-import ./formulas { Divisor, Formula, Near }
+import ./code { Address, SiteId }
+import ./formulas { Divisor, Formula, Near, Term }
 import ./links { max_short_results }
 import ./short_plans { ShortPlan, StepId, gather_size }
-import ./values { PlanId }
-
-pub const max_formulas = 3
+import ./values { FunctionId, PlanId }
 
 // A function with a larger frame is left to the interpreter.
 pub const max_frame_size = 240
@@ -16,70 +14,114 @@ pub const max_frame_size = 240
 // A step works on this much of the stack, from the link on, so no register needs a bounds check.
 pub const view_size = 272
 
-// Runs its formulas, and then its exit. `next` is for the instruction after the exit's.
-pub data Step {
-  formulas: [Formula; max_formulas],
-  formula_count: FormulaCount,
-  next: StepId,
-  exit: Exit,
-}
-
-pub type FormulaCount = u8 where it <= max_formulas
-
-pub type Exit =
-  | proceed
-  | branch(Test, otherwise: StepId)
-  // Its target and layout never change, so it's replaced once it has a plan.
-  | first_call(Key)
-  | call(ShortPlan)
-  | call_with_items(PlanId)
-  | call_value(SiteId, callee: Near, positional_count: u32)
-  | give([Near; max_short_results])
-  // Its arguments are fetched by the plan, apart from the one list, whose items go from
-  // `first_item` on.
-  | call_spreading(SiteId, callee: Near, list: Near, first_item: Near, other_count: u8)
+// Where a step writes a register, that one comes first. An i32 that's added or compared is a cell's
+// bits.
+pub type Step =
   | load(Near, Cell)
+  | move(Near, Near)
+  | offset(Near, Near, i32)
+  | add(Near, Near, Near)
+  | sum(Near, Sum)
+  | product(Near, Near, Near, i32)
+  | reduce(Near, Near, Divisor)
+  | reduce_add(Near, Near, Near, Divisor)
+  | reduce_sum(Near, Sum, Divisor)
+  | reduce_product(Near, Near, Near, i32, Divisor)
+  | divide_sum(Near, Sum, Divisor)
+  | divide(Near, Near, Near)
+  | remainder(Near, Near, Near)
+  | less(Near, Near, Near)
+  | equal(Near, Near, Near)
   | list(Near, size: ShortSize, sources: [Near; gather_size])
   | size(Near, list: Near)
   | item(Near, list: Near, index: Near)
-  | divide(Near, Near, Near)
-  | remainder(Near, Near, Near)
-  | decide(Near, Condition)
-  | branch_on(Near, otherwise: StepId)
+  | jump(StepId)
+  | if_true(Near, Fork)
+  | if_less(Near, Near, Fork)
+  | if_equal(Near, Near, Fork)
+  | if_below(Near, i32, Fork)
+  | if_is(Near, Cell, Fork)
+  | if_remainder_below(Near, i32, Divisor, Fork)
+  | if_remainder_is(Near, i32, Divisor, Fork)
+  // Its target and layout never change, so it's replaced once it has a plan.
+  | first_call
+  | call(ShortPlan)
+  | call_with_items(PlanId)
+  | call_value(SiteId, callee: Near, positional_count: u32)
+  // The plan fetches the arguments, apart from one list, whose items go from `first_item` on.
+  | call_spreading(SiteId, callee: Near, list: Near, first_item: Near, other_count: u8)
+  | give_one(Near)
+  | give([Near; max_short_results])
   | interpret
 
 pub type ShortSize = u8 where it <= gather_size
 
-// Compares `left - right - constant` with 0. It's one piece of code for the same reason that a
-// formula is.
-pub data Test {
-  left: Near,
-  right: Near,
-  // 0 to leave `right` out, and otherwise -1.
-  right_mask: i8 = -1,
-  // 1 if the operands have to be ints, and otherwise 0.
-  int_mask: u8 = 1,
-  // -1 to ask whether the difference isn't 0, or 0 to ask whether it's negative.
-  unequal_mask: i8 = 0,
-  // A cell's bits.
-  constant: i32 = 0,
-}
+// Until the steps are laid out, these are addresses.
+pub data Fork { yes: StepId, no: StepId }
 
-pub inline fn Test.apply(self, left: Cell, right: Cell) -> Bool? {
-  if (left.bits | right.bits) & @int_mask != 0 { return none }
-  subtracted = try (right.bits & @right_mask).checked_add(@constant)
-  (try left.bits.checked_sub(subtracted)) & (Int.min_value() | @unequal_mask) != 0
-}
-
-pub data Condition { test: Test, is_opposite: Bool = false }
+pub data Sum { left: Near, right: Near, right_scale: i16, scale: i32, addend: i32 }
 
 pub data Steps {
-  all: List<Step>,
-  // For each step, where each of its formulas starts in the instructions, and then its exit.
-  origins: List<[Address; max_formulas + 1]>,
-  // For each address, the step that starts there, or `no_step`.
+  all: List<Step> = [],
+  // For each step, the address of its first instruction.
+  origins: List<Address> = [],
+  // For each address, a step that starts there, or `no_step`.
   starting_at: List<StepId>,
-  divisors: List<Divisor>,
 }
 
 pub const no_step: StepId = u32.max_value()
+
+// Returns the simplest step that computes the formula, if there is one.
+pub fn step_for(formula: Formula) -> Step? {
+  (to, addend) = (formula.to, i32(2 * formula.number))
+  match (formula.core, formula.division) {
+    (:product(left, right), :whole) => :product(to, left, right, addend)
+    (:product(left, right), :remainder(modulus)) =>
+      :reduce_product(to, left, right, addend, Divisor(modulus))
+    (:product(_, _), :quotient(_)) => none
+    (:sum(terms), :whole) => match unscaled(terms) {
+      some([]) => :load(to, Cell { bits: addend })
+      some([from]) => :offset(to, from, addend)
+      some([left, right]) if addend == 0 => :add(to, left, right)
+      else => :sum(to, try sum_of(terms, addend))
+    }
+    (:sum(terms), :remainder(modulus)) => match unscaled(terms) {
+      some([from]) if addend == 0 => :reduce(to, from, Divisor(modulus))
+      some([left, right]) if addend == 0 => :reduce_add(to, left, right, Divisor(modulus))
+      else => :reduce_sum(to, try sum_of(terms, addend), Divisor(modulus))
+    }
+    (:sum(terms), :quotient(modulus)) =>
+      :divide_sum(to, try sum_of(terms, addend), Divisor(modulus))
+  }
+}
+
+fn unscaled(terms: [Term]) -> List<Near>? {
+  if terms.all(term => term.scale == 1) { terms.map(term => term.register) } else { none }
+}
+
+fn sum_of(terms: [Term], addend: i32) -> Sum? {
+  (large, small) = match terms {
+    [only] => (only, Term { ..only, scale: 0 })
+    [a, b] => if i16.of(b.scale) is none { (b, a) } else { (a, b) }
+    else => return none
+  }
+
+  right_scale = try i16.of(small.scale)
+  Sum { left: large.register, right: small.register, right_scale, scale: large.scale, addend }
+}
+
+// Returns a branch with other targets, or none if the step isn't one.
+pub fn Step.redirected(self, redirect: fn(Fork) -> Fork) -> Step? {
+  match self {
+    :if_true(condition, fork) => :if_true(condition, redirect(fork))
+    :if_less(left, right, fork) => :if_less(left, right, redirect(fork))
+    :if_equal(left, right, fork) => :if_equal(left, right, redirect(fork))
+    :if_below(left, limit, fork) => :if_below(left, limit, redirect(fork))
+    :if_is(left, cell, fork) => :if_is(left, cell, redirect(fork))
+    :if_remainder_below(left, limit, divisor, fork) =>
+      :if_remainder_below(left, limit, divisor, redirect(fork))
+    :if_remainder_is(left, bits, divisor, fork) =>
+      :if_remainder_is(left, bits, divisor, redirect(fork))
+    else => none
+  }
+}

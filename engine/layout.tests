@@ -1,28 +1,32 @@
 import ./compiler { compile }
 import ./syntax { Expression, Program, Statement }
 
-// The steps of f(x, y), as how many formulas each has and the name of its exit.
+// The steps of f(x, y).
 fn shapes(body: List<Statement>) -> List<Text> {
   var program = Program.new()
   program.define("f", [:required("x"), :required("y")], [], body)
-  steps_for(compile(program)).all.map(step => "{step.formula_count} {step.exit.name}")
+  steps_for(compile(program)).all.map(step => step.name)
 }
 
 fn x() -> Expression { :variable("x") }
 fn int(number: Int) -> Expression { :literal(:int(number)) }
 
-test "a scaled sum and its remainder are one formula" {
+test "a scaled sum and its remainder are one step" {
   scaled: Expression = :binary(:multiply, int(31), :binary(:add, x(), int(1)))
   sum: Expression = :binary(:subtract, scaled, :variable("y"))
-  expect shapes([:assign("x", :binary(:remainder, sum, int(1009)))]) == ["1 give"]
+  expect shapes([:assign("x", :binary(:remainder, sum, int(1009)))]) == ["reduce_sum", "give_one"]
 }
 
-test "a pass of a loop is one step, with the next pass's test in it" {
+test "a loop's jump back is replaced by a copy of its test" {
   increment: Statement = :assign("x", :binary(:add, x(), int(1)))
   expect shapes([:repeat_while(:binary(:less, x(), int(9)), [increment])])
-    == ["0 branch", "1 branch", "0 give"]
+    == ["if_below", "offset", "if_below", "give_one"]
 }
 
 test "a function with a large frame has no steps" {
   expect shapes(List.filled_by(max_frame_size, at => Statement.assign("v{at}", x()))).is_empty()
+}
+
+test "code that's never reached may jump past the end" {
+  expect shapes([:give([]), :when(x(), [:give([])], [:give([])]), :when(x(), [], [])]).size == 6
 }
