@@ -38,7 +38,7 @@ pub type Instruction =
   | call_value(SiteId, callee: Register, positional_count: u32)
   | call_spreading(SiteId, callee: Register)
   // The host replaces the values with its results.
-  | ask_host(first_value: Register, count: u32)
+  | ask_host(FunctionId, first_value: Register, count: u32)
   | give(first_result: Register)
 
 // A frame begins with one register for each slot of the signature, and then one for the rest

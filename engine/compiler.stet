@@ -99,7 +99,7 @@ fn Compiler.script_body(edit self, body: [Statement]) fails Flaw {
 fn Compiler.host_body(edit self, parameters: [Parameter]) fails Flaw {
   first = @evaluate_all(parameters.map(parameter => Expression.variable(parameter.label())))
   _ = @reserve(@frame.result_count)
-  _ = @emit(:ask_host(first, u32(parameters.size)))
+  _ = @emit(:ask_host(u32(@code.functions.size), first, u32(parameters.size)))
   _ = @emit(:give(first))
 }
 

@@ -22,7 +22,7 @@ pub type Pause =
   | needs_plan(Key)
   | needs_stack(Size)
   | needs_heap(item_count: Size)
-  | ask_host(first_value: Size, count: Size)
+  | ask_host(FunctionId, first_value: Size, count: Size)
 
 // Runs until it has to pause, and leaves `position` at the instruction that paused.
 pub fn execute(
@@ -181,7 +181,7 @@ inline fn run_from(
         if pause is some(reason) { return reason }
         continue
       }
-      :ask_host(first_value, count) => return :ask_host(base + first_value, count)
+      :ask_host(id, first_value, count) => return :ask_host(id, base + first_value, count)
       :give(first_result) => {
         if stack[base - 1] == host_link { return :finished(first_result) }
         here = leave(base, base + first_result, steps, plans, edit stack)

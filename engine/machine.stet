@@ -1,5 +1,5 @@
 // Owns a running program's memory, and does whatever the interpreter pauses for.
-import ./binding { Layout }
+import ./binding { Layout, bind }
 import ./cells { Cell, zero_cell }
 import ./code { Code, Position }
 import ./compiler { BuildError, compile }
@@ -9,10 +9,10 @@ import ./heap { ListHeap }
 import ./interpreter { execute }
 import ./layout { steps_for }
 import ./links { host_link }
-import ./plans { Plans, plan_entrance }
+import ./plans { Plans, place_frame }
 import ./steps { Steps, view_size }
 import ./syntax { Program }
-import ./values { Value }
+import ./values { FunctionId, Value }
 
 // Small enough that an offset into the stack fits in a Register.
 pub type StackLimit = Int where 0 <= it <= 1 << 30
@@ -33,6 +33,9 @@ pub type Machine {
   heap: ListHeap,
   // No frame reaches into its last `view_size` registers.
   stack: List<Cell> = [],
+  // These two are only kept so that their memory can be used again.
+  arguments: List<Cell> = [],
+  host_values: List<Value> = [],
 }
 
 pub fn Machine.new(program: Program, options: Options = Options {}) -> Machine fails BuildError {
@@ -73,17 +76,21 @@ pub fn Machine.run_with<E>(
   named: [(Str, Value)],
   host: fn(Str, [Value]) -> List<Value> fails E,
 ) -> List<Value> fails Fault | E {
-  var position = @enter(name, positional, named) catch problem {
+  id = @code.function_ids.get(name)
+    else fail Fault { function: none, problem: :unknown_function(name) }
+  var position = @enter(id, positional, named) catch problem {
     fail Fault { function: none, problem }
   }
 
   loop {
     // allow(may-not-terminate): a script may loop forever.
-    match @resume(edit position) catch problem { fail @fault(position, problem) } {
+    match @resume(id, edit position) catch problem { fail @fault(position, problem) } {
       :finished(results) => return results
-      :asking(first, values) => {
-        results = host(@code.function_at(position.address).name, values)
-        @answer(edit position, first, results) catch problem { fail @fault(position, problem) }
+      :asking(asked, first) => {
+        results = host(@code.functions[asked].name, @host_values)
+        @host_values.clear()
+        @answer(asked, first, results) catch problem { fail @fault(position, problem) }
+        position.address += 1
       }
     }
   }
@@ -94,40 +101,57 @@ fn Machine.fault(self, position: Position, take problem: Problem) -> Fault {
 }
 
 // Makes the first frame. The host has no call site, so this binding isn't saved.
-fn Machine.enter(edit self, name: Str, positional: [Value], named: [(Str, Value)]) -> Position
+fn Machine.enter(edit self, id: FunctionId, positional: [Value], named: [(Str, Value)]) -> Position
     fails Problem {
-  id = @code.function_ids.get(name) else fail Problem.unknown_function(name)
   window = 1  // Leaves room for a link.
   layout = Layout {
     positional_count: positional.size,
     names: named.map(((label, _)) => copy label),
   }
 
-  entrance = plan_entrance(@code.functions[id], layout, u32(window))
-  @grow_stack(entrance.stack_needed)
-  if @heap.is_due() { @heap.collect(edit @stack, 0) }
-  for at, value in positional { @store(window + at, value) }
-  for at, (_, value) in named { @store(window + positional.size + at, value) }
-  entrance.shuffle.replay(edit @stack, 0, 0)
+  sources = bind(@code.functions[id].signature, layout) catch mismatch {
+    fail Problem.mismatch(@code.functions[id].name, mismatch)
+  }
 
-  @stack[entrance.frame_offset - 1] = host_link
-  Position { address: @code.functions[id].entry, base: entrance.frame_offset }
+  placement = place_frame(@code.functions[id], layout, u32(window))
+  @grow_stack(placement.stack_needed)
+  if @heap.is_due() { @heap.collect(edit @stack, 0) }
+  for at, value in positional { @stack[window + at] = @cell(value) }
+  @arguments.clear()
+  for (_, value) in named { @arguments.push(@cell(value)) }
+
+  // A positional argument's slot is either where it is, or above all of the arguments.
+  callee = @code.functions[id]
+  base = placement.frame_offset
+  for slot, source in sources {
+    @stack[base + slot] = match source {
+      :positional(index) => @stack[window + index]
+      :named(index) => @arguments[index]
+      :default => callee.defaults[slot] else panic("the slot has a default")
+    }
+  }
+
+  if callee.signature.has_rest { @stack[base + sources.size] = placement.rest_cell(layout) }
+  @stack[base - 1] = host_link
+  Position { address: callee.entry, base }
 }
 
-type Stop = finished(List<Value>) | asking(first: Size, values: List<Value>)
+// When it's asking, the values are in `host_values`, and the results go from register `first` on.
+type Stop = finished(List<Value>) | asking(FunctionId, first: Size)
 
-// Runs until the program has finished, or needs the host.
-fn Machine.resume(edit self, edit position: Position) -> Stop fails Problem {
+// Runs until the function that the host started has finished, or the program needs the host.
+fn Machine.resume(edit self, started: FunctionId, edit position: Position) -> Stop fails Problem {
   loop {
     match execute(@code, edit @steps, edit @heap, edit @plans, edit @stack, edit position) {
       :finished(first) => {
-        return :finished(
-          @load(position.base + first, @code.function_at(position.address).results.size)
-        )
+        results = @stack[position.base + first..][..@code.functions[started].results.size]
+        return :finished(results.map(cell => @value(cell)))
       }
-      :ask_host(first, count) => {
+      :ask_host(asked, first, count) => {
         if @heap.is_due() { @heap.collect(edit @stack, first + count) }
-        return :asking(first, @load(first, count))
+        @host_values.clear()
+        for at in first..first + count { @host_values.push(@value(@stack[at])) }
+        return :asking(asked, first)
       }
       :failed(problem) => fail problem
       :needs_plan(key) => {
@@ -145,12 +169,10 @@ fn Machine.resume(edit self, edit position: Position) -> Stop fails Problem {
   }
 }
 
-fn Machine.answer(edit self, edit position: Position, first: Size, results: [Value]) fails Problem {
-  declared = @code.function_at(position.address).results.size
+fn Machine.answer(edit self, asked: FunctionId, first: Size, results: [Value]) fails Problem {
+  declared = @code.functions[asked].results.size
   if results.size != declared { fail Problem.wrong_result_count(results.size, declared) }
-
-  for at, value in results { @store(first + at, value) }
-  position.address += 1
+  for at, value in results { @stack[first + at] = @cell(value) }
 }
 
 fn Machine.check_room(self, needed: Size) fails Problem {
@@ -164,12 +186,14 @@ fn Machine.grow_stack(edit self, needed: Size) fails Problem {
   }
 }
 
-fn Machine.store(edit self, at: Size, value: Value) fails Problem {
-  @stack[at] = to_cell(value, @code.function_ids, edit @heap) catch error {
+inline fn Machine.cell(edit self, value: Value) -> Cell fails Problem {
+  if value is :int(number) { return @heap.add_int(number) }
+  to_cell(value, @code.function_ids, edit @heap) catch error {
     fail Problem.unknown_function(error.name)
   }
 }
 
-fn Machine.load(self, first: Size, count: Size) -> List<Value> fails Problem {
-  @stack[first..first + count].map(cell => to_value(cell, @code, @heap, @options.max_nesting))
+inline fn Machine.value(self, cell: Cell) -> Value fails Problem {
+  if cell.is_small_int() { return :int(cell.small_int()) }
+  to_value(cell, @code, @heap, @options.max_nesting)
 }

@@ -145,31 +145,43 @@ fn shortened(
   :short(plan, items)
 }
 
-pub fn plan_entrance(callee: Function, layout: Layout, window: Register) -> Entrance fails Problem {
-  transfer_for(callee, layout, window, []).in_order()
+// Where a callee's frame goes, as offsets from the caller's base.
+pub data Placement { frame_offset: Size, stack_needed: Size, rest_size: Size }
+
+// The callee's frame usually starts in the window, so an argument that was computed in its
+// parameter's position needs no move.
+pub fn place_frame(callee: Function, layout: Layout, window: Register) -> Placement {
+  // A rest parameter's items stay in the window. The frame then starts above all of the arguments,
+  // and a register for its link.
+  rest_size = max(layout.positional_count - callee.signature.positional_limit, 0)
+  frame_offset = if rest_size == 0 {
+    Int(window)
+  } else {
+    window + layout.positional_count + layout.names.size + 1
+  }
+
+  // One more than the slots leaves a spare register for the moves.
+  size = max(callee.frame_size, callee.signature.slots.size + 1)
+  Placement { frame_offset, stack_needed: frame_offset + size, rest_size }
 }
 
-// With no `operands`, every argument is in the window. The callee's frame usually starts there too,
-// so an argument that was computed in its parameter's position needs no move.
+pub fn Placement.rest_cell(self, layout: Layout) -> Cell {
+  Cell.of_rest(if @rest_size == 0 { 0 } else { @rest_size + layout.names.size + 1 }, @rest_size)
+}
+
+// With no `operands`, every argument is in the window.
 fn transfer_for(callee: Function, layout: Layout, window: Register, operands: [Operand]) -> Transfer
     fails Problem {
   signature = callee.signature
   sources = bind(signature, layout) catch mismatch { fail Problem.mismatch(callee.name, mismatch) }
 
-  // A rest parameter's items stay in the window. The frame then starts above all of the arguments,
-  // and a register for its link.
-  rest_size = max(layout.positional_count - signature.positional_limit, 0)
-  frame_offset = if rest_size == 0 {
-    window
-  } else {
-    window + u32(layout.positional_count + layout.names.size + 1)
-  }
+  placement = place_frame(callee, layout, window)
+  frame_offset = u32(placement.frame_offset)
 
   // Every argument lies below the end of the parameters, so the register there is free until the
   // fills, when a rest parameter takes it.
   spare = frame_offset + u32(sources.size)
-  stack_needed = max(frame_offset + callee.frame_size, Int(spare) + 1)
-  var transfer = Transfer { window, frame_offset, spare, stack_needed }
+  var transfer = Transfer { window, frame_offset, spare, stack_needed: placement.stack_needed }
   for slot, source in sources {
     operand: Operand = match source {
       :positional(index) => operand_at(index, window, operands)
@@ -181,14 +193,13 @@ fn transfer_for(callee: Function, layout: Layout, window: Register, operands: [O
   }
 
   if signature.has_rest {
-    first_item = layout.positional_count - rest_size
+    first_item = layout.positional_count - placement.rest_size
     for index in first_item..min(layout.positional_count, operands.size) {
       place = window + u32(index)
       if operands[index] != :register(place) { transfer.items.push((place, operands[index])) }
     }
 
-    distance = if rest_size == 0 { 0 } else { frame_offset - window - u32(first_item) }
-    transfer.parameters.push((spare, :constant(Cell.of_rest(distance, rest_size))))
+    transfer.parameters.push((spare, :constant(placement.rest_cell(layout))))
   }
 
   transfer
