@@ -40,13 +40,7 @@ pub type Machine {
 
 pub fn Machine.new(program: Program, options: Options = Options {}) -> Machine fails BuildError {
   code = compile(program)
-  Machine {
-    steps: steps_for(code),
-    plans: Plans.new(code.sites.size),
-    heap: code.constant_lists,
-    code,
-    options,
-  }
+  Machine { steps: steps_for(code), plans: Plans.new(), heap: code.constant_lists, code, options }
 }
 
 // How many bindings have been worked out and saved.

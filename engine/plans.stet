@@ -1,4 +1,5 @@
 // Works out the moves that a call needs, and remembers them.
+import hint
 import ./binding { Layout, bind }
 import ./cells { Cell }
 import ./code { Address, Code, Destination, Function, Key, Operand, Site }
@@ -37,20 +38,20 @@ data Transfer {
   stack_needed: Size,
 }
 
-// A plan is never dropped, since a frame that's still running may need it to return. `latest` has
-// the one that each site used last, which usually saves a look in `ids`.
+// A plan is never dropped, since a frame that's still running may need it to return. `hints` has
+// the one that was last found for each hash of a key, which usually saves a look in `ids`.
 pub type Plans {
   pub readonly all: List<Plan>,
   pub readonly constants: Constants,
   ids: Map<Key, PlanId>,
-  latest: List<PlanId>,
+  hints: List<PlanId>,
 }
   claim every key, id in @ids { id < @all.size and @all[id].key == key }
   // No binding is saved twice.
   claim every id, plan in @all { @ids.get(plan.key) is some(found) and found == id }
 
-pub fn Plans.new(site_count: Size) -> Plans {
-  Plans { all: [], constants: Constants.new(), ids: Map(), latest: List.filled(site_count, 0) }
+pub fn Plans.new() -> Plans {
+  Plans { all: [], constants: Constants.new(), ids: Map(), hints: [0] }
 }
 
 pub inline fn Plans.find(edit self, key: Key) -> PlanId? {
@@ -61,12 +62,20 @@ pub inline fn Plans.find(edit self, key: Key) -> PlanId? {
 
   claim identical(@all, old @all)
 
-  latest = @latest[key.site]
-  if @all.get(latest) is some(plan) and plan.key == key { return latest }
+  place = hint_place(key, @hints.size)
+  guess = @hints[place]
+  if @all.get(guess) is some(plan) and plan.key == key { return guess }
 
+  hint.cold_path()
   id = try @ids.get(key)
-  @latest[key.site] = id
+  @hints[place] = id
   id
+}
+
+// The size is a power of two. A site's plans for one target are side by side.
+inline fn hint_place(key: Key, size: Size) -> Int {
+  hash = (u64(key.site) << 32 | key.target) *% 0x9e37_79b9_7f4a_7c15
+  (Int(hash >> 32) + Int(key.target) + key.positional_count) & (size - 1)
 }
 
 // Makes and saves the plan for a key, unless it has one.
@@ -81,6 +90,7 @@ pub fn Plans.add(edit self, code: Code, steps: Steps, key: Key) fails Problem {
   form = plan_call(code, steps, key, edit @constants)
   @ids[key] = u32(@all.size)
   @all.push(Plan { key, form })
+  if @hints.size < 4 * @all.size { @hints.grow_by(@hints.size, 0) }
 }
 
 fn plan_call(code: Code, steps: Steps, key: Key, edit constants: Constants) -> Form fails Problem {
