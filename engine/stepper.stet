@@ -38,149 +38,153 @@ inline fn run_from(
     base = cursor.base
     if not (1 <= base <= room) { panic("a frame is within the stack") }
     edit frame = stack[base..base + view_size - 1]
-    match steps[cursor.at] {
-      :load(to, cell) => frame[to] = cell
-      :move(to, from) => frame[to] = frame[from]
-      :offset(to, from, addend) => frame[to] = try plus(try int(frame, from), addend)
-      :add(to, left, right) => frame[to] = try added(frame, left, right)
-      :sum(to, sum) => frame[to] = try summed(frame, sum)
-      :product(to, left, right, addend) => frame[to] = try product(frame, left, right, addend)
-      :reduce(to, from, divisor) => frame[to] = divisor.remainder(try int(frame, from))
-      :reduce_add(to, left, right, divisor) =>
-        frame[to] = divisor.remainder(try added(frame, left, right))
-      :reduce_sum(to, sum, divisor) => frame[to] = divisor.remainder(try summed(frame, sum))
-      :reduce_product(to, left, right, addend, divisor) =>
-        frame[to] = divisor.remainder(try product(frame, left, right, addend))
-      :divide_sum(to, sum, divisor) => frame[to] = divisor.quotient(try summed(frame, sum))
-      :divide(to, left, right) => {
-        (a, b) = try ints(frame, left, right)
-        if b <= 0 { return none }
-        frame[to] = Cell { bits: 2 * (a / b) }
-      }
-      :remainder(to, left, right) => {
-        (a, b) = try ints(frame, left, right)
-        if b <= 0 { return none }
-        frame[to] = Cell { bits: a % b }
-      }
-      :less(to, left, right) => {
-        (a, b) = try ints(frame, left, right)
-        frame[to] = Cell.of_bool(a < b)
-      }
-      :equal(to, left, right) => frame[to] = Cell.of_bool(try are_equal(frame[left], frame[right]))
-      :list(to, size, sources) =>
-        frame[to] = try heap.try_add_short(size, arrays.map(sources, source => frame[source]))
-      :size(to, list) => {
-        cell = frame[list]
-        frame[to] = if cell.is_rest() {
-          Cell.of_size(cell.rest_size())
-        } else if cell.is_list() {
-          heap.start_of(cell)[0]
-        } else {
-          return none
+    loop {
+      match steps[cursor.at] {
+        :load(to, cell) => frame[to] = cell
+        :move(to, from) => frame[to] = frame[from]
+        :offset(to, from, addend) => frame[to] = try plus(try int(frame, from), addend)
+        :add(to, left, right) => frame[to] = try added(frame, left, right)
+        :sum(to, sum) => frame[to] = try summed(frame, sum)
+        :product(to, left, right, addend) => frame[to] = try product(frame, left, right, addend)
+        :reduce(to, from, divisor) => frame[to] = divisor.remainder(try int(frame, from))
+        :reduce_add(to, left, right, divisor) =>
+          frame[to] = divisor.remainder(try added(frame, left, right))
+        :reduce_sum(to, sum, divisor) => frame[to] = divisor.remainder(try summed(frame, sum))
+        :reduce_product(to, left, right, addend, divisor) =>
+          frame[to] = divisor.remainder(try product(frame, left, right, addend))
+        :divide_sum(to, sum, divisor) => frame[to] = divisor.quotient(try summed(frame, sum))
+        :divide(to, left, right) => {
+          (a, b) = try ints(frame, left, right)
+          if b <= 0 { return none }
+          frame[to] = Cell { bits: 2 * (a / b) }
         }
-      }
-      :item(to, list, index) => {
-        (cell, position) = (frame[list], (try int(frame, index)).small_int())
-        if cell.is_list() {
-          frame[to] = try heap.items(cell).get(position)
-        } else if cell.is_rest() and 0 <= position < cell.rest_size() {
-          stack[base + to] = stack[base - cell.rest_distance() + position]
-        } else {
-          return none
+        :remainder(to, left, right) => {
+          (a, b) = try ints(frame, left, right)
+          if b <= 0 { return none }
+          frame[to] = Cell { bits: a % b }
         }
-      }
-      :jump(target) => {
-        cursor.at = target
-        continue
-      }
-      :if_true(condition, fork) => {
-        if frame[condition] != true_cell and frame[condition] != false_cell { return none }
-        cursor.at = follow(fork, frame[condition] == true_cell)
-        continue
-      }
-      :if_less(left, right, fork) => {
-        (a, b) = try ints(frame, left, right)
-        cursor.at = follow(fork, a < b)
-        continue
-      }
-      :if_equal(left, right, fork) => {
-        cursor.at = follow(fork, try are_equal(frame[left], frame[right]))
-        continue
-      }
-      :if_below(from, limit, fork) => {
-        cursor.at = follow(fork, (try int(frame, from)).bits < limit)
-        continue
-      }
-      :if_is(from, cell, fork) => {
-        cursor.at = follow(fork, frame[from] == cell)
-        continue
-      }
-      :if_remainder_below(from, limit, divisor, fork) => {
-        cursor.at = follow(fork, divisor.remainder(try int(frame, from)).bits < limit)
-        continue
-      }
-      :if_remainder_is(from, bits, divisor, fork) => {
-        cursor.at = follow(fork, divisor.remainder(try int(frame, from)).bits == bits)
-        continue
-      }
-      :call(plan) => {
-        if base + plan.stack_needed > room { return none }
-        plan.replay(none, plans.constants, edit stack[base - 1..base - 1 + view_size])
-        cursor = Cursor { at: plan.entry, base: base + plan.parameters.to }
-        continue
-      }
-      :call_with_items(id) => {
-        cursor = try enter(plans, id, base, edit stack, _ => {})
-        continue
-      }
-      :call_value(site, callee, positional_count) => {
-        if not frame[callee].is_function() { return none }
-        id = try plans.find(Key { site, target: frame[callee].function(), positional_count })
-        cursor = try enter(plans, id, base, edit stack, _ => {})
-        continue
-      }
-      :call_spreading(site, callee, list, first_item, other_count) => {
-        (target, cell) = (frame[callee], frame[list])
-        var items = [zero_cell; gather_size], count = 0
-        if cell.is_list() {
-          start = heap.start_of(cell)
-          count = start[0].small_int()
-          items.copy_from(start[1..])
-        } else if cell.is_rest() {
-          count = cell.rest_size()
-          items.copy_from(stack[base - cell.rest_distance()..][..gather_size])
-        } else {
-          return none
+        :less(to, left, right) => {
+          (a, b) = try ints(frame, left, right)
+          frame[to] = Cell.of_bool(a < b)
         }
+        :equal(to, left, right) => frame[to] = Cell.of_bool(try are_equal(frame[left], frame[right]))
+        :list(to, size, sources) =>
+          frame[to] = try heap.try_add_short(size, arrays.map(sources, source => frame[source]))
+        :size(to, list) => {
+          cell = frame[list]
+          frame[to] = if cell.is_rest() {
+            Cell.of_size(cell.rest_size())
+          } else if cell.is_list() {
+            heap.start_of(cell)[0]
+          } else {
+            return none
+          }
+        }
+        :item(to, list, index) => {
+          (cell, position) = (frame[list], (try int(frame, index)).small_int())
+          if cell.is_list() {
+            frame[to] = try heap.items(cell).get(position)
+          } else if cell.is_rest() and 0 <= position < cell.rest_size() {
+            stack[base + to] = stack[base - cell.rest_distance() + position]
+            cursor.at += 1
+            break
+          } else {
+            return none
+          }
+        }
+        :jump(target) => {
+          cursor.at = target
+          continue
+        }
+        :if_true(condition, fork) => {
+          if frame[condition] != true_cell and frame[condition] != false_cell { return none }
+          cursor.at = follow(fork, frame[condition] == true_cell)
+          continue
+        }
+        :if_less(left, right, fork) => {
+          (a, b) = try ints(frame, left, right)
+          cursor.at = follow(fork, a < b)
+          continue
+        }
+        :if_equal(left, right, fork) => {
+          cursor.at = follow(fork, try are_equal(frame[left], frame[right]))
+          continue
+        }
+        :if_below(from, limit, fork) => {
+          cursor.at = follow(fork, (try int(frame, from)).bits < limit)
+          continue
+        }
+        :if_is(from, cell, fork) => {
+          cursor.at = follow(fork, frame[from] == cell)
+          continue
+        }
+        :if_remainder_below(from, limit, divisor, fork) => {
+          cursor.at = follow(fork, divisor.remainder(try int(frame, from)).bits < limit)
+          continue
+        }
+        :if_remainder_is(from, bits, divisor, fork) => {
+          cursor.at = follow(fork, divisor.remainder(try int(frame, from)).bits == bits)
+          continue
+        }
+        :call(plan) => {
+          if base + plan.stack_needed > room { return none }
+          plan.replay(none, plans.constants, edit stack[base - 1..base - 1 + view_size])
+          cursor = Cursor { at: plan.entry, base: base + plan.parameters.to }
+          break
+        }
+        :call_with_items(id) => {
+          cursor = try enter(plans, id, base, edit stack, _ => {})
+          break
+        }
+        :call_value(site, callee, positional_count) => {
+          if not frame[callee].is_function() { return none }
+          id = try plans.find(Key { site, target: frame[callee].function(), positional_count })
+          cursor = try enter(plans, id, base, edit stack, _ => {})
+          break
+        }
+        :call_spreading(site, callee, list, first_item, other_count) => {
+          (target, cell) = (frame[callee], frame[list])
+          var items = [zero_cell; gather_size], count = 0
+          if cell.is_list() {
+            start = heap.start_of(cell)
+            count = start[0].small_int()
+            items.copy_from(start[1..])
+          } else if cell.is_rest() {
+            count = cell.rest_size()
+            items.copy_from(stack[base - cell.rest_distance()..][..gather_size])
+          } else {
+            return none
+          }
 
-        if count > gather_size or not target.is_function() { return none }
-        id = try plans.find(Key {
-          site,
-          target: target.function(),
-          positional_count: other_count + count,
-        })
+          if count > gather_size or not target.is_function() { return none }
+          id = try plans.find(Key {
+            site,
+            target: target.function(),
+            positional_count: other_count + count,
+          })
 
-        cursor = try enter(
-          plans,
-          id,
-          base,
-          edit stack,
-          (edit view) => view[1 + Int(first_item)..][..gather_size].copy_from(items),
-        )
-        continue
+          cursor = try enter(
+            plans,
+            id,
+            base,
+            edit stack,
+            (edit view) => view[1 + Int(first_item)..][..gather_size].copy_from(items),
+          )
+          break
+        }
+        :give_one(from) => {
+          cursor = try leave([frame[from]], base, edit stack)
+          break
+        }
+        :give(sources) => {
+          cursor = try leave(arrays.map(sources, source => frame[source]), base, edit stack)
+          break
+        }
+        :first_call | :interpret => return none
       }
-      :give_one(from) => {
-        cursor = try leave([frame[from]], base, edit stack)
-        continue
-      }
-      :give(sources) => {
-        cursor = try leave(arrays.map(sources, source => frame[source]), base, edit stack)
-        continue
-      }
-      :first_call | :interpret => return none
+
+      cursor.at += 1
     }
-
-    cursor.at += 1
   }
 }
 
