@@ -13,11 +13,14 @@ pub data Formula { to: Near, core: Core, number: Addend = 0, division: Division 
 
 pub type Core = sum(List<Term>) | product(Near, Near)
 pub data Term { register: Near, scale: i32 = 1 }
-pub type Division = whole | quotient(Modulus) | remainder(Modulus)
+pub type Division = whole | quotient(DivisorId) | remainder(DivisorId)
+
+// An index into a program's divisors.
+pub type DivisorId = u16
 
 // It fits in an i32 when it's doubled, as it is in a cell.
 pub type Addend = Int where -(1 << 30) <= it < 1 << 30
-pub type Modulus = Int where 2 <= it < 1 << 32
+pub type Modulus = Int where 2 <= it < 1 << 62
 
 // Returns one formula that does the work of both, if there is one. Only this one may read what
 // `earlier` writes, and only once.
@@ -58,24 +61,24 @@ fn Formula.product_after(self, left: Near, right: Near, earlier: Formula) -> For
   Formula { ..self, core: :sum([Term { register, scale: i32(earlier.number) }]) }
 }
 
-// Divides by multiplying, which is quicker, and takes as long whatever the number.
-pub data Divisor { reciprocal: Reciprocal, modulus: u32, shift: Shift }
+// Divides by multiplying, which is quicker. `factor` is the modulus, doubled as in a cell.
+pub data Divisor { reciprocal: Reciprocal, factor: Int, shift: Shift }
 
 type Reciprocal = Int where it >= 0
-type Shift = u8 where it < 32
+type Shift = u8 where it < 62
 
 pub fn Divisor.new(modulus: Modulus) -> Divisor {
   // The reciprocal is rounded up by at most 2^-62 of itself, which no small int can notice.
   shift = (modulus - 1).bit_width() - 1
   reciprocal = Int((i128(1) << (63 + shift)) / modulus + 1)
-  Divisor { reciprocal, modulus: u32(modulus), shift: u8(shift) }
+  Divisor { reciprocal, factor: 2 * modulus, shift: u8(shift) }
 }
 
 // These two take a small int.
 pub inline fn Divisor.quotient(self, cell: Cell) -> Cell { Cell { bits: 2 * @times_in(cell) } }
 
 pub inline fn Divisor.remainder(self, cell: Cell) -> Cell {
-  Cell { bits: cell.bits - @times_in(cell) * (2 * Int(@modulus)) }
+  Cell { bits: cell.bits - @times_in(cell) * @factor }
 }
 
 inline fn Divisor.times_in(self, cell: Cell) -> Int {

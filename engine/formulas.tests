@@ -16,7 +16,7 @@ test "a divisor gives what dividing does" (number: SmallInt, modulus: Modulus) {
 // numbers around its last multiples.
 test "a divisor is exact where its error is greatest" {
   highest = (1 << 62) - 1
-  for bits in 1..=32 {
+  for bits in 1..=62 {
     for near in (1 << bits) - 3..=(1 << bits) + 3 {
       modulus = Modulus.of(near) else continue
       last = highest - highest % modulus

@@ -11,7 +11,7 @@ import ./links {
 import ./plans { Plans }
 import ./shuffle { Register }
 import ./stepper { Cursor, run_steps }
-import ./steps { Step, Steps, no_step, view_size }
+import ./steps { Step, Steps, no_step, stored, view_size }
 import ./values { FunctionId }
 
 // An instruction that needs something has changed nothing yet, so it can be run again. The machine
@@ -57,6 +57,7 @@ inline fn run_from(
     if first != no_step {
       stop = run_steps(
         steps.all,
+        steps.divisors,
         Cursor { at: first, base: here.base },
         edit heap,
         edit plans,
@@ -64,7 +65,7 @@ inline fn run_from(
       )
       here = Position { address: steps.origins[stop.at], base: stop.base }
       if steps.all[stop.at] is :first_call {
-        steps.all[stop.at] = planned_call(code, edit plans, here.address)
+        settle_call(edit steps.all[stop.at..], code, edit plans, here.address)
       }
     }
 
@@ -193,14 +194,17 @@ inline fn run_from(
   }
 }
 
-// The step for a call whose target and layout never change.
-fn planned_call(code: Code, edit plans: Plans, address: Address) -> Step {
+// Writes the plan of a call whose target and layout never change into its steps, if it has one yet.
+fn settle_call(edit steps: [Step], code: Code, edit plans: Plans, address: Address) {
   :call(site, target, positional_count) = code.instructions[address] else panic("it's a call")
-  id = plans.find(Key { site, target, positional_count }) else return :first_call
+  id = plans.find(Key { site, target, positional_count }) else return
   match plans.all[id].form {
-    :short(plan, none) => :call(plan)
-    :short(_, _) => :call_with_items(id)
-    :long(_) => :interpret
+    :short(plan, none) if u16.of(plan.first_constant) is some(first_constant) => {
+      steps[0] = :call(plan.entry, stored(plan.link))
+      steps[1] = :moves(first_constant, plan.stack_needed, plan.parameters.sources)
+    }
+    :short(_, _) => steps[0] = :call_planned(id)
+    :long(_) => steps[0] = :interpret
   }
 }
 

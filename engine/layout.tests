@@ -30,3 +30,12 @@ test "a function with a large frame has no steps" {
 test "code that's never reached may jump past the end" {
   expect shapes([:give([]), :when(x(), [:give([])], [:give([])]), :when(x(), [], [])]).size == 6
 }
+
+// A call has two steps, and the jump over an arm gets a copy of the call after it.
+test "a branch can reach across the largest function that has steps" {
+  call: Statement = :receive([], :literal(:function("f")), [])
+  arms = List.filled((max_function_size - 3) / 4, [Statement.when(x(), [], [call]), call].list())
+    .flatten()
+  expect shapes([:when(x(), arms, [])]).size > max_function_size
+  expect shapes([:when(x(), arms + arms, [])]).is_empty()
+}

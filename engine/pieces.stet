@@ -1,24 +1,37 @@
 // Joins a function's instructions into steps.
 import ./cells { Cell }
 import ./code { Address, Code, Instruction, SiteId }
-import ./formulas { Addend, Division, Divisor, Formula, Modulus, Near, Term }
+import ./formulas { Addend, Division, DivisorId, Formula, Modulus, Near, Term }
 import ./links { max_short_results }
 import ./short_plans { gather_size }
 import ./shuffle { Register }
-import ./steps { Fork, Step, step_for }
+import ./steps { Fork, Step, loaded, step_for, stored }
 
 // The instructions in `start..end`. Nothing jumps into the middle of one.
 pub data Piece { start: Address, end: Address, step: Step, formula: Formula? = none }
 
-// Every register in `first..end` has to be near.
-pub fn pieces_of(code: Code, first: Address, end: Address) -> List<Piece> {
-  var joiner = Joiner { code }
+// Every register in `first..end` has to be near. `moduli` are shared by all of a program's
+// functions.
+pub fn pieces_of(
+  code: Code,
+  first: Address,
+  end: Address,
+  edit moduli: Map<Modulus, DivisorId>,
+) -> List<Piece> {
+  var joiner = Joiner { code, entry: first, moduli: replace(edit moduli, Map()) }
   for address in first..end { joiner.add(address) }
+  moduli = take joiner.moduli
   joiner.pieces
 }
 
-// `start` is where the piece that's being made starts.
-type Joiner { code: read Code, pieces: List<Piece> = [], start: Address = 0 }
+type Joiner {
+  code: read Code,
+  entry: Address,
+  moduli: Map<Modulus, DivisorId>,
+  pieces: List<Piece> = [],
+  // Where the piece that's being made starts.
+  start: Address = 0,
+}
 
 fn Joiner.add(edit self, address: Address) {
   @start = address
@@ -34,8 +47,8 @@ fn Joiner.formula(edit self, instruction: Instruction) -> Formula? {
     :add_small(to, left, addend) => sum(to, [term(left)], addend)
     :subtract(to, left, right) => sum(to, [term(left), term(right, -1)])
     :multiply(to, left, right) => Formula { to: u8(to), core: :product(u8(left), u8(right)) }
-    :divide(to, left, right) => dividing(to, left, :quotient(try @take_modulus(right)))
-    :remainder(to, left, right) => dividing(to, left, :remainder(try @take_modulus(right)))
+    :divide(to, left, right) => dividing(to, left, :quotient(try @take_divisor(right)))
+    :remainder(to, left, right) => dividing(to, left, :remainder(try @take_divisor(right)))
     else => none
   }
 }
@@ -54,10 +67,11 @@ fn dividing(to: Register, from: Register, division: Division) -> Formula {
   Formula { to: u8(to), core: :sum([term(from)]), division }
 }
 
-fn Joiner.take_modulus(edit self, register: Register) -> Modulus? {
+fn Joiner.take_divisor(edit self, register: Register) -> DivisorId? {
   modulus = try Modulus.of(try small_int(try @last_constant(register)))
+  unused = try u16.of(@moduli.size)
   @absorb()
-  modulus
+  @moduli.get_or_insert(modulus, unused)
 }
 
 // Takes in as many as it can of the formulas that compute this one's operands.
@@ -75,9 +89,8 @@ fn Joiner.widen(edit self, edit formula: Formula) -> Step {
 }
 
 fn Joiner.step(edit self, address: Address) -> Step {
-  next = address + 1
   match @code.instructions[address] {
-    :load(to, constant) => :load(u8(to), @code.constants[constant])
+    :load(to, constant) => :load(u8(to), stored(@code.constants[constant]))
     :move(to, from) => :move(u8(to), u8(from))
     :divide(to, left, right) => :divide(u8(to), u8(left), u8(right))
     :remainder(to, left, right) => :remainder(u8(to), u8(left), u8(right))
@@ -87,10 +100,10 @@ fn Joiner.step(edit self, address: Address) -> Step {
       :list(u8(to), u8(size), @sources<gather_size>(first))
     :size(to, list) => :size(u8(to), u8(list))
     :item(to, list, index) => :item(u8(to), u8(list), u8(index))
-    :jump(target) => :jump(target)
-    :jump_unless(condition, no) => :if_true(u8(condition), Fork { yes: next, no })
-    :jump_unless_less(left, right, no) => @if_less(u8(left), u8(right), Fork { yes: next, no })
-    :jump_unless_equal(left, right, no) => @if_equal(u8(left), u8(right), Fork { yes: next, no })
+    :jump(target) => :jump(@fork(target, target))
+    :jump_unless(condition, no) => :if_true(u8(condition), @fork(address + 1, no))
+    :jump_unless_less(left, right, no) => @if_less(u8(left), u8(right), @fork(address + 1, no))
+    :jump_unless_equal(left, right, no) => @if_equal(u8(left), u8(right), @fork(address + 1, no))
     :call(_, _, _) => :first_call
     :call_value(site, callee, count) => :call_value(site, u8(callee), count)
     :call_spreading(site, callee) => @spreading(site, u8(callee)) else :interpret
@@ -101,6 +114,10 @@ fn Joiner.step(edit self, address: Address) -> Step {
     }
     else => :interpret
   }
+}
+
+fn Joiner.fork(self, yes: Address, no: Address) -> Fork {
+  Fork { yes: i16(yes - @entry), no: i16(no - @entry) }
 }
 
 fn Joiner.spreading(self, id: SiteId, callee: Near) -> Step? {
@@ -129,27 +146,28 @@ fn Joiner.take_limit(edit self, register: Near, extra: u8) -> i32? {
 
 fn Joiner.if_below(edit self, register: Near, limit: i32, fork: Fork) -> Step {
   (from, divisor) = @take_remainder(register) else return :if_below(register, limit, fork)
-  :if_remainder_below(from, limit, divisor, fork)
+  :if_remainder_below(from, divisor, limit, fork)
 }
 
 // A constant that isn't in the heap is only equal to a cell with the same bits.
 fn Joiner.if_equal(edit self, left: Near, right: Near, fork: Fork) -> Step {
   for (fixed, other) in [(right, left), (left, right)] {
     cell = @last_constant(fixed) else continue
+    bits = i32.of(cell.bits) else continue
     if cell.is_in_heap() { continue }
 
     @absorb()
-    if i32.of(cell.bits) is some(bits) and @take_remainder(other) is some((from, divisor)) {
-      return :if_remainder_is(from, bits, divisor, fork)
+    if @take_remainder(other) is some((from, divisor)) {
+      return :if_remainder_is(from, divisor, bits, fork)
     }
 
-    return :if_is(other, cell, fork)
+    return :if_is(other, bits, fork)
   }
 
   :if_equal(left, right, fork)
 }
 
-fn Joiner.take_remainder(edit self, register: Near) -> (Near, Divisor)? {
+fn Joiner.take_remainder(edit self, register: Near) -> (Near, DivisorId)? {
   :reduce(to, from, divisor) = (try @last_temporary()).step else return none
   if to != register { return none }
   @absorb()
@@ -179,8 +197,8 @@ fn Joiner.last_temporary(self) -> read Piece? {
 
 // The constant in a register, if the last piece does nothing but load it for this one.
 fn Joiner.last_constant(self, register: Register) -> Cell? {
-  :load(to, cell) = (try @last_temporary()).step else return none
-  if to == register { cell } else { none }
+  :load(to, bits) = (try @last_temporary()).step else return none
+  if to == register { loaded(bits) } else { none }
 }
 
 // Makes the last piece part of the one that's being made.

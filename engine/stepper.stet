@@ -2,12 +2,12 @@
 import arrays
 import ./cells { Cell, false_cell, true_cell, zero_cell }
 import ./code { Key }
-import ./formulas { Near }
+import ./formulas { Divisor, Near }
 import ./heap { ListHeap }
 import ./links { destination_of, frame_offset_of, max_short_results, resume_of }
 import ./plans { Plans }
-import ./short_plans { StepId, gather_size }
-import ./steps { Fork, Step, Sum, view_size }
+import ./short_plans { Gather, ShortPlan, gather_size }
+import ./steps { Fork, Step, loaded, view_size }
 
 // The step to run next, and where its frame starts on the stack.
 pub data Cursor { at: Int, base: Int }
@@ -15,13 +15,14 @@ pub data Cursor { at: Int, base: Int }
 // Returns the first step that it can't do.
 pub simd fn run_steps(
   steps: [Step],
+  divisors: [Divisor],
   start: Cursor,
   edit heap: ListHeap,
   edit plans: Plans,
   edit stack: [Cell],
 ) -> Cursor {
   var cursor = start
-  _ = run_from(edit cursor, steps, edit heap, edit plans, edit stack)
+  _ = run_from(edit cursor, steps, divisors, edit heap, edit plans, edit stack)
   cursor
 }
 
@@ -29,6 +30,7 @@ pub simd fn run_steps(
 inline fn run_from(
   edit cursor: Cursor,
   steps: [Step],
+  divisors: [Divisor],
   edit heap: ListHeap,
   edit plans: Plans,
   edit stack: [Cell],
@@ -40,19 +42,22 @@ inline fn run_from(
     edit frame = stack[base..base + view_size - 1]
     loop {
       match steps[cursor.at] {
-        :load(to, cell) => frame[to] = cell
+        :load(to, bits) => frame[to] = loaded(bits)
         :move(to, from) => frame[to] = frame[from]
         :offset(to, from, addend) => frame[to] = try plus(try int(frame, from), addend)
         :add(to, left, right) => frame[to] = try added(frame, left, right)
-        :sum(to, sum) => frame[to] = try summed(frame, sum)
+        :sum(to, left, right, right_scale, scale, addend) =>
+          frame[to] = try summed(frame, left, scale, right, right_scale, addend)
         :product(to, left, right, addend) => frame[to] = try product(frame, left, right, addend)
-        :reduce(to, from, divisor) => frame[to] = divisor.remainder(try int(frame, from))
+        :reduce(to, from, divisor) => frame[to] = divisors[divisor].remainder(try int(frame, from))
         :reduce_add(to, left, right, divisor) =>
-          frame[to] = divisor.remainder(try added(frame, left, right))
-        :reduce_sum(to, sum, divisor) => frame[to] = divisor.remainder(try summed(frame, sum))
+          frame[to] = divisors[divisor].remainder(try added(frame, left, right))
+        :reduce_sum(to, left, right, right_scale, scale, addend, divisor) => frame[to] =
+          divisors[divisor].remainder(try summed(frame, left, scale, right, right_scale, addend))
         :reduce_product(to, left, right, addend, divisor) =>
-          frame[to] = divisor.remainder(try product(frame, left, right, addend))
-        :divide_sum(to, sum, divisor) => frame[to] = divisor.quotient(try summed(frame, sum))
+          frame[to] = divisors[divisor].remainder(try product(frame, left, right, addend))
+        :divide_by(to, from, divisor) =>
+          frame[to] = divisors[divisor].quotient(try int(frame, from))
         :divide(to, left, right) => {
           (a, b) = try ints(frame, left, right)
           if b <= 0 { return none }
@@ -67,7 +72,8 @@ inline fn run_from(
           (a, b) = try ints(frame, left, right)
           frame[to] = Cell.of_bool(a < b)
         }
-        :equal(to, left, right) => frame[to] = Cell.of_bool(try are_equal(frame[left], frame[right]))
+        :equal(to, left, right) =>
+          frame[to] = Cell.of_bool(try are_equal(frame[left], frame[right]))
         :list(to, size, sources) =>
           frame[to] = try heap.try_add_short(size, arrays.map(sources, source => frame[source]))
         :size(to, list) => {
@@ -92,47 +98,52 @@ inline fn run_from(
             return none
           }
         }
-        :jump(target) => {
-          cursor.at = target
+        :jump(fork) => {
+          cursor.at += fork.yes
           continue
         }
         :if_true(condition, fork) => {
           if frame[condition] != true_cell and frame[condition] != false_cell { return none }
-          cursor.at = follow(fork, frame[condition] == true_cell)
+          cursor.at += follow(fork, frame[condition] == true_cell)
           continue
         }
         :if_less(left, right, fork) => {
           (a, b) = try ints(frame, left, right)
-          cursor.at = follow(fork, a < b)
+          cursor.at += follow(fork, a < b)
           continue
         }
         :if_equal(left, right, fork) => {
-          cursor.at = follow(fork, try are_equal(frame[left], frame[right]))
+          cursor.at += follow(fork, try are_equal(frame[left], frame[right]))
           continue
         }
         :if_below(from, limit, fork) => {
-          cursor.at = follow(fork, (try int(frame, from)).bits < limit)
+          cursor.at += follow(fork, (try int(frame, from)).bits < limit)
           continue
         }
-        :if_is(from, cell, fork) => {
-          cursor.at = follow(fork, frame[from] == cell)
+        :if_is(from, bits, fork) => {
+          cursor.at += follow(fork, frame[from].bits == bits)
           continue
         }
-        :if_remainder_below(from, limit, divisor, fork) => {
-          cursor.at = follow(fork, divisor.remainder(try int(frame, from)).bits < limit)
+        :if_remainder_below(from, divisor, limit, fork) => {
+          cursor.at += follow(fork, divisors[divisor].remainder(try int(frame, from)).bits < limit)
           continue
         }
-        :if_remainder_is(from, bits, divisor, fork) => {
-          cursor.at = follow(fork, divisor.remainder(try int(frame, from)).bits == bits)
+        :if_remainder_is(from, divisor, bits, fork) => {
+          cursor.at += follow(fork, divisors[divisor].remainder(try int(frame, from)).bits == bits)
           continue
         }
-        :call(plan) => {
-          if base + plan.stack_needed > room { return none }
+        :call(entry, link_bits) => {
+          :moves(first_constant, stack_needed, sources) = steps[cursor.at + 1] else return none
+          if base + stack_needed > room { return none }
+
+          link = loaded(link_bits)
+          parameters = Gather { to: frame_offset_of(link), sources }
+          plan = ShortPlan { link, entry, first_constant, stack_needed, parameters }
           plan.replay(none, plans.constants, edit stack[base - 1..base - 1 + view_size])
-          cursor = Cursor { at: plan.entry, base: base + plan.parameters.to }
+          cursor = Cursor { at: entry, base: base + parameters.to }
           break
         }
-        :call_with_items(id) => {
+        :call_planned(id) => {
           cursor = try enter(plans, id, base, edit stack, _ => {})
           break
         }
@@ -180,7 +191,7 @@ inline fn run_from(
           cursor = try leave(arrays.map(sources, source => frame[source]), base, edit stack)
           break
         }
-        :first_call | :interpret => return none
+        :first_call | :moves(_, _, _) | :interpret => return none
       }
 
       cursor.at += 1
@@ -214,7 +225,7 @@ inline fn leave<count>(results: [Cell; count], base: Int, edit stack: [Cell]) ->
   Cursor { at: resume_of(link), base: caller }
 }
 
-inline fn follow(fork: Fork, holds: Bool) -> StepId {
+inline fn follow(fork: Fork, holds: Bool) -> Int {
   if holds { fork.yes } else { fork.no }
 }
 
@@ -235,10 +246,17 @@ inline fn added(frame: [Cell], left: Near, right: Near) -> Cell? {
   plus(Cell { bits: a }, b)
 }
 
-inline fn summed(frame: [Cell], sum: Sum) -> Cell? {
-  (a, b) = try ints(frame, sum.left, sum.right)
-  terms = try plus(Cell { bits: try a.checked_mul(sum.scale) }, try b.checked_mul(sum.right_scale))
-  plus(terms, sum.addend)
+inline fn summed(
+  frame: [Cell],
+  left: Near,
+  scale: i32,
+  right: Near,
+  right_scale: i8,
+  addend: i32,
+) -> Cell? {
+  (a, b) = try ints(frame, left, right)
+  terms = try plus(Cell { bits: try a.checked_mul(scale) }, try b.checked_mul(right_scale))
+  plus(terms, addend)
 }
 
 inline fn product(frame: [Cell], left: Near, right: Near, addend: i32) -> Cell? {

@@ -3,31 +3,32 @@
 // those instructions in its place.
 import ./cells { Cell }
 import ./code { Address, SiteId }
-import ./formulas { Divisor, Formula, Near, Term }
+import ./formulas { Divisor, DivisorId, Formula, Near, Term }
 import ./links { max_short_results }
-import ./short_plans { ShortPlan, StepId, gather_size }
-import ./values { FunctionId, PlanId }
+import ./short_plans { StepId, gather_size }
+import ./values { PlanId }
 
-// A function with a larger frame is left to the interpreter.
+// A function with more registers or instructions than these is left to the interpreter.
 pub const max_frame_size = 240
+pub const max_function_size = 10_000
 
 // A step works on this much of the stack, from the link on, so no register needs a bounds check.
 pub const view_size = 272
 
-// Where a step writes a register, that one comes first. An i32 that's added or compared is a cell's
-// bits.
+// Where a step writes a register, that one comes first. An i32 or i16 that's added or compared is a
+// cell's bits. No case has more than 12 bytes, or an Int, which keeps a step to 16 bytes.
 pub type Step =
-  | load(Near, Cell)
+  | load(Near, bits: [u8; 8])
   | move(Near, Near)
   | offset(Near, Near, i32)
   | add(Near, Near, Near)
-  | sum(Near, Sum)
-  | product(Near, Near, Near, i32)
-  | reduce(Near, Near, Divisor)
-  | reduce_add(Near, Near, Near, Divisor)
-  | reduce_sum(Near, Sum, Divisor)
-  | reduce_product(Near, Near, Near, i32, Divisor)
-  | divide_sum(Near, Sum, Divisor)
+  | sum(Near, Near, Near, right_scale: i8, scale: i32, addend: i32)
+  | product(Near, Near, Near, addend: i32)
+  | reduce(Near, Near, DivisorId)
+  | reduce_add(Near, Near, Near, DivisorId)
+  | reduce_sum(Near, Near, Near, right_scale: i8, scale: i32, addend: i16, DivisorId)
+  | reduce_product(Near, Near, Near, addend: i32, DivisorId)
+  | divide_by(Near, Near, DivisorId)
   | divide(Near, Near, Near)
   | remainder(Near, Near, Near)
   | less(Near, Near, Near)
@@ -35,18 +36,20 @@ pub type Step =
   | list(Near, size: ShortSize, sources: [Near; gather_size])
   | size(Near, list: Near)
   | item(Near, list: Near, index: Near)
-  | jump(StepId)
+  | jump(Fork)
   | if_true(Near, Fork)
   | if_less(Near, Near, Fork)
   | if_equal(Near, Near, Fork)
   | if_below(Near, i32, Fork)
-  | if_is(Near, Cell, Fork)
-  | if_remainder_below(Near, i32, Divisor, Fork)
-  | if_remainder_is(Near, i32, Divisor, Fork)
-  // Its target and layout never change, so it's replaced once it has a plan.
+  | if_is(Near, i32, Fork)
+  | if_remainder_below(Near, DivisorId, i32, Fork)
+  | if_remainder_is(Near, DivisorId, i32, Fork)
+  // Its target and layout never change, so it's replaced once it has a plan. That usually becomes a
+  // `call` and its `moves`, so there's a spare step after it.
   | first_call
-  | call(ShortPlan)
-  | call_with_items(PlanId)
+  | call(entry: StepId, link: [u8; 8])
+  | moves(first_constant: u16, stack_needed: u16, sources: [Near; gather_size])
+  | call_planned(PlanId)
   | call_value(SiteId, callee: Near, positional_count: u32)
   // The plan fetches the arguments, apart from one list, whose items go from `first_item` on.
   | call_spreading(SiteId, callee: Near, list: Near, first_item: Near, other_count: u8)
@@ -56,10 +59,9 @@ pub type Step =
 
 pub type ShortSize = u8 where it <= gather_size
 
-// Until the steps are laid out, these are addresses.
-pub data Fork { yes: StepId, no: StepId }
-
-pub data Sum { left: Near, right: Near, right_scale: i16, scale: i32, addend: i32 }
+// How many steps on to go. Until the steps are laid out, these count instructions from the
+// function's entry.
+pub data Fork { yes: i16, no: i16 }
 
 pub data Steps {
   all: List<Step> = [],
@@ -67,6 +69,7 @@ pub data Steps {
   origins: List<Address> = [],
   // For each address, a step that starts there, or `no_step`.
   starting_at: List<StepId>,
+  divisors: List<Divisor> = [],
 }
 
 pub const no_step: StepId = u32.max_value()
@@ -76,52 +79,72 @@ pub fn step_for(formula: Formula) -> Step? {
   (to, addend) = (formula.to, i32(2 * formula.number))
   match (formula.core, formula.division) {
     (:product(left, right), :whole) => :product(to, left, right, addend)
-    (:product(left, right), :remainder(modulus)) =>
-      :reduce_product(to, left, right, addend, Divisor(modulus))
+    (:product(left, right), :remainder(divisor)) =>
+      :reduce_product(to, left, right, addend, divisor)
     (:product(_, _), :quotient(_)) => none
     (:sum(terms), :whole) => match unscaled(terms) {
-      some([]) => :load(to, Cell { bits: addend })
+      some([]) => :load(to, stored(Cell { bits: addend }))
       some([from]) => :offset(to, from, addend)
       some([left, right]) if addend == 0 => :add(to, left, right)
-      else => :sum(to, try sum_of(terms, addend))
+      else => {
+        (large, right, right_scale) = try largest_first(terms)
+        :sum(to, large.register, right, right_scale, large.scale, addend)
+      }
     }
-    (:sum(terms), :remainder(modulus)) => match unscaled(terms) {
-      some([from]) if addend == 0 => :reduce(to, from, Divisor(modulus))
-      some([left, right]) if addend == 0 => :reduce_add(to, left, right, Divisor(modulus))
-      else => :reduce_sum(to, try sum_of(terms, addend), Divisor(modulus))
+    (:sum(terms), :remainder(divisor)) => match unscaled(terms) {
+      some([from]) if addend == 0 => :reduce(to, from, divisor)
+      some([left, right]) if addend == 0 => :reduce_add(to, left, right, divisor)
+      else => {
+        (large, right, right_scale) = try largest_first(terms)
+        :reduce_sum(
+          to,
+          large.register,
+          right,
+          right_scale,
+          large.scale,
+          try i16.of(addend),
+          divisor,
+        )
+      }
     }
-    (:sum(terms), :quotient(modulus)) =>
-      :divide_sum(to, try sum_of(terms, addend), Divisor(modulus))
+    (:sum(terms), :quotient(divisor)) => if unscaled(terms) is some([from]) and addend == 0 {
+      :divide_by(to, from, divisor)
+    } else {
+      none
+    }
   }
 }
+
+pub fn stored(cell: Cell) -> [u8; 8] { u64.wrap(cell.bits).le_bytes() }
+pub inline fn loaded(bits: [u8; 8]) -> Cell { Cell { bits: Int.wrap(bits.load_le64(0)) } }
 
 fn unscaled(terms: [Term]) -> List<Near>? {
   if terms.all(term => term.scale == 1) { terms.map(term => term.register) } else { none }
 }
 
-fn sum_of(terms: [Term], addend: i32) -> Sum? {
-  (large, small) = match terms {
-    [only] => (only, Term { ..only, scale: 0 })
-    [a, b] => if i16.of(b.scale) is none { (b, a) } else { (a, b) }
-    else => return none
+// Returns one term, and the register and scale of the other.
+fn largest_first(terms: [Term]) -> (Term, Near, i8)? {
+  match terms {
+    [only] => (only, only.register, 0)
+    [a, b] if i8.of(b.scale) is some(scale) => (a, b.register, scale)
+    [a, b] => (b, a.register, try i8.of(a.scale))
+    else => none
   }
-
-  right_scale = try i16.of(small.scale)
-  Sum { left: large.register, right: small.register, right_scale, scale: large.scale, addend }
 }
 
-// Returns a branch with other targets, or none if the step isn't one.
+// Returns a jump or a branch with other targets, or none if the step isn't one.
 pub fn Step.redirected(self, redirect: fn(Fork) -> Fork) -> Step? {
   match self {
+    :jump(fork) => :jump(redirect(fork))
     :if_true(condition, fork) => :if_true(condition, redirect(fork))
     :if_less(left, right, fork) => :if_less(left, right, redirect(fork))
     :if_equal(left, right, fork) => :if_equal(left, right, redirect(fork))
     :if_below(left, limit, fork) => :if_below(left, limit, redirect(fork))
-    :if_is(left, cell, fork) => :if_is(left, cell, redirect(fork))
-    :if_remainder_below(left, limit, divisor, fork) =>
-      :if_remainder_below(left, limit, divisor, redirect(fork))
-    :if_remainder_is(left, bits, divisor, fork) =>
-      :if_remainder_is(left, bits, divisor, redirect(fork))
+    :if_is(left, bits, fork) => :if_is(left, bits, redirect(fork))
+    :if_remainder_below(left, divisor, limit, fork) =>
+      :if_remainder_below(left, divisor, limit, redirect(fork))
+    :if_remainder_is(left, divisor, bits, fork) =>
+      :if_remainder_is(left, divisor, bits, redirect(fork))
     else => none
   }
 }
