@@ -264,7 +264,8 @@ fn Compiler.evaluate(edit self, expression: Expression, to: Register) fails Flaw
     :variable(name) => :move(to, @variable(name))
     :binary(operator, left, :literal(:int(number)))
       if small_addend(operator, number) is some(addend) => :add_small(to, @operand(left), addend)
-    :binary(:item, list, index) => :item(to, @list_operand(list), @operand(index))
+    :binary(:item, list, index) if list is not :literal(_) =>
+      :item(to, @list_operand(list), @operand(index))
     :binary(operator, left, right) => binary(operator, to, @operands(left, right))
     :list(items) => :list(to, @evaluate_all(items), u32(items.size))
     :size(list) => :size(to, @list_operand(list))
@@ -284,6 +285,15 @@ fn Compiler.call(
   arguments: [Argument],
   take destinations: List<Destination>,
 ) -> Instruction fails Flaw {
+  // A constant is loaded last, where it can be joined to the call.
+  if has_spread(arguments) and callee is :literal(value) {
+    (constant, register) = (@constant(value), @reserve(1))
+    site = @site(arguments, destinations)
+    @load_temporary(register, constant)
+    @code.sites[site].address = @here()
+    return :call_spreading(site, register)
+  }
+
   if has_spread(arguments) {
     register = @operand(callee)
     return :call_spreading(@site(arguments, destinations), register)
@@ -391,8 +401,12 @@ fn Compiler.operands(edit self, left: Expression, right: Expression) -> (Registe
   :literal(value) = left else return (@operand(left), @operand(right))
   (constant, first) = (@constant(value), @reserve(1))
   second = @operand(right)
-  @code.is_temporary[@emit(:load(first, constant))] = true
+  @load_temporary(first, constant)
   (first, second)
+}
+
+fn Compiler.load_temporary(edit self, to: Register, constant: u32) {
+  @code.is_temporary[@emit(:load(to, constant))] = true
 }
 
 fn Compiler.evaluate_temporary(edit self, expression: Expression, to: Register) fails Flaw {

@@ -56,6 +56,7 @@ fn leaves(step: Step) -> Bool {
     or step is :first_call
       | :call_value(_, _, _)
       | :call_spreading(_, _, _, _, _)
+      | :call_spreading_to(_, _, _, _, _)
       | :give_one(_)
       | :give(_)
 }

@@ -39,3 +39,10 @@ test "a branch can reach across the largest function that has steps" {
   expect shapes([:when(x(), arms, [])]).size > max_function_size
   expect shapes([:when(x(), arms + arms, [])]).is_empty()
 }
+
+test "a constant list or callee takes no step of its own" {
+  lists: Expression = :literal(:list([:list([]), :list([:nil])]))
+  picked: Expression = :binary(:item, lists, :binary(:remainder, x(), int(2)))
+  expect shapes([:receive([], :literal(:function("f")), [:spread(picked)])])
+    == ["pick", "call_spreading_to", "give_one"]
+}

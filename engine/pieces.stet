@@ -99,7 +99,7 @@ fn Joiner.step(edit self, address: Address) -> Step {
     :list(to, first, size) if size <= gather_size =>
       :list(u8(to), u8(size), @sources<gather_size>(first))
     :size(to, list) => :size(u8(to), u8(list))
-    :item(to, list, index) => :item(u8(to), u8(list), u8(index))
+    :item(to, list, index) => @pick(u8(to), list, u8(index)) else :item(u8(to), u8(list), u8(index))
     :jump(target) => :jump(@fork(target, target))
     :jump_unless(condition, no) => :if_true(u8(condition), @fork(address + 1, no))
     :jump_unless_less(left, right, no) => @if_less(u8(left), u8(right), @fork(address + 1, no))
@@ -120,11 +120,31 @@ fn Joiner.fork(self, yes: Address, no: Address) -> Fork {
   Fork { yes: i16(yes - @entry), no: i16(no - @entry) }
 }
 
-fn Joiner.spreading(self, id: SiteId, callee: Near) -> Step? {
+fn Joiner.spreading(edit self, id: SiteId, callee: Near) -> Step? {
   site = @code.sites[id]
   (position, list) = try site.only_spread()
   first_item = try u8.of(site.window + position)
-  :call_spreading(id, callee, u8(list), first_item, u8(site.positional_count - 1))
+  other_count = u8(site.positional_count - 1)
+  if @last_constant(callee) is some(cell) and cell.is_function() {
+    @absorb()
+    return :call_spreading_to(id, cell.function(), u8(list), first_item, other_count)
+  }
+
+  :call_spreading(id, callee, u8(list), first_item, other_count)
+}
+
+fn Joiner.pick(edit self, to: Near, list: Register, index: Near) -> Step? {
+  cell = try @last_constant(list)
+  if not cell.is_list() { return none }
+
+  place = try u32.of(cell.place())
+  load = try @pieces.pop()
+  (from, divisor) = @take_remainder(index) else {
+    @pieces.push(load)
+    return none
+  }
+
+  :pick(to, from, divisor, place)
 }
 
 fn Joiner.if_less(edit self, left: Near, right: Near, fork: Fork) -> Step {

@@ -98,6 +98,10 @@ inline fn run_from(
             return none
           }
         }
+        :pick(to, from, divisor, list_place) => {
+          position = divisors[divisor].remainder(try int(frame, from)).small_int()
+          frame[to] = try heap.items(Cell.of_list(list_place)).get(position)
+        }
         :jump(fork) => {
           cursor.at += fork.yes
           continue
@@ -154,33 +158,14 @@ inline fn run_from(
           break
         }
         :call_spreading(site, callee, list, first_item, other_count) => {
-          (target, cell) = (frame[callee], frame[list])
-          var items = [zero_cell; gather_size], count = 0
-          if cell.is_list() {
-            start = heap.start_of(cell)
-            count = start[0].small_int()
-            items.copy_from(start[1..])
-          } else if cell.is_rest() {
-            count = cell.rest_size()
-            items.copy_from(stack[base - cell.rest_distance()..][..gather_size])
-          } else {
-            return none
-          }
-
-          if count > gather_size or not target.is_function() { return none }
-          id = try plans.find(Key {
-            site,
-            target: target.function(),
-            positional_count: other_count + count,
-          })
-
-          cursor = try enter(
-            plans,
-            id,
-            base,
-            edit stack,
-            (edit view) => view[1 + Int(first_item)..][..gather_size].copy_from(items),
-          )
+          if not frame[callee].is_function() { return none }
+          key = Key { site, target: frame[callee].function(), positional_count: other_count }
+          cursor = try spread(key, frame[list], first_item, base, heap, edit plans, edit stack)
+          break
+        }
+        :call_spreading_to(site, target, list, first_item, other_count) => {
+          key = Key { site, target, positional_count: other_count }
+          cursor = try spread(key, frame[list], first_item, base, heap, edit plans, edit stack)
           break
         }
         :give_one(from) => {
@@ -197,6 +182,39 @@ inline fn run_from(
       cursor.at += 1
     }
   }
+}
+
+// `others` doesn't count the list's items.
+inline fn spread(
+  others: Key,
+  list: Cell,
+  first_item: Near,
+  base: Int,
+  heap: ListHeap,
+  edit plans: Plans,
+  edit stack: [Cell],
+) -> Cursor? {
+  var items = [zero_cell; gather_size], count = 0
+  if list.is_list() {
+    start = heap.start_of(list)
+    count = start[0].small_int()
+    items.copy_from(start[1..])
+  } else if list.is_rest() {
+    count = list.rest_size()
+    items.copy_from(stack[base - list.rest_distance()..][..gather_size])
+  } else {
+    return none
+  }
+
+  if count > gather_size { return none }
+  id = try plans.find(Key { ..others, positional_count: others.positional_count + count })
+  enter(
+    plans,
+    id,
+    base,
+    edit stack,
+    (edit view) => view[1 + Int(first_item)..][..gather_size].copy_from(items),
+  )
 }
 
 inline fn enter(

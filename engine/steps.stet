@@ -6,7 +6,7 @@ import ./code { Address, SiteId }
 import ./formulas { Divisor, DivisorId, Formula, Near, Term }
 import ./links { max_short_results }
 import ./short_plans { StepId, gather_size }
-import ./values { PlanId }
+import ./values { FunctionId, PlanId }
 
 // A function with more registers or instructions than these is left to the interpreter.
 pub const max_frame_size = 240
@@ -36,6 +36,8 @@ pub type Step =
   | list(Near, size: ShortSize, sources: [Near; gather_size])
   | size(Near, list: Near)
   | item(Near, list: Near, index: Near)
+  // Takes the item of a constant list whose index is a remainder.
+  | pick(Near, Near, DivisorId, list_place: u32)
   | jump(Fork)
   | if_true(Near, Fork)
   | if_less(Near, Near, Fork)
@@ -53,6 +55,7 @@ pub type Step =
   | call_value(SiteId, callee: Near, positional_count: u32)
   // The plan fetches the arguments, apart from one list, whose items go from `first_item` on.
   | call_spreading(SiteId, callee: Near, list: Near, first_item: Near, other_count: u8)
+  | call_spreading_to(SiteId, FunctionId, list: Near, first_item: Near, other_count: u8)
   | give_one(Near)
   | give([Near; max_short_results])
   | interpret
