@@ -75,7 +75,7 @@ fn Compiler.function(edit self, definition: Definition) fails Flaw {
 
   entry = @here()
   match definition.body {
-    :script(body) => @script_body(body)
+    :script(body) => @script_body(body.statements())
     :host => @host_body(definition.parameters)
   }
 

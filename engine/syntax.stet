@@ -1,4 +1,5 @@
 // A program as its author builds it.
+import ./packing { Packed }
 import ./values { Value }
 
 pub type Operator = add | subtract | multiply | divide | remainder | less | equal | item
@@ -36,7 +37,7 @@ internal fn Parameter.label(self) -> Str {
   }
 }
 
-pub type Body = script(List<Statement>) | host
+pub type Body = script(Packed) | host
 
 pub data Definition { name: Text, parameters: List<Parameter>, results: List<Text>, body: Body }
 
@@ -53,7 +54,7 @@ pub fn Program.define(
   take results: List<Text>,
   take body: List<Statement>,
 ) {
-  @definitions.push(Definition { name, parameters, results, body: :script(body) })
+  @definitions.push(Definition { name, parameters, results, body: :script(Packed(body)) })
 }
 
 // Adds a function that the host carries out, in the closure that it passes to `Machine.run_with`.

@@ -1,0 +1,223 @@
+// Keeps a function's statements as bytes until they're compiled. A tree of them takes about ten
+// times the room, which would be more than the machine that runs them.
+//
+// Each node is the number of its case, and then its parts. std's Bytes would do, but for its limit
+// on nesting.
+import leb128
+import ./syntax { Argument, Expression, Operator, Pick, Receiver, Statement }
+import ./values { Value }
+
+pub type Packed { bytes: List<u8> }
+
+pub fn Packed.new(body: [Statement]) -> Packed {
+  var packed = Packed { bytes: [] }
+  packed.block(body)
+  Packed { bytes: copy packed.bytes[..] }  // Leaves the spare capacity behind.
+}
+
+pub fn Packed.statements(self) -> List<Statement> {
+  var reader = Reader { bytes: @bytes }
+  reader.block()
+}
+
+fn Packed.number(edit self, number: Size) { leb128.put(edit @bytes, u64(number)) }
+
+fn Packed.text(edit self, text: Str) {
+  @number(text.size)
+  @bytes.extend(text)
+}
+
+// allow(deep-input): these follow trees that the host has already built.
+fn Packed.value(edit self, value: Value) {
+  match value {
+    :nil => @number(0)
+    :bool(truth) => @number(1 + Int(truth))
+    :int(number) => {
+      @number(3)
+      leb128.put_zigzag(edit @bytes, number)
+    }
+    :function(name) => {
+      @number(4)
+      @text(name)
+    }
+    :list(items) => {
+      @number(5 + items.size)
+      for item in items { @value(item) }
+    }
+  }
+}
+
+fn Packed.expression(edit self, expression: Expression) {
+  match expression {
+    :literal(value) => {
+      @number(0)
+      @value(value)
+    }
+    :variable(name) => {
+      @number(1)
+      @text(name)
+    }
+    :list(items) => {
+      @number(2)
+      @expressions(items)
+    }
+    :size(list) => {
+      @number(3)
+      @expression(list)
+    }
+    :call(callee, arguments) => {
+      @number(4)
+      @expression(callee)
+      @arguments(arguments)
+    }
+    :binary(operator, left, right) => {
+      @number(5 + Int(operator))
+      @expression(left)
+      @expression(right)
+    }
+  }
+}
+
+fn Packed.expressions(edit self, expressions: [Expression]) {
+  @number(expressions.size)
+  for expression in expressions { @expression(expression) }
+}
+
+fn Packed.arguments(edit self, arguments: [Argument]) {
+  @number(arguments.size)
+  for argument in arguments {
+    match argument {
+      :positional(value) => {
+        @number(0)
+        @expression(value)
+      }
+      :named(name, value) => {
+        @number(1)
+        @text(name)
+        @expression(value)
+      }
+      :spread(list) => {
+        @number(2)
+        @expression(list)
+      }
+    }
+  }
+}
+
+fn Packed.receiver(edit self, receiver: Receiver) {
+  @text(receiver.variable)
+  match receiver.pick {
+    :at(position) => {
+      @number(0)
+      @number(position)
+    }
+    :named(name) => {
+      @number(1)
+      @text(name)
+    }
+  }
+
+  @number(Int(receiver.default is not none))
+  if receiver.default is some(value) { @value(value) }
+}
+
+fn Packed.block(edit self, body: [Statement]) {
+  @number(body.size)
+  for statement in body {
+    match statement {
+      :assign(name, value) => {
+        @number(0)
+        @text(name)
+        @expression(value)
+      }
+      :receive(receivers, callee, arguments) => {
+        @number(1)
+        @number(receivers.size)
+        for receiver in receivers { @receiver(receiver) }
+        @expression(callee)
+        @arguments(arguments)
+      }
+      :when(condition, then, otherwise) => {
+        @number(2)
+        @expression(condition)
+        @block(then)
+        @block(otherwise)
+      }
+      :repeat_while(condition, pass) => {
+        @number(3)
+        @expression(condition)
+        @block(pass)
+      }
+      :give(results) => {
+        @number(4)
+        @expressions(results)
+      }
+    }
+  }
+}
+
+// It only reads what `Packed` wrote, so a failure is a bug.
+type Reader { bytes: [u8], at: Int = 0 }
+
+inline fn Reader.bits(edit self) -> u64 {
+  leb128.read(@bytes, edit @at) else panic("a number was written")
+}
+
+fn Reader.number(edit self) -> Int { Int(@bits()) }
+
+fn Reader.text(edit self) -> Text {
+  size = @number()
+  @at += size
+  @bytes[@at - size..@at].utf8() else panic("text was written")
+}
+
+// allow(deep-input): these follow trees that the host has already built.
+fn Reader.value(edit self) -> Value {
+  match @number() {
+    0 => :nil
+    1 => :bool(false)
+    2 => :bool(true)
+    3 => :int(leb128.from_zigzag(@bits()))
+    4 => :function(@text())
+    case => :list(List.filled_by(case - 5, _ => @value()))
+  }
+}
+
+fn Reader.expression(edit self) -> Expression {
+  match @number() {
+    0 => :literal(@value())
+    1 => :variable(@text())
+    2 => :list(@expressions())
+    3 => :size(@expression())
+    4 => :call(@expression(), @arguments())
+    case => :binary(Operator.all[case - 5], @expression(), @expression())
+  }
+}
+
+fn Reader.expressions(edit self) -> List<Expression> {
+  List.filled_by(@number(), _ => @expression())
+}
+
+fn Reader.arguments(edit self) -> List<Argument> {
+  List.filled_by(@number(), _ => match @number() {
+    0 => Argument.positional(@expression())
+    1 => :named(@text(), @expression())
+    else => :spread(@expression())
+  })
+}
+
+fn Reader.receiver(edit self) -> Receiver {
+  variable = @text()
+  pick: Pick = if @number() == 0 { :at(@number()) } else { :named(@text()) }
+  Receiver { variable, pick, default: if @number() == 0 { none } else { @value() } }
+}
+
+fn Reader.block(edit self) -> List<Statement> {
+  List.filled_by(@number(), _ => match @number() {
+    0 => Statement.assign(@text(), @expression())
+    1 => :receive(List.filled_by(@number(), _ => @receiver()), @expression(), @arguments())
+    2 => :when(@expression(), @block(), @block())
+    3 => :repeat_while(@expression(), @block())
+    else => :give(@expressions())
+  })
+}
