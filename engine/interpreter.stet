@@ -1,6 +1,5 @@
 // The machine's inner loop. It never allocates: when it needs something, it pauses, and the machine
 // deals with that and starts it again.
-import hint
 import ./cells { Cell, false_cell, true_cell }
 import ./code { Address, Code, Key, Position, Site }
 import ./faults { Problem }
@@ -315,7 +314,6 @@ inline fn integers(
 inline fn integer(cell: Cell, heap: ListHeap) -> Int fails Problem {
   if cell.is_small_int() { return cell.small_int() }
 
-  hint.cold_path()
   if not cell.is_large_int() { fail Problem.wrong_kind(:int, cell.kind()) }
   heap.large_int(cell)
 }

@@ -172,6 +172,7 @@ fn Reader.text(edit self) -> Text {
 }
 
 // allow(deep-input): these follow trees that the host has already built.
+// allow(may-not-terminate): each call reads a byte.
 fn Reader.value(edit self) -> Value {
   match @number() {
     0 => :nil
@@ -183,6 +184,7 @@ fn Reader.value(edit self) -> Value {
   }
 }
 
+// allow(may-not-terminate): each call reads a byte.
 fn Reader.expression(edit self) -> Expression {
   match @number() {
     0 => :literal(@value())
@@ -212,6 +214,7 @@ fn Reader.receiver(edit self) -> Receiver {
   Receiver { variable, pick, default: if @number() == 0 { none } else { @value() } }
 }
 
+// allow(may-not-terminate): each call reads a byte.
 fn Reader.block(edit self) -> List<Statement> {
   List.filled_by(@number(), _ => match @number() {
     0 => Statement.assign(@text(), @expression())

@@ -1,5 +1,4 @@
 // Works out the moves that a call needs, and remembers them.
-import hint
 import ./binding { Layout, bind }
 import ./cells { Cell }
 import ./code { Address, Code, Destination, Function, Key, Operand, Site }
@@ -66,7 +65,6 @@ pub inline fn Plans.find(edit self, key: Key) -> PlanId? {
   guess = @hints[place]
   if @all.get(guess) is some(plan) and plan.key == key { return guess }
 
-  hint.cold_path()
   id = try @ids.get(key)
   @hints[place] = id
   id

@@ -1,6 +1,5 @@
 // A plan that's small enough to replay without a loop. It always makes the same number of moves,
 // and those that it has no use for copy a register to itself.
-import arrays
 import ./cells { Cell, zero_cell }
 import ./code { Operand }
 import ./formulas { Near }
@@ -20,8 +19,14 @@ pub const discard: Near = 255
 // Fills consecutive registers. Every source is read before any is written, so order is no concern.
 pub data Gather { to: Near, sources: [Near; gather_size] }
 
+pub inline fn fetch<count>(sources: [Near; count], frame: [Cell]) -> [Cell; count] {
+  var values = [zero_cell; count]
+  for at in 0..count { values[at] = frame[sources[at]] }
+  values
+}
+
 pub inline fn Gather.replay(self, edit frame: [Cell]) {
-  values = arrays.map(@sources, source => frame[source])
+  values = fetch(@sources, frame)
   for at in 0..gather_size { frame[Int(@to) + at] = values[at] }
 }
 

@@ -1,12 +1,11 @@
 // Runs steps, which is where a script spends nearly all of its time.
-import arrays
 import ./cells { Cell, false_cell, true_cell, zero_cell }
 import ./code { Key }
 import ./formulas { Divisor, Near }
 import ./heap { ListHeap }
 import ./links { destination_of, frame_offset_of, max_short_results, resume_of }
 import ./plans { Plans }
-import ./short_plans { Gather, ShortPlan, gather_size }
+import ./short_plans { Gather, ShortPlan, fetch, gather_size }
 import ./steps { Fork, Step, loaded, view_size }
 
 // The step to run next, and where its frame starts on the stack.
@@ -74,8 +73,7 @@ inline fn run_from(
         }
         :equal(to, left, right) =>
           frame[to] = Cell.of_bool(try are_equal(frame[left], frame[right]))
-        :list(to, size, sources) =>
-          frame[to] = try heap.try_add_short(size, arrays.map(sources, source => frame[source]))
+        :list(to, size, sources) => frame[to] = try heap.try_add_short(size, fetch(sources, frame))
         :size(to, list) => {
           cell = frame[list]
           frame[to] = if cell.is_rest() {
@@ -173,7 +171,7 @@ inline fn run_from(
           break
         }
         :give(sources) => {
-          cursor = try leave(arrays.map(sources, source => frame[source]), base, edit stack)
+          cursor = try leave(fetch(sources, frame), base, edit stack)
           break
         }
         :first_call | :moves(_, _, _) | :interpret => return none
