@@ -202,8 +202,7 @@ fn settle_call(edit steps: [Step], code: Code, edit plans: Plans, address: Addre
       steps[0] = :call(plan.entry, stored(plan.link))
       steps[1] = :moves(first_constant, plan.stack_needed, plan.parameters.sources)
     }
-    :short(_, _) => steps[0] = :call_planned(id)
-    :long(_) => steps[0] = :interpret
+    else => steps[0] = :call_planned(id)
   }
 }
 

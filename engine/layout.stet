@@ -59,4 +59,5 @@ fn leaves(step: Step) -> Bool {
       | :call_spreading_to(_, _, _, _, _)
       | :give_one(_)
       | :give(_)
+      | :give_many(_)
 }

@@ -110,7 +110,7 @@ fn Joiner.step(edit self, address: Address) -> Step {
     :give(first) => match @code.function_at(address).results.size {
       0..=1 => :give_one(@sources<1>(first)[0])
       count if count <= max_short_results => :give(@sources<max_short_results>(first))
-      else => :interpret
+      else => :give_many(u8(first))
     }
     else => :interpret
   }

@@ -20,6 +20,9 @@ pub data LongPlan {
   // Its sources are offsets from the callee's first result.
   results: Shuffle<Cell>,
   resume: Address,
+  // The steps at those two addresses, or `no_step`.
+  entry_step: StepId,
+  resume_step: StepId,
 }
 
 // How to get from a call's arguments to the callee's frame. All offsets are from the caller's base.
@@ -97,8 +100,19 @@ fn plan_call(code: Code, steps: Steps, key: Key, edit constants: Constants) -> F
   transfer = transfer_at(site, callee, key.positional_count)
   results = plan_results(callee, site.destinations)
   (entry, resume) = (callee.entry, site.address + 1)
-  shortened(transfer, results, steps.starting_at[entry], steps.starting_at[resume], edit constants)
-    else :long(Box.of(LongPlan { entrance: transfer.in_order(), entry, results, resume }))
+  (entry_step, resume_step) = (steps.starting_at[entry], steps.starting_at[resume])
+  if shortened(transfer, results, entry_step, resume_step, edit constants) is some(form) {
+    return form
+  }
+
+  :long(Box.of(LongPlan {
+    entrance: transfer.in_order(),
+    entry,
+    results,
+    resume,
+    entry_step,
+    resume_step,
+  }))
 }
 
 fn transfer_at(site: Site, callee: Function, positional_count: Size) -> Transfer fails Problem {

@@ -3,10 +3,10 @@ import ./cells { Cell, false_cell, true_cell, zero_cell }
 import ./code { Key }
 import ./formulas { Divisor, Near }
 import ./heap { ListHeap }
-import ./links { destination_of, frame_offset_of, max_short_results, resume_of }
+import ./links { destination_of, frame_offset_of, long_link, max_short_results, plan_of, resume_of }
 import ./plans { Plans }
 import ./short_plans { Gather, ShortPlan, fetch, gather_size }
-import ./steps { Fork, Step, loaded, view_size }
+import ./steps { Fork, Step, loaded, no_step, view_size }
 
 // The step to run next, and where its frame starts on the stack.
 pub data Cursor { at: Int, base: Int }
@@ -25,7 +25,7 @@ pub simd fn run_steps(
   cursor
 }
 
-// Each `try` gives up, which has to be before the step has changed anything.
+// Each `try` gives up, which has to be before the step has changed a register that's in use.
 inline fn run_from(
   edit cursor: Cursor,
   steps: [Step],
@@ -57,14 +57,15 @@ inline fn run_from(
           frame[to] = divisors[divisor].remainder(try product(frame, left, right, addend))
         :divide_by(to, from, divisor) =>
           frame[to] = divisors[divisor].quotient(try int(frame, from))
+        // These leave 0 and -1, whose bits are -2, to the interpreter.
         :divide(to, left, right) => {
           (a, b) = try ints(frame, left, right)
-          if b <= 0 { return none }
+          if b == 0 or b == -2 { return none }
           frame[to] = Cell { bits: 2 * (a / b) }
         }
         :remainder(to, left, right) => {
           (a, b) = try ints(frame, left, right)
-          if b <= 0 { return none }
+          if b == 0 or b == -2 { return none }
           frame[to] = Cell { bits: a % b }
         }
         :less(to, left, right) => {
@@ -167,11 +168,20 @@ inline fn run_from(
           break
         }
         :give_one(from) => {
-          cursor = try leave([frame[from]], base, edit stack)
+          cursor = try leave([frame[from]], base, plans, edit stack)
           break
         }
         :give(sources) => {
-          cursor = try leave(fetch(sources, frame), base, edit stack)
+          cursor = try leave(fetch(sources, frame), base, plans, edit stack)
+          break
+        }
+        :give_many(first) => {
+          cursor = try if frame_offset_of(stack[base - 1]) == 0 {
+            leave_long(base + first, base, plans, edit stack)
+          } else {
+            leave(fetch([0, 1, 2], stack[base + first..]), base, plans, edit stack)
+          }
+
           break
         }
         :first_call | :moves(_, _, _) | :interpret => return none
@@ -222,7 +232,11 @@ inline fn enter(
   edit stack: [Cell],
   prepare: fn(edit [Cell]),
 ) -> Cursor? {
-  :short(plan, items) = plans.all[id].form else return none
+  :short(plan, items) = plans.all[id].form else {
+    prepare(edit stack[base - 1..base - 1 + view_size])
+    return enter_long(plans, id, base, edit stack)
+  }
+
   if base + plan.stack_needed > stack.size - view_size { return none }
 
   edit view = stack[base - 1..base - 1 + view_size]
@@ -231,14 +245,45 @@ inline fn enter(
   Cursor { at: plan.entry, base: base + plan.parameters.to }
 }
 
-inline fn leave<count>(results: [Cell; count], base: Int, edit stack: [Cell]) -> Cursor? {
+inline fn leave<count>(
+  results: [Cell; count],
+  base: Int,
+  plans: Plans,
+  edit stack: [Cell],
+) -> Cursor? {
   link = stack[base - 1]
-  if frame_offset_of(link) == 0 { return none }
+  if frame_offset_of(link) == 0 {
+    // A long plan needs the results side by side, and nothing's in use above the frame.
+    for at in 0..count { stack[base + 256 + at] = results[at] }
+    return leave_long(base + 256, base, plans, edit stack)
+  }
 
   caller = base - frame_offset_of(link)
   edit frame = stack[caller..caller + 256]
   for position in 0..count { frame[destination_of(link, position)] = results[position] }
   Cursor { at: resume_of(link), base: caller }
+}
+
+fn enter_long(plans: Plans, id: u32, base: Int, edit stack: [Cell]) -> Cursor? {
+  :long(plan) = plans.all[id].form else return none
+  if plan.entry_step == no_step or base + plan.entrance.stack_needed > stack.size - view_size {
+    return none
+  }
+
+  plan.entrance.shuffle.replay(edit stack, base, base)
+  callee = base + plan.entrance.frame_offset
+  stack[callee - 1] = long_link(id)
+  Cursor { at: plan.entry_step, base: callee }
+}
+
+// The host's link has no plan.
+fn leave_long(first_result: Int, base: Int, plans: Plans, edit stack: [Cell]) -> Cursor? {
+  :long(plan) = (try plans.all.get(plan_of(stack[base - 1]))).form else return none
+  if plan.resume_step == no_step { return none }
+
+  caller = base - plan.entrance.frame_offset
+  plan.results.replay(edit stack, caller, first_result)
+  Cursor { at: plan.resume_step, base: caller }
 }
 
 inline fn follow(fork: Fork, holds: Bool) -> Int {

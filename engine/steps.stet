@@ -58,6 +58,7 @@ pub type Step =
   | call_spreading_to(SiteId, FunctionId, list: Near, first_item: Near, other_count: u8)
   | give_one(Near)
   | give([Near; max_short_results])
+  | give_many(first_result: Near)
   | interpret
 
 pub type ShortSize = u8 where it <= gather_size
