@@ -4,11 +4,11 @@ import ./cells { Cell }
 // One of the first 256 registers of a frame.
 pub type Near = u8
 
-// Sets `to` to a sum of up to two terms or a product, plus `number`, and then may divide that.
+// Sets `to` to a sum of up to three terms or a product, plus `number`, and then may divide that.
 //
-// A step gives up unless the operands, both terms and their sum are small ints. If they are, no
-// part of the original expression can have overflowed, since each is at most a term or their sum,
-// and a constant of 31 bits.
+// A step adds the terms in order, and gives up unless each operand, term and sum is a small int. If
+// they are, no part of the original expression can have overflowed, since each is at most one of
+// those and a constant of 31 bits.
 pub data Formula { to: Near, core: Core, number: Addend = 0, division: Division = :whole }
 
 pub type Core = sum(List<Term>) | product(Near, Near)
@@ -31,23 +31,27 @@ pub fn Formula.after(self, earlier: Formula) -> Formula? {
     :product(left, right) => return @product_after(left, right, earlier)
   }
 
+  if outer.size == 3 { return none }
   scale = (try outer.first_where(term => term.register == earlier.to)).scale
-  var terms = outer.filter(term => term.register != earlier.to)
+  others = outer.filter(term => term.register != earlier.to)
   number = try Addend.of(@number + earlier.number * scale)
   :sum(inner) = earlier.core else {
     // Only a constant can be added to a product.
-    return if terms.is_empty() and scale == 1 {
+    return if others.is_empty() and scale == 1 {
       Formula { ..self, core: earlier.core, number }
     } else {
       none
     }
   }
 
+  // The inner terms go first, since the original adds them to each other.
+  var terms = List<Term>()
   for term in inner {
     terms.push(Term { ..term, scale: try term.scale.checked_mul(scale) })
   }
 
-  if terms.size > 2 or (terms.is_empty() and @division != :whole) { return none }
+  terms.extend(others)
+  if terms.is_empty() and @division != :whole { return none }
   Formula { ..self, core: :sum(terms), number }
 }
 

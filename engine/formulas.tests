@@ -46,8 +46,13 @@ test "a formula is substituted into the one that reads it" {
     == sum(7, [term(0, 5), term(1, -5)], 10)
 }
 
+test "terms that the original adds first are still added first" {
+  expect sum(7, [term(2), term(8)]).after(sum(8, [term(0), term(1)]))
+    == sum(7, [term(0), term(1), term(2)])
+}
+
 test "formulas aren't joined if that would lose a term or a fault" {
-  expect sum(7, [term(8), term(2)]).after(sum(8, [term(0), term(1)])) is none
+  expect sum(7, [term(8), term(2), term(3)]).after(sum(8, [term(0), term(1)])) is none
   expect sum(7, [term(8), term(2)]).after(product(8, 0, 1)) is none
   expect sum(7, [term(8)], 1).after(Formula { ..sum(8, [term(0)]), division: :remainder(2) })
     is none

@@ -45,12 +45,15 @@ inline fn run_from(
         :move(to, from) => frame[to] = frame[from]
         :offset(to, from, addend) => frame[to] = try plus(try int(frame, from), addend)
         :add(to, left, right) => frame[to] = try added(frame, left, right)
+        :add_three(to, sources) => frame[to] = try three_added(fetch(sources, frame))
         :sum(to, left, right, right_scale, scale, addend) =>
           frame[to] = try summed(frame, left, scale, right, right_scale, addend)
         :product(to, left, right, addend) => frame[to] = try product(frame, left, right, addend)
         :reduce(to, from, divisor) => frame[to] = divisors[divisor].remainder(try int(frame, from))
         :reduce_add(to, left, right, divisor) =>
           frame[to] = divisors[divisor].remainder(try added(frame, left, right))
+        :reduce_add_three(to, sources, divisor) =>
+          frame[to] = divisors[divisor].remainder(try three_added(fetch(sources, frame)))
         :reduce_sum(to, left, right, right_scale, scale, addend, divisor) => frame[to] =
           divisors[divisor].remainder(try summed(frame, left, scale, right, right_scale, addend))
         :reduce_product(to, left, right, addend, divisor) =>
@@ -305,6 +308,14 @@ inline fn plus(cell: Cell, bits: Int) -> Cell? { Cell { bits: try cell.bits.chec
 inline fn added(frame: [Cell], left: Near, right: Near) -> Cell? {
   (a, b) = try ints(frame, left, right)
   plus(Cell { bits: a }, b)
+}
+
+inline fn three_added(cells: [Cell; 3]) -> Cell? {
+  if not (Cell { bits: cells[0].bits | cells[1].bits | cells[2].bits }).is_small_int() {
+    return none
+  }
+
+  plus(try plus(cells[0], cells[1].bits), cells[2].bits)
 }
 
 inline fn summed(

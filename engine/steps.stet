@@ -22,10 +22,12 @@ pub type Step =
   | move(Near, Near)
   | offset(Near, Near, i32)
   | add(Near, Near, Near)
+  | add_three(Near, [Near; 3])
   | sum(Near, Near, Near, right_scale: i8, scale: i32, addend: i32)
   | product(Near, Near, Near, addend: i32)
   | reduce(Near, Near, DivisorId)
   | reduce_add(Near, Near, Near, DivisorId)
+  | reduce_add_three(Near, [Near; 3], DivisorId)
   | reduce_sum(Near, Near, Near, right_scale: i8, scale: i32, addend: i16, DivisorId)
   | reduce_product(Near, Near, Near, addend: i32, DivisorId)
   | divide_by(Near, Near, DivisorId)
@@ -90,6 +92,7 @@ pub fn step_for(formula: Formula) -> Step? {
       some([]) => :load(to, stored(Cell { bits: addend }))
       some([from]) => :offset(to, from, addend)
       some([left, right]) if addend == 0 => :add(to, left, right)
+      some([a, b, c]) if addend == 0 => :add_three(to, [a, b, c])
       else => {
         (large, right, right_scale) = try largest_first(terms)
         :sum(to, large.register, right, right_scale, large.scale, addend)
@@ -98,6 +101,7 @@ pub fn step_for(formula: Formula) -> Step? {
     (:sum(terms), :remainder(divisor)) => match unscaled(terms) {
       some([from]) if addend == 0 => :reduce(to, from, divisor)
       some([left, right]) if addend == 0 => :reduce_add(to, left, right, divisor)
+      some([a, b, c]) if addend == 0 => :reduce_add_three(to, [a, b, c], divisor)
       else => {
         (large, right, right_scale) = try largest_first(terms)
         :reduce_sum(

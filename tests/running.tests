@@ -97,3 +97,15 @@ test "a comparison has a value outside a condition too" {
   expect value_of(less(int(1), int(2))) == :bool(true)
   expect value_of(less(int(2), int(2))) == :bool(false)
 }
+
+test "a part of a sum that overflows is a fault, though the whole would fit" {
+  (a, b, c) = (variable("a"), variable("b"), variable("c"))
+  var program = Program.new()
+  sum = add(c, subtract(add(add(a, b), int(5)), int(5)))
+  program.define("f", [:required("a"), :required("b"), :required("c")], ["sum"], [give([sum])])
+
+  var machine = Machine.new(program)
+  half = (1 << 62) - 1
+  expect machine.run("f", ints([half, half, -half])) fails Fault { problem: :overflow, .. }
+  expect machine.run("f", ints([half, half - 4, -half])) == ints([half - 4])
+}
