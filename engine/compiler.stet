@@ -132,6 +132,8 @@ fn Compiler.parameters(edit self, definition: Definition) -> (Signature, List<Ce
 
   check_distinct(names)
   for name in names { @frame.variables[name] = @reserve(1) }
+  slots.shrink_to_fit()
+  defaults.shrink_to_fit()
   (Signature { slots, positional_limit, has_rest: rest_name is not none }, defaults)
 }
 
@@ -332,12 +334,15 @@ fn Compiler.site(edit self, arguments: [Argument], take destinations: List<Desti
     }
   }
 
+  var operands = positional + named
+  operands.shrink_to_fit()
+  names.shrink_to_fit()
   @code.sites.push(Site {
     address: @here(),
     window,
     positional_count,
     names,
-    operands: positional + named,
+    operands,
     destinations,
   })
 

@@ -5,7 +5,7 @@ import ./cells { Cell, zero_cell }
 import ./short_plans { gather_size }
 
 // Small heaps aren't worth collecting.
-const first_collection = 1 << 11
+const first_collection = 1 << 9
 
 // `cells[..size]` is in use, and the rest is room for new lists, apart from `gather_size` cells
 // that let a short list be copied in one piece. None of those points at freed memory. The first

@@ -91,7 +91,7 @@ pub fn Plans.add(edit self, code: Code, steps: Steps, key: Key) fails Problem {
   form = plan_call(code, steps, key, edit @constants)
   @ids[key] = u32(@all.size)
   @all.push(Plan { key, form })
-  if @hints.size < 4 * @all.size { @hints.grow_by(@hints.size, 0) }
+  if @hints.size < 2 * @all.size { @hints.grow_by(@hints.size, 0) }
 }
 
 fn plan_call(code: Code, steps: Steps, key: Key, edit constants: Constants) -> Form fails Problem {
