@@ -1,0 +1,57 @@
+// Tries the sizes at which the machine changes from a quick way of doing something to a general
+// one.
+import namedcalls {
+  Argument, Machine, Parameter, Program, Value, add, assign, call, function, give, int, item, less,
+  list, literal, repeat_while, subtract, variable,
+}
+import ./helpers { ints, machine_with_main }
+
+test "arguments arrive whatever the size of the caller's frame, the spread or the signature" {
+  set_time_limit(120s)
+  (item_count, slot_count) = (each(0, 7, 8, 9), each(1, 7, 8, 11))
+  var program = Program.new()
+  slots = List.filled_by(slot_count, at => Parameter.optional("p{at}", :int(-at)))
+  seen = List.filled_by(slot_count, at => variable("p{at}"))
+  program.define(
+    "f",
+    slots + [Parameter.rest("more")],
+    ["all"],
+    [give([list([list(seen), variable("more")])])],
+  )
+
+  given = List.filled_by(item_count + 2, at => Value.int(100 + at))
+  arguments: List<Argument> = [
+    :positional(literal(given[0])),
+    :spread(literal(:list(copy given[1..=item_count]))),
+    :positional(add(int(101), int(item_count))),
+  ]
+  expected = Value.list([
+    :list(List.filled_by(slot_count, at => given.get(at) else :int(-at))),
+    :list(copy given[min(slot_count, given.size)..]),
+  ])
+
+  for variable_count in 218..242 {
+    var body = List.filled_by(variable_count, at => assign("v{at}", int(at)))
+    body.push(give([list([call(function("f"), arguments), variable("v{variable_count - 1}")])]))
+    var machine = machine_with_main(program, body)
+    for _ in 0..2 {
+      expect machine.run("main") == [:list([expected, :int(variable_count - 1)])]
+    }
+  }
+}
+
+test "large ints keep their values through collections" {
+  (i, large) = (variable("i"), variable("large"))
+  var machine = machine_with_main(Program.new(), [
+    assign("i", int(0)),
+    assign("large", int(Int.max_value())),
+    assign("kept", list([subtract(int(0), large)])),
+    repeat_while(less(i, int(3000)), [
+      assign("large", item(list([i, subtract(large, int(1))]), int(1))),
+      assign("i", add(i, int(1))),
+    ]),
+    give([add(large, item(variable("kept"), int(0)))]),
+  ])
+
+  for _ in 0..2 { expect machine.run("main") == ints([-3000]) }
+}
