@@ -29,5 +29,6 @@
   order, a missing argument in declared order, and then a missing result.
 - A refused call saves no plan. A saved plan is never dropped.
 - The host's own call in `run` has no site, so it's bound afresh each time.
-- Overflow and division by zero are faults.
+- Overflow and division by zero are faults, even in a part of an expression whose whole would fit.
+- An int below -2^62, or from 2^62 up, is kept in the heap like a list, so computing one may allocate.
 - A list is copied to the host as a tree, so one that's held twice is copied twice.
