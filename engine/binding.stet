@@ -34,9 +34,10 @@ Mismatch is Shown {
 
 // Returns the source of each slot.
 pub fn bind(signature: Signature, layout: Layout) -> List<Source> fails Mismatch {
-  // A call is refused exactly when it's wrong, and the reason that's given is true.
+  // A call is refused exactly when it's wrong, and the reason that's given is true, and the first.
   claim succeeds == fits(signature, layout)
   claim if fails Mismatch(mismatch) { is_true_of(mismatch, signature, layout) }
+  claim if fails Mismatch(mismatch) { is_first(mismatch, signature, layout) }
 
   // Every slot has one source, and it's the right one.
   claim if succeeds {
@@ -146,6 +147,39 @@ spec fn is_true_of(mismatch: Mismatch, signature: Signature, layout: Layout) -> 
       and given == layout.positional_count
       and limit == signature.positional_limit
   }
+}
+
+// Too many positional arguments come first, then a bad name in written order, and then a missing
+// argument in declared order.
+spec fn is_first(mismatch: Mismatch, signature: Signature, layout: Layout) -> Bool {
+  if has_too_many(signature, layout) { return mismatch is :too_many(_, _) }
+  match mismatch {
+    :too_many(_, _) => false
+    :unknown(name) | :repeated(name) => any at, written in layout.names {
+      written == name
+        and not is_good_name(at, signature, layout)
+        and every earlier in 0..at { is_good_name(earlier, signature, layout) }
+    }
+    :missing(name) => (every at in 0..layout.names.size { is_good_name(at, signature, layout) })
+      and any at, slot in signature.slots {
+        slot.name == name and every earlier in 0..at { has_value(earlier, signature, layout) }
+      }
+  }
+}
+
+// Whether the name that's written at `at` is that of a slot which has no argument yet.
+spec fn is_good_name(at: Int, signature: Signature, layout: Layout) -> Bool {
+  name = layout.names.get(at) else return false
+  not is_unknown(name, signature, layout)
+    and (every earlier in 0..at { layout.names[earlier] != name })
+    and every index, slot in signature.slots {
+      slot.name != name or not is_given_by_position(index, signature, layout)
+    }
+}
+
+spec fn has_value(at: Int, signature: Signature, layout: Layout) -> Bool {
+  slot = signature.slots.get(at) else return false
+  is_given_by_position(at, signature, layout) or layout.names.has(slot.name) or slot.has_default
 }
 
 spec fn is_source_of(source: Source, at: Size, signature: Signature, layout: Layout) -> Bool {

@@ -1,8 +1,8 @@
 import namedcalls {
-  Argument, BuildError, Fault, Machine, Options, Program, Value, add, call, equal, function, give,
-  int, subtract, variable, when,
+  Argument, BuildError, Expression, Fault, Machine, Options, Problem, Program, Value, add, call,
+  equal, function, give, int, literal, receive, result_at, subtract, variable, when,
 }
-import ./helpers { digit_functions, ints, value_of }
+import ./helpers { digit_functions, ints, machine_with_main, value_of }
 
 fn abc(arguments: List<Argument>) -> Value {
   value_of(call(function("abc"), arguments), digit_functions())
@@ -38,6 +38,39 @@ test "a bad argument is named, along with the caller and the callee" {
   }
 
   expect abc([one, one, one, one]) fails Fault { problem: :mismatch("abc", :too_many(4, 3)), .. }
+}
+
+// The call also asks for two results that abc doesn't have.
+fn refusal(callee: Expression, arguments: List<Argument>) -> Problem? {
+  var machine = machine_with_main(digit_functions(), [
+    receive([result_at(2, "x"), result_at(1, "y")], callee, arguments),
+    give([int(0)]),
+  ])
+
+  _ = machine.run("main") catch fault {
+    expect machine.plan_count() == 0
+    return fault.problem
+  }
+
+  none
+}
+
+test "a call with several problems reports the first" {
+  one = int(1)
+  (by_position, not_a_list) = (Argument.positional(one), Argument.spread(one))
+  (a, d) = (Argument.named("a", one), Argument.named("d", one))
+  too_many = [d, a].list() + List.filled(4, by_position)
+  f = function("abc")
+
+  expect refusal(literal(:nil), too_many + [not_a_list]) == :wrong_kind(:function, :nil)
+  expect refusal(f, too_many + [not_a_list]) == :wrong_kind(:list, :int)
+  expect refusal(f, too_many) == :mismatch("abc", :too_many(4, 3))
+  expect refusal(f, [d, a, by_position]) == :mismatch("abc", :unknown("d"))
+  expect refusal(f, [a, d, by_position]) == :mismatch("abc", :repeated("a"))
+  expect refusal(f, [a, d, a]) == :mismatch("abc", :unknown("d"))
+  expect refusal(f, []) == :mismatch("abc", :missing("a"))
+  expect refusal(f, [a]) == :mismatch("abc", :missing("b"))
+  expect refusal(f, [by_position, by_position]) == :missing_result("abc", :at(2))
 }
 
 test "only a function can be called" {
