@@ -22,23 +22,49 @@ pub const false_cell = Cell { bits: 0b01_1101 }
 pub const true_cell = Cell { bits: 0b10_1101 }
 
 // Returns none for an int that needs all 64 bits.
-pub inline fn Cell.of_int(number: Int) -> Cell? { Cell { bits: try number.checked_add(number) } }
+pub inline fn Cell.of_int(number: Int) -> Cell? {
+  claim (result is not none) == (-(1 << 62) <= number < 1 << 62)
+  claim if result is some(cell) { cell.is_small_int() and cell.small_int() == number }
 
-pub inline fn Cell.of_size(size: Size) -> Cell { Cell { bits: 2 * size } }
+  Cell { bits: try number.checked_add(number) }
+}
+
+pub inline fn Cell.of_size(size: Size) -> Cell {
+  claim result.is_small_int() and result.small_int() == size
+
+  Cell { bits: 2 * size }
+}
 
 pub inline fn Cell.of_bool(truth: Bool) -> Cell {
+  claim result.kind() == :bool and result == if truth { true_cell } else { false_cell }
+
   Cell { bits: false_cell.bits + (Int(truth) << tag_bits) }
 }
 
-pub inline fn Cell.of_function(id: FunctionId) -> Cell { tagged(id, function_tag) }
-pub inline fn Cell.of_list(place: Size) -> Cell { tagged(place, list_tag) }
-pub inline fn Cell.of_large_int(place: Size) -> Cell { tagged(place, large_int_tag) }
+pub inline fn Cell.of_function(id: FunctionId) -> Cell {
+  claim result.is_function() and result.function() == id
+
+  tagged(id, function_tag)
+}
+
+pub inline fn Cell.of_list(place: Size) -> Cell {
+  claim result.is_list() and result.place() == place
+
+  tagged(place, list_tag)
+}
+
+pub inline fn Cell.of_large_int(place: Size) -> Cell {
+  claim result.is_large_int() and result.place() == place
+
+  tagged(place, large_int_tag)
+}
 
 inline fn tagged(number: Size, tag: u8) -> Cell { Cell { bits: (number << tag_bits) + tag } }
 
 // The items start `distance` registers below the frame. The cell never leaves that frame.
 pub fn Cell.of_rest(distance: Size, size: Size) -> Cell {
   require distance < 1 << 31, size < 1 << 31
+  claim result.is_rest() and result.rest_distance() == distance and result.rest_size() == size
 
   Cell { bits: Int.wrap(u64(distance) << 33 | u64(size) << 2 | 0b11) }
 }
@@ -61,10 +87,29 @@ pub inline fn Cell.rest_distance(self) -> Size { Int(u64.wrap(@bits) >> 33) }
 pub inline fn Cell.rest_size(self) -> Size { u32.wrap(@bits >> 2) & 0x7fff_ffff }
 
 // The same list or large int, at another place.
-pub inline fn Cell.moved_to(self, place: Size) -> Cell { tagged(place, u8(@tag())) }
+pub inline fn Cell.moved_to(self, place: Size) -> Cell {
+  claim result.place() == place
+  claim result.is_list() == @is_list() and result.is_large_int() == @is_large_int()
+
+  tagged(place, u8(@tag()))
+}
 
 pub fn Cell.kind(self) -> Kind {
   if @is_small_int() or @is_large_int() { return :int }
   if @is_list() or @is_rest() { return :list }
   if @is_function() { :function } else if self == nil_cell { :nil } else { :bool }
+}
+
+// No cell can be taken for two things, and the collector follows just the lists and large ints.
+pub proof fn has_one_meaning(cell: Cell) {
+  claim Int(cell.is_small_int())
+      + Int(cell.is_large_int())
+      + Int(cell.is_function())
+      + Int(cell.is_list())
+      + Int(cell.is_rest())
+      + Int(cell == nil_cell)
+      + Int(cell == false_cell)
+      + Int(cell == true_cell)
+    <= 1
+  claim cell.is_in_heap() == (cell.is_list() or cell.is_large_int())
 }

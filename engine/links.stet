@@ -17,7 +17,13 @@ pub const max_short_results = 3
 // The link of the first frame, which returns to the host.
 pub const host_link = zero_cell
 
-pub inline fn long_link(id: PlanId) -> Cell { Cell { bits: (Int(id) + 1) << 9 } }
+pub inline fn long_link(id: PlanId) -> Cell {
+  claim plan_of(result) == id and frame_offset_of(result) == 0
+  claim result.is_small_int() and result != host_link
+
+  Cell { bits: (Int(id) + 1) << 9 }
+}
+
 pub inline fn plan_of(link: Cell) -> Int { (link.bits >> 9) - 1 }
 
 pub fn short_link(
@@ -26,6 +32,12 @@ pub fn short_link(
   resume: StepId,
 ) -> Cell {
   require frame_offset > 0, resume < 1 << 31
+  claim frame_offset_of(result) == frame_offset and resume_of(result) == resume
+  claim every position in 0..max_short_results {
+    destination_of(result, position) == destinations[position]
+  }
+
+  claim result.is_small_int() and result != host_link
 
   var bits = u64(resume)
   for to in reverse destinations { bits = bits << 8 | to }

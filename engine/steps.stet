@@ -123,7 +123,12 @@ pub fn step_for(formula: Formula) -> Step? {
   }
 }
 
-pub fn stored(cell: Cell) -> [u8; 8] { u64.wrap(cell.bits).le_bytes() }
+pub fn stored(cell: Cell) -> [u8; 8] {
+  claim loaded(result) == cell
+
+  u64.wrap(cell.bits).le_bytes()
+}
+
 pub inline fn loaded(bits: [u8; 8]) -> Cell { Cell { bits: Int.wrap(bits.load_le64(0)) } }
 
 fn unscaled(terms: [Term]) -> List<Near>? {
