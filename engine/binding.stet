@@ -130,7 +130,7 @@ spec fn has_too_many(signature: Signature, layout: Layout) -> Bool {
   layout.positional_count > signature.positional_limit and not signature.has_rest
 }
 
-spec fn fits(signature: Signature, layout: Layout) -> Bool {
+pub spec fn fits(signature: Signature, layout: Layout) -> Bool {
   not has_too_many(signature, layout)
     and (every name in layout.names {
       not is_unknown(name, signature, layout) and not is_repeated(name, signature, layout)
@@ -138,7 +138,7 @@ spec fn fits(signature: Signature, layout: Layout) -> Bool {
     and every slot in signature.slots { not is_missing(slot.name, signature, layout) }
 }
 
-spec fn is_true_of(mismatch: Mismatch, signature: Signature, layout: Layout) -> Bool {
+pub spec fn is_true_of(mismatch: Mismatch, signature: Signature, layout: Layout) -> Bool {
   match mismatch {
     :missing(name) => is_missing(name, signature, layout)
     :repeated(name) => is_repeated(name, signature, layout)
@@ -151,7 +151,7 @@ spec fn is_true_of(mismatch: Mismatch, signature: Signature, layout: Layout) -> 
 
 // Too many positional arguments come first, then a bad name in written order, and then a missing
 // argument in declared order.
-spec fn is_first(mismatch: Mismatch, signature: Signature, layout: Layout) -> Bool {
+pub spec fn is_first(mismatch: Mismatch, signature: Signature, layout: Layout) -> Bool {
   if has_too_many(signature, layout) { return mismatch is :too_many(_, _) }
   match mismatch {
     :too_many(_, _) => false

@@ -64,9 +64,31 @@ pub data Site {
   operands: List<Operand>,
   destinations: List<Destination>,
 }
+  // The proofs about plans rely on these.
+  where window >= 1 and operands.size == positional_count + names.size,
+    are_in_place(operands, window),
+    every destination in destinations { destination.to < window - 1 }
+
+// Each operand is below the link, or if no list is spread, it may be in its own part of the window.
+fn are_in_place(operands: [Operand], window: Register) -> Bool {
+  spreads = operands.any(operand => operand is :spread(_))
+  every at, operand in operands {
+    match operand {
+      :register(from) => Int(from) + 1 < window or (not spreads and from == window + at)
+      :spread(list) => Int(list) + 1 < window
+      :constant(_) => true
+    }
+  }
+}
 
 // If the site spreads exactly one list, returns its position among the arguments, and its register.
 pub fn Site.only_spread(self) -> (Size, Register)? {
+  claim (result is not none) == (@operands.count(operand => operand is :spread(_)) == 1)
+  claim if result is some((position, list)) {
+    @operands.get(position) == :spread(list)
+      and every at, operand in @operands { at == position or operand is not :spread(_) }
+  }
+
   if @operands.count(operand => operand is :spread(_)) != 1 { return none }
   for at, operand in @operands {
     if operand is :spread(list) { return (at, list) }

@@ -1,14 +1,19 @@
 // Works out the moves that a call needs, and remembers them.
-import ./binding { Layout, bind }
+import ./binding { Layout, bind, fits, is_first, is_true_of }
 import ./cells { Cell }
 import ./code { Address, Code, Destination, Function, Key, Operand, Site }
 import ./faults { Problem }
 import ./links { max_short_results, short_link }
+import ./origins { Origin, origin_of }
 import ./short_plans { Constants, Gather, ShortPlan, StepId, discard, gather_for, gather_size }
-import ./shuffle { Fill, Move, Register, Shuffle, in_safe_order }
+import ./shuffle {
+  Fill, Move, Register, Shuffle, in_safe_order, last_fill, moves_apart, moves_in_turn, origin,
+}
 import ./steps { Steps, no_step }
 import ./syntax { Pick }
 import ./values { PlanId }
+
+part plan_terms
 
 pub data Plan { key: Key, form: Form }
 pub type Form = short(ShortPlan, items: Gather?) | long(Box<LongPlan>)
@@ -97,7 +102,7 @@ pub fn Plans.add(edit self, code: Code, steps: Steps, key: Key) fails Problem {
 fn plan_call(code: Code, steps: Steps, key: Key, edit constants: Constants) -> Form fails Problem {
   site = code.sites[key.site]
   callee = code.functions[key.target]
-  transfer = transfer_at(site, callee, key.positional_count)
+  transfer = transfer_for(site, callee, key.positional_count)
   results = plan_results(callee, site.destinations)
   (entry, resume) = (callee.entry, site.address + 1)
   (entry_step, resume_step) = (steps.starting_at[entry], steps.starting_at[resume])
@@ -115,15 +120,20 @@ fn plan_call(code: Code, steps: Steps, key: Key, edit constants: Constants) -> F
   }))
 }
 
-fn transfer_at(site: Site, callee: Function, positional_count: Size) -> Transfer fails Problem {
-  layout = Layout { positional_count, names: site.names }
-  transfer_for(callee, layout, site.window, spread_operands(site, positional_count))
-}
-
 // Returns where each argument is once the site's lists have been spread, or nothing if they're all
 // in the window. A step only copies a list's items there, and leaves the rest for the plan to
 // fetch.
 fn spread_operands(site: Site, positional_count: Size) -> List<Operand> {
+  claim every index, operand in result {
+    origin_of(operand) == argument(site, positional_count, index)
+  }
+
+  claim if result.is_empty() {
+    every index: Size {
+      argument(site, positional_count, index) == :register(site.window + index)
+    }
+  }
+
   if not site.operands.any(operand => operand is :spread(_)) { return site.operands }
   (at, _) = site.only_spread() else return []
   item_count = positional_count - site.positional_count + 1
@@ -191,10 +201,23 @@ pub fn Placement.rest_cell(self, layout: Layout) -> Cell {
   Cell.of_rest(if @rest_size == 0 { 0 } else { @rest_size + layout.names.size + 1 }, @rest_size)
 }
 
-// With no `operands`, every argument is in the window.
-fn transfer_for(callee: Function, layout: Layout, window: Register, operands: [Operand]) -> Transfer
-    fails Problem {
-  signature = callee.signature
+fn transfer_for(site: Site, callee: Function, positional_count: Size) -> Transfer fails Problem {
+  spec call = Layout { positional_count, names: site.names }
+
+  claim succeeds == fits(callee.signature, call)
+  claim if fails Problem(problem) {
+    problem is :mismatch(name, mismatch)
+      and name == callee.name
+      and is_true_of(mismatch, callee.signature, call)
+      and is_first(mismatch, callee.signature, call)
+  }
+
+  claim if succeeds { result.is_sound() }
+  claim if succeeds { result.is_for(site, callee, positional_count) }
+
+  (signature, window) = (callee.signature, site.window)
+  layout = Layout { positional_count, names: site.names }
+  operands = spread_operands(site, positional_count)
   sources = bind(signature, layout) catch mismatch { fail Problem.mismatch(callee.name, mismatch) }
 
   placement = place_frame(callee, layout, window)
@@ -205,18 +228,33 @@ fn transfer_for(callee: Function, layout: Layout, window: Register, operands: [O
   spare = frame_offset + u32(sources.size)
   var transfer = Transfer { window, frame_offset, spare, stack_needed: placement.stack_needed }
   for slot, source in sources {
+    invariant transfer.parameters.size == slot
+    invariant every at, move in transfer.parameters {
+      move.0 == frame_offset + at
+        and origin_of(move.1) == parameter(site, callee, positional_count, at)
+    }
+
     operand: Operand = match source {
       :positional(index) => operand_at(index, window, operands)
       :named(index) => operand_at(layout.positional_count + index, window, operands)
       :default => :constant(callee.defaults[slot] else panic("the slot has a default"))
     }
 
+    prove origin_of(operand) == parameter(site, callee, positional_count, slot) by { cases source }
     transfer.parameters.push((frame_offset + u32(slot), operand))
   }
 
   if signature.has_rest {
     first_item = layout.positional_count - placement.rest_size
     for index in first_item..min(layout.positional_count, operands.size) {
+      invariant transfer.items.all_distinct(item => item.0)
+      invariant every item in transfer.items {
+        window + first_item <= item.0 < window + min(index, positional_count)
+          and origin_of(item.1) == argument(site, positional_count, item.0 - window)
+      }
+
+      invariant every at in first_item..index { transfer.places_item(site, positional_count, at) }
+
       place = window + u32(index)
       if operands[index] != :register(place) { transfer.items.push((place, operands[index])) }
     }
@@ -227,6 +265,7 @@ fn transfer_for(callee: Function, layout: Layout, window: Register, operands: [O
   transfer
 }
 
+// With no `operands`, every argument is in the window.
 fn operand_at(index: Size, window: Register, operands: [Operand]) -> Operand {
   if operands.is_empty() { :register(window + u32(index)) } else { operands[index] }
 }
@@ -234,8 +273,33 @@ fn operand_at(index: Size, window: Register, operands: [Operand]) -> Operand {
 // Only the moves within the window can get in each other's way. Those from the caller's variables
 // go after them, and may overwrite what they've read.
 fn Transfer.in_order(self) -> Entrance {
+  proved require @is_sound()
+  claim result.frame_offset == @frame_offset and result.stack_needed == @stack_needed
+  claim every register: Int { @accepts(register, shuffled(result.shuffle, register)) }
+
   var within = List<Move>(), from_variables = List<Move>(), fills = List<Fill<Cell>>()
-  for (to, operand) in @parameters + @items {
+  spec wanted = @moves()
+  for done, (to, operand) in @parameters + @items {
+    invariant every move in within {
+      move.from >= @window and wanted.has((move.to, :register(move.from)))
+    }
+
+    invariant every move in from_variables {
+      move.from < @window and wanted.has((move.to, :register(move.from)))
+    }
+
+    invariant every fill in fills { wanted.has((fill.to, :constant(fill.value))) }
+    invariant every at in 0..done {
+      match wanted[at].1 {
+        :register(from) => (if from >= @window { within } else { from_variables }).has(Move {
+          to: wanted[at].0,
+          from,
+        })
+        :constant(value) => fills.has(Fill { to: wanted[at].0, value })
+        :spread(_) => false
+      }
+    }
+
     match operand {
       :register(from) if from >= @window => within.push(Move { to, from })
       :register(from) => from_variables.push(Move { to, from })
@@ -244,7 +308,25 @@ fn Transfer.in_order(self) -> Entrance {
     }
   }
 
-  shuffle = Shuffle { moves: in_safe_order(within, @spare) + from_variables, fills }
+  ordered = in_safe_order(within, @spare)
+  spec first = ordered
+  spec second = from_variables
+  shuffle = Shuffle { moves: ordered + from_variables, fills }
+  prove every register: Int { @accepts(register, shuffled(shuffle, register)) } by {
+    moves_in_turn(first, second, register)
+    moves_apart(second, 0, 0, register)
+    prove every move in first {
+      move.to == @spare or any each in wanted { each.0 == move.to }
+    }
+
+    prove every move in first { move.to >= @window }
+    prove every move in wanted {
+      if move.0 == register { shuffled(shuffle, register) == origin_of(move.1) }
+    } by {
+      cases move.1
+    }
+  }
+
   Entrance { shuffle, frame_offset: @frame_offset, stack_needed: @stack_needed }
 }
 

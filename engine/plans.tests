@@ -14,7 +14,7 @@ fn shuffle_of(arguments: List<Argument>) -> Shuffle<Cell> {
     [:give([:call(:literal(:function("f")), arguments)])],
   )
   code = compile(program)
-  transfer_at(code.sites[0], code.functions[0], code.sites[0].positional_count).in_order().shuffle
+  transfer_for(code.sites[0], code.functions[0], code.sites[0].positional_count).in_order().shuffle
 }
 
 fn computed() -> Expression { :size(:variable("x")) }

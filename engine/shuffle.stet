@@ -13,9 +13,51 @@ pub data Shuffle<T: Plain> { moves: List<Move> = [], fills: List<Fill<T>> = [] }
 // Destinations are offsets from `to_base`, and sources from `from_base`.
 pub inline fn Shuffle.replay(self, edit stack: [T], to_base: Size, from_base: Size) {
   claim never allocates
+  claim every at, value in stack {
+    match last_fill(@fills, at - to_base) {
+      some(index) => identical(@fills[index].value, value)
+      none =>
+        identical((old stack).get(origin_between(@moves, to_base, from_base, at)), some(value))
+    }
+  }
 
-  for move in @moves { stack[to_base + move.to] = stack[from_base + move.from] }
-  for fill in @fills { stack[to_base + fill.to] = fill.value }
+  for done, move in @moves {
+    invariant every at, value in stack {
+      identical(
+        (old stack).get(origin_between(@moves[..done], to_base, from_base, at)),
+        some(value),
+      )
+    }
+
+    stack[to_base + move.to] = stack[from_base + move.from]
+  }
+
+  spec moved = stack
+  for done, fill in @fills {
+    invariant every at, value in stack {
+      identical(
+        value,
+        if last_fill(@fills[..done], at - to_base) is some(index) {
+          @fills[index].value
+        } else {
+          moved[at]
+        },
+      )
+    }
+
+    stack[to_base + fill.to] = fill.value
+  }
+}
+
+// Which of the fills is the last to write a register.
+pub spec fn last_fill<T: Plain>(fills: [Fill<T>], register: Int) -> Int? {
+  claim match result {
+    some(index) => 0 <= index < fills.size and fills[index].to == register
+    none => every fill in fills { fill.to != register }
+  }
+
+  last = try fills.last()
+  if last.to == register { fills.size - 1 } else { last_fill(fills[..fills.size - 1], register) }
 }
 
 // Returns moves that can run one after another, with the effect of making the `wanted` ones all at
@@ -187,6 +229,43 @@ pub spec fn origin(moves: [Move], register: Int) -> Int {
 
   last = moves.last() else return register
   origin(moves[..moves.size - 1], if last.to == register { last.from } else { register })
+}
+
+// Like `origin`, for a place on the stack, and moves from one frame to another.
+pub spec fn origin_between(moves: [Move], to_base: Int, from_base: Int, at: Int) -> Int {
+  claim if to_base == from_base { result == to_base + origin(moves, at - to_base) }
+
+  last = moves.last() else return at
+  earlier = if to_base + last.to == at { from_base + last.from } else { at }
+  origin_between(moves[..moves.size - 1], to_base, from_base, earlier)
+}
+
+// Moves can't get in each other's way if none writes where one reads.
+pub proof fn moves_apart(moves: [Move], to_base: Int, from_base: Int, at: Int) {
+  require every a in moves {
+    every b in moves { to_base + a.to != from_base + b.from }
+  }
+
+  spec from = origin_between(moves, to_base, from_base, at)
+  claim (from == at and every move in moves { to_base + move.to != at })
+    or any move in moves { to_base + move.to == at and from_base + move.from == from }
+
+  if moves.last() is some(last) {
+    moves_apart(moves[..moves.size - 1], to_base, from_base, at)
+    moves_apart(moves[..moves.size - 1], to_base, from_base, from_base + last.from)
+  }
+}
+
+pub proof fn moves_in_turn(first: [Move], second: [Move], register: Int) {
+  claim origin(first + second, register) == origin(first, origin(second, register))
+
+  if second.last() is some(last) {
+    moves_in_turn(
+      first,
+      second[..second.size - 1],
+      if last.to == register { last.from } else { register },
+    )
+  }
 }
 
 // These take moves as a map from each destination to its source.
