@@ -48,6 +48,8 @@ pub fn short_link(
 pub inline fn frame_offset_of(link: Cell) -> Near { u8.wrap(link.bits >> 1) }
 
 pub inline fn destination_of(link: Cell, position: Size) -> Near {
+  require position < max_short_results
+
   u8.wrap(link.bits >> (9 + 8 * position))
 }
 

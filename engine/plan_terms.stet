@@ -1,6 +1,182 @@
 // The terms that the claims on plans are written in. None of this is compiled.
 part of plans
 
+// All that makes a plan the one for a key. `starting_at` has the step at each address.
+pub spec fn Form.is_right_for(
+  self,
+  key: Key,
+  code: Code,
+  starting_at: [StepId],
+  constants: Constants,
+) -> Bool {
+  site = code.sites.get(key.site) else return false
+  callee = code.functions.get(key.target) else return false
+  @passes_arguments(constants, site, callee, key.positional_count)
+    and @returns_results(site, callee)
+    and @stack_needed() >= @frame_offset() + callee.frame_size
+    and match self {
+      :short(plan, _) => starting_at.get(callee.entry) == plan.entry
+        and plan.entry != no_step
+        and starting_at.get(site.address + 1) == resume_of(plan.link)
+        and frame_offset_of(plan.link) == plan.parameters.to
+      :long(plan) => plan.entry == callee.entry
+        and plan.resume == site.address + 1
+        and starting_at.get(plan.entry) == plan.entry_step
+        and starting_at.get(plan.resume) == plan.resume_step
+    }
+}
+
+// The caller's registers are left alone, each parameter gets its value, and a rest parameter lists
+// the positional arguments that are left over.
+pub spec fn Form.passes_arguments(
+  self,
+  constants: Constants,
+  site: Site,
+  callee: Function,
+  count: Int,
+) -> Bool {
+  (frame, slots, limit) =
+    (@frame_offset(), callee.signature.slots, callee.signature.positional_limit)
+  frame >= site.window
+    and (every register: Int {
+      register >= site.window - 1 or @origin(constants, register) == :register(register)
+    })
+    and (every at in 0..slots.size {
+      parameter(site, callee, count, at) is not :scratch
+        and @origin(constants, frame + at) == parameter(site, callee, count, at)
+    })
+    and (not callee.signature.has_rest
+      or (@origin(constants, frame + slots.size) is :constant(rest)
+        and is_rest_for(rest, site, count, limit, frame)))
+    and every index in limit..count {
+      site.window + index < frame - 1
+        and @origin(constants, site.window + index) == argument(site, count, index)
+    }
+}
+
+pub spec fn Form.origin(self, constants: Constants, register: Int) -> Origin {
+  match self {
+    :short(plan, items) => plan.origin(items, constants, register)
+    // Its link is written after its moves.
+    :long(plan) => if register == plan.entrance.frame_offset - 1 {
+      :scratch
+    } else {
+      shuffled(plan.entrance.shuffle, register)
+    }
+  }
+}
+
+pub spec fn Form.frame_offset(self) -> Int {
+  match self {
+    :short(plan, _) => plan.parameters.to
+    :long(plan) => plan.entrance.frame_offset
+  }
+}
+
+pub spec fn Form.stack_needed(self) -> Int {
+  match self {
+    :short(plan, _) => plan.stack_needed
+    :long(plan) => plan.entrance.stack_needed
+  }
+}
+
+// Each destination gets the result that it picks. Any other result goes nowhere, or above the
+// caller's registers.
+pub spec fn Form.returns_results(self, site: Site, callee: Function) -> Bool {
+  match self {
+    :short(plan, _) => link_fits_results(plan.link, site, callee)
+    :long(plan) => fits_results(plan.results, callee, site.destinations)
+  }
+}
+
+pub spec fn link_fits_results(link: Cell, site: Site, callee: Function) -> Bool {
+  (every destination in site.destinations {
+    picked(destination, callee) is some(position)
+      and 0 <= position < max_short_results
+      and destination_of(link, position) == destination.to
+  })
+    and every position in 0..max_short_results {
+      destination_of(link, position) >= site.window or any destination in site.destinations {
+        destination.to == destination_of(link, position) and picked(destination, callee) == position
+      }
+    }
+}
+
+// Each destination has its move or its default, and the shuffle does nothing else.
+spec fn fits_results(
+  shuffle: Shuffle<Cell>,
+  callee: Function,
+  destinations: [Destination],
+) -> Bool {
+  (every destination in destinations {
+    (any move in shuffle.moves { is_move_for(move, destination, callee) })
+      or any fill in shuffle.fills { is_fill_for(fill, destination, callee) }
+  })
+    and (every move in shuffle.moves {
+      any destination in destinations { is_move_for(move, destination, callee) }
+    })
+    and every fill in shuffle.fills {
+      any destination in destinations { is_fill_for(fill, destination, callee) }
+    }
+}
+
+spec fn is_move_for(move: Move, destination: Destination, callee: Function) -> Bool {
+  move.to == destination.to
+    and picked(destination, callee) is some(position)
+    and position == move.from
+}
+
+spec fn is_fill_for(fill: Fill<Cell>, destination: Destination, callee: Function) -> Bool {
+  fill.to == destination.to
+    and picked(destination, callee) is none
+    and destination.default == fill.value
+}
+
+// The position of the result that a destination asks for, if the callee has it.
+pub spec fn picked(destination: Destination, callee: Function) -> Int? {
+  match destination.pick {
+    :at(position) => if callee.results.get(position) is none { none } else { position }
+    :named(name) => callee.results.find(name)
+  }
+}
+
+pub spec fn is_valid_call(code: Code, key: Key) -> Bool {
+  site = code.sites.get(key.site) else return false
+  callee = code.functions.get(key.target) else return false
+  fits(callee.signature, Layout { positional_count: key.positional_count, names: site.names })
+    and every destination in site.destinations { can_fill(destination, callee) }
+}
+
+// A problem with the arguments comes before a missing result.
+pub spec fn is_first_problem(problem: Problem, code: Code, key: Key) -> Bool {
+  site = code.sites.get(key.site) else return false
+  callee = code.functions.get(key.target) else return false
+  call = Layout { positional_count: key.positional_count, names: site.names }
+  if fits(callee.signature, call) { return is_first_missing(problem, callee, site.destinations) }
+  is_first_mismatch(problem, callee, call)
+}
+
+spec fn is_first_mismatch(problem: Problem, callee: Function, call: Layout) -> Bool {
+  problem is :mismatch(name, mismatch)
+    and name == callee.name
+    and is_true_of(mismatch, callee.signature, call)
+    and is_first(mismatch, callee.signature, call)
+}
+
+spec fn is_first_missing(problem: Problem, callee: Function, destinations: [Destination]) -> Bool {
+  problem is :missing_result(name, pick)
+    and name == callee.name
+    and any at, destination in destinations {
+      destination.pick == pick
+        and not can_fill(destination, callee)
+        and every earlier in 0..at { can_fill(destinations[earlier], callee) }
+    }
+}
+
+spec fn can_fill(destination: Destination, callee: Function) -> Bool {
+  picked(destination, callee) is not none or destination.default is not none
+}
+
 // Where a call's argument is when its plan is replayed. The `count` positional ones come first,
 // and then the named ones. A list's items have been copied to the window by then, and so has every
 // other argument, unless there's just one short list.
@@ -95,4 +271,37 @@ spec fn shuffled(shuffle: Shuffle<Cell>, register: Int) -> Origin {
     some(index) => :constant(shuffle.fills[index].value)
     none => :register(origin(shuffle.moves, register))
   }
+}
+
+// Whether a short link sends the results where the moves would.
+spec fn link_makes(link: Cell, results: Shuffle<Cell>) -> Bool {
+  results.fills.is_empty()
+    and (every move in results.moves {
+      move.to == discard
+        or (move.from < max_short_results and destination_of(link, move.from) == move.to)
+    })
+    and every position in 0..max_short_results {
+      destination_of(link, position) == discard or any move in results.moves {
+        move.to == destination_of(link, position) and move.from == position
+      }
+    }
+}
+
+proof fn transfer_passes_arguments(
+  transfer: Transfer,
+  form: Form,
+  constants: Constants,
+  site: Site,
+  callee: Function,
+  count: Size,
+) {
+  require transfer.is_sound(),
+    transfer.is_for(site, callee, count),
+    form.frame_offset() == transfer.frame_offset
+  require every register: Int { transfer.accepts(register, form.origin(constants, register)) }
+  claim form.passes_arguments(constants, site, callee, count)
+
+  prove every move in transfer.moves() { form.origin(constants, move.0) == origin_of(move.1) }
+  prove every move in transfer.parameters { form.origin(constants, move.0) == origin_of(move.1) }
+  prove every move in transfer.items { form.origin(constants, move.0) == origin_of(move.1) }
 }

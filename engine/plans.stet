@@ -3,9 +3,11 @@ import ./binding { Layout, bind, fits, is_first, is_true_of }
 import ./cells { Cell }
 import ./code { Address, Code, Destination, Function, Key, Operand, Site }
 import ./faults { Problem }
-import ./links { max_short_results, short_link }
+import ./links { destination_of, frame_offset_of, max_short_results, resume_of, short_link }
 import ./origins { Origin, origin_of }
-import ./short_plans { Constants, Gather, ShortPlan, StepId, discard, gather_for, gather_size }
+import ./short_plans {
+  Constants, Gather, ShortPlan, StepId, discard, gather_for, gather_size, once_staged,
+}
 import ./shuffle {
   Fill, Move, Register, Shuffle, in_safe_order, last_fill, moves_apart, moves_in_turn, origin,
 }
@@ -100,6 +102,11 @@ pub fn Plans.add(edit self, code: Code, steps: Steps, key: Key) fails Problem {
 }
 
 fn plan_call(code: Code, steps: Steps, key: Key, edit constants: Constants) -> Form fails Problem {
+  claim succeeds == is_valid_call(code, key)
+  claim if fails Problem(problem) { is_first_problem(problem, code, key) }
+  claim if succeeds { result.is_right_for(key, code, steps.starting_at, constants) }
+  claim (old constants).saved().is_prefix_of(constants.saved())
+
   site = code.sites[key.site]
   callee = code.functions[key.target]
   transfer = transfer_for(site, callee, key.positional_count)
@@ -107,10 +114,12 @@ fn plan_call(code: Code, steps: Steps, key: Key, edit constants: Constants) -> F
   (entry, resume) = (callee.entry, site.address + 1)
   (entry_step, resume_step) = (steps.starting_at[entry], steps.starting_at[resume])
   if shortened(transfer, results, entry_step, resume_step, edit constants) is some(form) {
+    proof transfer_passes_arguments(transfer, form, constants, site, callee, key.positional_count)
+    prove form.returns_results(site, callee)
     return form
   }
 
-  :long(Box.of(LongPlan {
+  form: Form = :long(Box.of(LongPlan {
     entrance: transfer.in_order(),
     entry,
     results,
@@ -118,6 +127,9 @@ fn plan_call(code: Code, steps: Steps, key: Key, edit constants: Constants) -> F
     entry_step,
     resume_step,
   }))
+
+  proof transfer_passes_arguments(transfer, form, constants, site, callee, key.positional_count)
+  form
 }
 
 // Returns where each argument is once the site's lists have been spread, or nothing if they're all
@@ -150,16 +162,44 @@ fn shortened(
   resume: StepId,
   edit constants: Constants,
 ) -> Form? {
+  proved require transfer.is_sound()
+  claim (old constants).saved().is_prefix_of(constants.saved())
+  claim if result is some(form) {
+    form is :short(plan, _)
+      and plan.entry == entry
+      and entry != no_step
+      and plan.stack_needed == transfer.stack_needed
+      and plan.parameters.to == transfer.frame_offset
+      and frame_offset_of(plan.link) == transfer.frame_offset
+      and resume_of(plan.link) == resume
+      and transfer.frame_offset < discard
+  }
+
+  claim if result is some(:short(plan, _)) { link_makes(plan.link, results) }
+  claim if result is some(form) {
+    every register: Int { transfer.accepts(register, form.origin(constants, register)) }
+  }
+
   if entry == no_step or resume >= 1 << 31 or not results.fills.is_empty() { return none }
 
   var destinations = [discard; max_short_results]
-  for move in results.moves {
+  for done, move in results.moves {
+    invariant every at in 0..done {
+      results.moves[at].to == discard
+        or (destinations.get(results.moves[at].from) is some(to) and to == results.moves[at].to)
+    }
+
+    invariant every position, to in destinations {
+      to == discard or any each in results.moves { each.to == to and each.from == position }
+    }
+
     if destinations.get(move.from) != discard { return none }
     destinations[move.from] = u8(move.to)
   }
 
   var staged = List<Cell>()
   parameters = try gather_for(transfer.frame_offset, transfer.parameters, edit staged)
+  spec for_parameters = staged
   items: Gather? = if transfer.items.first() is some((first, _)) {
     try gather_for(first, transfer.items, edit staged)
   } else {
@@ -174,6 +214,36 @@ fn shortened(
     parameters,
   }
 
+  prove transfer.parameters.all_distinct(move => move.0) by {
+    prove every at, move in transfer.parameters { transfer.moves()[at] == move }
+  }
+
+  prove transfer.items.all_distinct(move => move.0) by {
+    prove every at, move in transfer.items {
+      transfer.moves()[transfer.parameters.size + at] == move
+    }
+  }
+
+  prove every move in transfer.parameters {
+    parameters.makes(move.0, move.1, for_parameters) and parameters.makes(move.0, move.1, staged)
+  }
+
+  prove every from: Int {
+    once_staged(from, staged, 0) is :scratch
+      or once_staged(from, constants.saved(), plan.first_constant) == once_staged(from, staged, 0)
+  }
+
+  prove if items is some(gather) {
+    every move in transfer.parameters {
+      gather.source_of(parameters.source_of(move.0)) == parameters.source_of(move.0)
+    }
+  }
+
+  prove every move in transfer.parameters {
+    plan.origin(items, constants, move.0) == origin_of(move.1)
+  }
+
+  prove every move in transfer.items { plan.origin(items, constants, move.0) == origin_of(move.1) }
   :short(plan, items)
 }
 
@@ -205,13 +275,7 @@ fn transfer_for(site: Site, callee: Function, positional_count: Size) -> Transfe
   spec call = Layout { positional_count, names: site.names }
 
   claim succeeds == fits(callee.signature, call)
-  claim if fails Problem(problem) {
-    problem is :mismatch(name, mismatch)
-      and name == callee.name
-      and is_true_of(mismatch, callee.signature, call)
-      and is_first(mismatch, callee.signature, call)
-  }
-
+  claim if fails Problem(problem) { is_first_mismatch(problem, callee, call) }
   claim if succeeds { result.is_sound() }
   claim if succeeds { result.is_for(site, callee, positional_count) }
 
@@ -333,6 +397,10 @@ fn Transfer.in_order(self) -> Entrance {
 // No destination overlaps a result, so the moves can run in any order. Results that nobody picks
 // cost nothing.
 fn plan_results(callee: Function, destinations: [Destination]) -> Shuffle<Cell> fails Problem {
+  claim succeeds == every destination in destinations { can_fill(destination, callee) }
+  claim if fails Problem(problem) { is_first_missing(problem, callee, destinations) }
+  claim if succeeds { fits_results(result, callee, destinations) }
+
   var shuffle = Shuffle<Cell> {}
   for destination in destinations {
     to = destination.to
