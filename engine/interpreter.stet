@@ -33,6 +33,7 @@ pub fn execute(
   edit position: Position,
 ) -> Pause {
   claim never allocates
+  claim plans.is_same_as(old plans) and steps.starting_at == old steps.starting_at
 
   var here = position
   pause = run_from(edit here, code, edit steps, edit heap, edit plans, edit stack) catch problem {
@@ -51,7 +52,11 @@ inline fn run_from(
   edit plans: Plans,
   edit stack: [Cell],
 ) -> Pause fails Problem {
+  claim plans.is_same_as(old plans) and steps.starting_at == old steps.starting_at
+
   loop {
+    invariant plans.is_same_as(old plans) and steps.starting_at == old steps.starting_at
+
     first = steps.starting_at[here.address]
     if first != no_step {
       stop = run_steps(

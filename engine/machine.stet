@@ -37,6 +37,8 @@ pub type Machine {
   arguments: List<Cell> = [],
   host_values: List<Value> = [],
 }
+  // Every saved plan has the moves that its key calls for.
+  claim @plans.are_right(@code, @steps.starting_at)
 
 pub fn Machine.new(program: Program, options: Options = Options {}) -> Machine fails BuildError {
   code = compile(program)

@@ -1,6 +1,12 @@
 // The terms that the claims on plans are written in. None of this is compiled.
 part of plans
 
+pub spec fn Plans.are_right(self, code: Code, starting_at: [StepId]) -> Bool {
+  every plan in @all {
+    plan.form.is_right_for(plan.key, code, starting_at, @constants)
+  }
+}
+
 // All that makes a plan the one for a key. `starting_at` has the step at each address.
 pub spec fn Form.is_right_for(
   self,
@@ -304,4 +310,12 @@ proof fn transfer_passes_arguments(
   prove every move in transfer.moves() { form.origin(constants, move.0) == origin_of(move.1) }
   prove every move in transfer.parameters { form.origin(constants, move.0) == origin_of(move.1) }
   prove every move in transfer.items { form.origin(constants, move.0) == origin_of(move.1) }
+}
+
+proof fn more_constants_change_nothing(form: Form, before: Constants, after: Constants) {
+  require before.saved().is_prefix_of(after.saved())
+  claim every register: Int {
+    form.origin(before, register) is :scratch
+      or form.origin(after, register) == form.origin(before, register)
+  }
 }

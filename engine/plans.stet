@@ -69,7 +69,7 @@ pub inline fn Plans.find(edit self, key: Key) -> PlanId? {
     every plan in @all { plan.key != key }
   }
 
-  claim identical(@all, old @all)
+  claim @is_same_as(old self)
 
   place = hint_place(key, @hints.size)
   guess = @hints[place]
@@ -78,6 +78,11 @@ pub inline fn Plans.find(edit self, key: Key) -> PlanId? {
   id = try @ids.get(key)
   @hints[place] = id
   id
+}
+
+// Only the hints may differ.
+pub spec fn Plans.is_same_as(self, other: Plans) -> Bool {
+  identical(@all, other.all) and identical(@constants, other.constants)
 }
 
 // The size is a power of two. A site's plans for one target are side by side.
@@ -93,9 +98,27 @@ pub fn Plans.add(edit self, code: Code, steps: Steps, key: Key) fails Problem {
   }
 
   claim @all.size >= old @all.size and every id, plan in old @all { identical(@all[id], plan) }
+  claim if (old self).are_right(code, steps.starting_at) { @are_right(code, steps.starting_at) }
+
+  // A valid call is never refused, and a refused one saves no plan.
+  claim if is_valid_call(code, key) { succeeds }
+  claim if fails Problem(problem) {
+    is_first_problem(problem, code, key) and identical(@all, old @all)
+  }
+
+  // A binding is only worked out once.
+  claim if (old @all).any(plan => plan.key == key) { plan_call never called }
 
   if @ids.has(key) { return }
   form = plan_call(code, steps, key, edit @constants)
+  prove every plan in @all {
+    if plan.form.is_right_for(plan.key, code, steps.starting_at, old @constants) {
+      plan.form.is_right_for(plan.key, code, steps.starting_at, @constants)
+    }
+  } by {
+    more_constants_change_nothing(plan.form, old @constants, @constants)
+  }
+
   @ids[key] = u32(@all.size)
   @all.push(Plan { key, form })
   if @hints.size < 2 * @all.size { @hints.grow_by(@hints.size, 0) }
@@ -106,6 +129,7 @@ fn plan_call(code: Code, steps: Steps, key: Key, edit constants: Constants) -> F
   claim if fails Problem(problem) { is_first_problem(problem, code, key) }
   claim if succeeds { result.is_right_for(key, code, steps.starting_at, constants) }
   claim (old constants).saved().is_prefix_of(constants.saved())
+  claim if fails { identical(constants, old constants) }
 
   site = code.sites[key.site]
   callee = code.functions[key.target]

@@ -20,6 +20,8 @@ pub simd fn run_steps(
   edit plans: Plans,
   edit stack: [Cell],
 ) -> Cursor {
+  claim plans.is_same_as(old plans)
+
   var cursor = start
   _ = run_from(edit cursor, steps, divisors, edit heap, edit plans, edit stack)
   cursor
@@ -34,6 +36,8 @@ inline fn run_from(
   edit plans: Plans,
   edit stack: [Cell],
 ) -> Bool? {
+  claim plans.is_same_as(old plans)
+
   room = stack.size - view_size
   loop {
     base = cursor.base
