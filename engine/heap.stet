@@ -20,7 +20,16 @@ pub type ListHeap {
 pub fn ListHeap.new() -> ListHeap { ListHeap {} }
 
 pub inline fn ListHeap.items(self, list: Cell) -> [Cell] {
+  claim result == @items_of(list)
+
   @cells[list.place() + 1..][..@cells[list.place()].small_int()]
+}
+
+// Like `items`, for claims, which need an answer for any cell.
+pub spec fn ListHeap.items_of(self, list: Cell) -> [Cell] {
+  header = @cells.get(list.place()) else return []
+  (first, size) = (list.place() + 1, header.small_int())
+  if 0 <= size <= @cells.size - first { @cells[first..first + size] } else { [] }
 }
 
 pub fn ListHeap.large_int(self, cell: Cell) -> Int {

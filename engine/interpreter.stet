@@ -1,5 +1,6 @@
 // The machine's inner loop. It never allocates: when it needs something, it pauses, and the machine
 // deals with that and starts it again.
+import ./call_terms { is_call_with, items_of, spreads_only_lists, values_of }
 import ./cells { Cell, false_cell, true_cell }
 import ./code { Address, Code, Key, Position, Site }
 import ./faults { Problem }
@@ -35,6 +36,9 @@ pub fn execute(
   claim never allocates
   claim plans.is_same_as(old plans) and steps.starting_at == old steps.starting_at
 
+  // A call that has a plan, and room on the stack, never pauses.
+  claim is_needed(result, code, heap, plans, stack, position)
+
   var here = position
   pause = run_from(edit here, code, edit steps, edit heap, edit plans, edit stack) catch problem {
     :failed(problem)
@@ -42,6 +46,26 @@ pub fn execute(
 
   position = here
   pause
+}
+
+// A call only pauses for a plan that it lacks, or for the room that its own plan needs.
+spec fn is_needed(
+  pause: Pause,
+  code: Code,
+  heap: ListHeap,
+  plans: Plans,
+  stack: [Cell],
+  here: Position,
+) -> Bool {
+  match pause {
+    :needs_plan(key) => is_call_with(key, code, heap, stack, here)
+      and every plan in plans.all { plan.key != key }
+    :needs_stack(size) => size > stack.size - view_size and any plan in plans.all {
+      is_call_with(plan.key, code, heap, stack, here)
+        and size == here.base + plan.form.stack_needed()
+    }
+    else => every key: Key { not is_call_with(key, code, heap, stack, here) }
+  }
 }
 
 inline fn run_from(
@@ -53,6 +77,10 @@ inline fn run_from(
   edit stack: [Cell],
 ) -> Pause fails Problem {
   claim plans.is_same_as(old plans) and steps.starting_at == old steps.starting_at
+  claim if succeeds { is_needed(result, code, heap, plans, stack, here) }
+  claim if fails {
+    every key: Key { not is_call_with(key, code, heap, stack, here) }
+  }
 
   loop {
     invariant plans.is_same_as(old plans) and steps.starting_at == old steps.starting_at
@@ -156,7 +184,7 @@ inline fn run_from(
       }
       :call(site, target, positional_count) => {
         key = Key { site, target, positional_count }
-        if enter(key, steps, edit plans, edit stack, edit here, _ => {}) is some(pause) {
+        if enter(key, code, steps, heap, edit plans, edit stack, edit here) is some(pause) {
           return pause
         }
 
@@ -165,7 +193,7 @@ inline fn run_from(
       :call_value(site, callee, positional_count) => {
         target = function(stack[base + callee])
         key = Key { site, target, positional_count }
-        if enter(key, steps, edit plans, edit stack, edit here, _ => {}) is some(pause) {
+        if enter(key, code, steps, heap, edit plans, edit stack, edit here) is some(pause) {
           return pause
         }
 
@@ -175,14 +203,7 @@ inline fn run_from(
         target = function(stack[base + callee])
         site = code.sites[site_id]
         key = Key { site: site_id, target, positional_count: spread_count(site, heap, stack, base) }
-        pause = enter(
-          key,
-          steps,
-          edit plans,
-          edit stack,
-          edit here,
-          (edit cells) => spread(site, heap, edit cells, base),
-        )
+        pause = enter(key, code, steps, heap, edit plans, edit stack, edit here, spreads: true)
         if pause is some(reason) { return reason }
         continue
       }
@@ -211,30 +232,38 @@ fn settle_call(edit steps: [Step], code: Code, edit plans: Plans, address: Addre
   }
 }
 
-// Starts a call by replaying its plan, or says what's needed first. `prepare` runs once the stack
-// is known to have room for the arguments.
+// Starts a call by replaying its plan, or says what's needed first. Its lists are only spread once
+// the stack is known to have room for them.
 inline fn enter(
   key: Key,
+  code: Code,
   steps: Steps,
+  heap: ListHeap,
   edit plans: Plans,
   edit stack: [Cell],
   edit here: Position,
-  prepare: fn(edit [Cell]),
+  spreads: Bool = false,
 ) -> Pause? {
+  proved require is_call_with(key, code, heap, stack, here)
+  claim plans.is_same_as(old plans)
+  claim if result is some(pause) {
+    stack == old stack and here == old here and is_needed(pause, code, heap, plans, stack, here)
+  }
+
   id = plans.find(key) else return :needs_plan(key)
   base = here.base
   match plans.all[id].form {
     :short(plan, rest) => {
       needed = base + plan.stack_needed
       if needed > stack.size - view_size { return :needs_stack(needed) }
-      prepare(edit stack)
+      if spreads { spread(code.sites[key.site], heap, edit stack, base) }
       plan.replay(rest, plans.constants, edit stack[base - 1..][..view_size])
       here = Position { address: steps.origins[plan.entry], base: base + plan.parameters.to }
     }
     :long(plan) => {
       needed = base + plan.entrance.stack_needed
       if needed > stack.size - view_size { return :needs_stack(needed) }
-      prepare(edit stack)
+      if spreads { spread(code.sites[key.site], heap, edit stack, base) }
       plan.entrance.shuffle.replay(edit stack, base, base)
       here = Position { address: plan.entry, base: base + plan.entrance.frame_offset }
       stack[here.base - 1] = long_link(id)
@@ -269,8 +298,16 @@ inline fn leave(
 // How many positional arguments a site has once its lists are spread.
 inline fn spread_count(site: Site, heap: ListHeap, stack: [Cell], base: Size) -> Size
     fails Problem {
+  claim succeeds == spreads_only_lists(site.operands, stack, base)
+  claim if succeeds {
+    result + site.names.size == values_of(site.operands, heap, stack, base).size
+  }
+
   var count = site.positional_count
-  for operand in site.operands {
+  for done, operand in site.operands {
+    invariant count
+      == site.positional_count - done + values_of(site.operands[..done], heap, stack, base).size
+
     if operand is :spread(list) {
       count += items(stack[base + list], heap, stack, base).size - 1
     }
@@ -333,6 +370,9 @@ inline fn function(cell: Cell) -> FunctionId fails Problem {
 }
 
 inline fn items(cell: Cell, heap: ListHeap, stack: [Cell], base: Size) -> [Cell] fails Problem {
+  claim succeeds == (cell.is_list() or cell.is_rest())
+  claim if succeeds { result == items_of(cell, heap, stack, base) }
+
   if cell.is_list() { return heap.items(cell) }
   if not cell.is_rest() { fail Problem.wrong_kind(:list, cell.kind()) }
   rest_items(cell, stack, base)

@@ -176,6 +176,10 @@ fn Machine.check_room(self, needed: Size) fails Problem {
 }
 
 fn Machine.grow_stack(edit self, needed: Size) fails Problem {
+  claim succeeds == (needed <= @options.max_stack)
+  claim if succeeds { needed <= @stack.size - view_size }
+  claim (old @stack).is_prefix_of(@stack)
+
   @check_room(needed)
   if needed > @stack.size - view_size {
     @stack.grow_to(min(2 * needed, @options.max_stack) + view_size, zero_cell)
