@@ -1,7 +1,12 @@
 // The terms that the claims on running a call are written in. None of this is compiled.
 import ./cells { Cell, zero_cell }
-import ./code { Code, Key, Operand, Position, Site }
+import ./code { Code, Function, Key, Operand, Position, Site }
 import ./heap { ListHeap }
+import ./links { long_link }
+import ./plans { Form, Plans, argument, parameter }
+import ./short_plans { Constants, gather_size }
+import ./shuffle { Register }
+import ./values { PlanId }
 
 // Whether the instruction at a position is a call, with this site, target and layout.
 pub spec fn is_call_with(
@@ -60,5 +65,201 @@ pub spec fn items_of(list: Cell, heap: ListHeap, stack: [Cell], base: Int) -> [C
     stack[first..first + list.rest_size()]
   } else {
     []
+  }
+}
+
+// What the proof of a call takes from the compiler on trust: that the instruction describes its
+// site, and that a rest parameter's cell hasn't left its frame.
+pub spec fn suits(site: Site, key: Key, spreads: Bool, stack: [Cell], base: Int) -> Bool {
+  spreads == site.operands.any(operand => operand is :spread(_))
+    and (spreads
+      or (key.positional_count == site.positional_count
+        and base + site.window + site.operands.size <= stack.size))
+    and has_rests_below(site.operands, stack, base)
+}
+
+pub spec fn has_rests_below(operands: [Operand], stack: [Cell], base: Int) -> Bool {
+  every operand in operands {
+    if operand is :spread(list) and stack.get(base + list) is some(cell) and cell.is_rest() {
+      cell.rest_size() <= cell.rest_distance() <= base
+    }
+  }
+}
+
+// The callee's frame, which starts at `frame`, has what a call with these values has to give it.
+// The named values are last.
+pub spec fn has_parameters(
+  callee: Function,
+  values: [Cell],
+  names: [Text],
+  stack: [Cell],
+  frame: Int,
+) -> Bool {
+  (slots, limit) = (callee.signature.slots, callee.signature.positional_limit)
+  count = values.size - names.size
+  (every at in 0..slots.size {
+    value_for(at, callee, values, names) is some(value) and stack.get(frame + at) == value
+  })
+    and (not callee.signature.has_rest
+      or (stack.get(frame + slots.size) is some(rest)
+        and rest.is_rest()
+        and rest.rest_size() == max(count - limit, 0)
+        and every index in limit..count {
+          stack.get(frame - rest.rest_distance() + index - limit) == values[index]
+        }))
+}
+
+spec fn value_for(at: Int, callee: Function, values: [Cell], names: [Text]) -> Cell? {
+  count = values.size - names.size
+  if at < count and at < callee.signature.positional_limit { return values.get(at) }
+  if names.find((try callee.signature.slots.get(at)).name) is some(index) {
+    return values.get(count + index)
+  }
+
+  try callee.defaults.get(at)
+}
+
+pub spec fn is_same_below(end: Int, before: [Cell], after: [Cell]) -> Bool {
+  every at in 0..end { after.get(at) == before.get(at) }
+}
+
+// Each value is where the site's plan expects it.
+pub spec fn is_ready(site: Site, values: [Cell], stack: [Cell], base: Int) -> Bool {
+  every index, value in values {
+    argument(site, values.size - site.names.size, index).gives(value, stack, base)
+  }
+}
+
+pub spec fn is_replay_of(
+  form: Form,
+  constants: Constants,
+  before: [Cell],
+  after: [Cell],
+  base: Int,
+) -> Bool {
+  after.size == before.size
+    and base + form.stack_needed() <= after.size
+    and every at, cell in after { form.origin(constants, at - base).gives(cell, before, base) }
+}
+
+// That plan has been replayed, and its link is below the new frame.
+pub spec fn has_entered(
+  plans: Plans,
+  id: PlanId,
+  before: [Cell],
+  after: [Cell],
+  base: Int,
+  frame: Int,
+) -> Bool {
+  form = plans.all.get(id)?.form else return false
+  is_replay_of(form, plans.constants, before, after, base)
+    and frame == base + form.frame_offset()
+    and after.get(frame - 1) == if form is :short(plan, _) { plan.link } else { long_link(id) }
+}
+
+// Replaying a call's plan gives each parameter its value, and changes nothing of the caller's.
+pub proof fn replay_passes_the_arguments(
+  form: Form,
+  constants: Constants,
+  site: Site,
+  callee: Function,
+  values: [Cell],
+  before: [Cell],
+  after: [Cell],
+  base: Size,
+) {
+  spec count = values.size - site.names.size
+
+  require count >= 0, form.passes_arguments(constants, site, callee, count)
+  require is_ready(site, values, before, base), is_replay_of(form, constants, before, after, base)
+
+  claim has_parameters(callee, values, site.names, after, base + form.frame_offset())
+  claim is_same_below(base + site.window - 1, before, after)
+
+  spec frame = base + form.frame_offset()
+  prove every at in 0..callee.signature.slots.size {
+    parameter(site, callee, count, at).gives(after[frame + at], before, base)
+      and value_for(at, callee, values, site.names) == after[frame + at]
+  }
+
+  prove every index in callee.signature.positional_limit..count {
+    after[base + site.window + index] == values[index]
+  }
+}
+
+// A call that spreads nothing has nothing to do before its plan is replayed.
+pub proof fn plain_call_is_ready(site: Site, heap: ListHeap, stack: [Cell], base: Size) {
+  require not site.operands.any(operand => operand is :spread(_))
+  require base + site.window + site.operands.size <= stack.size
+  claim values_of(site.operands, heap, stack, base).size == site.operands.size
+  claim is_ready(site, values_of(site.operands, heap, stack, base), stack, base)
+
+  plain_values(site.operands, heap, stack, base)
+}
+
+// A call that spreads one short list only has to copy its items to the window.
+pub proof fn one_list_is_ready(
+  site: Site,
+  at: Size,
+  list: Register,
+  heap: ListHeap,
+  before: [Cell],
+  after: [Cell],
+  base: Size,
+) {
+  spec items = values_from(:spread(list), heap, before, base)
+  spec values = values_of(site.operands, heap, before, base)
+
+  require site.only_spread() == (at, list),
+    items.size <= gather_size,
+    base + site.window <= before.size
+  require is_same_below(base + site.window, before, after)
+  require every index, item in items { after.get(base + site.window + at + index) == item }
+
+  claim values.size == site.operands.size - 1 + items.size
+  claim is_ready(site, values, after, base)
+
+  values_around(site.operands, at, heap, before, base)
+}
+
+proof fn plain_values(operands: [Operand], heap: ListHeap, stack: [Cell], base: Int) {
+  require every operand in operands { operand is not :spread(_) }
+
+  spec values = values_of(operands, heap, stack, base)
+  claim values.size == operands.size
+  claim every at, operand in operands {
+    values.get(at) == values_from(operand, heap, stack, base).get(0)
+  }
+
+  if operands.size > 0 {
+    plain_values(operands[..operands.size - 1], heap, stack, base)
+  }
+}
+
+pub proof fn values_around(
+  operands: [Operand],
+  at: Size,
+  heap: ListHeap,
+  stack: [Cell],
+  base: Int,
+) {
+  require at < operands.size,
+    every index, operand in operands { index == at or operand is not :spread(_) }
+
+  spec values = values_of(operands, heap, stack, base)
+  spec items = values_from(operands[at], heap, stack, base)
+  claim values.size == operands.size - 1 + items.size
+  claim every index, item in items { values.get(at + index) == item }
+  claim every index, operand in operands {
+    index == at
+      or values.get(if index < at { index } else { index - 1 + items.size })
+        == values_from(operand, heap, stack, base).get(0)
+  }
+
+  spec earlier = operands[..operands.size - 1]
+  if at == earlier.size {
+    plain_values(earlier, heap, stack, base)
+  } else {
+    values_around(earlier, at, heap, stack, base)
   }
 }

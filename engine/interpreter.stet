@@ -1,6 +1,10 @@
 // The machine's inner loop. It never allocates: when it needs something, it pauses, and the machine
 // deals with that and starts it again.
-import ./call_terms { is_call_with, items_of, spreads_only_lists, values_of }
+import ./call_terms {
+  has_entered, has_parameters, has_rests_below, is_ready, is_same_below, one_list_is_ready,
+  plain_call_is_ready, replay_passes_the_arguments, suits, values_around, values_from, is_call_with,
+  items_of, spreads_only_lists, values_of,
+}
 import ./cells { Cell, false_cell, true_cell }
 import ./code { Address, Code, Key, Position, Site }
 import ./faults { Problem }
@@ -9,10 +13,11 @@ import ./links {
   destination_of, frame_offset_of, host_link, long_link, max_short_results, plan_of, resume_of,
 }
 import ./plans { Plans }
+import ./short_plans { gather_size }
 import ./shuffle { Register }
 import ./stepper { Cursor, run_steps }
 import ./steps { Step, Steps, no_step, stored, view_size }
-import ./values { FunctionId }
+import ./values { FunctionId, PlanId }
 
 // An instruction that needs something has changed nothing yet, so it can be run again. The machine
 // carries out `ask_host` itself.
@@ -245,32 +250,81 @@ inline fn enter(
   spreads: Bool = false,
 ) -> Pause? {
   proved require is_call_with(key, code, heap, stack, here)
+  proved require spreads == (code.instructions.get(here.address) is some(:call_spreading(_, _)))
   claim plans.is_same_as(old plans)
   claim if result is some(pause) {
     stack == old stack and here == old here and is_needed(pause, code, heap, plans, stack, here)
   }
 
+  // Each parameter gets its value, and nothing of the caller's changes.
+  claim if result is none
+      and (old plans).are_right(code, steps.starting_at)
+      and code.sites.get(key.site) is some(site)
+      and suits(site, key, spreads, old stack, old here.base) {
+    code.functions.get(key.target) is some(callee)
+      and has_parameters(
+        callee,
+        values_of(site.operands, heap, old stack, old here.base),
+        site.names,
+        stack,
+        here.base,
+      )
+      and is_same_below(old here.base + site.window - 1, old stack, stack)
+  }
+
   id = plans.find(key) else return :needs_plan(key)
   base = here.base
-  match plans.all[id].form {
-    :short(plan, rest) => {
-      needed = base + plan.stack_needed
-      if needed > stack.size - view_size { return :needs_stack(needed) }
-      if spreads { spread(code.sites[key.site], heap, edit stack, base) }
-      plan.replay(rest, plans.constants, edit stack[base - 1..][..view_size])
-      here = Position { address: steps.origins[plan.entry], base: base + plan.parameters.to }
-    }
-    :long(plan) => {
-      needed = base + plan.entrance.stack_needed
-      if needed > stack.size - view_size { return :needs_stack(needed) }
-      if spreads { spread(code.sites[key.site], heap, edit stack, base) }
-      plan.entrance.shuffle.replay(edit stack, base, base)
-      here = Position { address: plan.entry, base: base + plan.entrance.frame_offset }
-      stack[here.base - 1] = long_link(id)
-    }
+  needed = base + plans.all[id].form.stack_needed()
+  if needed > stack.size - view_size { return :needs_stack(needed) }
+
+  site = code.sites[key.site]
+  if spreads { spread(site, heap, edit stack, base) }
+  spec ready = stack
+  here = replay(plans, id, steps, base, edit stack)
+
+  spec values = values_of(site.operands, heap, old stack, base)
+  prove if plans.are_right(code, steps.starting_at) and suits(site, key, spreads, old stack, base) {
+    has_parameters(code.functions[key.target], values, site.names, stack, here.base)
+      and is_same_below(base + site.window - 1, old stack, stack)
+  } by {
+    if not spreads { plain_call_is_ready(site, heap, old stack, base) }
+    replay_passes_the_arguments(
+      plans.all[id].form,
+      plans.constants,
+      site,
+      code.functions[key.target],
+      values,
+      ready,
+      stack,
+      base,
+    )
   }
 
   none
+}
+
+inline fn replay(
+  plans: Plans,
+  id: PlanId,
+  steps: Steps,
+  base: Size,
+  edit stack: [Cell],
+) -> Position {
+  proved require id < plans.all.size, base + plans.all[id].form.stack_needed() <= stack.size
+  claim has_entered(plans, id, old stack, stack, base, result.base)
+
+  match plans.all[id].form {
+    :short(plan, rest) => {
+      plan.replay(rest, plans.constants, edit stack[base - 1..][..view_size])
+      Position { address: steps.origins[plan.entry], base: base + plan.parameters.to }
+    }
+    :long(plan) => {
+      plan.entrance.shuffle.replay(edit stack, base, base)
+      callee = base + plan.entrance.frame_offset
+      stack[callee - 1] = long_link(id)
+      Position { address: plan.entry, base: callee }
+    }
+  }
 }
 
 // Moves a frame's results to its caller, and returns where that resumes.
@@ -318,8 +372,24 @@ inline fn spread_count(site: Site, heap: ListHeap, stack: [Cell], base: Size) ->
 
 // Copies a site's arguments to its window, with each list that it spreads replaced by its items.
 inline fn spread(site: Site, heap: ListHeap, edit stack: [Cell], base: Size) {
+  spec window = base + site.window
+  spec is_usual = site.operands.any(operand => operand is :spread(_))
+    and has_rests_below(site.operands, old stack, base)
+    and window <= stack.size
+
+  claim is_same_below(window, old stack, stack)
+  claim if is_usual {
+    is_ready(site, values_of(site.operands, heap, old stack, base), stack, base)
+  }
+
   var to: Size = base + site.window
-  for operand in site.operands {
+  for done, operand in site.operands {
+    spec earlier = values_of(site.operands[..done], heap, old stack, base)
+
+    invariant to >= window and is_same_below(window, old stack, stack)
+    invariant if is_usual { to <= stack.size and stack[window..to] == earlier }
+
+    spec values = values_from(operand, heap, old stack, base)
     match operand {
       :register(from) => put(stack[base + from], edit stack, edit to)
       :constant(value) => put(value, edit stack, edit to)
@@ -327,11 +397,36 @@ inline fn spread(site: Site, heap: ListHeap, edit stack: [Cell], base: Size) {
         cell = stack[base + list]
         if cell.is_rest() {
           for at in 0..cell.rest_size() {
+            invariant to >= window and is_same_below(window, old stack, stack)
+            invariant if is_usual {
+              to <= stack.size and stack[window..to] == earlier + values[..at]
+            }
+
             put(stack[base - cell.rest_distance() + at], edit stack, edit to)
           }
         } else {
-          for item in heap.items(cell) { put(item, edit stack, edit to) }
+          for at, item in heap.items(cell) {
+            invariant to >= window and is_same_below(window, old stack, stack)
+            invariant if is_usual {
+              to <= stack.size and stack[window..to] == earlier + values[..at]
+            }
+
+            put(item, edit stack, edit to)
+          }
         }
+      }
+    }
+
+    prove if is_usual { to <= stack.size and stack[window..to] == earlier + values }
+  }
+
+  spec all = values_of(site.operands, heap, old stack, base)
+  prove if is_usual { is_ready(site, all, stack, base) } by {
+    prove every index, value in all { stack.get(window + index) == value }
+    if site.only_spread() is some((at, list)) {
+      values_around(site.operands, at, heap, old stack, base)
+      if values_from(:spread(list), heap, old stack, base).size <= gather_size {
+        one_list_is_ready(site, at, list, heap, old stack, stack, base)
       }
     }
   }

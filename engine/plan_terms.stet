@@ -19,7 +19,6 @@ pub spec fn Form.is_right_for(
   callee = code.functions.get(key.target) else return false
   @passes_arguments(constants, site, callee, key.positional_count)
     and @returns_results(site, callee)
-    and @stack_needed() >= @frame_offset() + callee.frame_size
     and match self {
       :short(plan, _) => starting_at.get(callee.entry) == plan.entry
         and plan.entry != no_step
@@ -44,6 +43,7 @@ pub spec fn Form.passes_arguments(
   (frame, slots, limit) =
     (@frame_offset(), callee.signature.slots, callee.signature.positional_limit)
   frame >= site.window
+    and @stack_needed() >= frame + max(callee.frame_size, slots.size + 1)
     and (every register: Int {
       register >= site.window - 1 or @origin(constants, register) == :register(register)
     })
@@ -76,13 +76,6 @@ pub spec fn Form.frame_offset(self) -> Int {
   match self {
     :short(plan, _) => plan.parameters.to
     :long(plan) => plan.entrance.frame_offset
-  }
-}
-
-pub spec fn Form.stack_needed(self) -> Int {
-  match self {
-    :short(plan, _) => plan.stack_needed
-    :long(plan) => plan.entrance.stack_needed
   }
 }
 
@@ -221,7 +214,7 @@ pub spec fn parameter(site: Site, callee: Function, count: Int, at: Int) -> Orig
 spec fn Transfer.is_for(self, site: Site, callee: Function, count: Int) -> Bool {
   (slots, limit) = (callee.signature.slots, callee.signature.positional_limit)
   @window == site.window
-    and @stack_needed >= @frame_offset + callee.frame_size
+    and @stack_needed >= @frame_offset + max(callee.frame_size, slots.size + 1)
     and @parameters.size == slots.size + Int(callee.signature.has_rest)
     and (every at, move in @parameters {
       move.0 == @frame_offset + at and move.1 is not :spread(_)
@@ -304,6 +297,7 @@ proof fn transfer_passes_arguments(
   require transfer.is_sound(),
     transfer.is_for(site, callee, count),
     form.frame_offset() == transfer.frame_offset
+  require form.stack_needed() == transfer.stack_needed
   require every register: Int { transfer.accepts(register, form.origin(constants, register)) }
   claim form.passes_arguments(constants, site, callee, count)
 

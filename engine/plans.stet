@@ -20,6 +20,13 @@ part plan_terms
 pub data Plan { key: Key, form: Form }
 pub type Form = short(ShortPlan, items: Gather?) | long(Box<LongPlan>)
 
+pub inline fn Form.stack_needed(self) -> Size {
+  match self {
+    :short(plan, _) => plan.stack_needed
+    :long(plan) => plan.entrance.stack_needed
+  }
+}
+
 // A plan of any size.
 pub data LongPlan {
   entrance: Entrance,
