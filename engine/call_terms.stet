@@ -123,6 +123,10 @@ pub spec fn is_same_below(end: Int, before: [Cell], after: [Cell]) -> Bool {
   every at in 0..end { after.get(at) == before.get(at) }
 }
 
+pub spec fn has_items(stack: [Cell], first: Int, items: [Cell]) -> Bool {
+  every index, item in items { stack.get(first + index) == item }
+}
+
 // Each value is where the site's plan expects it.
 pub spec fn is_ready(site: Site, values: [Cell], stack: [Cell], base: Int) -> Bool {
   every index, value in values {
@@ -214,7 +218,7 @@ pub proof fn one_list_is_ready(
     items.size <= gather_size,
     base + site.window <= before.size
   require is_same_below(base + site.window, before, after)
-  require every index, item in items { after.get(base + site.window + at + index) == item }
+  require has_items(after, base + site.window + at, items)
 
   claim values.size == site.operands.size - 1 + items.size
   claim is_ready(site, values, after, base)

@@ -12,11 +12,11 @@ import ./heap { ListHeap, large_int_size }
 import ./links {
   destination_of, frame_offset_of, host_link, long_link, max_short_results, plan_of, resume_of,
 }
-import ./plans { Plans }
-import ./short_plans { gather_size }
+import ./plans { Form, Plans }
+import ./short_plans { StepId, gather_size }
 import ./shuffle { Register }
 import ./stepper { Cursor, run_steps }
-import ./steps { Step, Steps, no_step, stored, view_size }
+import ./steps { Step, Steps, no_step, settled_plan, stored, view_size }
 import ./values { FunctionId, PlanId }
 
 // An instruction that needs something has changed nothing yet, so it can be run again. The machine
@@ -226,6 +226,18 @@ inline fn run_from(
 
 // Writes the plan of a call whose target and layout never change into its steps, if it has one yet.
 fn settle_call(edit steps: [Step], code: Code, edit plans: Plans, address: Address) {
+  claim plans.is_same_as(old plans)
+  claim every at in 2..steps.size { steps[at] == (old steps)[at] }
+  claim every starting_at: List<StepId> {
+    if plans.are_right(code, starting_at) and steps != old steps {
+      any id, plan in plans.all {
+        code.instructions[address] is :call(site, target, positional_count)
+          and plan.key == Key { site, target, positional_count }
+          and holds_plan(steps, id, plan.form)
+      }
+    }
+  }
+
   :call(site, target, positional_count) = code.instructions[address] else panic("it's a call")
   id = plans.find(Key { site, target, positional_count }) else return
   match plans.all[id].form {
@@ -234,6 +246,15 @@ fn settle_call(edit steps: [Step], code: Code, edit plans: Plans, address: Addre
       steps[1] = :moves(first_constant, plan.stack_needed, plan.parameters.sources)
     }
     else => steps[0] = :call_planned(id)
+  }
+}
+
+// The steps either name the plan, or have an exact copy of it.
+spec fn holds_plan(steps: [Step], id: Int, form: Form) -> Bool {
+  match steps {
+    [:call_planned(named), ..] => named == id
+    [call, moves, ..] => form is :short(plan, none) and settled_plan(call, moves) == plan
+    else => false
   }
 }
 

@@ -121,6 +121,18 @@ fn Joiner.fork(self, yes: Address, no: Address) -> Fork {
 }
 
 fn Joiner.spreading(edit self, id: SiteId, callee: Near) -> Step? {
+  // With the list's size, the step has all that it needs to build the call's key.
+  claim if result is some(step) {
+    (step is :call_spreading(own, _, list, first_item, others)
+        | :call_spreading_to(own, _, list, first_item, others))
+      and own == id
+      and (old @code).sites.get(id) is some(site)
+      and site.only_spread() is some((position, register))
+      and list == register
+      and first_item == site.window + position
+      and others + 1 == site.positional_count
+  }
+
   site = @code.sites[id]
   (position, list) = try site.only_spread()
   first_item = try u8.of(site.window + position)

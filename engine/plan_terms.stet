@@ -79,6 +79,13 @@ pub spec fn Form.frame_offset(self) -> Int {
   }
 }
 
+pub spec fn Form.entry_step(self) -> StepId {
+  match self {
+    :short(plan, _) => plan.entry
+    :long(plan) => plan.entry_step
+  }
+}
+
 // Each destination gets the result that it picks. Any other result goes nowhere, or above the
 // caller's registers.
 pub spec fn Form.returns_results(self, site: Site, callee: Function) -> Bool {

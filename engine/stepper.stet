@@ -1,12 +1,14 @@
 // Runs steps, which is where a script spends nearly all of its time.
+import ./call_terms { has_entered, has_items, is_same_below, items_of }
 import ./cells { Cell, false_cell, true_cell, zero_cell }
 import ./code { Key }
 import ./formulas { Divisor, Near }
 import ./heap { ListHeap }
 import ./links { destination_of, frame_offset_of, long_link, max_short_results, plan_of, resume_of }
 import ./plans { Plans }
-import ./short_plans { Gather, ShortPlan, fetch, gather_size }
-import ./steps { Fork, Step, loaded, no_step, view_size }
+import ./short_plans { fetch, gather_size }
+import ./steps { Fork, Step, loaded, no_step, settled_plan, view_size }
+import ./values { PlanId }
 
 // The step to run next, and where its frame starts on the stack.
 pub data Cursor { at: Int, base: Int }
@@ -142,25 +144,22 @@ inline fn run_from(
           cursor.at += follow(fork, divisors[divisor].remainder(try int(frame, from)).bits == bits)
           continue
         }
-        :call(entry, link_bits) => {
-          :moves(first_constant, stack_needed, sources) = steps[cursor.at + 1] else return none
-          if base + stack_needed > room { return none }
+        :call(_, _) => {
+          plan = try settled_plan(steps[cursor.at], steps[cursor.at + 1])
+          if base + plan.stack_needed > room { return none }
 
-          link = loaded(link_bits)
-          parameters = Gather { to: frame_offset_of(link), sources }
-          plan = ShortPlan { link, entry, first_constant, stack_needed, parameters }
           plan.replay(none, plans.constants, edit stack[base - 1..base - 1 + view_size])
-          cursor = Cursor { at: entry, base: base + parameters.to }
+          cursor = Cursor { at: plan.entry, base: base + plan.parameters.to }
           break
         }
         :call_planned(id) => {
-          cursor = try enter(plans, id, base, edit stack, _ => {})
+          cursor = try enter(plans, id, base, edit stack)
           break
         }
         :call_value(site, callee, positional_count) => {
           if not frame[callee].is_function() { return none }
           id = try plans.find(Key { site, target: frame[callee].function(), positional_count })
-          cursor = try enter(plans, id, base, edit stack, _ => {})
+          cursor = try enter(plans, id, base, edit stack)
           break
         }
         :call_spreading(site, callee, list, first_item, other_count) => {
@@ -209,6 +208,20 @@ inline fn spread(
   edit plans: Plans,
   edit stack: [Cell],
 ) -> Cursor? {
+  // It replays the plan for this many items, once they're in the window.
+  claim before enter(known, id, _, ready) {
+    known.all.get(id) is some(plan)
+      and plan.key.site == others.site
+      and plan.key.target == others.target
+      and plan.key.positional_count
+        == others.positional_count + items_of(list, heap, old stack, base).size
+      and has_items(ready, base + first_item, items_of(list, heap, old stack, base))
+      and is_same_below(base + first_item, old stack, ready)
+  }
+
+  claim if result is none { is_same_below(base + first_item, old stack, stack) }
+  claim plans.is_same_as(old plans)
+
   var items = [zero_cell; gather_size], count = 0
   if list.is_list() {
     start = heap.start_of(list)
@@ -221,34 +234,23 @@ inline fn spread(
     return none
   }
 
-  if count > gather_size { return none }
+  if not (0 <= count <= gather_size) { return none }
   id = try plans.find(Key { ..others, positional_count: others.positional_count + count })
-  enter(
-    plans,
-    id,
-    base,
-    edit stack,
-    (edit view) => view[1 + Int(first_item)..][..gather_size].copy_from(items),
-  )
+  stack[base + first_item..][..gather_size].copy_from(items)
+  enter(plans, id, base, edit stack)
 }
 
-inline fn enter(
-  plans: Plans,
-  id: u32,
-  base: Int,
-  edit stack: [Cell],
-  prepare: fn(edit [Cell]),
-) -> Cursor? {
-  :short(plan, items) = plans.all[id].form else {
-    prepare(edit stack[base - 1..base - 1 + view_size])
-    return enter_long(plans, id, base, edit stack)
+inline fn enter(plans: Plans, id: PlanId, base: Int, edit stack: [Cell]) -> Cursor? {
+  claim match result {
+    some(cursor) => has_entered(plans, id, old stack, stack, base, cursor.base)
+      and cursor.at == plans.all[id].form.entry_step()
+    none => stack == old stack
   }
 
+  :short(plan, items) = plans.all[id].form else return enter_long(plans, id, base, edit stack)
   if base + plan.stack_needed > stack.size - view_size { return none }
 
-  edit view = stack[base - 1..base - 1 + view_size]
-  prepare(edit view)
-  plan.replay(items, plans.constants, edit view)
+  plan.replay(items, plans.constants, edit stack[base - 1..base - 1 + view_size])
   Cursor { at: plan.entry, base: base + plan.parameters.to }
 }
 

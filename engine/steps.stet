@@ -4,8 +4,8 @@
 import ./cells { Cell }
 import ./code { Address, SiteId }
 import ./formulas { Divisor, DivisorId, Formula, Near, Term }
-import ./links { max_short_results }
-import ./short_plans { StepId, gather_size }
+import ./links { frame_offset_of, max_short_results }
+import ./short_plans { Gather, ShortPlan, StepId, gather_size }
 import ./values { FunctionId, PlanId }
 
 // A function with more registers or instructions than these is left to the interpreter.
@@ -130,6 +130,15 @@ pub fn stored(cell: Cell) -> [u8; 8] {
 }
 
 pub inline fn loaded(bits: [u8; 8]) -> Cell { Cell { bits: Int.wrap(bits.load_le64(0)) } }
+
+// The plan that a `call` and its `moves` hold.
+pub inline fn settled_plan(call: Step, moves: Step) -> ShortPlan? {
+  :call(entry, link_bits) = call else return none
+  :moves(first_constant, stack_needed, sources) = moves else return none
+  link = loaded(link_bits)
+  parameters = Gather { to: frame_offset_of(link), sources }
+  ShortPlan { link, entry, first_constant, stack_needed, parameters }
+}
 
 fn unscaled(terms: [Term]) -> List<Near>? {
   if terms.all(term => term.scale == 1) { terms.map(term => term.register) } else { none }
