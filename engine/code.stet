@@ -67,7 +67,8 @@ pub data Site {
   // The proofs about plans rely on these.
   where window >= 1 and operands.size == positional_count + names.size,
     are_in_place(operands, window),
-    every destination in destinations { destination.to < window - 1 }
+    every destination in destinations { destination.to < window - 1 },
+    destinations.size < 2 or Set.of(destinations.map(each => each.to)).size == destinations.size
 
 // Each operand is below the link, or if no list is spread, it may be in its own part of the window.
 fn are_in_place(operands: [Operand], window: Register) -> Bool {

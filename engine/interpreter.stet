@@ -13,6 +13,7 @@ import ./links {
   destination_of, frame_offset_of, host_link, long_link, max_short_results, plan_of, resume_of,
 }
 import ./plans { Form, Plans }
+import ./returns { return_by_link, return_by_plan }
 import ./short_plans { StepId, gather_size }
 import ./shuffle { Register }
 import ./stepper { Cursor, run_steps }
@@ -360,13 +361,13 @@ inline fn leave(
   if frame_offset_of(link) == 0 {
     :long(plan) = plans.all[plan_of(link)].form else panic("a long link is to a long plan")
     caller = base - plan.entrance.frame_offset
-    plan.results.replay(edit stack, caller, first_result)
+    return_by_plan(plan, first_result, caller, edit stack)
     return Position { address: plan.resume, base: caller }
   }
 
   caller = base - frame_offset_of(link)
   results = [stack[first_result], stack[first_result + 1], stack[first_result + 2]]
-  for at in 0..max_short_results { stack[caller + destination_of(link, at)] = results[at] }
+  return_by_link(link, results, edit stack[caller..])
   Position { address: steps.origins[resume_of(link)], base: caller }
 }
 

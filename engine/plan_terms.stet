@@ -109,7 +109,7 @@ pub spec fn link_fits_results(link: Cell, site: Site, callee: Function) -> Bool 
 }
 
 // Each destination has its move or its default, and the shuffle does nothing else.
-spec fn fits_results(
+pub spec fn fits_results(
   shuffle: Shuffle<Cell>,
   callee: Function,
   destinations: [Destination],
@@ -126,13 +126,13 @@ spec fn fits_results(
     }
 }
 
-spec fn is_move_for(move: Move, destination: Destination, callee: Function) -> Bool {
+pub spec fn is_move_for(move: Move, destination: Destination, callee: Function) -> Bool {
   move.to == destination.to
     and picked(destination, callee) is some(position)
     and position == move.from
 }
 
-spec fn is_fill_for(fill: Fill<Cell>, destination: Destination, callee: Function) -> Bool {
+pub spec fn is_fill_for(fill: Fill<Cell>, destination: Destination, callee: Function) -> Bool {
   fill.to == destination.to
     and picked(destination, callee) is none
     and destination.default == fill.value

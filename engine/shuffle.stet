@@ -13,13 +13,7 @@ pub data Shuffle<T: Plain> { moves: List<Move> = [], fills: List<Fill<T>> = [] }
 // Destinations are offsets from `to_base`, and sources from `from_base`.
 pub inline fn Shuffle.replay(self, edit stack: [T], to_base: Size, from_base: Size) {
   claim never allocates
-  claim every at, value in stack {
-    match last_fill(@fills, at - to_base) {
-      some(index) => identical(@fills[index].value, value)
-      none =>
-        identical((old stack).get(origin_between(@moves, to_base, from_base, at)), some(value))
-    }
-  }
+  claim @has_run(old stack, stack, to_base, from_base)
 
   for done, move in @moves {
     invariant every at, value in stack {
@@ -46,6 +40,15 @@ pub inline fn Shuffle.replay(self, edit stack: [T], to_base: Size, from_base: Si
     }
 
     stack[to_base + fill.to] = fill.value
+  }
+}
+
+pub spec fn Shuffle.has_run(self, before: [T], after: [T], to_base: Int, from_base: Int) -> Bool {
+  after.size == before.size and every at, value in after {
+    match last_fill(@fills, at - to_base) {
+      some(index) => identical(@fills[index].value, value)
+      none => identical(before.get(origin_between(@moves, to_base, from_base, at)), some(value))
+    }
   }
 }
 
@@ -240,15 +243,21 @@ pub spec fn origin_between(moves: [Move], to_base: Int, from_base: Int, at: Int)
   origin_between(moves[..moves.size - 1], to_base, from_base, earlier)
 }
 
+// The place keeps its value if no move writes it, and otherwise gets what one of those would read
+// at the start.
+pub spec fn is_moved_once(moves: [Move], to_base: Int, from_base: Int, at: Int) -> Bool {
+  from = origin_between(moves, to_base, from_base, at)
+  (from == at and every move in moves { to_base + move.to != at })
+    or any move in moves { to_base + move.to == at and from_base + move.from == from }
+}
+
 // Moves can't get in each other's way if none writes where one reads.
 pub proof fn moves_apart(moves: [Move], to_base: Int, from_base: Int, at: Int) {
   require every a in moves {
     every b in moves { to_base + a.to != from_base + b.from }
   }
 
-  spec from = origin_between(moves, to_base, from_base, at)
-  claim (from == at and every move in moves { to_base + move.to != at })
-    or any move in moves { to_base + move.to == at and from_base + move.from == from }
+  claim is_moved_once(moves, to_base, from_base, at)
 
   if moves.last() is some(last) {
     moves_apart(moves[..moves.size - 1], to_base, from_base, at)

@@ -4,8 +4,9 @@ import ./cells { Cell, false_cell, true_cell, zero_cell }
 import ./code { Key }
 import ./formulas { Divisor, Near }
 import ./heap { ListHeap }
-import ./links { destination_of, frame_offset_of, long_link, max_short_results, plan_of, resume_of }
+import ./links { frame_offset_of, long_link, max_short_results, plan_of, resume_of }
 import ./plans { Plans }
+import ./returns { return_by_link, return_by_plan }
 import ./short_plans { fetch, gather_size }
 import ./steps { Fork, Step, loaded, no_step, settled_plan, view_size }
 import ./values { PlanId }
@@ -268,8 +269,7 @@ inline fn leave<count>(
   }
 
   caller = base - frame_offset_of(link)
-  edit frame = stack[caller..caller + 256]
-  for position in 0..count { frame[destination_of(link, position)] = results[position] }
+  return_by_link(link, results, edit stack[caller..caller + 256])
   Cursor { at: resume_of(link), base: caller }
 }
 
@@ -291,7 +291,7 @@ fn leave_long(first_result: Int, base: Int, plans: Plans, edit stack: [Cell]) ->
   if plan.resume_step == no_step { return none }
 
   caller = base - plan.entrance.frame_offset
-  plan.results.replay(edit stack, caller, first_result)
+  return_by_plan(plan, first_result, caller, edit stack)
   Cursor { at: plan.resume_step, base: caller }
 }
 
