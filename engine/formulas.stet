@@ -66,26 +66,83 @@ fn Formula.product_after(self, left: Near, right: Near, earlier: Formula) -> For
 }
 
 // Divides by multiplying, which is quicker. `factor` is the modulus, doubled as in a cell.
-pub data Divisor { reciprocal: Reciprocal, factor: Int, shift: Shift }
+pub type Divisor { reciprocal: Reciprocal, factor: Int, shift: Shift }
+  claim @factor % 2 == 0 and @modulus() >= 2
+  // The reciprocal is rounded up by at most 2^-62 of itself, which no small int can notice.
+  claim 0 < @reciprocal * @modulus() - (1 << 63) * (1 << @shift) <= 2 * (1 << @shift)
 
 type Reciprocal = Int where it >= 0
 type Shift = u8 where it < 62
 
+pub spec fn Divisor.modulus(self) -> Int { @factor / 2 }
+
 pub fn Divisor.new(modulus: Modulus) -> Divisor {
-  // The reciprocal is rounded up by at most 2^-62 of itself, which no small int can notice.
+  claim result.modulus() == modulus
+
   shift = (modulus - 1).bit_width() - 1
+  prove 1 << shift < modulus <= 2 * (1 << shift)
+  prove 1 << (63 + shift) == (1 << 63) * (1 << shift)
   reciprocal = Int((i128(1) << (63 + shift)) / modulus + 1)
   Divisor { reciprocal, factor: 2 * modulus, shift: u8(shift) }
 }
 
-// These two take a small int.
-pub inline fn Divisor.quotient(self, cell: Cell) -> Cell { Cell { bits: 2 * @times_in(cell) } }
+pub inline fn Divisor.quotient(self, cell: Cell) -> Cell {
+  claim if cell.is_small_int() {
+    result.is_small_int() and result.small_int() == cell.small_int() / @modulus()
+  }
+
+  Cell { bits: 2 * @times_in(cell) }
+}
 
 pub inline fn Divisor.remainder(self, cell: Cell) -> Cell {
+  claim if cell.is_small_int() {
+    result.is_small_int() and result.small_int() == cell.small_int() % @modulus()
+  }
+
   Cell { bits: cell.bits - @times_in(cell) * @factor }
 }
 
 inline fn Divisor.times_in(self, cell: Cell) -> Int {
+  claim if cell.is_small_int() { result == cell.small_int() / @modulus() }
+
   high_half = Int.wrap((i128(cell.bits) * @reciprocal) >> 64)
-  (high_half >> @shift) - (cell.bits >> 63)
+  rounded_down = high_half >> @shift
+  prove high_half * (1 << 64) <= cell.bits * @reciprocal < (high_half + 1) * (1 << 64)
+  prove rounded_down * (1 << @shift) <= high_half < (rounded_down + 1) * (1 << @shift)
+  prove if cell.is_small_int() {
+    rounded_down + Int(cell.bits < 0) == cell.small_int() / @modulus()
+  } by {
+    prove cell.bits == 2 * cell.small_int()
+    reciprocal_is_close_enough(cell.small_int(), @modulus(), @reciprocal, 1 << @shift, rounded_down)
+  }
+
+  rounded_down - (cell.bits >> 63)
+}
+
+// The reciprocal is in units of 1 / (2^63 * power).
+proof fn reciprocal_is_close_enough(
+  number: Int,
+  modulus: Int,
+  reciprocal: Int,
+  power: Int,
+  rounded_down: Int,
+) {
+  spec one = (1 << 63) * power
+  spec excess = reciprocal * modulus - one
+
+  require -(1 << 62) <= number < 1 << 62, modulus >= 2, power >= 1, 0 < excess <= 2 * power
+  require rounded_down * one <= number * reciprocal < (rounded_down + 1) * one
+
+  claim rounded_down + Int(number < 0) == number / modulus
+
+  prove rounded_down * modulus * one
+    <= number * one + number * excess
+    < (rounded_down + 1) * modulus * one
+  if number >= 0 {
+    prove 0 <= number * excess < one
+    prove rounded_down * modulus <= number < (rounded_down + 1) * modulus
+  } else {
+    prove -one <= number * excess < 0
+    prove rounded_down * modulus < number <= (rounded_down + 1) * modulus
+  }
 }
