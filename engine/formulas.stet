@@ -1,6 +1,8 @@
 // Arithmetic that one step can do in place of several instructions.
 import ./cells { Cell }
 
+part formula_terms
+
 // One of the first 256 registers of a frame.
 pub type Near = u8
 
@@ -11,8 +13,9 @@ pub type Near = u8
 // those and a constant of 31 bits.
 pub data Formula { to: Near, core: Core, number: Addend = 0, division: Division = :whole }
 
-pub type Core = sum(List<Term>) | product(Near, Near)
-pub data Term { register: Near, scale: i32 = 1 }
+pub type Core = sum(Terms) | product(Near, Near)
+pub type Terms = List<Term> where it.size <= 3
+pub data Term { register: Near, scale: i32 = 1 } where scale != 0
 pub type Division = whole | quotient(DivisorId) | remainder(DivisorId)
 
 // An index into a program's divisors.
@@ -25,13 +28,17 @@ pub type Modulus = Int where 2 <= it < 1 << 62
 // Returns one formula that does the work of both, if there is one. Only this one may read what
 // `earlier` writes, and only once.
 pub fn Formula.after(self, earlier: Formula) -> Formula? {
+  claim if result is some(joined) and @reads_once(earlier.to) {
+    every frame: Numbers { joined.does_both(earlier, self, frame) }
+  }
+
   if earlier.division != :whole { return none }
   outer = match @core {
     :sum(terms) => terms
     :product(left, right) => return @product_after(left, right, earlier)
   }
 
-  if outer.size == 3 { return none }
+  if outer.size >= 3 { return none }
   scale = (try outer.first_where(term => term.register == earlier.to)).scale
   others = outer.filter(term => term.register != earlier.to)
   number = try Addend.of(@number + earlier.number * scale)
@@ -46,13 +53,32 @@ pub fn Formula.after(self, earlier: Formula) -> Formula? {
 
   // The inner terms go first, since the original adds them to each other.
   var terms = List<Term>()
-  for term in inner {
+  for done, term in inner {
+    invariant terms.size == done and every at in 0..done {
+      terms[at].register == inner[at].register and terms[at].scale == inner[at].scale * scale
+    }
+
     terms.push(Term { ..term, scale: try term.scale.checked_mul(scale) })
   }
 
   terms.extend(others)
   if terms.is_empty() and @division != :whole { return none }
-  Formula { ..self, core: :sum(terms), number }
+  if terms.size > 3 { return none }
+  joined = Formula { ..self, core: :sum(terms), number }
+  prove if @reads_once(earlier.to) {
+    outer == [Term { register: earlier.to, scale }] + others
+      or outer == others + [Term { register: earlier.to, scale }]
+  } by {
+    cases outer.size
+  }
+
+  prove every frame: Numbers {
+    if @reads_once(earlier.to) { joined.does_both(earlier, self, frame) }
+  } by {
+    sums_are_joined(joined, earlier, self, scale, others, frame)
+  }
+
+  joined
 }
 
 // A product with a constant is a term. It can't be 0, which would hide an overflow in the other
