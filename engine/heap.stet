@@ -33,12 +33,22 @@ pub spec fn ListHeap.items_of(self, list: Cell) -> [Cell] {
 }
 
 pub fn ListHeap.large_int(self, cell: Cell) -> Int {
+  claim if cell.is_large_int() { @int_of(cell) == result }
+
   halves = @items(cell)
   (halves[0].small_int() << 32) + halves[1].small_int()
 }
 
+pub spec fn ListHeap.int_of(self, cell: Cell) -> Int? {
+  if cell.is_small_int() { return cell.small_int() }
+  [high, low, ..] = @items_of(cell) else return none
+  if cell.is_large_int() { (high.small_int() << 32) + low.small_int() } else { none }
+}
+
 // Returns none if there's no room. It never allocates, and nor does `try_add_int`.
 pub inline fn ListHeap.try_add(edit self, items: [Cell]) -> Cell? {
+  claim if result is some(list) { list.is_list() and @items_of(list) == items }
+
   place = @size
   if place + 1 + items.size + gather_size > @cells.size { return none }
 
@@ -50,6 +60,10 @@ pub inline fn ListHeap.try_add(edit self, items: [Cell]) -> Cell? {
 
 // The list has the first `size` of the cells.
 pub inline fn ListHeap.try_add_short(edit self, size: u8, cells: [Cell; gather_size]) -> Cell? {
+  claim if result is some(list) and size <= gather_size {
+    list.is_list() and @items_of(list) == cells[..size]
+  }
+
   place = @size
   if place + 1 + 2 * gather_size > @cells.size { return none }
 
@@ -66,6 +80,8 @@ pub inline fn ListHeap.start_of(self, list: Cell) -> [Cell] {
 }
 
 pub inline fn ListHeap.try_add_int(edit self, number: Int) -> Cell? {
+  claim if result is some(cell) { @int_of(cell) == number }
+
   Cell.of_int(number) else @try_add_large_int(number)
 }
 
@@ -83,6 +99,8 @@ pub fn ListHeap.add(edit self, items: [Cell]) -> Cell {
 }
 
 pub inline fn ListHeap.add_int(edit self, number: Int) -> Cell {
+  claim @int_of(result) == number
+
   if Cell.of_int(number) is some(cell) { return cell }
   @make_room(large_int_size)
   @try_add_large_int(number) else panic("there's room")

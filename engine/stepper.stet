@@ -309,14 +309,30 @@ inline fn ints(frame: [Cell], left: Near, right: Near) -> (Int, Int)? {
   if (Cell { bits: a | b }).is_small_int() { (a, b) } else { none }
 }
 
+// Unless it gave up, its operands were small ints and it has the right answer.
+spec fn is_exact(answer: Cell?, operands: [Cell], number: Int) -> Bool {
+  cell = answer else return true
+  cell.is_small_int()
+    and cell.small_int() == number
+    and every operand in operands { operand.is_small_int() }
+}
+
 inline fn plus(cell: Cell, bits: Int) -> Cell? { Cell { bits: try cell.bits.checked_add(bits) } }
 
 inline fn added(frame: [Cell], left: Near, right: Near) -> Cell? {
+  claim is_exact(
+    result,
+    [frame[left], frame[right]],
+    frame[left].small_int() + frame[right].small_int(),
+  )
+
   (a, b) = try ints(frame, left, right)
   plus(Cell { bits: a }, b)
 }
 
 inline fn three_added(cells: [Cell; 3]) -> Cell? {
+  claim is_exact(result, cells, cells[0].small_int() + cells[1].small_int() + cells[2].small_int())
+
   if not (Cell { bits: cells[0].bits | cells[1].bits | cells[2].bits }).is_small_int() {
     return none
   }
@@ -332,12 +348,22 @@ inline fn summed(
   right_scale: i8,
   addend: i32,
 ) -> Cell? {
+  spec exact = frame[left].small_int() * scale + frame[right].small_int() * right_scale
+  claim if addend % 2 == 0 {
+    is_exact(result, [frame[left], frame[right]], exact + addend / 2)
+  }
+
   (a, b) = try ints(frame, left, right)
   terms = try plus(Cell { bits: try a.checked_mul(scale) }, try b.checked_mul(right_scale))
   plus(terms, addend)
 }
 
 inline fn product(frame: [Cell], left: Near, right: Near, addend: i32) -> Cell? {
+  spec exact = frame[left].small_int() * frame[right].small_int()
+  claim if addend % 2 == 0 {
+    is_exact(result, [frame[left], frame[right]], exact + addend / 2)
+  }
+
   (a, b) = try ints(frame, left, right)
   plus(Cell { bits: try a.checked_mul(b >> 1) }, addend)
 }
