@@ -75,3 +75,70 @@ test "once a call has its plan, short or long, the steps make it and return from
   expect machine.steps.all[stop.at] is :give_one(from)
     and machine.stack[stop.base + from] == Cell.of_size(7)
 }
+
+fn Machine.step_count(self, name: Str) -> Size { @steps.all.count(step => step.name == name) }
+
+test "calls pass the right constants when there are more than a step can number" {
+  set_time_limit(120s)
+  (site_count, each_site) = (8200, 8)
+  var program = Program.new()
+  program.declare_host("note", List.filled_by(each_site, at => Parameter.required("p{at}")), [])
+  calls = List.filled_by(
+    site_count,
+    site => Statement.receive(
+      [],
+      :literal(:function("note")),
+      List.filled_by(each_site, at => Argument.positional(:literal(:int(each_site * site + at)))),
+    ),
+  )
+  program.define("main", [], [], calls)
+
+  var machine = Machine.new(program)
+  for _ in 0..2 {
+    var seen = List<Value>()
+    _ = machine.run_with("main", [], [], (_, values) => {
+      seen.extend(values)
+      []
+    })
+
+    expect seen == List.filled_by(site_count * each_site, at => Value.int(at))
+  }
+
+  expect (machine.step_count("call"), machine.step_count("call_planned")) == (8192, 8)
+}
+
+test "dividing is exact when there are more divisors than a step can number" {
+  set_time_limit(120s)
+
+  // The last function uses the first one's divisors again.
+  (function_count, each_function, x) = (34, 2000, -987_654_321_012)
+  firsts = List.filled_by(function_count, id => 2 + each_function * (id % (function_count - 1)))
+  var program = Program.new()
+  for id, first in firsts {
+    var body: List<Statement> = [:assign("sum", :literal(:int(0)))]
+    for modulus in first..first + each_function {
+      part: Expression = :binary(
+        if modulus % 2 == 0 { :divide } else { :remainder },
+        :variable("x"),
+        :literal(:int(modulus)),
+      )
+      body.push(:assign("sum", :binary(:add, :variable("sum"), part)))
+    }
+
+    body.push(:give([:variable("sum")]))
+    program.define("f{id}", [:required("x")], ["sum"], body)
+  }
+
+  var machine = Machine.new(program)
+  for id, first in firsts {
+    var sum = 0
+    for modulus in first..first + each_function {
+      sum += if modulus % 2 == 0 { x / modulus } else { x % modulus }
+    }
+
+    expect machine.run("f{id}", [:int(x)]) == [:int(sum)]
+  }
+
+  expect machine.steps.divisors.size == 1 << 16
+  expect machine.step_count("divide") > 0 and machine.step_count("remainder") > 0
+}
