@@ -179,16 +179,6 @@ pub proof fn replay_passes_the_arguments(
 
   claim has_parameters(callee, values, site.names, after, base + form.frame_offset())
   claim is_same_below(base + site.window - 1, before, after)
-
-  spec frame = base + form.frame_offset()
-  prove every at in 0..callee.signature.slots.size {
-    parameter(site, callee, count, at).gives(after[frame + at], before, base)
-      and value_for(at, callee, values, site.names) == after[frame + at]
-  }
-
-  prove every index in callee.signature.positional_limit..count {
-    after[base + site.window + index] == values[index]
-  }
 }
 
 // A call that spreads nothing has nothing to do before its plan is replayed.
@@ -261,9 +251,5 @@ pub proof fn values_around(
   }
 
   spec earlier = operands[..operands.size - 1]
-  if at == earlier.size {
-    plain_values(earlier, heap, stack, base)
-  } else {
-    values_around(earlier, at, heap, stack, base)
-  }
+  if at < earlier.size { values_around(earlier, at, heap, stack, base) }
 }

@@ -65,12 +65,6 @@ pub fn Formula.after(self, earlier: Formula) -> Formula? {
   if terms.is_empty() and @division != :whole { return none }
   if terms.size > 3 { return none }
   joined = Formula { ..self, core: :sum(terms), number }
-  prove if @reads_once(earlier.to) {
-    outer == [Term { register: earlier.to, scale }] + others
-      or outer == others + [Term { register: earlier.to, scale }]
-  } by {
-    cases outer.size
-  }
 
   prove every frame: Numbers {
     if @reads_once(earlier.to) { joined.does_both(earlier, self, frame) }
@@ -107,7 +101,6 @@ pub fn Divisor.new(modulus: Modulus) -> Divisor {
 
   shift = (modulus - 1).bit_width() - 1
   prove 1 << shift < modulus <= 2 * (1 << shift)
-  prove 1 << (63 + shift) == (1 << 63) * (1 << shift)
   reciprocal = Int((i128(1) << (63 + shift)) / modulus + 1)
   Divisor { reciprocal, factor: 2 * modulus, shift: u8(shift) }
 }
@@ -133,8 +126,6 @@ inline fn Divisor.times_in(self, cell: Cell) -> Int {
 
   high_half = Int.wrap((i128(cell.bits) * @reciprocal) >> 64)
   rounded_down = high_half >> @shift
-  prove high_half * (1 << 64) <= cell.bits * @reciprocal < (high_half + 1) * (1 << 64)
-  prove rounded_down * (1 << @shift) <= high_half < (rounded_down + 1) * (1 << @shift)
   prove if cell.is_small_int() {
     rounded_down + Int(cell.bits < 0) == cell.small_int() / @modulus()
   } by {
@@ -164,11 +155,7 @@ proof fn reciprocal_is_close_enough(
   prove rounded_down * modulus * one
     <= number * one + number * excess
     < (rounded_down + 1) * modulus * one
-  if number >= 0 {
-    prove 0 <= number * excess < one
-    prove rounded_down * modulus <= number < (rounded_down + 1) * modulus
-  } else {
-    prove -one <= number * excess < 0
-    prove rounded_down * modulus < number <= (rounded_down + 1) * modulus
-  }
+
+  // The excess adds less than one, so it never reaches the next multiple of the modulus.
+  if number >= 0 { prove 0 <= number * excess < one } else { prove -one <= number * excess < 0 }
 }

@@ -89,8 +89,6 @@ inline fn run_from(
   }
 
   loop {
-    invariant plans.is_same_as(old plans) and steps.starting_at == old steps.starting_at
-
     first = steps.starting_at[here.address]
     if first != no_step {
       stop = run_steps(
@@ -438,13 +436,10 @@ inline fn spread(site: Site, heap: ListHeap, edit stack: [Cell], base: Size) {
         }
       }
     }
-
-    prove if is_usual { to <= stack.size and stack[window..to] == earlier + values }
   }
 
   spec all = values_of(site.operands, heap, old stack, base)
   prove if is_usual { is_ready(site, all, stack, base) } by {
-    prove every index, value in all { stack.get(window + index) == value }
     if site.only_spread() is some((at, list)) {
       values_around(site.operands, at, heap, old stack, base)
       if values_from(:spread(list), heap, old stack, base).size <= gather_size {

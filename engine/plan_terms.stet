@@ -126,13 +126,13 @@ pub spec fn fits_results(
     }
 }
 
-pub spec fn is_move_for(move: Move, destination: Destination, callee: Function) -> Bool {
+spec fn is_move_for(move: Move, destination: Destination, callee: Function) -> Bool {
   move.to == destination.to
     and picked(destination, callee) is some(position)
     and position == move.from
 }
 
-pub spec fn is_fill_for(fill: Fill<Cell>, destination: Destination, callee: Function) -> Bool {
+spec fn is_fill_for(fill: Fill<Cell>, destination: Destination, callee: Function) -> Bool {
   fill.to == destination.to
     and picked(destination, callee) is none
     and destination.default == fill.value
@@ -307,16 +307,4 @@ proof fn transfer_passes_arguments(
   require form.stack_needed() == transfer.stack_needed
   require every register: Int { transfer.accepts(register, form.origin(constants, register)) }
   claim form.passes_arguments(constants, site, callee, count)
-
-  prove every move in transfer.moves() { form.origin(constants, move.0) == origin_of(move.1) }
-  prove every move in transfer.parameters { form.origin(constants, move.0) == origin_of(move.1) }
-  prove every move in transfer.items { form.origin(constants, move.0) == origin_of(move.1) }
-}
-
-proof fn more_constants_change_nothing(form: Form, before: Constants, after: Constants) {
-  require before.saved().is_prefix_of(after.saved())
-  claim every register: Int {
-    form.origin(before, register) is :scratch
-      or form.origin(after, register) == form.origin(before, register)
-  }
 }

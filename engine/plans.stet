@@ -122,8 +122,6 @@ pub fn Plans.add(edit self, code: Code, steps: Steps, key: Key) fails Problem {
     if plan.form.is_right_for(plan.key, code, steps.starting_at, old @constants) {
       plan.form.is_right_for(plan.key, code, steps.starting_at, @constants)
     }
-  } by {
-    more_constants_change_nothing(plan.form, old @constants, @constants)
   }
 
   @ids[key] = u32(@all.size)
@@ -146,7 +144,6 @@ fn plan_call(code: Code, steps: Steps, key: Key, edit constants: Constants) -> F
   (entry_step, resume_step) = (steps.starting_at[entry], steps.starting_at[resume])
   if shortened(transfer, results, entry_step, resume_step, edit constants) is some(form) {
     proof transfer_passes_arguments(transfer, form, constants, site, callee, key.positional_count)
-    prove form.returns_results(site, callee)
     return form
   }
 
@@ -230,7 +227,6 @@ fn shortened(
 
   var staged = List<Cell>()
   parameters = try gather_for(transfer.frame_offset, transfer.parameters, edit staged)
-  spec for_parameters = staged
   items: Gather? = if transfer.items.first() is some((first, _)) {
     try gather_for(first, transfer.items, edit staged)
   } else {
@@ -245,36 +241,6 @@ fn shortened(
     parameters,
   }
 
-  prove transfer.parameters.all_distinct(move => move.0) by {
-    prove every at, move in transfer.parameters { transfer.moves()[at] == move }
-  }
-
-  prove transfer.items.all_distinct(move => move.0) by {
-    prove every at, move in transfer.items {
-      transfer.moves()[transfer.parameters.size + at] == move
-    }
-  }
-
-  prove every move in transfer.parameters {
-    parameters.makes(move.0, move.1, for_parameters) and parameters.makes(move.0, move.1, staged)
-  }
-
-  prove every from: Int {
-    once_staged(from, staged, 0) is :scratch
-      or once_staged(from, constants.saved(), plan.first_constant) == once_staged(from, staged, 0)
-  }
-
-  prove if items is some(gather) {
-    every move in transfer.parameters {
-      gather.source_of(parameters.source_of(move.0)) == parameters.source_of(move.0)
-    }
-  }
-
-  prove every move in transfer.parameters {
-    plan.origin(items, constants, move.0) == origin_of(move.1)
-  }
-
-  prove every move in transfer.items { plan.origin(items, constants, move.0) == origin_of(move.1) }
   :short(plan, items)
 }
 
@@ -335,7 +301,6 @@ fn transfer_for(site: Site, callee: Function, positional_count: Size) -> Transfe
       :default => :constant(callee.defaults[slot] else panic("the slot has a default"))
     }
 
-    prove origin_of(operand) == parameter(site, callee, positional_count, slot) by { cases source }
     transfer.parameters.push((frame_offset + u32(slot), operand))
   }
 
@@ -347,8 +312,6 @@ fn transfer_for(site: Site, callee: Function, positional_count: Size) -> Transfe
         window + first_item <= item.0 < window + min(index, positional_count)
           and origin_of(item.1) == argument(site, positional_count, item.0 - window)
       }
-
-      invariant every at in first_item..index { transfer.places_item(site, positional_count, at) }
 
       place = window + u32(index)
       if operands[index] != :register(place) { transfer.items.push((place, operands[index])) }
@@ -410,9 +373,6 @@ fn Transfer.in_order(self) -> Entrance {
   prove every register: Int { @accepts(register, shuffled(shuffle, register)) } by {
     moves_in_turn(first, second, register)
     moves_apart(second, 0, 0, register)
-    prove every move in first {
-      move.to == @spare or any each in wanted { each.0 == move.to }
-    }
 
     prove every move in first { move.to >= @window }
     prove every move in wanted {

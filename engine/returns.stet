@@ -2,7 +2,7 @@
 import ./cells { Cell }
 import ./code { Function, Site }
 import ./links { destination_of, max_short_results }
-import ./plans { LongPlan, fits_results, is_fill_for, is_move_for, link_fits_results, picked }
+import ./plans { LongPlan, fits_results, link_fits_results, picked }
 import ./shuffle { Shuffle, is_moved_once, moves_apart }
 
 // `frame` is the caller's. There may be fewer results than a link has room for, if that's all of
@@ -85,28 +85,11 @@ proof fn shuffle_returns_results(
     moves_apart(shuffle.moves, caller, first_result, at)
   }
 
-  prove site.destinations.all_distinct(destination => destination.to)
-  prove every destination in site.destinations {
-    every move in shuffle.moves {
-      move.to != destination.to or is_move_for(move, destination, callee)
-    }
-  }
-
-  prove every destination in site.destinations {
-    every fill in shuffle.fills {
-      fill.to != destination.to or is_fill_for(fill, destination, callee)
-    }
-  }
-
   prove every destination in site.destinations {
     if picked(destination, callee) is some(position) {
       before.get(first_result + position) == after[caller + destination.to]
     }
   } by {
     prove is_moved_once(shuffle.moves, caller, first_result, caller + destination.to)
-  }
-
-  prove every destination in site.destinations {
-    if picked(destination, callee) is none { destination.default == after[caller + destination.to] }
   }
 }

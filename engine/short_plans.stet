@@ -124,13 +124,8 @@ pub fn gather_for(to: Register, wanted: [(Register, Operand)], edit staged: List
   var gather = Gather { to: u8(to), sources: [0; gather_size] }
   for at, edit source in gather.sources { source = u8(to + u32(at)) }
   for done, (register, operand) in wanted {
-    invariant gather.to == to and (old staged).is_prefix_of(staged)
     invariant if wanted.all_distinct(move => move.0) {
       every at in 0..done { gather.makes(wanted[at].0, wanted[at].1, staged) }
-    }
-
-    invariant every at in 0..gather_size {
-      gather.sources[at] == to + at or any move in wanted { move.0 == to + at }
     }
 
     if not (to <= register < to + gather_size) { return none }

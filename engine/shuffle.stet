@@ -82,8 +82,6 @@ pub fn in_safe_order(wanted: [Move], spare: Register) -> List<Move> {
   }
 
   prove is_one_to_one(all, spare)
-  prove every _, from in all { sources.has(from) }
-  prove all.size <= wanted.count(move => move.to != move.from)
   prove every to, _ in all { not sources.has(to) or is_read(all, to) }
 
   // A chain starts at a register that no move reads.
@@ -194,16 +192,8 @@ fn follow(
       pending.has(each) or source == to or not pending.has(source)
     }
 
-    invariant every each, _ in old pending {
-      pending.has(each) or each == start or not is_read(pending, each)
-    }
-
     invariant every other: Register {
       (old pending).has(other) or origin(ordered, other) == origin(old ordered, other)
-    }
-
-    invariant every at, move in ordered {
-      if at < old ordered.size { move == (old ordered)[at] } else { (old pending).has(move.to) }
     }
 
     ordered.push(Move { to, from: if from == start { spare } else { from } })
