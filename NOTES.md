@@ -27,6 +27,7 @@
 - Only a call's first problem is reported. The order is: a callee that isn't a function, a spread of
   something that isn't a list, too many positional arguments, an unknown or repeated name in written
   order, a missing argument in declared order, and then a missing result.
+- A call with more positional arguments than `max_stack` is a stack overflow, and isn't bound.
 - A refused call saves no plan. A saved plan is never dropped.
 - The host's own call in `run` has no site, so it's bound afresh each time.
 - Overflow and division by zero are faults, even in a part of an expression whose whole would fit.
