@@ -1,8 +1,8 @@
 // Tries the sizes at which the machine changes from a quick way of doing something to a general
 // one.
 import namedcalls {
-  Argument, Machine, Parameter, Program, Value, add, assign, call, function, give, int, item, less,
-  list, literal, repeat_while, subtract, variable,
+  Argument, Fault, Machine, Options, Parameter, Program, Value, add, assign, call, function, give,
+  int, item, less, list, literal, repeat_while, subtract, variable,
 }
 import ./helpers { ints, machine_with_main }
 
@@ -54,4 +54,15 @@ test "large ints keep their values through collections" {
   ])
 
   for _ in 0..2 { expect machine.run("main") == ints([-3000]) }
+}
+
+// Each call moves the frame up by a few registers, so these limits meet it at every offset.
+test "a planned call stops at the stack's limit, whether its plan is short or long" {
+  slots = List.filled_by(each(2, 9), at => Parameter.optional("p{at}", :nil))
+  var program = Program.new()
+  program.define("f", slots, ["never"], [give([call(function("f"))])])
+  for max_stack in 100..120 {
+    var machine = Machine.new(program, Options { max_stack })
+    expect machine.run("f") fails Fault { problem: :stack_overflow(_), .. }
+  }
 }
