@@ -56,13 +56,25 @@ test "large ints keep their values through collections" {
   for _ in 0..2 { expect machine.run("main") == ints([-3000]) }
 }
 
-// Each call moves the frame up by a few registers, so these limits meet it at every offset.
+// The interpreter makes the call in the first run, and a step makes it in the second.
 test "a planned call stops at the stack's limit, whether its plan is short or long" {
   slots = List.filled_by(each(2, 9), at => Parameter.optional("p{at}", :nil))
   var program = Program.new()
   program.define("f", slots, ["never"], [give([call(function("f"))])])
-  for max_stack in 100..120 {
+  program.define("first", slots, ["first"], [give([variable("p0")])])
+  program.define("main", [], ["first"], [give([call(function("first"))])])
+
+  // There are two links, main's result and a spare register.
+  needed = slots.size + 4
+  for max_stack in 0..120 {
     var machine = Machine.new(program, Options { max_stack })
     expect machine.run("f") fails Fault { problem: :stack_overflow(_), .. }
+    for _ in 0..2 {
+      if max_stack >= needed {
+        expect machine.run("main") == [:nil]
+      } else {
+        expect machine.run("main") fails Fault { problem: :stack_overflow(_), .. }
+      }
+    }
   }
 }
