@@ -13,7 +13,7 @@ pub data Function {
   body: List<Statement>?,
 }
 
-// Host functions give their one argument back, and `seen` has each of those.
+// `seen` has the values that host functions were given, which answer as `host_results` does.
 pub data Model { functions: List<Function>, seen: List<Value> = [] }
 
 data Scope { function: Text?, variables: Map<Text, Value> }
@@ -67,12 +67,24 @@ fn Model.invoke(
   }
 
   body = function.body else {
-    @seen.extend(variables.values())
-    return (function, variables.values())
+    given = function.parameters.map(each => variables.get(name_of(each)) else panic("it's bound"))
+    @seen.extend(given)
+    return (function, host_results(function, given))
   }
 
   var inner = Scope { function: name, variables }
   (function, @perform(edit inner, body) else [])
+}
+
+// A host function gives its values back, and nil for any further results.
+pub fn host_results(function: Function, given: [Value]) -> List<Value> {
+  List.filled_by(function.results.size, at => given.get(at) else :nil)
+}
+
+fn name_of(parameter: Parameter) -> Str {
+  match parameter {
+    :required(name) | :optional(name, _) | :rest(name) => name
+  }
 }
 
 fn bound(parameters: [Parameter], positional: [Value], named: [(Text, Value)]) -> Map<Text, Value>
