@@ -120,10 +120,26 @@ fn long_chain(count: Size) {
   check(machine.run("main") == [:int(count * (count - 1) / 2)], "lists nested {count} deep")
 }
 
+// It takes well under a second, unless its time grows with the square of its size.
+fn large_function(count: Size) {
+  x = variable("x")
+  var body = List.filled_by(count, at => assign("v{at}", int(at)))
+  body.grow_by(count, when(less(x, x), [assign("local", x)]))
+  body.push(give([variable("v{count - 1}")]))
+
+  start = Clock.monotonic()
+  var program = Program.new()
+  program.define("main", [:required("x")], ["last"], body)
+  var machine = Machine.new(program)
+  check(machine.run("main", [:int(0)]) == [:int(count - 1)], "{count} variables and blocks")
+  check(Clock.monotonic() - start < 20s, "they're built and run within 20 s")
+}
+
 fn main() {
   many_names(10_000)
   long_spread(4_000_000)
   many_layouts(2500)
   runaway_recursion()
   long_chain(2_000_000)
+  large_function(100_000)
 }
