@@ -1,7 +1,8 @@
 // Runs the machine on inputs that are too large for ordinary tests.
 import namedcalls {
-  Argument, Expression, Fault, Machine, Options, Parameter, Program, Value, add, assign, call,
-  equal, function, give, int, item, less, list, repeat_while, size, subtract, variable, when,
+  Argument, Expression, Fault, Machine, Options, Parameter, Program, Statement, Value, add, assign,
+  call, equal, function, give, int, item, less, list, literal, receive, remainder, repeat_while,
+  result_named, size, subtract, variable, when,
 }
 
 fn check(is_right: Bool, what: Str) {
@@ -120,18 +121,43 @@ fn long_chain(count: Size) {
   check(machine.run("main") == [:int(count * (count - 1) / 2)], "lists nested {count} deep")
 }
 
-// It takes well under a second, unless its time grows with the square of its size.
-fn large_function(count: Size) {
-  x = variable("x")
-  var body = List.filled_by(count, at => assign("v{at}", int(at)))
-  body.grow_by(count, when(less(x, x), [assign("local", x)]))
-  body.push(give([variable("v{count - 1}")]))
+// Has each kind of statement, and new variables, constants and call sites. It adds `at` to the sum
+// four times.
+fn every_statement(at: Int) -> List<Statement> {
+  (own, received, local) = (variable("own{at}"), variable("received{at}"), variable("local"))
+  sum = variable("sum")
+  [
+    assign("own{at}", remainder(computed(at), int(at + 2))),
+    receive([result_named("same", "received{at}")], function("f{at}"), [:named("x", own)]),
+    when(
+      less(own, int(0)),
+      [give([own])],
+      [
+        assign("local", call(function("f{at}"), [:spread(literal(:list([:int(at)])))])),
+        assign("sum", add(sum, add(local, received))),
+      ],
+    ),
+    repeat_while(less(int(0), own), [
+      assign("local", list([own, received])),
+      assign("sum", add(sum, add(item(local, int(0)), item(local, int(1))))),
+      assign("own{at}", int(0)),
+    ]),
+  ]
+}
 
+// This takes a second or two, unless the work for some statement grows with those before it.
+fn large_program(count: Size) {
   start = Clock.monotonic()
-  var program = Program.new()
-  program.define("main", [:required("x")], ["last"], body)
+  var program = Program.new(), body: List<Statement> = [assign("sum", int(0))]
+  for at in 0..count {
+    program.define("f{at}", [:required("x")], ["same"], [give([variable("x")])])
+    body.append(every_statement(at))
+  }
+
+  body.push(give([variable("sum")]))
+  program.define("main", [], ["sum"], body)
   var machine = Machine.new(program)
-  check(machine.run("main", [:int(0)]) == [:int(count - 1)], "{count} variables and blocks")
+  check(machine.run("main") == [:int(2 * count * (count - 1))], "{count} of each kind of statement")
   check(Clock.monotonic() - start < 20s, "they're built and run within 20 s")
 }
 
@@ -141,5 +167,5 @@ fn main() {
   many_layouts(2500)
   runaway_recursion()
   long_chain(2_000_000)
-  large_function(100_000)
+  large_program(60_000)
 }
