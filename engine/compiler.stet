@@ -61,6 +61,7 @@ type Compiler { code: Code = Code {}, frame: Frame = Frame {} }
 
 // What's known about the function that's being compiled.
 type Frame {
+  // In the order that they were first assigned, so the innermost block's are last.
   variables: Map<Text, Register> = Map(),
   rest: Register? = none,
   next_register: Register = 0,
@@ -155,10 +156,10 @@ fn always_gives(body: [Statement]) -> Bool {
 // A variable lasts until the end of the block that first assigns it. So it can't be read before it
 // has a value, and a call never has to clear its frame.
 fn Compiler.block(edit self, body: [Statement]) fails Flaw {
-  first_free = @frame.next_register
+  (first_free, outer_count) = (@frame.next_register, @frame.variables.size)
   for statement in body { @statement(statement) }
-  if @frame.next_register > first_free {
-    @frame.variables.retain((_, register) => register < first_free)
+  for at in reverse outer_count..@frame.variables.size {
+    @frame.variables.swap_remove(copy @frame.variables.key_at(at))
   }
 
   @frame.next_register = first_free

@@ -28,6 +28,25 @@ test "a variable can't be read where it might have no value" {
   }
 }
 
+test "a block ends all of its own variables, and none of the others" {
+  name = each("x", "before", "first", "second", "inner", "last")
+  inner: List<Statement> = [:assign("inner", x()), :assign("first", x())]
+  block: List<Statement> = [
+    :assign("first", x()),
+    :assign("before", x()),
+    :receive([Receiver { variable: "second", pick: :at(0) }], x(), []),
+    :repeat_while(x(), inner),
+    :assign("last", :variable("second")),
+  ]
+  body: List<Statement> = [:assign("before", x()), :when(x(), block, []), :give([:variable(name)])]
+
+  if name is "x" | "before" {
+    expect compiled(body) succeeds
+  } else {
+    expect compiled(body) fails BuildError(error) and error.flaw == :unknown_variable(name)
+  }
+}
+
 test "every path has to give the declared results" {
   expect compiled([:give([x(), x()])]) fails BuildError { flaw: :wrong_result_count(2, 1), .. }
   expect compiled([:when(x(), [:give([x()])], [])]) fails BuildError { flaw: :may_not_give, .. }
