@@ -121,6 +121,35 @@ fn long_chain(count: Size) {
   check(machine.run("main") == [:int(count * (count - 1) / 2)], "lists nested {count} deep")
 }
 
+// How many lists there are in [[[…]]].
+fn depth_of(value: Value) -> Size {
+  var depth = 0, level: [Value] = if value is :list(items) { items } else { return 0 }
+  while level is [:list(items)] { (depth, level) = (depth + 1, items) }
+  depth + 1
+}
+
+fn deep_value(depth: Size) {
+  var program = Program.new()
+  (i, nested) = (variable("i"), variable("nested"))
+  program.define(
+    "nest",
+    [],
+    ["nested"],
+    [
+      assign("i", int(1)),
+      assign("nested", list([])),
+      repeat_while(less(i, int(depth)), [
+        assign("nested", list([nested])),
+        assign("i", add(i, int(1))),
+      ]),
+      give([nested]),
+    ],
+  )
+
+  var machine = Machine.new(program, Options { max_nesting: depth })
+  check(depth_of(machine.run("nest")[0]) == depth, "a result that's nested {depth} deep")
+}
+
 // Has each kind of statement, and new variables, constants and call sites. It adds `at` to the sum
 // four times.
 fn every_statement(at: Int) -> List<Statement> {
@@ -167,5 +196,6 @@ fn main() {
   many_layouts(2500)
   runaway_recursion()
   long_chain(2_000_000)
+  deep_value(1_000_000)
   large_program(60_000)
 }
