@@ -128,6 +128,7 @@ fn depth_of(value: Value) -> Size {
   depth + 1
 }
 
+// The value is made by a script, and then goes each way between the machine and the host.
 fn deep_value(depth: Size) {
   var program = Program.new()
   (i, nested) = (variable("i"), variable("nested"))
@@ -147,7 +148,19 @@ fn deep_value(depth: Size) {
   )
 
   var machine = Machine.new(program, Options { max_nesting: depth })
-  check(depth_of(machine.run("nest")[0]) == depth, "a result that's nested {depth} deep")
+  made = machine.run("nest")
+  check(depth_of(made[0]) == depth, "a result that's nested {depth} deep")
+  check("{made[0]}" == "[".repeat(depth) + "]".repeat(depth), "it's printed")
+
+  program.declare_host("echo", [:optional("x", made[0])], ["x"])
+  machine = Machine.new(program, Options { max_nesting: depth })
+  by_position = machine.run_with("echo", made, [], (_, values) => copy values)
+  by_name = machine.run_with("echo", [], [("x", made[0])], (_, values) => copy values)
+  by_default = machine.run_with("echo", [], [], (_, values) => copy values)
+  check(
+    [by_position, by_name, by_default].all(results => depth_of(results[0]) == depth),
+    "it's an argument, a default, and a host function's argument and result",
+  )
 }
 
 // Has each kind of statement, and new variables, constants and call sites. It adds `at` to the sum

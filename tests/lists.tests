@@ -69,3 +69,39 @@ test "a result that's nested too deeply is a fault" {
   expect machine.run("nest", ints([3])) fails Fault { problem: :too_deep(3), .. }
   expect machine.run("nest", ints([20_000])) fails Fault { problem: :too_deep(3), .. }
 }
+
+fn nesting_of(value: Value) -> Size {
+  :list(items) = value else return 0
+  1 + (items.map(each => nesting_of(each)).max() else 0)
+}
+
+fn plain_text(value: Value) -> Text {
+  :list(items) = value else return value.text()
+  "[{items.map(each => plain_text(each)).join(", ")}]"
+}
+
+// The only function that the program has is `same`.
+fn known(value: Value) -> Value {
+  match value {
+    :function(_) => :function("same")
+    :list(items) => :list(items.map(each => known(each)))
+    else => value
+  }
+}
+
+test "a value comes back as it was, unless it's nested deeper than max_nesting" (drawn: Value) {
+  (value, max_nesting) = (known(drawn), each(0..=4))
+  var program = Program.new()
+  program.define("same", [:required("x")], ["x"], [give([variable("x")])])
+  var machine = Machine.new(program, Options { max_nesting })
+  if nesting_of(value) <= max_nesting {
+    expect machine.run("same", [value]) == [value]
+  } else {
+    expect machine.run("same", [value]) fails Fault(fault)
+      and fault.problem == :too_deep(max_nesting)
+  }
+}
+
+test "a list is printed as its items are, with commas between them" (value: Value) {
+  expect value.text() == plain_text(value)
+}
