@@ -1,4 +1,5 @@
-// Copies values into and out of the machine.
+// Copies values into and out of the machine. A script decides how deeply they're nested, so nothing
+// here recurses.
 import ./cells { Cell, nil_cell, true_cell }
 import ./code { Code }
 import ./faults { Problem }
@@ -7,38 +8,64 @@ import ./values { FunctionId, Value }
 
 pub data UnknownFunction { name: Text }
 
-// allow(deep-input): it follows a value that the host has already built.
 pub fn to_cell(value: Value, function_ids: Map<Text, FunctionId>, edit heap: ListHeap) -> Cell
     fails UnknownFunction {
   claim terminates
 
-  match value {
-    :nil => nil_cell
-    :bool(truth) => Cell.of_bool(truth)
-    :int(number) => heap.add_int(number)
-    :function(name) => Cell.of_function(function_ids.get(name) else fail UnknownFunction { name })
-    :list(items) => {
-      var cells = List<Cell>()
-      for item in items { cells.push(to_cell(item, function_ids, edit heap)) }
-      heap.add(cells)
+  // The items so far of the lists that haven't ended.
+  var cells = List<Cell>()
+  value.walk((part, is_end) => match part {
+    :nil => cells.push(nil_cell)
+    :bool(truth) => cells.push(Cell.of_bool(truth))
+    :int(number) => cells.push(heap.add_int(number))
+    :function(name) =>
+      cells.push(Cell.of_function(function_ids.get(name) else fail UnknownFunction { name }))
+    :list(items) => if is_end {
+      first = cells.size - items.size
+      list = heap.add(cells[first..])
+      cells.truncate(first)
+      cells.push(list)
+    }
+  })
+
+  cells[0]
+}
+
+pub fn to_value(cell: Cell, code: Code, heap: ListHeap, max_nesting: Size) -> Value fails Problem {
+  if not cell.is_list() { return to_plain_value(cell, code, heap) }
+
+  var inner = Copying.new(cell, heap), outer = List<Copying>()
+  loop {
+    // allow(may-not-terminate): each pass copies an item or ends a list, and no list holds itself.
+    if outer.size >= max_nesting { fail Problem.too_deep(max_nesting) }
+
+    match inner.cells.get(inner.values.size) {
+      some(item) if item.is_list() => outer.push(replace(edit inner, Copying.new(item, heap)))
+      some(item) => inner.values.push(to_plain_value(item, code, heap))
+      none => {
+        list = Value.list(take inner.values)
+        inner = outer.pop() else return list
+        inner.values.push(list)
+      }
     }
   }
 }
 
-// allow(deep-input): `depth` stops at `max_nesting`.
-pub fn to_value(cell: Cell, code: Code, heap: ListHeap, max_nesting: Size, depth: Size = 0) -> Value
-    fails Problem {
-  decreases max(max_nesting - depth, 0)
+// A list's items, and those of them that have been copied so far.
+type Copying { cells: [Cell], values: List<Value> }
 
+fn Copying.new(list: Cell, heap: ListHeap) -> Copying {
+  var copying = Copying { cells: heap.items(list), values: [] }
+  copying.values.reserve(copying.cells.size)
+  copying
+}
+
+fn to_plain_value(cell: Cell, code: Code, heap: ListHeap) -> Value {
   match cell.kind() {
     :nil => :nil
     :bool => :bool(cell == true_cell)
     :int => :int(if cell.is_small_int() { cell.small_int() } else { heap.large_int(cell) })
     :function => :function(code.functions[cell.function()].name)
-    :list => {
-      if cell.is_rest() { panic("this cell never leaves its frame") }
-      if depth >= max_nesting { fail Problem.too_deep(max_nesting) }
-      :list(heap.items(cell).map(item => to_value(item, code, heap, max_nesting, depth + 1)))
-    }
+    :list => panic("a rest parameter's cell never leaves its frame")
   }
 }

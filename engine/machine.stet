@@ -21,7 +21,8 @@ pub data Options {
   // Stops runaway recursion. It counts registers, of 8 bytes each, and the stack only grows as
   // it's needed.
   max_stack: StackLimit = 1 << 22,
-  // How deeply lists may be nested in a value that's given to the host. Copying one is recursive.
+  // How deeply lists may be nested in a value that's given to the host. The package can copy and
+  // print any depth, but `==` and the host's own recursions can run out of stack.
   max_nesting: Size = 1000,
 }
 
