@@ -129,7 +129,6 @@ inline fn Divisor.times_in(self, cell: Cell) -> Int {
   prove if cell.is_small_int() {
     rounded_down + Int(cell.bits < 0) == cell.small_int() / @modulus()
   } by {
-    prove cell.bits == 2 * cell.small_int()
     reciprocal_is_close_enough(cell.small_int(), @modulus(), @reciprocal, 1 << @shift, rounded_down)
   }
 

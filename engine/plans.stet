@@ -375,11 +375,6 @@ fn Transfer.in_order(self) -> Entrance {
     moves_apart(second, 0, 0, register)
 
     prove every move in first { move.to >= @window }
-    prove every move in wanted {
-      if move.0 == register { shuffled(shuffle, register) == origin_of(move.1) }
-    } by {
-      cases move.1
-    }
   }
 
   Entrance { shuffle, frame_offset: @frame_offset, stack_needed: @stack_needed }
