@@ -5,6 +5,15 @@
   names its results, a caller picks them by position or by name, with defaults, and the moves are
   saved in the call's plan. So asking for a result that isn't there is a fault, and not a silent nil.
 - "Spread a list into the rest" could mean the remaining parameters or a rest parameter. Both work.
+- Should a program's own nesting have a limit? It has none, so one with some 150,000 levels of
+  expressions, blocks or constant lists panics in `define` or `Machine.new`, or fewer on a small
+  stack. A limit would make that a `BuildError`, but would refuse some programs that work today.
+- Should what's copied to the host have a limit on its size? A list is copied as a tree, so one
+  that's held twice is copied twice. `x = [x, x]` 24 times is tiny in the machine, and over 1 GB once
+  it's returned. `max_nesting` doesn't stop that.
+- Does anyone need calls with tens of thousands of names? Binding compares each name with each
+  parameter, which takes 0.25 s for 10,000 and 4 s for 40,000, and picking results by name is
+  similar. A table of names would mend that, but cost time or memory for ordinary calls.
 
 ## Rules that must always hold
 1. Every parameter gets exactly one value: the argument that I gave for it, or else its default. No
@@ -27,9 +36,10 @@
 - Only a call's first problem is reported. The order is: a callee that isn't a function, a spread of
   something that isn't a list, too many positional arguments, an unknown or repeated name in written
   order, a missing argument in declared order, and then a missing result.
-- A call with more positional arguments than `max_stack` is a stack overflow, and isn't bound.
-- A refused call saves no plan. A saved plan is never dropped.
+- A script's call with more positional arguments than `max_stack` is a stack overflow, and isn't
+  bound. The host's own call is always bound first.
+- A call whose arguments or results don't fit saves no plan, but one that only lacks room on the
+  stack does. A saved plan is never dropped.
 - The host's own call in `run` has no site, so it's bound afresh each time.
 - Overflow and division by zero are faults, even in a part of an expression whose whole would fit.
 - An int below -2^62, or from 2^62 up, is kept in the heap like a list, so computing one may allocate.
-- A list is copied to the host as a tree, so one that's held twice is copied twice.
