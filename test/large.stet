@@ -2,7 +2,7 @@
 import namedcalls {
   Argument, Expression, Fault, Machine, Options, Parameter, Program, Statement, Value, add, assign,
   call, equal, function, give, int, item, less, list, literal, receive, remainder, repeat_while,
-  result_named, size, subtract, variable, when,
+  result_at, result_named, size, subtract, variable, when,
 }
 
 fn check(is_right: Bool, what: Str) {
@@ -163,6 +163,48 @@ fn deep_value(depth: Size) {
   )
 }
 
+fn check_too_deep(take statement: Statement, what: Str) {
+  var program = Program.new()
+  program.define("id", [:required("a")], ["a"], [give([variable("a")])])
+  program.define("main", [:required("n")], ["result"], [statement])
+  _ = Machine.new(program) catch error {
+    return check("{error}" == "in main: nests deeper than 10000 levels", "{what} are refused")
+  }
+
+  panic("{what} were built")
+}
+
+fn deep_programs(depth: Size) {
+  n = variable("n")
+  var sum = n, calls = n, chain = give([int(-1)])
+  for k in reverse 0..depth {
+    sum = add(sum, n)
+    calls = call(function("id"), [:named("a", calls)])
+    chain = when(equal(n, int(k)), [give([int(k)])], [chain])
+  }
+
+  check_too_deep(give([sum]), "{depth} nested sums")
+  check_too_deep(give([calls]), "{depth} nested calls")
+  check_too_deep(chain, "{depth} nested whens")
+}
+
+fn deep_constant(depth: Size) {
+  var nested = Value.list([]), program = Program.new()
+  for _ in 1..depth { nested = :list([nested]) }
+  program.define("main", [], ["size"], [give([size(literal(nested))])])
+  program.define("nothing", [], [], [])
+  program.define(
+    "by_default",
+    [],
+    ["size"],
+    [receive([result_at(0, "x", nested)], function("nothing")), give([size(variable("x"))])],
+  )
+
+  var machine = Machine.new(program)
+  check(machine.run("main") == [:int(1)], "a constant that's nested {depth} deep")
+  check(machine.run("by_default") == [:int(1)], "it's a receiver's default")
+}
+
 // Has each kind of statement, and new variables, constants and call sites. It adds `at` to the sum
 // four times.
 fn every_statement(at: Int) -> List<Statement> {
@@ -210,5 +252,7 @@ fn main() {
   runaway_recursion()
   long_chain(2_000_000)
   deep_value(1_000_000)
+  deep_programs(1_000_000)
+  deep_constant(1_000_000)
   large_program(60_000)
 }
