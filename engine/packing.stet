@@ -27,9 +27,9 @@ fn Packed.text(edit self, text: Str) {
   @bytes.extend(text)
 }
 
-// allow(deep-input): these follow trees that the host has already built.
+// A constant may have any depth, so neither this nor its reader recurses.
 fn Packed.value(edit self, value: Value) {
-  match value {
+  value.walk((part, is_end) => match part {
     :nil => @number(0)
     :bool(truth) => @number(1 + Int(truth))
     :int(number) => {
@@ -40,13 +40,11 @@ fn Packed.value(edit self, value: Value) {
       @number(4)
       @text(name)
     }
-    :list(items) => {
-      @number(5 + items.size)
-      for item in items { @value(item) }
-    }
-  }
+    :list(items) => @number(if is_end { 5 } else { 6 + items.size })
+  })
 }
 
+// allow(deep-input): these follow trees that the host has already built.
 fn Packed.expression(edit self, expression: Expression) {
   match expression {
     :literal(value) => {
@@ -171,19 +169,32 @@ fn Reader.text(edit self) -> Text {
   @bytes[@at - size..@at].utf8() else panic("text was written")
 }
 
-// allow(deep-input): these follow trees that the host has already built.
-// allow(may-not-terminate): each call reads a byte.
 fn Reader.value(edit self) -> Value {
-  match @number() {
-    0 => :nil
-    1 => :bool(false)
-    2 => :bool(true)
-    3 => :int(leb128.from_zigzag(@bits()))
-    4 => :function(@text())
-    case => :list(List.filled_by(case - 5, _ => @value()))
+  // The items so far of each list that hasn't ended.
+  var open = List<List<Value>>()
+  loop {
+    // allow(may-not-terminate): each pass reads a byte.
+    value: Value = match @number() {
+      0 => :nil
+      1 => :bool(false)
+      2 => :bool(true)
+      3 => :int(leb128.from_zigzag(@bits()))
+      4 => :function(@text())
+      5 => :list(open.pop() else panic("the list was started"))
+      case => {
+        var items = List<Value>()
+        items.reserve(case - 6)
+        open.push(items)
+        continue
+      }
+    }
+
+    if open.is_empty() { return value }
+    open[open.size - 1].push(value)
   }
 }
 
+// allow(deep-input): these follow trees that the host has already built.
 // allow(may-not-terminate): each call reads a byte.
 fn Reader.expression(edit self) -> Expression {
   match @number() {
