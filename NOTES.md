@@ -5,9 +5,6 @@
   names its results, a caller picks them by position or by name, with defaults, and the moves are
   saved in the call's plan. So asking for a result that isn't there is a fault, and not a silent nil.
 - "Spread a list into the rest" could mean the remaining parameters or a rest parameter. Both work.
-- Should a program's own nesting have a limit? It has none, so one with some 150,000 levels of
-  expressions, blocks or constant lists panics in `define` or `Machine.new`, or fewer on a small
-  stack. A limit would make that a `BuildError`, but would refuse some programs that work today.
 - Should what's copied to the host have a limit on its size? A list is copied as a tree, so one
   that's held twice is copied twice. `x = [x, x]` 24 times is tiny in the machine, and over 1 GB once
   it's returned. `max_nesting` doesn't stop that.
@@ -25,11 +22,14 @@
 5. Shuffling never overwrites a value that's still needed, whether it's an argument, a result or one
    of the caller's variables.
 6. A call that has a plan doesn't allocate, unless the stack has to grow or it calls the host.
+7. However deeply my program nests, I get a machine or a `BuildError`, and never a crash.
 
 ## Other rules
 - Positional arguments and spread items fill parameters from the left, wherever the named ones are
   written. A layout is the site's names and its count of positional arguments after spreading.
 - Parameters after a rest parameter can only be given by name, and the rest parameter itself can't be.
+- Nesting too deeply is reported in place of any other flaw in that function's statements. A flaw in
+  its parameters or result names, or in an earlier function, still comes first.
 - A default is a constant. Passing nil doesn't bring it in.
 - The callee is evaluated first. A call is checked when it's made, after all of its arguments have
   been evaluated, so a bad call that's never reached isn't an error.

@@ -6,6 +6,7 @@ import ./binding { Signature, Slot }
 import ./cells { Cell }
 import ./code { Address, Code, Destination, Function, Instruction, Operand, Site, SiteId }
 import ./convert { to_cell }
+import ./packing { max_level }
 import ./shuffle { Register }
 import ./syntax {
   Argument, Definition, Expression, Operator, Parameter, Program, Receiver, Statement,
@@ -19,6 +20,7 @@ pub type Flaw =
   | second_rest(Text)
   | wrong_result_count(given: Size, declared: Size)
   | may_not_give
+  | too_deep(max_level: Size)
 
 pub data BuildError { function: Text, flaw: Flaw }
 
@@ -32,6 +34,7 @@ BuildError is Shown {
       :wrong_result_count(given, declared) =>
         "gives {given.with_noun("result", "results")}, but declares {declared}"
       :may_not_give => "can end without giving its results"
+      :too_deep(limit) => "nests deeper than {limit} levels"
     }
 
     "in {@function}: {reason}"
@@ -77,6 +80,7 @@ fn Compiler.function(edit self, definition: Definition) fails Flaw {
   entry = @here()
   match definition.body {
     :script(body) => @script_body(body.statements())
+    :too_deep => fail Flaw.too_deep(max_level)
     :host => @host_body(definition.parameters)
   }
 
@@ -281,7 +285,7 @@ fn Compiler.evaluate(edit self, expression: Expression, to: Register) fails Flaw
 
 // Emits the code for the callee and the arguments, and returns the call, which has to be emitted
 // next.
-// allow(deep-input): it follows an expression that the host has already built.
+// allow(deep-input): nothing deeper than `max_level` is packed.
 fn Compiler.call(
   edit self,
   callee: Expression,

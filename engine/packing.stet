@@ -7,11 +7,16 @@ import leb128
 import ./syntax { Argument, Expression, Operator, Pick, Receiver, Statement }
 import ./values { Value }
 
+// A function's own statements are at level 1, and any other statement or expression is one level
+// deeper than the one that holds it.
+pub const max_level = 10_000
+
+// Nothing in it is deeper than `max_level`, so it's safe to recurse over its statements.
 pub type Packed { bytes: List<u8> }
 
-pub fn Packed.new(body: [Statement]) -> Packed {
+pub fn Packed.new(body: [Statement]) -> Packed fails TooDeep {
   var packed = Packed { bytes: [] }
-  packed.block(body)
+  packed.block(body, 1)
   Packed { bytes: copy packed.bytes[..] }  // Leaves the spare capacity behind.
 }
 
@@ -44,8 +49,8 @@ fn Packed.value(edit self, value: Value) {
   })
 }
 
-// allow(deep-input): these follow trees that the host has already built.
-fn Packed.expression(edit self, expression: Expression) {
+fn Packed.expression(edit self, expression: Expression, level: Size) fails TooDeep {
+  if level > max_level { fail TooDeep {} }
   match expression {
     :literal(value) => {
       @number(0)
@@ -57,46 +62,46 @@ fn Packed.expression(edit self, expression: Expression) {
     }
     :list(items) => {
       @number(2)
-      @expressions(items)
+      @expressions(items, level + 1)
     }
     :size(list) => {
       @number(3)
-      @expression(list)
+      @expression(list, level + 1)
     }
     :call(callee, arguments) => {
       @number(4)
-      @expression(callee)
-      @arguments(arguments)
+      @expression(callee, level + 1)
+      @arguments(arguments, level + 1)
     }
     :binary(operator, left, right) => {
       @number(5 + Int(operator))
-      @expression(left)
-      @expression(right)
+      @expression(left, level + 1)
+      @expression(right, level + 1)
     }
   }
 }
 
-fn Packed.expressions(edit self, expressions: [Expression]) {
+fn Packed.expressions(edit self, expressions: [Expression], level: Size) fails TooDeep {
   @number(expressions.size)
-  for expression in expressions { @expression(expression) }
+  for expression in expressions { @expression(expression, level) }
 }
 
-fn Packed.arguments(edit self, arguments: [Argument]) {
+fn Packed.arguments(edit self, arguments: [Argument], level: Size) fails TooDeep {
   @number(arguments.size)
   for argument in arguments {
     match argument {
       :positional(value) => {
         @number(0)
-        @expression(value)
+        @expression(value, level)
       }
       :named(name, value) => {
         @number(1)
         @text(name)
-        @expression(value)
+        @expression(value, level)
       }
       :spread(list) => {
         @number(2)
-        @expression(list)
+        @expression(list, level)
       }
     }
   }
@@ -119,36 +124,37 @@ fn Packed.receiver(edit self, receiver: Receiver) {
   if receiver.default is some(value) { @value(value) }
 }
 
-fn Packed.block(edit self, body: [Statement]) {
+fn Packed.block(edit self, body: [Statement], level: Size) fails TooDeep {
   @number(body.size)
   for statement in body {
+    if level > max_level { fail TooDeep {} }
     match statement {
       :assign(name, value) => {
         @number(0)
         @text(name)
-        @expression(value)
+        @expression(value, level + 1)
       }
       :receive(receivers, callee, arguments) => {
         @number(1)
         @number(receivers.size)
         for receiver in receivers { @receiver(receiver) }
-        @expression(callee)
-        @arguments(arguments)
+        @expression(callee, level + 1)
+        @arguments(arguments, level + 1)
       }
       :when(condition, then, otherwise) => {
         @number(2)
-        @expression(condition)
-        @block(then)
-        @block(otherwise)
+        @expression(condition, level + 1)
+        @block(then, level + 1)
+        @block(otherwise, level + 1)
       }
       :repeat_while(condition, pass) => {
         @number(3)
-        @expression(condition)
-        @block(pass)
+        @expression(condition, level + 1)
+        @block(pass, level + 1)
       }
       :give(results) => {
         @number(4)
-        @expressions(results)
+        @expressions(results, level + 1)
       }
     }
   }
@@ -194,7 +200,7 @@ fn Reader.value(edit self) -> Value {
   }
 }
 
-// allow(deep-input): these follow trees that the host has already built.
+// allow(deep-input): nothing deeper than `max_level` is packed.
 // allow(may-not-terminate): each call reads a byte.
 fn Reader.expression(edit self) -> Expression {
   match @number() {

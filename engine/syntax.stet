@@ -37,7 +37,8 @@ internal fn Parameter.label(self) -> Str {
   }
 }
 
-pub type Body = script(Packed) | host
+// A script that nests too deeply isn't kept. It's reported when the program is compiled.
+pub type Body = script(Packed) | too_deep | host
 
 pub data Definition { name: Text, parameters: List<Parameter>, results: List<Text>, body: Body }
 
@@ -54,7 +55,8 @@ pub fn Program.define(
   take results: List<Text>,
   take body: List<Statement>,
 ) {
-  @definitions.push(Definition { name, parameters, results, body: :script(Packed(body)) })
+  kept = Body.script(Packed(body)) catch TooDeep(_) { :too_deep }
+  @definitions.push(Definition { name, parameters, results, body: kept })
 }
 
 // Adds a function that the host carries out, in the closure that it passes to `Machine.run_with`.
