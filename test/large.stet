@@ -205,6 +205,37 @@ fn deep_constant(depth: Size) {
   check(machine.run("by_default") == [:int(1)], "it's a receiver's default")
 }
 
+// main(times) starts with x = 0, does x = [x, x] that many times, and gives x.
+fn doubler() -> Machine {
+  var program = Program.new()
+  (times, x) = (variable("times"), variable("x"))
+  program.define(
+    "main",
+    [:required("times")],
+    ["x"],
+    [
+      assign("x", int(0)),
+      repeat_while(less(int(0), times), [
+        assign("x", list([x, x])),
+        assign("times", subtract(times, int(1))),
+      ]),
+      give([x]),
+    ],
+  )
+
+  Machine.new(program)
+}
+
+fn huge_copy(times: Size) {
+  var machine = doubler()
+  _ = machine.run("main", [:int(times)]) catch fault {
+    expected = "in main: lists hold more items than max_items, which is 10000000"
+    return check("{fault}" == expected, "a list that's doubled {times} times is refused")
+  }
+
+  panic("a list that's doubled {times} times was copied")
+}
+
 // Has each kind of statement, and new variables, constants and call sites. It adds `at` to the sum
 // four times.
 fn every_statement(at: Int) -> List<Statement> {
@@ -254,5 +285,6 @@ fn main() {
   deep_value(1_000_000)
   deep_programs(1_000_000)
   deep_constant(1_000_000)
+  huge_copy(24)
   large_program(60_000)
 }
