@@ -14,6 +14,7 @@ pub type Problem =
   | lists_compared
   | stack_overflow(max_stack: Size)
   | too_deep(max_nesting: Size)
+  | too_many_items(max_items: Size)
   | no_host
   | wrong_result_count(given: Size, declared: Size)
 
@@ -36,6 +37,7 @@ Problem is Shown {
       :wrong_result_count(given, declared) =>
         "the host gave {given.with_noun("result", "results")}, and not {declared}"
       :too_deep(limit) => "lists are nested deeper than max_nesting, which is {limit}"
+      :too_many_items(limit) => "lists hold more items than max_items, which is {limit}"
     }
   }
 }

@@ -12,7 +12,7 @@ import ./links { host_link }
 import ./plans { Plans, place_frame }
 import ./steps { Steps, view_size }
 import ./syntax { Program }
-import ./values { FunctionId, Value }
+import ./values { FunctionId, Value, items_in }
 
 // Small enough that an offset into the stack fits in a Register.
 pub type StackLimit = Int where 0 <= it <= 1 << 30
@@ -24,6 +24,9 @@ pub data Options {
   // How deeply lists may be nested in a value that's given to the host. The package can copy and
   // print any depth, but `==` and the host's own recursions can run out of stack.
   max_nesting: Size = 1000,
+  // How many list items may be copied to the host at once, over all of a run's results or all of a
+  // host function's parameters. Items count at every depth, and as often as their list is held.
+  max_items: Size = 10_000_000,
 }
 
 pub type Machine {
@@ -138,6 +141,14 @@ type Stop = finished(List<Value>) | asking(FunctionId, first: Size)
 
 // Runs until the function that the host started has finished, or the program needs the host.
 fn Machine.resume(edit self, started: FunctionId, edit position: Position) -> Stop fails Problem {
+  // The host is never handed more than `max_items` list items at once.
+  claim if succeeds {
+    match result {
+      :finished(results) => items_in(results) <= @options.max_items
+      :asking(_, _) => items_in(@host_values) <= @options.max_items
+    }
+  }
+
   loop {
     match execute(@code, edit @steps, edit @heap, edit @plans, edit @stack, edit position) {
       :finished(first) => {

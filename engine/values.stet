@@ -43,6 +43,13 @@ spec fn visit_count(value: Value) -> Int {
   if value is :list(items) { 2 + items.sum(item => visit_count(item)) } else { 1 }
 }
 
+// How many items these values' lists hold, at every depth.
+pub spec fn items_in(values: [Value]) -> Int {
+  claim result >= 0
+
+  values.sum(value => if value is :list(items) { items.size + items_in(items) } else { 0 })
+}
+
 Value is Shown {
   fn text(self) -> Text {
     var text = "", is_first = true

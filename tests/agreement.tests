@@ -1,8 +1,8 @@
 // Runs random programs on both the machine and the model. Each function reports its parameters to
 // the host as it starts, and so do many arguments as they're evaluated.
 import namedcalls {
-  Argument, Expression, Fault, Machine, Parameter, Receiver, Statement, Value, add, assign, call,
-  equal, function, give, int, item, less, list, literal, receive, remainder, repeat_while,
+  Argument, Expression, Fault, Machine, Options, Parameter, Receiver, Statement, Value, add, assign,
+  call, equal, function, give, int, item, less, list, literal, receive, remainder, repeat_while,
   result_at, result_named, size, subtract, variable, when,
 }
 import random
@@ -160,7 +160,7 @@ fn Generator.function(edit self, name: Str, is_main: Bool) -> Function {
 }
 
 // Runs one program twice, so that the second run uses saved plans, and returns how it ended.
-fn compare(seed: u64) -> Text {
+fn compare(seed: u64, max_items: Size = 10_000_000) -> Text {
   var generator = Generator { rng: random.new(seed) }
   for name in ["f", "g", "h", "main"] {
     made = generator.function(name, name == "main")
@@ -168,9 +168,9 @@ fn compare(seed: u64) -> Text {
   }
 
   note = Function { name: "note", parameters: [:required("value")], results: ["value"], body: none }
-  var model = Model { functions: generator.callees + [note] }
+  var model = Model { functions: generator.callees + [note], max_items }
   expected = Outcome.gave(model.run("main")) catch fault { :failed(fault) }
-  var machine = Machine.new(model.program()), plan_counts = List<Int>()
+  var machine = Machine.new(model.program(), Options { max_items }), plan_counts = List<Int>()
   for _ in 0..2 {
     var seen = List<Value>()
     outcome = Outcome.gave(machine.run_with("main", [], [], (_, values) => {
@@ -194,6 +194,10 @@ fn compare(seed: u64) -> Text {
 }
 
 test "the machine agrees with the model" (seed: u64) { _ = compare(seed) }
+
+test "the machine agrees with the model when max_items is small" (seed: u64, max_items: u8) {
+  _ = compare(seed, max_items)
+}
 
 test "the random programs reach every outcome, and most of them finish" {
   set_time_limit(120s)

@@ -14,7 +14,7 @@ pub data Function {
 }
 
 // `seen` has the values that host functions were given, which answer as `host_results` does.
-pub data Model { functions: List<Function>, seen: List<Value> = [] }
+pub data Model { functions: List<Function>, seen: List<Value> = [], max_items: Size = 10_000_000 }
 
 data Scope { function: Text?, variables: Map<Text, Value> }
 
@@ -28,7 +28,21 @@ pub fn Model.run(
 ) -> List<Value> fails Fault {
   arguments = positional.map(value => Argument.positional(:literal(value)))
     + named.map(((label, value)) => Argument.named(label, :literal(value)))
-  @invoke(Scope { function: none, variables: Map() }, :literal(:function(name)), arguments, []).1
+  (_, results) =
+    @invoke(Scope { function: none, variables: Map() }, :literal(:function(name)), arguments, [])
+  @check_items(name, results)
+  results
+}
+
+// Items count at every depth, and a value that isn't in a list doesn't count.
+pub fn item_count(values: [Value]) -> Int {
+  values.sum(value => if value is :list(all) { all.size + item_count(all) } else { 0 })
+}
+
+fn Model.check_items(self, function: Str, values: [Value]) fails Fault {
+  if item_count(values) > @max_items {
+    fail Fault { function, problem: :too_many_items(@max_items) }
+  }
 }
 
 // `needed` is the results that the caller has no default for.
@@ -68,6 +82,7 @@ fn Model.invoke(
 
   body = function.body else {
     given = function.parameters.map(each => variables.get(name_of(each)) else panic("it's bound"))
+    @check_items(name, given)
     @seen.extend(given)
     return (function, host_results(function, given))
   }

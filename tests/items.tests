@@ -1,0 +1,161 @@
+// Tries the limit on how many list items are copied to the host at once.
+import namedcalls {
+  Argument, Expression, Fault, Machine, Options, Program, Statement, Value, assign, function, give,
+  int, list, literal, receive, size, variable,
+}
+import sim
+import ./helpers { ints }
+import ./model { item_count }
+
+fn refusal(function_name: Str, max_items: Size) -> Text {
+  "in {function_name}: lists hold more items than max_items, which is {max_items}"
+}
+
+// Starts with x = 0, does x = [x, x] that many times, and then the last statement.
+fn doubling(times: Size, take last: Statement) -> List<Statement> {
+  var body: List<Statement> = [assign("x", int(0))]
+  body.grow_by(times, assign("x", list([variable("x"), variable("x")])))
+  body + [last]
+}
+
+// main() gives x, and measure() gives its size.
+fn doubler(times: Size, options: Options) -> Machine {
+  var program = Program.new()
+  program.define("main", [], ["x"], doubling(times, give([variable("x")])))
+  program.define("measure", [], ["size"], doubling(times, give([size(variable("x"))])))
+  Machine.new(program, options)
+}
+
+test "a list that's held twice counts twice" {
+  var machine = doubler(3, Options { max_items: 14 })
+  expect "{machine.run("main")[0]}" == "[[[0, 0], [0, 0]], [[0, 0], [0, 0]]]"
+
+  machine = doubler(3, Options { max_items: 13 })
+  expect machine.run("main") fails Fault(fault) and fault.text() == refusal("main", 13)
+  expect machine.run("measure") == ints([2])
+}
+
+fn three_values() -> List<Expression> { [list([int(1), int(2)]), int(3), list([int(4)])] }
+
+test "a host function's parameters count together, with a rest parameter's items" {
+  var program = Program.new()
+  program.declare_host("log", [:required("first"), :rest("more")], [])
+  logging = receive([], function("log"), three_values().map(value => Argument.positional(value)))
+  program.define("main", [], [], List.filled(20, logging))
+
+  var machine = Machine.new(program, Options { max_items: 5 }), seen = List<Text>()
+  _ = machine.run_with("main", [], [], (_, values) => {
+    seen.push("{values[0]} and {values[1]}")
+    []
+  })
+
+  expect seen == List.filled(20, "[1, 2] and [3, [4]]")
+
+  machine = Machine.new(program, Options { max_items: 4 })
+  expect machine.run_with("main", [], [], (_, _) => panic("the host was called")) fails Fault(fault)
+    and fault.text() == refusal("log", 4)
+}
+
+test "a run's results count together" {
+  var program = Program.new()
+  program.define("main", [], ["a", "b", "c"], [give(three_values())])
+
+  var machine = Machine.new(program, Options { max_items: 3 })
+  expect machine.run("main") == [:list(ints([1, 2])), :int(3), :list(ints([4]))]
+
+  machine = Machine.new(program, Options { max_items: 2 })
+  expect machine.run("main") fails Fault(fault) and fault.text() == refusal("main", 2)
+}
+
+// Each number picks one of the values that were made before, so that lists are shared.
+type Picks = List<u8> where it.size <= 4
+type Lists = List<Picks> where it.size <= 6
+
+// Every way for values to reach the host.
+type Route = results | parameters | rest | host_as_main
+
+// Returns statements that set v0, v1 and so on, and the values that those get.
+fn made_from(lists: Lists) -> (List<Statement>, List<Value>) {
+  var values: List<Value> = [:list([]), :int(1), :int(Int.max_value()), :nil, :function("host")]
+  var body = List.filled_by(values.size, at => assign("v{at}", literal(values[at])))
+  for picks in lists {
+    places = places_of(picks, values.size)
+    body.push(assign("v{values.size}", list(places.map(at => variable("v{at}")))))
+    values.push(:list(places.map(at => values[at])))
+  }
+
+  (body, values)
+}
+
+// Small numbers pick the latest values.
+fn places_of(picks: Picks, count: Size) -> List<Int> {
+  picks.map(pick => count - 1 - Int(pick) % count)
+}
+
+test "the host gets whole values if they're within max_items, and otherwise nothing" (
+  lists: Lists,
+  picks: Picks,
+  route: Route,
+) {
+  (making, values) = made_from(lists)
+  places = places_of(picks, values.size)
+  (chosen, names) = (places.map(at => values[at]), List.filled_by(places.size, at => "n{at}"))
+  expressions = places.map(at => variable("v{at}"))
+
+  var program = Program.new()
+  program.define("giving", [], names, making + [give(expressions)])
+  program.define(
+    "asking",
+    [],
+    [],
+    making + [receive([], function("host"), expressions.map(each => Argument.positional(each)))],
+  )
+  program.declare_host(
+    "host",
+    if route == :rest { [:rest("all")] } else { names.map(name => :required(name)) },
+    [],
+  )
+
+  (start, given, at_fault) = match route {
+    :results => ("giving", List<Value>(), "giving")
+    :parameters | :rest => ("asking", List<Value>(), "host")
+    :host_as_main => ("host", chosen, "host")
+  }
+
+  expected: List<Value> = if route == :rest { [:list(chosen)] } else { chosen }
+  count = item_count(expected)
+  for max_items in [0, count / 2, max(count - 1, 0), count, count + 1] {
+    var machine = Machine.new(program, Options { max_items })
+    for _ in 0..2 {
+      var seen = List<List<Value>>()
+      results = machine.run_with(start, given, [], (_, parameters) => {
+        seen.push(copy parameters)
+        []
+      }) catch fault {
+        expect count > max_items and seen.is_empty()
+        expect fault.text() == refusal(at_fault, max_items)
+        continue
+      }
+
+      expect count <= max_items
+      expect if route == :results { results == expected } else { seen == [expected] }
+    }
+  }
+}
+
+test "a refusal's memory depends on the limit, and not on how deep or wide the copy would be" {
+  (width, times) = (each(1, 20_000), each(10, 16))
+  var program = Program.new()
+  wide = list([literal(:list(List.filled(width, Value.nil))), variable("x")])
+  program.define("main", [], ["x"], doubling(times, give([wide])))
+  var machine = Machine.new(program, Options { max_items: 100 })
+
+  // The first run makes room in the machine.
+  for run in 0..2 {
+    used = sim.bytes_allocated(() => {
+      expect machine.run("main") fails Fault(fault) and fault.text() == refusal("main", 100)
+    })
+
+    if run > 0 { expect used < 100 * 200 }
+  }
+}
