@@ -5,9 +5,6 @@
   names its results, a caller picks them by position or by name, with defaults, and the moves are
   saved in the call's plan. So asking for a result that isn't there is a fault, and not a silent nil.
 - "Spread a list into the rest" could mean the remaining parameters or a rest parameter. Both work.
-- Should what's copied to the host have a limit on its size? A list is copied as a tree, so one
-  that's held twice is copied twice. `x = [x, x]` 24 times is tiny in the machine, and over 1 GB once
-  it's returned. `max_nesting` doesn't stop that.
 - Does anyone need calls with tens of thousands of names? Binding compares each name with each
   parameter, which takes 0.25 s for 10,000 and 4 s for 40,000, and picking results by name is
   similar. A table of names would mend that, but cost time or memory for ordinary calls.
@@ -23,6 +20,7 @@
    of the caller's variables.
 6. A call that has a plan doesn't allocate, unless the stack has to grow or it calls the host.
 7. However deeply my program nests, I get a machine or a `BuildError`, and never a crash.
+8. I'm never handed more than `max_items` list items at once, nor a value that's been cut short.
 
 ## Other rules
 - Positional arguments and spread items fill parameters from the left, wherever the named ones are

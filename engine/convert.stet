@@ -4,7 +4,7 @@ import ./cells { Cell, nil_cell, true_cell }
 import ./code { Code }
 import ./faults { Problem }
 import ./heap { ListHeap }
-import ./values { FunctionId, Value }
+import ./values { FunctionId, Value, items_in }
 
 pub data UnknownFunction { name: Text }
 
@@ -31,16 +31,29 @@ pub fn to_cell(value: Value, function_ids: Map<Text, FunctionId>, edit heap: Lis
   cells[0]
 }
 
-pub fn to_value(cell: Cell, code: Code, heap: ListHeap, max_nesting: Size) -> Value fails Problem {
+// The limits on values that are copied to the host together, and the list items that they've used.
+pub data Allowance { max_nesting: Size, max_items: Size, used: Size = 0 } where used <= max_items
+
+pub fn to_value(cell: Cell, code: Code, heap: ListHeap, edit allowance: Allowance) -> Value
+    fails Problem {
+  claim if succeeds { allowance.used == old allowance.used + items_in([result]) }
+  claim allowance.max_items == old allowance.max_items
+
   if not cell.is_list() { return to_plain_value(cell, code, heap) }
 
-  var inner = Copying.new(cell, heap), outer = List<Copying>()
+  var inner = Copying.new(cell, heap, edit allowance), outer = List<Copying>()
   loop {
     // allow(may-not-terminate): each pass copies an item or ends a list, and no list holds itself.
-    if outer.size >= max_nesting { fail Problem.too_deep(max_nesting) }
+    invariant allowance.used
+      == old allowance.used + inner.counted() + outer.sum(each => each.counted())
+    invariant inner.values.size <= inner.cells.size
+    invariant every each in outer { each.values.size < each.cells.size }
+
+    if outer.size >= allowance.max_nesting { fail Problem.too_deep(allowance.max_nesting) }
 
     match inner.cells.get(inner.values.size) {
-      some(item) if item.is_list() => outer.push(replace(edit inner, Copying.new(item, heap)))
+      some(item) if item.is_list() =>
+        outer.push(replace(edit inner, Copying.new(item, heap, edit allowance)))
       some(item) => inner.values.push(to_plain_value(item, code, heap))
       none => {
         list = Value.list(take inner.values)
@@ -54,8 +67,16 @@ pub fn to_value(cell: Cell, code: Code, heap: ListHeap, max_nesting: Size) -> Va
 // A list's items, and those of them that have been copied so far.
 type Copying { cells: [Cell], values: List<Value> }
 
-fn Copying.new(list: Cell, heap: ListHeap) -> Copying {
+spec fn Copying.counted(self) -> Int { @cells.size + items_in(@values) }
+
+// The items are counted before there's room for them, so a refusal costs no more than the limit.
+fn Copying.new(list: Cell, heap: ListHeap, edit allowance: Allowance) -> Copying fails Problem {
   var copying = Copying { cells: heap.items(list), values: [] }
+  if copying.cells.size > allowance.max_items - allowance.used {
+    fail Problem.too_many_items(allowance.max_items)
+  }
+
+  allowance.used += copying.cells.size
   copying.values.reserve(copying.cells.size)
   copying
 }

@@ -3,7 +3,7 @@ import ./binding { Layout, bind }
 import ./cells { Cell, zero_cell }
 import ./code { Code, Position }
 import ./compiler { BuildError, compile }
-import ./convert { to_cell, to_value }
+import ./convert { Allowance, to_cell, to_value }
 import ./faults { Fault, Problem }
 import ./heap { ListHeap }
 import ./interpreter { execute }
@@ -149,16 +149,18 @@ fn Machine.resume(edit self, started: FunctionId, edit position: Position) -> St
     }
   }
 
+  // It's used once, for either the results or a host function's parameters.
+  var allowance = Allowance { max_nesting: @options.max_nesting, max_items: @options.max_items }
   loop {
     match execute(@code, edit @steps, edit @heap, edit @plans, edit @stack, edit position) {
       :finished(first) => {
         results = @stack[position.base + first..][..@code.functions[started].results.size]
-        return :finished(results.map(cell => @value(cell)))
+        return :finished(results.map(cell => @value(cell, edit allowance)))
       }
       :ask_host(asked, first, count) => {
         if @heap.is_due() { @heap.collect(edit @stack, first + count) }
         @host_values.clear()
-        for at in first..first + count { @host_values.push(@value(@stack[at])) }
+        for at in first..first + count { @host_values.push(@value(@stack[at], edit allowance)) }
         return :asking(asked, first)
       }
       :failed(problem) => fail problem
@@ -205,7 +207,7 @@ inline fn Machine.cell(edit self, value: Value) -> Cell fails Problem {
   }
 }
 
-inline fn Machine.value(self, cell: Cell) -> Value fails Problem {
+inline fn Machine.value(self, cell: Cell, edit allowance: Allowance) -> Value fails Problem {
   if cell.is_small_int() { return :int(cell.small_int()) }
-  to_value(cell, @code, @heap, @options.max_nesting)
+  to_value(cell, @code, @heap, edit allowance)
 }

@@ -286,5 +286,6 @@ fn main() {
   deep_programs(1_000_000)
   deep_constant(1_000_000)
   huge_copy(24)
+  huge_copy(60)
   large_program(60_000)
 }
