@@ -21,6 +21,8 @@
 6. A call that has a plan doesn't allocate, unless the stack has to grow or it calls the host.
 7. However deeply my program nests, I get a machine or a `BuildError`, and never a crash.
 8. I'm never handed more than `max_items` list items at once, nor a value that's been cut short.
+9. A machine's memory doesn't grow with the number of lists that I've given it and it no longer
+   holds. (Spreading a list of a new size is a new layout, so it does save a plan, as rule 4 asks.)
 
 ## Other rules
 - Positional arguments and spread items fill parameters from the left, wherever the named ones are

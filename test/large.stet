@@ -4,6 +4,7 @@ import namedcalls {
   call, equal, function, give, int, item, less, list, literal, receive, remainder, repeat_while,
   result_at, result_named, size, subtract, variable, when,
 }
+import tasks
 
 fn check(is_right: Bool, what: Str) {
   if not is_right { panic("wrong: {what}") }
@@ -236,6 +237,52 @@ fn huge_copy(times: Size) {
   panic("a list that's doubled {times} times was copied")
 }
 
+// count(items) gives its size, and total(n) adds up the size of the host's fetch() n times.
+fn counter() -> Machine {
+  var program = Program.new()
+  (i, sum) = (variable("i"), variable("sum"))
+  program.define("count", [:required("items")], ["size"], [give([size(variable("items"))])])
+  program.declare_host("fetch", [], ["items"])
+  program.define(
+    "total",
+    [:required("n")],
+    ["sum"],
+    [
+      assign("i", int(0)),
+      assign("sum", int(0)),
+      repeat_while(less(i, variable("n")), [
+        assign("sum", add(sum, size(call(function("fetch"))))),
+        assign("i", add(i, int(1))),
+      ]),
+      give([sum]),
+    ],
+  )
+
+  Machine.new(program)
+}
+
+// If the lists were kept, a million of them would take 800 MB, and the task would be stopped.
+fn many_lists(count: Size) {
+  limits = tasks.Limits { memory: 15 << 20 }
+  items = Value.list(List.filled_by(100, at => Value.int(at)))
+  right_runs = tasks.isolated(limits, () => {
+    var machine = counter(), right = 0
+    for _ in 0..count {
+      right += Int(machine.run("count", [copy items]) == [:int(100)])
+    }
+
+    right
+  })
+
+  check(right_runs == count, "{count} runs are each given a list, in 15 MB")
+  results = tasks.isolated(limits, () => {
+    var machine = counter()
+    machine.run_with("total", [:int(count)], [], (_, _) => [items])
+  })
+
+  check(results == [:int(100 * count)], "one run fetches {count} lists, in 15 MB")
+}
+
 // Has each kind of statement, and new variables, constants and call sites. It adds `at` to the sum
 // four times.
 fn every_statement(at: Int) -> List<Statement> {
@@ -287,5 +334,6 @@ fn main() {
   deep_constant(1_000_000)
   huge_copy(24)
   huge_copy(60)
+  many_lists(1_000_000)
   large_program(60_000)
 }
