@@ -35,6 +35,13 @@ test "a list that's held twice counts twice" {
   expect machine.run("measure") == ints([2])
 }
 
+test "a list of 2^61 items is refused by default, and the machine can be used again" {
+  set_time_limit(120s)
+  var machine = doubler(60, Options {})
+  expect machine.run("main") fails Fault(fault) and fault.text() == refusal("main", 10_000_000)
+  expect machine.run("measure") == ints([2])
+}
+
 fn three_values() -> List<Expression> { [list([int(1), int(2)]), int(3), list([int(4)])] }
 
 test "a host function's parameters count together, with a rest parameter's items" {
