@@ -1,13 +1,7 @@
 # Notes
 
 ## Open questions
-- SPEC.md says that multiple return values are "fitted the same way". This is read as: a function
-  names its results, a caller picks them by position or by name, with defaults, and the moves are
-  saved in the call's plan. So asking for a result that isn't there is a fault, and not a silent nil.
-- "Spread a list into the rest" could mean the remaining parameters or a rest parameter. Both work.
-- Does anyone need calls with tens of thousands of names? Binding compares each name with each
-  parameter, which takes 0.25 s for 10,000 and 4 s for 40,000, and picking results by name is
-  similar. A table of names would mend that, but cost time or memory for ordinary calls.
+None.
 
 ## Rules that must always hold
 1. Every parameter gets exactly one value: the argument that I gave for it, or else its default. No
@@ -27,6 +21,9 @@
 ## Other rules
 - Positional arguments and spread items fill parameters from the left, wherever the named ones are
   written. A layout is the site's names and its count of positional arguments after spreading.
+- A spread fills both the remaining parameters and a rest parameter.
+- A caller picks results by position or by name. A missing one is a fault, unless its receiver has a
+  default.
 - Parameters after a rest parameter can only be given by name, and the rest parameter itself can't be.
 - Nesting too deeply is reported in place of any other flaw in that function's statements. A flaw in
   its parameters or result names, or in an earlier function, still comes first.
