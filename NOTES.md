@@ -13,7 +13,8 @@ None.
 5. Shuffling never overwrites a value that's still needed, whether it's an argument, a result or one
    of the caller's variables.
 6. A call that has a plan doesn't allocate, unless the stack has to grow or it calls the host.
-7. However deeply my program nests, I get a machine or a `BuildError`, and never a crash.
+7. However deeply my program nests, I get a machine or a `BuildError`, and never a crash. (That
+   takes up to 8 MiB of stack, and Stet's default is 64.)
 8. I'm never handed more than `max_items` list items at once, nor a value that's been cut short.
 9. A machine's memory doesn't grow with the number of lists that I've given it and it no longer
    holds. (Spreading a list of a new size is a new layout, so it does save a plan, as rule 4 asks.)
