@@ -1,7 +1,9 @@
 # Notes
 
 ## Open questions
-None.
+- Is `f(**{a: 1}, **{b: 2})` the same layout as `f(**{a: 1, b: 2}, **{})` at one site? The ticket
+  says that a layout has *each* record's names, and that a plan is never reused for a record with
+  other names, so they're taken to be two layouts, with two plans. Lists only count by their total.
 
 ## Rules that must always hold
 1. Every parameter gets exactly one value: the argument that I gave for it, or else its default. No
@@ -12,28 +14,41 @@ None.
    worked out only once for each of those at a call site.
 5. Shuffling never overwrites a value that's still needed, whether it's an argument, a result or one
    of the caller's variables.
-6. A call that has a plan doesn't allocate, unless the stack has to grow or it calls the host.
+6. A call that has a plan doesn't allocate, unless the stack has to grow or it calls the host. Nor
+   does a function that only spreads its named rest, reads or asks for its fields, or takes its size.
 7. However deeply my program nests, I get a machine or a `BuildError`, and never a crash. (That
    takes up to 8 MiB of stack, and Stet's default is 64.)
-8. I'm never handed more than `max_items` list items at once, nor a value that's been cut short.
-9. A machine's memory doesn't grow with the number of lists that I've given it and it no longer
-   holds. (Spreading a list of a new size is a new layout, so it does save a plan, as rule 4 asks.)
+8. I'm never handed more than `max_items` list items and record fields at once, nor a value that's
+   been cut short.
+9. A machine's memory doesn't grow with the number of lists or records that I've given it and it no
+   longer holds. (Spreading a list of a new size is a new layout, so it does save a plan, as rule 4
+   asks. A machine also keeps each different sequence of names that it meets.)
+10. If a wrapper takes only a rest and a named rest, and spreads both into a call, that function
+    gets the same parameters as if I'd called it directly. Both calls fit, or neither does.
+11. Every named argument, written or spread, ends up in exactly one parameter or one collected
+    field, or else the function doesn't start.
+12. A saved plan is never reused for a record with other names, or the same names in another order.
+13. No record holds a name twice.
 
 ## Other rules
 - Positional arguments and spread items fill parameters from the left, wherever the named ones are
-  written. A layout is the site's names and its count of positional arguments after spreading.
+  written. A layout is the site's names, its count of positional arguments after spreading, and each
+  spread record's names in order.
 - A spread fills both the remaining parameters and a rest parameter.
 - A caller picks results by position or by name. A missing one is a fault, unless its receiver has a
   default.
 - Parameters after a rest parameter can only be given by name, and the rest parameter itself can't be.
+  An argument with its name, or the named rest's, is collected if the function has a named rest.
+- A record that's written with a name twice is refused before any flaw in its fields is reported.
+- The size of something that's neither a list nor a record is `expected list, but found …`.
 - Nesting too deeply is reported in place of any other flaw in that function's statements. A flaw in
   its parameters or result names, or in an earlier function, still comes first.
 - A default is a constant. Passing nil doesn't bring it in.
 - The callee is evaluated first. A call is checked when it's made, after all of its arguments have
   been evaluated, so a bad call that's never reached isn't an error.
 - Only a call's first problem is reported. The order is: a callee that isn't a function, a spread of
-  something that isn't a list, too many positional arguments, an unknown or repeated name in written
-  order, a missing argument in declared order, and then a missing result.
+  the wrong kind in written order, too many positional arguments, an unknown or repeated name in
+  written order, a missing argument in declared order, and then a missing result.
 - A script's call with more positional arguments than `max_stack` is a stack overflow, and isn't
   bound. The host's own call is always bound first.
 - A call whose arguments or results don't fit saves no plan, but one that only lacks room on the
