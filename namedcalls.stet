@@ -51,7 +51,7 @@ pub fn remainder(take a: Expression, take b: Expression) -> Expression { :binary
 
 pub fn less(take a: Expression, take b: Expression) -> Expression { :binary(:less, a, b) }
 
-// Values of different kinds are unequal. It's a fault to compare two lists.
+// Values of different kinds are unequal. It's a fault to compare two lists, or two records.
 pub fn equal(take a: Expression, take b: Expression) -> Expression { :binary(:equal, a, b) }
 
 // A list can't be changed once it's made.

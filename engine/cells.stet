@@ -3,23 +3,25 @@ import ./values { FunctionId, Kind }
 
 // It owns no memory, so a move is a plain copy. Its low bits say what it is:
 //
-//     ...0  an int that fits in 63 bits, doubled
-//     0001  a list, by its place in the heap
-//     0101  a function, by its id
-//     1001  a larger int, by its place in the heap
-//     1101  nil, false or true
-//     ..11  a rest parameter's list, whose items are still where the caller put them
+//     ....0  an int that fits in 63 bits, doubled
+//     00001  a list, by its place in the heap
+//     00101  a function, by its id
+//     01001  a larger int, by its place in the heap
+//     01101  nil, false or true
+//     10001  a record, by its place in the heap
+//     ...11  a rest parameter's list, whose items are still where the caller put them
 pub data Cell { bits: Int }
 
-const tag_bits = 4
-const list_tag = 0b0001
-const function_tag = 0b0101
-const large_int_tag = 0b1001
+const tag_bits = 5
+const list_tag = 0b00001
+const function_tag = 0b00101
+const large_int_tag = 0b01001
+const record_tag = 0b10001
 
 pub const zero_cell = Cell { bits: 0 }
-pub const nil_cell = Cell { bits: 0b00_1101 }
-pub const false_cell = Cell { bits: 0b01_1101 }
-pub const true_cell = Cell { bits: 0b10_1101 }
+pub const nil_cell = Cell { bits: 0b00_01101 }
+pub const false_cell = Cell { bits: 0b01_01101 }
+pub const true_cell = Cell { bits: 0b10_01101 }
 
 // Returns none for an int that needs all 64 bits.
 pub inline fn Cell.of_int(number: Int) -> Cell? {
@@ -59,6 +61,12 @@ pub inline fn Cell.of_large_int(place: Size) -> Cell {
   tagged(place, large_int_tag)
 }
 
+pub inline fn Cell.of_record(place: Size) -> Cell {
+  claim result.is_record() and result.place() == place
+
+  tagged(place, record_tag)
+}
+
 inline fn tagged(number: Size, tag: u8) -> Cell { Cell { bits: (number << tag_bits) + tag } }
 
 // The items start `distance` registers below the frame. The cell never leaves that frame.
@@ -73,12 +81,13 @@ pub inline fn Cell.is_small_int(self) -> Bool { @bits & 1 == 0 }
 pub inline fn Cell.is_large_int(self) -> Bool { @tag() == large_int_tag }
 pub inline fn Cell.is_function(self) -> Bool { @tag() == function_tag }
 pub inline fn Cell.is_list(self) -> Bool { @tag() == list_tag }
+pub inline fn Cell.is_record(self) -> Bool { @tag() == record_tag }
 pub inline fn Cell.is_rest(self) -> Bool { @bits & 0b11 == 0b11 }
 
-// Whether it's a list or a large int.
+// Whether it's a list, a record or a large int.
 pub inline fn Cell.is_in_heap(self) -> Bool { @bits & 0b111 == list_tag }
 
-inline fn Cell.tag(self) -> Int { @bits & 0b1111 }
+inline fn Cell.tag(self) -> Int { @bits & 0b11111 }
 
 pub inline fn Cell.small_int(self) -> Int { @bits >> 1 }
 pub inline fn Cell.function(self) -> FunctionId { u32.wrap(@bits >> tag_bits) }
@@ -86,10 +95,11 @@ pub inline fn Cell.place(self) -> Int { Int(u64.wrap(@bits) >> tag_bits) }
 pub inline fn Cell.rest_distance(self) -> Size { Int(u64.wrap(@bits) >> 33) }
 pub inline fn Cell.rest_size(self) -> Size { u32.wrap(@bits >> 2) & 0x7fff_ffff }
 
-// The same list or large int, at another place.
+// The same list, record or large int, at another place.
 pub inline fn Cell.moved_to(self, place: Size) -> Cell {
   claim result.place() == place
   claim result.is_list() == @is_list() and result.is_large_int() == @is_large_int()
+  claim result.is_record() == @is_record()
 
   tagged(place, u8(@tag()))
 }
@@ -97,19 +107,21 @@ pub inline fn Cell.moved_to(self, place: Size) -> Cell {
 pub fn Cell.kind(self) -> Kind {
   if @is_small_int() or @is_large_int() { return :int }
   if @is_list() or @is_rest() { return :list }
+  if @is_record() { return :record }
   if @is_function() { :function } else if self == nil_cell { :nil } else { :bool }
 }
 
-// No cell can be taken for two things, and the collector follows just the lists and large ints.
+// No cell can be taken for two things, and the collector follows just those in the heap.
 pub proof fn has_one_meaning(cell: Cell) {
   claim Int(cell.is_small_int())
       + Int(cell.is_large_int())
       + Int(cell.is_function())
       + Int(cell.is_list())
+      + Int(cell.is_record())
       + Int(cell.is_rest())
       + Int(cell == nil_cell)
       + Int(cell == false_cell)
       + Int(cell == true_cell)
     <= 1
-  claim cell.is_in_heap() == (cell.is_list() or cell.is_large_int())
+  claim cell.is_in_heap() == (cell.is_list() or cell.is_record() or cell.is_large_int())
 }

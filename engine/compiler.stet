@@ -5,8 +5,9 @@
 import ./binding { Signature, Slot }
 import ./cells { Cell }
 import ./code { Address, Code, Destination, Function, Instruction, Operand, Site, SiteId }
-import ./convert { to_cell }
+import ./convert { UnknownFunction, to_cell }
 import ./packing { max_level }
+import ./shapes { RepeatedName }
 import ./shuffle { Register }
 import ./syntax {
   Argument, Definition, Expression, Operator, Parameter, Program, Receiver, Statement,
@@ -469,7 +470,10 @@ fn Compiler.constant(edit self, value: Value) -> u32 fails Flaw {
 
 fn Compiler.cell(edit self, value: Value) -> Cell fails Flaw {
   to_cell(value, @code.function_ids, edit @code.constant_lists) catch error {
-    fail Flaw.unknown_function(error.name)
+    match error {
+      UnknownFunction(unknown) => fail Flaw.unknown_function(unknown.name)
+      RepeatedName(repeated) => fail Flaw.repeated_name(repeated.name)
+    }
   }
 }
 

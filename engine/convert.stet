@@ -4,15 +4,16 @@ import ./cells { Cell, nil_cell, true_cell }
 import ./code { Code }
 import ./faults { Problem }
 import ./heap { ListHeap }
-import ./values { FunctionId, Value, items_in }
+import ./shapes { RepeatedName }
+import ./values { FunctionId, Value, items_in, items_within }
 
 pub data UnknownFunction { name: Text }
 
 pub fn to_cell(value: Value, function_ids: Map<Text, FunctionId>, edit heap: ListHeap) -> Cell
-    fails UnknownFunction {
+    fails UnknownFunction | RepeatedName {
   claim terminates
 
-  // The items so far of the lists that haven't ended.
+  // The values so far of the lists and records that haven't ended.
   var cells = List<Cell>()
   value.walk((part, is_end) => match part {
     :nil => cells.push(nil_cell)
@@ -26,12 +27,20 @@ pub fn to_cell(value: Value, function_ids: Map<Text, FunctionId>, edit heap: Lis
       cells.truncate(first)
       cells.push(list)
     }
+    :record(fields) => if is_end {
+      first = cells.size - fields.size
+      shape = heap.shapes.add(fields.map(field => field.0))
+      record = heap.add_record(shape, cells[first..])
+      cells.truncate(first)
+      cells.push(record)
+    }
   })
 
   cells[0]
 }
 
-// The limits on values that are copied to the host together, and the list items that they've used.
+// The limits on values that are copied to the host together, and the items that they've used.
+// A record counts as a list, and a field as an item.
 pub data Allowance { max_nesting: Size, max_items: Size, used: Size = 0 } where used <= max_items
 
 pub fn to_value(cell: Cell, code: Code, heap: ListHeap, edit allowance: Allowance) -> Value
@@ -39,7 +48,7 @@ pub fn to_value(cell: Cell, code: Code, heap: ListHeap, edit allowance: Allowanc
   claim if succeeds { allowance.used == old allowance.used + items_in([result]) }
   claim allowance.max_items == old allowance.max_items
 
-  if not cell.is_list() { return to_plain_value(cell, code, heap) }
+  if not holds_values(cell) { return to_plain_value(cell, code, heap) }
 
   var inner = Copying.new(cell, heap, edit allowance), outer = List<Copying>()
   loop {
@@ -52,26 +61,29 @@ pub fn to_value(cell: Cell, code: Code, heap: ListHeap, edit allowance: Allowanc
     if outer.size >= allowance.max_nesting { fail Problem.too_deep(allowance.max_nesting) }
 
     match inner.cells.get(inner.values.size) {
-      some(item) if item.is_list() =>
+      some(item) if holds_values(item) =>
         outer.push(replace(edit inner, Copying.new(item, heap, edit allowance)))
       some(item) => inner.values.push(to_plain_value(item, code, heap))
       none => {
-        list = Value.list(take inner.values)
-        inner = outer.pop() else return list
-        inner.values.push(list)
+        whole = finished(inner.source, take inner.values, heap)
+        inner = outer.pop() else return whole
+        inner.values.push(whole)
       }
     }
   }
 }
 
-// A list's items, and those of them that have been copied so far.
-type Copying { cells: [Cell], values: List<Value> }
+inline fn holds_values(cell: Cell) -> Bool { cell.is_list() or cell.is_record() }
+
+// A list or a record, what it holds, and as much of that as has been copied so far.
+type Copying { source: Cell, cells: [Cell], values: List<Value> }
 
 spec fn Copying.counted(self) -> Int { @cells.size + items_in(@values) }
 
 // The items are counted before there's room for them, so a refusal costs no more than the limit.
-fn Copying.new(list: Cell, heap: ListHeap, edit allowance: Allowance) -> Copying fails Problem {
-  var copying = Copying { cells: heap.items(list), values: [] }
+fn Copying.new(source: Cell, heap: ListHeap, edit allowance: Allowance) -> Copying fails Problem {
+  cells = if source.is_list() { heap.items(source) } else { heap.fields(source) }
+  var copying = Copying { source, cells, values: [] }
   if copying.cells.size > allowance.max_items - allowance.used {
     fail Problem.too_many_items(allowance.max_items)
   }
@@ -81,12 +93,24 @@ fn Copying.new(list: Cell, heap: ListHeap, edit allowance: Allowance) -> Copying
   copying
 }
 
+inline fn finished(source: Cell, take values: List<Value>, heap: ListHeap) -> Value {
+  claim items_within(result) == values.size + items_in(values)
+
+  if source.is_list() { return :list(values) }
+
+  names = heap.shapes.all[heap.shape(source)]
+  var fields = List<(Text, Value)>()
+  fields.reserve(values.size)
+  for value in take values { fields.push((names[fields.size], value)) }
+  :record(fields)
+}
+
 fn to_plain_value(cell: Cell, code: Code, heap: ListHeap) -> Value {
   match cell.kind() {
     :nil => :nil
     :bool => :bool(cell == true_cell)
     :int => :int(if cell.is_small_int() { cell.small_int() } else { heap.large_int(cell) })
     :function => :function(code.functions[cell.function()].name)
-    :list => panic("a rest parameter's cell never leaves its frame")
+    :list | :record => panic("a rest parameter's cell never leaves its frame")
   }
 }

@@ -17,6 +17,9 @@ pub type Problem =
   | too_many_items(max_items: Size)
   | no_host
   | wrong_result_count(given: Size, declared: Size)
+  | records_compared
+  // A record from the host has this name twice.
+  | repeated_name(Text)
 
 Problem is Shown {
   fn text(self) -> Text {
@@ -32,6 +35,8 @@ Problem is Shown {
       :division_by_zero => "division by zero"
       :out_of_range(index, size) => "index {index} is outside a list of size {size}"
       :lists_compared => "two lists can't be compared"
+      :records_compared => "two records can't be compared"
+      :repeated_name(name) => "'{name}' is declared twice"
       :stack_overflow(limit) => "the stack needs more than max_stack, which is {limit} registers"
       :no_host => "this is a host function, so the program has to be run by run_with"
       :wrong_result_count(given, declared) =>

@@ -1,7 +1,8 @@
 // Holds lists, which never change once they're made. Each is a header followed by its items. The
 // header is the size, or during a collection the list's new cell once it has been moved. A large
-// int is kept as a list of its two halves.
+// int is kept as a list of its two halves, and a record as a list of its shape and then its values.
 import ./cells { Cell, zero_cell }
+import ./shapes { ShapeId, Shapes }
 import ./short_plans { gather_size }
 
 // Small heaps aren't worth collecting.
@@ -15,6 +16,7 @@ pub type ListHeap {
   pub readonly size: Size = 0,
   permanent_size: Size = 0,
   collect_at: Size = first_collection,
+  pub shapes: Shapes = Shapes.new(),
 }
 
 pub fn ListHeap.new() -> ListHeap { ListHeap {} }
@@ -30,6 +32,15 @@ pub spec fn ListHeap.items_of(self, list: Cell) -> [Cell] {
   header = @cells.get(list.place()) else return []
   (first, size) = (list.place() + 1, header.small_int())
   if 0 <= size <= @cells.size - first { @cells[first..first + size] } else { [] }
+}
+
+pub inline fn ListHeap.shape(self, record: Cell) -> ShapeId {
+  u32(@cells[record.place() + 1].small_int())
+}
+
+// A record's values, in the order of its names.
+pub inline fn ListHeap.fields(self, record: Cell) -> [Cell] {
+  @cells[record.place() + 2..][..@shapes.all[@shape(record)].size]
 }
 
 pub fn ListHeap.large_int(self, cell: Cell) -> Int {
@@ -57,6 +68,20 @@ pub inline fn ListHeap.try_add(edit self, items: [Cell]) -> Cell? {
   @size = place + 1 + items.size
   Cell.of_list(place)
 }
+
+pub fn ListHeap.try_add_record(edit self, shape: ShapeId, values: [Cell]) -> Cell? {
+  place = @size
+  if place + 2 + values.size + gather_size > @cells.size { return none }
+
+  @cells[place] = Cell.of_size(1 + values.size)
+  @cells[place + 1] = Cell.of_size(shape)
+  @cells[place + 2..][..values.size].copy_from(values)
+  @size = place + 2 + values.size
+  Cell.of_record(place)
+}
+
+// How many items' worth of room a record takes.
+pub inline fn record_size(field_count: Size) -> Size { 1 + field_count }
 
 // The list has the first `size` of the cells.
 pub inline fn ListHeap.try_add_short(edit self, size: u8, cells: [Cell; gather_size]) -> Cell? {
@@ -96,6 +121,11 @@ pub const large_int_size = 2
 pub fn ListHeap.add(edit self, items: [Cell]) -> Cell {
   @make_room(items.size)
   @try_add(items) else panic("there's room")
+}
+
+pub fn ListHeap.add_record(edit self, shape: ShapeId, values: [Cell]) -> Cell {
+  @make_room(record_size(values.size))
+  @try_add_record(shape, values) else panic("there's room")
 }
 
 pub inline fn ListHeap.add_int(edit self, number: Int) -> Cell {

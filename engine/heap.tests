@@ -33,3 +33,14 @@ test "a large int survives a collection" {
 
   expect stack[0].is_large_int() and heap.large_int(stack[0]) == number
 }
+
+test "a record keeps its shape and its values through a collection" {
+  var heap = ListHeap.new()
+  _ = heap.add_record(heap.shapes.add(["dead"]), sizes([1]))
+  shape = heap.shapes.add(["a", "b"])
+  var stack = [heap.add_record(shape, [Cell.of_size(2), heap.add(sizes([3]))])]
+  heap.collect(edit stack, 1)
+
+  expect heap.size == 6 and stack[0].is_record() and heap.shape(stack[0]) == shape
+  expect heap.fields(stack[0]) is [a, b] and a == Cell.of_size(2) and heap.items(b) == sizes([3])
+}

@@ -497,6 +497,7 @@ inline fn rest_items(rest: Cell, stack: [Cell], base: Size) -> [Cell] {
 inline fn are_equal(a: Cell, b: Cell, heap: ListHeap) -> Bool fails Problem {
   // Comparing their places would call two lists with the same items unequal.
   if a.is_list() and b.is_list() { fail Problem.lists_compared }
+  if a.is_record() and b.is_record() { fail Problem.records_compared }
   if a.is_large_int() and b.is_large_int() {
     heap.large_int(a) == heap.large_int(b)
   } else {

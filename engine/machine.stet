@@ -3,13 +3,14 @@ import ./binding { Layout, bind }
 import ./cells { Cell, zero_cell }
 import ./code { Code, Position }
 import ./compiler { BuildError, compile }
-import ./convert { Allowance, to_cell, to_value }
+import ./convert { Allowance, UnknownFunction, to_cell, to_value }
 import ./faults { Fault, Problem }
 import ./heap { ListHeap }
 import ./interpreter { execute }
 import ./layout { steps_for }
 import ./links { host_link }
 import ./plans { Plans, place_frame }
+import ./shapes { RepeatedName }
 import ./steps { Steps, view_size }
 import ./syntax { Program }
 import ./values { FunctionId, Value, items_in }
@@ -21,11 +22,12 @@ pub data Options {
   // Stops runaway recursion. It counts registers, of 8 bytes each, and the stack only grows as
   // it's needed.
   max_stack: StackLimit = 1 << 22,
-  // How deeply lists may be nested in a value that's given to the host. The package can copy and
-  // print any depth, but `==` and the host's own recursions can run out of stack.
+  // How deeply lists and records may be nested in a value that's given to the host. The package can
+  // copy and print any depth, but `==` and the host's own recursions can run out of stack.
   max_nesting: Size = 1000,
   // How many list items may be copied to the host at once, over all of a run's results or all of a
   // host function's parameters. Items count at every depth, and as often as their list is held.
+  // A record counts as a list, and its fields as items.
   max_items: Size = 10_000_000,
 }
 
@@ -141,7 +143,7 @@ type Stop = finished(List<Value>) | asking(FunctionId, first: Size)
 
 // Runs until the function that the host started has finished, or the program needs the host.
 fn Machine.resume(edit self, started: FunctionId, edit position: Position) -> Stop fails Problem {
-  // The host is never handed more than `max_items` list items at once.
+  // The host is never handed more than `max_items` list items and record fields at once.
   claim if succeeds {
     match result {
       :finished(results) => items_in(results) <= @options.max_items
@@ -203,7 +205,10 @@ fn Machine.grow_stack(edit self, needed: Size) fails Problem {
 inline fn Machine.cell(edit self, value: Value) -> Cell fails Problem {
   if value is :int(number) { return @heap.add_int(number) }
   to_cell(value, @code.function_ids, edit @heap) catch error {
-    fail Problem.unknown_function(error.name)
+    match error {
+      UnknownFunction(unknown) => fail Problem.unknown_function(unknown.name)
+      RepeatedName(repeated) => fail Problem.repeated_name(repeated.name)
+    }
   }
 }
 

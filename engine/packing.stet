@@ -45,7 +45,14 @@ fn Packed.value(edit self, value: Value) {
       @number(4)
       @text(name)
     }
-    :list(items) => @number(if is_end { 5 } else { 6 + items.size })
+    :list(items) => @number(if is_end { 5 } else { 7 + items.size })
+    // Its values are packed as a list's are, and its names come after them.
+    :record(fields) => {
+      @number(if is_end { 6 } else { 7 + fields.size })
+      if is_end {
+        for (name, _) in fields { @text(name) }
+      }
+    }
   })
 }
 
@@ -176,7 +183,7 @@ fn Reader.text(edit self) -> Text {
 }
 
 fn Reader.value(edit self) -> Value {
-  // The items so far of each list that hasn't ended.
+  // The values so far of each list or record that hasn't ended.
   var open = List<List<Value>>()
   loop {
     // allow(may-not-terminate): each pass reads a byte.
@@ -187,9 +194,15 @@ fn Reader.value(edit self) -> Value {
       3 => :int(leb128.from_zigzag(@bits()))
       4 => :function(@text())
       5 => :list(open.pop() else panic("the list was started"))
+      6 => {
+        var fields = List<(Text, Value)>()
+        values = open.pop() else panic("the record was started")
+        for each in take values { fields.push((@text(), each)) }
+        :record(fields)
+      }
       case => {
         var items = List<Value>()
-        items.reserve(case - 6)
+        items.reserve(case - 7)
         open.push(items)
         continue
       }

@@ -3,14 +3,22 @@
 pub type FunctionId = u32
 pub type PlanId = u32
 
-pub type Value = nil | bool(Bool) | int(Int) | function(Text) | list(List<Value>)
+// A machine refuses a record that has a name twice.
+pub type Value =
+  | nil
+  | bool(Bool)
+  | int(Int)
+  | function(Text)
+  | list(List<Value>)
+  | record(List<(Text, Value)>)
 
-// Visits a value and all that it holds, in written order. A list is visited again after its items,
-// and only then is the second argument true. It doesn't recurse, so any depth will do.
+// Visits a value and all that it holds, in written order. A list or a record is visited again after
+// what it holds, and only then is the second argument true. It doesn't recurse, so any depth will
+// do.
 internal fn Value.walk<E>(self, visit: fn(Value, Bool) fails E) fails E {
   claim terminates
 
-  if self is not :list(_) { return visit(self, false) }
+  if self is not :list(_) | :record(_) { return visit(self, false) }
 
   var pending = List<Visit>()
   pending.push(Visit { value: self })
@@ -27,6 +35,15 @@ internal fn Value.walk<E>(self, visit: fn(Value, Bool) fails E) fails E {
 
         pending.push(Visit { value: items[at] })
       }
+    } else if next.value is :record(fields) and not next.is_end {
+      pending.push(Visit { value: next.value, is_end: true })
+      spec below = pending.sum(each => each.visits_left())
+      for at in reverse 0..fields.size {
+        invariant pending.sum(each => each.visits_left())
+          == below + fields[at..].sum(field => visit_count(field.1))
+
+        pending.push(Visit { value: fields[at].1 })
+      }
     }
   }
 }
@@ -40,28 +57,48 @@ spec fn Visit.visits_left(self) -> Int {
 spec fn visit_count(value: Value) -> Int {
   claim result >= 1
 
-  if value is :list(items) { 2 + items.sum(item => visit_count(item)) } else { 1 }
+  match value {
+    :list(items) => 2 + items.sum(item => visit_count(item))
+    :record(fields) => 2 + fields.sum(field => visit_count(field.1))
+    else => 1
+  }
 }
 
-// How many items these values' lists hold, at every depth.
-pub spec fn items_in(values: [Value]) -> Int {
+// How many list items and record fields these values hold, at every depth.
+pub spec fn items_in(values: [Value]) -> Int { values.sum(value => items_within(value)) }
+
+pub spec fn items_within(value: Value) -> Int {
   claim result >= 0
 
-  values.sum(value => if value is :list(items) { items.size + items_in(items) } else { 0 })
+  match value {
+    :list(items) => items.size + items.sum(item => items_within(item))
+    :record(fields) => fields.size + fields.sum(field => items_within(field.1))
+    else => 0
+  }
 }
 
 Value is Shown {
   fn text(self) -> Text {
-    var text = "", is_first = true
+    // For each list or record that hasn't ended, the names that are still to come, last first.
+    var text = "", is_first = true, open = List<List<Text>>()
     @walk((part, is_end) => {
-      if not is_first and not is_end { text.add(", ") }
-      is_first = part is :list(_) and not is_end
+      if is_end {
+        _ = open.pop()
+      } else {
+        if not is_first { text.add(", ") }
+        if not open.is_empty() and open[open.size - 1].pop() is some(name) { text.add("{name}: ") }
+        if part is :list(_) { open.push([]) }
+        if part is :record(fields) { open.push(fields.map(field => field.0).reversed()) }
+      }
+
+      is_first = (part is :list(_) | :record(_)) and not is_end
       match part {
         :nil => text.add("nil")
         :bool(truth) => text.add("{truth}")
         :int(number) => text.add_int(number)
         :function(name) => text.add(name)
         :list(_) => text.push(if is_end { ']' } else { '[' })
+        :record(_) => text.push(if is_end { '}' } else { '{' })
       }
     })
 
@@ -69,4 +106,4 @@ Value is Shown {
   }
 }
 
-pub type Kind = nil | bool | int | function | list
+pub type Kind = nil | bool | int | function | list | record

@@ -43,7 +43,7 @@ fn compare(take functions: List<Function>, values: [Value]) {
 
 fn awkward() -> List<Value> {
   ints([0, 1, -1, 7, (1 << 62) - 1, -(1 << 62), 1 << 62, Int.min_value()])
-    + [Value.nil, :list([:nil])]
+    + [Value.nil, :list([:nil]), :record([("a", :nil)])]
 }
 
 test "each shape of arithmetic is exact, or has the model's fault" {
@@ -82,6 +82,7 @@ test "each shape of comparison has the model's answer, as a value and as a condi
     int(1 << 62),
     literal(:nil),
     literal(:list([])),
+    literal(:record([])),
   ]
   for left in sides {
     for right in sides {
@@ -103,16 +104,16 @@ test "each shape of indexing has the model's answer" {
   }
 }
 
-// Apart from their tags, 8 and false have the same bits as the function g.
+// Apart from their tags, 16 and false have the same bits as the function g.
 test "a site that has a plan still refuses a callee that isn't a function" {
-  callee = each(a(), int(8), literal(:bool(false)))
+  callee = each(a(), int(16), literal(:bool(false)))
   last = each(Argument.positional(b()), :spread(variable("more")))
   compare(
     [
       script("f", [give([call(callee, [:positional(b()), last])])], each(true, false)),
       script("g", [give([b()])], true),
     ],
-    [:function("g"), :int(8), :bool(false)],
+    [:function("g"), :int(16), :bool(false)],
   )
 }
 

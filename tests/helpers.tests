@@ -37,3 +37,8 @@ pub fn digit_functions() -> Program {
   ])
   program
 }
+
+// A record of numbers.
+pub fn numbers(fields: [(Str, Int)]) -> Value {
+  :record(fields.map(((name, number)) => (copy name, Value.int(number))))
+}

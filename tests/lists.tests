@@ -71,20 +71,27 @@ test "a result that's nested too deeply is a fault" {
 }
 
 fn nesting_of(value: Value) -> Size {
-  :list(items) = value else return 0
-  1 + (items.map(each => nesting_of(each)).max() else 0)
+  match value {
+    :list(items) => 1 + (items.map(each => nesting_of(each)).max() else 0)
+    :record(fields) => 1 + (fields.map(each => nesting_of(each.1)).max() else 0)
+    else => 0
+  }
 }
 
 fn plain_text(value: Value) -> Text {
-  :list(items) = value else return value.text()
-  "[{items.map(each => plain_text(each)).join(", ")}]"
+  match value {
+    :list(items) => "[{items.map(each => plain_text(each)).join(", ")}]"
+    :record(fields) => "\{{fields.map(each => "{each.0}: {plain_text(each.1)}").join(", ")}}"
+    else => value.text()
+  }
 }
 
-// The only function that the program has is `same`.
+// The only function that the program has is `same`, and it refuses a name that's repeated.
 fn known(value: Value) -> Value {
   match value {
     :function(_) => :function("same")
     :list(items) => :list(items.map(each => known(each)))
+    :record(fields) => :record(Map.of(fields, each => (each.0, known(each.1))).into_list())
     else => value
   }
 }
@@ -102,6 +109,6 @@ test "a value comes back as it was, unless it's nested deeper than max_nesting" 
   }
 }
 
-test "a list is printed as its items are, with commas between them" (value: Value) {
+test "a list or a record is printed as what it holds is, with commas between them" (value: Value) {
   expect value.text() == plain_text(value)
 }

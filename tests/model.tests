@@ -34,9 +34,14 @@ pub fn Model.run(
   results
 }
 
-// Items count at every depth, and a value that isn't in a list doesn't count.
+// Items and fields count at every depth, and a value that isn't in a list or a record doesn't
+// count.
 pub fn item_count(values: [Value]) -> Int {
-  values.sum(value => if value is :list(all) { all.size + item_count(all) } else { 0 })
+  values.sum(value => match value {
+    :list(all) => all.size + item_count(all)
+    :record(all) => all.size + item_count(all.map(field => field.1))
+    else => 0
+  })
 }
 
 fn Model.check_items(self, function: Str, values: [Value]) fails Fault {
@@ -211,6 +216,8 @@ fn apply(operator: Operator, a: Value, b: Value) -> Value fails Problem {
     :less => :bool(number(a) < number(b))
     :equal => if a is :list(_) and b is :list(_) {
       fail Problem.lists_compared
+    } else if a is :record(_) and b is :record(_) {
+      fail Problem.records_compared
     } else {
       :bool(a == b)
     }
@@ -243,6 +250,7 @@ fn kind(value: Value) -> Kind {
     :int(_) => :int
     :function(_) => :function
     :list(_) => :list
+    :record(_) => :record
   }
 }
 

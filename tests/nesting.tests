@@ -226,9 +226,10 @@ test "a constant can have any depth, wherever it is" {
   depth = 2_000_000  // A simple recursion fits a million deep on a test's stack.
   var constant = Value.nil
   for at in 0..depth {
-    constant = match at % 3 {
+    constant = match at % 4 {
       0 => :list([constant])
       1 => :list([:int(at), constant])
+      2 => :record([("a", constant), ("b", :nil)])
       else => :list([constant, :list([])])
     }
   }
