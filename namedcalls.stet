@@ -56,12 +56,21 @@ pub fn equal(take a: Expression, take b: Expression) -> Expression { :binary(:eq
 
 // A list can't be changed once it's made.
 pub fn list(take items: List<Expression>) -> Expression { :list(items) }
+
+// Counts a list's items, or a record's fields.
 pub fn size(take items: Expression) -> Expression { :size(items) }
 
 // Indexes start at 0.
 pub fn item(take items: Expression, take index: Expression) -> Expression {
   :binary(:item, items, index)
 }
+
+// Evaluates the fields in written order. A record can't be changed once it's made.
+pub fn record(take fields: List<(Text, Expression)>) -> Expression { :record(fields) }
+
+// It's a fault if the record has no such field.
+pub fn field(take fields: Expression, name: Str) -> Expression { :field(fields, name) }
+pub fn has_field(take fields: Expression, name: Str) -> Expression { :has_field(fields, name) }
 
 // Evaluates the callee, then the arguments in written order, and has the value of the first result.
 pub fn call(take callee: Expression, take arguments: List<Argument> = []) -> Expression {

@@ -2,6 +2,7 @@
 import ./binding { Signature }
 import ./cells { Cell }
 import ./heap { ListHeap }
+import ./shapes { ShapeId }
 import ./shuffle { Register }
 import ./syntax { Pick }
 import ./values { FunctionId }
@@ -28,6 +29,10 @@ pub type Instruction =
   | list(Register, first_item: Register, size: u32)
   | size(Register, Register)
   | item(Register, Register, index: Register)
+  | record(Register, first_value: Register, ShapeId)
+  // The name is an index into `field_names`.
+  | field(Register, Register, name: u32)
+  | has_field(Register, Register, name: u32)
   // Moves a rest parameter's list to the heap, if it isn't there yet.
   | keep_rest(Register)
   | jump(Address)
@@ -115,6 +120,7 @@ pub data Code {
   is_temporary: List<Bool> = [],
   constants: List<Cell> = [],
   constant_lists: ListHeap = ListHeap.new(),
+  field_names: List<Text> = [],
   sites: List<Site> = [],
   functions: List<Function> = [],
   function_ids: Map<Text, FunctionId> = Map(),

@@ -277,11 +277,31 @@ fn Compiler.evaluate(edit self, expression: Expression, to: Register) fails Flaw
     :binary(operator, left, right) => binary(operator, to, @operands(left, right))
     :list(items) => :list(to, @evaluate_all(items), u32(items.size))
     :size(list) => :size(to, @list_operand(list))
+    :record(fields) => @record(fields, to)
+    :field(record, name) => :field(to, @list_operand(record), @field_name(name))
+    :has_field(record, name) => :has_field(to, @list_operand(record), @field_name(name))
     :call(callee, arguments) => @call(callee, arguments, [Destination { to, pick: :at(0) }])
   }
 
   _ = @emit(last)
   @frame.next_register = first_free
+}
+
+// Emits the code for the fields, and returns the instruction that makes the record.
+fn Compiler.record(edit self, fields: [(Text, Expression)], to: Register) -> Instruction
+    fails Flaw {
+  shape = @code.constant_lists.shapes.add(fields.map(field => field.0)) catch repeated {
+    fail Flaw.repeated_name(repeated.name)
+  }
+
+  first = @reserve(fields.size)
+  for at, field in fields { @evaluate(field.1, first + u32(at)) }
+  :record(to, first, shape)
+}
+
+fn Compiler.field_name(edit self, name: Str) -> u32 {
+  @code.field_names.push(name)
+  u32(@code.field_names.size - 1)
 }
 
 // Emits the code for the callee and the arguments, and returns the call, which has to be emitted

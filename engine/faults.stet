@@ -18,6 +18,7 @@ pub type Problem =
   | no_host
   | wrong_result_count(given: Size, declared: Size)
   | records_compared
+  | no_field(Text)
   // A record from the host has this name twice.
   | repeated_name(Text)
 
@@ -36,6 +37,7 @@ Problem is Shown {
       :out_of_range(index, size) => "index {index} is outside a list of size {size}"
       :lists_compared => "two lists can't be compared"
       :records_compared => "two records can't be compared"
+      :no_field(name) => "the record has no field '{name}'"
       :repeated_name(name) => "'{name}' is declared twice"
       :stack_overflow(limit) => "the stack needs more than max_stack, which is {limit} registers"
       :no_host => "this is a host function, so the program has to be run by run_with"

@@ -8,12 +8,13 @@ import ./call_terms {
 import ./cells { Cell, false_cell, true_cell }
 import ./code { Address, Code, Key, Position, Site }
 import ./faults { Problem }
-import ./heap { ListHeap, large_int_size }
+import ./heap { ListHeap, large_int_size, record_size }
 import ./links {
   destination_of, frame_offset_of, host_link, long_link, max_short_results, plan_of, resume_of,
 }
 import ./plans { Form, Plans }
 import ./returns { return_by_link, return_by_plan }
+import ./shapes { ShapeId }
 import ./short_plans { StepId, gather_size }
 import ./shuffle { Register }
 import ./stepper { Cursor, run_steps }
@@ -25,6 +26,8 @@ import ./values { FunctionId, PlanId }
 pub type Pause =
   | finished(first_result: Register)
   | failed(Problem)
+  // The machine makes this a Problem, since copying the name allocates.
+  | no_field(name: u32)
   | needs_plan(Key)
   | needs_stack(Size)
   | needs_heap(item_count: Size)
@@ -156,12 +159,30 @@ inline fn run_from(
         cells = rest_items(stack[base + rest], stack, base)
         stack[base + rest] = heap.try_add(cells) else return :needs_heap(cells.size)
       }
-      :size(to, list) =>
-        stack[base + to] = Cell.of_size(items(stack[base + list], heap, stack, base).size)
+      :size(to, from) => {
+        cell = stack[base + from]
+        cells = if cell.is_record() { heap.fields(cell) } else { items(cell, heap, stack, base) }
+        stack[base + to] = Cell.of_size(cells.size)
+      }
       :item(to, list, index) => {
         cells = items(stack[base + list], heap, stack, base)
         at = integer(stack[base + index], heap)
         stack[base + to] = cells.get(at) else fail Problem.out_of_range(at, cells.size)
+      }
+      :record(to, first_value, id) => {
+        cells = stack[base + first_value..][..heap.shapes.all[id].size]
+        stack[base + to] =
+          heap.try_add_record(id, cells) else return :needs_heap(record_size(cells.size))
+      }
+      :field(to, record, name) => {
+        cell = stack[base + record]
+        at = heap.shapes.position(shape(cell, heap), code.field_names[name])
+          else return :no_field(name)
+        stack[base + to] = heap.fields(cell)[at]
+      }
+      :has_field(to, record, name) => {
+        at = heap.shapes.position(shape(stack[base + record], heap), code.field_names[name])
+        stack[base + to] = Cell.of_bool(at is not none)
       }
       :jump(target) => {
         here.address = target
@@ -488,6 +509,11 @@ inline fn items(cell: Cell, heap: ListHeap, stack: [Cell], base: Size) -> [Cell]
   if cell.is_list() { return heap.items(cell) }
   if not cell.is_rest() { fail Problem.wrong_kind(:list, cell.kind()) }
   rest_items(cell, stack, base)
+}
+
+inline fn shape(cell: Cell, heap: ListHeap) -> ShapeId fails Problem {
+  if not cell.is_record() { fail Problem.wrong_kind(:record, cell.kind()) }
+  heap.shape(cell)
 }
 
 inline fn rest_items(rest: Cell, stack: [Cell], base: Size) -> [Cell] {

@@ -166,6 +166,7 @@ fn Machine.resume(edit self, started: FunctionId, edit position: Position) -> St
         return :asking(asked, first)
       }
       :failed(problem) => fail problem
+      :no_field(name) => fail Problem.no_field(@code.field_names[name])
       :needs_plan(key) => {
         // Spread lists can hold more items than a plan's offsets could count.
         @check_room(key.positional_count)

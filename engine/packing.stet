@@ -80,8 +80,21 @@ fn Packed.expression(edit self, expression: Expression, level: Size) fails TooDe
       @expression(callee, level + 1)
       @arguments(arguments, level + 1)
     }
+    :record(fields) => {
+      @number(5)
+      @number(fields.size)
+      for (name, value) in fields {
+        @text(name)
+        @expression(value, level + 1)
+      }
+    }
+    :field(record, name) | :has_field(record, name) => {
+      @number(if expression is :field(_, _) { 6 } else { 7 })
+      @expression(record, level + 1)
+      @text(name)
+    }
     :binary(operator, left, right) => {
-      @number(5 + Int(operator))
+      @number(8 + Int(operator))
       @expression(left, level + 1)
       @expression(right, level + 1)
     }
@@ -222,7 +235,10 @@ fn Reader.expression(edit self) -> Expression {
     2 => :list(@expressions())
     3 => :size(@expression())
     4 => :call(@expression(), @arguments())
-    case => :binary(Operator.all[case - 5], @expression(), @expression())
+    5 => :record(List.filled_by(@number(), _ => (@text(), @expression())))
+    6 => :field(@expression(), @text())
+    7 => :has_field(@expression(), @text())
+    case => :binary(Operator.all[case - 8], @expression(), @expression())
   }
 }
 

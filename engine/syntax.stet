@@ -11,6 +11,9 @@ pub type Expression =
   | list(List<Expression>)
   | size(Expression)
   | call(Expression, List<Argument>)
+  | record(List<(Text, Expression)>)
+  | field(Expression, Text)
+  | has_field(Expression, Text)
 
 pub type Argument = positional(Expression) | named(Text, Expression) | spread(Expression)
 

@@ -1,7 +1,7 @@
 // Tries the limit on how many list items are copied to the host at once.
 import namedcalls {
   Argument, Expression, Fault, Machine, Options, Program, Statement, Value, assign, function, give,
-  int, list, literal, receive, size, variable,
+  int, list, literal, receive, record, size, variable,
 }
 import sim
 import ./helpers { ints }
@@ -81,17 +81,28 @@ type Lists = List<Picks> where it.size <= 6
 // Every way for values to reach the host.
 type Route = results | parameters | rest | host_as_main
 
-// Returns statements that set v0, v1 and so on, and the values that those get.
-fn made_from(lists: Lists) -> (List<Statement>, List<Value>) {
+// Returns statements that set v0, v1 and so on, and the values that those get. Some of the
+// lists are made as records.
+fn made_from(lists: Lists, are_records: [Bool; 6]) -> (List<Statement>, List<Value>) {
   var values: List<Value> = [:list([]), :int(1), :int(Int.max_value()), :nil, :function("host")]
   var body = List.filled_by(values.size, at => assign("v{at}", literal(values[at])))
   for picks in lists {
     places = places_of(picks, values.size)
-    body.push(assign("v{values.size}", list(places.map(at => variable("v{at}")))))
-    values.push(:list(places.map(at => values[at])))
+    (parts, held) = (places.map(at => variable("v{at}")), places.map(at => values[at]))
+    if are_records[values.size % are_records.size] {
+      body.push(assign("v{values.size}", record(labeled(parts))))
+      values.push(:record(labeled(held)))
+    } else {
+      body.push(assign("v{values.size}", list(parts)))
+      values.push(:list(held))
+    }
   }
 
   (body, values)
+}
+
+fn labeled<T: Copy + Owned>(parts: [T]) -> List<(Text, T)> {
+  List.filled_by(parts.size, at => ("n{at}", parts[at]))
 }
 
 // Small numbers pick the latest values.
@@ -101,10 +112,11 @@ fn places_of(picks: Picks, count: Size) -> List<Int> {
 
 test "the host gets whole values if they're within max_items, and otherwise nothing" (
   lists: Lists,
+  are_records: [Bool; 6],
   picks: Picks,
   route: Route,
 ) {
-  (making, values) = made_from(lists)
+  (making, values) = made_from(lists, are_records)
   places = places_of(picks, values.size)
   (chosen, names) = (places.map(at => values[at]), List.filled_by(places.size, at => "n{at}"))
   expressions = places.map(at => variable("v{at}"))

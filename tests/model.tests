@@ -200,7 +200,16 @@ fn Model.evaluate(edit self, scope: Scope, expression: Expression) -> Value fail
     :list(parts) => :list(parts.map(part => @evaluate(scope, part)))
     :size(list) => {
       value = @evaluate(scope, list)
+      if value is :record(all) { return :int(all.size) }
       :int((items(value) catch problem { fail scope.fault(problem) }).size)
+    }
+    :record(parts) => :record(parts.map(part => (part.0, @evaluate(scope, part.1))))
+    :field(record, name) | :has_field(record, name) => {
+      value = @evaluate(scope, record)
+      all = fields(value) catch problem { fail scope.fault(problem) }
+      found = all.first_where(each => each.0 == name)
+      if expression is :has_field(_, _) { return :bool(found is not none) }
+      (found else fail scope.fault(:no_field(name))).1
     }
     :call(callee, arguments) => @invoke(scope, callee, arguments, [:at(0)]).1[0]
   }
@@ -241,6 +250,10 @@ fn divisor(value: Value) -> i128 fails Problem {
 
 fn items(value: Value) -> [Value] fails Problem {
   if value is :list(all) { all } else { fail Problem.wrong_kind(:list, kind(value)) }
+}
+
+fn fields(value: Value) -> [(Text, Value)] fails Problem {
+  if value is :record(all) { all } else { fail Problem.wrong_kind(:record, kind(value)) }
 }
 
 fn kind(value: Value) -> Kind {

@@ -1,8 +1,8 @@
 // Tries programs that nest as deeply as they may, and deeper. test/large.stet goes deeper still.
 import namedcalls {
   Argument, BuildError, Expression, Machine, Options, Program, Statement, Value, add, assign, call,
-  equal, function, give, int, item, list, literal, multiply, receive, repeat_while, result_at, size,
-  variable, when,
+  equal, field, function, give, has_field, int, item, list, literal, multiply, receive, record,
+  repeat_while, result_at, size, variable, when,
 }
 import ./helpers { ints }
 
@@ -67,6 +67,8 @@ table Wrapper | levels: Size {
   positional  | 1
   named       | 1
   spread      | 2
+  recorded    | 2
+  asked       | 4
 }
 
 table Holder      | levels: Size {
@@ -94,6 +96,8 @@ fn Wrapper.around(self, take inner: Expression) -> Expression {
     :positional => call(function("id"), [:positional(inner)])
     :named => call(function("id"), [:named("a", inner)])
     :spread => call(function("id"), [:spread(list([inner]))])
+    :recorded => field(record([("a", inner)]), "a")
+    :asked => size(list([has_field(record([("a", inner)]), "a")]))
   }
 }
 
@@ -137,12 +141,8 @@ fn Shape.reaching(self, level: Size, take leaf: Expression) -> List<Statement> {
   block_count = if @blocks.is_empty() { 0 } else { spare * @percent / 100 }
   var expression = leaf, missing = spare - block_count, turn = 0
   while missing > 0 {
-    wrapper = if @wrappers.is_empty() or missing == 1 {
-      Wrapper.left
-    } else {
-      @wrappers[turn % @wrappers.size]
-    }
-
+    var wrapper = if @wrappers.is_empty() { Wrapper.left } else { @wrappers[turn % @wrappers.size] }
+    if wrapper.levels > missing { wrapper = :left }
     expression = wrapper.around(expression)
     (missing, turn) = (missing - wrapper.levels, turn + 1)
   }

@@ -1,6 +1,6 @@
 import namedcalls {
-  BuildError, Expression, Fault, Machine, Options, Program, Value, call, equal, function, give, int,
-  item, list, literal, receive, result_at, variable,
+  BuildError, Expression, Fault, Machine, Options, Program, Value, call, equal, field, function,
+  give, has_field, int, item, list, literal, receive, record, result_at, size, variable,
 }
 import ./helpers { ints, machine_with_main, numbers, value_of }
 
@@ -75,4 +75,41 @@ test "a record is a level of nesting, even if it's empty" {
   machine = Machine.new(program, Options { max_nesting: 2 })
   expect machine.run("main") fails Fault(fault)
     and fault.text() == "in main: lists are nested deeper than max_nesting, which is 2"
+}
+
+test "a record has fields and a size" {
+  r = each(
+    record([("a", literal(:nil)), ("b", list([int(2)]))]),
+    literal(:record([("a", :nil), ("b", :list(ints([2])))])),
+  )
+
+  expect outcome(r) == "\{a: nil, b: [2]}"
+  expect outcome(list([field(r, "b"), has_field(r, "a"), has_field(r, "c"), size(r)]))
+    == "[[2], true, false, 2]"
+  expect outcome(field(r, "c")) == "in main: the record has no field 'c'"
+}
+
+test "only a record has fields" {
+  expect outcome(field(list([int(1)]), "a")) == "in main: expected record, but found list"
+  expect outcome(has_field(int(1), "a")) == "in main: expected record, but found int"
+  expect outcome(size(record([]))) == "0"
+}
+
+test "a record can't be written with a name twice" {
+  expect outcome(record([("a", int(1)), ("a", int(2))])) == "in main: 'a' is declared twice"
+  expect outcome(record([("a", variable("unknown")), ("a", int(2))]))
+    == "in main: 'a' is declared twice"
+}
+
+test "a record's fields are evaluated once each, in written order" {
+  var program = Program.new(), seen = List<Value>()
+  program.declare_host("note", [:required("value")], ["value"])
+  noted = [3, 1, 2].map(n => ("n{n}", call(function("note"), [:positional(int(n))])))
+  var machine = machine_with_main(program, [give([record(noted)])])
+  results = machine.run_with("main", [], [], (_, values) => {
+    seen.extend(values)
+    copy values
+  })
+
+  expect results == [numbers([("n3", 3), ("n1", 1), ("n2", 2)])] and seen == ints([3, 1, 2])
 }
