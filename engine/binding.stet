@@ -6,8 +6,13 @@ pub data Slot { name: Text, has_default: Bool = false }
 
 // The first `positional_limit` slots can be filled by position, and any slot can be filled by name.
 // With `has_rest`, positional arguments past that limit go to a rest parameter, which isn't a slot.
-pub data Signature { slots: List<Slot>, positional_limit: Size, has_rest: Bool = false }
-  where positional_limit <= slots.size
+// With `has_named_rest`, the names that no slot has go to a named rest, which isn't one either.
+pub data Signature {
+  slots: List<Slot>,
+  positional_limit: Size,
+  has_rest: Bool = false,
+  has_named_rest: Bool = false,
+} where positional_limit <= slots.size
 
 // A call's arguments, once its lists have been spread. The names are in written order.
 pub data Layout { positional_count: Size, names: List<Text> = [] }
@@ -57,8 +62,15 @@ pub fn bind(signature: Signature, layout: Layout) -> List<Source> fails Mismatch
   }
 
   claim if succeeds {
-    every index in 0..layout.names.size {
-      any source in result { source == :named(index) }
+    every index, name in layout.names {
+      is_collected(name, signature) or any source in result { source == :named(index) }
+    }
+  }
+
+  // An argument that a named rest collects doesn't go to a slot too.
+  claim if succeeds {
+    every index, name in layout.names {
+      if is_collected(name, signature) { not result.has(:named(index)) }
     }
   }
 
@@ -74,9 +86,14 @@ pub fn bind(signature: Signature, layout: Layout) -> List<Source> fails Mismatch
   }
 
   filled = min(layout.positional_count, signature.positional_limit)
+  var others = Set<Text>()
   for at, name in layout.names {
-    slot = signature.slots.find_where(each => each.name == name) else fail :unknown(name)
-    if slot < filled or layout.names[..at].has(name) { fail :repeated(name) }
+    if signature.slots.find_where(each => each.name == name) is some(slot) {
+      if slot < filled or layout.names[..at].has(name) { fail :repeated(name) }
+    } else {
+      if not signature.has_named_rest { fail :unknown(name) }
+      if not others.add(name) { fail :repeated(name) }
+    }
   }
 
   var sources = List<Source>()
@@ -95,6 +112,19 @@ pub fn bind(signature: Signature, layout: Layout) -> List<Source> fails Mismatch
   sources
 }
 
+// Returns the indexes of the names that a named rest collects, in written order.
+pub fn collected(signature: Signature, names: [Text]) -> List<Size> {
+  claim result.map(index => names[index]) == collected_names(signature, names)
+
+  var indexes = List<Size>()
+  if not signature.has_named_rest { return indexes }
+  for index, name in names {
+    if not signature.slots.any(slot => slot.name == name) { indexes.push(index) }
+  }
+
+  indexes
+}
+
 // The claims above are written in these terms, which are never compiled.
 
 spec fn has_distinct_names(signature: Signature) -> Bool {
@@ -107,8 +137,18 @@ spec fn is_given_by_position(at: Int, signature: Signature, layout: Layout) -> B
   at < layout.positional_count and at < signature.positional_limit
 }
 
+pub spec fn is_collected(name: Text, signature: Signature) -> Bool {
+  signature.has_named_rest and every slot in signature.slots { slot.name != name }
+}
+
+pub spec fn collected_names(signature: Signature, names: [Text]) -> [Text] {
+  names.filter(name => is_collected(name, signature))
+}
+
 spec fn is_unknown(name: Text, signature: Signature, layout: Layout) -> Bool {
-  layout.names.has(name) and every slot in signature.slots { slot.name != name }
+  layout.names.has(name)
+    and not signature.has_named_rest
+    and every slot in signature.slots { slot.name != name }
 }
 
 spec fn is_repeated(name: Text, signature: Signature, layout: Layout) -> Bool {
@@ -167,7 +207,7 @@ pub spec fn is_first(mismatch: Mismatch, signature: Signature, layout: Layout) -
   }
 }
 
-// Whether the name that's written at `at` is that of a slot which has no argument yet.
+// Whether the name that's written at `at` has somewhere to go that has no argument yet.
 spec fn is_good_name(at: Int, signature: Signature, layout: Layout) -> Bool {
   name = layout.names.get(at) else return false
   not is_unknown(name, signature, layout)

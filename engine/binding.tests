@@ -39,3 +39,15 @@ test "a mismatch names the argument" {
 test "a misspelled name is reported as unknown, and not as the one that's missing" {
   expect bind(box(), layout(1, ["hieght"])) fails :unknown("hieght")
 }
+
+test "a named rest collects the names that no slot has, but only once each" {
+  open = Signature { ..join(), has_named_rest: true }
+  call = layout(1, ["z", "separator", "rest"])
+  expect bind(open, call) == [:positional(0), :named(1)]
+  expect collected(open, call.names) == [0, 2]
+  expect collected(join(), call.names).is_empty()
+
+  expect bind(open, layout(1, ["z", "y", "z"])) fails :repeated("z")
+  expect bind(open, layout(1, ["first"])) fails :repeated("first")
+  expect bind(open, layout(0, ["z"])) fails :missing("first")
+}
