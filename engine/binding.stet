@@ -14,6 +14,10 @@ pub data Signature {
   has_named_rest: Bool = false,
 } where positional_limit <= slots.size
 
+pub fn Signature.parameter_count(self) -> Int {
+  @slots.size + Int(@has_rest) + Int(@has_named_rest)
+}
+
 // A call's arguments, once its lists have been spread. The names are in written order.
 pub data Layout { positional_count: Size, names: List<Text> = [] }
 

@@ -1,9 +1,11 @@
 // The terms that the claims on running a call are written in. None of this is compiled.
+import ./binding { collected_names }
 import ./cells { Cell, zero_cell }
 import ./code { Code, Function, Key, Operand, Position, Site }
 import ./heap { ListHeap }
 import ./links { long_link }
-import ./plans { Form, Plans, argument, parameter }
+import ./plans { Form, Plans, argument, is_named_rest_for, parameter }
+import ./shapes { Shapes }
 import ./short_plans { Constants, gather_size }
 import ./shuffle { Register }
 import ./values { PlanId }
@@ -92,11 +94,12 @@ pub spec fn has_parameters(
   callee: Function,
   values: [Cell],
   names: [Text],
+  shapes: Shapes,
   stack: [Cell],
   frame: Int,
 ) -> Bool {
   (slots, limit) = (callee.signature.slots, callee.signature.positional_limit)
-  count = values.size - names.size
+  (count, kept) = (values.size - names.size, collected_names(callee.signature, names))
   (every at in 0..slots.size {
     value_for(at, callee, values, names) is some(value) and stack.get(frame + at) == value
   })
@@ -107,6 +110,14 @@ pub spec fn has_parameters(
         and every index in limit..count {
           stack.get(frame - rest.rest_distance() + index - limit) == values[index]
         }))
+    and (not callee.signature.has_named_rest
+      or (stack.get(frame + callee.signature.parameter_count() - 1) is some(rest)
+        and is_named_rest_for(rest, kept, shapes)))
+    and every at, name in kept {
+      names.find(name) is some(index)
+        and values.get(count + index) is some(value)
+        and stack.get(frame - 1 - kept.size + at) == value
+    }
 }
 
 spec fn value_for(at: Int, callee: Function, values: [Cell], names: [Text]) -> Cell? {
@@ -165,19 +176,21 @@ pub spec fn has_entered(
 pub proof fn replay_passes_the_arguments(
   form: Form,
   constants: Constants,
+  shapes: Shapes,
   site: Site,
   callee: Function,
   values: [Cell],
+  names: [Text],
   before: [Cell],
   after: [Cell],
   base: Size,
 ) {
-  spec count = values.size - site.names.size
+  spec count = values.size - names.size
 
-  require count >= 0, form.passes_arguments(constants, site, callee, count)
+  require count >= 0, form.passes_arguments(constants, shapes, site, callee, count, names)
   require is_ready(site, values, before, base), is_replay_of(form, constants, before, after, base)
 
-  claim has_parameters(callee, values, site.names, after, base + form.frame_offset())
+  claim has_parameters(callee, values, names, shapes, after, base + form.frame_offset())
   claim is_same_below(base + site.window - 1, before, after)
 }
 

@@ -1,4 +1,5 @@
 // Values as the machine stores them, in one word each.
+import ./shapes { ShapeId }
 import ./values { FunctionId, Kind }
 
 // It owns no memory, so a move is a plain copy. Its low bits say what it is:
@@ -9,6 +10,7 @@ import ./values { FunctionId, Kind }
 //     01001  a larger int, by its place in the heap
 //     01101  nil, false or true
 //     10001  a record, by its place in the heap
+//     10101  a named rest's record, by its shape, whose values are just below its frame's link
 //     ...11  a rest parameter's list, whose items are still where the caller put them
 pub data Cell { bits: Int }
 
@@ -17,6 +19,7 @@ const list_tag = 0b00001
 const function_tag = 0b00101
 const large_int_tag = 0b01001
 const record_tag = 0b10001
+const named_rest_tag = 0b10101
 
 pub const zero_cell = Cell { bits: 0 }
 pub const nil_cell = Cell { bits: 0b00_01101 }
@@ -77,12 +80,20 @@ pub fn Cell.of_rest(distance: Size, size: Size) -> Cell {
   Cell { bits: Int.wrap(u64(distance) << 33 | u64(size) << 2 | 0b11) }
 }
 
+// This cell never leaves its frame either.
+pub fn Cell.of_named_rest(shape: ShapeId) -> Cell {
+  claim result.is_named_rest() and result.named_rest_shape() == shape
+
+  tagged(shape, named_rest_tag)
+}
+
 pub inline fn Cell.is_small_int(self) -> Bool { @bits & 1 == 0 }
 pub inline fn Cell.is_large_int(self) -> Bool { @tag() == large_int_tag }
 pub inline fn Cell.is_function(self) -> Bool { @tag() == function_tag }
 pub inline fn Cell.is_list(self) -> Bool { @tag() == list_tag }
 pub inline fn Cell.is_record(self) -> Bool { @tag() == record_tag }
 pub inline fn Cell.is_rest(self) -> Bool { @bits & 0b11 == 0b11 }
+pub inline fn Cell.is_named_rest(self) -> Bool { @tag() == named_rest_tag }
 
 // Whether it's a list, a record or a large int.
 pub inline fn Cell.is_in_heap(self) -> Bool { @bits & 0b111 == list_tag }
@@ -94,6 +105,7 @@ pub inline fn Cell.function(self) -> FunctionId { u32.wrap(@bits >> tag_bits) }
 pub inline fn Cell.place(self) -> Int { Int(u64.wrap(@bits) >> tag_bits) }
 pub inline fn Cell.rest_distance(self) -> Size { Int(u64.wrap(@bits) >> 33) }
 pub inline fn Cell.rest_size(self) -> Size { u32.wrap(@bits >> 2) & 0x7fff_ffff }
+pub inline fn Cell.named_rest_shape(self) -> ShapeId { u32.wrap(@bits >> tag_bits) }
 
 // The same list, record or large int, at another place.
 pub inline fn Cell.moved_to(self, place: Size) -> Cell {
@@ -107,7 +119,7 @@ pub inline fn Cell.moved_to(self, place: Size) -> Cell {
 pub fn Cell.kind(self) -> Kind {
   if @is_small_int() or @is_large_int() { return :int }
   if @is_list() or @is_rest() { return :list }
-  if @is_record() { return :record }
+  if @is_record() or @is_named_rest() { return :record }
   if @is_function() { :function } else if self == nil_cell { :nil } else { :bool }
 }
 
@@ -119,6 +131,7 @@ pub proof fn has_one_meaning(cell: Cell) {
       + Int(cell.is_list())
       + Int(cell.is_record())
       + Int(cell.is_rest())
+      + Int(cell.is_named_rest())
       + Int(cell == nil_cell)
       + Int(cell == false_cell)
       + Int(cell == true_cell)

@@ -11,6 +11,8 @@ test "a cell gives back what it was made from" (id: u32, place: Size, truth: Boo
   expect Cell.of_function(id).kind() == :function and Cell.of_function(id).function() == id
   expect Cell.of_list(place).kind() == :list and Cell.of_list(place).place() == place
   expect Cell.of_record(place).kind() == :record and Cell.of_record(place).place() == place
+  expect Cell.of_named_rest(id).kind() == :record
+    and Cell.of_named_rest(id).named_rest_shape() == id
   expect Cell.of_large_int(0).moved_to(place) == Cell.of_large_int(place)
   expect Cell.of_bool(truth) == if truth { true_cell } else { false_cell }
 }

@@ -33,7 +33,7 @@ pub type Instruction =
   // The name is an index into `field_names`.
   | field(Register, Register, name: u32)
   | has_field(Register, Register, name: u32)
-  // Moves a rest parameter's list to the heap, if it isn't there yet.
+  // Moves a rest parameter's list or a named rest's record to the heap, if it isn't there yet.
   | keep_rest(Register)
   | jump(Address)
   | jump_unless(Register, Address)
@@ -46,8 +46,8 @@ pub type Instruction =
   | ask_host(FunctionId, first_value: Register, count: u32)
   | give(first_result: Register)
 
-// A frame begins with one register for each slot of the signature, and then one for the rest
-// parameter, if there is one.
+// A frame begins with one register for each slot of the signature, and then one each for the rest
+// parameter and the named rest, if it has them.
 pub data Function {
   name: Text,
   signature: Signature,

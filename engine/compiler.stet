@@ -22,6 +22,7 @@ pub type Flaw =
   | wrong_result_count(given: Size, declared: Size)
   | may_not_give
   | too_deep(max_level: Size)
+  | not_last(Text)
 
 pub data BuildError { function: Text, flaw: Flaw }
 
@@ -32,6 +33,7 @@ BuildError is Shown {
       :unknown_variable(name) => "variable '{name}' has no value here"
       :unknown_function(name) => "there's no function named '{name}'"
       :second_rest(name) => "'{name}' is a second rest parameter"
+      :not_last(name) => "'{name}' has to be the last parameter"
       :wrong_result_count(given, declared) =>
         "gives {given.with_noun("result", "results")}, but declares {declared}"
       :may_not_give => "can end without giving its results"
@@ -67,7 +69,8 @@ type Compiler { code: Code = Code {}, frame: Frame = Frame {} }
 type Frame {
   // In the order that they were first assigned, so the innermost block's are last.
   variables: Map<Text, Register> = Map(),
-  rest: Register? = none,
+  // The rest parameter and the named rest, whose values start on the stack.
+  rests: List<Register> = [],
   next_register: Register = 0,
   size: Size = 0,
   result_count: Size = 0,
@@ -112,7 +115,8 @@ fn Compiler.host_body(edit self, parameters: [Parameter]) fails Flaw {
 fn Compiler.parameters(edit self, definition: Definition) -> (Signature, List<Cell?>) fails Flaw {
   var slots = List<Slot>(), defaults = List<Cell?>()
   var rest_name: Text? = none, positional_limit = definition.parameters.size
-  for parameter in definition.parameters {
+  var named_rest_name: Text? = none
+  for at, parameter in definition.parameters {
     match parameter {
       :required(name) => {
         slots.push(Slot { name })
@@ -127,12 +131,18 @@ fn Compiler.parameters(edit self, definition: Definition) -> (Signature, List<Ce
         rest_name = name
         positional_limit = slots.size
       }
+      :named_rest(name) => {
+        if at + 1 < definition.parameters.size { fail Flaw.not_last(name) }
+        named_rest_name = name
+        positional_limit = min(positional_limit, slots.size)
+      }
     }
   }
 
   var names = slots.map(slot => slot.name)
-  if rest_name is some(name) {
-    @frame.rest = u32(names.size)
+  for each in [rest_name, named_rest_name] {
+    name = each else continue
+    @frame.rests.push(u32(names.size))
     names.push(name)
   }
 
@@ -140,7 +150,8 @@ fn Compiler.parameters(edit self, definition: Definition) -> (Signature, List<Ce
   for name in names { @frame.variables[name] = @reserve(1) }
   slots.shrink_to_fit()
   defaults.shrink_to_fit()
-  (Signature { slots, positional_limit, has_rest: rest_name is not none }, defaults)
+  (has_rest, has_named_rest) = (rest_name is not none, named_rest_name is not none)
+  (Signature { slots, positional_limit, has_rest, has_named_rest }, defaults)
 }
 
 fn check_distinct(names: [Text]) fails Flaw {
@@ -273,13 +284,13 @@ fn Compiler.evaluate(edit self, expression: Expression, to: Register) fails Flaw
     :binary(operator, left, :literal(:int(number)))
       if small_addend(operator, number) is some(addend) => :add_small(to, @operand(left), addend)
     :binary(:item, list, index) if list is not :literal(_) =>
-      :item(to, @list_operand(list), @operand(index))
+      :item(to, @read_operand(list), @operand(index))
     :binary(operator, left, right) => binary(operator, to, @operands(left, right))
     :list(items) => :list(to, @evaluate_all(items), u32(items.size))
-    :size(list) => :size(to, @list_operand(list))
+    :size(list) => :size(to, @read_operand(list))
     :record(fields) => @record(fields, to)
-    :field(record, name) => :field(to, @list_operand(record), @field_name(name))
-    :has_field(record, name) => :has_field(to, @list_operand(record), @field_name(name))
+    :field(record, name) => :field(to, @read_operand(record), @field_name(name))
+    :has_field(record, name) => :has_field(to, @read_operand(record), @field_name(name))
     :call(callee, arguments) => @call(callee, arguments, [Destination { to, pick: :at(0) }])
   }
 
@@ -386,7 +397,7 @@ fn Compiler.argument(edit self, value: Expression, place: Register) -> Operand f
 }
 
 fn Compiler.spread_list(edit self, list: Expression, place: Register) -> Register fails Flaw {
-  if list is :variable(_) { return @list_operand(list) }
+  if list is :variable(_) { return @read_operand(list) }
 
   @evaluate(list, place)
   place
@@ -445,10 +456,14 @@ fn Compiler.evaluate_temporary(edit self, expression: Expression, to: Register) 
   @code.is_temporary[@here() - 1] = true
 }
 
-// Like `operand`, for a list that's only read, so that a rest parameter can stay on the stack.
-fn Compiler.list_operand(edit self, list: Expression) -> Register fails Flaw {
-  if list is :variable(name) and @frame.variables.get(name) is some(register) { return register }
-  @operand(list)
+// Like `operand`, for a list or a record that's only read, so that a rest parameter or a named rest
+// can stay on the stack.
+fn Compiler.read_operand(edit self, expression: Expression) -> Register fails Flaw {
+  if expression is :variable(name) and @frame.variables.get(name) is some(register) {
+    return register
+  }
+
+  @operand(expression)
 }
 
 // Returns the number to add, if applying the operator to `number` comes to adding a small one.
@@ -479,7 +494,7 @@ fn binary(operator: Operator, to: Register, operands: (Register, Register)) -> I
 // Returns a variable's register, with a value in it that can outlive the frame.
 fn Compiler.variable(edit self, name: Str) -> Register fails Flaw {
   register = @frame.variables.get(name) else fail Flaw.unknown_variable(name)
-  if register == @frame.rest { _ = @emit(:keep_rest(register)) }
+  if @frame.rests.has(register) { _ = @emit(:keep_rest(register)) }
   register
 }
 

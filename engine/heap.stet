@@ -34,7 +34,9 @@ pub spec fn ListHeap.items_of(self, list: Cell) -> [Cell] {
   if 0 <= size <= @cells.size - first { @cells[first..first + size] } else { [] }
 }
 
+// The record may be a named rest's.
 pub inline fn ListHeap.shape(self, record: Cell) -> ShapeId {
+  if record.is_named_rest() { return record.named_rest_shape() }
   u32(@cells[record.place() + 1].small_int())
 }
 

@@ -14,7 +14,7 @@ import ./links {
 }
 import ./plans { Form, Plans }
 import ./returns { return_by_link, return_by_plan }
-import ./shapes { ShapeId }
+import ./shapes { ShapeId, Shapes }
 import ./short_plans { StepId, gather_size }
 import ./shuffle { Register }
 import ./stepper { Cursor, run_steps }
@@ -158,10 +158,20 @@ inline fn run_from(
       :keep_rest(rest) => if stack[base + rest].is_rest() {
         cells = rest_items(stack[base + rest], stack, base)
         stack[base + rest] = heap.try_add(cells) else return :needs_heap(cells.size)
+      } else if stack[base + rest].is_named_rest() {
+        cell = stack[base + rest]
+        cells = named_rest_values(heap.shapes.all[cell.named_rest_shape()].size, stack, base)
+        stack[base + rest] = heap.try_add_record(cell.named_rest_shape(), cells)
+          else return :needs_heap(record_size(cells.size))
       }
       :size(to, from) => {
         cell = stack[base + from]
-        cells = if cell.is_record() { heap.fields(cell) } else { items(cell, heap, stack, base) }
+        cells = if cell.kind() == :record {
+          fields(cell, heap, stack, base)
+        } else {
+          items(cell, heap, stack, base)
+        }
+
         stack[base + to] = Cell.of_size(cells.size)
       }
       :item(to, list, index) => {
@@ -178,7 +188,7 @@ inline fn run_from(
         cell = stack[base + record]
         at = heap.shapes.position(shape(cell, heap), code.field_names[name])
           else return :no_field(name)
-        stack[base + to] = heap.fields(cell)[at]
+        stack[base + to] = fields(cell, heap, stack, base)[at]
       }
       :has_field(to, record, name) => {
         at = heap.shapes.position(shape(stack[base + record], heap), code.field_names[name])
@@ -249,11 +259,13 @@ fn settle_call(edit steps: [Step], code: Code, edit plans: Plans, address: Addre
   claim plans.is_same_as(old plans)
   claim every at in 2..steps.size { steps[at] == (old steps)[at] }
   claim every starting_at: List<StepId> {
-    if plans.are_right(code, starting_at) and steps != old steps {
-      any id, plan in plans.all {
-        code.instructions[address] is :call(site, target, positional_count)
-          and plan.key == Key { site, target, positional_count }
-          and holds_plan(steps, id, plan.form)
+    every shapes: Shapes {
+      if plans.are_right(code, starting_at, shapes) and steps != old steps {
+        any id, plan in plans.all {
+          code.instructions[address] is :call(site, target, positional_count)
+            and plan.key == Key { site, target, positional_count }
+            and holds_plan(steps, id, plan.form)
+        }
       }
     }
   }
@@ -299,7 +311,7 @@ inline fn enter(
 
   // Each parameter gets its value, and nothing of the caller's changes.
   claim if result is none
-      and (old plans).are_right(code, steps.starting_at)
+      and (old plans).are_right(code, steps.starting_at, heap.shapes)
       and code.sites.get(key.site) is some(site)
       and suits(site, key, spreads, old stack, old here.base) {
     code.functions.get(key.target) is some(callee)
@@ -307,6 +319,7 @@ inline fn enter(
         callee,
         values_of(site.operands, heap, old stack, old here.base),
         site.names,
+        heap.shapes,
         stack,
         here.base,
       )
@@ -324,17 +337,20 @@ inline fn enter(
   here = replay(plans, id, steps, base, edit stack)
 
   spec values = values_of(site.operands, heap, old stack, base)
-  prove if plans.are_right(code, steps.starting_at) and suits(site, key, spreads, old stack, base) {
-    has_parameters(code.functions[key.target], values, site.names, stack, here.base)
+  prove if plans.are_right(code, steps.starting_at, heap.shapes)
+      and suits(site, key, spreads, old stack, base) {
+    has_parameters(code.functions[key.target], values, site.names, heap.shapes, stack, here.base)
       and is_same_below(base + site.window - 1, old stack, stack)
   } by {
     if not spreads { plain_call_is_ready(site, heap, old stack, base) }
     replay_passes_the_arguments(
       plans.all[id].form,
       plans.constants,
+      heap.shapes,
       site,
       code.functions[key.target],
       values,
+      site.names,
       ready,
       stack,
       base,
@@ -512,8 +528,17 @@ inline fn items(cell: Cell, heap: ListHeap, stack: [Cell], base: Size) -> [Cell]
 }
 
 inline fn shape(cell: Cell, heap: ListHeap) -> ShapeId fails Problem {
-  if not cell.is_record() { fail Problem.wrong_kind(:record, cell.kind()) }
+  if cell.kind() != :record { fail Problem.wrong_kind(:record, cell.kind()) }
   heap.shape(cell)
+}
+
+inline fn fields(record: Cell, heap: ListHeap, stack: [Cell], base: Size) -> [Cell] {
+  if not record.is_named_rest() { return heap.fields(record) }
+  named_rest_values(heap.shapes.all[record.named_rest_shape()].size, stack, base)
+}
+
+inline fn named_rest_values(size: Size, stack: [Cell], base: Size) -> [Cell] {
+  stack[base - 1 - size..base - 1]
 }
 
 inline fn rest_items(rest: Cell, stack: [Cell], base: Size) -> [Cell] {

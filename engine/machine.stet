@@ -1,5 +1,5 @@
 // Owns a running program's memory, and does whatever the interpreter pauses for.
-import ./binding { Layout, bind }
+import ./binding { Layout, bind, collected }
 import ./cells { Cell, zero_cell }
 import ./code { Code, Position }
 import ./compiler { BuildError, compile }
@@ -9,7 +9,7 @@ import ./heap { ListHeap }
 import ./interpreter { execute }
 import ./layout { steps_for }
 import ./links { host_link }
-import ./plans { Plans, place_frame }
+import ./plans { Plans, named_rest_cell, place_frame }
 import ./shapes { RepeatedName }
 import ./steps { Steps, view_size }
 import ./syntax { Program }
@@ -44,7 +44,7 @@ pub type Machine {
   host_values: List<Value> = [],
 }
   // Every saved plan has the moves that its key calls for.
-  claim @plans.are_right(@code, @steps.starting_at)
+  claim @plans.are_right(@code, @steps.starting_at, @heap.shapes)
 
 pub fn Machine.new(program: Program, options: Options = Options {}) -> Machine fails BuildError {
   code = compile(program)
@@ -115,7 +115,8 @@ fn Machine.enter(edit self, id: FunctionId, positional: [Value], named: [(Str, V
     fail Problem.mismatch(@code.functions[id].name, mismatch)
   }
 
-  placement = place_frame(@code.functions[id], layout, u32(window))
+  left_over = collected(@code.functions[id].signature, layout.names)
+  placement = place_frame(@code.functions[id], layout, left_over.size, u32(window))
   @grow_stack(placement.stack_needed)
   if @heap.is_due() { @heap.collect(edit @stack, 0) }
   for at, value in positional { @stack[window + at] = @cell(value) }
@@ -134,6 +135,12 @@ fn Machine.enter(edit self, id: FunctionId, positional: [Value], named: [(Str, V
   }
 
   if callee.signature.has_rest { @stack[base + sources.size] = placement.rest_cell(layout) }
+  if callee.signature.has_named_rest {
+    for at, index in left_over { @stack[base - 1 - left_over.size + at] = @arguments[index] }
+    @stack[base + callee.signature.parameter_count() - 1] =
+      named_rest_cell(layout, left_over, edit @heap.shapes)
+  }
+
   @stack[base - 1] = host_link
   Position { address: callee.entry, base }
 }
@@ -170,7 +177,7 @@ fn Machine.resume(edit self, started: FunctionId, edit position: Position) -> St
       :needs_plan(key) => {
         // Spread lists can hold more items than a plan's offsets could count.
         @check_room(key.positional_count)
-        @plans.add(@code, @steps, key)
+        @plans.add(@code, @steps, key, edit @heap.shapes)
       }
       :needs_stack(size) => @grow_stack(size)
       :needs_heap(item_count) => {

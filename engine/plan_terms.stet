@@ -1,9 +1,9 @@
 // The terms that the claims on plans are written in. None of this is compiled.
 part of plans
 
-pub spec fn Plans.are_right(self, code: Code, starting_at: [StepId]) -> Bool {
+pub spec fn Plans.are_right(self, code: Code, starting_at: [StepId], shapes: Shapes) -> Bool {
   every plan in @all {
-    plan.form.is_right_for(plan.key, code, starting_at, @constants)
+    plan.form.is_right_for(plan.key, code, starting_at, @constants, shapes)
   }
 }
 
@@ -14,10 +14,11 @@ pub spec fn Form.is_right_for(
   code: Code,
   starting_at: [StepId],
   constants: Constants,
+  shapes: Shapes,
 ) -> Bool {
   site = code.sites.get(key.site) else return false
   callee = code.functions.get(key.target) else return false
-  @passes_arguments(constants, site, callee, key.positional_count)
+  @passes_arguments(constants, shapes, site, callee, key.positional_count, site.names)
     and @returns_results(site, callee)
     and match self {
       :short(plan, _) => starting_at.get(callee.entry) == plan.entry
@@ -31,29 +32,41 @@ pub spec fn Form.is_right_for(
     }
 }
 
-// The caller's registers are left alone, each parameter gets its value, and a rest parameter lists
-// the positional arguments that are left over.
+// The caller's registers are left alone, each parameter gets its value, a rest parameter lists the
+// positional arguments that are left over, and a named rest has the named ones.
 pub spec fn Form.passes_arguments(
   self,
   constants: Constants,
+  shapes: Shapes,
   site: Site,
   callee: Function,
   count: Int,
+  names: [Text],
 ) -> Bool {
   (frame, slots, limit) =
     (@frame_offset(), callee.signature.slots, callee.signature.positional_limit)
+  kept = collected_names(callee.signature, names)
   frame >= site.window
     and @stack_needed() >= frame + max(callee.frame_size, slots.size + 1)
+    and @stack_needed() >= frame + callee.signature.parameter_count()
     and (every register: Int {
       register >= site.window - 1 or @origin(constants, register) == :register(register)
     })
     and (every at in 0..slots.size {
-      parameter(site, callee, count, at) is not :scratch
-        and @origin(constants, frame + at) == parameter(site, callee, count, at)
+      parameter(site, callee, count, names, at) is not :scratch
+        and @origin(constants, frame + at) == parameter(site, callee, count, names, at)
     })
     and (not callee.signature.has_rest
       or (@origin(constants, frame + slots.size) is :constant(rest)
         and is_rest_for(rest, site, count, limit, frame)))
+    and (not callee.signature.has_named_rest
+      or (@origin(constants, frame + callee.signature.parameter_count() - 1) is :constant(rest)
+        and is_named_rest_for(rest, kept, shapes)))
+    and (every at, name in kept {
+      frame - 1 - kept.size >= site.window
+        and names.find(name) is some(index)
+        and @origin(constants, frame - 1 - kept.size + at) == argument(site, count, count + index)
+    })
     and every index in limit..count {
       site.window + index < frame - 1
         and @origin(constants, site.window + index) == argument(site, count, index)
@@ -210,37 +223,59 @@ pub spec fn argument(site: Site, count: Int, index: Int) -> Origin {
 
 // What a parameter has to get: the argument at its position, or the one with its name, or else its
 // default.
-pub spec fn parameter(site: Site, callee: Function, count: Int, at: Int) -> Origin {
+pub spec fn parameter(site: Site, callee: Function, count: Int, names: [Text], at: Int) -> Origin {
   slot = callee.signature.slots.get(at) else return :scratch
   if at < count and at < callee.signature.positional_limit { return argument(site, count, at) }
-  if site.names.find(slot.name) is some(index) { return argument(site, count, count + index) }
+  if names.find(slot.name) is some(index) { return argument(site, count, count + index) }
   if callee.defaults.get(at) is some(some(default)) { :constant(default) } else { :scratch }
 }
 
 // Whether the moves are those that the call needs.
-spec fn Transfer.is_for(self, site: Site, callee: Function, count: Int) -> Bool {
+spec fn Transfer.is_for(
+  self,
+  shapes: Shapes,
+  site: Site,
+  callee: Function,
+  count: Int,
+  names: [Text],
+) -> Bool {
+  kept = collected_names(callee.signature, names)
   (slots, limit) = (callee.signature.slots, callee.signature.positional_limit)
   @window == site.window
     and @stack_needed >= @frame_offset + max(callee.frame_size, slots.size + 1)
-    and @parameters.size == slots.size + Int(callee.signature.has_rest)
+    and @stack_needed >= @frame_offset + @parameters.size
+    and @parameters.size == callee.signature.parameter_count()
     and (every at, move in @parameters {
       move.0 == @frame_offset + at and move.1 is not :spread(_)
     })
     and (every at in 0..slots.size {
-      origin_of(@parameters[at].1) == parameter(site, callee, count, at)
+      origin_of(@parameters[at].1) == parameter(site, callee, count, names, at)
     })
     and (not callee.signature.has_rest
       or (@parameters[slots.size].1 is :constant(rest)
         and is_rest_for(rest, site, count, limit, @frame_offset)))
-    and (every item in @items { origin_of(item.1) == argument(site, count, item.0 - @window) })
+    and (not callee.signature.has_named_rest
+      or (@parameters[@parameters.size - 1].1 is :constant(rest)
+        and is_named_rest_for(rest, kept, shapes)))
+    and (every at, name in kept {
+      @frame_offset - 1 - kept.size >= @window
+        and names.find(name) is some(index)
+        and places(@items, @frame_offset - 1 - kept.size + at, argument(site, count, count + index))
+    })
     and every index in limit..count {
-      @window + index < @frame_offset - 1 and @places_item(site, count, index)
+      @window + index < @frame_offset - 1
+        and places(@items, @window + index, argument(site, count, index))
     }
 }
 
-spec fn Transfer.places_item(self, site: Site, count: Int, index: Int) -> Bool {
-  argument(site, count, index) == :register(site.window + index)
-    or any item in @items { item.0 == site.window + index }
+// Whether a register is given that value, or already has it and is left alone.
+spec fn places(items: [(Register, Operand)], register: Int, wanted: Origin) -> Bool {
+  (every item in items { item.0 != register or origin_of(item.1) == wanted })
+    and (wanted == :register(register) or any item in items { item.0 == register })
+}
+
+pub spec fn is_named_rest_for(rest: Cell, names: [Text], shapes: Shapes) -> Bool {
+  rest.is_named_rest() and shapes.all.get(rest.named_rest_shape()) is some(own) and own == names
 }
 
 // Whether a rest parameter's cell lists the window's registers from `limit` up to `count`.
@@ -252,14 +287,16 @@ pub spec fn is_rest_for(rest: Cell, site: Site, count: Int, limit: Int, frame_of
 
 spec fn Transfer.moves(self) -> [(Register, Operand)] { @parameters + @items }
 
-// It writes no register twice, and none of the caller's or the link's.
+// It writes no register twice, and none of the caller's or the link's. The items come from below
+// the frame, so the parameters can be written first.
 spec fn Transfer.is_sound(self) -> Bool {
   1 <= @window <= @frame_offset <= @spare
     and @moves().all_distinct(move => move.0)
     and (every move in @moves() { move.0 >= @window })
     and (every move in @parameters { move.0 >= @frame_offset })
     and every item in @items {
-      item.0 < @frame_offset - 1 and every move in @parameters { move.1 != :register(item.0) }
+      item.0 < @frame_offset - 1
+        and if item.1 is :register(from) { from < @frame_offset } else { true }
     }
 }
 
@@ -297,14 +334,17 @@ proof fn transfer_passes_arguments(
   transfer: Transfer,
   form: Form,
   constants: Constants,
+  shapes: Shapes,
   site: Site,
   callee: Function,
-  count: Size,
+  layout: Layout,
 ) {
   require transfer.is_sound(),
-    transfer.is_for(site, callee, count),
+    transfer.is_for(shapes, site, callee, layout.positional_count, layout.names),
     form.frame_offset() == transfer.frame_offset
   require form.stack_needed() == transfer.stack_needed
   require every register: Int { transfer.accepts(register, form.origin(constants, register)) }
-  claim form.passes_arguments(constants, site, callee, count)
+  claim form.passes_arguments(
+    constants, shapes, site, callee, layout.positional_count, layout.names,
+  )
 }

@@ -1,10 +1,11 @@
 // Works out the moves that a call needs, and remembers them.
-import ./binding { Layout, bind, fits, is_first, is_true_of }
+import ./binding { Layout, bind, collected, collected_names, fits, is_first, is_true_of }
 import ./cells { Cell }
 import ./code { Address, Code, Destination, Function, Key, Operand, Site }
 import ./faults { Problem }
 import ./links { destination_of, frame_offset_of, max_short_results, resume_of, short_link }
 import ./origins { Origin, origin_of }
+import ./shapes { Shapes }
 import ./short_plans {
   Constants, Gather, ShortPlan, StepId, discard, gather_for, gather_size, once_staged,
 }
@@ -46,7 +47,7 @@ pub data Entrance { shuffle: Shuffle<Cell>, frame_offset: Register, stack_needed
 // where its value is now.
 data Transfer {
   parameters: List<(Register, Operand)> = [],
-  // Those of a rest parameter's items that aren't in their place yet.
+  // Those of a rest parameter's items and a named rest's values that aren't in their place yet.
   items: List<(Register, Operand)> = [],
   window: Register,
   frame_offset: Register,
@@ -99,13 +100,15 @@ inline fn hint_place(key: Key, size: Size) -> Int {
 }
 
 // Makes and saves the plan for a key, unless it has one.
-pub fn Plans.add(edit self, code: Code, steps: Steps, key: Key) fails Problem {
+pub fn Plans.add(edit self, code: Code, steps: Steps, key: Key, edit shapes: Shapes) fails Problem {
   claim if succeeds {
     any plan in @all { plan.key == key }
   }
 
   claim @all.size >= old @all.size and every id, plan in old @all { identical(@all[id], plan) }
-  claim if (old self).are_right(code, steps.starting_at) { @are_right(code, steps.starting_at) }
+  claim if (old self).are_right(code, steps.starting_at, old shapes) {
+    @are_right(code, steps.starting_at, shapes)
+  }
 
   // A valid call is never refused, and a refused one saves no plan.
   claim if is_valid_call(code, key) { succeeds }
@@ -117,10 +120,10 @@ pub fn Plans.add(edit self, code: Code, steps: Steps, key: Key) fails Problem {
   claim if (old @all).any(plan => plan.key == key) { plan_call never called }
 
   if @ids.has(key) { return }
-  form = plan_call(code, steps, key, edit @constants)
+  form = plan_call(code, steps, key, edit @constants, edit shapes)
   prove every plan in @all {
-    if plan.form.is_right_for(plan.key, code, steps.starting_at, old @constants) {
-      plan.form.is_right_for(plan.key, code, steps.starting_at, @constants)
+    if plan.form.is_right_for(plan.key, code, steps.starting_at, old @constants, old shapes) {
+      plan.form.is_right_for(plan.key, code, steps.starting_at, @constants, shapes)
     }
   }
 
@@ -129,21 +132,32 @@ pub fn Plans.add(edit self, code: Code, steps: Steps, key: Key) fails Problem {
   if @hints.size < 2 * @all.size { @hints.grow_by(@hints.size, 0) }
 }
 
-fn plan_call(code: Code, steps: Steps, key: Key, edit constants: Constants) -> Form fails Problem {
+fn plan_call(
+  code: Code,
+  steps: Steps,
+  key: Key,
+  edit constants: Constants,
+  edit shapes: Shapes,
+) -> Form fails Problem {
   claim succeeds == is_valid_call(code, key)
   claim if fails Problem(problem) { is_first_problem(problem, code, key) }
-  claim if succeeds { result.is_right_for(key, code, steps.starting_at, constants) }
+  claim if succeeds {
+    result.is_right_for(key, code, steps.starting_at, constants, shapes)
+  }
+
   claim (old constants).saved().is_prefix_of(constants.saved())
   claim if fails { identical(constants, old constants) }
+  claim shapes.extends(old shapes)
 
   site = code.sites[key.site]
   callee = code.functions[key.target]
-  transfer = transfer_for(site, callee, key.positional_count)
+  layout = Layout { positional_count: key.positional_count, names: site.names }
+  transfer = transfer_for(site, callee, layout, edit shapes)
   results = plan_results(callee, site.destinations)
   (entry, resume) = (callee.entry, site.address + 1)
   (entry_step, resume_step) = (steps.starting_at[entry], steps.starting_at[resume])
   if shortened(transfer, results, entry_step, resume_step, edit constants) is some(form) {
-    proof transfer_passes_arguments(transfer, form, constants, site, callee, key.positional_count)
+    proof transfer_passes_arguments(transfer, form, constants, shapes, site, callee, layout)
     return form
   }
 
@@ -156,7 +170,7 @@ fn plan_call(code: Code, steps: Steps, key: Key, edit constants: Constants) -> F
     resume_step,
   }))
 
-  proof transfer_passes_arguments(transfer, form, constants, site, callee, key.positional_count)
+  proof transfer_passes_arguments(transfer, form, constants, shapes, site, callee, layout)
   form
 }
 
@@ -249,18 +263,24 @@ pub data Placement { frame_offset: Size, stack_needed: Size, rest_size: Size }
 
 // The callee's frame usually starts in the window, so an argument that was computed in its
 // parameter's position needs no move.
-pub fn place_frame(callee: Function, layout: Layout, window: Register) -> Placement {
-  // A rest parameter's items stay in the window. The frame then starts above all of the arguments,
-  // and a register for its link.
+pub fn place_frame(
+  callee: Function,
+  layout: Layout,
+  collected_count: Size,
+  window: Register,
+) -> Placement {
+  // A rest parameter's items stay in the window, and a named rest's values go to the end of it. The
+  // frame then starts above all of the arguments, and a register for its link.
   rest_size = max(layout.positional_count - callee.signature.positional_limit, 0)
-  frame_offset = if rest_size == 0 {
+  frame_offset = if rest_size == 0 and collected_count == 0 {
     Int(window)
   } else {
     window + layout.positional_count + layout.names.size + 1
   }
 
   // One more than the slots leaves a spare register for the moves.
-  size = max(callee.frame_size, callee.signature.slots.size + 1)
+  size =
+    max(callee.frame_size, max(callee.signature.slots.size + 1, callee.signature.parameter_count()))
   Placement { frame_offset, stack_needed: frame_offset + size, rest_size }
 }
 
@@ -268,31 +288,42 @@ pub fn Placement.rest_cell(self, layout: Layout) -> Cell {
   Cell.of_rest(if @rest_size == 0 { 0 } else { @rest_size + layout.names.size + 1 }, @rest_size)
 }
 
-fn transfer_for(site: Site, callee: Function, positional_count: Size) -> Transfer fails Problem {
-  spec call = Layout { positional_count, names: site.names }
+// `left_over` has the indexes of the names that it collects, in a call that has been bound.
+pub fn named_rest_cell(layout: Layout, left_over: [Size], edit shapes: Shapes) -> Cell {
+  claim shapes.extends(old shapes)
 
-  claim succeeds == fits(callee.signature, call)
-  claim if fails Problem(problem) { is_first_mismatch(problem, callee, call) }
+  names = left_over.map(index => layout.names[index])
+  Cell.of_named_rest(shapes.add(names) catch _ { panic("the binder refuses a repeated name") })
+}
+
+fn transfer_for(site: Site, callee: Function, layout: Layout, edit shapes: Shapes) -> Transfer
+    fails Problem {
+  claim succeeds == fits(callee.signature, layout)
+  claim if fails Problem(problem) { is_first_mismatch(problem, callee, layout) }
   claim if succeeds { result.is_sound() }
-  claim if succeeds { result.is_for(site, callee, positional_count) }
+  claim if succeeds {
+    result.is_for(shapes, site, callee, layout.positional_count, layout.names)
+  }
 
-  (signature, window) = (callee.signature, site.window)
-  layout = Layout { positional_count, names: site.names }
+  claim shapes.extends(old shapes)
+
+  (signature, window, positional_count) = (callee.signature, site.window, layout.positional_count)
   operands = spread_operands(site, positional_count)
   sources = bind(signature, layout) catch mismatch { fail Problem.mismatch(callee.name, mismatch) }
 
-  placement = place_frame(callee, layout, window)
+  left_over = collected(signature, layout.names)
+  placement = place_frame(callee, layout, left_over.size, window)
   frame_offset = u32(placement.frame_offset)
 
   // Every argument lies below the end of the parameters, so the register there is free until the
-  // fills, when a rest parameter takes it.
+  // fills, when a rest parameter or a named rest takes it.
   spare = frame_offset + u32(sources.size)
   var transfer = Transfer { window, frame_offset, spare, stack_needed: placement.stack_needed }
   for slot, source in sources {
     invariant transfer.parameters.size == slot
     invariant every at, move in transfer.parameters {
       move.0 == frame_offset + at
-        and origin_of(move.1) == parameter(site, callee, positional_count, at)
+        and origin_of(move.1) == parameter(site, callee, positional_count, layout.names, at)
     }
 
     operand: Operand = match source {
@@ -318,6 +349,18 @@ fn transfer_for(site: Site, callee: Function, positional_count: Size) -> Transfe
     }
 
     transfer.parameters.push((spare, :constant(placement.rest_cell(layout))))
+  }
+
+  if signature.has_named_rest {
+    first_value = frame_offset - 1 - u32(left_over.size)
+    for at, index in left_over {
+      (place, operand) =
+        (first_value + u32(at), operand_at(positional_count + index, window, operands))
+      if operand != :register(place) { transfer.items.push((place, operand)) }
+    }
+
+    cell = named_rest_cell(layout, left_over, edit shapes)
+    transfer.parameters.push((spare + u32(signature.has_rest), :constant(cell)))
   }
 
   transfer

@@ -14,7 +14,9 @@ fn shuffle_of(arguments: List<Argument>) -> Shuffle<Cell> {
     [:give([:call(:literal(:function("f")), arguments)])],
   )
   code = compile(program)
-  transfer_for(code.sites[0], code.functions[0], code.sites[0].positional_count).in_order().shuffle
+  var shapes = Shapes.new()
+  layout = Layout { positional_count: code.sites[0].positional_count, names: code.sites[0].names }
+  transfer_for(code.sites[0], code.functions[0], layout, edit shapes).in_order().shuffle
 }
 
 fn computed() -> Expression { :size(:variable("x")) }

@@ -48,22 +48,22 @@ pub data ShortPlan {
   parameters: Gather,
 }
 
-// `view` starts at the caller's link. `items` brings a rest parameter's items together.
+// `view` starts at the caller's link. `items` brings a rest parameter's items and a named rest's
+// values together. It goes second, since it may overwrite an argument that a parameter takes.
 pub inline fn ShortPlan.replay(self, items: Gather?, constants: Constants, edit view: [Cell]) {
   claim never allocates
   claim every at, cell in view { @origin(items, constants, at - 1).gives(cell, old view, 1) }
 
   constants.stage(@first_constant, edit view[1..])
-  if items is some(gather) { gather.replay(edit view[1..]) }
   @parameters.replay(edit view[1..])
+  if items is some(gather) { gather.replay(edit view[1..]) }
   view[@parameters.to] = @link
 }
 
 pub spec fn ShortPlan.origin(self, items: Gather?, constants: Constants, register: Int) -> Origin {
   if register == @parameters.to - 1 { return :constant(@link) }
-  gathered = @parameters.source_of(register)
-  from = if items is some(gather) { gather.source_of(gathered) } else { gathered }
-  once_staged(from, constants.saved(), @first_constant)
+  gathered = if items is some(gather) { gather.source_of(register) } else { register }
+  once_staged(@parameters.source_of(gathered), constants.saved(), @first_constant)
 }
 
 // What a register holds once the constants from `first` on have been staged.

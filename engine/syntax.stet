@@ -31,12 +31,13 @@ pub type Pick = at(Size) | named(Text)
 pub data Receiver { variable: Text, pick: Pick, default: Value? = none }
 
 // A rest parameter is a list of the positional arguments that are left over, so the parameters
-// after it can only be given by name.
-pub type Parameter = required(Text) | optional(Text, Value) | rest(Text)
+// after it can only be given by name. A named rest is a record of the named arguments that are left
+// over, and has to be last.
+pub type Parameter = required(Text) | optional(Text, Value) | rest(Text) | named_rest(Text)
 
 internal fn Parameter.label(self) -> Str {
   match self {
-    :required(name) | :optional(name, _) | :rest(name) => name
+    :required(name) | :optional(name, _) | :rest(name) | :named_rest(name) => name
   }
 }
 

@@ -1,5 +1,6 @@
 import namedcalls {
-  Expression, Machine, Program, Statement, Parameter, Value, add, give, int, multiply, variable,
+  Expression, Machine, Program, Statement, Parameter, Value, add, give, int, list, multiply,
+  variable,
 }
 
 pub fn ints(numbers: [Int]) -> List<Value> { numbers.map(number => Value.int(number)) }
@@ -41,4 +42,14 @@ pub fn digit_functions() -> Program {
 // A record of numbers.
 pub fn numbers(fields: [(Str, Int)]) -> Value {
   :record(fields.map(((name, number)) => (copy name, Value.int(number))))
+}
+
+// show(a, ...more, b = 0, **names) gives [a, more, b, names].
+pub fn define_show(edit program: Program) {
+  program.define(
+    "show",
+    [:required("a"), :rest("more"), :optional("b", :int(0)), :named_rest("names")],
+    ["all"],
+    [give([list(["a", "more", "b", "names"].map(name => variable(name)))])],
+  )
 }

@@ -103,7 +103,7 @@ pub fn host_results(function: Function, given: [Value]) -> List<Value> {
 
 fn name_of(parameter: Parameter) -> Str {
   match parameter {
-    :required(name) | :optional(name, _) | :rest(name) => name
+    :required(name) | :optional(name, _) | :rest(name) | :named_rest(name) => name
   }
 }
 
@@ -120,19 +120,27 @@ fn bound(parameters: [Parameter], positional: [Value], named: [(Text, Value)]) -
         variables[name] = :list(copy positional[used..])
         used = positional.size
       }
+      :named_rest(_) => {}
     }
   }
 
   if used < positional.size { fail Mismatch.too_many(positional.size, used) }
+  var collected = List<(Text, Value)>()
   for (name, value) in named {
     is_known =
       parameters.any(each => (each is :required(known) | :optional(known, _)) and known == name)
-    if not is_known { fail Mismatch.unknown(name) }
-    if variables.has(name) { fail Mismatch.repeated(name) }
-    variables[name] = value
+    if is_known {
+      if variables.has(name) { fail Mismatch.repeated(name) }
+      variables[name] = value
+    } else {
+      if parameters.last() is not some(:named_rest(_)) { fail Mismatch.unknown(name) }
+      if collected.any(field => field.0 == name) { fail Mismatch.repeated(name) }
+      collected.push((name, value))
+    }
   }
 
   for parameter in parameters {
+    if parameter is :named_rest(name) { variables[name] = :record(collected) }
     if parameter is :required(name) and not variables.has(name) { fail Mismatch.missing(name) }
     if parameter is :optional(name, default) and not variables.has(name) {
       variables[name] = default

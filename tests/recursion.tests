@@ -73,6 +73,7 @@ fn Generator.call(edit self, depth: Int, choices: [Function]) -> (Expression, Li
 
         by_position = false
       }
+      :named_rest(_) => panic("these functions have none")
       :required(name) | :optional(name, _) => {
         value = @expression(if @one_in(target.parameters.size) { depth } else { 0 })
         if by_position {
