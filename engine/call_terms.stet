@@ -1,13 +1,14 @@
 // The terms that the claims on running a call are written in. None of this is compiled.
 import ./binding { collected_names }
 import ./cells { Cell, zero_cell }
-import ./code { Code, Function, Key, Operand, Position, Site }
+import ./code { Code, Function, Key, Operand, Position, Site, only_spread }
 import ./heap { ListHeap }
 import ./links { long_link }
-import ./plans { Form, Plans, argument, is_named_rest_for, parameter }
-import ./shapes { Shapes }
-import ./short_plans { Constants, gather_size }
-import ./shuffle { Register }
+import ./plans {
+  Form, Plans, argument, is_named_rest_for, is_short, names_for, origin_among, parameter,
+}
+import ./shapes { ShapeId, Shapes }
+import ./short_plans { Constants }
 import ./values { PlanId }
 
 // Whether the instruction at a position is a call, with this site, target and layout.
@@ -19,17 +20,18 @@ pub spec fn is_call_with(
   here: Position,
 ) -> Bool {
   match code.instructions.get(here.address) {
-    some(:call(site, target, count)) =>
-      key.site == site and key.target == target and key.positional_count == count
+    some(:call(site, target, count)) => key == Key { site, target, positional_count: count }
     some(:call_value(site, callee, count)) => key.site == site
       and is_target(key, stack, here.base + callee)
       and key.positional_count == count
+      and key.records == 0
     some(:call_spreading(id, callee)) => key.site == id
       and is_target(key, stack, here.base + callee)
       and code.sites.get(id) is some(site)
-      and spreads_only_lists(site.operands, stack, here.base)
-      and key.positional_count + site.names.size
-        == values_of(site.operands, heap, stack, here.base).size
+      and spreads_only_lists(site.positional(), stack, here.base)
+      and spreads_only_records(site.named(), heap, stack, here.base)
+      and key.positional_count == values_of(site.positional(), heap, stack, here.base).size
+      and stands_for_records(key.records, site, heap, stack, here.base)
     else => false
   }
 }
@@ -46,7 +48,73 @@ pub spec fn spreads_only_lists(operands: [Operand], stack: [Cell], base: Int) ->
   }
 }
 
-// A call's arguments, with each list that it spreads replaced by its items.
+pub spec fn spreads_only_records(
+  operands: [Operand],
+  heap: ListHeap,
+  stack: [Cell],
+  base: Int,
+) -> Bool {
+  every operand in operands {
+    if operand is :spread(record) {
+      stack.get(base + record) is some(cell)
+        and (cell.is_record() or cell.is_named_rest())
+        and items_of(cell, heap, stack, base).size == heap.names_of(cell).size
+    }
+  }
+}
+
+// Whether a key's `records` is the one for the records that the site is about to spread.
+pub spec fn stands_for_records(
+  records: Int,
+  site: Site,
+  heap: ListHeap,
+  stack: [Cell],
+  base: Int,
+) -> Bool {
+  if site.record_count == 0 { return records == 0 }
+  if only_spread(site.named()) is some((_, from)) {
+    return records == shape_from(:spread(from), heap, stack, base)
+  }
+
+  heap.shapes.sequences.get(records) is some(sequence)
+    and are_shapes_of(sequence, site.named(), heap, stack, base)
+}
+
+pub spec fn are_shapes_of(
+  shapes: [ShapeId],
+  operands: [Operand],
+  heap: ListHeap,
+  stack: [Cell],
+  base: Int,
+) -> Bool {
+  shapes.size == operands.size
+    and every at, shape in shapes { shape == shape_from(operands[at], heap, stack, base) }
+}
+
+pub spec fn shape_from(operand: Operand, heap: ListHeap, stack: [Cell], base: Int) -> Int {
+  if operand is :spread(record) {
+    heap.shape_of(stack.get(base + record) else zero_cell)
+  } else {
+    0
+  }
+}
+
+// The names of a site's first `count` named operands, with each record replaced by its own names.
+pub spec fn names_given(
+  site: Site,
+  count: Int,
+  heap: ListHeap,
+  stack: [Cell],
+  base: Int,
+) -> [Text] {
+  if not (0 < count <= site.names.size) { return [] }
+  earlier = names_given(site, count - 1, heap, stack, base)
+  if site.names[count - 1] is some(name) { return earlier + [name] }
+  :spread(record) = site.named()[count - 1] else return earlier
+  earlier + heap.names_of(stack.get(base + record) else zero_cell)
+}
+
+// A call's arguments, with each list or record that it spreads replaced by what it holds.
 pub spec fn values_of(operands: [Operand], heap: ListHeap, stack: [Cell], base: Int) -> [Cell] {
   last = operands.last() else return []
   values_of(operands[..operands.size - 1], heap, stack, base) + values_from(last, heap, stack, base)
@@ -60,14 +128,22 @@ pub spec fn values_from(operand: Operand, heap: ListHeap, stack: [Cell], base: I
   }
 }
 
-pub spec fn items_of(list: Cell, heap: ListHeap, stack: [Cell], base: Int) -> [Cell] {
-  if not list.is_rest() { return heap.items_of(list) }
-  first = base - list.rest_distance()
-  if 0 <= first <= stack.size - list.rest_size() {
-    stack[first..first + list.rest_size()]
-  } else {
-    []
+// A list's items, or a record's values.
+pub spec fn items_of(cell: Cell, heap: ListHeap, stack: [Cell], base: Int) -> [Cell] {
+  if cell.is_record() { return heap.fields_of(cell) }
+  if cell.is_named_rest() {
+    return part_of(stack, base - 1 - heap.names_of(cell).size, heap.names_of(cell).size)
   }
+
+  if cell.is_rest() {
+    part_of(stack, base - cell.rest_distance(), cell.rest_size())
+  } else {
+    heap.items_of(cell)
+  }
+}
+
+spec fn part_of(stack: [Cell], first: Int, size: Int) -> [Cell] {
+  if 0 <= first <= first + size <= stack.size { stack[first..first + size] } else { [] }
 }
 
 // What the proof of a call takes from the compiler on trust: that the instruction describes its
@@ -89,19 +165,20 @@ pub spec fn has_rests_below(operands: [Operand], stack: [Cell], base: Int) -> Bo
 }
 
 // The callee's frame, which starts at `frame`, has what a call with these values has to give it.
-// The named values are last.
+// Each of the `named` ones has the name at the same position.
 pub spec fn has_parameters(
   callee: Function,
   values: [Cell],
+  named: [Cell],
   names: [Text],
   shapes: Shapes,
   stack: [Cell],
   frame: Int,
 ) -> Bool {
   (slots, limit) = (callee.signature.slots, callee.signature.positional_limit)
-  (count, kept) = (values.size - names.size, collected_names(callee.signature, names))
+  (count, kept) = (values.size, collected_names(callee.signature, names))
   (every at in 0..slots.size {
-    value_for(at, callee, values, names) is some(value) and stack.get(frame + at) == value
+    value_for(at, callee, values, named, names) is some(value) and stack.get(frame + at) == value
   })
     and (not callee.signature.has_rest
       or (stack.get(frame + slots.size) is some(rest)
@@ -115,16 +192,21 @@ pub spec fn has_parameters(
         and is_named_rest_for(rest, kept, shapes)))
     and every at, name in kept {
       names.find(name) is some(index)
-        and values.get(count + index) is some(value)
+        and named.get(index) is some(value)
         and stack.get(frame - 1 - kept.size + at) == value
     }
 }
 
-spec fn value_for(at: Int, callee: Function, values: [Cell], names: [Text]) -> Cell? {
-  count = values.size - names.size
-  if at < count and at < callee.signature.positional_limit { return values.get(at) }
+spec fn value_for(
+  at: Int,
+  callee: Function,
+  values: [Cell],
+  named: [Cell],
+  names: [Text],
+) -> Cell? {
+  if at < values.size and at < callee.signature.positional_limit { return values.get(at) }
   if names.find((try callee.signature.slots.get(at)).name) is some(index) {
-    return values.get(count + index)
+    return named.get(index)
   }
 
   try callee.defaults.get(at)
@@ -139,10 +221,13 @@ pub spec fn has_items(stack: [Cell], first: Int, items: [Cell]) -> Bool {
 }
 
 // Each value is where the site's plan expects it.
-pub spec fn is_ready(site: Site, values: [Cell], stack: [Cell], base: Int) -> Bool {
-  every index, value in values {
-    argument(site, values.size - site.names.size, index).gives(value, stack, base)
-  }
+pub spec fn is_ready(site: Site, values: [Cell], named: [Cell], stack: [Cell], base: Int) -> Bool {
+  (every index, value in values {
+    argument(site, values.size, named.size, index).gives(value, stack, base)
+  })
+    and every index, value in named {
+      argument(site, values.size, named.size, values.size + index).gives(value, stack, base)
+    }
 }
 
 pub spec fn is_replay_of(
@@ -180,53 +265,128 @@ pub proof fn replay_passes_the_arguments(
   site: Site,
   callee: Function,
   values: [Cell],
+  named: [Cell],
   names: [Text],
   before: [Cell],
   after: [Cell],
   base: Size,
 ) {
-  spec count = values.size - names.size
+  require named.size == names.size,
+    form.passes_arguments(constants, shapes, site, callee, values.size, names)
+  require is_ready(site, values, named, before, base),
+    is_replay_of(form, constants, before, after, base)
 
-  require count >= 0, form.passes_arguments(constants, shapes, site, callee, count, names)
-  require is_ready(site, values, before, base), is_replay_of(form, constants, before, after, base)
-
-  claim has_parameters(callee, values, names, shapes, after, base + form.frame_offset())
+  claim has_parameters(callee, values, named, names, shapes, after, base + form.frame_offset())
   claim is_same_below(base + site.window - 1, before, after)
+}
+
+// A call's key stands for the names that it gives, and each of them has a value.
+pub proof fn key_has_the_names(
+  key: Key,
+  site: Site,
+  count: Size,
+  heap: ListHeap,
+  stack: [Cell],
+  base: Int,
+) {
+  require count <= site.names.size, spreads_only_records(site.named(), heap, stack, base)
+  require stands_for_records(key.records, site, heap, stack, base)
+
+  spec given = names_given(site, count, heap, stack, base)
+  claim if names_for(key, site, heap.shapes, count) is some(names) { names == given }
+  claim given.size == values_of(site.named()[..count], heap, stack, base).size
+
+  if count > 0 { key_has_the_names(key, site, count - 1, heap, stack, base) }
 }
 
 // A call that spreads nothing has nothing to do before its plan is replayed.
 pub proof fn plain_call_is_ready(site: Site, heap: ListHeap, stack: [Cell], base: Size) {
+  spec values = values_of(site.positional(), heap, stack, base)
+  spec named = values_of(site.named(), heap, stack, base)
+
   require not site.operands.any(operand => operand is :spread(_))
   require base + site.window + site.operands.size <= stack.size
-  claim values_of(site.operands, heap, stack, base).size == site.operands.size
-  claim is_ready(site, values_of(site.operands, heap, stack, base), stack, base)
 
-  plain_values(site.operands, heap, stack, base)
+  claim values.size == site.positional_count and site.record_count == 0
+  claim is_ready(site, values, named, stack, base)
+
+  plain_values(site.positional(), heap, stack, base)
+  plain_values(site.named(), heap, stack, base)
 }
 
-// A call that spreads one short list only has to copy its items to the window.
-pub proof fn one_list_is_ready(
+// A call that spreads at most one short list and one short record only has to copy what they hold
+// to the window.
+pub proof fn short_spreads_are_ready(
   site: Site,
-  at: Size,
-  list: Register,
   heap: ListHeap,
   before: [Cell],
   after: [Cell],
   base: Size,
 ) {
-  spec items = values_from(:spread(list), heap, before, base)
-  spec values = values_of(site.operands, heap, before, base)
+  spec values = values_of(site.positional(), heap, before, base)
+  spec named = values_of(site.named(), heap, before, base)
+  spec window = base + site.window
 
-  require site.only_spread() == (at, list),
-    items.size <= gather_size,
-    base + site.window <= before.size
-  require is_same_below(base + site.window, before, after)
-  require has_items(after, base + site.window + at, items)
+  require site.operands.any(operand => operand is :spread(_))
+  require is_short(site.positional(), values.size), is_short(site.named(), named.size)
+  require window <= before.size, is_same_below(window, before, after)
+  require has_spread(site.positional(), heap, before, after, base, site.window)
+  require has_spread(site.named(), heap, before, after, base, site.window + values.size)
 
-  claim values.size == site.operands.size - 1 + items.size
-  claim is_ready(site, values, after, base)
+  claim is_ready(site, values, named, after, base)
 
-  values_around(site.operands, at, heap, before, base)
+  short_spread_is_ready(site.positional(), heap, before, after, base, site.window, site.window)
+  short_spread_is_ready(
+    site.named(),
+    heap,
+    before,
+    after,
+    base,
+    site.window,
+    site.window + values.size,
+  )
+}
+
+// If just one of the operands is a spread, what it holds is in their part of the window, which
+// starts at `first`.
+pub spec fn has_spread(
+  operands: [Operand],
+  heap: ListHeap,
+  before: [Cell],
+  after: [Cell],
+  base: Int,
+  first: Int,
+) -> Bool {
+  (at, from) = only_spread(operands) else return true
+  has_items(after, base + first + at, values_from(:spread(from), heap, before, base))
+}
+
+proof fn short_spread_is_ready(
+  operands: [Operand],
+  heap: ListHeap,
+  before: [Cell],
+  after: [Cell],
+  base: Size,
+  window: Int,
+  first: Int,
+) {
+  spec values = values_of(operands, heap, before, base)
+
+  require is_short(operands, values.size), has_spread(operands, heap, before, after, base, first)
+  require base + window <= before.size, is_same_below(base + window, before, after)
+  require every operand in operands {
+    if operand is :register(from) { from < window }
+  }
+
+  claim every index, value in values {
+    origin_among(operands, values.size, first, index).gives(value, after, base)
+  }
+
+  if only_spread(operands) is some((at, _)) {
+    values_around(operands, at, heap, before, base)
+  } else {
+    plain_values(operands, heap, before, base)
+  }
 }
 
 proof fn plain_values(operands: [Operand], heap: ListHeap, stack: [Cell], base: Int) {
@@ -265,4 +425,19 @@ pub proof fn values_around(
 
   spec earlier = operands[..operands.size - 1]
   if at < earlier.size { values_around(earlier, at, heap, stack, base) }
+}
+
+pub proof fn values_in_turn(
+  first: [Operand],
+  second: [Operand],
+  heap: ListHeap,
+  stack: [Cell],
+  base: Int,
+) {
+  claim values_of(first + second, heap, stack, base)
+    == values_of(first, heap, stack, base) + values_of(second, heap, stack, base)
+
+  if second.size > 0 {
+    values_in_turn(first, second[..second.size - 1], heap, stack, base)
+  }
 }

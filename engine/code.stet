@@ -5,7 +5,7 @@ import ./heap { ListHeap }
 import ./shapes { ShapeId }
 import ./shuffle { Register }
 import ./syntax { Pick }
-import ./values { FunctionId }
+import ./values { FunctionId, Kind }
 
 // The instruction to run next, and where its frame starts on the stack.
 pub data Position { address: Address, base: Size }
@@ -64,18 +64,26 @@ pub data Site {
   window: Register,
   // A spread list counts as one here.
   positional_count: Size,
-  names: List<Text>,
+  // A spread record has a none here.
+  names: List<Text?>,
+  record_count: Size,
   // In the window's order.
   operands: List<Operand>,
+  // What each spread has to be, in written order.
+  spreads: List<(Register, Kind)>,
   destinations: List<Destination>,
 }
   // The proofs about plans rely on these.
   where window >= 1 and operands.size == positional_count + names.size,
     are_in_place(operands, window),
+    every at, name in names {
+      (name is none) == (operands[positional_count + at] is :spread(_))
+    },
+    record_count == operands[positional_count..].count(operand => operand is :spread(_)),
     every destination in destinations { destination.to < window - 1 },
     destinations.size < 2 or Set.of(destinations.map(each => each.to)).size == destinations.size
 
-// Each operand is below the link, or if no list is spread, it may be in its own part of the window.
+// Each operand is below the link, or if nothing is spread, it may be in its own part of the window.
 fn are_in_place(operands: [Operand], window: Register) -> Bool {
   spreads = operands.any(operand => operand is :spread(_))
   every at, operand in operands {
@@ -87,29 +95,40 @@ fn are_in_place(operands: [Operand], window: Register) -> Bool {
   }
 }
 
-// If the site spreads exactly one list, returns its position among the arguments, and its register.
-pub fn Site.only_spread(self) -> (Size, Register)? {
-  claim (result is not none) == (@operands.count(operand => operand is :spread(_)) == 1)
-  claim if result is some((position, list)) {
-    @operands.get(position) == :spread(list)
-      and every at, operand in @operands { at == position or operand is not :spread(_) }
+pub inline fn Site.positional(self) -> [Operand] { @operands[..@positional_count] }
+pub inline fn Site.named(self) -> [Operand] { @operands[@positional_count..] }
+
+// If exactly one of the operands is a spread, returns its position among them, and its register.
+pub fn only_spread(operands: [Operand]) -> (Size, Register)? {
+  claim (result is not none) == (operands.count(operand => operand is :spread(_)) == 1)
+  claim if result is some((position, from)) {
+    operands.get(position) == :spread(from)
+      and every at, operand in operands { at == position or operand is not :spread(_) }
   }
 
-  if @operands.count(operand => operand is :spread(_)) != 1 { return none }
-  for at, operand in @operands {
-    if operand is :spread(list) { return (at, list) }
+  if operands.count(operand => operand is :spread(_)) != 1 { return none }
+  for at, operand in operands {
+    if operand is :spread(from) { return (at, from) }
   }
 
   none
 }
 
 // Where an argument is when its call is made. A variable or a constant takes no instruction to
-// pass, since the plan fetches it. If a site spreads a list, all its operands are below the link,
-// and they're copied to the window before the plan is replayed.
+// pass, since the plan fetches it. If a site spreads anything, all its operands are below the link,
+// and they're copied to the window before the plan is replayed. A spread is of a list among the
+// positional operands, and of a record among the named ones.
 pub type Operand = register(Register) | constant(Cell) | spread(Register)
 
-// All that a plan depends on. A site's names never change, so the count completes the layout.
-pub data Key { site: SiteId, target: FunctionId, positional_count: Size }
+// All that a plan depends on. A site's own names never change, so the last two complete the layout.
+pub data Key {
+  site: SiteId,
+  target: FunctionId,
+  positional_count: Size,
+  // If the site spreads one record, this is its shape. With more, it's the id of a sequence that
+  // has a shape for each named operand, which is 0 unless that's a record.
+  records: u32 = 0,
+}
 
 // The register is below the site's link, so it's never part of the callee's frame.
 pub data Destination { to: Register, pick: Pick, default: Cell? = none }

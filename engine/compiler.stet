@@ -12,7 +12,7 @@ import ./shuffle { Register }
 import ./syntax {
   Argument, Definition, Expression, Operator, Parameter, Program, Receiver, Statement,
 }
-import ./values { Value }
+import ./values { Kind, Value }
 
 pub type Flaw =
   | repeated_name(Text)
@@ -350,7 +350,7 @@ fn Compiler.call(
 // The arguments are evaluated in written order, whatever their order in the window.
 fn Compiler.site(edit self, arguments: [Argument], take destinations: List<Destination>) -> SiteId
     fails Flaw {
-  // A window that lists are spread into has no fixed size, so it's above the arguments.
+  // A window that anything is spread into has no fixed size, so it's above the arguments.
   lowest = @reserve(1 + arguments.size)
   (first, window) = if has_spread(arguments) {
     (lowest, @frame.next_register)
@@ -359,11 +359,22 @@ fn Compiler.site(edit self, arguments: [Argument], take destinations: List<Desti
   }
 
   positional_count = count_positional(arguments)
-  var positional = List<Operand>(), named = List<Operand>(), names = List<Text>()
+  var positional = List<Operand>(), named = List<Operand>(), names = List<Text?>()
+  var spreads = List<(Register, Kind)>()
   for argument in arguments {
     match argument {
       :positional(value) => positional.push(@argument(value, first + u32(positional.size)))
-      :spread(list) => positional.push(:spread(@spread_list(list, first + u32(positional.size))))
+      :spread(list) => {
+        register = @spread(list, first + u32(positional.size))
+        positional.push(:spread(register))
+        spreads.push((register, :list))
+      }
+      :spread_record(record) => {
+        register = @spread(record, first + u32(positional_count + named.size))
+        named.push(:spread(register))
+        names.push(none)
+        spreads.push((register, :record))
+      }
       :named(name, value) => {
         named.push(@argument(value, first + u32(positional_count + named.size)))
         names.push(name)
@@ -378,8 +389,10 @@ fn Compiler.site(edit self, arguments: [Argument], take destinations: List<Desti
     address: @here(),
     window,
     positional_count,
+    record_count: names.count(name => name is none),
     names,
     operands,
+    spreads,
     destinations,
   })
 
@@ -396,18 +409,20 @@ fn Compiler.argument(edit self, value: Expression, place: Register) -> Operand f
   :register(place)
 }
 
-fn Compiler.spread_list(edit self, list: Expression, place: Register) -> Register fails Flaw {
-  if list is :variable(_) { return @read_operand(list) }
+fn Compiler.spread(edit self, value: Expression, place: Register) -> Register fails Flaw {
+  if value is :variable(_) { return @read_operand(value) }
 
-  @evaluate(list, place)
+  @evaluate(value, place)
   place
 }
 
 fn count_positional(arguments: [Argument]) -> Size {
-  arguments.count(argument => argument is not :named(_, _))
+  arguments.count(argument => argument is :positional(_) | :spread(_))
 }
 
-fn has_spread(arguments: [Argument]) -> Bool { arguments.any(argument => argument is :spread(_)) }
+fn has_spread(arguments: [Argument]) -> Bool {
+  arguments.any(argument => argument is :spread(_) | :spread_record(_))
+}
 
 // Evaluates into consecutive new registers, and returns the first. Variables are copied last, where
 // the copies can be joined to the instruction that reads them.

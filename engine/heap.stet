@@ -36,13 +36,31 @@ pub spec fn ListHeap.items_of(self, list: Cell) -> [Cell] {
 
 // The record may be a named rest's.
 pub inline fn ListHeap.shape(self, record: Cell) -> ShapeId {
+  claim result == @shape_of(record)
+
   if record.is_named_rest() { return record.named_rest_shape() }
   u32(@cells[record.place() + 1].small_int())
 }
 
 // A record's values, in the order of its names.
 pub inline fn ListHeap.fields(self, record: Cell) -> [Cell] {
+  claim result == @fields_of(record) and result.size == @names_of(record).size
+
   @cells[record.place() + 2..][..@shapes.all[@shape(record)].size]
+}
+
+pub spec fn ListHeap.shape_of(self, record: Cell) -> Int {
+  if record.is_named_rest() { return record.named_rest_shape() }
+  (@cells.get(record.place() + 1) else zero_cell).small_int()
+}
+
+pub spec fn ListHeap.names_of(self, record: Cell) -> [Text] {
+  @shapes.all.get(@shape_of(record)) else []
+}
+
+pub spec fn ListHeap.fields_of(self, record: Cell) -> [Cell] {
+  (first, size) = (record.place() + 2, @names_of(record).size)
+  if size <= @cells.size - first { @cells[first..first + size] } else { [] }
 }
 
 pub fn ListHeap.large_int(self, cell: Cell) -> Int {

@@ -1,21 +1,22 @@
 // The machine's inner loop. It never allocates: when it needs something, it pauses, and the machine
 // deals with that and starts it again.
 import ./call_terms {
-  has_entered, has_parameters, has_rests_below, is_ready, is_same_below, one_list_is_ready,
-  plain_call_is_ready, replay_passes_the_arguments, suits, values_around, values_from, is_call_with,
-  items_of, spreads_only_lists, values_of,
+  are_shapes_of, has_entered, has_parameters, has_rests_below, is_call_with, is_ready,
+  is_same_below, items_of, key_has_the_names, names_given, plain_call_is_ready,
+  replay_passes_the_arguments, shape_from, short_spreads_are_ready, spreads_only_lists,
+  spreads_only_records, suits, values_around, values_from, values_in_turn, values_of,
 }
 import ./cells { Cell, false_cell, true_cell }
-import ./code { Address, Code, Key, Position, Site }
+import ./code { Address, Code, Key, Operand, Position, Site, only_spread }
 import ./faults { Problem }
 import ./heap { ListHeap, large_int_size, record_size }
 import ./links {
   destination_of, frame_offset_of, host_link, long_link, max_short_results, plan_of, resume_of,
 }
-import ./plans { Form, Plans }
+import ./plans { Form, Plans, is_short }
 import ./returns { return_by_link, return_by_plan }
 import ./shapes { ShapeId, Shapes }
-import ./short_plans { StepId, gather_size }
+import ./short_plans { StepId }
 import ./shuffle { Register }
 import ./stepper { Cursor, run_steps }
 import ./steps { Step, Steps, no_step, settled_plan, stored, view_size }
@@ -29,27 +30,41 @@ pub type Pause =
   // The machine makes this a Problem, since copying the name allocates.
   | no_field(name: u32)
   | needs_plan(Key)
+  // The first `size` of `spread_shapes` aren't a known sequence, so the call can't have a plan yet.
+  | needs_sequence(size: Size)
   | needs_stack(Size)
   | needs_heap(item_count: Size)
   | ask_host(FunctionId, first_value: Size, count: Size)
 
 // Runs until it has to pause, and leaves `position` at the instruction that paused.
+// `spread_shapes` is scratch space, with room for the named operands of any site that has a record.
 pub fn execute(
   code: Code,
   edit steps: Steps,
   edit heap: ListHeap,
   edit plans: Plans,
   edit stack: [Cell],
+  edit spread_shapes: [ShapeId],
   edit position: Position,
 ) -> Pause {
   claim never allocates
   claim plans.is_same_as(old plans) and steps.starting_at == old steps.starting_at
 
+  claim identical(heap.shapes, old heap.shapes)
+
   // A call that has a plan, and room on the stack, never pauses.
   claim is_needed(result, code, heap, plans, stack, position)
 
   var here = position
-  pause = run_from(edit here, code, edit steps, edit heap, edit plans, edit stack) catch problem {
+  pause = run_from(
+    edit here,
+    code,
+    edit steps,
+    edit heap,
+    edit plans,
+    edit stack,
+    edit spread_shapes,
+  ) catch problem {
     :failed(problem)
   }
 
@@ -84,7 +99,9 @@ inline fn run_from(
   edit heap: ListHeap,
   edit plans: Plans,
   edit stack: [Cell],
+  edit spread_shapes: [ShapeId],
 ) -> Pause fails Problem {
+  claim identical(heap.shapes, old heap.shapes)
   claim plans.is_same_as(old plans) and steps.starting_at == old steps.starting_at
   claim if succeeds { is_needed(result, code, heap, plans, stack, here) }
   claim if fails {
@@ -237,7 +254,22 @@ inline fn run_from(
       :call_spreading(site_id, callee) => {
         target = function(stack[base + callee])
         site = code.sites[site_id]
-        key = Key { site: site_id, target, positional_count: spread_count(site, heap, stack, base) }
+        positional_count = spread_count(site.positional(), heap, stack, base)
+          else fail wrong_spread(site, stack, base)
+        var key = Key { site: site_id, target, positional_count }
+        if site.record_count > 0 {
+          edit shapes = spread_shapes[..site.names.size]
+          if not read_shapes(site.named(), heap, stack, base, edit shapes) {
+            fail wrong_spread(site, stack, base)
+          }
+
+          key.records = if only_spread(site.named()) is some((at, _)) {
+            shapes[at]
+          } else {
+            heap.shapes.find_sequence(shapes) else return :needs_sequence(shapes.size)
+          }
+        }
+
         pause = enter(key, code, steps, heap, edit plans, edit stack, edit here, spreads: true)
         if pause is some(reason) { return reason }
         continue
@@ -290,8 +322,8 @@ spec fn holds_plan(steps: [Step], id: Int, form: Form) -> Bool {
   }
 }
 
-// Starts a call by replaying its plan, or says what's needed first. Its lists are only spread once
-// the stack is known to have room for them.
+// Starts a call by replaying its plan, or says what's needed first. Its lists and records are only
+// spread once the stack is known to have room for them.
 inline fn enter(
   key: Key,
   code: Code,
@@ -317,8 +349,9 @@ inline fn enter(
     code.functions.get(key.target) is some(callee)
       and has_parameters(
         callee,
-        values_of(site.operands, heap, old stack, old here.base),
-        site.names,
+        values_of(site.positional(), heap, old stack, old here.base),
+        values_of(site.named(), heap, old stack, old here.base),
+        names_given(site, site.names.size, heap, old stack, old here.base),
         heap.shapes,
         stack,
         here.base,
@@ -336,13 +369,16 @@ inline fn enter(
   spec ready = stack
   here = replay(plans, id, steps, base, edit stack)
 
-  spec values = values_of(site.operands, heap, old stack, base)
+  spec values = values_of(site.positional(), heap, old stack, base)
+  spec named = values_of(site.named(), heap, old stack, base)
+  spec names = names_given(site, site.names.size, heap, old stack, base)
   prove if plans.are_right(code, steps.starting_at, heap.shapes)
       and suits(site, key, spreads, old stack, base) {
-    has_parameters(code.functions[key.target], values, site.names, heap.shapes, stack, here.base)
+    has_parameters(code.functions[key.target], values, named, names, heap.shapes, stack, here.base)
       and is_same_below(base + site.window - 1, old stack, stack)
   } by {
     if not spreads { plain_call_is_ready(site, heap, old stack, base) }
+    key_has_the_names(key, site, site.names.size, heap, old stack, base)
     replay_passes_the_arguments(
       plans.all[id].form,
       plans.constants,
@@ -350,7 +386,8 @@ inline fn enter(
       site,
       code.functions[key.target],
       values,
-      site.names,
+      named,
+      names,
       ready,
       stack,
       base,
@@ -406,38 +443,70 @@ inline fn leave(
   Position { address: steps.origins[resume_of(link)], base: caller }
 }
 
-// How many positional arguments a site has once its lists are spread.
-inline fn spread_count(site: Site, heap: ListHeap, stack: [Cell], base: Size) -> Size
-    fails Problem {
-  claim succeeds == spreads_only_lists(site.operands, stack, base)
-  claim if succeeds {
-    result + site.names.size == values_of(site.operands, heap, stack, base).size
-  }
+// How many arguments the positional operands make, or none if a spread isn't of a list.
+inline fn spread_count(operands: [Operand], heap: ListHeap, stack: [Cell], base: Size) -> Size? {
+  claim (result is not none) == spreads_only_lists(operands, stack, base)
+  claim if result is some(count) { count == values_of(operands, heap, stack, base).size }
 
-  var count = site.positional_count
-  for done, operand in site.operands {
-    invariant count
-      == site.positional_count - done + values_of(site.operands[..done], heap, stack, base).size
+  var count = operands.size
+  for done, operand in operands {
+    invariant count == operands.size - done + values_of(operands[..done], heap, stack, base).size
 
     if operand is :spread(list) {
-      count += items(stack[base + list], heap, stack, base).size - 1
+      count += (items(stack[base + list], heap, stack, base) catch _ { return none }).size - 1
     }
   }
 
   count
 }
 
-// Copies a site's arguments to its window, with each list that it spreads replaced by its items.
+// Writes a shape for each of the named operands. Returns false if a spread isn't of a record.
+inline fn read_shapes(
+  operands: [Operand],
+  heap: ListHeap,
+  stack: [Cell],
+  base: Size,
+  edit shapes: [ShapeId],
+) -> Bool {
+  require shapes.size == operands.size
+  claim result == spreads_only_records(operands, heap, stack, base)
+  claim if result { are_shapes_of(shapes, operands, heap, stack, base) }
+
+  for done, operand in operands {
+    invariant spreads_only_records(operands[..done], heap, stack, base)
+    invariant every at in 0..done { shapes[at] == shape_from(operands[at], heap, stack, base) }
+
+    shapes[done] = 0
+    if operand is :spread(record) {
+      shapes[done] = shape(stack[base + record], heap) catch _ { return false }
+    }
+  }
+
+  true
+}
+
+// The problem with the first spread that's of the wrong kind.
+fn wrong_spread(site: Site, stack: [Cell], base: Size) -> Problem {
+  for (from, expected) in site.spreads {
+    found = stack[base + from].kind()
+    if found != expected { return :wrong_kind(expected, found) }
+  }
+
+  panic("a spread is of the wrong kind")
+}
+
+// Copies a site's arguments to its window, with each list or record that it spreads replaced by
+// what it holds.
 inline fn spread(site: Site, heap: ListHeap, edit stack: [Cell], base: Size) {
   spec window = base + site.window
+  spec values = values_of(site.positional(), heap, old stack, base)
+  spec named = values_of(site.named(), heap, old stack, base)
   spec is_usual = site.operands.any(operand => operand is :spread(_))
     and has_rests_below(site.operands, old stack, base)
     and window <= stack.size
 
   claim is_same_below(window, old stack, stack)
-  claim if is_usual {
-    is_ready(site, values_of(site.operands, heap, old stack, base), stack, base)
-  }
+  claim if is_usual { is_ready(site, values, named, stack, base) }
 
   var to: Size = base + site.window
   for done, operand in site.operands {
@@ -446,26 +515,27 @@ inline fn spread(site: Site, heap: ListHeap, edit stack: [Cell], base: Size) {
     invariant to >= window and is_same_below(window, old stack, stack)
     invariant if is_usual { to <= stack.size and stack[window..to] == earlier }
 
-    spec values = values_from(operand, heap, old stack, base)
+    spec held = values_from(operand, heap, old stack, base)
     match operand {
       :register(from) => put(stack[base + from], edit stack, edit to)
       :constant(value) => put(value, edit stack, edit to)
-      :spread(list) => {
-        cell = stack[base + list]
-        if cell.is_rest() {
-          for at in 0..cell.rest_size() {
+      :spread(from) => {
+        cell = stack[base + from]
+        if cell.is_rest() or cell.is_named_rest() {
+          (first, size) = place_on_stack(cell, heap, base)
+          for at in 0..size {
             invariant to >= window and is_same_below(window, old stack, stack)
             invariant if is_usual {
-              to <= stack.size and stack[window..to] == earlier + values[..at]
+              to <= stack.size and stack[window..to] == earlier + held[..at]
             }
 
-            put(stack[base - cell.rest_distance() + at], edit stack, edit to)
+            put(stack[first + at], edit stack, edit to)
           }
         } else {
-          for at, item in heap.items(cell) {
+          for at, item in if cell.is_record() { heap.fields(cell) } else { heap.items(cell) } {
             invariant to >= window and is_same_below(window, old stack, stack)
             invariant if is_usual {
-              to <= stack.size and stack[window..to] == earlier + values[..at]
+              to <= stack.size and stack[window..to] == earlier + held[..at]
             }
 
             put(item, edit stack, edit to)
@@ -475,15 +545,27 @@ inline fn spread(site: Site, heap: ListHeap, edit stack: [Cell], base: Size) {
     }
   }
 
-  spec all = values_of(site.operands, heap, old stack, base)
-  prove if is_usual { is_ready(site, all, stack, base) } by {
-    if site.only_spread() is some((at, list)) {
-      values_around(site.operands, at, heap, old stack, base)
-      if values_from(:spread(list), heap, old stack, base).size <= gather_size {
-        one_list_is_ready(site, at, list, heap, old stack, stack, base)
+  prove if is_usual { is_ready(site, values, named, stack, base) } by {
+    values_in_turn(site.positional(), site.named(), heap, old stack, base)
+    if is_short(site.positional(), values.size) and is_short(site.named(), named.size) {
+      if only_spread(site.positional()) is some((at, _)) {
+        values_around(site.positional(), at, heap, old stack, base)
       }
+
+      if only_spread(site.named()) is some((at, _)) {
+        values_around(site.named(), at, heap, old stack, base)
+      }
+
+      short_spreads_are_ready(site, heap, old stack, stack, base)
     }
   }
+}
+
+// Where a rest parameter's items or a named rest's values start, and how many there are.
+inline fn place_on_stack(rest: Cell, heap: ListHeap, base: Size) -> (Int, Size) {
+  if rest.is_rest() { return (base - rest.rest_distance(), rest.rest_size()) }
+  size = heap.shapes.all[rest.named_rest_shape()].size
+  (base - 1 - size, size)
 }
 
 inline fn put(cell: Cell, edit stack: [Cell], edit to: Size) {

@@ -10,7 +10,7 @@ import ./interpreter { execute }
 import ./layout { steps_for }
 import ./links { host_link }
 import ./plans { Plans, named_rest_cell, place_frame }
-import ./shapes { RepeatedName }
+import ./shapes { RepeatedName, ShapeId }
 import ./steps { Steps, view_size }
 import ./syntax { Program }
 import ./values { FunctionId, Value, items_in }
@@ -39,6 +39,8 @@ pub type Machine {
   heap: ListHeap,
   // No frame reaches into its last `view_size` registers.
   stack: List<Cell> = [],
+  // Where the interpreter lists the shapes of the records that a call spreads.
+  spread_shapes: List<ShapeId>,
   // These two are only kept so that their memory can be used again.
   arguments: List<Cell> = [],
   host_values: List<Value> = [],
@@ -48,7 +50,16 @@ pub type Machine {
 
 pub fn Machine.new(program: Program, options: Options = Options {}) -> Machine fails BuildError {
   code = compile(program)
-  Machine { steps: steps_for(code), plans: Plans.new(), heap: code.constant_lists, code, options }
+  most_names =
+    code.sites.filter_map(site => if site.record_count > 0 { site.names.size } else { none }).max()
+  Machine {
+    steps: steps_for(code),
+    plans: Plans.new(),
+    heap: code.constant_lists,
+    spread_shapes: List.filled(most_names else 0, 0),
+    code,
+    options,
+  }
 }
 
 // How many bindings have been worked out and saved.
@@ -161,7 +172,15 @@ fn Machine.resume(edit self, started: FunctionId, edit position: Position) -> St
   // It's used once, for either the results or a host function's parameters.
   var allowance = Allowance { max_nesting: @options.max_nesting, max_items: @options.max_items }
   loop {
-    match execute(@code, edit @steps, edit @heap, edit @plans, edit @stack, edit position) {
+    match execute(
+      @code,
+      edit @steps,
+      edit @heap,
+      edit @plans,
+      edit @stack,
+      edit @spread_shapes,
+      edit position,
+    ) {
       :finished(first) => {
         results = @stack[position.base + first..][..@code.functions[started].results.size]
         return :finished(results.map(cell => @value(cell, edit allowance)))
@@ -179,6 +198,7 @@ fn Machine.resume(edit self, started: FunctionId, edit position: Position) -> St
         @check_room(key.positional_count)
         @plans.add(@code, @steps, key, edit @heap.shapes)
       }
+      :needs_sequence(size) => @heap.shapes.add_sequence(@spread_shapes[..size])
       :needs_stack(size) => @grow_stack(size)
       :needs_heap(item_count) => {
         frame_end = position.base + @code.function_at(position.address).frame_size

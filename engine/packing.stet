@@ -123,6 +123,10 @@ fn Packed.arguments(edit self, arguments: [Argument], level: Size) fails TooDeep
         @number(2)
         @expression(list, level)
       }
+      :spread_record(record) => {
+        @number(3)
+        @expression(record, level)
+      }
     }
   }
 }
@@ -250,7 +254,8 @@ fn Reader.arguments(edit self) -> List<Argument> {
   List.filled_by(@number(), _ => match @number() {
     0 => Argument.positional(@expression())
     1 => :named(@text(), @expression())
-    else => :spread(@expression())
+    2 => :spread(@expression())
+    else => :spread_record(@expression())
   })
 }
 

@@ -1,6 +1,6 @@
 // Joins a function's instructions into steps.
 import ./cells { Cell }
-import ./code { Address, Code, Instruction, SiteId }
+import ./code { Address, Code, Instruction, SiteId, only_spread }
 import ./formulas { Addend, Division, DivisorId, Formula, Modulus, Near, Term }
 import ./links { max_short_results }
 import ./short_plans { gather_size }
@@ -127,14 +127,16 @@ fn Joiner.spreading(edit self, id: SiteId, callee: Near) -> Step? {
         | :call_spreading_to(own, _, list, first_item, others))
       and own == id
       and (old @code).sites.get(id) is some(site)
-      and site.only_spread() is some((position, register))
+      and site.record_count == 0
+      and only_spread(site.positional()) is some((position, register))
       and list == register
       and first_item == site.window + position
       and others + 1 == site.positional_count
   }
 
   site = @code.sites[id]
-  (position, list) = try site.only_spread()
+  if site.record_count > 0 { return none }
+  (position, list) = try only_spread(site.positional())
   first_item = try u8.of(site.window + position)
   other_count = u8(site.positional_count - 1)
   if @last_constant(callee) is some(cell) and cell.is_function() {

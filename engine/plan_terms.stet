@@ -18,7 +18,8 @@ pub spec fn Form.is_right_for(
 ) -> Bool {
   site = code.sites.get(key.site) else return false
   callee = code.functions.get(key.target) else return false
-  @passes_arguments(constants, shapes, site, callee, key.positional_count, site.names)
+  names = names_for(key, site, shapes, site.names.size) else return false
+  @passes_arguments(constants, shapes, site, callee, key.positional_count, names)
     and @returns_results(site, callee)
     and match self {
       :short(plan, _) => starting_at.get(callee.entry) == plan.entry
@@ -65,11 +66,12 @@ pub spec fn Form.passes_arguments(
     and (every at, name in kept {
       frame - 1 - kept.size >= site.window
         and names.find(name) is some(index)
-        and @origin(constants, frame - 1 - kept.size + at) == argument(site, count, count + index)
+        and @origin(constants, frame - 1 - kept.size + at)
+          == argument(site, count, names.size, count + index)
     })
     and every index in limit..count {
       site.window + index < frame - 1
-        and @origin(constants, site.window + index) == argument(site, count, index)
+        and @origin(constants, site.window + index) == argument(site, count, names.size, index)
     }
 }
 
@@ -159,18 +161,32 @@ pub spec fn picked(destination: Destination, callee: Function) -> Int? {
   }
 }
 
-pub spec fn is_valid_call(code: Code, key: Key) -> Bool {
+// The names that a key stands for, as far as the site's first `count` named operands.
+pub spec fn names_for(key: Key, site: Site, shapes: Shapes, count: Int) -> [Text]? {
+  if count <= 0 { return some([]) }
+  earlier = try names_for(key, site, shapes, count - 1)
+  if (try site.names.get(count - 1)) is some(name) { return earlier + [name] }
+  if site.record_count == 1 { return earlier + (try shapes.all.get(key.records)) }
+  earlier + (try shapes.all.get(try (try shapes.sequences.get(key.records)).get(count - 1)))
+}
+
+pub spec fn is_layout_for(call: Layout, key: Key, code: Code, shapes: Shapes) -> Bool {
+  site = code.sites.get(key.site) else return false
+  names = names_for(key, site, shapes, site.names.size) else return false
+  call.positional_count == key.positional_count and call.names == names
+}
+
+pub spec fn is_valid_call(code: Code, key: Key, call: Layout) -> Bool {
   site = code.sites.get(key.site) else return false
   callee = code.functions.get(key.target) else return false
-  fits(callee.signature, Layout { positional_count: key.positional_count, names: site.names })
+  fits(callee.signature, call)
     and every destination in site.destinations { can_fill(destination, callee) }
 }
 
 // A problem with the arguments comes before a missing result.
-pub spec fn is_first_problem(problem: Problem, code: Code, key: Key) -> Bool {
+pub spec fn is_first_problem(problem: Problem, code: Code, key: Key, call: Layout) -> Bool {
   site = code.sites.get(key.site) else return false
   callee = code.functions.get(key.target) else return false
-  call = Layout { positional_count: key.positional_count, names: site.names }
   if fits(callee.signature, call) { return is_first_missing(problem, callee, site.destinations) }
   is_first_mismatch(problem, callee, call)
 }
@@ -197,36 +213,61 @@ spec fn can_fill(destination: Destination, callee: Function) -> Bool {
 }
 
 // Where a call's argument is when its plan is replayed. The `count` positional ones come first,
-// and then the named ones. A list's items have been copied to the window by then, and so has every
-// other argument, unless there's just one short list.
-pub spec fn argument(site: Site, count: Int, index: Int) -> Origin {
+// and then the named ones. What's spread has been copied to the window by then, and so has every
+// other argument, unless there's at most one list and one record, and they're short.
+pub spec fn argument(site: Site, count: Int, name_count: Int, index: Int) -> Origin {
   claim result is not :scratch
   claim if result is :register(from) { from < site.window - 1 or from == site.window + index }
 
-  var written = index
-  if site.operands.any(operand => operand is :spread(_)) {
-    (at, _) = site.only_spread() else return :register(site.window + index)
-    item_count = count - site.positional_count + 1
-    if not (0 <= item_count <= gather_size) or at <= index < at + item_count {
-      return :register(site.window + index)
+  if not site.operands.any(operand => operand is :spread(_)) {
+    return if site.operands.get(index) is some(operand) {
+      origin_of(operand)
+    } else {
+      :register(site.window + index)
     }
-
-    if index >= at { written = index - item_count + 1 }
   }
 
-  if site.operands.get(written) is some(operand) {
-    origin_of(operand)
-  } else {
-    :register(site.window + index)
+  if not is_short(site.positional(), count) or not is_short(site.named(), name_count) {
+    return :register(site.window + index)
   }
+
+  if index < count {
+    return origin_among(site.positional(), count, site.window, index)
+  }
+
+  origin_among(site.named(), name_count, site.window + count, index - count)
+}
+
+// Whether these operands make `count` arguments with no spread, or with just a short one.
+pub spec fn is_short(operands: [Operand], count: Int) -> Bool {
+  if not operands.any(operand => operand is :spread(_)) { return count == operands.size }
+  only_spread(operands) is not none and 0 <= count - operands.size + 1 <= gather_size
+}
+
+// Where one of those arguments is, if their part of the window starts at `first`.
+pub spec fn origin_among(operands: [Operand], count: Int, first: Int, index: Int) -> Origin {
+  var written = index
+  if only_spread(operands) is some((at, _)) and index >= at {
+    item_count = count - operands.size + 1
+    if index < at + item_count { return :register(first + index) }
+    written = index - item_count + 1
+  }
+
+  if operands.get(written) is some(operand) { origin_of(operand) } else { :register(first + index) }
 }
 
 // What a parameter has to get: the argument at its position, or the one with its name, or else its
 // default.
 pub spec fn parameter(site: Site, callee: Function, count: Int, names: [Text], at: Int) -> Origin {
   slot = callee.signature.slots.get(at) else return :scratch
-  if at < count and at < callee.signature.positional_limit { return argument(site, count, at) }
-  if names.find(slot.name) is some(index) { return argument(site, count, count + index) }
+  if at < count and at < callee.signature.positional_limit {
+    return argument(site, count, names.size, at)
+  }
+
+  if names.find(slot.name) is some(index) {
+    return argument(site, count, names.size, count + index)
+  }
+
   if callee.defaults.get(at) is some(some(default)) { :constant(default) } else { :scratch }
 }
 
@@ -260,11 +301,15 @@ spec fn Transfer.is_for(
     and (every at, name in kept {
       @frame_offset - 1 - kept.size >= @window
         and names.find(name) is some(index)
-        and places(@items, @frame_offset - 1 - kept.size + at, argument(site, count, count + index))
+        and places(
+          @items,
+          @frame_offset - 1 - kept.size + at,
+          argument(site, count, names.size, count + index),
+        )
     })
     and every index in limit..count {
       @window + index < @frame_offset - 1
-        and places(@items, @window + index, argument(site, count, index))
+        and places(@items, @window + index, argument(site, count, names.size, index))
     }
 }
 

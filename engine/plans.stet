@@ -1,7 +1,7 @@
 // Works out the moves that a call needs, and remembers them.
 import ./binding { Layout, bind, collected, collected_names, fits, is_first, is_true_of }
 import ./cells { Cell }
-import ./code { Address, Code, Destination, Function, Key, Operand, Site }
+import ./code { Address, Code, Destination, Function, Key, Operand, Site, only_spread }
 import ./faults { Problem }
 import ./links { destination_of, frame_offset_of, max_short_results, resume_of, short_link }
 import ./origins { Origin, origin_of }
@@ -95,7 +95,7 @@ pub spec fn Plans.is_same_as(self, other: Plans) -> Bool {
 
 // The size is a power of two. A site's plans for one target are side by side.
 inline fn hint_place(key: Key, size: Size) -> Int {
-  hash = (u64(key.site) << 32 | key.target) *% 0x9e37_79b9_7f4a_7c15
+  hash = ((u64(key.site) << 32 | key.target) ^ u64(key.records) << 16) *% 0x9e37_79b9_7f4a_7c15
   (Int(hash >> 32) + Int(key.target) + key.positional_count) & (size - 1)
 }
 
@@ -111,16 +111,22 @@ pub fn Plans.add(edit self, code: Code, steps: Steps, key: Key, edit shapes: Sha
   }
 
   // A valid call is never refused, and a refused one saves no plan.
-  claim if is_valid_call(code, key) { succeeds }
+  claim every call: Layout {
+    if is_layout_for(call, key, code, old shapes) and is_valid_call(code, key, call) { succeeds }
+  }
+
   claim if fails Problem(problem) {
-    is_first_problem(problem, code, key) and identical(@all, old @all)
+    identical(@all, old @all) and any call: Layout {
+      is_layout_for(call, key, code, old shapes) and is_first_problem(problem, code, key, call)
+    }
   }
 
   // A binding is only worked out once.
   claim if (old @all).any(plan => plan.key == key) { plan_call never called }
 
   if @ids.has(key) { return }
-  form = plan_call(code, steps, key, edit @constants, edit shapes)
+  layout = layout_for(key, code, shapes)
+  form = plan_call(code, steps, key, layout, edit @constants, edit shapes)
   prove every plan in @all {
     if plan.form.is_right_for(plan.key, code, steps.starting_at, old @constants, old shapes) {
       plan.form.is_right_for(plan.key, code, steps.starting_at, @constants, shapes)
@@ -132,15 +138,37 @@ pub fn Plans.add(edit self, code: Code, steps: Steps, key: Key, edit shapes: Sha
   if @hints.size < 2 * @all.size { @hints.grow_by(@hints.size, 0) }
 }
 
+// Puts each spread record's names in its place among the site's own.
+fn layout_for(key: Key, code: Code, shapes: Shapes) -> Layout {
+  claim is_layout_for(result, key, code, shapes)
+
+  site = code.sites[key.site]
+  var names = List<Text>()
+  for at, written in site.names {
+    invariant names_for(key, site, shapes, at) is some(earlier) and earlier == names
+
+    if written is some(name) {
+      names.push(name)
+    } else {
+      shape = if site.record_count == 1 { key.records } else { shapes.sequences[key.records][at] }
+      names.extend(shapes.all[shape])
+    }
+  }
+
+  Layout { positional_count: key.positional_count, names }
+}
+
 fn plan_call(
   code: Code,
   steps: Steps,
   key: Key,
+  layout: Layout,
   edit constants: Constants,
   edit shapes: Shapes,
 ) -> Form fails Problem {
-  claim succeeds == is_valid_call(code, key)
-  claim if fails Problem(problem) { is_first_problem(problem, code, key) }
+  proved require is_layout_for(layout, key, code, shapes)
+  claim succeeds == is_valid_call(code, key, layout)
+  claim if fails Problem(problem) { is_first_problem(problem, code, key, layout) }
   claim if succeeds {
     result.is_right_for(key, code, steps.starting_at, constants, shapes)
   }
@@ -151,7 +179,6 @@ fn plan_call(
 
   site = code.sites[key.site]
   callee = code.functions[key.target]
-  layout = Layout { positional_count: key.positional_count, names: site.names }
   transfer = transfer_for(site, callee, layout, edit shapes)
   results = plan_results(callee, site.destinations)
   (entry, resume) = (callee.entry, site.address + 1)
@@ -174,27 +201,48 @@ fn plan_call(
   form
 }
 
-// Returns where each argument is once the site's lists have been spread, or nothing if they're all
-// in the window. A step only copies a list's items there, and leaves the rest for the plan to
-// fetch.
-fn spread_operands(site: Site, positional_count: Size) -> List<Operand> {
+// Returns where each argument is once the site's lists and records have been spread, or nothing if
+// they're all in the window. A step only copies a list's items and a record's values there, and
+// leaves the rest for the plan to fetch.
+fn spread_operands(site: Site, layout: Layout) -> List<Operand> {
   claim every index, operand in result {
-    origin_of(operand) == argument(site, positional_count, index)
+    origin_of(operand) == argument(site, layout.positional_count, layout.names.size, index)
   }
 
   claim if result.is_empty() {
     every index: Size {
-      argument(site, positional_count, index) == :register(site.window + index)
+      argument(site, layout.positional_count, layout.names.size, index)
+        == :register(site.window + index)
     }
   }
 
   if not site.operands.any(operand => operand is :spread(_)) { return site.operands }
-  (at, _) = site.only_spread() else return []
-  item_count = positional_count - site.positional_count + 1
-  if item_count > gather_size { return [] }
+  count = layout.positional_count
+  positional = expanded(site.positional(), count, site.window) else return []
+  named = expanded(site.named(), layout.names.size, site.window + u32(count)) else return []
+  positional + named
+}
 
-  items = List.filled_by(item_count, index => Operand.register(site.window + u32(at + index)))
-  site.operands[..at].list() + items + site.operands[at + 1..].list()
+// Does that for the `count` positional or named arguments, whose part of the window is from `first`
+// on. Returns none if a step couldn't spread them.
+fn expanded(operands: [Operand], count: Size, first: Register) -> List<Operand>? {
+  claim (result is not none) == is_short(operands, count)
+  claim if result is some(all) {
+    all.size == count and every index, operand in all {
+      origin_of(operand) == origin_among(operands, count, first, index)
+    }
+  }
+
+  if not operands.any(operand => operand is :spread(_)) {
+    return if count == operands.size { operands.list() } else { none }
+  }
+
+  (at, _) = try only_spread(operands)
+  item_count = count - operands.size + 1
+  if item_count > gather_size { return none }
+
+  items = List.filled_by(item_count, index => Operand.register(first + u32(at + index)))
+  operands[..at].list() + items + operands[at + 1..].list()
 }
 
 fn shortened(
@@ -308,7 +356,7 @@ fn transfer_for(site: Site, callee: Function, layout: Layout, edit shapes: Shape
   claim shapes.extends(old shapes)
 
   (signature, window, positional_count) = (callee.signature, site.window, layout.positional_count)
-  operands = spread_operands(site, positional_count)
+  operands = spread_operands(site, layout)
   sources = bind(signature, layout) catch mismatch { fail Problem.mismatch(callee.name, mismatch) }
 
   left_over = collected(signature, layout.names)
@@ -341,7 +389,8 @@ fn transfer_for(site: Site, callee: Function, layout: Layout, edit shapes: Shape
       invariant transfer.items.all_distinct(item => item.0)
       invariant every item in transfer.items {
         window + first_item <= item.0 < window + min(index, positional_count)
-          and origin_of(item.1) == argument(site, positional_count, item.0 - window)
+          and origin_of(item.1)
+            == argument(site, positional_count, layout.names.size, item.0 - window)
       }
 
       place = window + u32(index)

@@ -15,7 +15,8 @@ fn shuffle_of(arguments: List<Argument>) -> Shuffle<Cell> {
   )
   code = compile(program)
   var shapes = Shapes.new()
-  layout = Layout { positional_count: code.sites[0].positional_count, names: code.sites[0].names }
+  key = Key { site: 0, target: 0, positional_count: code.sites[0].positional_count }
+  layout = layout_for(key, code, shapes)
   transfer_for(code.sites[0], code.functions[0], layout, edit shapes).in_order().shuffle
 }
 

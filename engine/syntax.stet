@@ -15,7 +15,12 @@ pub type Expression =
   | field(Expression, Text)
   | has_field(Expression, Text)
 
-pub type Argument = positional(Expression) | named(Text, Expression) | spread(Expression)
+// `spread` passes a list's items by position, and `spread_record` a record's fields by name.
+pub type Argument =
+  | positional(Expression)
+  | named(Text, Expression)
+  | spread(Expression)
+  | spread_record(Expression)
 
 pub type Statement =
   | assign(Text, Expression)

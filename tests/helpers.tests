@@ -1,6 +1,6 @@
 import namedcalls {
-  Expression, Machine, Program, Statement, Parameter, Value, add, give, int, list, multiply,
-  variable,
+  Expression, Machine, Program, Statement, Parameter, Value, add, call, function, give, int, list,
+  multiply, subtract, variable,
 }
 
 pub fn ints(numbers: [Int]) -> List<Value> { numbers.map(number => Value.int(number)) }
@@ -52,4 +52,34 @@ pub fn define_show(edit program: Program) {
     ["all"],
     [give([list(["a", "more", "b", "names"].map(name => variable(name)))])],
   )
+}
+
+// Has `show`, the host's note(v), and these:
+//
+//     minus(a, b = 1) gives a - b
+//     traced(f, ...args, **names) gives f(...args, **names)
+//     apply(r) gives minus(**r)
+pub fn wrappers() -> Program {
+  var program = Program.new()
+  define_show(edit program)
+  program.declare_host("note", [:required("v")], ["v"])
+  program.define(
+    "minus",
+    [:required("a"), :optional("b", :int(1))],
+    ["difference"],
+    [give([subtract(variable("a"), variable("b"))])],
+  )
+  program.define(
+    "traced",
+    [:required("f"), :rest("args"), :named_rest("names")],
+    ["result"],
+    [give([call(variable("f"), [:spread(variable("args")), :spread_record(variable("names"))])])],
+  )
+  program.define(
+    "apply",
+    [:required("r")],
+    ["result"],
+    [give([call(function("minus"), [:spread_record(variable("r"))])])],
+  )
+  program
 }

@@ -62,7 +62,8 @@ fn Model.invoke(
   var values = List<Value>()
   for argument in arguments {
     match argument {
-      :positional(value) | :named(_, value) | :spread(value) => values.push(@evaluate(scope, value))
+      :positional(value) | :named(_, value) | :spread(value) | :spread_record(value) =>
+        values.push(@evaluate(scope, value))
     }
   }
 
@@ -73,6 +74,8 @@ fn Model.invoke(
       :positional(_) => positional.push(values[at])
       :named(label, _) => named.push((label, values[at]))
       :spread(_) => positional.extend(items(values[at]) catch problem { fail scope.fault(problem) })
+      :spread_record(_) =>
+        named.extend(fields(values[at]) catch problem { fail scope.fault(problem) })
     }
   }
 

@@ -58,17 +58,18 @@ test "a chain can have 9,998 whens" {
 
 // Between them, these three have every place where one part of a program can hold another. Each
 // says how many levels deeper it puts what it holds.
-table Wrapper | levels: Size {
-  left        | 1
-  right       | 1
-  listed      | 2
-  sized       | 2
-  callee      | 2
-  positional  | 1
-  named       | 1
-  spread      | 2
-  recorded    | 2
-  asked       | 4
+table Wrapper   | levels: Size {
+  left          | 1
+  right         | 1
+  listed        | 2
+  sized         | 2
+  callee        | 2
+  positional    | 1
+  named         | 1
+  spread        | 2
+  recorded      | 2
+  asked         | 4
+  spread_record | 2
 }
 
 table Holder      | levels: Size {
@@ -80,6 +81,7 @@ table Holder      | levels: Size {
   received        | 1
   received_named  | 1
   received_spread | 2
+  received_record | 2
 }
 
 // Each of these adds one level.
@@ -96,6 +98,7 @@ fn Wrapper.around(self, take inner: Expression) -> Expression {
     :positional => call(function("id"), [:positional(inner)])
     :named => call(function("id"), [:named("a", inner)])
     :spread => call(function("id"), [:spread(list([inner]))])
+    :spread_record => call(function("id"), [:spread_record(record([("a", inner)]))])
     :recorded => field(record([("a", inner)]), "a")
     :asked => size(list([has_field(record([("a", inner)]), "a")]))
   }
@@ -115,6 +118,7 @@ fn Holder.around(self, take inner: Expression) -> List<Statement> {
     :received_callee => giving_result(id_at(inner), :positional(int(1)))
     :received => giving_result(function("id"), :positional(inner))
     :received_named => giving_result(function("id"), :named("a", inner))
+    :received_record => giving_result(function("id"), :spread_record(record([("a", inner)])))
     :received_spread => giving_result(function("id"), :spread(list([inner])))
   }
 }

@@ -1,0 +1,128 @@
+import namedcalls {
+  Argument, Expression, Machine, Value, call, function, give, int, list, literal, record, variable,
+}
+import ./helpers { ints, machine_with_main, numbers, wrappers }
+
+fn given(take value: Expression) -> Argument { :positional(value) }
+fn named(name: Str, number: Int) -> Argument { :named(name, int(number)) }
+fn spread(fields: [(Str, Int)]) -> Argument { :spread_record(literal(numbers(fields))) }
+
+fn outcome(edit machine: Machine, name: Str, positional: [Value] = []) -> Text {
+  machine.run(name, positional)[0].text() catch fault { fault.text() }
+}
+
+// The second run uses the plans that the first one saved.
+fn calling(name: Str, arguments: List<Argument>) -> Text {
+  var machine = machine_with_main(wrappers(), [give([call(function(name), arguments)])])
+  first = outcome(edit machine, "main")
+  expect outcome(edit machine, "main") == first
+  first
+}
+
+test "a wrapper passes on named arguments" {
+  (minus, nine) = (given(function("minus")), given(int(9)))
+  expect calling("traced", [minus, nine, named("b", 2)]) == "7"
+  expect calling("traced", [given(function("traced")), minus, nine, named("b", 2)]) == "7"
+  expect calling("traced", [minus, named("b", 2), named("a", 5)]) == "3"
+  expect calling("traced", [minus, given(int(5))]) == "4"
+  expect calling("traced", [minus, nine, named("c", 2)])
+    == "in traced: can't call minus: argument 'c' is unknown"
+  expect calling("traced", [minus, nine, named("a", 2)])
+    == "in traced: can't call minus: argument 'a' is given more than once"
+}
+
+fn noted(value: Expression) -> Expression { call(function("note"), [:positional(value)]) }
+
+test "a record's fields take its place among the named arguments" {
+  showing = call(function("show"), [
+    :named("y", noted(int(1))),
+    :spread_record(noted(record([("x", int(2)), ("a", int(3))]))),
+    :spread_record(record([])),
+    :named("w", noted(int(4))),
+  ])
+
+  var machine = machine_with_main(wrappers(), [give([showing])])
+  for _ in 0..2 {
+    var seen = List<Value>()
+    results = machine.run_with("main", [], [], (_, values) => {
+      seen.extend(values)
+      copy values
+    })
+
+    expect results[0].text() == "[3, [], 0, \{y: 1, x: 2, w: 4}]"
+    expect seen == [:int(1), numbers([("x", 2), ("a", 3)]), :int(4)]
+  }
+}
+
+test "nothing overrides anything, and the first bad name is reported" {
+  expect calling("minus", [spread([("a", 2)]), spread([("a", 3)])])
+    == "in main: can't call minus: argument 'a' is given more than once"
+  expect calling("minus", [spread([("c", 2)]), named("a", 1), named("a", 2)])
+    == "in main: can't call minus: argument 'c' is unknown"
+  expect calling("show", [named("z", 1), spread([("a", 2), ("z", 3)])])
+    == "in main: can't call show: argument 'z' is given more than once"
+}
+
+test "the first spread of the wrong kind is reported" {
+  expect calling("minus", [:spread_record(list([int(1)])), :spread(int(5))])
+    == "in main: expected record, but found list"
+  expect calling("minus", [:spread(record([("a", int(2))])), :spread_record(int(5))])
+    == "in main: expected list, but found record"
+  expect calling("minus", [named("c", 1), spread([]), :spread(list([])), :spread_record(int(5))])
+    == "in main: expected record, but found int"
+}
+
+test "a record's names and their order pick its plan, and not its values or where it came from" {
+  var machine = machine_with_main(wrappers(), [
+    give([call(function("apply"), [given(record([("a", int(8)), ("b", int(3))]))])]),
+  ])
+
+  runs: List<(Value, Text, Int)> = [
+    (numbers([("a", 9), ("b", 2)]), "7", 1),
+    (numbers([("a", 5), ("b", 7)]), "-2", 1),
+    (numbers([("b", 9), ("a", 2)]), "-7", 2),
+    (numbers([("a", 4)]), "3", 3),
+    (numbers([("b", 4)]), "in apply: can't call minus: argument 'a' is missing", 3),
+  ]
+  for (r, expected, plan_count) in runs {
+    expect (outcome(edit machine, "apply", [r]), machine.plan_count()) == (expected, plan_count)
+  }
+
+  expect machine.run("main") == ints([5]) and machine.plan_count() == 4
+}
+
+test "a named rest shares its plan with any other record that has its names" {
+  var program = wrappers()
+  program.define(
+    "kept",
+    [:named_rest("names")],
+    ["result"],
+    [give([call(function("apply"), [given(variable("names"))])])],
+  )
+
+  var machine = Machine.new(program)
+  expect machine.run("apply", [numbers([("b", 1), ("a", 3)])]) == ints([2])
+  expect machine.run("kept", named: [("b", :int(2)), ("a", :int(7))]) == ints([5])
+  expect machine.plan_count() == 2
+}
+
+test "each of several records has its own part in the layout" {
+  var program = wrappers()
+  both = [Argument.spread_record(variable("r")), named("m", 0), :spread_record(variable("s"))]
+  program.define(
+    "both",
+    [:required("r"), :required("s")],
+    ["all"],
+    [give([call(function("show"), both)])],
+  )
+
+  var machine = Machine.new(program)
+  (a, z, empty) = (numbers([("a", 1)]), numbers([("z", 2)]), numbers([]))
+  for _ in 0..2 {
+    expect outcome(edit machine, "both", [a, z]) == "[1, [], 0, \{m: 0, z: 2}]"
+    expect outcome(edit machine, "both", [z, a]) == "[1, [], 0, \{z: 2, m: 0}]"
+    expect outcome(edit machine, "both", [a, empty]) == "[1, [], 0, \{m: 0}]"
+    expect outcome(edit machine, "both", [empty, a]) == "[1, [], 0, \{m: 0}]"
+    expect machine.plan_count() == 4
+  }
+}
