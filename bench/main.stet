@@ -8,7 +8,8 @@ import namedcalls {
 const target_count = 16
 
 // Each f0(a, b, c = 3, d = 4), f1(…) and so on gives (first: a, last: d). first(...items) gives
-// items[0].
+// items[0]. pass(f, ...args) gives f(...args), and traced(f, ...args, **names) gives
+// f(...args, **names).
 fn looping(take statement: Statement) -> Machine {
   var program = Program.new()
   for number in 0..target_count {
@@ -21,6 +22,14 @@ fn looping(take statement: Statement) -> Machine {
   }
 
   program.define("first", [:rest("items")], ["first"], [give([item(variable("items"), int(0))])])
+  (f, args) = (variable("f"), Argument.spread(variable("args")))
+  program.define("pass", [:required("f"), :rest("args")], ["first"], [give([call(f, [args])])])
+  program.define(
+    "traced",
+    [:required("f"), :rest("args"), :named_rest("names")],
+    ["first"],
+    [give([call(f, [args, :spread_record(variable("names"))])])],
+  )
   program.define(
     "main",
     [:required("passes")],
@@ -47,6 +56,8 @@ fn cases() -> List<(Text, Statement)> {
   i = variable("i")
   positional = List.filled(4, Argument.positional(i))
   backward = ["d", "c", "b", "a"].map(name => Argument.named(name, i))
+  f0: List<Argument> = [:positional(function("f0"))]
+  options = literal(:record([("b", :nil), ("c", :nil), ("d", :nil)]))
   targets = literal(:list(List.filled_by(target_count, number => Value.function("f{number}"))))
   [
     ("no call", assign("x", i)),
@@ -56,6 +67,16 @@ fn cases() -> List<(Text, Statement)> {
     (
       "1 by position, 3 spread",
       calling(function("f0"), [:positional(i), :spread(literal(:list([:nil, :nil, :nil])))]),
+    ),
+    (
+      "1 by position, 3 from a record",
+      calling(function("f0"), [:positional(i), :spread_record(options)]),
+    ),
+    ("4 passed on by position", calling(function("pass"), f0 + positional)),
+    ("4 passed on by name", calling(function("traced"), f0 + backward)),
+    (
+      "2 passed on each way",
+      calling(function("traced"), f0 + copy positional[..2] + copy backward[..2]),
     ),
     ("4 to a rest parameter", calling(function("first"), positional)),
     (

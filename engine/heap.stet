@@ -124,6 +124,11 @@ pub inline fn ListHeap.start_of(self, list: Cell) -> [Cell] {
   @cells[list.place()..][..1 + gather_size]
 }
 
+// Returns the cells from a record's first value on, whether or not they're all its own.
+pub inline fn ListHeap.first_values(self, record: Cell) -> [Cell] {
+  @cells[record.place() + 2..][..gather_size]
+}
+
 pub inline fn ListHeap.try_add_int(edit self, number: Int) -> Cell? {
   claim if result is some(cell) { @int_of(cell) == number }
 

@@ -57,6 +57,7 @@ fn leaves(step: Step) -> Bool {
       | :call_value(_, _, _)
       | :call_spreading(_, _, _, _, _)
       | :call_spreading_to(_, _, _, _, _)
+      | :call_spreading_record(_, _, _, _, _, _, _)
       | :give_one(_)
       | :give(_)
       | :give_many(_)

@@ -1,5 +1,5 @@
 import ./compiler { compile }
-import ./syntax { Expression, Program, Statement }
+import ./syntax { Argument, Expression, Program, Statement }
 
 // The steps of f(x, y).
 fn shapes(body: List<Statement>) -> List<Text> {
@@ -38,6 +38,14 @@ test "a branch can reach across the largest function that has steps" {
     .flatten()
   expect shapes([:when(x(), arms, [])]).size > max_function_size
   expect shapes([:when(x(), arms + arms, [])]).is_empty()
+}
+
+test "a call that spreads a record and at most one list is a step" {
+  (list, record) = (Argument.spread(x()), Argument.spread_record(:variable("y")))
+  expect shapes([:receive([], x(), [record])])[0] == "call_spreading_record"
+  expect shapes([:receive([], x(), [list, record])])[0] == "call_spreading_record"
+  expect shapes([:receive([], x(), [list, list, record])])[0] == "interpret"
+  expect shapes([:receive([], x(), [list, record, record])])[0] == "interpret"
 }
 
 test "a constant list or callee takes no step of its own" {

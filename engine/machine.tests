@@ -47,21 +47,24 @@ test "once a call has its plan, short or long, the steps make it and return from
     :named("p0", seven),
     :spread(:literal(:list([:int(7), :nil]))),
     :spread(:variable("more")),
+    :spread_record(:literal(:record([("p0", :int(7))]))),
+    :spread_record(:variable("names")),
   )
 
   var program = Program.new()
   program.define("f", slots + [Parameter.rest("more")], ["first"], [:give([:variable("p0")])])
   program.define(
     "main",
-    [:required("f"), :rest("more")],
+    [:required("f"), :rest("more"), :named_rest("names")],
     ["first"],
     [:give([:call(callee, [argument])])],
   )
   var machine = Machine.new(program)
   given: List<Value> = [:function("f"), :int(7), :nil]
-  for _ in 0..2 { expect machine.run("main", given) == [:int(7)] }
+  named: List<(Str, Value)> = [("p0", :int(7))]
+  for _ in 0..2 { expect machine.run("main", given, named) == [:int(7)] }
 
-  start = machine.enter(1, given, [])
+  start = machine.enter(1, given, named)
   cursor = Cursor { at: machine.steps.starting_at[start.address], base: start.base }
   stop = run_steps(
     machine.steps.all,

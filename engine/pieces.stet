@@ -1,6 +1,6 @@
 // Joins a function's instructions into steps.
 import ./cells { Cell }
-import ./code { Address, Code, Instruction, SiteId, only_spread }
+import ./code { Address, Code, Instruction, Site, SiteId, only_spread }
 import ./formulas { Addend, Division, DivisorId, Formula, Modulus, Near, Term }
 import ./links { max_short_results }
 import ./short_plans { gather_size }
@@ -106,7 +106,9 @@ fn Joiner.step(edit self, address: Address) -> Step {
     :jump_unless_equal(left, right, no) => @if_equal(u8(left), u8(right), @fork(address + 1, no))
     :call(_, _, _) => :first_call
     :call_value(site, callee, count) => :call_value(site, u8(callee), count)
-    :call_spreading(site, callee) => @spreading(site, u8(callee)) else :interpret
+    :call_spreading(site, callee) => @spreading(site, u8(callee))
+      else spreading_record(site, @code.sites[site], u8(callee))
+      else :interpret
     :give(first) => match @code.function_at(address).results.size {
       0..=1 => :give_one(@sources<1>(first)[0])
       count if count <= max_short_results => :give(@sources<max_short_results>(first))
@@ -145,6 +147,37 @@ fn Joiner.spreading(edit self, id: SiteId, callee: Near) -> Step? {
   }
 
   :call_spreading(id, callee, u8(list), first_item, other_count)
+}
+
+fn spreading_record(id: SiteId, site: Site, callee: Near) -> Step? {
+  // With the list's size and the record's shape, the step has all that it needs to build the key.
+  claim if result is some(step) {
+    step is :call_spreading_record(own, _, list, first_item, others, record, first_value)
+      and own == id
+      and only_spread(site.named()) is some((at, from))
+      and record == from
+      and first_value == site.window + others + at
+      and if only_spread(site.positional()) is some((position, register)) {
+        list is some(near)
+          and near == register
+          and first_item == site.window + position
+          and others + 1 == site.positional_count
+      } else {
+        list is none
+          and others == site.positional_count
+          and not site.positional().any(operand => operand is :spread(_))
+      }
+  }
+
+  (at, record) = try only_spread(site.named())
+  var list: Near? = none, first_item = site.window, other_count = site.positional_count
+  if site.positional().any(operand => operand is :spread(_)) {
+    (position, register) = try only_spread(site.positional())
+    (list, first_item, other_count) = (u8(register), first_item + u32(position), other_count - 1)
+  }
+
+  first_value = try u8.of(site.window + other_count + at)
+  :call_spreading_record(id, callee, list, u8(first_item), u8(other_count), u8(record), first_value)
 }
 
 fn Joiner.pick(edit self, to: Near, list: Register, index: Near) -> Step? {

@@ -1,4 +1,5 @@
 // Runs steps, which is where a script spends nearly all of its time.
+import hint
 import ./call_terms { has_entered, has_items, is_same_below, items_of }
 import ./cells { Cell, false_cell, true_cell, zero_cell }
 import ./code { Key }
@@ -13,6 +14,9 @@ import ./values { PlanId }
 
 // The step to run next, and where its frame starts on the stack.
 pub data Cursor { at: Int, base: Int }
+
+// Stands for the list in a call that only spreads a record.
+const no_items = Cell.of_rest(0, 0)
 
 // Returns the first step that it can't do.
 pub simd fn run_steps(
@@ -174,6 +178,11 @@ inline fn run_from(
           cursor = try spread(key, frame[list], first_item, base, heap, edit plans, edit stack)
           break
         }
+        :call_spreading_record(_, _, _, _, _, _, _) => {
+          id = try prepare_record_call(steps, cursor.at, base, heap, edit plans, edit stack)
+          cursor = try enter(plans, id, base, edit stack)
+          break
+        }
         :give_one(from) => {
           cursor = try leave([frame[from]], base, plans, edit stack)
           break
@@ -214,6 +223,7 @@ inline fn spread(
     known.all.get(id) is some(plan)
       and plan.key.site == others.site
       and plan.key.target == others.target
+      and plan.key.records == others.records
       and plan.key.positional_count
         == others.positional_count + items_of(list, heap, old stack, base).size
       and has_items(ready, base + first_item, items_of(list, heap, old stack, base))
@@ -223,7 +233,114 @@ inline fn spread(
   claim if result is none { is_same_below(base + first_item, old stack, stack) }
   claim plans.is_same_as(old plans)
 
-  var items = [zero_cell; gather_size], count = 0
+  var items = [zero_cell; gather_size]
+  count = try read_list(list, base, heap, stack, edit items)
+  id = try plans.find(Key { ..others, positional_count: others.positional_count + count })
+  stack[base + first_item..][..gather_size].copy_from(items)
+  enter(plans, id, base, edit stack)
+}
+
+// Does a `call_spreading_record` up to the replay, and returns its plan. Inside the loop, this
+// would take registers from the other steps, and slow them all.
+simd fn prepare_record_call(
+  steps: [Step],
+  at: Int,
+  base: Int,
+  heap: ListHeap,
+  edit plans: Plans,
+  edit stack: [Cell],
+) -> PlanId? {
+  claim plans.is_same_as(old plans)
+
+  hint.no_inline()
+  :call_spreading_record(site, callee, list, first_item, other_count, record, first_value) =
+    steps[at] else return none
+  if not stack[base + callee].is_function() { return none }
+  key = Key { site, target: stack[base + callee].function(), positional_count: other_count }
+  items = if list is some(from) { stack[base + from] } else { no_items }
+  spread_record(
+    key,
+    items,
+    first_item,
+    stack[base + record],
+    first_value,
+    base,
+    heap,
+    edit plans,
+    edit stack,
+  )
+}
+
+// Puts a list's items and a record's values in the window, and returns their plan. Neither `others`
+// nor `first_value` counts the list's items.
+inline fn spread_record(
+  others: Key,
+  list: Cell,
+  first_item: Near,
+  record: Cell,
+  first_value: Near,
+  base: Int,
+  heap: ListHeap,
+  edit plans: Plans,
+  edit stack: [Cell],
+) -> PlanId? {
+  spec listed = items_of(list, heap, old stack, base)
+
+  // It's the plan for this many items and this record's shape.
+  claim if result is some(id) {
+    plans.all.get(id) is some(plan)
+      and plan.key.site == others.site
+      and plan.key.target == others.target
+      and plan.key.positional_count == others.positional_count + listed.size
+      and plan.key.records == heap.shape_of(record)
+      and has_items(
+        stack,
+        base + first_value + listed.size,
+        items_of(record, heap, old stack, base),
+      )
+      and (first_value < first_item
+        or (has_items(stack, base + first_item, listed)
+          and is_same_below(base + first_item, old stack, stack)))
+  }
+
+  claim if result is none { stack == old stack }
+
+  claim plans.is_same_as(old plans)
+
+  if not record.is_record() and not record.is_named_rest() { return none }
+  shape = heap.shape(record)
+  size = heap.shapes.all[shape].size
+  if size > gather_size { return none }
+
+  var items = [zero_cell; gather_size], values = [zero_cell; gather_size]
+  values.copy_from(
+    if record.is_record() {
+      heap.first_values(record)
+    } else {
+      stack[base - 1 - size..][..gather_size]
+    }
+  )
+  count = try read_list(list, base, heap, stack, edit items)
+  id = try plans.find(Key {
+    ..others,
+    positional_count: others.positional_count + count,
+    records: shape,
+  })
+
+  stack[base + first_item..][..gather_size].copy_from(items)
+  stack[base + first_value + count..][..gather_size].copy_from(values)
+  id
+}
+
+// Copies a short list's items and the cells after them, and returns its size.
+inline fn read_list(
+  list: Cell,
+  base: Int,
+  heap: ListHeap,
+  stack: [Cell],
+  edit items: [Cell; gather_size],
+) -> Int? {
+  var count = 0
   if list.is_list() {
     start = heap.start_of(list)
     count = start[0].small_int()
@@ -235,10 +352,7 @@ inline fn spread(
     return none
   }
 
-  if not (0 <= count <= gather_size) { return none }
-  id = try plans.find(Key { ..others, positional_count: others.positional_count + count })
-  stack[base + first_item..][..gather_size].copy_from(items)
-  enter(plans, id, base, edit stack)
+  if 0 <= count <= gather_size { count } else { none }
 }
 
 inline fn enter(plans: Plans, id: PlanId, base: Int, edit stack: [Cell]) -> Cursor? {

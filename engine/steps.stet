@@ -58,6 +58,17 @@ pub type Step =
   // The plan fetches the arguments, apart from one list, whose items go from `first_item` on.
   | call_spreading(SiteId, callee: Near, list: Near, first_item: Near, other_count: u8)
   | call_spreading_to(SiteId, FunctionId, list: Near, first_item: Near, other_count: u8)
+  // Likewise for one record, and at most one list. The record's values go from `first_value` on,
+  // or as much further as the list has items.
+  | call_spreading_record(
+    SiteId,
+    callee: Near,
+    list: Near?,
+    first_item: Near,
+    other_count: u8,
+    record: Near,
+    first_value: Near,
+  )
   | give_one(Near)
   | give([Near; max_short_results])
   | give_many(first_result: Near)
