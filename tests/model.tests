@@ -104,7 +104,7 @@ pub fn host_results(function: Function, given: [Value]) -> List<Value> {
   List.filled_by(function.results.size, at => given.get(at) else :nil)
 }
 
-fn name_of(parameter: Parameter) -> Str {
+pub fn name_of(parameter: Parameter) -> Str {
   match parameter {
     :required(name) | :optional(name, _) | :rest(name) | :named_rest(name) => name
   }

@@ -1,5 +1,6 @@
 import namedcalls {
-  Argument, Expression, Machine, Value, call, function, give, int, list, literal, record, variable,
+  Argument, Expression, Machine, Parameter, Value, call, function, give, int, list, literal, record,
+  variable,
 }
 import ./helpers { ints, machine_with_main, numbers, wrappers }
 
@@ -124,5 +125,83 @@ test "each of several records has its own part in the layout" {
     expect outcome(edit machine, "both", [a, empty]) == "[1, [], 0, \{m: 0}]"
     expect outcome(edit machine, "both", [empty, a]) == "[1, [], 0, \{m: 0}]"
     expect machine.plan_count() == 4
+  }
+}
+
+type Name = a | b | c | args | names
+type Few = Int where 0 <= it <= 10
+type Names = List<Name> where it.size <= 4
+
+fn distinct(names: Names) -> List<Text> { Set.of(names.map(name => copy name.name)).keys() }
+
+test "a wrapper's target gets what it would from a direct call, or neither call fits" (
+  slots: Names,
+  required_count: Few,
+  rest_at: Few?,
+  collects: Bool,
+  positional_count: Few,
+  written: Names,
+) {
+  var parameters = List<Parameter>()
+  for at, name in distinct(slots) {
+    parameters.push(if at < required_count { :required(name) } else { :optional(name, :nil) })
+  }
+
+  if rest_at is some(at) { parameters.insert(min(at, parameters.size), :rest("more")) }
+  if collects { parameters.push(:named_rest("others")) }
+
+  var arguments = List.filled_by(positional_count, at => given(int(at)))
+  for at, name in written { arguments.push(named(name.name, 100 + at)) }
+
+  var program = wrappers()
+  program.declare_host("target", parameters, ["all"])
+  program.define(
+    "wrapper",
+    [:rest("args"), :named_rest("names")],
+    ["all"],
+    [
+      give([
+        call(function("target"), [:spread(variable("args")), :spread_record(variable("names"))]),
+      ]),
+    ],
+  )
+  program.define("direct", [], ["all"], [give([call(function("target"), arguments)])])
+  program.define("wrapped", [], ["all"], [give([call(function("wrapper"), arguments)])])
+
+  var machine = Machine.new(program)
+  outcomes = ["direct", "wrapped", "wrapped"].map(
+    name => machine.run_with(name, [], [], (_, values) => [Value.list(copy values)]) catch _ { [] }
+  )
+  expect outcomes[1] == outcomes[0] and outcomes[2] == outcomes[0]
+}
+
+test "there's one plan for each layout that fits" (calls: List<(Bool, Names, Names)>) {
+  var program = wrappers()
+  program.declare_host("any", [:rest("args"), :named_rest("names")], ["names"])
+  spreads = [
+    Argument.spread_record(variable("r")),
+    :spread(variable("items")),
+    :spread_record(variable("s")),
+  ]
+  program.define(
+    "main",
+    [:required("items"), :required("r"), :required("s")],
+    ["names"],
+    [give([call(function("any"), spreads)])],
+  )
+
+  var machine = Machine.new(program), layouts = Set<Text>()
+  for at, (has_item, left, right) in calls + calls {
+    first = distinct(left).map(name => (name, Value.int(at)))
+    second = distinct(right).map(name => (name, Value.int(-at)))
+    values = [Value.list(List.filled(Int(has_item), Value.nil)), :record(first), :record(second)]
+    results = machine.run_with("main", values, [], (_, parameters) => [parameters[1]]) catch _ {
+      []
+    }
+
+    fits = not left.any(name => right.has(name))
+    if fits { layouts.add("{has_item} {distinct(left)} {distinct(right)}") }
+    expect if fits { results == [:record(first + second)] } else { results.is_empty() }
+    expect machine.plan_count() == layouts.size
   }
 }
