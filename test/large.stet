@@ -1,8 +1,8 @@
 // Runs the machine on inputs that are too large for ordinary tests.
 import namedcalls {
   Argument, Expression, Fault, Machine, Options, Parameter, Program, Statement, Value, add, assign,
-  call, equal, function, give, int, item, less, list, literal, receive, remainder, repeat_while,
-  result_at, result_named, size, subtract, variable, when,
+  call, equal, field, function, give, int, item, less, list, literal, receive, record, remainder,
+  repeat_while, result_at, result_named, size, subtract, variable, when,
 }
 import tasks
 
@@ -177,15 +177,17 @@ fn check_too_deep(take statement: Statement, what: Str) {
 
 fn deep_programs(depth: Size) {
   n = variable("n")
-  var sum = n, calls = n, chain = give([int(-1)])
+  var sum = n, calls = n, fields = n, chain = give([int(-1)])
   for k in reverse 0..depth {
     sum = add(sum, n)
     calls = call(function("id"), [:named("a", calls)])
+    fields = field(record([("a", fields)]), "a")
     chain = when(equal(n, int(k)), [give([int(k)])], [chain])
   }
 
   check_too_deep(give([sum]), "{depth} nested sums")
   check_too_deep(give([calls]), "{depth} nested calls")
+  check_too_deep(give([fields]), "{depth} nested records")
   check_too_deep(chain, "{depth} nested whens")
 }
 
@@ -283,6 +285,133 @@ fn many_lists(count: Size) {
   check(results == [:int(100 * count)], "one run fetches {count} lists, in 15 MB")
 }
 
+// Has these, and a main(n) that does `first`, then `pass` n times with i counting from 0, and gives
+// r and x:
+//
+//     minus(a, b = 1) gives a - b
+//     traced(f, ...args, **names) gives f(...args, **names)
+//     apply(r) gives minus(**r)
+//     keep(**names) gives names
+//     again(r) gives keep(**r)
+fn wrappers(take first: Expression, take pass: Expression) -> Machine {
+  var program = Program.new()
+  (i, r) = (variable("i"), variable("r"))
+  program.define(
+    "minus",
+    [:required("a"), :optional("b", :int(1))],
+    ["result"],
+    [give([subtract(variable("a"), variable("b"))])],
+  )
+  program.define(
+    "traced",
+    [:required("f"), :rest("args"), :named_rest("names")],
+    ["result"],
+    [give([call(variable("f"), [:spread(variable("args")), :spread_record(variable("names"))])])],
+  )
+  program.define(
+    "apply",
+    [:required("r")],
+    ["result"],
+    [give([call(function("minus"), [:spread_record(r)])])],
+  )
+  program.define("keep", [:named_rest("names")], ["names"], [give([variable("names")])])
+  program.define(
+    "again",
+    [:required("r")],
+    ["names"],
+    [give([call(function("keep"), [:spread_record(r)])])],
+  )
+  program.define(
+    "main",
+    [:required("n")],
+    ["r", "x"],
+    [
+      assign("r", first),
+      assign("i", int(0)),
+      assign("x", int(0)),
+      repeat_while(less(i, variable("n")), [assign("x", pass), assign("i", add(i, int(1)))]),
+      give([r, variable("x")]),
+    ],
+  )
+
+  Machine.new(program)
+}
+
+fn many_traced_calls() {
+  traced = call(function("traced"), [
+    :positional(function("minus")),
+    :positional(variable("i")),
+    :named("b", int(2)),
+  ])
+  var machine = wrappers(int(0), add(variable("x"), traced))
+  check(
+    machine.run("main", [:int(1_000_000)])[1] == :int(499_997_500_000)
+      and machine.plan_count() == 2,
+    "a million calls through a wrapper have 2 plans",
+  )
+}
+
+// If the records were kept, a million of them would take over 30 MB.
+fn many_records(count: Size) {
+  limits = tasks.Limits { memory: 15 << 20 }
+  results = tasks.isolated(limits, () => {
+    var machine = wrappers(
+      call(function("keep"), [:named("a", list([int(1)]))]),
+      call(function("keep"), [:named("b", list([variable("i")]))]),
+    )
+    machine.run("main", [:int(count)])
+  })
+
+  check(
+    "{results}" == "[\{a: [1]}, \{b: [{count - 1}]}]",
+    "{count} named rests are kept in turn, in 15 MB",
+  )
+  right_runs = tasks.isolated(limits, () => {
+    var machine = wrappers(int(0), int(0)), right = 0
+    for n in 0..count {
+      right += Int(
+        machine.run("apply", [:record([("a", :int(n)), ("b", :int(2))])]) == [:int(n - 2)]
+      )
+    }
+
+    right
+  })
+
+  check(right_runs == count, "{count} runs are each given a record, in 15 MB")
+}
+
+// This takes a second or two, unless the work for a name grows with those before it.
+fn wide_record(count: Size) {
+  start = Clock.monotonic()
+  fields = List.filled_by(count, at => ("n{at}", Value.int(at)))
+  var machine = wrappers(int(0), int(0))
+  check(
+    machine.run("again", [:record(fields)]) == [:record(fields)],
+    "a record of {count} fields is spread and collected",
+  )
+  check(
+    machine.run("traced", [:function("keep")], fields.map(((name, value)) => (name[..], value)))
+      == [:record(fields)],
+    "the host gives that many names to a wrapper",
+  )
+  check(Clock.monotonic() - start < 30s, "both take under 30 s")
+}
+
+fn deep_record(depth: Size) {
+  var nested = Value.record([]), program = Program.new()
+  for _ in 1..depth { nested = :record([("a", nested)]) }
+  program.define("main", [], ["size"], [give([size(literal(nested))])])
+  program.declare_host("echo", [:required("x")], ["x"])
+
+  var machine = Machine.new(program, Options { max_nesting: depth })
+  check(machine.run("main") == [:int(1)], "a constant record that's nested {depth} deep")
+  echoed = machine.run_with("echo", [nested], [], (_, values) => copy values)
+  check(
+    "{echoed[0]}" == "\{a: ".repeat(depth - 1) + "\{" + "}".repeat(depth),
+    "it goes each way between the machine and the host, and is printed",
+  )
+}
+
 // Has each kind of statement, and new variables, constants and call sites. It adds `at` to the sum
 // four times.
 fn every_statement(at: Int) -> List<Statement> {
@@ -335,5 +464,9 @@ fn main() {
   huge_copy(24)
   huge_copy(60)
   many_lists(1_000_000)
+  many_traced_calls()
+  many_records(1_000_000)
+  wide_record(1_000_000)
+  deep_record(1_000_000)
   large_program(60_000)
 }

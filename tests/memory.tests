@@ -1,11 +1,12 @@
-// Checks that lists from the host are freed once nothing holds them. The scripts here make no lists
-// of their own, since that would start a collection too.
+// Checks that lists and records are freed once nothing holds them, and that calls don't allocate.
+// The scripts that the host gives values to make none of their own, since that would start a
+// collection too.
 import namedcalls {
-  Fault, Machine, Program, Value, add, assign, call, function, give, int, less, repeat_while, size,
-  variable,
+  Argument, Expression, Fault, Machine, Program, Value, add, assign, call, field, function, give,
+  has_field, int, less, list, literal, repeat_while, size, variable, when,
 }
 import sim
-import ./helpers { ints }
+import ./helpers { ints, numbers, wrappers }
 
 // count(items) and count_rest(...items) give the size of `items`. total(n) adds up the size of the
 // host's fetch() n times.
@@ -70,6 +71,7 @@ test "a machine's memory doesn't grow with the number of lists that the host has
   items = each(
     List.filled(100, Value.int(7)),
     List.filled(10, Value.list([:list([]), :int(Int.max_value())])),
+    List.filled(10, numbers([("a", 1), ("b", 2)])),
     List<Value>(),
   )
 
@@ -79,4 +81,79 @@ test "a machine's memory doesn't grow with the number of lists that the host has
   settled = memory_of(machine)
   way.give_lists(edit machine, items, 10_000)
   expect memory_of(machine) == settled
+}
+
+// main(n) does x = each_pass n times, with i counting from 0, and gives x and `kept`. The program
+// has keep(**names), which gives `names`.
+fn looping(take program: Program, take kept: Expression, take each_pass: Expression) -> Machine {
+  i = variable("i")
+  program.define("keep", [:named_rest("names")], ["names"], [give([variable("names")])])
+  program.define(
+    "main",
+    [:required("n")],
+    ["x", "kept"],
+    [
+      assign("kept", kept),
+      assign("i", int(0)),
+      assign("x", int(0)),
+      repeat_while(less(i, variable("n")), [assign("x", each_pass), assign("i", add(i, int(1)))]),
+      give([variable("x"), variable("kept")]),
+    ],
+  )
+
+  Machine.new(program)
+}
+
+test "a named rest that's kept lasts as long as it's held, and no longer" {
+  var machine = looping(
+    Program.new(),
+    call(function("keep"), [:named("a", list([int(1)]))]),
+    call(function("keep"), [:named("b", list([variable("i")]))]),
+  )
+
+  _ = machine.run("main", ints([2000]))
+  settled = memory_of(machine)
+  expect "{machine.run("main", ints([20_000]))}" == "[\{b: [19999]}, \{a: [1]}]"
+  expect memory_of(machine) == settled
+}
+
+test "a machine's memory doesn't grow with the records that the host has it spread or collect" {
+  var machine = Machine.new(wrappers()), settled = 0
+  for n in 0..10_000 {
+    if n == 2000 { settled = memory_of(machine) }
+    expect machine.run("apply", [numbers([("a", n), ("b", 2)])]) == ints([n - 2])
+    expect machine.run("traced", [:function("minus")], [("a", :int(n))]) == ints([n - 1])
+  }
+
+  expect memory_of(machine) == settled
+}
+
+// The machine is fresh apart from its first pass, so its heap has no room to hide anything in.
+test "passing on a named rest, reading it and measuring it allocate nothing" {
+  (names, count) = (variable("names"), each(1, 8, 20))
+  var program = wrappers()
+  program.define(
+    "read",
+    [:named_rest("names")],
+    ["sum"],
+    [when(has_field(names, "n0"), [give([add(field(names, "n0"), size(names))])]), give([int(0)])],
+  )
+
+  program.define(
+    "with_more",
+    [:required("f"), :named_rest("names")],
+    ["sum"],
+    [give([call(variable("f"), [:spread_record(literal(numbers([]))), :spread_record(names)])])],
+  )
+
+  var arguments = List.filled_by(count, at => Argument.named("n{at}", variable("i")))
+  arguments.insert(0, :positional(function("read")))
+  var machine = looping(program, int(0), call(function(each("traced", "with_more")), arguments))
+  _ = machine.run("main", ints([1]))
+
+  var results = List<Value>()
+  without_calls = sim.bytes_allocated(() => results = machine.run("main", ints([0])))
+  with_calls = sim.bytes_allocated(() => results = machine.run("main", ints([5000])))
+  expect with_calls == without_calls
+  expect results == ints([4999 + count, 0]) and machine.plan_count() == 2
 }
