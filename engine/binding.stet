@@ -92,6 +92,12 @@ pub fn bind(signature: Signature, layout: Layout) -> List<Source> fails Mismatch
   filled = min(layout.positional_count, signature.positional_limit)
   var others = Set<Text>()
   for at, name in layout.names {
+    invariant every earlier in 0..at { is_good_name(earlier, signature, layout) }
+    invariant every other in others { layout.names[..at].has(other) }
+    invariant every earlier in 0..at {
+      others.has(layout.names[earlier]) or not is_collected(layout.names[earlier], signature)
+    }
+
     if signature.slots.find_where(each => each.name == name) is some(slot) {
       if slot < filled or layout.names[..at].has(name) { fail :repeated(name) }
     } else {
@@ -119,6 +125,7 @@ pub fn bind(signature: Signature, layout: Layout) -> List<Source> fails Mismatch
 // Returns the indexes of the names that a named rest collects, in written order.
 pub fn collected(signature: Signature, names: [Text]) -> List<Size> {
   claim result.map(index => names[index]) == collected_names(signature, names)
+  claim result.size <= names.size and every index in result { index < names.size }
 
   var indexes = List<Size>()
   if not signature.has_named_rest { return indexes }
@@ -127,6 +134,14 @@ pub fn collected(signature: Signature, names: [Text]) -> List<Size> {
   }
 
   indexes
+}
+
+// A wrapper that takes only a rest and a named rest collects every name of a call, in order. It
+// only refuses a call that no function would take.
+pub proof fn wrapper_takes_any_call(wrapper: Signature, target: Signature, call: Layout) {
+  require wrapper.slots.is_empty(), wrapper.has_rest, wrapper.has_named_rest
+  claim collected_names(wrapper, call.names) == call.names
+  claim if fits(target, call) { fits(wrapper, call) }
 }
 
 // The claims above are written in these terms, which are never compiled.

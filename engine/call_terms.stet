@@ -1,6 +1,6 @@
 // The terms that the claims on running a call are written in. None of this is compiled.
 import ./binding { collected_names }
-import ./cells { Cell, zero_cell }
+import ./cells { Cell, has_one_meaning, zero_cell }
 import ./code { Code, Function, Key, Operand, Position, Site, only_spread }
 import ./heap { ListHeap }
 import ./links { long_link }
@@ -29,7 +29,7 @@ pub spec fn is_call_with(
       and is_target(key, stack, here.base + callee)
       and code.sites.get(id) is some(site)
       and spreads_only_lists(site.positional(), stack, here.base)
-      and spreads_only_records(site.named(), heap, stack, here.base)
+      and spreads_only_records(site.named(), stack, here.base)
       and key.positional_count == values_of(site.positional(), heap, stack, here.base).size
       and stands_for_records(key.records, site, heap, stack, here.base)
     else => false
@@ -48,17 +48,26 @@ pub spec fn spreads_only_lists(operands: [Operand], stack: [Cell], base: Int) ->
   }
 }
 
-pub spec fn spreads_only_records(
+pub spec fn spreads_only_records(operands: [Operand], stack: [Cell], base: Int) -> Bool {
+  every operand in operands {
+    if operand is :spread(record) {
+      stack.get(base + record) is some(cell) and (cell.is_record() or cell.is_named_rest())
+    }
+  }
+}
+
+// Each record that's spread has a value for each of its names.
+pub spec fn spreads_whole_records(
   operands: [Operand],
   heap: ListHeap,
   stack: [Cell],
   base: Int,
 ) -> Bool {
   every operand in operands {
-    if operand is :spread(record) {
-      stack.get(base + record) is some(cell)
-        and (cell.is_record() or cell.is_named_rest())
-        and items_of(cell, heap, stack, base).size == heap.names_of(cell).size
+    if operand is :spread(record)
+        and stack.get(base + record) is some(cell)
+        and (cell.is_record() or cell.is_named_rest()) {
+      items_of(cell, heap, stack, base).size == heap.names_of(cell).size
     }
   }
 }
@@ -280,6 +289,49 @@ pub proof fn replay_passes_the_arguments(
   claim is_same_below(base + site.window - 1, before, after)
 }
 
+// Once a wrapper that takes only a rest and a named rest has started, those two hold just what it
+// was given. So spreading them gives its target the same values, with the same names.
+pub proof fn wrapper_holds_its_arguments(
+  wrapper: Function,
+  values: [Cell],
+  named: [Cell],
+  names: [Text],
+  heap: ListHeap,
+  stack: [Cell],
+  frame: Size,
+) {
+  require wrapper.signature.slots.is_empty(),
+    wrapper.signature.has_rest,
+    wrapper.signature.has_named_rest
+  require named.size == names.size, names.all_distinct(name => name)
+  require has_parameters(wrapper, values, named, names, heap.shapes, stack, frame)
+  claim stack.get(frame) is some(rest) and items_of(rest, heap, stack, frame) == values
+  claim stack.get(frame + 1) is some(rest)
+    and items_of(rest, heap, stack, frame) == named
+    and heap.names_of(rest) == names
+
+  prove wrapper.signature.positional_limit == 0
+  prove collected_names(wrapper.signature, names) == names
+
+  (rest, named_rest) = (stack[frame], stack[frame + 1])
+  has_one_meaning(rest)
+  has_one_meaning(named_rest)
+  prove heap.names_of(named_rest) == names
+  prove every at, name in names { names.find(name) == at }
+  part_has_items(stack, frame - rest.rest_distance(), values)
+  part_has_items(stack, frame - 1 - names.size, named)
+}
+
+proof fn part_has_items(stack: [Cell], first: Int, items: [Cell]) {
+  require has_items(stack, first, items)
+  claim part_of(stack, first, items.size) == items
+
+  if items.size > 0 {
+    prove stack.get(first) == items[0]
+    prove stack.get(first + items.size - 1) == items[items.size - 1]
+  }
+}
+
 // A call's key stands for the names that it gives, and each of them has a value.
 pub proof fn key_has_the_names(
   key: Key,
@@ -289,7 +341,8 @@ pub proof fn key_has_the_names(
   stack: [Cell],
   base: Int,
 ) {
-  require count <= site.names.size, spreads_only_records(site.named(), heap, stack, base)
+  require count <= site.names.size, spreads_only_records(site.named(), stack, base)
+  require spreads_whole_records(site.operands, heap, stack, base)
   require stands_for_records(key.records, site, heap, stack, base)
 
   spec given = names_given(site, count, heap, stack, base)

@@ -9,7 +9,7 @@ import ./values { FunctionId, Kind }
 //     00101  a function, by its id
 //     01001  a larger int, by its place in the heap
 //     01101  nil, false or true
-//     10001  a record, by its place in the heap
+//     1.001  a record, by its place in the heap
 //     10101  a named rest's record, by its shape, whose values are just below its frame's link
 //     ...11  a rest parameter's list, whose items are still where the caller put them
 pub data Cell { bits: Int }
@@ -91,7 +91,7 @@ pub inline fn Cell.is_small_int(self) -> Bool { @bits & 1 == 0 }
 pub inline fn Cell.is_large_int(self) -> Bool { @tag() == large_int_tag }
 pub inline fn Cell.is_function(self) -> Bool { @tag() == function_tag }
 pub inline fn Cell.is_list(self) -> Bool { @tag() == list_tag }
-pub inline fn Cell.is_record(self) -> Bool { @tag() == record_tag }
+pub inline fn Cell.is_record(self) -> Bool { @bits & 0b10111 == record_tag }
 pub inline fn Cell.is_rest(self) -> Bool { @bits & 0b11 == 0b11 }
 pub inline fn Cell.is_named_rest(self) -> Bool { @tag() == named_rest_tag }
 

@@ -12,6 +12,7 @@ pub data UnknownFunction { name: Text }
 pub fn to_cell(value: Value, function_ids: Map<Text, FunctionId>, edit heap: ListHeap) -> Cell
     fails UnknownFunction | RepeatedName {
   claim terminates
+  claim heap.shapes.extends(old heap.shapes)
 
   // The values so far of the lists and records that haven't ended.
   var cells = List<Cell>()

@@ -90,6 +90,12 @@ pub inline fn ListHeap.try_add(edit self, items: [Cell]) -> Cell? {
 }
 
 pub fn ListHeap.try_add_record(edit self, shape: ShapeId, values: [Cell]) -> Cell? {
+  claim if result is some(record) {
+    record.is_record()
+      and @shape_of(record) == shape
+      and (values.size != @names_of(record).size or @fields_of(record) == values)
+  }
+
   place = @size
   if place + 2 + values.size + gather_size > @cells.size { return none }
 

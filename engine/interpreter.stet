@@ -4,9 +4,10 @@ import ./call_terms {
   are_shapes_of, has_entered, has_parameters, has_rests_below, is_call_with, is_ready,
   is_same_below, items_of, key_has_the_names, names_given, plain_call_is_ready,
   replay_passes_the_arguments, shape_from, short_spreads_are_ready, spreads_only_lists,
-  spreads_only_records, suits, values_around, values_from, values_in_turn, values_of,
+  spreads_only_records, spreads_whole_records, suits, values_around, values_from, values_in_turn,
+  values_of,
 }
-import ./cells { Cell, false_cell, true_cell }
+import ./cells { Cell, false_cell, has_one_meaning, true_cell }
 import ./code { Address, Code, Key, Operand, Position, Site, only_spread }
 import ./faults { Problem }
 import ./heap { ListHeap, large_int_size, record_size }
@@ -469,11 +470,11 @@ inline fn read_shapes(
   edit shapes: [ShapeId],
 ) -> Bool {
   require shapes.size == operands.size
-  claim result == spreads_only_records(operands, heap, stack, base)
+  claim result == spreads_only_records(operands, stack, base)
   claim if result { are_shapes_of(shapes, operands, heap, stack, base) }
 
   for done, operand in operands {
-    invariant spreads_only_records(operands[..done], heap, stack, base)
+    invariant spreads_only_records(operands[..done], stack, base)
     invariant every at in 0..done { shapes[at] == shape_from(operands[at], heap, stack, base) }
 
     shapes[done] = 0
@@ -507,6 +508,7 @@ inline fn spread(site: Site, heap: ListHeap, edit stack: [Cell], base: Size) {
 
   claim is_same_below(window, old stack, stack)
   claim if is_usual { is_ready(site, values, named, stack, base) }
+  claim if is_usual { spreads_whole_records(site.operands, heap, old stack, base) }
 
   var to: Size = base + site.window
   for done, operand in site.operands {
@@ -514,6 +516,9 @@ inline fn spread(site: Site, heap: ListHeap, edit stack: [Cell], base: Size) {
 
     invariant to >= window and is_same_below(window, old stack, stack)
     invariant if is_usual { to <= stack.size and stack[window..to] == earlier }
+    invariant if is_usual {
+      spreads_whole_records(site.operands[..done], heap, old stack, base)
+    }
 
     spec held = values_from(operand, heap, old stack, base)
     match operand {
@@ -521,8 +526,17 @@ inline fn spread(site: Site, heap: ListHeap, edit stack: [Cell], base: Size) {
       :constant(value) => put(value, edit stack, edit to)
       :spread(from) => {
         cell = stack[base + from]
+        proof has_one_meaning(cell)
+        prove if is_usual {
+          (old stack).get(base + from) == cell and held == items_of(cell, heap, old stack, base)
+        }
+
         if cell.is_rest() or cell.is_named_rest() {
           (first, size) = place_on_stack(cell, heap, base)
+          prove if is_usual {
+            first + size <= base and held == (old stack)[first..first + size]
+          }
+
           for at in 0..size {
             invariant to >= window and is_same_below(window, old stack, stack)
             invariant if is_usual {
@@ -532,7 +546,9 @@ inline fn spread(site: Site, heap: ListHeap, edit stack: [Cell], base: Size) {
             put(stack[first + at], edit stack, edit to)
           }
         } else {
-          for at, item in if cell.is_record() { heap.fields(cell) } else { heap.items(cell) } {
+          cells = if cell.is_record() { heap.fields(cell) } else { heap.items(cell) }
+          prove if is_usual { held == cells }
+          for at, item in cells {
             invariant to >= window and is_same_below(window, old stack, stack)
             invariant if is_usual {
               to <= stack.size and stack[window..to] == earlier + held[..at]
@@ -562,7 +578,7 @@ inline fn spread(site: Site, heap: ListHeap, edit stack: [Cell], base: Size) {
 }
 
 // Where a rest parameter's items or a named rest's values start, and how many there are.
-inline fn place_on_stack(rest: Cell, heap: ListHeap, base: Size) -> (Int, Size) {
+inline fn place_on_stack(rest: Cell, heap: ListHeap, base: Size) -> (Size, Size) {
   if rest.is_rest() { return (base - rest.rest_distance(), rest.rest_size()) }
   size = heap.shapes.all[rest.named_rest_shape()].size
   (base - 1 - size, size)

@@ -9,7 +9,7 @@ import ./heap { ListHeap }
 import ./interpreter { execute }
 import ./layout { steps_for }
 import ./links { host_link }
-import ./plans { Plans, named_rest_cell, place_frame }
+import ./plans { Plans, named_rest_cell, place_frame, plans_stay_right }
 import ./shapes { RepeatedName, ShapeId }
 import ./steps { Steps, view_size }
 import ./syntax { Program }
@@ -148,8 +148,10 @@ fn Machine.enter(edit self, id: FunctionId, positional: [Value], named: [(Str, V
   if callee.signature.has_rest { @stack[base + sources.size] = placement.rest_cell(layout) }
   if callee.signature.has_named_rest {
     for at, index in left_over { @stack[base - 1 - left_over.size + at] = @arguments[index] }
+    spec earlier = @heap.shapes
     @stack[base + callee.signature.parameter_count() - 1] =
       named_rest_cell(layout, left_over, edit @heap.shapes)
+    proof plans_stay_right(@plans, @code, @steps.starting_at, earlier, @heap.shapes)
   }
 
   @stack[base - 1] = host_link
@@ -198,7 +200,11 @@ fn Machine.resume(edit self, started: FunctionId, edit position: Position) -> St
         @check_room(key.positional_count)
         @plans.add(@code, @steps, key, edit @heap.shapes)
       }
-      :needs_sequence(size) => @heap.shapes.add_sequence(@spread_shapes[..size])
+      :needs_sequence(size) => {
+        spec earlier = @heap.shapes
+        @heap.shapes.add_sequence(@spread_shapes[..size])
+        proof plans_stay_right(@plans, @code, @steps.starting_at, earlier, @heap.shapes)
+      }
       :needs_stack(size) => @grow_stack(size)
       :needs_heap(item_count) => {
         frame_end = position.base + @code.function_at(position.address).frame_size
@@ -232,12 +238,16 @@ fn Machine.grow_stack(edit self, needed: Size) fails Problem {
 
 inline fn Machine.cell(edit self, value: Value) -> Cell fails Problem {
   if value is :int(number) { return @heap.add_int(number) }
-  to_cell(value, @code.function_ids, edit @heap) catch error {
+  cell = to_cell(value, @code.function_ids, edit @heap) catch error {
+    proof plans_stay_right(@plans, @code, @steps.starting_at, old @heap.shapes, @heap.shapes)
     match error {
       UnknownFunction(unknown) => fail Problem.unknown_function(unknown.name)
       RepeatedName(repeated) => fail Problem.repeated_name(repeated.name)
     }
   }
+
+  proof plans_stay_right(@plans, @code, @steps.starting_at, old @heap.shapes, @heap.shapes)
+  cell
 }
 
 inline fn Machine.value(self, cell: Cell, edit allowance: Allowance) -> Value fails Problem {

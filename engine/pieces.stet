@@ -164,6 +164,7 @@ fn spreading_record(id: SiteId, site: Site, callee: Near) -> Step? {
           and others + 1 == site.positional_count
       } else {
         list is none
+          and first_item == site.window
           and others == site.positional_count
           and not site.positional().any(operand => operand is :spread(_))
       }

@@ -2,6 +2,7 @@
 part of plans
 
 pub spec fn Plans.are_right(self, code: Code, starting_at: [StepId], shapes: Shapes) -> Bool {
+  opaque
   every plan in @all {
     plan.form.is_right_for(plan.key, code, starting_at, @constants, shapes)
   }
@@ -238,6 +239,18 @@ pub spec fn argument(site: Site, count: Int, name_count: Int, index: Int) -> Ori
   origin_among(site.named(), name_count, site.window + count, index - count)
 }
 
+// The operands say where the call's arguments are. Any that they leave out is in the window.
+spec fn are_arguments(operands: [Operand], site: Site, layout: Layout) -> Bool {
+  every index: Size {
+    argument(site, layout.positional_count, layout.names.size, index)
+      == if operands.get(index) is some(operand) {
+        origin_of(operand)
+      } else {
+        :register(site.window + index)
+      }
+  }
+}
+
 // Whether these operands make `count` arguments with no spread, or with just a short one.
 pub spec fn is_short(operands: [Operand], count: Int) -> Bool {
   if not operands.any(operand => operand is :spread(_)) { return count == operands.size }
@@ -392,4 +405,49 @@ proof fn transfer_passes_arguments(
   claim form.passes_arguments(
     constants, shapes, site, callee, layout.positional_count, layout.names,
   )
+}
+
+proof fn names_stay(key: Key, site: Site, earlier: Shapes, later: Shapes, count: Int) {
+  require later.extends(earlier)
+  claim if names_for(key, site, earlier, count) is some(names) {
+    names_for(key, site, later, count) is some(now) and now == names
+  }
+
+  if count > 0 { names_stay(key, site, earlier, later, count - 1) }
+}
+
+proof fn form_stays_right(
+  form: Form,
+  key: Key,
+  code: Code,
+  starting_at: [StepId],
+  constants: Constants,
+  earlier: Shapes,
+  later: Shapes,
+) {
+  require later.extends(earlier), form.is_right_for(key, code, starting_at, constants, earlier)
+  claim form.is_right_for(key, code, starting_at, constants, later)
+
+  site = code.sites[key.site]
+  names_stay(key, site, earlier, later, site.names.size)
+}
+
+// New shapes don't change what a saved plan's key stands for.
+pub proof fn plans_stay_right(
+  plans: Plans,
+  code: Code,
+  starting_at: [StepId],
+  earlier: Shapes,
+  later: Shapes,
+) {
+  require later.extends(earlier)
+  claim if plans.are_right(code, starting_at, earlier) { plans.are_right(code, starting_at, later) }
+
+  prove every plan in plans.all {
+    if plan.form.is_right_for(plan.key, code, starting_at, plans.constants, earlier) {
+      plan.form.is_right_for(plan.key, code, starting_at, plans.constants, later)
+    }
+  } by {
+    form_stays_right(plan.form, plan.key, code, starting_at, plans.constants, earlier, later)
+  }
 }

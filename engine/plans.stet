@@ -105,6 +105,7 @@ pub fn Plans.add(edit self, code: Code, steps: Steps, key: Key, edit shapes: Sha
     any plan in @all { plan.key == key }
   }
 
+  claim shapes.extends(old shapes)
   claim @all.size >= old @all.size and every id, plan in old @all { identical(@all[id], plan) }
   claim if (old self).are_right(code, steps.starting_at, old shapes) {
     @are_right(code, steps.starting_at, shapes)
@@ -126,9 +127,14 @@ pub fn Plans.add(edit self, code: Code, steps: Steps, key: Key, edit shapes: Sha
 
   if @ids.has(key) { return }
   layout = layout_for(key, code, shapes)
-  form = plan_call(code, steps, key, layout, edit @constants, edit shapes)
+  form = plan_call(code, steps, key, layout, edit @constants, edit shapes) catch problem {
+    proof plans_stay_right(old self, code, steps.starting_at, old shapes, shapes)
+    fail problem
+  }
+
+  proof plans_stay_right(old self, code, steps.starting_at, old shapes, shapes)
   prove every plan in @all {
-    if plan.form.is_right_for(plan.key, code, steps.starting_at, old @constants, old shapes) {
+    if plan.form.is_right_for(plan.key, code, steps.starting_at, old @constants, shapes) {
       plan.form.is_right_for(plan.key, code, steps.starting_at, @constants, shapes)
     }
   }
@@ -180,6 +186,7 @@ fn plan_call(
   site = code.sites[key.site]
   callee = code.functions[key.target]
   transfer = transfer_for(site, callee, layout, edit shapes)
+  proof names_stay(key, site, old shapes, shapes, site.names.size)
   results = plan_results(callee, site.destinations)
   (entry, resume) = (callee.entry, site.address + 1)
   (entry_step, resume_step) = (steps.starting_at[entry], steps.starting_at[resume])
@@ -205,16 +212,7 @@ fn plan_call(
 // they're all in the window. A step only copies a list's items and a record's values there, and
 // leaves the rest for the plan to fetch.
 fn spread_operands(site: Site, layout: Layout) -> List<Operand> {
-  claim every index, operand in result {
-    origin_of(operand) == argument(site, layout.positional_count, layout.names.size, index)
-  }
-
-  claim if result.is_empty() {
-    every index: Size {
-      argument(site, layout.positional_count, layout.names.size, index)
-        == :register(site.window + index)
-    }
-  }
+  claim are_arguments(result, site, layout)
 
   if not site.operands.any(operand => operand is :spread(_)) { return site.operands }
   count = layout.positional_count
@@ -339,6 +337,7 @@ pub fn Placement.rest_cell(self, layout: Layout) -> Cell {
 // `left_over` has the indexes of the names that it collects, in a call that has been bound.
 pub fn named_rest_cell(layout: Layout, left_over: [Size], edit shapes: Shapes) -> Cell {
   claim shapes.extends(old shapes)
+  claim is_named_rest_for(result, left_over.map(index => layout.names[index]), shapes)
 
   names = left_over.map(index => layout.names[index])
   Cell.of_named_rest(shapes.add(names) catch _ { panic("the binder refuses a repeated name") })
@@ -371,6 +370,7 @@ fn transfer_for(site: Site, callee: Function, layout: Layout, edit shapes: Shape
     invariant transfer.parameters.size == slot
     invariant every at, move in transfer.parameters {
       move.0 == frame_offset + at
+        and move.1 is not :spread(_)
         and origin_of(move.1) == parameter(site, callee, positional_count, layout.names, at)
     }
 
@@ -383,36 +383,97 @@ fn transfer_for(site: Site, callee: Function, layout: Layout, edit shapes: Shape
     transfer.parameters.push((frame_offset + u32(slot), operand))
   }
 
+  transfer.items = rest_moves(site, layout, operands, layout.positional_count - placement.rest_size)
+    + named_rest_moves(site, layout, operands, left_over, frame_offset - 1 - u32(left_over.size))
   if signature.has_rest {
-    first_item = layout.positional_count - placement.rest_size
-    for index in first_item..min(layout.positional_count, operands.size) {
-      invariant transfer.items.all_distinct(item => item.0)
-      invariant every item in transfer.items {
-        window + first_item <= item.0 < window + min(index, positional_count)
-          and origin_of(item.1)
-            == argument(site, positional_count, layout.names.size, item.0 - window)
-      }
-
-      place = window + u32(index)
-      if operands[index] != :register(place) { transfer.items.push((place, operands[index])) }
-    }
-
     transfer.parameters.push((spare, :constant(placement.rest_cell(layout))))
   }
 
   if signature.has_named_rest {
-    first_value = frame_offset - 1 - u32(left_over.size)
-    for at, index in left_over {
-      (place, operand) =
-        (first_value + u32(at), operand_at(positional_count + index, window, operands))
-      if operand != :register(place) { transfer.items.push((place, operand)) }
-    }
-
     cell = named_rest_cell(layout, left_over, edit shapes)
     transfer.parameters.push((spare + u32(signature.has_rest), :constant(cell)))
   }
 
   transfer
+}
+
+// Brings the positional arguments from `first` on to their own places in the window.
+fn rest_moves(
+  site: Site,
+  layout: Layout,
+  operands: [Operand],
+  first: Size,
+) -> List<(Register, Operand)> {
+  spec count = layout.positional_count
+
+  proved require are_arguments(operands, site, layout)
+  claim result.all_distinct(move => move.0)
+  claim every move in result {
+    site.window + first <= move.0 < site.window + count
+      and origin_of(move.1) == argument(site, count, layout.names.size, move.0 - site.window)
+  }
+
+  claim every index in first..count {
+    places(result, site.window + index, argument(site, count, layout.names.size, index))
+  }
+
+  var moves = List<(Register, Operand)>()
+  for index in first..min(layout.positional_count, operands.size) {
+    invariant moves.all_distinct(move => move.0)
+    invariant every move in moves {
+      site.window + first <= move.0 < site.window + min(index, count)
+        and origin_of(move.1) == argument(site, count, layout.names.size, move.0 - site.window)
+    }
+
+    place = site.window + u32(index)
+    if operands[index] != :register(place) { moves.push((place, operands[index])) }
+  }
+
+  moves
+}
+
+// Brings the named arguments that are left over together, in the registers from `first` on.
+fn named_rest_moves(
+  site: Site,
+  layout: Layout,
+  operands: [Operand],
+  left_over: [Size],
+  first: Register,
+) -> List<(Register, Operand)> {
+  spec count = layout.positional_count
+
+  proved require are_arguments(operands, site, layout)
+  claim result.all_distinct(move => move.0)
+  claim every move in result {
+    first <= move.0 < first + left_over.size
+      and origin_of(move.1)
+        == argument(site, count, layout.names.size, count + left_over[move.0 - first])
+  }
+
+  claim every at, index in left_over {
+    places(result, first + at, argument(site, count, layout.names.size, count + index))
+  }
+
+  var moves = List<(Register, Operand)>()
+  for at, index in left_over {
+    invariant moves.all_distinct(move => move.0)
+    invariant every move in moves {
+      first <= move.0 < first + at
+        and origin_of(move.1)
+          == argument(site, count, layout.names.size, count + left_over[move.0 - first])
+    }
+
+    invariant every done in 0..at {
+      argument(site, count, layout.names.size, count + left_over[done]) == :register(first + done)
+        or any move in moves { move.0 == first + done }
+    }
+
+    place = first + u32(at)
+    operand = operand_at(layout.positional_count + index, site.window, operands)
+    if operand != :register(place) { moves.push((place, operand)) }
+  }
+
+  moves
 }
 
 // With no `operands`, every argument is in the window.

@@ -61,6 +61,7 @@ pub fn Shapes.find_sequence(self, sequence: [ShapeId]) -> SequenceId? {
 }
 
 pub fn Shapes.add_sequence(edit self, sequence: [ShapeId]) {
+  claim any each in @sequences { each == sequence }
   claim @extends(old self)
 
   if @sequence_ids.has(sequence) { return }
