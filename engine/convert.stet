@@ -1,5 +1,6 @@
 // Copies values into and out of the machine. A script decides how deeply they're nested, so nothing
 // here recurses.
+import hint
 import ./cells { Cell, nil_cell, true_cell }
 import ./code { Code }
 import ./faults { Problem }
@@ -30,14 +31,21 @@ pub fn to_cell(value: Value, function_ids: Map<Text, FunctionId>, edit heap: Lis
     }
     :record(fields) => if is_end {
       first = cells.size - fields.size
-      shape = heap.shapes.add(fields.map(field => field.0))
-      record = heap.add_record(shape, cells[first..])
+      record = to_record(fields, cells[first..], edit heap)
       cells.truncate(first)
       cells.push(record)
     }
   })
 
   cells[0]
+}
+
+// It's kept out of `to_cell`'s loop, which it would slow for lists too.
+fn to_record(fields: [(Text, Value)], values: [Cell], edit heap: ListHeap) -> Cell
+    fails RepeatedName {
+  hint.no_inline()
+  shape = heap.shapes.add(fields.map(field => field.0))
+  heap.add_record(shape, values)
 }
 
 // The limits on values that are copied to the host together, and the items that they've used.
@@ -62,6 +70,7 @@ pub fn to_value(cell: Cell, code: Code, heap: ListHeap, edit allowance: Allowanc
     if outer.size >= allowance.max_nesting { fail Problem.too_deep(allowance.max_nesting) }
 
     match inner.cells.get(inner.values.size) {
+      some(item) if item.is_small_int() => inner.values.push(:int(item.small_int()))
       some(item) if holds_values(item) =>
         outer.push(replace(edit inner, Copying.new(item, heap, edit allowance)))
       some(item) => inner.values.push(to_plain_value(item, code, heap))

@@ -27,6 +27,7 @@ internal fn Value.walk<E>(self, visit: fn(Value, Bool) fails E) fails E {
 
     visit(next.value, next.is_end)
     if next.value is :list(items) and not next.is_end {
+      pending.reserve(1 + items.size)
       pending.push(Visit { value: next.value, is_end: true })
       spec below = pending.sum(each => each.visits_left())
       for at in reverse 0..items.size {
