@@ -310,14 +310,12 @@ pub proof fn wrapper_holds_its_arguments(
     and items_of(rest, heap, stack, frame) == named
     and heap.names_of(rest) == names
 
-  prove wrapper.signature.positional_limit == 0
-  prove collected_names(wrapper.signature, names) == names
-
   (rest, named_rest) = (stack[frame], stack[frame + 1])
   has_one_meaning(rest)
   has_one_meaning(named_rest)
-  prove heap.names_of(named_rest) == names
   prove every at, name in names { names.find(name) == at }
+
+  // The items and the values are each side by side, below the frame.
   part_has_items(stack, frame - rest.rest_distance(), values)
   part_has_items(stack, frame - 1 - names.size, named)
 }
@@ -325,11 +323,6 @@ pub proof fn wrapper_holds_its_arguments(
 proof fn part_has_items(stack: [Cell], first: Int, items: [Cell]) {
   require has_items(stack, first, items)
   claim part_of(stack, first, items.size) == items
-
-  if items.size > 0 {
-    prove stack.get(first) == items[0]
-    prove stack.get(first + items.size - 1) == items[items.size - 1]
-  }
 }
 
 // A call's key stands for the names that it gives, and each of them has a value.
@@ -435,11 +428,7 @@ proof fn short_spread_is_ready(
     origin_among(operands, values.size, first, index).gives(value, after, base)
   }
 
-  if only_spread(operands) is some((at, _)) {
-    values_around(operands, at, heap, before, base)
-  } else {
-    plain_values(operands, heap, before, base)
-  }
+  if only_spread(operands) is some((at, _)) { values_around(operands, at, heap, before, base) }
 }
 
 proof fn plain_values(operands: [Operand], heap: ListHeap, stack: [Cell], base: Int) {

@@ -474,9 +474,6 @@ inline fn read_shapes(
   claim if result { are_shapes_of(shapes, operands, heap, stack, base) }
 
   for done, operand in operands {
-    invariant spreads_only_records(operands[..done], stack, base)
-    invariant every at in 0..done { shapes[at] == shape_from(operands[at], heap, stack, base) }
-
     shapes[done] = 0
     if operand is :spread(record) {
       shapes[done] = shape(stack[base + record], heap) catch _ { return false }
@@ -533,12 +530,8 @@ inline fn spread(site: Site, heap: ListHeap, edit stack: [Cell], base: Size) {
 
         if cell.is_rest() or cell.is_named_rest() {
           (first, size) = place_on_stack(cell, heap, base)
-          prove if is_usual {
-            first + size <= base and held == (old stack)[first..first + size]
-          }
 
           for at in 0..size {
-            invariant to >= window and is_same_below(window, old stack, stack)
             invariant if is_usual {
               to <= stack.size and stack[window..to] == earlier + held[..at]
             }
@@ -549,7 +542,6 @@ inline fn spread(site: Site, heap: ListHeap, edit stack: [Cell], base: Size) {
           cells = if cell.is_record() { heap.fields(cell) } else { heap.items(cell) }
           prove if is_usual { held == cells }
           for at, item in cells {
-            invariant to >= window and is_same_below(window, old stack, stack)
             invariant if is_usual {
               to <= stack.size and stack[window..to] == earlier + held[..at]
             }

@@ -132,6 +132,7 @@ pub fn Plans.add(edit self, code: Code, steps: Steps, key: Key, edit shapes: Sha
     fail problem
   }
 
+  // The plans so far are still right with the new shapes, and then with the new constants.
   proof plans_stay_right(old self, code, steps.starting_at, old shapes, shapes)
   prove every plan in @all {
     if plan.form.is_right_for(plan.key, code, steps.starting_at, old @constants, shapes) {
@@ -419,7 +420,6 @@ fn rest_moves(
 
   var moves = List<(Register, Operand)>()
   for index in first..min(layout.positional_count, operands.size) {
-    invariant moves.all_distinct(move => move.0)
     invariant every move in moves {
       site.window + first <= move.0 < site.window + min(index, count)
         and origin_of(move.1) == argument(site, count, layout.names.size, move.0 - site.window)
@@ -456,7 +456,6 @@ fn named_rest_moves(
 
   var moves = List<(Register, Operand)>()
   for at, index in left_over {
-    invariant moves.all_distinct(move => move.0)
     invariant every move in moves {
       first <= move.0 < first + at
         and origin_of(move.1)
