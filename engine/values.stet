@@ -66,7 +66,11 @@ spec fn visit_count(value: Value) -> Int {
 }
 
 // How many list items and record fields these values hold, at every depth.
-pub spec fn items_in(values: [Value]) -> Int { values.sum(value => items_within(value)) }
+pub spec fn items_in(values: [Value]) -> Int {
+  claim result >= 0
+
+  values.sum(value => items_within(value))
+}
 
 pub spec fn items_within(value: Value) -> Int {
   claim result >= 0
