@@ -1,6 +1,5 @@
 // Copies values into and out of the machine. A script decides how deeply they're nested, so nothing
 // here recurses.
-import hint
 import ./cells { Cell, nil_cell, true_cell }
 import ./code { Code }
 import ./faults { Problem }
@@ -40,10 +39,9 @@ pub fn to_cell(value: Value, function_ids: Map<Text, FunctionId>, edit heap: Lis
   cells[0]
 }
 
-// It's kept out of `to_cell`'s loop, which it would slow for lists too.
+// Inside `to_cell`'s loop, this would slow it for lists too.
 fn to_record(fields: [(Text, Value)], values: [Cell], edit heap: ListHeap) -> Cell
     fails RepeatedName {
-  hint.no_inline()
   shape = heap.shapes.add(fields.map(field => field.0))
   heap.add_record(shape, values)
 }

@@ -1,5 +1,4 @@
 // Runs steps, which is where a script spends nearly all of its time.
-import hint
 import ./call_terms { has_entered, has_items, is_same_below, items_of }
 import ./cells { Cell, false_cell, true_cell, zero_cell }
 import ./code { Key }
@@ -252,7 +251,6 @@ simd fn prepare_record_call(
 ) -> PlanId? {
   claim plans.is_same_as(old plans)
 
-  hint.no_inline()
   :call_spreading_record(site, callee, list, first_item, other_count, record, first_value) =
     steps[at] else return none
   if not stack[base + callee].is_function() { return none }
