@@ -1,13 +1,12 @@
 # Notes
 
 ## Open questions
-- Is `f(**{a: 1}, **{b: 2})` the same layout as `f(**{a: 1, b: 2}, **{})` at one site? The ticket
-  says that a layout has *each* record's names, and that a plan is never reused for a record with
-  other names, so they're taken to be two layouts, with two plans. Lists only count by their total.
+- May a default be the rest parameter, as in `f(...items, all = items)`? The ticket says *any*
+  parameter that's declared before it, so it may, and `all` starts as the list of those items.
 
 ## Rules that must always hold
 1. Every parameter gets exactly one value: the argument that I gave for it, or else its default. No
-   argument is dropped or used twice.
+   argument is dropped or used twice. (A default may copy another parameter, as rule 14 says.)
 2. If an argument is missing, repeated or unknown, I'm told its name, and the function doesn't start.
 3. My arguments are evaluated once each, in the order that I wrote them.
 4. A saved plan is reused only when the target and the argument layout both match, and a binding is
@@ -29,11 +28,14 @@
     field, or else the function doesn't start.
 12. A saved plan is never reused for a record with other names, or the same names in another order.
 13. No record holds a name twice.
+14. If I leave out an argument whose default is an earlier parameter, the function gets the same
+    parameters as if I'd passed the earlier parameter's value for it myself.
 
 ## Other rules
 - Positional arguments and spread items fill parameters from the left, wherever the named ones are
   written. A layout is the site's names, its count of positional arguments after spreading, and each
-  spread record's names in order.
+  spread record's names in order. So `f(**{a: 1}, **{b: 2})` and `f(**{a: 1, b: 2}, **{})` are two
+  layouts.
 - A spread fills both the remaining parameters and a rest parameter.
 - A caller picks results by position or by name. A missing one is a fault, unless its receiver has a
   default.
@@ -43,7 +45,10 @@
 - The size of something that's neither a list nor a record is `expected list, but found …`.
 - Nesting too deeply is reported in place of any other flaw in that function's statements. A flaw in
   its parameters or result names, or in an earlier function, still comes first.
-- A default is a constant. Passing nil doesn't bring it in.
+- A default is a constant, or the name of an earlier parameter. Passing nil doesn't bring it in, and
+  which kind it is never changes whether a call fits. A receiver's default is always a constant.
+- A default that names no earlier parameter is a `BuildError`. Flaws in the parameters are reported
+  in declared order, except that a parameter that's declared twice comes after the others.
 - The callee is evaluated first. A call is checked when it's made, after all of its arguments have
   been evaluated, so a bad call that's never reached isn't an error.
 - Only a call's first problem is reported. The order is: a callee that isn't a function, a spread of
