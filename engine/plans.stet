@@ -480,39 +480,43 @@ fn operand_at(index: Size, window: Register, operands: [Operand]) -> Operand {
   if operands.is_empty() { :register(window + u32(index)) } else { operands[index] }
 }
 
-// Only the moves within the window can get in each other's way. Those from the caller's variables
-// go after them, and may overwrite what they've read.
+// Only the moves within the window can get in each other's way. The copies go after them, and may
+// overwrite what they've read. A copy is from one of the caller's variables, or if a register in
+// the window is wanted more than once, from where its first move put it.
 fn Transfer.in_order(self) -> Entrance {
   proved require @is_sound()
   claim result.frame_offset == @frame_offset and result.stack_needed == @stack_needed
   claim every register: Int { @accepts(register, shuffled(result.shuffle, register)) }
 
-  var within = List<Move>(), from_variables = List<Move>(), fills = List<Fill<Cell>>()
+  var within = List<Move>(), copies = List<Move>(), fills = List<Fill<Cell>>()
+  var moved_to = Map<Register, Register>()
   spec wanted = @moves()
   for done, (to, operand) in @parameters + @items {
     invariant every move in within {
       move.from >= @window and wanted.has((move.to, :register(move.from)))
     }
 
-    invariant every move in from_variables {
+    invariant every move in copies {
       move.from < @window and wanted.has((move.to, :register(move.from)))
     }
 
     invariant every fill in fills { wanted.has((fill.to, :constant(fill.value))) }
     invariant every at in 0..done {
       match wanted[at].1 {
-        :register(from) => (if from >= @window { within } else { from_variables }).has(Move {
-          to: wanted[at].0,
-          from,
-        })
+        :register(from) =>
+          (if from >= @window { within } else { copies }).has(Move { to: wanted[at].0, from })
         :constant(value) => fills.has(Fill { to: wanted[at].0, value })
         :spread(_) => false
       }
     }
 
     match operand {
-      :register(from) if from >= @window => within.push(Move { to, from })
-      :register(from) => from_variables.push(Move { to, from })
+      :register(from) if from < @window => copies.push(Move { to, from })
+      :register(from) if moved_to.get(from) is some(place) => copies.push(Move { to, from: place })
+      :register(from) => {
+        within.push(Move { to, from })
+        moved_to[from] = to
+      }
       :constant(value) => fills.push(Fill { to, value })
       :spread(_) => panic("a list is spread before the plan is replayed")
     }
@@ -520,8 +524,8 @@ fn Transfer.in_order(self) -> Entrance {
 
   ordered = in_safe_order(within, @spare)
   spec first = ordered
-  spec second = from_variables
-  shuffle = Shuffle { moves: ordered + from_variables, fills }
+  spec second = copies
+  shuffle = Shuffle { moves: ordered + copies, fills }
   prove every register: Int { @accepts(register, shuffled(shuffle, register)) } by {
     moves_in_turn(first, second, register)
     moves_apart(second, 0, 0, register)
