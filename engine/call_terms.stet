@@ -218,7 +218,14 @@ spec fn value_for(
     return named.get(index)
   }
 
-  try callee.defaults.get(at)
+  match try (try callee.defaults.get(at)) {
+    :constant(cell) => cell
+    :slot(earlier) => if earlier < at {
+      value_for(earlier, callee, values, named, names)
+    } else {
+      none
+    }
+  }
 }
 
 pub spec fn is_same_below(end: Int, before: [Cell], after: [Cell]) -> Bool {

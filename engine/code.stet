@@ -51,11 +51,14 @@ pub type Instruction =
 pub data Function {
   name: Text,
   signature: Signature,
-  defaults: List<Cell?>,
+  defaults: List<Default?>,
   results: List<Text>,
   entry: Address,
   frame_size: Size,
 }
+
+// What a slot starts with if it's given no argument: a constant, or what an earlier slot does.
+pub type Default = constant(Cell) | slot(Size)
 
 // A place in the code that makes a call. It has a register for each argument from `window` on, with
 // the positional ones first, and the register below those is kept for the link.

@@ -4,7 +4,7 @@
 // whatever lies above an instruction's operands is dead.
 import ./binding { Signature, Slot }
 import ./cells { Cell }
-import ./code { Address, Code, Destination, Function, Instruction, Operand, Site, SiteId }
+import ./code { Address, Code, Default, Destination, Function, Instruction, Operand, Site, SiteId }
 import ./convert { UnknownFunction, to_cell }
 import ./packing { max_level }
 import ./shapes { RepeatedName }
@@ -23,6 +23,7 @@ pub type Flaw =
   | may_not_give
   | too_deep(max_level: Size)
   | not_last(Text)
+  | not_earlier(parameter: Text, default: Text)
 
 pub data BuildError { function: Text, flaw: Flaw }
 
@@ -34,6 +35,8 @@ BuildError is Shown {
       :unknown_function(name) => "there's no function named '{name}'"
       :second_rest(name) => "'{name}' is a second rest parameter"
       :not_last(name) => "'{name}' has to be the last parameter"
+      :not_earlier(name, default) =>
+        "'{name}' can't default to '{default}', which isn't an earlier parameter"
       :wrong_result_count(given, declared) =>
         "gives {given.with_noun("result", "results")}, but declares {declared}"
       :may_not_give => "can end without giving its results"
@@ -112,8 +115,9 @@ fn Compiler.host_body(edit self, parameters: [Parameter]) fails Flaw {
   _ = @emit(:give(first))
 }
 
-fn Compiler.parameters(edit self, definition: Definition) -> (Signature, List<Cell?>) fails Flaw {
-  var slots = List<Slot>(), defaults = List<Cell?>()
+fn Compiler.parameters(edit self, definition: Definition) -> (Signature, List<Default?>)
+    fails Flaw {
+  var slots = List<Slot>(), defaults = List<Default?>()
   var rest_name: Text? = none, positional_limit = definition.parameters.size
   var named_rest_name: Text? = none
   for at, parameter in definition.parameters {
@@ -124,7 +128,12 @@ fn Compiler.parameters(edit self, definition: Definition) -> (Signature, List<Ce
       }
       :optional(name, default) => {
         slots.push(Slot { name, has_default: true })
-        defaults.push(@cell(default))
+        defaults.push(Default.constant(@cell(default)))
+      }
+      :optional_from(name, earlier) => {
+        slot = @frame.variables.get(earlier) else fail Flaw.not_earlier(name, earlier)
+        slots.push(Slot { name, has_default: true })
+        defaults.push(Default.slot(slot))
       }
       :rest(name) => {
         if rest_name is not none { fail Flaw.second_rest(name) }
@@ -137,17 +146,23 @@ fn Compiler.parameters(edit self, definition: Definition) -> (Signature, List<Ce
         positional_limit = min(positional_limit, slots.size)
       }
     }
+
+    // A slot's register is its index, so the other two get theirs afterward.
+    if parameter is not :rest(_) | :named_rest(_) {
+      @frame.variables[parameter.label()] = @reserve(1)
+    }
   }
 
   var names = slots.map(slot => slot.name)
   for each in [rest_name, named_rest_name] {
     name = each else continue
-    @frame.rests.push(u32(names.size))
+    register = @reserve(1)
+    @frame.variables[name] = register
+    @frame.rests.push(register)
     names.push(name)
   }
 
   check_distinct(names)
-  for name in names { @frame.variables[name] = @reserve(1) }
   slots.shrink_to_fit()
   defaults.shrink_to_fit()
   (has_rest, has_named_rest) = (rest_name is not none, named_rest_name is not none)

@@ -141,7 +141,10 @@ fn Machine.enter(edit self, id: FunctionId, positional: [Value], named: [(Str, V
     @stack[base + slot] = match source {
       :positional(index) => @stack[window + index]
       :named(index) => @arguments[index]
-      :default => callee.defaults[slot] else panic("the slot has a default")
+      :default => match callee.defaults[slot] else panic("the slot has a default") {
+        :constant(cell) => cell
+        :slot(earlier) => @stack[base + earlier]
+      }
     }
   }
 

@@ -281,7 +281,11 @@ pub spec fn parameter(site: Site, callee: Function, count: Int, names: [Text], a
     return argument(site, count, names.size, count + index)
   }
 
-  if callee.defaults.get(at) is some(some(default)) { :constant(default) } else { :scratch }
+  match callee.defaults.get(at) {
+    some(some(:constant(cell))) => :constant(cell)
+    some(some(:slot(earlier))) if earlier < at => parameter(site, callee, count, names, earlier)
+    else => :scratch
+  }
 }
 
 // Whether the moves are those that the call needs.

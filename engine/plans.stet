@@ -378,7 +378,10 @@ fn transfer_for(site: Site, callee: Function, layout: Layout, edit shapes: Shape
     operand: Operand = match source {
       :positional(index) => operand_at(index, window, operands)
       :named(index) => operand_at(layout.positional_count + index, window, operands)
-      :default => :constant(callee.defaults[slot] else panic("the slot has a default"))
+      :default => match callee.defaults[slot] else panic("the slot has a default") {
+        :constant(cell) => :constant(cell)
+        :slot(earlier) => transfer.parameters[earlier].1
+      }
     }
 
     transfer.parameters.push((frame_offset + u32(slot), operand))

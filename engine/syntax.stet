@@ -37,12 +37,22 @@ pub data Receiver { variable: Text, pick: Pick, default: Value? = none }
 
 // A rest parameter is a list of the positional arguments that are left over, so the parameters
 // after it can only be given by name. A named rest is a record of the named arguments that are left
-// over, and has to be last.
-pub type Parameter = required(Text) | optional(Text, Value) | rest(Text) | named_rest(Text)
+// over, and has to be last. If `optional_from` is given no argument, it starts with the value of
+// the earlier parameter that it names.
+pub type Parameter =
+  | required(Text)
+  | optional(Text, Value)
+  | rest(Text)
+  | named_rest(Text)
+  | optional_from(Text, earlier: Text)
 
 internal fn Parameter.label(self) -> Str {
   match self {
-    :required(name) | :optional(name, _) | :rest(name) | :named_rest(name) => name
+    :required(name)
+      | :optional(name, _)
+      | :optional_from(name, _)
+      | :rest(name)
+      | :named_rest(name) => name
   }
 }
 

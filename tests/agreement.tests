@@ -86,7 +86,7 @@ fn Generator.call(edit self, depth: Int) -> (Expression, List<Argument>) {
         by_position = false
       }
       :named_rest(_) => panic("these functions have none")
-      :required(name) | :optional(name, _) => {
+      :required(name) | :optional(name, _) | :optional_from(name, _) => {
         if @one_in(3) { by_position = false }
         if by_position {
           arguments.push(

@@ -107,7 +107,7 @@ fn Generator.call(edit self, depth: Int) -> (Expression, List<Argument>) {
         by_position = false
       }
       :named_rest(_) => panic("these functions have none")
-      :required(name) | :optional(name, _) => {
+      :required(name) | :optional(name, _) | :optional_from(name, _) => {
         if @one_in(5) { by_position = false }
         if by_position {
           arguments.push(
@@ -220,7 +220,7 @@ fn Generator.start(edit self, target: Function) -> Start {
         by_position = false
       }
       :named_rest(_) => panic("these functions have none")
-      :required(name) | :optional(name, _) => if by_position {
+      :required(name) | :optional(name, _) | :optional_from(name, _) => if by_position {
         start.positional.push(@value())
       } else if not @one_in(10) {
         start.named.push((name, @value()))

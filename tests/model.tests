@@ -106,7 +106,11 @@ pub fn host_results(function: Function, given: [Value]) -> List<Value> {
 
 pub fn name_of(parameter: Parameter) -> Str {
   match parameter {
-    :required(name) | :optional(name, _) | :rest(name) | :named_rest(name) => name
+    :required(name)
+      | :optional(name, _)
+      | :optional_from(name, _)
+      | :rest(name)
+      | :named_rest(name) => name
   }
 }
 
@@ -115,7 +119,7 @@ fn bound(parameters: [Parameter], positional: [Value], named: [(Text, Value)]) -
   var variables = Map<Text, Value>(), used = 0
   for parameter in parameters {
     match parameter {
-      :required(name) | :optional(name, _) => if used < positional.size {
+      :required(name) | :optional(name, _) | :optional_from(name, _) => if used < positional.size {
         variables[name] = positional[used]
         used += 1
       }
@@ -131,7 +135,7 @@ fn bound(parameters: [Parameter], positional: [Value], named: [(Text, Value)]) -
   var collected = List<(Text, Value)>()
   for (name, value) in named {
     is_known =
-      parameters.any(each => (each is :required(known) | :optional(known, _)) and known == name)
+      parameters.any(each => (each is not :rest(_) | :named_rest(_)) and name_of(each) == name)
     if is_known {
       if variables.has(name) { fail Mismatch.repeated(name) }
       variables[name] = value
@@ -147,6 +151,10 @@ fn bound(parameters: [Parameter], positional: [Value], named: [(Text, Value)]) -
     if parameter is :required(name) and not variables.has(name) { fail Mismatch.missing(name) }
     if parameter is :optional(name, default) and not variables.has(name) {
       variables[name] = default
+    }
+
+    if parameter is :optional_from(name, earlier) and not variables.has(name) {
+      variables[name] = variables.get(earlier) else panic("it's bound")
     }
   }
 

@@ -65,7 +65,7 @@ fn Generator.names_for(edit self, parameters: [Parameter], filled: Int) -> List<
   for parameter in parameters[filled..] {
     match parameter {
       :required(name) => if not @one_in(20) { names.push(name) }
-      :optional(name, _) => if @one_in(2) { names.push(name) }
+      :optional(name, _) | :optional_from(name, _) => if @one_in(2) { names.push(name) }
       :rest(_) => {}
       :named_rest(_) => for _ in 0..@count() { names.push("n{@fresh()}") }
     }

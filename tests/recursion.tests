@@ -74,7 +74,7 @@ fn Generator.call(edit self, depth: Int, choices: [Function]) -> (Expression, Li
         by_position = false
       }
       :named_rest(_) => panic("these functions have none")
-      :required(name) | :optional(name, _) => {
+      :required(name) | :optional(name, _) | :optional_from(name, _) => {
         value = @expression(if @one_in(target.parameters.size) { depth } else { 0 })
         if by_position {
           positional.push(if @one_in(8) { :spread(list([value])) } else { :positional(value) })

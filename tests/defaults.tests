@@ -1,0 +1,139 @@
+// A default that's an earlier parameter.
+import namedcalls {
+  Argument, BuildError, Fault, Machine, Parameter, Program, Value, add, assign, call, function,
+  give, int, list, literal, variable,
+}
+import ./helpers { ints, machine_with_main, wrappers }
+import ./model { name_of }
+
+// Adds a function that gives a list of its parameters.
+fn define_listing(edit program: Program, name: Str, parameters: List<Parameter>) {
+  all = list(parameters.map(each => variable(name_of(each))))
+  program.define(name, parameters, ["all"], [give([all])])
+}
+
+// Has `traced`, and these:
+//
+//     rect(width, height = width)
+//     pad(top = 0, right = top, bottom = top, left = right)
+fn shapes() -> Program {
+  var program = wrappers()
+  define_listing(edit program, "rect", [:required("width"), :optional_from("height", "width")])
+  define_listing(edit program, "pad", [
+    :optional("top", :int(0)),
+    :optional_from("right", "top"),
+    :optional_from("bottom", "top"),
+    :optional_from("left", "right"),
+  ])
+  program
+}
+
+// The interpreter makes the call in the first run, and a step makes it in the second.
+fn calling(name: Str, arguments: List<Argument>, program: Program = shapes()) -> Text {
+  var machine = machine_with_main(program, [give([call(function(name), arguments)])])
+  first = machine.run("main")
+  expect machine.run("main") == first
+  first[0].text()
+}
+
+fn given(number: Int) -> Argument { :positional(int(number)) }
+
+test "a parameter that's left out has the earlier one's value, but any argument wins" {
+  expect calling("rect", [given(3)]) == "[3, 3]"
+  expect calling("rect", [given(3), given(4)]) == "[3, 4]"
+  expect calling("rect", [:named("width", int(5))]) == "[5, 5]"
+  expect calling("rect", [given(3), :named("height", literal(:nil))]) == "[3, nil]"
+  expect calling("rect", [:named("height", int(2))]) fails Fault(fault)
+    and "{fault}" == "in main: can't call rect: argument 'width' is missing"
+}
+
+test "such defaults can follow one another, and share a parameter" {
+  expect calling("pad", []) == "[0, 0, 0, 0]"
+  expect calling("pad", [given(1)]) == "[1, 1, 1, 1]"
+  expect calling("pad", [given(1), given(2)]) == "[1, 2, 1, 2]"
+  expect calling("pad", [:named("right", int(2))]) == "[0, 2, 0, 2]"
+}
+
+test "the earlier parameter can be filled by a spread, or through a wrapper" {
+  expect calling("pad", [:spread(list([int(1), int(2), int(3)]))]) == "[1, 2, 3, 2]"
+  expect calling("traced", [:positional(function("pad")), given(1), :named("bottom", int(3))])
+    == "[1, 1, 3, 1]"
+}
+
+test "assigning to one of the two doesn't change the other" {
+  (changed, expected) = each(("a", "[2, 1]"), ("b", "[1, 2]"))
+  var program = Program.new()
+  program.define(
+    "grow",
+    [:required("a"), :optional_from("b", "a")],
+    ["both"],
+    [assign(changed, add(variable(changed), int(1))), give([list([variable("a"), variable("b")])])],
+  )
+  expect calling("grow", [given(1)], program) == expected
+}
+
+test "one plan serves every value, and the host's own call needs none" {
+  var program = shapes()
+  program.define(
+    "main",
+    [:required("n")],
+    ["all"],
+    [give([call(function("rect"), [:positional(variable("n"))])])],
+  )
+
+  var machine = Machine.new(program)
+  expect machine.run("main", ints([3])) == [:list(ints([3, 3]))] and machine.plan_count() == 1
+  expect machine.run("main", ints([8])) == [:list(ints([8, 8]))] and machine.plan_count() == 1
+  expect machine.run("rect", named: [("width", :int(6))]) == [:list(ints([6, 6]))]
+  expect machine.plan_count() == 1
+}
+
+test "a host function gets both values" {
+  var program = Program.new(), seen = List<Value>()
+  program.declare_host("draw", [:required("x"), :optional_from("y", "x")], ["done"])
+  var machine = machine_with_main(program, [give([call(function("draw"), [given(7)])])])
+  _ = machine.run_with("main", [], [], (_, values) => {
+    seen.extend(values)
+    [Value.nil]
+  })
+
+  expect seen == ints([7, 7])
+}
+
+// It's the same for a script's function and the host's.
+fn refusal(parameters: List<Parameter>) -> Text {
+  var program = Program.new()
+  if each(false, true) {
+    program.declare_host("f", parameters, [])
+  } else {
+    program.define("f", parameters, [], [])
+  }
+
+  _ = Machine.new(program) catch error { return "{error}" }
+  "it builds"
+}
+
+test "a default can't name its own parameter, a later one or none at all" {
+  expect refusal([:optional_from("a", "b"), :required("b")])
+    == "in f: 'a' can't default to 'b', which isn't an earlier parameter"
+  expect refusal([:optional_from("a", "a")])
+    == "in f: 'a' can't default to 'a', which isn't an earlier parameter"
+  expect refusal([:required("a"), :optional_from("b", "z"), :optional_from("c", "y")])
+    == "in f: 'b' can't default to 'z', which isn't an earlier parameter"
+}
+
+test "nor can it name a later rest, a function, or another function's parameter" {
+  name = each("more", "names", "rect", "width")
+  var program = shapes()
+  program.define("f", [:optional_from("a", name), :rest("more"), :named_rest("names")], [], [])
+  expect Machine.new(program) fails BuildError(error)
+    and error == BuildError { function: "f", flaw: :not_earlier("a", name) }
+}
+
+test "flaws in the parameters are reported in declared order, and then a repeated name" {
+  (bad, a) = (Parameter.optional_from("b", "z"), Parameter.required("a"))
+  expect refusal([:named_rest("z"), bad]) == "in f: 'z' has to be the last parameter"
+  expect refusal([a, a, bad, :rest("r"), :rest("s")])
+    == "in f: 'b' can't default to 'z', which isn't an earlier parameter"
+  expect refusal([a, :optional_from("a", "a")]) == "in f: 'a' is declared twice"
+}
