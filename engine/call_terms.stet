@@ -220,6 +220,7 @@ spec fn value_for(
 
   match try (try callee.defaults.get(at)) {
     :constant(cell) => cell
+    :rest => none
     :slot(earlier) => if earlier < at {
       value_for(earlier, callee, values, named, names)
     } else {

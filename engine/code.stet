@@ -57,8 +57,9 @@ pub data Function {
   frame_size: Size,
 }
 
-// What a slot starts with if it's given no argument: a constant, or what an earlier slot does.
-pub type Default = constant(Cell) | slot(Size)
+// What a slot starts with if it's given no argument: a constant, or what an earlier slot or the
+// rest parameter does.
+pub type Default = constant(Cell) | slot(Size) | rest
 
 // A place in the code that makes a call. It has a register for each argument from `window` on, with
 // the positional ones first, and the register below those is kept for the link.

@@ -72,8 +72,9 @@ type Compiler { code: Code = Code {}, frame: Frame = Frame {} }
 type Frame {
   // In the order that they were first assigned, so the innermost block's are last.
   variables: Map<Text, Register> = Map(),
-  // The rest parameter and the named rest, whose values start on the stack.
-  rests: List<Register> = [],
+  // The rest parameter and the named rest, whose values start on the stack, and each parameter
+  // whose default leads to the rest parameter.
+  rests: Set<Register> = Set(),
   next_register: Register = 0,
   size: Size = 0,
   result_count: Size = 0,
@@ -131,9 +132,18 @@ fn Compiler.parameters(edit self, definition: Definition) -> (Signature, List<De
         defaults.push(Default.constant(@cell(default)))
       }
       :optional_from(name, earlier) => {
-        slot = @frame.variables.get(earlier) else fail Flaw.not_earlier(name, earlier)
+        default: Default = if rest_name is some(rest) and rest == earlier {
+          :rest
+        } else {
+          :slot(@frame.variables.get(earlier) else fail Flaw.not_earlier(name, earlier))
+        }
+
+        if default is :rest or (default is :slot(slot) and @frame.rests.has(u32(slot))) {
+          @frame.rests.add(u32(slots.size))
+        }
+
         slots.push(Slot { name, has_default: true })
-        defaults.push(Default.slot(slot))
+        defaults.push(default)
       }
       :rest(name) => {
         if rest_name is not none { fail Flaw.second_rest(name) }
@@ -158,7 +168,7 @@ fn Compiler.parameters(edit self, definition: Definition) -> (Signature, List<De
     name = each else continue
     register = @reserve(1)
     @frame.variables[name] = register
-    @frame.rests.push(register)
+    @frame.rests.add(register)
     names.push(name)
   }
 

@@ -144,6 +144,7 @@ fn Machine.enter(edit self, id: FunctionId, positional: [Value], named: [(Str, V
       :default => match callee.defaults[slot] else panic("the slot has a default") {
         :constant(cell) => cell
         :slot(earlier) => @stack[base + earlier]
+        :rest => placement.rest_cell(layout)
       }
     }
   }

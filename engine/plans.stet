@@ -381,6 +381,7 @@ fn transfer_for(site: Site, callee: Function, layout: Layout, edit shapes: Shape
       :default => match callee.defaults[slot] else panic("the slot has a default") {
         :constant(cell) => :constant(cell)
         :slot(earlier) => transfer.parameters[earlier].1
+        :rest => :constant(placement.rest_cell(layout))
       }
     }
 

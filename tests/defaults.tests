@@ -1,7 +1,7 @@
 // A default that's an earlier parameter.
 import namedcalls {
-  Argument, BuildError, Fault, Machine, Parameter, Program, Value, add, assign, call, function,
-  give, int, list, literal, variable,
+  Argument, BuildError, Expression, Fault, Machine, Options, Parameter, Program, Value, add, assign,
+  call, function, give, int, item, list, literal, size, variable,
 }
 import ./helpers { ints, machine_with_main, wrappers }
 import ./model { name_of }
@@ -136,4 +136,54 @@ test "flaws in the parameters are reported in declared order, and then a repeate
   expect refusal([a, a, bad, :rest("r"), :rest("s")])
     == "in f: 'b' can't default to 'z', which isn't an earlier parameter"
   expect refusal([a, :optional_from("a", "a")]) == "in f: 'a' is declared twice"
+}
+
+// Has this signature, and gives `result`: f(first, ...items, all = items, again = all, head = first)
+fn after_rest(take result: Expression) -> Program {
+  var program = wrappers()
+  program.define("f", rest_parameters(), ["result"], [give([result])])
+  program
+}
+
+fn rest_parameters() -> List<Parameter> {
+  [
+    :required("first"),
+    :rest("items"),
+    :optional_from("all", "items"),
+    :optional_from("again", "all"),
+    :optional_from("head", "first"),
+  ]
+}
+
+test "a default can be the rest parameter" {
+  program = after_rest(list(["items", "all", "again", "head"].map(name => variable(name))))
+  three = [given(1), given(2), given(3)].list()
+  expect calling("f", three, program) == "[[2, 3], [2, 3], [2, 3], 1]"
+  expect calling("f", [given(1)], program) == "[[], [], [], 1]"
+  expect calling("f", three + [Argument.named("all", int(4))], program) == "[[2, 3], 4, 4, 1]"
+
+  var machine = Machine.new(program)
+  expect machine.run("f", ints([1, 2, 3]))[0].text() == "[[2, 3], [2, 3], [2, 3], 1]"
+}
+
+test "that list can be measured, indexed, spread, passed on and returned" {
+  same = variable(each("all", "again"))
+  (result, expected) = each(
+    (size(same), "2"),
+    (item(same, int(1)), "3"),
+    (call(function("minus"), [:spread(same)]), "-1"),
+    (call(function("show"), [:positional(same)]), "[[2, 3], [], 0, \{}]"),
+    (same, "[2, 3]"),
+  )
+  expect calling("f", [given(1), given(2), given(3)], after_rest(result)) == expected
+}
+
+test "a host function gets that list for each parameter, and each counts toward max_items" {
+  var program = Program.new()
+  program.declare_host("f", rest_parameters(), ["all"])
+  var machine = Machine.new(program, Options { max_items: 12 })
+  echo = machine.run_with("f", ints([1, 2]), [], (_, values) => [Value.list(copy values)])
+  expect echo[0].text() == "[1, [2], [2], [2], 1]"
+  expect machine.run("f", ints([1, 2, 3, 4, 5])) fails Fault { problem: :no_host, .. }
+  expect machine.run("f", ints([1, 2, 3, 4, 5, 6])) fails Fault { problem: :too_many_items(12), .. }
 }

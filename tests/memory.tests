@@ -2,8 +2,8 @@
 // The scripts that the host gives values to make none of their own, since that would start a
 // collection too.
 import namedcalls {
-  Argument, Expression, Fault, Machine, Program, Value, add, assign, call, field, function, give,
-  has_field, int, less, list, literal, repeat_while, size, variable, when,
+  Argument, Expression, Fault, Machine, Parameter, Program, Value, add, assign, call, field,
+  function, give, has_field, int, less, list, literal, repeat_while, size, variable, when,
 }
 import sim
 import ./helpers { ints, numbers, wrappers }
@@ -156,4 +156,26 @@ test "passing on a named rest, reading it and measuring it allocate nothing" {
   with_calls = sim.bytes_allocated(() => results = machine.run("main", ints([5000])))
   expect with_calls == without_calls
   expect results == ints([4999 + count, 0]) and machine.plan_count() == 2
+}
+
+test "a default that's an earlier parameter allocates nothing, even if that's the rest parameter" {
+  (count, i) = (each(1, 12), variable("i"))
+  var program = Program.new()
+  parameters: List<Parameter> = [:required("p0"), :rest("items"), :optional_from("all", "items")]
+  program.define(
+    "f",
+    parameters + List.filled_by(count, at => Parameter.optional_from("p{at + 1}", "p{at}")),
+    ["sum"],
+    [give([add(variable("p{count}"), size(variable("all")))])],
+  )
+
+  var machine =
+    looping(program, int(0), call(function("f"), List.filled(3, Argument.positional(add(i, i)))))
+  _ = machine.run("main", ints([1]))
+
+  var results = List<Value>()
+  without_calls = sim.bytes_allocated(() => results = machine.run("main", ints([0])))
+  with_calls = sim.bytes_allocated(() => results = machine.run("main", ints([5000])))
+  expect with_calls == without_calls
+  expect results == ints([2 * 4999 + 2, 0]) and machine.plan_count() == 1
 }
