@@ -3,6 +3,7 @@ import namedcalls {
   Argument, BuildError, Expression, Fault, Machine, Options, Parameter, Program, Value, add, assign,
   call, function, give, int, item, list, literal, size, variable,
 }
+import random
 import ./helpers { ints, machine_with_main, wrappers }
 import ./model { name_of }
 
@@ -186,4 +187,96 @@ test "a host function gets that list for each parameter, and each counts toward 
   expect echo[0].text() == "[1, [2], [2], [2], 1]"
   expect machine.run("f", ints([1, 2, 3, 4, 5])) fails Fault { problem: :no_host, .. }
   expect machine.run("f", ints([1, 2, 3, 4, 5, 6])) fails Fault { problem: :too_many_items(12), .. }
+}
+
+// Up to 12 slots, so that some plans are short and some are long.
+fn draw_parameters(edit rng: random.Rng) -> List<Parameter> {
+  var parameters = List<Parameter>()
+  rest_at = rng.below(16)
+  for at in 0..2 + rng.below(11) {
+    parameters.push(
+      if at == rest_at {
+        :rest("more")
+      } else if at > 0 and rng.below(3) > 0 {
+        :optional_from("p{at}", name_of(parameters[rng.below(at)]))
+      } else if rng.below(3) == 0 {
+        :required("p{at}")
+      } else {
+        :optional("p{at}", :int(-at))
+      }
+    )
+  }
+
+  if rng.below(3) == 0 { parameters.push(:named_rest("names")) }
+  parameters
+}
+
+// Each value is different. Most are computed, so they're in the window, where moves can clash.
+fn draw_arguments(edit rng: random.Rng, parameters: [Parameter]) -> List<Argument> {
+  count = rng.below(2 + rng.below(parameters.size))
+  var arguments = List.filled_by(count, at => Argument.positional(add(int(at), int(0))))
+  for at, parameter in parameters {
+    odds = if at < count { 40 } else if parameter is :required(_) { 1 } else { 3 }
+    if rng.below(odds) > 0 { continue }
+    value = if rng.below(4) == 0 { int(100 + at) } else { add(int(100), int(at)) }
+    arguments.push(:named(name_of(parameter), value))
+  }
+
+  if rng.below(20) == 0 { _ = arguments.pop() }
+  rng.shuffle(edit arguments)
+  arguments
+}
+
+// What f's parameters start with, if main calls it with these arguments.
+fn starting_values(parameters: List<Parameter>, arguments: List<Argument>) -> List<Value> {
+  var program = Program.new()
+  define_listing(edit program, "f", parameters)
+  var machine = machine_with_main(program, [give([call(function("f"), arguments)])])
+  results = machine.run("main")
+  expect machine.run("main") == results and machine.plan_count() == 1
+  [:list(values)] = results else panic("f gives a list")
+  values
+}
+
+test "leaving an argument out is the same as passing the earlier parameter's value" (seed: u64) {
+  var rng = random.new(seed)
+  parameters = draw_parameters(edit rng)
+  arguments = draw_arguments(edit rng, parameters)
+  values = starting_values(parameters, arguments) catch Fault(_) { return }
+
+  count = arguments.count(argument => argument is :positional(_))
+  filled = min(count, parameters.find(:rest("more")) else count)
+  for parameter in parameters[filled..] {
+    :optional_from(name, earlier) = parameter else continue
+    if arguments.any(argument => argument is :named(written, _) and written == name) { continue }
+
+    at = parameters.find_where(each => name_of(each) == earlier) else panic("it's declared")
+    passed = arguments + [Argument.named(name, literal(values[at]))]
+    expect starting_values(parameters, passed) == values
+  }
+}
+
+fn verdict(parameters: List<Parameter>, arguments: List<Argument>) -> Text {
+  _ = starting_values(parameters, arguments) catch Fault(fault) { return "{fault}" }
+  "it fits"
+}
+
+test "calls fit or fail just as they would with constant defaults, and most of these fit" {
+  var fitting = 0
+  for seed in 0..1000 {
+    var rng = random.new(u64(seed))
+    parameters = draw_parameters(edit rng)
+    arguments = draw_arguments(edit rng, parameters)
+    with_constants = parameters.map(each => if each is :optional_from(name, _) {
+      Parameter.optional(name, :nil)
+    } else {
+      each
+    })
+
+    found = verdict(parameters, arguments)
+    expect found == verdict(with_constants, arguments)
+    fitting += Int(found == "it fits")
+  }
+
+  expect 500 < fitting < 950
 }

@@ -138,6 +138,12 @@ fn Generator.signature(edit self) -> List<Parameter> {
     parameters.insert(@rng.below(parameters.size + 1), :rest("more"))
   }
 
+  for at in 1..parameters.size {
+    if parameters[at] is :optional(name, _) and @one_in(2) {
+      parameters[at] = :optional_from(name, name_of(parameters[@rng.below(at)]))
+    }
+  }
+
   if not @one_in(4) { parameters.push(:named_rest("names")) }
   parameters
 }
