@@ -9,7 +9,7 @@ const target_count = 16
 
 // Each f0(a, b, c = 3, d = 4), f1(…) and so on gives (first: a, last: d). first(...items) gives
 // items[0]. pass(f, ...args) gives f(...args), and traced(f, ...args, **names) gives
-// f(...args, **names).
+// f(...args, **names). twice(a, b, c = a, d = b) gives a.
 fn looping(take statement: Statement) -> Machine {
   var program = Program.new()
   for number in 0..target_count {
@@ -21,6 +21,12 @@ fn looping(take statement: Statement) -> Machine {
     )
   }
 
+  program.define(
+    "twice",
+    [:required("a"), :required("b"), :optional_from("c", "a"), :optional_from("d", "b")],
+    ["first"],
+    [give([variable("a")])],
+  )
   program.define("first", [:rest("items")], ["first"], [give([item(variable("items"), int(0))])])
   (f, args) = (variable("f"), Argument.spread(variable("args")))
   program.define("pass", [:required("f"), :rest("args")], ["first"], [give([call(f, [args])])])
@@ -64,6 +70,7 @@ fn cases() -> List<(Text, Statement)> {
     ("4 by position", calling(function("f0"), positional)),
     ("4 by name, backward", calling(function("f0"), backward)),
     ("2 by position, 2 defaults", calling(function("f0"), [:positional(i), :positional(i)])),
+    ("2 by position, 2 from those", calling(function("twice"), [:positional(i), :positional(i)])),
     (
       "1 by position, 3 spread",
       calling(function("f0"), [:positional(i), :spread(literal(:list([:nil, :nil, :nil])))]),

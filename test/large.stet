@@ -33,6 +33,32 @@ fn many_names(count: Size) {
   )
 }
 
+// f(p0, ...items, q0 = items, p1 = p0, q1 = q0, …) has two chains of defaults. This takes a second
+// or two, unless the work for a default grows with those before it.
+fn many_defaults(count: Size) {
+  start = Clock.monotonic()
+  var parameters: List<Parameter> = [:required("p0"), :rest("items"), :optional_from("q0", "items")]
+  for at in 1..count {
+    parameters.append([:optional_from("p{at}", "p{at - 1}"), :optional_from("q{at}", "q{at - 1}")])
+  }
+
+  var program = Program.new()
+  program.define(
+    "f",
+    parameters,
+    ["all"],
+    [give([list(List.filled_by(count, at => list([variable("p{at}"), variable("q{at}")])))])],
+  )
+  arguments = [7, 8].map(number => Argument.positional(computed(number)))
+  program.define("main", [], ["all"], [give([call(function("f"), arguments.list())])])
+
+  var machine = Machine.new(program)
+  expected = Value.list(List.filled(count, Value.list([:int(7), :list([:int(8)])])))
+  check(machine.run("main") == [expected], "two chains of {count} defaults")
+  check(machine.run("f", [:int(7), :int(8)]) == [expected], "they're followed in the host's call")
+  check(Clock.monotonic() - start < 30s, "both take under 30 s")
+}
+
 fn long_spread(count: Size) {
   var program = Program.new()
   items = variable("items")
@@ -454,6 +480,7 @@ fn large_program(count: Size) {
 
 fn main() {
   many_names(10_000)
+  many_defaults(500_000)
   long_spread(4_000_000)
   many_layouts(2500)
   runaway_recursion()
