@@ -146,7 +146,7 @@ pub proof fn wrapper_takes_any_call(wrapper: Signature, target: Signature, call:
 
 // The claims above are written in these terms, which are never compiled.
 
-spec fn has_distinct_names(signature: Signature) -> Bool {
+pub spec fn has_distinct_names(signature: Signature) -> Bool {
   every i in 0..signature.slots.size {
     every j in 0..i { signature.slots[i].name != signature.slots[j].name }
   }

@@ -1,11 +1,11 @@
 // The terms that the claims on running a call are written in. None of this is compiled.
-import ./binding { collected_names }
+import ./binding { collected_names, has_distinct_names }
 import ./cells { Cell, has_one_meaning, zero_cell }
 import ./code { Code, Function, Key, Operand, Position, Site, only_spread }
 import ./heap { ListHeap }
 import ./links { long_link }
 import ./plans {
-  Form, Plans, argument, is_named_rest_for, is_short, names_for, origin_among, parameter,
+  Form, Plans, argument, followed, is_named_rest_for, is_short, names_for, origin_among, parameter,
 }
 import ./shapes { ShapeId, Shapes }
 import ./short_plans { Constants }
@@ -187,7 +187,10 @@ pub spec fn has_parameters(
   (slots, limit) = (callee.signature.slots, callee.signature.positional_limit)
   (count, kept) = (values.size, collected_names(callee.signature, names))
   (every at in 0..slots.size {
-    value_for(at, callee, values, named, names) is some(value) and stack.get(frame + at) == value
+    stack.get(frame + at) is some(value) and match followed(callee, count, names, at) {
+      some(other) => stack.get(frame + other) == value
+      none => value_for(at, callee, values, named, names) == value
+    }
   })
     and (not callee.signature.has_rest
       or (stack.get(frame + slots.size) is some(rest)
@@ -218,15 +221,7 @@ spec fn value_for(
     return named.get(index)
   }
 
-  match try (try callee.defaults.get(at)) {
-    :constant(cell) => cell
-    :rest => none
-    :slot(earlier) => if earlier < at {
-      value_for(earlier, callee, values, named, names)
-    } else {
-      none
-    }
-  }
+  if callee.defaults.get(at) is some(some(:constant(cell))) { cell } else { none }
 }
 
 pub spec fn is_same_below(end: Int, before: [Cell], after: [Cell]) -> Bool {
@@ -295,6 +290,68 @@ pub proof fn replay_passes_the_arguments(
 
   claim has_parameters(callee, values, named, names, shapes, after, base + form.frame_offset())
   claim is_same_below(base + site.window - 1, before, after)
+}
+
+// Leaving out an argument whose default is another parameter is the same as passing that one's
+// value by name: the frame is right for both calls.
+pub proof fn leaving_out_is_passing(
+  callee: Function,
+  values: [Cell],
+  named: [Cell],
+  names: [Text],
+  shapes: Shapes,
+  stack: [Cell],
+  frame: Int,
+  at: Int,
+) {
+  require named.size == names.size, has_distinct_names(callee.signature)
+  require has_parameters(callee, values, named, names, shapes, stack, frame)
+  claim if followed(callee, values.size, names, at) is some(other) {
+    stack.get(frame + other) is some(value)
+      and has_parameters(
+        callee,
+        values,
+        named + [value],
+        names + [callee.signature.slots[at].name],
+        shapes,
+        stack,
+        frame,
+      )
+  }
+}
+
+// Defaults never lead in a circle, so all frames that are right for a call agree on each slot. It
+// has the same value in both, or else each frame's own rest parameter.
+pub proof fn right_frames_agree(
+  callee: Function,
+  values: [Cell],
+  named: [Cell],
+  names: [Text],
+  shapes: Shapes,
+  first: [Cell],
+  first_frame: Int,
+  second: [Cell],
+  second_frame: Int,
+  at: Size,
+) {
+  spec rest = callee.signature.slots.size
+
+  require at < callee.signature.slots.size
+  require has_parameters(callee, values, named, names, shapes, first, first_frame)
+  require has_parameters(callee, values, named, names, shapes, second, second_frame)
+
+  claim first.get(first_frame + at) == second.get(second_frame + at)
+    or (callee.signature.has_rest
+      and first.get(first_frame + at) == first.get(first_frame + rest)
+      and second.get(second_frame + at) == second.get(second_frame + rest))
+
+  decreases at
+
+  if followed(callee, values.size, names, at) is some(other) and other < at {
+    right_frames_agree(
+      callee, values, named, names, shapes, first, first_frame, second, second_frame, other,
+    )
+  }
 }
 
 // Once a wrapper that takes only a rest and a named rest has started, those two hold just what it

@@ -56,6 +56,8 @@ pub data Function {
   entry: Address,
   frame_size: Size,
 }
+  // The proofs about plans rely on this.
+  where signature.has_rest or not defaults.has(some(:rest))
 
 // What a slot starts with if it's given no argument: a constant, or what an earlier slot or the
 // rest parameter does.

@@ -92,6 +92,7 @@ fn Compiler.function(edit self, definition: Definition) fails Flaw {
     :host => @host_body(definition.parameters)
   }
 
+  // allow(slow-guard): it's one more pass over the parameters.
   @code.functions.push(Function {
     name: definition.name,
     signature,

@@ -55,8 +55,11 @@ pub spec fn Form.passes_arguments(
       register >= site.window - 1 or @origin(constants, register) == :register(register)
     })
     and (every at in 0..slots.size {
-      parameter(site, callee, count, names, at) is not :scratch
-        and @origin(constants, frame + at) == parameter(site, callee, count, names, at)
+      @origin(constants, frame + at) is not :scratch
+        and @origin(constants, frame + at) == match followed(callee, count, names, at) {
+          some(other) => @origin(constants, frame + other)
+          none => parameter(site, callee, count, names, at)
+        }
     })
     and (not callee.signature.has_rest
       or (@origin(constants, frame + slots.size) is :constant(rest)
@@ -270,7 +273,7 @@ pub spec fn origin_among(operands: [Operand], count: Int, first: Int, index: Int
 }
 
 // What a parameter has to get: the argument at its position, or the one with its name, or else its
-// default.
+// default, if that's a constant.
 pub spec fn parameter(site: Site, callee: Function, count: Int, names: [Text], at: Int) -> Origin {
   slot = callee.signature.slots.get(at) else return :scratch
   if at < count and at < callee.signature.positional_limit {
@@ -281,10 +284,18 @@ pub spec fn parameter(site: Site, callee: Function, count: Int, names: [Text], a
     return argument(site, count, names.size, count + index)
   }
 
-  match callee.defaults.get(at) {
-    some(some(:constant(cell))) => :constant(cell)
-    some(some(:slot(earlier))) if earlier < at => parameter(site, callee, count, names, earlier)
-    else => :scratch
+  if callee.defaults.get(at) is some(some(:constant(cell))) { :constant(cell) } else { :scratch }
+}
+
+// If a slot is given no argument, and its default is another parameter, this is that parameter's
+// place in the frame.
+pub spec fn followed(callee: Function, count: Int, names: [Text], at: Int) -> Int? {
+  slot = try callee.signature.slots.get(at)
+  if (at < count and at < callee.signature.positional_limit) or names.has(slot.name) { return none }
+  match try (try callee.defaults.get(at)) {
+    :slot(earlier) if earlier < at => earlier
+    :rest if callee.signature.has_rest => callee.signature.slots.size
+    else => none
   }
 }
 
@@ -307,7 +318,10 @@ spec fn Transfer.is_for(
       move.0 == @frame_offset + at and move.1 is not :spread(_)
     })
     and (every at in 0..slots.size {
-      origin_of(@parameters[at].1) == parameter(site, callee, count, names, at)
+      match followed(callee, count, names, at) {
+        some(other) => @parameters[at].1 == @parameters[other].1
+        none => origin_of(@parameters[at].1) == parameter(site, callee, count, names, at)
+      }
     })
     and (not callee.signature.has_rest
       or (@parameters[slots.size].1 is :constant(rest)
@@ -418,6 +432,14 @@ proof fn names_stay(key: Key, site: Site, earlier: Shapes, later: Shapes, count:
   }
 
   if count > 0 { names_stay(key, site, earlier, later, count - 1) }
+}
+
+proof fn origins_stay(form: Form, earlier: Constants, later: Constants) {
+  require earlier.saved().is_prefix_of(later.saved())
+  claim every register: Int {
+    form.origin(earlier, register) is :scratch
+      or form.origin(later, register) == form.origin(earlier, register)
+  }
 }
 
 proof fn form_stays_right(

@@ -138,6 +138,8 @@ pub fn Plans.add(edit self, code: Code, steps: Steps, key: Key, edit shapes: Sha
     if plan.form.is_right_for(plan.key, code, steps.starting_at, old @constants, shapes) {
       plan.form.is_right_for(plan.key, code, steps.starting_at, @constants, shapes)
     }
+  } by {
+    origins_stay(plan.form, old @constants, @constants)
   }
 
   @ids[key] = u32(@all.size)
@@ -372,7 +374,11 @@ fn transfer_for(site: Site, callee: Function, layout: Layout, edit shapes: Shape
     invariant every at, move in transfer.parameters {
       move.0 == frame_offset + at
         and move.1 is not :spread(_)
-        and origin_of(move.1) == parameter(site, callee, positional_count, layout.names, at)
+        and match followed(callee, positional_count, layout.names, at) {
+          some(other) if other < at => move.1 == transfer.parameters[other].1
+          some(_) => move.1 == :constant(placement.rest_cell(layout))
+          none => origin_of(move.1) == parameter(site, callee, positional_count, layout.names, at)
+        }
     }
 
     operand: Operand = match source {
@@ -500,15 +506,35 @@ fn Transfer.in_order(self) -> Entrance {
       move.from >= @window and wanted.has((move.to, :register(move.from)))
     }
 
+    invariant every from, to in moved_to { within.has(Move { to, from }) }
     invariant every move in copies {
-      move.from < @window and wanted.has((move.to, :register(move.from)))
+      if move.from < @window {
+        wanted.has((move.to, :register(move.from)))
+      } else {
+        any first in within {
+          first.to == move.from and wanted.has((move.to, :register(first.from)))
+        }
+      }
+    }
+
+    invariant every move in within {
+      any at in 0..done { wanted[at].0 == move.to }
+    }
+
+    invariant every move in copies {
+      any at in 0..done { wanted[at].0 == move.to }
+    }
+
+    invariant every move in copies {
+      every first in within { move.to != first.to }
     }
 
     invariant every fill in fills { wanted.has((fill.to, :constant(fill.value))) }
     invariant every at in 0..done {
       match wanted[at].1 {
-        :register(from) =>
-          (if from >= @window { within } else { copies }).has(Move { to: wanted[at].0, from })
+        :register(from) if from < @window => copies.has(Move { to: wanted[at].0, from })
+        :register(from) => moved_to.get(from) is some(place)
+          and (place == wanted[at].0 or copies.has(Move { to: wanted[at].0, from: place }))
         :constant(value) => fills.has(Fill { to: wanted[at].0, value })
         :spread(_) => false
       }
