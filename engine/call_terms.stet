@@ -378,10 +378,11 @@ pub proof fn wrapper_holds_its_arguments(
   (rest, named_rest) = (stack[frame], stack[frame + 1])
   has_one_meaning(rest)
   has_one_meaning(named_rest)
-  prove every at, name in names { names.find(name) == at }
 
-  // The items and the values are each side by side, below the frame.
+  // The items are side by side, below the frame.
   part_has_items(stack, frame - rest.rest_distance(), values)
+
+  // So are the named rest's values, just below the link.
   part_has_items(stack, frame - 1 - names.size, named)
 }
 

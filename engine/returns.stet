@@ -80,7 +80,6 @@ proof fn shuffle_returns_results(
   require shuffle.has_run(before, after, caller, first_result)
   claim has_results(site, callee, before[first_result..], before, after, caller)
 
-  prove every move in shuffle.moves { caller + move.to < first_result }
   prove every at in 0..after.size { is_moved_once(shuffle.moves, caller, first_result, at) } by {
     moves_apart(shuffle.moves, caller, first_result, at)
   }
