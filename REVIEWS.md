@@ -39,3 +39,46 @@ No wrong answer, lost value or panic was found. There's one bug, which is about 
 - A default nested a million deep in a program that's then copied, a chain of 5 million records, one
   site with 100,000 targets, a list spread at 20,000 sizes, and 4,990 nested branches.
 - 40,000 named arguments, which took the 4 s that README.md gives.
+
+## 2027-01-07, at a0d7e68
+A second look at the same code, so the findings above still stand. No wrong result, lost value or
+panic was found. There's a bug about memory, and a small one about which flaw is reported.
+
+### Bugs
+1. **A recursive script keeps every list that it has finished with, until its calls return.**
+   - *Input.* The host's `fetch()` gives a list of 100,000 ints. With the default options, run
+     `total(4000)`, where `total(n)` gives 0 if `n` is 0, and otherwise
+     `size(fetch()) + total(n - 1)`.
+   - *The right answer.* 400,000,000, in the memory of a few lists. No variable ever holds one, and
+     NOTES.md's rule 9 says that a machine's memory doesn't grow with the number of lists that it
+     has been given and no longer holds. The same sum takes 13 MB as a loop, and also as a recursion
+     if `size(fetch())` is moved into a function of its own.
+   - *What it did.* It gave the right sum, but took 3,135 MB, and 791 MB for `total(1000)`. That's
+     one list for each level. It's the same with `count = size(fetch())` as a statement before the
+     call, and with `page = fetch()`, `count = size(page)` and then `page = nil`. With 1,000 records
+     of two fields in each list, `total(10000)` took 632 MB.
+2. **A constant record that has a name twice can be refused for a flaw in a field instead.**
+   - *Input.* `main` gives `literal(:record([("a", :function("nope")), ("a", :int(1))]))`, and there
+     is no function `nope`.
+   - *The right answer.* `in main: 'a' is declared twice`. NOTES.md says that this comes before any
+     flaw in the record's fields, and it does if the same record is written with `record(…)`.
+   - *What it did.* `in main: there's no function named 'nope'`. The program is refused either way.
+
+### For the owner to decide
+- **Should a machine give memory back?** After one run on a list of 20 million ints, and then 2
+  million runs on a list of 100, the program still had 155 MB. Rule 9 allows that, since it doesn't
+  grow, but a long-lived machine stays as large as its largest run. README.md doesn't say so.
+
+### What was tried
+- 1.5 million random programs with flaws mixed in, and with a few names shared by variables,
+  parameters, fields and results. A separate checker agreed on which ones build (three in four), and
+  on the function at fault in the rest. Each machine was run 12 times, mostly into faults, while
+  being copied and swapped with its copies. It agreed with tests/model.tests on results, faults and
+  all that the host saw, leaving out 69 runs that overflowed the stack.
+- 100,000 and then 400,000 functions, host functions, variables, blocks, constants, shapes, results,
+  spreads in one call, rows from the host, and levels of a recursion that allocates. Time grew about
+  in proportion, and none took 2 s. Nor did many small runs after a stack overflow.
+- Ten kinds of expression nested 9,997 deep with a stack of 8 MiB, in plain and `--dev` builds. Five
+  of those kinds, 9,990 deep, in a task and in an HTTP server's handler.
+- `stet add` into a new project with README.md's first example, the demo, and both benchmarks, whose
+  times match README.md's.
