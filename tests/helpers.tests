@@ -2,6 +2,7 @@ import namedcalls {
   Expression, Machine, Program, Statement, Parameter, Value, add, call, function, give, int, list,
   multiply, subtract, variable,
 }
+import sim
 
 pub fn ints(numbers: [Int]) -> List<Value> { numbers.map(number => Value.int(number)) }
 
@@ -14,6 +15,12 @@ pub fn machine_with_main(take program: Program, take body: List<Statement>) -> M
 pub fn value_of(expression: Expression, program: Program = Program.new()) -> Value {
   var machine = machine_with_main(program, [give([expression])])
   machine.run("main")[0]
+}
+
+// The bytes that a copy of it takes, which covers all that it holds.
+pub fn memory_of(machine: Machine) -> Int {
+  var copies = List<Machine>()
+  sim.bytes_allocated(() => copies.push(copy machine))
 }
 
 // Adds a function whose result has one decimal digit for each of the parameters a, b and c.

@@ -6,7 +6,7 @@ import namedcalls {
   function, give, has_field, int, less, list, literal, repeat_while, size, variable, when,
 }
 import sim
-import ./helpers { ints, numbers, wrappers }
+import ./helpers { ints, memory_of, numbers, wrappers }
 
 // count(items) and count_rest(...items) give the size of `items`. total(n) adds up the size of the
 // host's fetch() n times.
@@ -58,12 +58,6 @@ fn Way.give_lists(self, edit machine: Machine, items: List<Value>, times: Size) 
         expect machine.run_with("total", ints([1]), [], (_, _) => [given]) == ints([items.size])
     }
   }
-}
-
-// The bytes that a copy of it takes, which covers all that it holds.
-fn memory_of(machine: Machine) -> Int {
-  var copies = List<Machine>()
-  sim.bytes_allocated(() => copies.push(copy machine))
 }
 
 test "a machine's memory doesn't grow with the number of lists that the host has given it" {
