@@ -1,8 +1,7 @@
 # Notes
 
 ## Open questions
-- May a default be the rest parameter, as in `f(...items, all = items)`? The ticket says *any*
-  parameter that's declared before it, so it may, and `all` starts as the list of those items.
+None.
 
 ## Rules that must always hold
 1. Every parameter gets exactly one value: the argument that I gave for it, or else its default. No
@@ -19,9 +18,10 @@
    takes up to 8 MiB of stack, and Stet's default is 64.)
 8. I'm never handed more than `max_items` list items and record fields at once, nor a value that's
    been cut short.
-9. A machine's memory doesn't grow with the number of lists or records that I've given it and it no
-   longer holds. (Spreading a list of a new size is a new layout, so it does save a plan, as rule 4
-   asks. A machine also keeps each different sequence of names that it meets.)
+9. However deep my script's calls go, a machine's memory doesn't grow with the number of lists and
+   records that are no longer held, as README.md defines that, and nothing that's held is ever lost.
+   (Spreading a list of a new size is a new layout, so it does save a plan, as rule 4 asks. A machine
+   also keeps each different sequence of names that it meets, and the memory of its largest run.)
 10. If a wrapper takes only a rest and a named rest, and spreads both into a call, that function
     gets the same parameters as if I'd called it directly. Both calls fit, or neither does.
 11. Every named argument, written or spread, ends up in exactly one parameter or one collected

@@ -139,10 +139,22 @@ pub data Key {
 // The register is below the site's link, so it's never part of the callee's frame.
 pub data Destination { to: Register, pick: Pick, default: Cell? = none }
 
+// The registers that hold something as an instruction starts. The variables that are in scope have
+// a frame's first registers. The values that unfinished expressions are waiting to use are a chain,
+// which instructions share.
+pub data Held { variable_count: u32, last_waiting: WaitingId? }
+pub data Waiting { register: Register, earlier: WaitingId? }
+
+// An index into the code's `waiting`.
+pub type WaitingId = u32
+
 pub data Code {
   instructions: List<Instruction> = [],
   // For each instruction, whether its result is only there for one later instruction to read.
   is_temporary: List<Bool> = [],
+  // For each instruction, what a collection has to keep of its frame.
+  held: List<Held> = [],
+  waiting: List<Waiting> = [],
   constants: List<Cell> = [],
   constant_lists: ListHeap = ListHeap.new(),
   field_names: List<Text> = [],

@@ -1,10 +1,14 @@
 // Turns a Program into register code.
 //
 // Registers are handed out like a stack: parameters first, then variables, then temporaries. So
-// whatever lies above an instruction's operands is dead.
+// whatever lies above an instruction's operands is dead. So is a register that has been handed out
+// but not written yet, and the collector is told which those are.
 import ./binding { Signature, Slot }
 import ./cells { Cell }
-import ./code { Address, Code, Default, Destination, Function, Instruction, Operand, Site, SiteId }
+import ./code {
+  Address, Code, Default, Destination, Function, Held, Instruction, Operand, Site, SiteId, Waiting,
+  WaitingId,
+}
 import ./convert { UnknownFunction, to_cell }
 import ./packing { max_level }
 import ./shapes { RepeatedName }
@@ -75,6 +79,8 @@ type Frame {
   // The rest parameter and the named rest, whose values start on the stack, and each parameter
   // whose default leads to the rest parameter.
   rests: Set<Register> = Set(),
+  // The latest temporary that has its value.
+  last_waiting: WaitingId? = none,
   next_register: Register = 0,
   size: Size = 0,
   result_count: Size = 0,
@@ -114,6 +120,7 @@ fn Compiler.host_body(edit self, parameters: [Parameter]) fails Flaw {
   first = @evaluate_all(parameters.map(parameter => Expression.variable(parameter.label())))
   _ = @reserve(@frame.result_count)
   _ = @emit(:ask_host(u32(@code.functions.size), first, u32(parameters.size)))
+  for at in 0..@frame.result_count { @hold(first + u32(at)) }
   _ = @emit(:give(first))
 }
 
@@ -204,14 +211,14 @@ fn Compiler.block(edit self, body: [Statement]) fails Flaw {
     @frame.variables.swap_remove(copy @frame.variables.key_at(at))
   }
 
-  @frame.next_register = first_free
+  @release(first_free)
 }
 
 fn Compiler.statement(edit self, statement: Statement) fails Flaw {
   match statement {
     :assign(name, value) => {
       register = @register_for(name)
-      @evaluate(value, register)
+      @compute(value, register)
       @frame.variables[name] = register
     }
     :receive(receivers, callee, arguments) => @receive(receivers, callee, arguments)
@@ -246,7 +253,7 @@ fn Compiler.receive(edit self, receivers: [Receiver], callee: Expression, argume
 
   first_free = @frame.next_register
   _ = @emit(@call(callee, arguments, destinations))
-  @frame.next_register = first_free
+  @release(first_free)
   for at, receiver in receivers { @frame.variables[receiver.variable] = destinations[at].to }
 }
 
@@ -263,7 +270,7 @@ fn Compiler.give(edit self, results: [Expression]) fails Flaw {
   first_free = @frame.next_register
   first = if results is [only] { @operand(only) } else { @evaluate_all(results) }
   _ = @emit(:give(first))
-  @frame.next_register = first_free
+  @release(first_free)
 }
 
 // Emits a jump whose address `land` fills in.
@@ -283,8 +290,9 @@ fn Compiler.jump_unless(edit self, condition: Expression) -> Address fails Flaw 
     else => :jump_unless(@operand(condition), 0)
   }
 
-  @frame.next_register = first_free
-  @emit(jump)
+  address = @emit(jump)
+  @release(first_free)
+  address
 }
 
 // Points an earlier jump at the next instruction.
@@ -299,8 +307,14 @@ fn Compiler.land(edit self, jump_at: Address) {
   }
 }
 
-// Only the last instruction writes to `to`, so it can be a variable that the expression reads.
+// Computes a temporary, which is held until its register is released.
 fn Compiler.evaluate(edit self, expression: Expression, to: Register) fails Flaw {
+  @compute(expression, to)
+  @hold(to)
+}
+
+// Only the last instruction writes to `to`, so it can be a variable that the expression reads.
+fn Compiler.compute(edit self, expression: Expression, to: Register) fails Flaw {
   claim terminates
 
   first_free = @frame.next_register
@@ -321,7 +335,7 @@ fn Compiler.evaluate(edit self, expression: Expression, to: Register) fails Flaw
   }
 
   _ = @emit(last)
-  @frame.next_register = first_free
+  @release(first_free)
 }
 
 // Emits the code for the fields, and returns the instruction that makes the record.
@@ -354,7 +368,7 @@ fn Compiler.call(
   if has_spread(arguments) and callee is :literal(value) {
     (constant, register) = (@constant(value), @reserve(1))
     site = @site(arguments, destinations)
-    @load_temporary(register, constant)
+    @emit_temporary(:load(register, constant), register)
     @code.sites[site].address = @here()
     return :call_spreading(site, register)
   }
@@ -454,17 +468,17 @@ fn has_spread(arguments: [Argument]) -> Bool {
 // the copies can be joined to the instruction that reads them.
 fn Compiler.evaluate_all(edit self, expressions: [Expression]) -> Register fails Flaw {
   first = @reserve(expressions.size)
-  var copies = List<Instruction>()
+  var copies = List<(Register, Register)>()
   for at, expression in expressions {
     to = first + u32(at)
     if expression is :variable(name) {
-      copies.push(:move(to, @variable(name)))
+      copies.push((to, @variable(name)))
     } else {
       @evaluate(expression, to)
     }
   }
 
-  for each in copies { @code.is_temporary[@emit(each)] = true }
+  for (to, from) in copies { @emit_temporary(:move(to, from), to) }
   first
 }
 
@@ -484,12 +498,14 @@ fn Compiler.operands(edit self, left: Expression, right: Expression) -> (Registe
   :literal(value) = left else return (@operand(left), @operand(right))
   (constant, first) = (@constant(value), @reserve(1))
   second = @operand(right)
-  @load_temporary(first, constant)
+  @emit_temporary(:load(first, constant), first)
   (first, second)
 }
 
-fn Compiler.load_temporary(edit self, to: Register, constant: u32) {
-  @code.is_temporary[@emit(:load(to, constant))] = true
+// `to` is the register that the instruction writes.
+fn Compiler.emit_temporary(edit self, instruction: Instruction, to: Register) {
+  @code.is_temporary[@emit(instruction)] = true
+  @hold(to)
 }
 
 fn Compiler.evaluate_temporary(edit self, expression: Expression, to: Register) fails Flaw {
@@ -560,11 +576,31 @@ fn Compiler.reserve(edit self, count: Size) -> Register {
   first
 }
 
+// Has collections keep a temporary, from the next instruction on.
+fn Compiler.hold(edit self, register: Register) {
+  @code.waiting.push(Waiting { register, earlier: @frame.last_waiting })
+  @frame.last_waiting = u32(@code.waiting.size - 1)
+}
+
+// Takes back the registers from `first` on.
+fn Compiler.release(edit self, first: Register) {
+  @frame.next_register = first
+  while @frame.last_waiting is some(id) and @code.waiting[id].register >= first {
+    // allow(may-not-terminate): each id is less than the one before.
+    @frame.last_waiting = @code.waiting[id].earlier
+  }
+}
+
 fn Compiler.here(self) -> Address { u32(@code.instructions.size) }
 
 fn Compiler.emit(edit self, instruction: Instruction) -> Address {
   address = @here()
   @code.instructions.push(instruction)
   @code.is_temporary.push(false)
+  @code.held.push(Held {
+    variable_count: u32(@frame.variables.size),
+    last_waiting: @frame.last_waiting,
+  })
+
   address
 }

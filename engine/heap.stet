@@ -185,12 +185,15 @@ pub inline fn ListHeap.is_due(self, item_count: Size = 0) -> Bool {
   @size + item_count >= @collect_at
 }
 
-// Frees each list that `stack[..live_size]` doesn't reach. The rest of the stack is cleared, so
-// that no register is left pointing at freed memory.
-pub fn ListHeap.collect(edit self, edit stack: [Cell], live_size: Size) {
+// Frees each list that no held register reaches. None is held past the end of `is_held`. The other
+// registers are cleared, so that none is left pointing at freed memory.
+pub fn ListHeap.collect(edit self, edit stack: [Cell], is_held: [Bool]) {
   var kept = List<Cell>()
-  for edit cell in stack[..live_size] { cell = @moved(cell, edit kept) }
-  stack[live_size..].fill(zero_cell)
+  for at, edit cell in stack[..is_held.size] {
+    cell = if is_held[at] { @moved(cell, edit kept) } else { zero_cell }
+  }
+
+  stack[is_held.size..].fill(zero_cell)
 
   // The lists that have been moved are the queue of work, so deep nesting needs no recursion.
   var scanned = 0

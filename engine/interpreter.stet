@@ -570,7 +570,7 @@ inline fn spread(site: Site, heap: ListHeap, edit stack: [Cell], base: Size) {
 }
 
 // Where a rest parameter's items or a named rest's values start, and how many there are.
-inline fn place_on_stack(rest: Cell, heap: ListHeap, base: Size) -> (Size, Size) {
+pub inline fn place_on_stack(rest: Cell, heap: ListHeap, base: Size) -> (Size, Size) {
   if rest.is_rest() { return (base - rest.rest_distance(), rest.rest_size()) }
   size = heap.shapes.all[rest.named_rest_shape()].size
   (base - 1 - size, size)

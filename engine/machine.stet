@@ -10,6 +10,7 @@ import ./interpreter { execute }
 import ./layout { steps_for }
 import ./links { host_link }
 import ./plans { Plans, named_rest_cell, place_frame, plans_stay_right }
+import ./roots { held_registers }
 import ./shapes { RepeatedName, ShapeId }
 import ./steps { Steps, view_size }
 import ./syntax { Program }
@@ -129,7 +130,7 @@ fn Machine.enter(edit self, id: FunctionId, positional: [Value], named: [(Str, V
   left_over = collected(@code.functions[id].signature, layout.names)
   placement = place_frame(@code.functions[id], layout, left_over.size, u32(window))
   @grow_stack(placement.stack_needed)
-  if @heap.is_due() { @heap.collect(edit @stack, 0) }
+  if @heap.is_due() { @heap.collect(edit @stack, []) }
   for at, value in positional { @stack[window + at] = @cell(value) }
   @arguments.clear()
   for (_, value) in named { @arguments.push(@cell(value)) }
@@ -192,7 +193,7 @@ fn Machine.resume(edit self, started: FunctionId, edit position: Position) -> St
         return :finished(results.map(cell => @value(cell, edit allowance)))
       }
       :ask_host(asked, first, count) => {
-        if @heap.is_due() { @heap.collect(edit @stack, first + count) }
+        if @heap.is_due() { @collect(position) }
         @host_values.clear()
         for at in first..first + count { @host_values.push(@value(@stack[at], edit allowance)) }
         return :asking(asked, first)
@@ -211,12 +212,16 @@ fn Machine.resume(edit self, started: FunctionId, edit position: Position) -> St
       }
       :needs_stack(size) => @grow_stack(size)
       :needs_heap(item_count) => {
-        frame_end = position.base + @code.function_at(position.address).frame_size
-        if @heap.is_due(item_count) { @heap.collect(edit @stack, frame_end) }
+        if @heap.is_due(item_count) { @collect(position) }
         @heap.make_room(item_count)
       }
     }
   }
+}
+
+fn Machine.collect(edit self, paused: Position) {
+  is_held = held_registers(paused, @stack, @code, @steps, @plans, @heap)
+  @heap.collect(edit @stack, is_held)
 }
 
 fn Machine.answer(edit self, asked: FunctionId, first: Size, results: [Value]) fails Problem {

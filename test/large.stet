@@ -311,6 +311,40 @@ fn many_lists(count: Size) {
   check(results == [:int(100 * count)], "one run fetches {count} lists, in 15 MB")
 }
 
+// total(n) gives 0 if n is 0, and otherwise does `body`, in which fetch() gives 100,000 ints.
+fn recursive_total(depth: Size, take body: List<Statement>) -> List<Value> {
+  var program = Program.new()
+  program.declare_host("fetch", [], ["page"])
+  body.insert(0, when(equal(variable("n"), int(0)), [give([int(0)])]))
+  program.define("total", [:required("n")], ["sum"], body)
+
+  var machine = Machine.new(program)
+  page = Value.list(List.filled_by(100_000, at => Value.int(at)))
+  machine.run_with("total", [:int(depth)], [], (_, _) => [page])
+}
+
+// If the lists were kept, a thousand of them would take 800 MB.
+fn lists_in_recursion(depth: Size) {
+  (n, page, fetched) = (variable("n"), variable("page"), call(function("fetch")))
+  deeper = call(function("total"), [:positional(subtract(n, int(1)))])
+  counting = [assign("page", fetched), assign("count", size(page))].list()
+  sum = give([add(variable("count"), deeper)])
+  ways: List<(Str, List<Statement>)> = [
+    ("in an expression", [give([add(size(fetched), deeper)])]),
+    ("in an earlier statement", [assign("count", size(fetched)), sum]),
+    ("in a variable that's set to nil", counting + [assign("page", literal(:nil)), sum]),
+    ("in a block that ends", [assign("count", int(0)), when(less(int(0), n), counting), sum]),
+  ]
+
+  for (way, body) in ways {
+    results = tasks.isolated(tasks.Limits { memory: 20 << 20 }, () => recursive_total(depth, body))
+    check(results == [:int(100_000 * depth)], "{depth} levels each have a list {way}, in 20 MB")
+  }
+
+  later = [assign("page", fetched), give([add(deeper, size(page))])].list()
+  check(recursive_total(100, later) == [:int(10_000_000)], "100 levels each hold on to a list")
+}
+
 // Has these, and a main(n) that does `first`, then `pass` n times with i counting from 0, and gives
 // r and x:
 //
@@ -491,6 +525,7 @@ fn main() {
   huge_copy(24)
   huge_copy(60)
   many_lists(1_000_000)
+  lists_in_recursion(1000)
   many_traced_calls()
   many_records(1_000_000)
   wide_record(1_000_000)

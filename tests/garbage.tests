@@ -114,7 +114,16 @@ fn Generator.recursion(edit self, nesting: Int) -> List<Statement> {
     0 => body.push(
       receive([result_at(@rng.below(3), @target(), Value.nil)], function("f"), arguments)
     )
-    1 => body.push(when(equal(list([n()]), size(list(@among(deeper, 1)))), []))
+    1 => {
+      // The left side has to wait for the call.
+      condition = if @one_in(2) {
+        less(subtract(int(depth), n()), deeper)
+      } else {
+        equal(subtract(n(), int(1)), deeper)
+      }
+
+      body.push(when(condition, [@noting()]))
+    }
     2 | 3 => {
       for _ in 0..@rng.below(3) { deeper = @around(deeper, 1) }
       body.push(assign(@target(), deeper))
@@ -136,7 +145,7 @@ fn Generator.parameters(edit self) -> List<Parameter> {
   count = if @one_in(4) { 9 } else { @rng.below(3) }
   var parameters = List.filled_by(count, at => Parameter.optional("p{at}", :int(at)))
   parameters.insert(@rng.below(count + 1), :rest("more"))
-  parameters + [Parameter.optional_from("all", "more"), :named_rest("names")]
+  parameters + [Parameter.named_rest("names")]
 }
 
 fn listed(parameters: [Parameter]) -> Expression {
@@ -145,16 +154,18 @@ fn listed(parameters: [Parameter]) -> Expression {
 
 // f(n, …) recurses, and pack(…) gives a list of its parameters.
 fn Generator.functions(edit self) -> List<Function> {
-  (parameters, packed) = ([Parameter.required("n")].list() + @parameters(), @parameters())
+  var parameters = [Parameter.required("n")].list() + @parameters()
+  parameters.insert(parameters.size - 1, :optional_from("all", "more"))
+  packed = @parameters()
 
   // These leave the function to the interpreter.
   padding = List.filled_by(if @one_in(10) { 240 } else { 0 }, at => assign("unused{at}", int(at)))
   var body = [when(equal(n(), int(0)), [give([n(), n()])]), assign("own", list([n()]))].list()
   body.append(padding + @recursion(2))
   body.push(receive([], function("note"), [:positional(listed(parameters))]))
-  body.push(give([list(@variables.map(name => variable(name))), variable("own")]))
+  body.push(give([n(), list(@variables.map(name => variable(name)))]))
   [
-    Function { name: "f", parameters, results: ["variables", "own"], body },
+    Function { name: "f", parameters, results: ["n", "variables"], body },
     Function { name: "pack", parameters: packed, results: ["all"], body: [give([listed(packed)])] },
     Function { name: "note", parameters: [:required("value")], results: [], body: none },
   ]

@@ -1,0 +1,69 @@
+// Finds the registers that a collection has to keep. A call never clears its frame, so the others
+// may still have lists that the script has finished with.
+import ./cells { Cell }
+import ./code { Code, Position }
+import ./heap { ListHeap }
+import ./interpreter { place_on_stack }
+import ./links { destination_of, frame_offset_of, host_link, max_short_results, plan_of, resume_of }
+import ./plans { Plans }
+import ./short_plans { discard }
+import ./steps { Steps }
+
+// Says whether each register is held, up to the end of the frame that has paused.
+pub fn held_registers(
+  paused: Position,
+  stack: [Cell],
+  code: Code,
+  steps: Steps,
+  plans: Plans,
+  heap: ListHeap,
+) -> List<Bool> {
+  var is_held = List.filled(paused.base + code.function_at(paused.address).frame_size, false)
+  var base = paused.base
+  mark_frame(paused, stack, code, heap, edit is_held)
+
+  // A caller holds what it will when it resumes, apart from the results that it's waiting for.
+  while stack[base - 1] != host_link {
+    // allow(may-not-terminate): each caller's frame is lower on the stack.
+    link = stack[base - 1]
+    if frame_offset_of(link) == 0 {
+      saved = plans.all[plan_of(link)]
+      :long(plan) = saved.form else panic("a long link is to a long plan")
+      base -= plan.entrance.frame_offset
+      mark_frame(Position { address: plan.resume, base }, stack, code, heap, edit is_held)
+      for each in code.sites[saved.key.site].destinations { is_held[base + each.to] = false }
+    } else {
+      base -= frame_offset_of(link)
+      address = steps.origins[resume_of(link)]
+      mark_frame(Position { address, base }, stack, code, heap, edit is_held)
+      for position in 0..max_short_results {
+        to = destination_of(link, position)
+        if to != discard { is_held[base + to] = false }
+      }
+    }
+  }
+
+  is_held
+}
+
+// Marks a frame's link, its variables, its waiting values, and the arguments that are below it.
+fn mark_frame(frame: Position, stack: [Cell], code: Code, heap: ListHeap, edit is_held: [Bool]) {
+  (base, held) = (frame.base, code.held[frame.address])
+  is_held[base - 1..base + held.variable_count].fill(true)
+
+  var next = held.last_waiting
+  while next is some(id) {
+    // allow(may-not-terminate): each id is less than the one before.
+    is_held[base + code.waiting[id].register] = true
+    next = code.waiting[id].earlier
+  }
+
+  // Several parameters may have the rest parameter's cell, but its items are only marked once.
+  parameters = stack[base..][..code.function_at(frame.address).signature.parameter_count()]
+  rest = parameters.find_where(cell => cell.is_rest())
+  named_rest = parameters.find_where(cell => cell.is_named_rest())
+  for found in [rest, named_rest] {
+    (first, size) = place_on_stack(parameters[found else continue], heap, base)
+    is_held[first..first + size].fill(true)
+  }
+}
