@@ -178,3 +178,54 @@ test "a refusal's memory depends on the limit, and not on how deep or wide the c
     if run > 0 { expect used < 100 * 200 }
   }
 }
+
+// What main(x) gives, which is x, in a program that has a function named `name`.
+fn echoed(value: Value, max_items: Size, name: Str = "f") -> Value {
+  var program = Program.new()
+  program.define(name, [], [], [])
+  program.define("main", [:required("x")], ["x"], [give([variable("x")])])
+  var machine = Machine.new(program, Options { max_items })
+  machine.run("main", [value])[0]
+}
+
+test "each whole 64 bytes of a field's name counts as one more item" {
+  (name, count) = each(
+    ("n".repeat(63), 1),
+    ("n".repeat(64), 2),
+    ("n".repeat(127), 2),
+    ("n".repeat(128), 3),
+    ("é".repeat(32), 2),
+  )
+
+  value = Value.record([(name, :int(1))])
+  expect echoed(value, count) == value
+  expect echoed(value, count - 1) fails Fault(fault) and fault.text() == refusal("main", count - 1)
+}
+
+test "so does a function's, if it's in a list or a record" {
+  name = "f".repeat(64)
+  f = Value.function(name)
+  expect echoed(:list([f, f]), 4, name) == :list([f, f])
+  expect echoed(:list([f, f]), 3, name) fails Fault(fault) and fault.text() == refusal("main", 3)
+  expect echoed(f, 0, name) == f
+}
+
+test "the names that a host function collects count too" {
+  (name, label) = ("f".repeat(64), "n".repeat(64))
+  var program = Program.new()
+  program.define(name, [], [], [])
+  program.declare_host("log", [:named_rest("names")], [])
+  program.define("main", [], [], [receive([], function("log"), [:named(label, function(name))])])
+
+  var machine = Machine.new(program, Options { max_items: 3 }), seen = List<Value>()
+  _ = machine.run_with("main", [], [], (_, values) => {
+    seen.extend(values)
+    []
+  })
+
+  expect seen == [:record([(label, :function(name))])]
+
+  machine = Machine.new(program, Options { max_items: 2 })
+  expect machine.run_with("main", [], [], (_, _) => panic("the host was called")) fails Fault(fault)
+    and fault.text() == refusal("log", 2)
+}
