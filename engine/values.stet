@@ -65,7 +65,8 @@ spec fn visit_count(value: Value) -> Int {
   }
 }
 
-// How many list items and record fields these values hold, at every depth.
+// How many list items and record fields these values hold, at every depth, with one more for each
+// whole 64 bytes of a name that's in a list or a record.
 pub spec fn items_in(values: [Value]) -> Int {
   claim result >= 0
 
@@ -76,8 +77,31 @@ pub spec fn items_within(value: Value) -> Int {
   claim result >= 0
 
   match value {
-    :list(items) => items.size + items.sum(item => items_within(item))
-    :record(fields) => fields.size + fields.sum(field => items_within(field.1))
+    :list(items) => items.size + items.sum(item => items_as_part(item))
+    :record(fields) =>
+      fields.size + fields.sum(field => field.0.size / 64 + items_as_part(field.1))
+    else => 0
+  }
+}
+
+// What a value adds to the list or the record that it's in, besides its own place there.
+pub spec fn items_as_part(value: Value) -> Int {
+  claim result >= 0
+
+  if value is :function(name) { name.size / 64 } else { items_within(value) }
+}
+
+// However long its names are, a limit on a value's items is a limit on their bytes. The worst item
+// is a field that holds a function, where both names are just too short to count.
+pub proof fn items_bound_names(value: Value) {
+  claim value is :function(_) or name_bytes(value) <= 126 * items_within(value)
+}
+
+spec fn name_bytes(value: Value) -> Int {
+  match value {
+    :function(name) => name.size
+    :list(items) => items.sum(item => name_bytes(item))
+    :record(fields) => fields.sum(field => field.0.size + name_bytes(field.1))
     else => 0
   }
 }

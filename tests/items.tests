@@ -83,15 +83,20 @@ type Route = results | parameters | rest | host_as_main
 
 // Returns statements that set v0, v1 and so on, and the values that those get. Some of the
 // lists are made as records.
-fn made_from(lists: Lists, are_records: [Bool; 6]) -> (List<Statement>, List<Value>) {
-  var values: List<Value> = [:list([]), :int(1), :int(Int.max_value()), :nil, :function("host")]
+fn made_from(
+  lists: Lists,
+  are_records: [Bool; 6],
+  host: Str,
+  prefix: Str,
+) -> (List<Statement>, List<Value>) {
+  var values: List<Value> = [:list([]), :int(1), :int(Int.max_value()), :nil, :function(host)]
   var body = List.filled_by(values.size, at => assign("v{at}", literal(values[at])))
   for picks in lists {
     places = places_of(picks, values.size)
     (parts, held) = (places.map(at => variable("v{at}")), places.map(at => values[at]))
     if are_records[values.size % are_records.size] {
-      body.push(assign("v{values.size}", record(labeled(parts))))
-      values.push(:record(labeled(held)))
+      body.push(assign("v{values.size}", record(labeled(parts, prefix))))
+      values.push(:record(labeled(held, prefix)))
     } else {
       body.push(assign("v{values.size}", list(parts)))
       values.push(:list(held))
@@ -101,8 +106,8 @@ fn made_from(lists: Lists, are_records: [Bool; 6]) -> (List<Statement>, List<Val
   (body, values)
 }
 
-fn labeled<T: Copy + Owned>(parts: [T]) -> List<(Text, T)> {
-  List.filled_by(parts.size, at => ("n{at}", parts[at]))
+fn labeled<T: Copy + Owned>(parts: [T], prefix: Str) -> List<(Text, T)> {
+  List.filled_by(parts.size, at => (prefix + "n".repeat(at), parts[at]))
 }
 
 // Small numbers pick the latest values.
@@ -115,8 +120,10 @@ test "the host gets whole values if they're within max_items, and otherwise noth
   are_records: [Bool; 6],
   picks: Picks,
   route: Route,
+  name_sizes: (u8, u8),
 ) {
-  (making, values) = made_from(lists, are_records)
+  host = "h".repeat(name_sizes.0)
+  (making, values) = made_from(lists, are_records, host, "n".repeat(name_sizes.1))
   places = places_of(picks, values.size)
   (chosen, names) = (places.map(at => values[at]), List.filled_by(places.size, at => "n{at}"))
   expressions = places.map(at => variable("v{at}"))
@@ -127,18 +134,18 @@ test "the host gets whole values if they're within max_items, and otherwise noth
     "asking",
     [],
     [],
-    making + [receive([], function("host"), expressions.map(each => Argument.positional(each)))],
+    making + [receive([], function(host), expressions.map(each => Argument.positional(each)))],
   )
   program.declare_host(
-    "host",
+    host,
     if route == :rest { [:rest("all")] } else { names.map(name => :required(name)) },
     [],
   )
 
   (start, given, at_fault) = match route {
     :results => ("giving", List<Value>(), "giving")
-    :parameters | :rest => ("asking", List<Value>(), "host")
-    :host_as_main => ("host", chosen, "host")
+    :parameters | :rest => ("asking", List<Value>(), host[..])
+    :host_as_main => (host[..], chosen, host[..])
   }
 
   expected: List<Value> = if route == :rest { [:list(chosen)] } else { chosen }
@@ -176,6 +183,39 @@ test "a refusal's memory depends on the limit, and not on how deep or wide the c
     })
 
     if run > 0 { expect used < 100 * 200 }
+  }
+}
+
+type Doublings = u8 where it <= 10
+
+// A place for a name in a value.
+type Naming = field | listed_function | field_with_function
+
+test "the memory of a copy or a refusal depends on the limit, however long the names are" (
+  naming: Naming,
+  name_size: u16,
+  times: Doublings,
+) {
+  name = "n".repeat(name_size)
+  named: Value = match naming {
+    :field => :record([(name, :nil)])
+    :listed_function => :list([:function(name)])
+    :field_with_function => :record([(name, :function(name))])
+  }
+
+  var program = Program.new(), body = doubling(times, give([variable("x")]))
+  body[0] = assign("x", literal(named))
+  program.define(name, [], [], [])
+  program.define("main", [], ["x"], body)
+
+  // The first run makes room in the machine.
+  var machine = Machine.new(program, Options { max_items: 300 })
+  for run in 0..2 {
+    used = sim.bytes_allocated(() => {
+      _ = machine.run("main") catch fault { expect fault.text() == refusal("main", 300) }
+    })
+
+    if run > 0 { expect used < 300 * 220 }
   }
 }
 

@@ -35,11 +35,12 @@ pub fn Model.run(
 }
 
 // Items and fields count at every depth, and a value that isn't in a list or a record doesn't
-// count.
-pub fn item_count(values: [Value]) -> Int {
+// count. Each whole 64 bytes of a name in one counts as one more.
+pub fn item_count(values: [Value], are_inside: Bool = false) -> Int {
   values.sum(value => match value {
-    :list(all) => all.size + item_count(all)
-    :record(all) => all.size + item_count(all.map(field => field.1))
+    :list(all) => all.size + item_count(all, true)
+    :record(all) => all.sum(field => 1 + field.0.size / 64) + item_count(all.map(field => field.1), true)
+    :function(name) if are_inside => name.size / 64
     else => 0
   })
 }
