@@ -79,8 +79,8 @@ type Frame {
   // The rest parameter and the named rest, whose values start on the stack, and each parameter
   // whose default leads to the rest parameter.
   rests: Set<Register> = Set(),
-  // The latest temporary that has its value.
-  last_waiting: WaitingId? = none,
+  // The temporaries that have their values, in the order that they got them.
+  waiting: List<WaitingId> = [],
   next_register: Register = 0,
   size: Size = 0,
   result_count: Size = 0,
@@ -578,16 +578,17 @@ fn Compiler.reserve(edit self, count: Size) -> Register {
 
 // Has collections keep a temporary, from the next instruction on.
 fn Compiler.hold(edit self, register: Register) {
-  @code.waiting.push(Waiting { register, earlier: @frame.last_waiting })
-  @frame.last_waiting = u32(@code.waiting.size - 1)
+  @code.waiting.push(Waiting { register, earlier: @frame.waiting.last() })
+  @frame.waiting.push(u32(@code.waiting.size - 1))
 }
 
 // Takes back the registers from `first` on.
 fn Compiler.release(edit self, first: Register) {
   @frame.next_register = first
-  while @frame.last_waiting is some(id) and @code.waiting[id].register >= first {
-    // allow(may-not-terminate): each id is less than the one before.
-    @frame.last_waiting = @code.waiting[id].earlier
+  while @frame.waiting.last() is some(id) and @code.waiting[id].register >= first {
+    decreases @frame.waiting.size
+
+    _ = @frame.waiting.pop()
   }
 }
 
@@ -599,7 +600,7 @@ fn Compiler.emit(edit self, instruction: Instruction) -> Address {
   @code.is_temporary.push(false)
   @code.held.push(Held {
     variable_count: u32(@frame.variables.size),
-    last_waiting: @frame.last_waiting,
+    last_waiting: @frame.waiting.last(),
   })
 
   address
