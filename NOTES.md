@@ -1,7 +1,10 @@
 # Notes
 
 ## Open questions
-None.
+- Should a function's name count toward `max_items` when it isn't in a list or a record? It doesn't,
+  since giving `f` alone has to succeed with a limit of 0. So each result or host parameter that is a
+  function costs one copy of its name on top of rule 8's bound, and that includes a default. Those
+  names, and how many results and parameters there are, come from the program and never from outside.
 
 ## Rules that must always hold
 1. Every parameter gets exactly one value: the argument that I gave for it, or else its default. No
@@ -16,8 +19,9 @@ None.
    does a function that only spreads its named rest, reads or asks for its fields, or takes its size.
 7. However deeply my program nests, I get a machine or a `BuildError`, and never a crash. (That
    takes up to 8 MiB of stack, and Stet's default is 64.)
-8. I'm never handed more than `max_items` list items and record fields at once, nor a value that's
-   been cut short.
+8. I'm never handed more than `max_items` items at once, counting fields and long names as README.md
+   says, nor a value that's been cut short. That bounds the memory of a copy, and of a refusal,
+   however long the names are.
 9. However deep my script's calls go, a machine's memory doesn't grow with the number of lists and
    records that are no longer held, as README.md defines that, and nothing that's held is ever lost.
    (Spreading a list of a new size is a new layout, so it does save a plan, as rule 4 asks. A machine

@@ -5,7 +5,7 @@ import ./code { Code }
 import ./faults { Problem }
 import ./heap { ListHeap }
 import ./shapes { RepeatedName }
-import ./values { FunctionId, Value, items_in, items_within }
+import ./values { FunctionId, Value, items_as_part, items_in, items_within }
 
 pub data UnknownFunction { name: Text }
 
@@ -50,6 +50,19 @@ fn to_record(fields: [(Text, Value)], values: [Cell], edit heap: ListHeap) -> Ce
 // A record counts as a list, and a field as an item.
 pub data Allowance { max_nesting: Size, max_items: Size, used: Size = 0 } where used <= max_items
 
+// Items are counted before there's room for them, so a refusal costs no more than the limit.
+inline fn Allowance.spend(edit self, count: Size) fails Problem {
+  if count > @max_items - @used { fail Problem.too_many_items(@max_items) }
+  @used += count
+}
+
+// Each copy of a field or a function has its own name, so a long one counts as more items.
+const name_bytes_per_item = 64
+
+inline fn Allowance.spend_on_name(edit self, name: Str) fails Problem {
+  @spend(name.size / name_bytes_per_item)
+}
+
 pub fn to_value(cell: Cell, code: Code, heap: ListHeap, edit allowance: Allowance) -> Value
     fails Problem {
   claim if succeeds { allowance.used == old allowance.used + items_in([result]) }
@@ -71,9 +84,15 @@ pub fn to_value(cell: Cell, code: Code, heap: ListHeap, edit allowance: Allowanc
       some(item) if item.is_small_int() => inner.values.push(:int(item.small_int()))
       some(item) if holds_values(item) =>
         outer.push(replace(edit inner, Copying.new(item, heap, edit allowance)))
-      some(item) => inner.values.push(to_plain_value(item, code, heap))
+      some(item) => {
+        if item.is_function() {
+          allowance.spend_on_name(code.functions[item.function()].name)
+        }
+
+        inner.values.push(to_plain_value(item, code, heap))
+      }
       none => {
-        whole = finished(inner.source, take inner.values, heap)
+        whole = finished(inner.source, take inner.values, heap, edit allowance)
         inner = outer.pop() else return whole
         inner.values.push(whole)
       }
@@ -86,30 +105,43 @@ inline fn holds_values(cell: Cell) -> Bool { cell.is_list() or cell.is_record() 
 // A list or a record, what it holds, and as much of that as has been copied so far.
 type Copying { source: Cell, cells: [Cell], values: List<Value> }
 
-spec fn Copying.counted(self) -> Int { @cells.size + items_in(@values) }
+spec fn Copying.counted(self) -> Int { @cells.size + @values.sum(value => items_as_part(value)) }
 
-// The items are counted before there's room for them, so a refusal costs no more than the limit.
 fn Copying.new(source: Cell, heap: ListHeap, edit allowance: Allowance) -> Copying fails Problem {
   cells = if source.is_list() { heap.items(source) } else { heap.fields(source) }
   var copying = Copying { source, cells, values: [] }
-  if copying.cells.size > allowance.max_items - allowance.used {
-    fail Problem.too_many_items(allowance.max_items)
-  }
-
-  allowance.used += copying.cells.size
+  allowance.spend(copying.cells.size)
   copying.values.reserve(copying.cells.size)
   copying
 }
 
-inline fn finished(source: Cell, take values: List<Value>, heap: ListHeap) -> Value {
-  claim items_within(result) == values.size + items_in(values)
+inline fn finished(
+  source: Cell,
+  take values: List<Value>,
+  heap: ListHeap,
+  edit allowance: Allowance,
+) -> Value fails Problem {
+  claim if succeeds {
+    result is not :function(_)
+      and items_within(result)
+        == values.size
+          + values.sum(value => items_as_part(value))
+          + allowance.used
+          - old allowance.used
+  }
+
+  claim allowance.max_items == old allowance.max_items
 
   if source.is_list() { return :list(values) }
 
   names = heap.shapes.all[heap.shape(source)]
   var fields = List<(Text, Value)>()
   fields.reserve(values.size)
-  for value in take values { fields.push((names[fields.size], value)) }
+  for value in take values {
+    allowance.spend_on_name(names[fields.size])
+    fields.push((names[fields.size], value))
+  }
+
   :record(fields)
 }
 

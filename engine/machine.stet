@@ -28,7 +28,8 @@ pub data Options {
   max_nesting: Size = 1000,
   // How many list items may be copied to the host at once, over all of a run's results or all of a
   // host function's parameters. Items count at every depth, and as often as their list is held.
-  // A record counts as a list, and its fields as items.
+  // A record counts as a list, and its fields as items. Each whole 64 bytes of a name in a list or
+  // a record, whether it's a field's or a function's, counts as one more.
   max_items: Size = 10_000_000,
 }
 
@@ -168,7 +169,7 @@ type Stop = finished(List<Value>) | asking(FunctionId, first: Size)
 
 // Runs until the function that the host started has finished, or the program needs the host.
 fn Machine.resume(edit self, started: FunctionId, edit position: Position) -> Stop fails Problem {
-  // The host is never handed more than `max_items` list items and record fields at once.
+  // The host is never handed more than `max_items` items at once, counting fields and long names.
   claim if succeeds {
     match result {
       :finished(results) => items_in(results) <= @options.max_items

@@ -78,8 +78,7 @@ pub spec fn items_within(value: Value) -> Int {
 
   match value {
     :list(items) => items.size + items.sum(item => items_as_part(item))
-    :record(fields) =>
-      fields.size + fields.sum(field => field.0.size / 64 + items_as_part(field.1))
+    :record(fields) => fields.size + fields.sum(field => field.0.size / 64 + items_as_part(field.1))
     else => 0
   }
 }

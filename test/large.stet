@@ -234,16 +234,14 @@ fn deep_constant(depth: Size) {
   check(machine.run("by_default") == [:int(1)], "it's a receiver's default")
 }
 
-// main(times) starts with x = 0, does x = [x, x] that many times, and gives x.
-fn doubler() -> Machine {
-  var program = Program.new()
+// main(times, x = 0) does x = [x, x] that many times, and gives x.
+fn doubler(take program: Program = Program.new()) -> Machine {
   (times, x) = (variable("times"), variable("x"))
   program.define(
     "main",
-    [:required("times")],
+    [:required("times"), :optional("x", :int(0))],
     ["x"],
     [
-      assign("x", int(0)),
       repeat_while(less(int(0), times), [
         assign("x", list([x, x])),
         assign("times", subtract(times, int(1))),
@@ -263,6 +261,24 @@ fn huge_copy(times: Size) {
   }
 
   panic("a list that's doubled {times} times was copied")
+}
+
+// If its name didn't count, each of these would take gigabytes.
+fn long_name(name_size: Size, times: Size, is_field: Bool) {
+  name = "n".repeat(name_size)
+  outcome = tasks.isolated(tasks.Limits { memory: 1_000_000_000 }, () => {
+    var program = Program.new()
+    program.define(name, [], [], [])
+    var machine = doubler(program)
+    named: Value = if is_field { :record([(name, :int(1))]) } else { :function(name) }
+    _ = machine.run("main", [:int(times), named]) catch fault { return fault.text() }
+    "it was copied"
+  })
+
+  check(
+    outcome == "in main: lists hold more items than max_items, which is 10000000",
+    "a name of {name_size} bytes that's doubled {times} times is refused, in 1 GB",
+  )
 }
 
 // count(items) gives its size, and total(n) adds up the size of the host's fetch() n times.
@@ -524,6 +540,9 @@ fn main() {
   deep_constant(1_000_000)
   huge_copy(24)
   huge_copy(60)
+  long_name(1000, 30, is_field: true)
+  long_name(1000, 30, is_field: false)
+  long_name(10_000, 18, is_field: true)
   many_lists(1_000_000)
   lists_in_recursion(1000)
   many_traced_calls()

@@ -219,6 +219,18 @@ test "the memory of a copy or a refusal depends on the limit, however long the n
   }
 }
 
+test "the costliest copy, where every name is just too short to count, takes under 220 bytes an item" {
+  name = "f".repeat(63)
+  wide = Value.record(List.filled_by(1000, at => (at.zero_pad(63), Value.function(name))))
+  var program = Program.new()
+  program.define(name, [], [], [])
+  program.define("main", [], ["x"], [give([literal(wide)])])
+
+  var machine = Machine.new(program, Options { max_items: 1000 })
+  expect machine.run("main") == [wide]
+  expect sim.bytes_allocated(() => _ = machine.run("main")) < 1000 * 220
+}
+
 // What main(x) gives, which is x, in a program that has a function named `name`.
 fn echoed(value: Value, max_items: Size, name: Str = "f") -> Value {
   var program = Program.new()

@@ -39,7 +39,8 @@ pub fn Model.run(
 pub fn item_count(values: [Value], are_inside: Bool = false) -> Int {
   values.sum(value => match value {
     :list(all) => all.size + item_count(all, true)
-    :record(all) => all.sum(field => 1 + field.0.size / 64) + item_count(all.map(field => field.1), true)
+    :record(all) =>
+      all.sum(field => 1 + field.0.size / 64) + item_count(all.map(field => field.1), true)
     :function(name) if are_inside => name.size / 64
     else => 0
   })
