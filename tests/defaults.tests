@@ -1,10 +1,10 @@
 // A default that's an earlier parameter.
 import namedcalls {
-  Argument, BuildError, Expression, Fault, Machine, Options, Parameter, Program, Value, add, assign,
-  call, function, give, int, item, list, literal, size, variable,
+  Argument, BuildError, Expression, Fault, Machine, Options, Parameter, Program, Statement, Value,
+  add, assign, call, function, give, int, item, list, literal, size, variable,
 }
 import random
-import ./helpers { ints, machine_with_main, wrappers }
+import ./helpers { ints, machine_with_main, memory_of, wrappers }
 import ./model { name_of }
 
 // Adds a function that gives a list of its parameters.
@@ -267,16 +267,103 @@ test "calls fit or fail just as they would with constant defaults, and most of t
     var rng = random.new(u64(seed))
     parameters = draw_parameters(edit rng)
     arguments = draw_arguments(edit rng, parameters)
-    with_constants = parameters.map(each => if each is :optional_from(name, _) {
-      Parameter.optional(name, :nil)
-    } else {
-      each
-    })
-
     found = verdict(parameters, arguments)
-    expect found == verdict(with_constants, arguments)
+    expect found == verdict(with_nil_defaults(parameters), arguments)
     fitting += Int(found == "it fits")
   }
 
   expect 500 < fitting < 950
+}
+
+// The memory that a machine has come to once main(x) has spread 5,000 items into f, and how the
+// run ended. Without a body, f is the host's.
+fn spreading_into(parameters: List<Parameter>, body: List<Statement>?) -> (Int, Text) {
+  var program = Program.new()
+  if body is some(statements) {
+    program.define("f", parameters, ["result"], statements)
+  } else {
+    program.declare_host("f", parameters, ["result"])
+  }
+
+  program.define(
+    "main",
+    [:required("x")],
+    ["result"],
+    [give([call(function("f"), [:spread(variable("x"))])])],
+  )
+  var machine = Machine.new(program, Options { max_items: 1000 })
+  outcome = machine.run("main", [:list(List.filled(5000, Value.int(7)))])[0].text() catch fault {
+    fault.text()
+  }
+
+  (memory_of(machine), outcome)
+}
+
+// ...items, p0 = items, …, p99 = items
+fn many_of_the_rest() -> List<Parameter> {
+  [Parameter.rest("items")].list()
+    + List.filled_by(100, at => Parameter.optional_from("p{at}", "items"))
+}
+
+fn with_nil_defaults(parameters: [Parameter]) -> List<Parameter> {
+  parameters.map(each => if each is :optional_from(name, _) {
+    Parameter.optional(name, :nil)
+  } else {
+    each
+  })
+}
+
+test "a refusal costs about the same whether the defaults are the rest parameter or nil" {
+  (memory, outcome) = spreading_into(many_of_the_rest(), none)
+  expect outcome == "in f: lists hold more items than max_items, which is 1000"
+  expect memory < 2 * spreading_into(with_nil_defaults(many_of_the_rest()), none).0
+}
+
+test "keeping all of those defaults costs about the same as keeping the rest parameter as often" {
+  each_default = list(List.filled_by(100, at => variable("p{at}")))
+  (memory, outcome) = spreading_into(many_of_the_rest(), [give([size(each_default)])].list())
+  expect outcome == "100"
+
+  only_items = list(List.filled(100, variable("items")))
+  expect memory < 2 * spreading_into(many_of_the_rest(), [give([size(only_items)])].list()).0
+}
+
+test "a host function gets the list once for each parameter, or not at all" {
+  var program = Program.new(), seen = List<Value>()
+  program.declare_host(
+    "h",
+    [:rest("items"), :optional_from("p", "items"), :optional_from("q", "p")],
+    ["done"],
+  )
+  program.define("main", [], ["done"], [give([call(function("h"), [given(1), given(2)])])])
+
+  var machine = Machine.new(program, Options { max_items: 6 })
+  _ = machine.run_with("main", [], [], (_, values) => {
+    seen.extend(values)
+    [Value.nil]
+  })
+
+  expect seen == List.filled(3, Value.list(ints([1, 2])))
+
+  machine = Machine.new(program, Options { max_items: 5 })
+  expect machine.run_with("main", [], [], (_, _) => panic("the host was called")) fails Fault {
+    problem: :too_many_items(5),
+    ..,
+  }
+}
+
+test "parameters that start with that list are still separate variables" {
+  var program = Program.new()
+  program.define(
+    "g",
+    [:rest("items"), :optional_from("p", "items"), :optional_from("q", "items")],
+    ["all"],
+    [
+      assign("items", int(0)),
+      assign("p", list([variable("p")])),
+      give([list(["items", "p", "q"].map(name => variable(name)))]),
+    ],
+  )
+
+  expect calling("g", [given(1), given(2)], program) == "[0, [[1, 2]], [1, 2]]"
 }
