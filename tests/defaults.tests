@@ -1,7 +1,7 @@
 // A default that's an earlier parameter.
 import namedcalls {
   Argument, BuildError, Expression, Fault, Machine, Options, Parameter, Program, Statement, Value,
-  add, assign, call, function, give, int, item, list, literal, size, variable,
+  add, assign, call, equal, function, give, int, item, list, literal, record, size, variable, when,
 }
 import random
 import ./helpers { ints, machine_with_main, memory_of, wrappers }
@@ -326,6 +326,41 @@ test "keeping all of those defaults costs about the same as keeping the rest par
 
   only_items = list(List.filled(100, variable("items")))
   expect memory < 2 * spreading_into(many_of_the_rest(), [give([size(only_items)])].list()).0
+}
+
+// Each way for a function to keep a parameter's value.
+fn keeping(edit rng: random.Rng, name: Str, at: Size) -> Statement {
+  kept = variable(name)
+  assign("v{at}", match rng.below(5) {
+    0 => kept
+    1 => list([kept])
+    2 => record([("a", kept)])
+    3 => call(function("f"), [:named("stop", literal(:bool(true))), :named("p0", kept)])
+    else => equal(kept, int(0))
+  })
+}
+
+test "a default never costs a copy of the earlier parameter, however and whenever it's kept" (
+  seed: u64,
+  is_host: Bool,
+) {
+  var rng = random.new(seed)
+  var parameters: List<Parameter> = [:optional("first", :nil), :rest("items")]
+  for at in 0..40 {
+    earlier = parameters[rng.below(parameters.size)]
+    parameters.push(:optional_from("p{at}", name_of(earlier)))
+  }
+
+  var body = List.filled_by(parameters.size, at => keeping(edit rng, name_of(parameters[at]), at))
+  rng.shuffle(edit body)
+  body.insert(0, when(variable("stop"), [give([int(0)])]))
+  body.push(give([int(1)]))
+  parameters.push(:optional("stop", :bool(false)))
+
+  script: List<Statement>? = if is_host { none } else { body }
+  (memory, outcome) = spreading_into(parameters, script)
+  (with_nil, expected) = spreading_into(with_nil_defaults(parameters), script)
+  expect outcome == expected and memory < 2 * with_nil
 }
 
 test "a host function gets the list once for each parameter, or not at all" {
