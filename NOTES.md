@@ -21,7 +21,7 @@
    takes up to 8 MiB of stack, and Stet's default is 64.)
 8. I'm never handed more than `max_items` items at once, counting fields and long names as README.md
    says, nor a value that's been cut short. That bounds the memory of a copy, and of a refusal,
-   however long the names are.
+   however long the names are and whatever the defaults.
 9. However deep my script's calls go, a machine's memory doesn't grow with the number of lists and
    records that are no longer held, as README.md defines that, and nothing that's held is ever lost.
    (Spreading a list of a new size is a new layout, so it does save a plan, as rule 4 asks. A machine

@@ -83,12 +83,17 @@ type Frame {
   waiting: List<WaitingId> = [],
   next_register: Register = 0,
   size: Size = 0,
+  parameter_count: Size = 0,
   result_count: Size = 0,
 }
 
 fn Compiler.function(edit self, definition: Definition) fails Flaw {
   check_distinct(definition.results)
-  @frame = Frame { result_count: definition.results.size }
+  @frame = Frame {
+    parameter_count: definition.parameters.size,
+    result_count: definition.results.size,
+  }
+
   (signature, defaults) = @parameters(definition)
 
   entry = @here()
@@ -551,7 +556,7 @@ fn binary(operator: Operator, to: Register, operands: (Register, Register)) -> I
 // Returns a variable's register, with a value in it that can outlive the frame.
 fn Compiler.variable(edit self, name: Str) -> Register fails Flaw {
   register = @frame.variables.get(name) else fail Flaw.unknown_variable(name)
-  if @frame.rests.has(register) { _ = @emit(:keep_rest(register)) }
+  if @frame.rests.has(register) { _ = @emit(:keep_rest(register, u32(@frame.parameter_count))) }
   register
 }
 

@@ -173,9 +173,13 @@ inline fn run_from(
         stack[base + to] =
           heap.try_add(stack[base + first_item..][..size]) else return :needs_heap(size)
       }
-      :keep_rest(rest) => if stack[base + rest].is_rest() {
-        cells = rest_items(stack[base + rest], stack, base)
-        stack[base + rest] = heap.try_add(cells) else return :needs_heap(cells.size)
+      :keep_rest(rest, parameter_count) => if stack[base + rest].is_rest() {
+        cell = stack[base + rest]
+        cells = rest_items(cell, stack, base)
+        list = heap.try_add(cells) else return :needs_heap(cells.size)
+        for edit parameter in stack[base..][..parameter_count] {
+          if parameter == cell { parameter = list }
+        }
       } else if stack[base + rest].is_named_rest() {
         cell = stack[base + rest]
         cells = named_rest_values(heap.shapes.all[cell.named_rest_shape()].size, stack, base)

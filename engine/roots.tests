@@ -85,7 +85,7 @@ fn accesses(code: Code, address: Address) -> (List<Register>, List<Register>) {
     :list(to, first, size) => (span(first, size), [to])
     :record(to, first, shape) => (span(first, code.constant_lists.shapes.all[shape].size), [to])
     :jump(_) => ([], [])
-    :keep_rest(a) | :jump_unless(a, _) => ([a], [])
+    :keep_rest(a, _) | :jump_unless(a, _) => ([a], [])
     :jump_unless_less(a, b, _) | :jump_unless_equal(a, b, _) => ([a, b], [])
     :call(site, _, _) => call_accesses(code, site, [])
     :call_value(site, callee, _) | :call_spreading(site, callee) =>

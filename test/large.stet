@@ -59,6 +59,39 @@ fn many_defaults(count: Size) {
   check(Clock.monotonic() - start < 30s, "both take under 30 s")
 }
 
+// f(...items, p0 = items, …) is the host's, or else gives the size of [p0, …]. Returns how a run
+// that spreads that many items into it ends.
+fn sharing_the_rest(default_count: Size, item_count: Size, is_host: Bool) -> Text {
+  var program = Program.new()
+  parameters = [Parameter.rest("items")].list()
+    + List.filled_by(default_count, at => Parameter.optional_from("p{at}", "items"))
+  if is_host {
+    program.declare_host("f", parameters, ["size"])
+  } else {
+    all = list(List.filled_by(default_count, at => variable("p{at}")))
+    program.define("f", parameters, ["size"], [give([size(all)])])
+  }
+
+  spreading = call(function("f"), [:spread(variable("x"))])
+  program.define("main", [:required("x")], ["size"], [give([spreading])])
+  var machine = Machine.new(program, Options { max_items: 1000 })
+  items = Value.list(List.filled_by(item_count, at => Value.int(at)))
+  machine.run("main", [items])[0].text() catch fault { fault.text() }
+}
+
+// If each default had its own copy of the list, these would take over 1 GB.
+fn defaults_of_the_rest() {
+  refused =
+    tasks.isolated(tasks.Limits { memory: 130 << 20 }, () => sharing_the_rest(100, 1_000_000, true))
+  check(
+    refused == "in f: lists hold more items than max_items, which is 1000",
+    "100 defaults of a million items are refused, in 130 MB",
+  )
+  kept =
+    tasks.isolated(tasks.Limits { memory: 20 << 20 }, () => sharing_the_rest(1000, 100_000, false))
+  check(kept == "1000", "1000 defaults of 100,000 items are kept, in 20 MB")
+}
+
 fn long_spread(count: Size) {
   var program = Program.new()
   items = variable("items")
@@ -531,6 +564,7 @@ fn large_program(count: Size) {
 fn main() {
   many_names(10_000)
   many_defaults(500_000)
+  defaults_of_the_rest()
   long_spread(4_000_000)
   many_layouts(2500)
   runaway_recursion()
