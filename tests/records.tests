@@ -65,6 +65,60 @@ test "a record that has a name twice is refused, wherever it comes from" {
     and error.text() == "in f: 'a' is declared twice"
 }
 
+// Why the value is refused as a constant, a parameter's default, a receiver's default, a run's
+// argument by position and by name, and a host function's result. It's "" where it isn't.
+fn refusals(value: Value) -> List<Text> {
+  var program = Program.new()
+  program.declare_host("get", [:optional("x", :nil)], ["x"])
+  var with_constant = copy program, with_default = copy program, with_receiver = copy program
+  with_constant.define("main", [], ["x"], [give([literal(value)])])
+  with_default.define("main", [:optional("x", value)], [], [])
+  with_receiver.define("main", [], [], [receive([result_at(0, "x", value)], function("get"))])
+
+  var machine = Machine.new(program)
+  [
+    build_error(with_constant),
+    build_error(with_default),
+    build_error(with_receiver),
+    fault_of(edit machine, [value], [], :nil),
+    fault_of(edit machine, [], [("x", value)], :nil),
+    fault_of(edit machine, [], [], value),
+  ]
+}
+
+fn build_error(program: Program) -> Text {
+  _ = Machine.new(program) catch error { return error.text() }
+  ""
+}
+
+fn fault_of(
+  edit machine: Machine,
+  positional: [Value],
+  named: [(Str, Value)],
+  answer: Value,
+) -> Text {
+  _ = machine.run_with("get", positional, named, (_, _) => [answer]) catch fault {
+    return fault.text()
+  }
+
+  ""
+}
+
+// What `refusals` gives for a value with that flaw.
+fn everywhere(reason: Str) -> List<Text> {
+  List.filled(3, "in main: {reason}") + ["{reason}", "{reason}", "in get: {reason}"]
+}
+
+test "a name that a record has twice is reported before any flaw in its fields" {
+  first = each(Value.function("nope"), numbers([("b", 1), ("b", 2)]))
+  expect refusals(:record([("a", first), ("a", :int(1))])) == everywhere("'a' is declared twice")
+}
+
+test "a flaw that's written before such a record still comes first" {
+  expect refusals(:list([:function("nope"), numbers([("a", 1), ("a", 2)])]))
+    == everywhere("there's no function named 'nope'")
+}
+
 test "a record is a level of nesting, even if it's empty" {
   nested = Value.record([("a", :list([numbers([])]))])
   var program = Program.new()
