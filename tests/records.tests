@@ -2,6 +2,7 @@ import namedcalls {
   BuildError, Expression, Fault, Machine, Options, Program, Value, call, equal, field, function,
   give, has_field, int, item, list, literal, receive, record, result_at, size, variable,
 }
+import random
 import ./helpers { ints, machine_with_main, numbers, value_of }
 
 // What main gives, or why it fails.
@@ -117,6 +118,41 @@ test "a name that a record has twice is reported before any flaw in its fields" 
 test "a flaw that's written before such a record still comes first" {
   expect refusals(:list([:function("nope"), numbers([("a", 1), ("a", 2)])]))
     == everywhere("there's no function named 'nope'")
+}
+
+// It often has several flaws, since there are only a few names, and no function has any of them.
+fn draw_value(edit rng: random.Rng, depth: Int) -> Value {
+  match rng.below(if depth > 0 { 8 } else { 3 }) {
+    0 => :function("f{rng.below(3)}")
+    1 | 2 => :nil
+    3 | 4 => :list(List.filled_by(rng.below(4), _ => draw_value(edit rng, depth - 1)))
+    else => :record(
+      List.filled_by(rng.below(4), _ => ("n{rng.below(4)}", draw_value(edit rng, depth - 1)))
+    )
+  }
+}
+
+// An expression that makes the value a part at a time.
+fn spelled_out(value: Value) -> Expression {
+  match value {
+    :list(items) => list(items.map(each => spelled_out(each)))
+    :record(fields) => record(fields.map(each => (each.0, spelled_out(each.1))))
+    else => literal(value)
+  }
+}
+
+test "a value is refused for the same flaw as a script that makes it, wherever it comes from" (
+  seed: u64,
+) {
+  var rng = random.new(seed), program = Program.new()
+  value = draw_value(edit rng, 3)
+  program.define("main", [], ["x"], [give([spelled_out(value)])])
+  expect refusals(value)
+    == if build_error(program).strip_prefix("in main: ") is some(reason) {
+      everywhere(reason)
+    } else {
+      List<Text>.filled(6, "")
+    }
 }
 
 test "a record is a level of nesting, even if it's empty" {
