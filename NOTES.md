@@ -45,7 +45,8 @@
   default.
 - Parameters after a rest parameter can only be given by name, and the rest parameter itself can't be.
   An argument with its name, or the named rest's, is collected if the function has a named rest.
-- A record that's written with a name twice is refused before any flaw in its fields is reported.
+- A record that has a name twice is refused before any flaw in its fields is reported, whether a
+  script makes it, it's a constant or a default, or it comes from the host.
 - The size of something that's neither a list nor a record is `expected list, but found …`.
 - Nesting too deeply is reported in place of any other flaw in that function's statements. A flaw in
   its parameters or result names, or in an earlier function, still comes first.

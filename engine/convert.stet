@@ -4,7 +4,7 @@ import ./cells { Cell, nil_cell, true_cell }
 import ./code { Code }
 import ./faults { Problem }
 import ./heap { ListHeap }
-import ./shapes { RepeatedName }
+import ./shapes { RepeatedName, ShapeId }
 import ./values { FunctionId, Value, items_as_part, items_in, items_within }
 
 pub data UnknownFunction { name: Text }
@@ -14,7 +14,8 @@ pub fn to_cell(value: Value, function_ids: Map<Text, FunctionId>, edit heap: Lis
   claim terminates
   claim heap.shapes.extends(old heap.shapes)
 
-  // The values so far of the lists and records that haven't ended.
+  // The values so far of the lists and records that haven't ended. A record's shape is before its
+  // values, since a repeated name is refused before any flaw in those.
   var cells = List<Cell>()
   value.walk((part, is_end) => match part {
     :nil => cells.push(nil_cell)
@@ -30,9 +31,10 @@ pub fn to_cell(value: Value, function_ids: Map<Text, FunctionId>, edit heap: Lis
     }
     :record(fields) => if is_end {
       first = cells.size - fields.size
-      record = to_record(fields, cells[first..], edit heap)
+      cells[first - 1] = heap.add_record(u32(cells[first - 1].small_int()), cells[first..])
       cells.truncate(first)
-      cells.push(record)
+    } else {
+      cells.push(Cell.of_size(shape_for(fields, edit heap)))
     }
   })
 
@@ -40,10 +42,8 @@ pub fn to_cell(value: Value, function_ids: Map<Text, FunctionId>, edit heap: Lis
 }
 
 // Inside `to_cell`'s loop, this would slow it for lists too.
-fn to_record(fields: [(Text, Value)], values: [Cell], edit heap: ListHeap) -> Cell
-    fails RepeatedName {
-  shape = heap.shapes.add(fields.map(field => field.0))
-  heap.add_record(shape, values)
+fn shape_for(fields: [(Text, Value)], edit heap: ListHeap) -> ShapeId fails RepeatedName {
+  heap.shapes.add(fields.map(field => field.0))
 }
 
 // The limits on values that are copied to the host together, and the items that they've used.
