@@ -33,9 +33,9 @@ pub type Instruction =
   // The name is an index into `field_names`.
   | field(Register, Register, name: u32)
   | has_field(Register, Register, name: u32)
-  // Moves a rest parameter's list or a named rest's record to the heap, if it isn't there yet. Each
-  // of the frame's parameters that has that list then shares the one copy.
-  | keep_rest(Register, parameter_count: u32)
+  // Moves a rest parameter's list or a named rest's record to the heap, if it isn't there yet. Any
+  // register below `shared_below` that has the same list gets that copy too.
+  | keep_rest(Register, shared_below: Register)
   | jump(Address)
   | jump_unless(Register, Address)
   | jump_unless_less(Register, Register, Address)

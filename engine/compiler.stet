@@ -79,21 +79,18 @@ type Frame {
   // The rest parameter and the named rest, whose values start on the stack, and each parameter
   // whose default leads to the rest parameter.
   rests: Set<Register> = Set(),
+  // The end of the parameters if there's such a default, and otherwise 0.
+  shared_below: Register = 0,
   // The temporaries that have their values, in the order that they got them.
   waiting: List<WaitingId> = [],
   next_register: Register = 0,
   size: Size = 0,
-  parameter_count: Size = 0,
   result_count: Size = 0,
 }
 
 fn Compiler.function(edit self, definition: Definition) fails Flaw {
   check_distinct(definition.results)
-  @frame = Frame {
-    parameter_count: definition.parameters.size,
-    result_count: definition.results.size,
-  }
-
+  @frame = Frame { result_count: definition.results.size }
   (signature, defaults) = @parameters(definition)
 
   entry = @here()
@@ -153,6 +150,7 @@ fn Compiler.parameters(edit self, definition: Definition) -> (Signature, List<De
 
         if default is :rest or (default is :slot(slot) and @frame.rests.has(u32(slot))) {
           @frame.rests.add(u32(slots.size))
+          @frame.shared_below = u32(definition.parameters.size)
         }
 
         slots.push(Slot { name, has_default: true })
@@ -556,7 +554,7 @@ fn binary(operator: Operator, to: Register, operands: (Register, Register)) -> I
 // Returns a variable's register, with a value in it that can outlive the frame.
 fn Compiler.variable(edit self, name: Str) -> Register fails Flaw {
   register = @frame.variables.get(name) else fail Flaw.unknown_variable(name)
-  if @frame.rests.has(register) { _ = @emit(:keep_rest(register, u32(@frame.parameter_count))) }
+  if @frame.rests.has(register) { _ = @emit(:keep_rest(register, @frame.shared_below)) }
   register
 }
 

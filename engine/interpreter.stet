@@ -173,13 +173,12 @@ inline fn run_from(
         stack[base + to] =
           heap.try_add(stack[base + first_item..][..size]) else return :needs_heap(size)
       }
-      :keep_rest(rest, parameter_count) => if stack[base + rest].is_rest() {
+      :keep_rest(rest, shared_below) => if stack[base + rest].is_rest() {
         cell = stack[base + rest]
         cells = rest_items(cell, stack, base)
         list = heap.try_add(cells) else return :needs_heap(cells.size)
-        for edit parameter in stack[base..][..parameter_count] {
-          if parameter == cell { parameter = list }
-        }
+        stack[base + rest] = list
+        if shared_below > 0 { replace_all(edit stack[base..][..shared_below], cell, list) }
       } else if stack[base + rest].is_named_rest() {
         cell = stack[base + rest]
         cells = named_rest_values(heap.shapes.all[cell.named_rest_shape()].size, stack, base)
@@ -578,6 +577,12 @@ pub inline fn place_on_stack(rest: Cell, heap: ListHeap, base: Size) -> (Size, S
   if rest.is_rest() { return (base - rest.rest_distance(), rest.rest_size()) }
   size = heap.shapes.all[rest.named_rest_shape()].size
   (base - 1 - size, size)
+}
+
+fn replace_all(edit registers: [Cell], from: Cell, to: Cell) {
+  for edit cell in registers {
+    if cell == from { cell = to }
+  }
 }
 
 inline fn put(cell: Cell, edit stack: [Cell], edit to: Size) {
