@@ -312,6 +312,8 @@ fn Compiler.land(edit self, jump_at: Address) {
 
 // Computes a temporary, which is held until its register is released.
 fn Compiler.evaluate(edit self, expression: Expression, to: Register) fails Flaw {
+  claim terminates
+
   @compute(expression, to)
   @hold(to)
 }
