@@ -6,6 +6,7 @@ import namedcalls {
   result_at, result_named, size, subtract, variable, when,
 }
 import random
+import ./helpers { noted, noting }
 import ./model { Function, Model, Outcome }
 
 const names: List<Text> = ["a", "b", "c", "d"]
@@ -33,8 +34,6 @@ fn Generator.some_names(edit self, at_least: Int) -> List<Text> {
   chosen.truncate(at_least + @rng.below(names.size + 1 - at_least))
   chosen
 }
-
-fn noted(value: Expression) -> Expression { call(function("note"), [:positional(value)]) }
 
 // The loop's counter, wrapped to an index below `count`.
 fn turn(count: Int) -> Expression { remainder(variable("i"), int(count)) }
@@ -126,8 +125,8 @@ fn Generator.statement(edit self) -> Statement {
 }
 
 fn Generator.function(edit self, name: Str, is_main: Bool) -> Function {
-  given = if is_main { [] } else { @some_names(0) }
-  var parameters = given.map(each => if @one_in(4) {
+  declared = if is_main { [] } else { @some_names(0) }
+  var parameters = declared.map(each => if @one_in(4) {
     Parameter.required(each)
   } else {
     :optional(each, :list([:int(@fresh())]))
@@ -141,9 +140,8 @@ fn Generator.function(edit self, name: Str, is_main: Bool) -> Function {
   @variables = names + ["i"]
   if @has_rest and @one_in(2) { @variables.push("more") }
 
-  var body = names.filter(each => not given.has(each)).map(each => assign(each, int(@fresh())))
-  report =
-    receive([], function("note"), [:positional(list(@variables.map(each => variable(each))))])
+  var body = names.filter(each => not declared.has(each)).map(each => assign(each, int(@fresh())))
+  report = noting(list(@variables.map(each => variable(each))))
   body.append([assign("i", int(0)), report])
   results = @some_names(1)
   body.push(repeat_while(less(variable("i"), int(if is_main { 4 } else { 1 + @rng.below(2) })), [

@@ -1,12 +1,8 @@
 import namedcalls {
-  Argument, BuildError, Expression, Fault, Machine, Options, Problem, Program, Value, add, call,
-  equal, function, give, int, literal, receive, result_at, subtract, variable, when,
+  Argument, BuildError, Expression, Fault, Machine, Options, Problem, Program, add, call, equal,
+  function, give, int, literal, receive, result_at, subtract, variable, when,
 }
-import ./helpers { digit_functions, ints, machine_with_main, value_of }
-
-fn abc(arguments: List<Argument>) -> Value {
-  value_of(call(function("abc"), arguments), digit_functions())
-}
+import ./helpers { abc, digit_functions, ints, machine_with_main, value_of }
 
 test "arguments reach their parameters in any order" {
   (a, b, c) =

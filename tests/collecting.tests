@@ -1,24 +1,11 @@
 import namedcalls {
-  Argument, BuildError, Fault, Machine, Options, Parameter, Program, Value, add, assign, call,
-  field, function, give, has_field, int, list, receive, size, variable,
+  Argument, BuildError, Fault, Machine, Options, Parameter, Program, Value, add, assign, field,
+  function, give, has_field, int, list, receive, size, variable,
 }
-import ./helpers { define_show, ints, machine_with_main, numbers }
-
-fn given(number: Int) -> Argument { :positional(int(number)) }
-fn named(name: Str, number: Int) -> Argument { :named(name, int(number)) }
-
-// The interpreter makes the call in the first run, and a step makes it in the second.
-fn shown(arguments: List<Argument>) -> Text {
-  var program = Program.new()
-  define_show(edit program)
-  var machine = machine_with_main(program, [give([call(function("show"), arguments)])])
-  texts = List.filled_by(2, _ => machine.run("main")[0].text() catch fault { fault.text() })
-  expect texts[0] == texts[1]
-  texts[0]
-}
+import ./helpers { calling, given, ints, named, numbers, wrappers }
 
 test "a named rest has the named arguments that are left over, in written order" {
-  expect shown([
+  expect calling(wrappers(), "show", [
     given(1),
     given(2),
     named("z", 3),
@@ -26,18 +13,16 @@ test "a named rest has the named arguments that are left over, in written order"
     named("more", 5),
     named("names", 6),
   ]) == "[1, [2], 4, \{z: 3, more: 5, names: 6}]"
-  expect shown([given(1)]) == "[1, [], 0, \{}]"
+  expect calling(wrappers(), "show", [given(1)]) == "[1, [], 0, \{}]"
 }
 
 test "a collected value can take the register that a parameter's argument was computed in" {
   computed = ["z", "y", "a", "b"].map(name => Argument.named(name, add(int(name[0]), int(0))))
-  expect shown(computed) == "[97, [], 98, \{z: 122, y: 121}]"
+  expect calling(wrappers(), "show", computed) == "[97, [], 98, \{z: 122, y: 121}]"
 }
 
 test "the host's own call collects too" {
-  var program = Program.new()
-  define_show(edit program)
-  var machine = Machine.new(program)
+  var machine = Machine.new(wrappers())
   others: List<(Str, Value)> = [
     ("z", :int(3)),
     ("b", :int(4)),
@@ -52,11 +37,12 @@ test "the host's own call collects too" {
 }
 
 test "a named rest doesn't hide a repeated or a missing argument" {
-  expect shown([given(1), named("z", 3), named("z", 4)])
+  expect calling(wrappers(), "show", [given(1), named("z", 3), named("z", 4)])
     == "in main: can't call show: argument 'z' is given more than once"
-  expect shown([given(1), named("a", 3)])
+  expect calling(wrappers(), "show", [given(1), named("a", 3)])
     == "in main: can't call show: argument 'a' is given more than once"
-  expect shown([named("z", 3)]) == "in main: can't call show: argument 'a' is missing"
+  expect calling(wrappers(), "show", [named("z", 3)])
+    == "in main: can't call show: argument 'a' is missing"
 }
 
 test "a named rest takes no positional argument" {

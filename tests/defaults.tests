@@ -4,7 +4,7 @@ import namedcalls {
   add, assign, call, equal, function, give, int, item, list, literal, record, size, variable, when,
 }
 import random
-import ./helpers { ints, machine_with_main, memory_of, wrappers }
+import ./helpers { calling, given, ints, machine_with_main, memory_of, wrappers }
 import ./model { name_of }
 
 // Adds a function that gives a list of its parameters.
@@ -29,36 +29,29 @@ fn shapes() -> Program {
   program
 }
 
-// The interpreter makes the call in the first run, and a step makes it in the second.
-fn calling(name: Str, arguments: List<Argument>, program: Program = shapes()) -> Text {
-  var machine = machine_with_main(program, [give([call(function(name), arguments)])])
-  first = machine.run("main")
-  expect machine.run("main") == first
-  first[0].text()
-}
-
-fn given(number: Int) -> Argument { :positional(int(number)) }
-
 test "a parameter that's left out has the earlier one's value, but any argument wins" {
-  expect calling("rect", [given(3)]) == "[3, 3]"
-  expect calling("rect", [given(3), given(4)]) == "[3, 4]"
-  expect calling("rect", [:named("width", int(5))]) == "[5, 5]"
-  expect calling("rect", [given(3), :named("height", literal(:nil))]) == "[3, nil]"
-  expect calling("rect", [:named("height", int(2))]) fails Fault(fault)
-    and "{fault}" == "in main: can't call rect: argument 'width' is missing"
+  expect calling(shapes(), "rect", [given(3)]) == "[3, 3]"
+  expect calling(shapes(), "rect", [given(3), given(4)]) == "[3, 4]"
+  expect calling(shapes(), "rect", [:named("width", int(5))]) == "[5, 5]"
+  expect calling(shapes(), "rect", [given(3), :named("height", literal(:nil))]) == "[3, nil]"
+  expect calling(shapes(), "rect", [:named("height", int(2))])
+    == "in main: can't call rect: argument 'width' is missing"
 }
 
 test "such defaults can follow one another, and share a parameter" {
-  expect calling("pad", []) == "[0, 0, 0, 0]"
-  expect calling("pad", [given(1)]) == "[1, 1, 1, 1]"
-  expect calling("pad", [given(1), given(2)]) == "[1, 2, 1, 2]"
-  expect calling("pad", [:named("right", int(2))]) == "[0, 2, 0, 2]"
+  expect calling(shapes(), "pad", []) == "[0, 0, 0, 0]"
+  expect calling(shapes(), "pad", [given(1)]) == "[1, 1, 1, 1]"
+  expect calling(shapes(), "pad", [given(1), given(2)]) == "[1, 2, 1, 2]"
+  expect calling(shapes(), "pad", [:named("right", int(2))]) == "[0, 2, 0, 2]"
 }
 
 test "the earlier parameter can be filled by a spread, or through a wrapper" {
-  expect calling("pad", [:spread(list([int(1), int(2), int(3)]))]) == "[1, 2, 3, 2]"
-  expect calling("traced", [:positional(function("pad")), given(1), :named("bottom", int(3))])
-    == "[1, 1, 3, 1]"
+  expect calling(shapes(), "pad", [:spread(list([int(1), int(2), int(3)]))]) == "[1, 2, 3, 2]"
+  expect calling(shapes(), "traced", [
+    :positional(function("pad")),
+    given(1),
+    :named("bottom", int(3)),
+  ]) == "[1, 1, 3, 1]"
 }
 
 test "assigning to one of the two doesn't change the other" {
@@ -70,7 +63,7 @@ test "assigning to one of the two doesn't change the other" {
     ["both"],
     [assign(changed, add(variable(changed), int(1))), give([list([variable("a"), variable("b")])])],
   )
-  expect calling("grow", [given(1)], program) == expected
+  expect calling(program, "grow", [given(1)]) == expected
 }
 
 test "one plan serves every value, and the host's own call needs none" {
@@ -159,9 +152,9 @@ fn rest_parameters() -> List<Parameter> {
 test "a default can be the rest parameter" {
   program = after_rest(list(["items", "all", "again", "head"].map(name => variable(name))))
   three = [given(1), given(2), given(3)].list()
-  expect calling("f", three, program) == "[[2, 3], [2, 3], [2, 3], 1]"
-  expect calling("f", [given(1)], program) == "[[], [], [], 1]"
-  expect calling("f", three + [Argument.named("all", int(4))], program) == "[[2, 3], 4, 4, 1]"
+  expect calling(program, "f", three) == "[[2, 3], [2, 3], [2, 3], 1]"
+  expect calling(program, "f", [given(1)]) == "[[], [], [], 1]"
+  expect calling(program, "f", three + [Argument.named("all", int(4))]) == "[[2, 3], 4, 4, 1]"
 
   var machine = Machine.new(program)
   expect machine.run("f", ints([1, 2, 3]))[0].text() == "[[2, 3], [2, 3], [2, 3], 1]"
@@ -176,7 +169,7 @@ test "that list can be measured, indexed, spread, passed on and returned" {
     (call(function("show"), [:positional(same)]), "[[2, 3], [], 0, \{}]"),
     (same, "[2, 3]"),
   )
-  expect calling("f", [given(1), given(2), given(3)], after_rest(result)) == expected
+  expect calling(after_rest(result), "f", [given(1), given(2), given(3)]) == expected
 }
 
 test "a host function gets that list for each parameter, and each counts toward max_items" {
@@ -400,5 +393,5 @@ test "parameters that start with that list are still separate variables" {
     ],
   )
 
-  expect calling("g", [given(1), given(2)], program) == "[0, [[1, 2]], [1, 2]]"
+  expect calling(program, "g", [given(1), given(2)]) == "[0, [[1, 2]], [1, 2]]"
 }

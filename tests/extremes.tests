@@ -6,6 +6,7 @@ import namedcalls {
   result_named, size, variable, when,
 }
 import random
+import ./helpers { noting }
 import ./model { Function, Model, Outcome }
 
 // A function only calls those that came before it, so every program ends.
@@ -189,7 +190,7 @@ fn Generator.function(edit self, name: Str) -> Function {
 
   var reported = @variables.map(each => variable(each))
   if @has_rest and @one_in(2) { reported.push(variable("more")) }
-  body.push(receive([], function("note"), [:positional(list(reported))]))
+  body.push(noting(list(reported)))
   body.push(@give(results.size))
   Function { name, parameters, results, body }
 }

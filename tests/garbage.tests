@@ -7,7 +7,7 @@ import namedcalls {
   subtract, variable, when,
 }
 import random
-import ./helpers { memory_of }
+import ./helpers { memory_of, noting }
 import ./model { Function, Model, name_of }
 
 const depth = 40
@@ -73,9 +73,7 @@ fn Generator.target(edit self) -> Text {
   name
 }
 
-fn Generator.noting(self) -> Statement {
-  receive([], function("note"), [:positional(list(@variables.map(name => variable(name))))])
-}
+fn Generator.report(self) -> Statement { noting(list(@variables.map(name => variable(name)))) }
 
 // No page is held once these have ended.
 fn Generator.statements(edit self) -> List<Statement> {
@@ -94,7 +92,7 @@ fn Generator.statements(edit self) -> List<Statement> {
 // Runs the block once.
 fn Generator.in_block(edit self, take block: List<Statement>) -> List<Statement> {
   match @rng.below(3) {
-    0 => [when(less(int(0), size(list(@among(page(), 0)))), block, [@noting()])]
+    0 => [when(less(int(0), size(list(@among(page(), 0)))), block, [@report()])]
     1 => [when(equal(n(), int(0)), [], block)]
     else => {
       flag = "flag{@fresh()}"
@@ -122,7 +120,7 @@ fn Generator.recursion(edit self, nesting: Int) -> List<Statement> {
         equal(subtract(n(), int(1)), deeper)
       }
 
-      body.push(when(condition, [@noting()]))
+      body.push(when(condition, [@report()]))
     }
     2 | 3 => {
       for _ in 0..@rng.below(3) { deeper = @around(deeper, 1) }
@@ -136,7 +134,7 @@ fn Generator.recursion(edit self, nesting: Int) -> List<Statement> {
     }
   }
 
-  if @one_in(2) { body.push(@noting()) }
+  if @one_in(2) { body.push(@report()) }
   body
 }
 
@@ -162,7 +160,7 @@ fn Generator.functions(edit self) -> List<Function> {
   padding = List.filled_by(if @one_in(10) { 240 } else { 0 }, at => assign("unused{at}", int(at)))
   var body = [when(equal(n(), int(0)), [give([n(), n()])]), assign("own", list([n()]))].list()
   body.append(padding + @recursion(2))
-  body.push(receive([], function("note"), [:positional(listed(parameters))]))
+  body.push(noting(listed(parameters)))
   body.push(give([n(), list(@variables.map(name => variable(name)))]))
   [
     Function { name: "f", parameters, results: ["n", "variables"], body },

@@ -1,10 +1,28 @@
+// What several of the test files use.
 import namedcalls {
-  Expression, Machine, Program, Statement, Parameter, Value, add, call, function, give, int, list,
-  multiply, subtract, variable,
+  Argument, BuildError, Expression, Fault, Machine, Parameter, Program, Statement, Value, add, call,
+  function, give, int, list, multiply, receive, subtract, variable,
 }
 import sim
+import ./model { Outcome }
 
 pub fn ints(numbers: [Int]) -> List<Value> { numbers.map(number => Value.int(number)) }
+
+// A record of numbers.
+pub fn numbers(fields: [(Str, Int)]) -> Value {
+  :record(fields.map(((name, number)) => (copy name, Value.int(number))))
+}
+
+// A number as an argument, by position or by name.
+pub fn given(number: Int) -> Argument { :positional(int(number)) }
+pub fn named(name: Str, number: Int) -> Argument { :named(name, int(number)) }
+
+// These pass a value to the host's `note`. As an expression, the call has the value that it passed.
+pub fn noted(take value: Expression) -> Expression { call(function("note"), [:positional(value)]) }
+
+pub fn noting(take value: Expression) -> Statement {
+  receive([], function("note"), [:positional(value)])
+}
 
 // Adds a function named main, which has no parameters and one result.
 pub fn machine_with_main(take program: Program, take body: List<Statement>) -> Machine {
@@ -12,9 +30,32 @@ pub fn machine_with_main(take program: Program, take body: List<Statement>) -> M
   Machine.new(program)
 }
 
+// Evaluates it twice, since the interpreter makes a call the first time, and a step does after
+// that.
 pub fn value_of(expression: Expression, program: Program = Program.new()) -> Value {
   var machine = machine_with_main(program, [give([expression])])
-  machine.run("main")[0]
+  first = Outcome.gave(machine.run("main")) catch fault { :failed(fault) }
+  second = Outcome.gave(machine.run("main")) catch fault { :failed(fault) }
+  expect second == first
+  match first {
+    :gave(results) => results[0]
+    :failed(fault) => fail fault
+  }
+}
+
+// The expression's value as text, or else why it has none.
+pub fn text_of(expression: Expression, program: Program = Program.new()) -> Text {
+  value_of(expression, program).text() catch error {
+    match error {
+      Fault(fault) => fault.text()
+      BuildError(flaw) => flaw.text()
+    }
+  }
+}
+
+// The same, for a call that main makes to one of the program's functions.
+pub fn calling(program: Program, name: Str, take arguments: List<Argument>) -> Text {
+  text_of(call(function(name), arguments), program)
 }
 
 // The bytes that a copy of it takes, which covers all that it holds.
@@ -24,7 +65,7 @@ pub fn memory_of(machine: Machine) -> Int {
 }
 
 // Adds a function whose result has one decimal digit for each of the parameters a, b and c.
-pub fn define_digits(edit program: Program, name: Str, take parameters: List<Parameter>) {
+fn define_digits(edit program: Program, name: Str, take parameters: List<Parameter>) {
   tens = add(multiply(variable("a"), int(10)), variable("b"))
   program.define(
     name,
@@ -46,13 +87,12 @@ pub fn digit_functions() -> Program {
   program
 }
 
-// A record of numbers.
-pub fn numbers(fields: [(Str, Int)]) -> Value {
-  :record(fields.map(((name, number)) => (copy name, Value.int(number))))
+pub fn abc(take arguments: List<Argument>) -> Value {
+  value_of(call(function("abc"), arguments), digit_functions())
 }
 
 // show(a, ...more, b = 0, **names) gives [a, more, b, names].
-pub fn define_show(edit program: Program) {
+fn define_show(edit program: Program) {
   program.define(
     "show",
     [:required("a"), :rest("more"), :optional("b", :int(0)), :named_rest("names")],

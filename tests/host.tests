@@ -1,8 +1,8 @@
 import namedcalls {
-  Argument, Expression, Fault, Machine, Program, Value, call, function, give, int, list, receive,
+  Argument, Expression, Fault, Machine, Program, Value, function, give, int, list, receive,
   result_at, variable,
 }
-import ./helpers { digit_functions, ints, machine_with_main }
+import ./helpers { digit_functions, ints, machine_with_main, noted }
 
 // Calls `callee` in a program whose host has note(value), which gives its value back, and
 // log(level, ...values, tag = nil), which gives nothing. Returns what the host saw, and the
@@ -26,8 +26,6 @@ fn transcript(callee: Expression, arguments: List<Argument>) -> List<Text> {
 
   seen + [results[0].text()]
 }
-
-fn noted(value: Expression) -> Expression { call(function("note"), [:positional(value)]) }
 
 test "the callee and then the arguments are evaluated once each, in written order" {
   expect transcript(noted(function("abc")), [

@@ -3,10 +3,11 @@
 // collections to happen while a named rest is on the stack.
 import namedcalls {
   Argument, Expression, Fault, Machine, Parameter, Statement, Value, add, assign, call, equal,
-  field, function, give, has_field, int, item, less, list, literal, receive, record, remainder,
-  repeat_while, size, variable, when,
+  field, function, give, has_field, int, item, less, list, literal, record, remainder, repeat_while,
+  size, variable, when,
 }
 import random
+import ./helpers { noted, noting }
 import ./model { Function, Model, Outcome, name_of }
 
 // A function only calls those that came before it, so every program ends.
@@ -41,8 +42,8 @@ fn Generator.expression(edit self, depth: Int) -> Expression {
     1 => variable("x")
     2 | 3 => add(variable("i"), int(@fresh()))
     4 => list([int(@fresh())])
-    5 => call(function("note"), [:positional(int(@fresh()))])
-    6 => size(call(function("note"), [:positional(literal(:list(List.filled(200, Value.nil))))]))
+    5 => noted(int(@fresh()))
+    6 => size(noted(literal(:list(List.filled(200, Value.nil)))))
     7 => @record(["p0", "more"])
     else => @call(depth - 1)
   }
@@ -148,8 +149,6 @@ fn Generator.signature(edit self) -> List<Parameter> {
   parameters
 }
 
-fn note(take value: Expression) -> Statement { receive([], function("note"), [:positional(value)]) }
-
 // Its parameters are only reported at the end, so a named rest is on the stack during its calls.
 fn Generator.function(edit self, name: Str) -> Function {
   @parameters = @signature()
@@ -165,12 +164,12 @@ fn Generator.function(edit self, name: Str) -> Function {
 
   if @parameters.has(:named_rest("names")) {
     names = variable("names")
-    body.append([note(size(names)), when(has_field(names, "p0"), [note(field(names, "p0"))])])
-    if @one_in(20) { body.push(note(field(names, "more"))) }
-    if @one_in(40) { body.push(note(equal(names, record([])))) }
+    body.append([noting(size(names)), when(has_field(names, "p0"), [noting(field(names, "p0"))])])
+    if @one_in(20) { body.push(noting(field(names, "more"))) }
+    if @one_in(40) { body.push(noting(equal(names, record([])))) }
   }
 
-  body.push(note(list(@parameters.map(each => variable(name_of(each))))))
+  body.push(noting(list(@parameters.map(each => variable(name_of(each))))))
   body.push(give([int(@fresh())]))
   Function { name, parameters: @parameters, results: ["result"], body }
 }

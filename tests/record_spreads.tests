@@ -2,37 +2,30 @@ import namedcalls {
   Argument, Expression, Machine, Parameter, Value, call, function, give, int, list, literal, record,
   variable,
 }
-import ./helpers { ints, machine_with_main, numbers, wrappers }
+import ./helpers { calling, given, ints, machine_with_main, named, noted, numbers, wrappers }
 
-fn given(take value: Expression) -> Argument { :positional(value) }
-fn named(name: Str, number: Int) -> Argument { :named(name, int(number)) }
 fn spread(fields: [(Str, Int)]) -> Argument { :spread_record(literal(numbers(fields))) }
 
 fn outcome(edit machine: Machine, name: Str, positional: [Value] = []) -> Text {
   machine.run(name, positional)[0].text() catch fault { fault.text() }
 }
 
-// The second run uses the plans that the first one saved.
-fn calling(name: Str, arguments: List<Argument>) -> Text {
-  var machine = machine_with_main(wrappers(), [give([call(function(name), arguments)])])
-  first = outcome(edit machine, "main")
-  expect outcome(edit machine, "main") == first
-  first
-}
-
 test "a wrapper passes on named arguments" {
-  (minus, nine) = (given(function("minus")), given(int(9)))
-  expect calling("traced", [minus, nine, named("b", 2)]) == "7"
-  expect calling("traced", [given(function("traced")), minus, nine, named("b", 2)]) == "7"
-  expect calling("traced", [minus, named("b", 2), named("a", 5)]) == "3"
-  expect calling("traced", [minus, given(int(5))]) == "4"
-  expect calling("traced", [minus, nine, named("c", 2)])
+  (minus, nine) = (Argument.positional(function("minus")), given(9))
+  expect calling(wrappers(), "traced", [minus, nine, named("b", 2)]) == "7"
+  expect calling(wrappers(), "traced", [
+    :positional(function("traced")),
+    minus,
+    nine,
+    named("b", 2),
+  ]) == "7"
+  expect calling(wrappers(), "traced", [minus, named("b", 2), named("a", 5)]) == "3"
+  expect calling(wrappers(), "traced", [minus, given(5)]) == "4"
+  expect calling(wrappers(), "traced", [minus, nine, named("c", 2)])
     == "in traced: can't call minus: argument 'c' is unknown"
-  expect calling("traced", [minus, nine, named("a", 2)])
+  expect calling(wrappers(), "traced", [minus, nine, named("a", 2)])
     == "in traced: can't call minus: argument 'a' is given more than once"
 }
-
-fn noted(value: Expression) -> Expression { call(function("note"), [:positional(value)]) }
 
 test "a record's fields take its place among the named arguments" {
   showing = call(function("show"), [
@@ -56,26 +49,30 @@ test "a record's fields take its place among the named arguments" {
 }
 
 test "nothing overrides anything, and the first bad name is reported" {
-  expect calling("minus", [spread([("a", 2)]), spread([("a", 3)])])
+  expect calling(wrappers(), "minus", [spread([("a", 2)]), spread([("a", 3)])])
     == "in main: can't call minus: argument 'a' is given more than once"
-  expect calling("minus", [spread([("c", 2)]), named("a", 1), named("a", 2)])
+  expect calling(wrappers(), "minus", [spread([("c", 2)]), named("a", 1), named("a", 2)])
     == "in main: can't call minus: argument 'c' is unknown"
-  expect calling("show", [named("z", 1), spread([("a", 2), ("z", 3)])])
+  expect calling(wrappers(), "show", [named("z", 1), spread([("a", 2), ("z", 3)])])
     == "in main: can't call show: argument 'z' is given more than once"
 }
 
 test "the first spread of the wrong kind is reported" {
-  expect calling("minus", [:spread_record(list([int(1)])), :spread(int(5))])
+  expect calling(wrappers(), "minus", [:spread_record(list([int(1)])), :spread(int(5))])
     == "in main: expected record, but found list"
-  expect calling("minus", [:spread(record([("a", int(2))])), :spread_record(int(5))])
+  expect calling(wrappers(), "minus", [:spread(record([("a", int(2))])), :spread_record(int(5))])
     == "in main: expected list, but found record"
-  expect calling("minus", [named("c", 1), spread([]), :spread(list([])), :spread_record(int(5))])
-    == "in main: expected record, but found int"
+  expect calling(wrappers(), "minus", [
+    named("c", 1),
+    spread([]),
+    :spread(list([])),
+    :spread_record(int(5)),
+  ]) == "in main: expected record, but found int"
 }
 
 test "a record's names and their order pick its plan, and not its values or where it came from" {
   var machine = machine_with_main(wrappers(), [
-    give([call(function("apply"), [given(record([("a", int(8)), ("b", int(3))]))])]),
+    give([call(function("apply"), [:positional(record([("a", int(8)), ("b", int(3))]))])]),
   ])
 
   runs: List<(Value, Text, Int)> = [
@@ -98,7 +95,7 @@ test "a named rest shares its plan with any other record that has its names" {
     "kept",
     [:named_rest("names")],
     ["result"],
-    [give([call(function("apply"), [given(variable("names"))])])],
+    [give([call(function("apply"), [:positional(variable("names"))])])],
   )
 
   var machine = Machine.new(program)
@@ -150,7 +147,7 @@ test "a wrapper's target gets what it would from a direct call, or neither call 
   if rest_at is some(at) { parameters.insert(min(at, parameters.size), :rest("more")) }
   if collects { parameters.push(:named_rest("others")) }
 
-  var arguments = List.filled_by(positional_count, at => given(int(at)))
+  var arguments = List.filled_by(positional_count, at => given(at))
   for at, name in written { arguments.push(named(name.name, 100 + at)) }
 
   var program = wrappers()

@@ -3,17 +3,7 @@ import namedcalls {
   give, has_field, int, item, list, literal, receive, record, result_at, size, variable,
 }
 import random
-import ./helpers { ints, machine_with_main, numbers, value_of }
-
-// What main gives, or why it fails.
-fn outcome(expression: Expression) -> Text {
-  value_of(expression).text() catch error {
-    match error {
-      Fault(fault) => fault.text()
-      BuildError(flaw) => flaw.text()
-    }
-  }
-}
+import ./helpers { ints, machine_with_main, noted, numbers, text_of }
 
 fn sample() -> Value { :record([("a", :int(1)), ("b", :list(ints([2])))]) }
 
@@ -41,15 +31,15 @@ test "a record can be a constant, a default, or a host function's argument and r
 }
 
 test "a record isn't a list, and can be compared with anything but a record" {
-  expect outcome(equal(literal(numbers([])), list([]))) == "false"
-  expect outcome(equal(literal(sample()), literal(sample())))
+  expect text_of(equal(literal(numbers([])), list([]))) == "false"
+  expect text_of(equal(literal(sample()), literal(sample())))
     == "in main: two records can't be compared"
-  expect outcome(item(literal(sample()), int(0))) == "in main: expected list, but found record"
+  expect text_of(item(literal(sample()), int(0))) == "in main: expected list, but found record"
 }
 
 test "a record that has a name twice is refused, wherever it comes from" {
   twice = Value.list([numbers([("b", 0), ("a", 1), ("a", 2)])])
-  expect outcome(literal(twice)) == "in main: 'a' is declared twice"
+  expect text_of(literal(twice)) == "in main: 'a' is declared twice"
 
   var program = Program.new()
   program.declare_host("echo", [:optional("x", :nil)], ["x"])
@@ -173,29 +163,29 @@ test "a record has fields and a size" {
     literal(:record([("a", :nil), ("b", :list(ints([2])))])),
   )
 
-  expect outcome(r) == "\{a: nil, b: [2]}"
-  expect outcome(list([field(r, "b"), has_field(r, "a"), has_field(r, "c"), size(r)]))
+  expect text_of(r) == "\{a: nil, b: [2]}"
+  expect text_of(list([field(r, "b"), has_field(r, "a"), has_field(r, "c"), size(r)]))
     == "[[2], true, false, 2]"
-  expect outcome(field(r, "c")) == "in main: the record has no field 'c'"
+  expect text_of(field(r, "c")) == "in main: the record has no field 'c'"
 }
 
 test "only a record has fields" {
-  expect outcome(field(list([int(1)]), "a")) == "in main: expected record, but found list"
-  expect outcome(has_field(int(1), "a")) == "in main: expected record, but found int"
-  expect outcome(size(record([]))) == "0"
+  expect text_of(field(list([int(1)]), "a")) == "in main: expected record, but found list"
+  expect text_of(has_field(int(1), "a")) == "in main: expected record, but found int"
+  expect text_of(size(record([]))) == "0"
 }
 
 test "a record can't be written with a name twice" {
-  expect outcome(record([("a", int(1)), ("a", int(2))])) == "in main: 'a' is declared twice"
-  expect outcome(record([("a", variable("unknown")), ("a", int(2))]))
+  expect text_of(record([("a", int(1)), ("a", int(2))])) == "in main: 'a' is declared twice"
+  expect text_of(record([("a", variable("unknown")), ("a", int(2))]))
     == "in main: 'a' is declared twice"
 }
 
 test "a record's fields are evaluated once each, in written order" {
   var program = Program.new(), seen = List<Value>()
   program.declare_host("note", [:required("value")], ["value"])
-  noted = [3, 1, 2].map(n => ("n{n}", call(function("note"), [:positional(int(n))])))
-  var machine = machine_with_main(program, [give([record(noted)])])
+  fields = [3, 1, 2].map(n => ("n{n}", noted(int(n))))
+  var machine = machine_with_main(program, [give([record(fields)])])
   results = machine.run_with("main", [], [], (_, values) => {
     seen.extend(values)
     copy values

@@ -7,6 +7,7 @@ import namedcalls {
   size, subtract, variable, when,
 }
 import random
+import ./helpers { noting }
 import ./model { Function, Model, Outcome, host_results }
 
 // Every function's first parameter is `fuel`. It only makes calls if it has some, and gives them
@@ -96,7 +97,7 @@ fn Generator.block(edit self, depth: Int, result_count: Size) -> List<Statement>
   outer_count = @variables.size
   var body = List<Statement>()
   for _ in 0..1 + @rng.below(3) { body.append(@statements(depth, result_count)) }
-  body.push(receive([], function("note"), [:positional(list(@all_variables()))]))
+  body.push(noting(list(@all_variables())))
   @variables.truncate(outer_count)
   body
 }

@@ -1,8 +1,8 @@
 import namedcalls {
-  Argument, BuildError, Fault, Machine, Program, Value, assign, call, function, give, int, item,
-  list, size, variable,
+  BuildError, Machine, Program, Value, assign, call, function, give, int, item, list, size,
+  variable,
 }
-import ./helpers { ints, value_of }
+import ./helpers { calling, given, ints }
 
 // gather(first, ...others, last = 9) gives [first, others, last].
 fn gathering() -> Program {
@@ -30,31 +30,27 @@ fn gathering() -> Program {
   program
 }
 
-fn calling(name: Str, arguments: List<Argument>) -> Text {
-  value_of(call(function(name), arguments), gathering()).text()
-}
-
-fn given(number: Int) -> Argument { :positional(int(number)) }
-
 test "a rest parameter has the positional arguments that are left over" {
-  expect calling("gather", [given(1)]) == "[1, [], 9]"
-  expect calling("gather", [given(1), given(2), given(3)]) == "[1, [2, 3], 9]"
-  expect calling("gather", [given(1), :named("last", int(4)), :spread(list([int(2), int(3)]))])
-    == "[1, [2, 3], 4]"
-  expect calling("gather", [:named("last", int(4)), :named("first", int(1))]) == "[1, [], 4]"
+  expect calling(gathering(), "gather", [given(1)]) == "[1, [], 9]"
+  expect calling(gathering(), "gather", [given(1), given(2), given(3)]) == "[1, [2, 3], 9]"
+  expect calling(gathering(), "gather", [
+    given(1),
+    :named("last", int(4)),
+    :spread(list([int(2), int(3)])),
+  ]) == "[1, [2, 3], 4]"
+  expect calling(gathering(), "gather", [:named("last", int(4)), :named("first", int(1))])
+    == "[1, [], 4]"
 }
 
 test "a rest parameter can't be given by name" {
-  expect calling("gather", [given(1), :named("others", list([]))]) fails Fault {
-    problem: :mismatch("gather", :unknown("others")),
-    ..,
-  }
+  expect calling(gathering(), "gather", [given(1), :named("others", list([]))])
+    == "in main: can't call gather: argument 'others' is unknown"
 }
 
 test "a rest parameter can be measured, indexed and spread" {
-  expect calling("peek", [given(4), given(5), given(6)]) == "[3, 5]"
-  expect calling("peek", [given(4)]) fails Fault { problem: :out_of_range(1, 1), .. }
-  expect calling("forward", [given(1), given(2)]) == "[1, [2, 1, 2], 9]"
+  expect calling(gathering(), "peek", [given(4), given(5), given(6)]) == "[3, 5]"
+  expect calling(gathering(), "peek", [given(4)]) == "in peek: index 1 is outside a list of size 1"
+  expect calling(gathering(), "forward", [given(1), given(2)]) == "[1, [2, 1, 2], 9]"
 }
 
 test "a rest parameter can be assigned like any other" {

@@ -1,11 +1,7 @@
 import namedcalls {
   Argument, Fault, Machine, Options, Value, call, function, give, int, list, variable,
 }
-import ./helpers { digit_functions, ints, value_of }
-
-fn abc(arguments: List<Argument>) -> Value {
-  value_of(call(function("abc"), arguments), digit_functions())
-}
+import ./helpers { abc, digit_functions, ints }
 
 fn spread(numbers: [Int]) -> Argument { :spread(list(numbers.map(number => int(number)))) }
 
