@@ -1,3 +1,4 @@
+import /tests/recorder { Recorder }
 import ./stepper { Cursor, run_steps }
 import ./syntax { Argument, Expression, Parameter, Receiver, Statement }
 
@@ -98,13 +99,9 @@ test "calls pass the right constants when there are more than a step can number"
 
   var machine = Machine.new(program)
   for _ in 0..2 {
-    var seen = List<Value>()
-    _ = machine.run_with("main", [], [], (_, values) => {
-      seen.extend(values)
-      []
-    })
-
-    expect seen == List.filled_by(site_count * each_site, at => Value.int(at))
+    var host = Recorder()
+    _ = host.run(edit machine, "main")
+    expect host.seen() == List.filled_by(site_count * each_site, at => Value.int(at))
   }
 
   expect (machine.step_count("call"), machine.step_count("call_planned")) == (8192, 8)

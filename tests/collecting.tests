@@ -3,6 +3,7 @@ import namedcalls {
   function, give, has_field, int, list, receive, size, variable,
 }
 import ./helpers { calling, given, ints, named, numbers, wrappers }
+import ./recorder { Recorder }
 
 test "a named rest has the named arguments that are left over, in written order" {
   expect calling(wrappers(), "show", [
@@ -103,13 +104,9 @@ test "a host function's named rest counts toward max_items" {
     ],
   )
 
-  var machine = Machine.new(program, Options { max_items: 5 }), seen = List<Text>()
-  _ = machine.run_with("main", [], [], (_, values) => {
-    seen.push("{values[0]} and {values[1]}")
-    []
-  })
-
-  expect seen == ["[1, 2] and \{tag: [3], n: 4}"]
+  var machine = Machine.new(program, Options { max_items: 5 }), host = Recorder()
+  _ = host.run(edit machine, "main")
+  expect host.transcript() == ["log [[1, 2], \{tag: [3], n: 4}]"]
 
   machine = Machine.new(program, Options { max_items: 4 })
   expect machine.run_with("main", [], [], (_, _) => panic("the host was called")) fails Fault(fault)

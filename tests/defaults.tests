@@ -6,6 +6,7 @@ import namedcalls {
 import random
 import ./helpers { calling, given, ints, machine_with_main, memory_of, wrappers }
 import ./model { name_of }
+import ./recorder { Recorder }
 
 // Adds a function that gives a list of its parameters.
 fn define_listing(edit program: Program, name: Str, parameters: List<Parameter>) {
@@ -83,15 +84,11 @@ test "one plan serves every value, and the host's own call needs none" {
 }
 
 test "a host function gets both values" {
-  var program = Program.new(), seen = List<Value>()
+  var program = Program.new(), host = Recorder([("draw", 1)])
   program.declare_host("draw", [:required("x"), :optional_from("y", "x")], ["done"])
   var machine = machine_with_main(program, [give([call(function("draw"), [given(7)])])])
-  _ = machine.run_with("main", [], [], (_, values) => {
-    seen.extend(values)
-    [Value.nil]
-  })
-
-  expect seen == ints([7, 7])
+  _ = host.run(edit machine, "main")
+  expect host.seen() == ints([7, 7])
 }
 
 // It's the same for a script's function and the host's.
@@ -357,7 +354,7 @@ test "a default never costs a copy of the earlier parameter, however and wheneve
 }
 
 test "a host function gets the list once for each parameter, or not at all" {
-  var program = Program.new(), seen = List<Value>()
+  var program = Program.new(), host = Recorder([("h", 1)])
   program.declare_host(
     "h",
     [:rest("items"), :optional_from("p", "items"), :optional_from("q", "p")],
@@ -366,12 +363,8 @@ test "a host function gets the list once for each parameter, or not at all" {
   program.define("main", [], ["done"], [give([call(function("h"), [given(1), given(2)])])])
 
   var machine = Machine.new(program, Options { max_items: 6 })
-  _ = machine.run_with("main", [], [], (_, values) => {
-    seen.extend(values)
-    [Value.nil]
-  })
-
-  expect seen == List.filled(3, Value.list(ints([1, 2])))
+  _ = host.run(edit machine, "main")
+  expect host.seen() == List.filled(3, Value.list(ints([1, 2])))
 
   machine = Machine.new(program, Options { max_items: 5 })
   expect machine.run_with("main", [], [], (_, _) => panic("the host was called")) fails Fault {

@@ -3,6 +3,7 @@ import namedcalls {
   result_at, variable,
 }
 import ./helpers { digit_functions, ints, machine_with_main, noted }
+import ./recorder { Recorder }
 
 // Calls `callee` in a program whose host has note(value), which gives its value back, and
 // log(level, ...values, tag = nil), which gives nothing. Returns what the host saw, and the
@@ -16,15 +17,9 @@ fn transcript(callee: Expression, arguments: List<Argument>) -> List<Text> {
     give([variable("x")]),
   ])
 
-  var seen = List<Text>()
-  results = machine.run_with("main", [], [], (name, values) => {
-    seen.push("{name} {Value.list(copy values)}")
-    if name == "note" { copy values } else { [] }
-  }) catch fault {
-    return seen + ["{fault}"]
-  }
-
-  seen + [results[0].text()]
+  var host = Recorder([("note", 1)])
+  outcome = host.run(edit machine, "main")[0].text() catch fault { fault.text() }
+  host.transcript() + [outcome]
 }
 
 test "the callee and then the arguments are evaluated once each, in written order" {

@@ -6,6 +6,7 @@ import namedcalls {
 import sim
 import ./helpers { ints }
 import ./model { item_count }
+import ./recorder { Recorder }
 
 fn refusal(function_name: Str, max_items: Size) -> Text {
   "in {function_name}: lists hold more items than max_items, which is {max_items}"
@@ -50,13 +51,9 @@ test "a host function's parameters count together, with a rest parameter's items
   logging = receive([], function("log"), three_values().map(value => Argument.positional(value)))
   program.define("main", [], [], List.filled(20, logging))
 
-  var machine = Machine.new(program, Options { max_items: 5 }), seen = List<Text>()
-  _ = machine.run_with("main", [], [], (_, values) => {
-    seen.push("{values[0]} and {values[1]}")
-    []
-  })
-
-  expect seen == List.filled(20, "[1, 2] and [3, [4]]")
+  var machine = Machine.new(program, Options { max_items: 5 }), host = Recorder()
+  _ = host.run(edit machine, "main")
+  expect host.transcript() == List.filled(20, "log [[1, 2], [3, [4]]]")
 
   machine = Machine.new(program, Options { max_items: 4 })
   expect machine.run_with("main", [], [], (_, _) => panic("the host was called")) fails Fault(fault)
@@ -153,16 +150,14 @@ test "the host gets whole values if they're within max_items, and otherwise noth
   for max_items in [0, count / 2, max(count - 1, 0), count, count + 1] {
     var machine = Machine.new(program, Options { max_items })
     for _ in 0..2 {
-      var seen = List<List<Value>>()
-      results = machine.run_with(start, given, [], (_, parameters) => {
-        seen.push(copy parameters)
-        []
-      }) catch fault {
-        expect count > max_items and seen.is_empty()
+      var recorder = Recorder()
+      results = recorder.run(edit machine, start, given) catch fault {
+        expect count > max_items and recorder.calls.is_empty()
         expect fault.text() == refusal(at_fault, max_items)
         continue
       }
 
+      seen = recorder.calls.map(call => call.values)
       expect count <= max_items
       expect if route == :results { results == expected } else { seen == [expected] }
     }
@@ -269,13 +264,9 @@ test "the names that a host function collects count too" {
   program.declare_host("log", [:named_rest("names")], [])
   program.define("main", [], [], [receive([], function("log"), [:named(label, function(name))])])
 
-  var machine = Machine.new(program, Options { max_items: 3 }), seen = List<Value>()
-  _ = machine.run_with("main", [], [], (_, values) => {
-    seen.extend(values)
-    []
-  })
-
-  expect seen == [:record([(label, :function(name))])]
+  var machine = Machine.new(program, Options { max_items: 3 }), host = Recorder()
+  _ = host.run(edit machine, "main")
+  expect host.seen() == [:record([(label, :function(name))])]
 
   machine = Machine.new(program, Options { max_items: 2 })
   expect machine.run_with("main", [], [], (_, _) => panic("the host was called")) fails Fault(fault)

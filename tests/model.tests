@@ -94,7 +94,7 @@ fn Model.invoke(
     given = function.parameters.map(each => variables.get(name_of(each)) else panic("it's bound"))
     @check_items(name, given)
     @seen.extend(given)
-    return (function, host_results(function, given))
+    return (function, host_results(function.results.size, given))
   }
 
   var inner = Scope { function: name, variables }
@@ -102,8 +102,8 @@ fn Model.invoke(
 }
 
 // A host function gives its values back, and nil for any further results.
-pub fn host_results(function: Function, given: [Value]) -> List<Value> {
-  List.filled_by(function.results.size, at => given.get(at) else :nil)
+pub fn host_results(count: Size, given: [Value]) -> List<Value> {
+  List.filled_by(count, at => given.get(at) else :nil)
 }
 
 pub fn name_of(parameter: Parameter) -> Str {

@@ -3,6 +3,7 @@ import namedcalls {
   variable,
 }
 import ./helpers { calling, given, ints, machine_with_main, named, noted, numbers, wrappers }
+import ./recorder { Recorder }
 
 fn spread(fields: [(Str, Int)]) -> Argument { :spread_record(literal(numbers(fields))) }
 
@@ -37,14 +38,9 @@ test "a record's fields take its place among the named arguments" {
 
   var machine = machine_with_main(wrappers(), [give([showing])])
   for _ in 0..2 {
-    var seen = List<Value>()
-    results = machine.run_with("main", [], [], (_, values) => {
-      seen.extend(values)
-      copy values
-    })
-
-    expect results[0].text() == "[3, [], 0, \{y: 1, x: 2, w: 4}]"
-    expect seen == [:int(1), numbers([("x", 2), ("a", 3)]), :int(4)]
+    var host = Recorder([("note", 1)])
+    expect host.run(edit machine, "main")[0].text() == "[3, [], 0, \{y: 1, x: 2, w: 4}]"
+    expect host.seen() == [:int(1), numbers([("x", 2), ("a", 3)]), :int(4)]
   }
 }
 

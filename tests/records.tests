@@ -4,6 +4,7 @@ import namedcalls {
 }
 import random
 import ./helpers { ints, machine_with_main, noted, numbers, text_of }
+import ./recorder { Recorder }
 
 fn sample() -> Value { :record([("a", :int(1)), ("b", :list(ints([2])))]) }
 
@@ -182,14 +183,10 @@ test "a record can't be written with a name twice" {
 }
 
 test "a record's fields are evaluated once each, in written order" {
-  var program = Program.new(), seen = List<Value>()
+  var program = Program.new(), host = Recorder([("note", 1)])
   program.declare_host("note", [:required("value")], ["value"])
   fields = [3, 1, 2].map(n => ("n{n}", noted(int(n))))
   var machine = machine_with_main(program, [give([record(fields)])])
-  results = machine.run_with("main", [], [], (_, values) => {
-    seen.extend(values)
-    copy values
-  })
-
-  expect results == [numbers([("n3", 3), ("n1", 1), ("n2", 2)])] and seen == ints([3, 1, 2])
+  expect host.run(edit machine, "main") == [numbers([("n3", 3), ("n1", 1), ("n2", 2)])]
+  expect host.seen() == ints([3, 1, 2])
 }

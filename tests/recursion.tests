@@ -204,7 +204,7 @@ fn compare(seed: u64) -> Bool {
     outcome = Outcome.gave(machine.run_with("main", [:int(3)], [], (name, values) => {
       seen.extend(values)
       asked = model.functions.first_where(each => each.name == name) else panic("it's defined")
-      host_results(asked, values)
+      host_results(asked.results.size, values)
     })) catch fault {
       :failed(fault)
     }
