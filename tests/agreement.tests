@@ -1,13 +1,14 @@
 // Runs random programs on both the machine and the model. Each function reports its parameters to
 // the host as it starts, and so do many arguments as they're evaluated.
 import namedcalls {
-  Argument, Expression, Fault, Machine, Options, Parameter, Receiver, Statement, Value, add, assign,
-  call, equal, function, give, int, item, less, list, literal, receive, remainder, repeat_while,
-  result_at, result_named, size, subtract, variable, when,
+  Argument, Expression, Parameter, Receiver, Statement, Value, add, assign, call, equal, function,
+  give, int, item, less, list, literal, receive, remainder, repeat_while, result_at, result_named,
+  size, subtract, variable, when,
 }
 import random
+import ./comparison { Comparison, ending, host_note }
 import ./helpers { noted, noting }
-import ./model { Function, Model, Outcome }
+import ./model { Function, Model }
 
 const names: List<Text> = ["a", "b", "c", "d"]
 
@@ -158,7 +159,7 @@ fn Generator.function(edit self, name: Str, is_main: Bool) -> Function {
   Function { name, parameters, results, body }
 }
 
-// Runs one program twice, so that the second run uses saved plans, and returns how it ended.
+// Returns how the program ended.
 fn compare(seed: u64, max_items: Size = 10_000_000) -> Text {
   var generator = Generator { rng: random.new(seed) }
   for name in ["f", "g", "h", "main"] {
@@ -166,30 +167,8 @@ fn compare(seed: u64, max_items: Size = 10_000_000) -> Text {
     generator.callees.push(made)
   }
 
-  note = Function { name: "note", parameters: [:required("value")], results: ["value"], body: none }
-  var model = Model { functions: generator.callees + [note], max_items }
-  expected = Outcome.gave(model.run("main")) catch fault { :failed(fault) }
-  var machine = Machine.new(model.program(), Options { max_items }), plan_counts = List<Int>()
-  for _ in 0..2 {
-    var seen = List<Value>()
-    outcome = Outcome.gave(machine.run_with("main", [], [], (_, values) => {
-      seen.extend(values)
-      copy values
-    })) catch fault {
-      :failed(fault)
-    }
-
-    expect outcome == expected
-    expect seen == model.seen
-    plan_counts.push(machine.plan_count())
-  }
-
-  expect plan_counts[0] == plan_counts[1]
-  match expected {
-    :gave(_) => "gave"
-    :failed(Fault { problem: :mismatch(_, mismatch), .. }) => mismatch.name
-    :failed(fault) => fault.problem.name
-  }
+  var both = Comparison(Model { functions: generator.callees + [host_note(["value"])], max_items })
+  ending(both.run_twice("main"))
 }
 
 test "the machine agrees with the model" (seed: u64) { _ = compare(seed) }

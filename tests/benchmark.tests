@@ -1,7 +1,8 @@
 // Compares the machine with the model on the scripts that bench/load.stet times.
-import namedcalls { Machine, Value }
+import namedcalls { Value }
 import random
 import /bench/script { Script }
+import ./comparison { Comparison }
 import ./model { Function, Model }
 
 test "the machine agrees with the model on the benchmark's script" {
@@ -15,15 +16,9 @@ test "the machine agrees with the model on the benchmark's script" {
     body: made.body,
   }))
 
-  var machine = Machine.new(model.program()), seen = List<Value>()
+  var both = Comparison(model)
   for at, entry in script.entries() {
     arguments = List.filled_by(entry.required, position => Value.int(37 * at + position))
-    results = machine.run_with(entry.name, arguments, [], (_, values) => {
-      seen.extend(values)
-      [values[0]]
-    })
-
-    expect results == model.run(entry.name, arguments)
-    expect seen == model.seen
+    expect both.run(entry.name, arguments) is :gave(_)
   }
 }

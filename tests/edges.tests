@@ -1,12 +1,12 @@
 // Compares the machine with the model on every combination of a few awkward values, in each shape
 // that has a step of its own. Random programs seldom put the right value in the right shape.
 import namedcalls {
-  Argument, Expression, Machine, Operator, Parameter, Statement, Value, add, assign, call, divide,
-  equal, function, give, int, item, less, list, literal, multiply, receive, remainder, result_at,
-  subtract, variable, when,
+  Argument, Expression, Operator, Statement, Value, add, assign, call, divide, function, give, int,
+  item, list, literal, multiply, receive, remainder, result_at, subtract, variable, when,
 }
+import ./comparison { Comparison }
 import ./helpers { ints }
-import ./model { Function, Model, Outcome }
+import ./model { Function, Model }
 
 fn a() -> Expression { variable("a") }
 fn b() -> Expression { variable("b") }
@@ -30,14 +30,9 @@ fn script(
 // Runs the first function on each pair of the values.
 fn compare(take functions: List<Function>, values: [Value]) {
   name = copy functions[0].name
-  var model = Model { functions }, machine = Machine.new(model.program())
+  var both = Comparison(Model { functions })
   for first in values {
-    for second in values {
-      given = [first, second, :int(70), :int(71)]
-      expected = Outcome.gave(model.run(name, given)) catch fault { :failed(fault) }
-      outcome = Outcome.gave(machine.run(name, given)) catch fault { :failed(fault) }
-      expect (given, outcome) == (given, expected)
-    }
+    for second in values { _ = both.run(name, [first, second, :int(70), :int(71)]) }
   }
 }
 

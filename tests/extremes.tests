@@ -6,8 +6,9 @@ import namedcalls {
   result_named, size, variable, when,
 }
 import random
+import ./comparison { Comparison, ending, host_note, recorder_for }
 import ./helpers { noting }
-import ./model { Function, Model, Outcome }
+import ./model { Function, Model }
 
 // A function only calls those that came before it, so every program ends.
 type Generator {
@@ -202,8 +203,7 @@ fn Generator.model(edit self) -> Model {
     @callees.push(made)
   }
 
-  note = Function { name: "note", parameters: [:required("value")], results: ["value"], body: none }
-  Model { functions: @callees + [note] }
+  Model { functions: @callees + [host_note(["value"])] }
 }
 
 data Start { positional: List<Value>, named: List<(Text, Value)> }
@@ -236,32 +236,16 @@ fn Generator.start(edit self, target: Function) -> Start {
 
 fn Start.labeled(self) -> List<(Str, Value)> { @named.map(((name, value)) => (name[..], value)) }
 
-fn Start.run(self, edit machine: Machine, edit seen: List<Value>) -> Outcome {
-  Outcome.gave(machine.run_with("h", @positional, @labeled(), (_, values) => {
-    seen.extend(values)
-    copy values
-  })) catch fault {
-    :failed(fault)
-  }
-}
-
 fn new_generator(seed: u64) -> Generator {
   Generator { rng: random.new(seed), rarity: [4, 12, 100][seed % 3] }
 }
 
 // Starts one program several times, and returns how each run ended.
 fn compare(seed: u64) -> List<Text> {
-  var generator = new_generator(seed), model = generator.model()
-  var machine = Machine.new(model.program()), seen = List<Value>()
+  var generator = new_generator(seed), model = generator.model(), both = Comparison(model)
   List.filled_by(4, _ => {
-    start = generator.start(copy model.functions[2])
-    expected = Outcome.gave(model.run("h", start.positional, start.labeled())) catch fault {
-      :failed(fault)
-    }
-
-    expect start.run(edit machine, edit seen) == expected
-    expect seen == model.seen
-    if expected is :failed(fault) { fault.problem.name } else { "gave" }
+    start = generator.start(model.functions[2])
+    ending(both.run_twice("h", start.positional, start.labeled()))
   })
 }
 
@@ -274,8 +258,10 @@ test "the unusual programs reach every fault of a script's own, and many of them
     for outcome in compare(u64(seed)) { outcomes.increment(outcome) }
   }
 
-  expect outcomes.keys().sorted()
-    == ["division_by_zero", "gave", "mismatch", "out_of_range", "overflow", "wrong_kind"]
+  expect outcomes.keys().sorted() == [
+    "division_by_zero", "gave", "missing", "out_of_range", "overflow", "repeated", "too_many",
+    "unknown", "wrong_kind",
+  ]
   expect (outcomes.get("gave") else 0) > 600
 }
 
@@ -287,13 +273,14 @@ test "the stack runs out at the same calls as it always has, and as many plans a
     var generator = new_generator(u64(seed)), model = generator.model()
     (program, start) = (model.program(), generator.start(model.functions[2]))
     for max_stack in 8..56 by 3 {
-      var machine = Machine.new(program, Options { max_stack }), seen = List<Value>()
+      var machine = Machine.new(program, Options { max_stack }), host = recorder_for(model)
       for _ in 0..2 {
-        outcome = start.run(edit machine, edit seen)
-        overflows += Int(outcome is :failed(fault) and fault.problem is :stack_overflow(_))
+        _ = host.run(edit machine, "h", start.positional, start.labeled()) catch fault {
+          overflows += Int(fault.problem is :stack_overflow(_))
+        }
       }
 
-      (plans, notes) = (plans + machine.plan_count(), notes + seen.size)
+      (plans, notes) = (plans + machine.plan_count(), notes + host.seen().size)
     }
   }
 

@@ -2,11 +2,12 @@
 // hold none of them when they call themselves. They do hold small values then, in every way too. So
 // the machine has to agree with the model, and in the memory of a few pages.
 import namedcalls {
-  Argument, Expression, Machine, Parameter, Statement, Value, add, assign, call, equal, field,
-  function, give, int, item, less, list, literal, receive, record, repeat_while, result_at, size,
-  subtract, variable, when,
+  Argument, Expression, Parameter, Statement, Value, add, assign, call, equal, field, function,
+  give, int, item, less, list, literal, receive, record, repeat_while, result_at, size, subtract,
+  variable, when,
 }
 import random
+import ./comparison { Comparison, host_note }
 import ./helpers { memory_of, noting }
 import ./model { Function, Model, name_of }
 
@@ -165,7 +166,7 @@ fn Generator.functions(edit self) -> List<Function> {
   [
     Function { name: "f", parameters, results: ["n", "variables"], body },
     Function { name: "pack", parameters: packed, results: ["all"], body: [give([listed(packed)])] },
-    Function { name: "note", parameters: [:required("value")], results: [], body: none },
+    host_note([]),
   ]
 }
 
@@ -179,16 +180,9 @@ fn memory_for(seed: u64, page_size: Size) -> Int {
     body: none,
   }
 
-  var model = Model { functions: generator.functions() + [fetch] }, seen = List<Value>()
-  var machine = Machine.new(model.program())
-  results = machine.run_with("f", [:int(depth)], [], (name, values) => {
-    seen.extend(values)
-    if name == "fetch" { copy values } else { [] }
-  })
-
-  expect results == model.run("f", [:int(depth)])
-  expect seen == model.seen
-  memory_of(machine)
+  var both = Comparison(Model { functions: generator.functions() + [fetch] })
+  expect both.run("f", [:int(depth)]) is :gave(_)
+  memory_of(both.machine)
 }
 
 // With empty pages, collections happen as the script makes its own values. With large ones, they

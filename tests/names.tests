@@ -2,13 +2,14 @@
 // They have sizes on both sides of what a step or a short plan can do, and make enough garbage for
 // collections to happen while a named rest is on the stack.
 import namedcalls {
-  Argument, Expression, Fault, Machine, Parameter, Statement, Value, add, assign, call, equal,
-  field, function, give, has_field, int, item, less, list, literal, record, remainder, repeat_while,
-  size, variable, when,
+  Argument, Expression, Parameter, Statement, Value, add, assign, call, equal, field, function,
+  give, has_field, int, item, less, list, literal, record, remainder, repeat_while, size, variable,
+  when,
 }
 import random
+import ./comparison { Comparison, ending, host_note }
 import ./helpers { noted, noting }
-import ./model { Function, Model, Outcome, name_of }
+import ./model { Function, Model, name_of }
 
 // A function only calls those that came before it, so every program ends.
 type Generator {
@@ -190,7 +191,7 @@ fn Generator.model(edit self) -> Model {
   forward = call(variable("f"), [:spread(variable("args")), :spread_record(variable("names"))])
   Model {
     functions: @callees + [
-      Function { name: "note", parameters: [:required("value")], results: ["value"], body: none },
+      host_note(["value"]),
       Function {
         name: "traced",
         parameters: [:required("f"), :rest("args"), :named_rest("names")],
@@ -201,7 +202,7 @@ fn Generator.model(edit self) -> Model {
   }
 }
 
-// Starts one program twice, so that the second run uses saved plans, and returns how it ended.
+// Returns how the program ended.
 fn compare(seed: u64) -> Text {
   var generator = Generator { rng: random.new(seed) }, model = generator.model()
   parameters = copy model.functions[2].parameters
@@ -210,28 +211,8 @@ fn compare(seed: u64) -> Text {
   names = generator.names_for(parameters, filled)
   named = names.map(name => (name[..], Value.int(generator.fresh())))
 
-  expected = Outcome.gave(model.run("g", positional, named)) catch fault { :failed(fault) }
-  var machine = Machine.new(model.program()), plan_counts = List<Int>()
-  for _ in 0..2 {
-    var seen = List<Value>()
-    outcome = Outcome.gave(machine.run_with("g", positional, named, (_, values) => {
-      seen.extend(values)
-      [values.first() else :nil]
-    })) catch fault {
-      :failed(fault)
-    }
-
-    expect outcome == expected
-    expect seen == model.seen
-    plan_counts.push(machine.plan_count())
-  }
-
-  expect plan_counts[0] == plan_counts[1]
-  match expected {
-    :gave(_) => "gave"
-    :failed(Fault { problem: :mismatch(_, mismatch), .. }) => mismatch.name
-    :failed(fault) => fault.problem.name
-  }
+  var both = Comparison(model)
+  ending(both.run_twice("g", positional, named))
 }
 
 test "the machine agrees with the model on programs that pass names around" (seed: u64) {

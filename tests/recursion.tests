@@ -2,13 +2,14 @@
 // nested loops and variables that only last for a block. Many of their ints are kept in the heap,
 // so collections happen with several frames on the stack.
 import namedcalls {
-  Argument, Expression, Machine, Parameter, Statement, Value, add, assign, call, equal, function,
-  give, int, item, less, list, literal, receive, remainder, repeat_while, result_at, result_named,
-  size, subtract, variable, when,
+  Argument, Expression, Parameter, Statement, Value, add, assign, call, equal, function, give, int,
+  item, less, list, literal, receive, remainder, repeat_while, result_at, result_named, size,
+  subtract, variable, when,
 }
 import random
+import ./comparison { Comparison, host_note }
 import ./helpers { noting }
-import ./model { Function, Model, Outcome, host_results }
+import ./model { Function, Model }
 
 // Every function's first parameter is `fuel`. It only makes calls if it has some, and gives them
 // one less, so every program ends.
@@ -179,7 +180,7 @@ fn Generator.body(edit self, function: Function) -> List<Statement> {
     + [when(less(int(0), fuel()), @block(2, count)), @give(0, count)]
 }
 
-// Runs one program twice, so that the second run uses saved plans, and returns whether it finished.
+// Returns whether the program finished.
 fn compare(seed: u64) -> Bool {
   var generator = Generator { rng: random.new(seed) }
   for name in ["f", "g", "h", "host"] {
@@ -194,26 +195,11 @@ fn compare(seed: u64) -> Bool {
   main = generator.block(1, 0)
   functions.append([
     Function { name: "main", parameters: [:required("fuel")], results: [], body: main },
-    Function { name: "note", parameters: [:required("value")], results: [], body: none },
+    host_note([]),
   ])
 
-  var model = Model { functions }, machine = Machine.new(model.program())
-  expected = Outcome.gave(model.run("main", [:int(3)])) catch fault { :failed(fault) }
-  for _ in 0..2 {
-    var seen = List<Value>()
-    outcome = Outcome.gave(machine.run_with("main", [:int(3)], [], (name, values) => {
-      seen.extend(values)
-      asked = model.functions.first_where(each => each.name == name) else panic("it's defined")
-      host_results(asked.results.size, values)
-    })) catch fault {
-      :failed(fault)
-    }
-
-    expect outcome == expected
-    expect seen == model.seen
-  }
-
-  expected is :gave(_)
+  var both = Comparison(Model { functions })
+  both.run_twice("main", [:int(3)]) is :gave(_)
 }
 
 test "the machine agrees with the model on recursive programs" (seed: u64) { _ = compare(seed) }
