@@ -5,14 +5,14 @@ import namedcalls {
   function, give, int, item, less, list, literal, receive, remainder, repeat_while, result_at,
   result_named, size, variable, when,
 }
-import random
 import ./comparison { Comparison, ending, host_note, recorder_for }
-import ./helpers { noting }
+import ./dice { Dice }
+import ./helpers { noting, unused_variables }
 import ./model { Function, Model }
 
 // A function only calls those that came before it, so every program ends.
 type Generator {
-  rng: random.Rng,
+  dice: Dice,
   // One value in this many is unusual. Too many would end every run at its first statement.
   rarity: Int,
   callees: List<Function> = [],
@@ -20,25 +20,19 @@ type Generator {
   has_rest: Bool = false,
 }
 
-fn Generator.one_in(edit self, n: Int) -> Bool { @rng.below(n) == 0 }
-
-fn Generator.pick<T: Copy + Owned>(edit self, choices: [T]) -> T {
-  choices[@rng.below(choices.size)]
-}
-
 fn Generator.value(edit self) -> Value {
-  if not @one_in(@rarity) { return :int(@pick([1, 1, -1]) * (1 + @rng.below(12))) }
-  if @one_in(6) {
-    return @pick([Value.nil, :bool(true), :function("note"), :list([]), :int(0)])
+  if not @dice.one_in(@rarity) { return :int(@dice.pick([1, 1, -1]) * (1 + @dice.below(12))) }
+  if @dice.one_in(6) {
+    return @dice.pick([Value.nil, :bool(true), :function("note"), :list([]), :int(0)])
   }
 
-  edge = i128(1) << @pick([7, 8, 14, 15, 16, 29, 30, 31, 32, 59, 60, 61, 61, 62, 62, 63])
-  :int(Int.of(edge * @pick([1, -1]) + @rng.below(5) - 2) else Int.max_value())
+  edge = i128(1) << @dice.pick([7, 8, 14, 15, 16, 29, 30, 31, 32, 59, 60, 61, 61, 62, 62, 63])
+  :int(Int.of(edge * @dice.pick([1, -1]) + @dice.below(5) - 2) else Int.max_value())
 }
 
 fn Generator.expression(edit self, depth: Int) -> Expression {
-  match @rng.below(if depth > 0 { 16 } else { 3 }) {
-    0 | 1 => variable(@pick(@variables))
+  match @dice.below(if depth > 0 { 16 } else { 3 }) {
+    0 | 1 => variable(@dice.pick(@variables))
     2 => literal(@value())
     3 => size(@list(depth - 1))
     4 => item(list([@expression(0), @expression(depth - 1)]), @index(2))
@@ -47,15 +41,15 @@ fn Generator.expression(edit self, depth: Int) -> Expression {
       call(callee, arguments)
     }
     7 | 8 | 9 => :binary(
-      @pick([Operator.remainder, :remainder, :divide, :multiply]),
+      @dice.pick([Operator.remainder, :remainder, :divide, :multiply]),
       @expression(depth - 1),
       literal(@value()),
     )
-    10 if @one_in(@rarity) => @condition(depth - 1)
-    10 if @one_in(3) =>
-      :binary(@pick([Operator.remainder, :divide]), @expression(depth - 1), @expression(0))
+    10 if @dice.one_in(@rarity) => @condition(depth - 1)
+    10 if @dice.one_in(3) =>
+      :binary(@dice.pick([Operator.remainder, :divide]), @expression(depth - 1), @expression(0))
     else => :binary(
-      @pick([Operator.add, :add, :subtract, :multiply]),
+      @dice.pick([Operator.add, :add, :subtract, :multiply]),
       @expression(depth - 1),
       @expression(depth - 1),
     )
@@ -63,24 +57,24 @@ fn Generator.expression(edit self, depth: Int) -> Expression {
 }
 
 fn Generator.index(edit self, count: Int) -> Expression {
-  if @one_in(@rarity) { return @expression(0) }
-  if @one_in(3) { int(@rng.below(count)) } else { remainder(variable("i"), int(count)) }
+  if @dice.one_in(@rarity) { return @expression(0) }
+  if @dice.one_in(3) { int(@dice.below(count)) } else { remainder(variable("i"), int(count)) }
 }
 
 fn Generator.condition(edit self, depth: Int) -> Expression {
-  if @one_in(8) {
-    return literal(if @one_in(@rarity) { @value() } else { :bool(@one_in(2)) })
+  if @dice.one_in(8) {
+    return literal(if @dice.one_in(@rarity) { @value() } else { :bool(@dice.one_in(2)) })
   }
 
-  if @one_in(8) { return variable("flag") }
-  :binary(@pick([Operator.less, :equal]), @expression(@rng.below(depth + 1)), @expression(0))
+  if @dice.one_in(8) { return variable("flag") }
+  :binary(@dice.pick([Operator.less, :equal]), @expression(@dice.below(depth + 1)), @expression(0))
 }
 
 fn Generator.list(edit self, depth: Int) -> Expression {
-  if @has_rest and @one_in(2) { return variable("more") }
-  if @one_in(4 * @rarity) { return @expression(0) }
-  count = @rng.below(if @one_in(4) { 12 } else { 4 })
-  match @rng.below(3) {
+  if @has_rest and @dice.one_in(2) { return variable("more") }
+  if @dice.one_in(4 * @rarity) { return @expression(0) }
+  count = @dice.below(if @dice.one_in(4) { 12 } else { 4 })
+  match @dice.below(3) {
     0 => list(List.filled_by(count, _ => @expression(depth)))
     1 => literal(:list(List.filled_by(count, _ => @value())))
     else => item(list([list([]), @list(0)]), @index(2))
@@ -88,9 +82,9 @@ fn Generator.list(edit self, depth: Int) -> Expression {
 }
 
 fn Generator.call(edit self, depth: Int) -> (Expression, List<Argument>) {
-  target = @pick(@callees)
-  callee = if @one_in(4) {
-    other = if @one_in(4 * @rarity) { @value() } else { :function(@pick(@callees).name) }
+  target = @dice.pick(@callees)
+  callee = if @dice.one_in(4) {
+    other = if @dice.one_in(4 * @rarity) { @value() } else { :function(@dice.pick(@callees).name) }
     item(literal(:list([:function(target.name), other])), @index(2))
   } else {
     function(target.name)
@@ -100,9 +94,9 @@ fn Generator.call(edit self, depth: Int) -> (Expression, List<Argument>) {
   for parameter in target.parameters {
     match parameter {
       :rest(_) => if by_position {
-        for _ in 0..@rng.below(if @one_in(6) { 12 } else { 3 }) {
+        for _ in 0..@dice.below(if @dice.one_in(6) { 12 } else { 3 }) {
           arguments.push(
-            if @one_in(2) { :spread(@list(depth)) } else { :positional(@expression(0)) }
+            if @dice.one_in(2) { :spread(@list(depth)) } else { :positional(@expression(0)) }
           )
         }
 
@@ -110,87 +104,85 @@ fn Generator.call(edit self, depth: Int) -> (Expression, List<Argument>) {
       }
       :named_rest(_) => panic("these functions have none")
       :required(name) | :optional(name, _) | :optional_from(name, _) => {
-        if @one_in(5) { by_position = false }
+        if @dice.one_in(5) { by_position = false }
         if by_position {
           arguments.push(
-            if @one_in(20) { :spread(@list(0)) } else { :positional(@expression(depth)) }
+            if @dice.one_in(20) { :spread(@list(0)) } else { :positional(@expression(depth)) }
           )
-        } else if parameter is :required(_) or @one_in(2) {
+        } else if parameter is :required(_) or @dice.one_in(2) {
           arguments.push(:named(name, @expression(depth)))
         }
       }
     }
   }
 
-  @rng.shuffle(edit arguments)
+  @dice.shuffle(edit arguments)
   (callee, arguments)
 }
 
 fn Generator.block(edit self, depth: Int, result_count: Size) -> List<Statement> {
-  List.filled_by(@rng.below(4), _ => @statement(depth, result_count))
+  List.filled_by(@dice.below(4), _ => @statement(depth, result_count))
 }
 
 fn Generator.statement(edit self, depth: Int, result_count: Size) -> Statement {
-  match @rng.below(12) {
+  match @dice.below(12) {
     0 | 1 | 2 if depth > 0 => when(
       @condition(2),
       @block(depth - 1, result_count),
-      if @one_in(2) { [] } else { @block(depth - 1, result_count) },
+      if @dice.one_in(2) { [] } else { @block(depth - 1, result_count) },
     )
     3 | 4 if not @callees.is_empty() => {
       (callee, arguments) = @call(1)
       var names = copy @variables.last_items(4)
-      names.retain(_ => @one_in(2))
-      @rng.shuffle(edit names)
-      receivers = names.map(name => if @one_in(2) {
-        result_at(@rng.below(3), name, @value())
+      names.retain(_ => @dice.one_in(2))
+      @dice.shuffle(edit names)
+      receivers = names.map(name => if @dice.one_in(2) {
+        result_at(@dice.below(3), name, @value())
       } else {
-        result_named("r{@rng.below(3)}", name, @value())
+        result_named("r{@dice.below(3)}", name, @value())
       })
 
       receive(receivers, callee, arguments)
     }
     5 => assign("flag", @condition(1))
     6 if depth == 0 => @give(result_count)
-    7 if @has_rest and @one_in(2) => assign("more", @list(0))
-    else => assign(@pick(@variables), @expression(@rng.below(4)))
+    7 if @has_rest and @dice.one_in(2) => assign("more", @list(0))
+    else => assign(@dice.pick(@variables), @expression(@dice.below(4)))
   }
 }
 
 fn Generator.give(edit self, count: Size) -> Statement {
-  give(List.filled_by(count, _ => @expression(@rng.below(2))))
+  give(List.filled_by(count, _ => @expression(@dice.below(2))))
 }
 
 fn Generator.function(edit self, name: Str) -> Function {
-  @variables = List.filled_by(@rng.below(if @one_in(4) { 12 } else { 6 }), at => "p{at}")
-  var parameters = (copy @variables).map(each => if @one_in(6) {
+  @variables = List.filled_by(@dice.below(if @dice.one_in(4) { 12 } else { 6 }), at => "p{at}")
+  var parameters = (copy @variables).map(each => if @dice.one_in(6) {
     Parameter.required(each)
   } else {
     :optional(each, @value())
   })
 
-  @has_rest = @one_in(2)
+  @has_rest = @dice.one_in(2)
   if @has_rest {
-    parameters.insert(@rng.below(parameters.size + 1), :rest("more"))
+    parameters.insert(@dice.below(parameters.size + 1), :rest("more"))
   }
 
   var body: List<Statement> = [assign("i", int(0)), assign("flag", literal(:bool(true)))]
-  for at in 0..if @one_in(20) { 190 + @rng.below(90) } else { 0 } {
-    body.push(assign("unused{at}", int(at)))
-  }
+  body.append(unused_variables(if @dice.one_in(20) { 190 + @dice.below(90) } else { 0 }))
 
   for local in ["x", "y"] {
     body.push(assign(local, literal(@value())))
     @variables.push(local)
   }
 
-  results = List.filled_by(1 + @rng.below(if @one_in(6) { 5 } else { 3 }), at => "r{at}")
+  results = List.filled_by(1 + @dice.below(if @dice.one_in(6) { 5 } else { 3 }), at => "r{at}")
   var pass = @block(2, results.size)
   pass.push(assign("i", add(variable("i"), int(1))))
-  body.push(repeat_while(less(variable("i"), int(1 + @rng.below(2))), pass))
+  body.push(repeat_while(less(variable("i"), int(1 + @dice.below(2))), pass))
 
   var reported = @variables.map(each => variable(each))
-  if @has_rest and @one_in(2) { reported.push(variable("more")) }
+  if @has_rest and @dice.one_in(2) { reported.push(variable("more")) }
   body.push(noting(list(reported)))
   body.push(@give(results.size))
   Function { name, parameters, results, body }
@@ -211,11 +203,11 @@ data Start { positional: List<Value>, named: List<(Text, Value)> }
 fn Generator.start(edit self, target: Function) -> Start {
   var start = Start { positional: [], named: [] }, by_position = true
   for parameter in target.parameters {
-    if @one_in(4) { by_position = false }
+    if @dice.one_in(4) { by_position = false }
     match parameter {
       :rest(_) => {
         if by_position {
-          for _ in 0..@rng.below(10) { start.positional.push(@value()) }
+          for _ in 0..@dice.below(10) { start.positional.push(@value()) }
         }
 
         by_position = false
@@ -223,21 +215,21 @@ fn Generator.start(edit self, target: Function) -> Start {
       :named_rest(_) => panic("these functions have none")
       :required(name) | :optional(name, _) | :optional_from(name, _) => if by_position {
         start.positional.push(@value())
-      } else if not @one_in(10) {
+      } else if not @dice.one_in(10) {
         start.named.push((name, @value()))
       }
     }
   }
 
-  if @one_in(20) { start.named.push(("p0", :nil)) }
-  @rng.shuffle(edit start.named)
+  if @dice.one_in(20) { start.named.push(("p0", :nil)) }
+  @dice.shuffle(edit start.named)
   start
 }
 
 fn Start.labeled(self) -> List<(Str, Value)> { @named.map(((name, value)) => (name[..], value)) }
 
 fn new_generator(seed: u64) -> Generator {
-  Generator { rng: random.new(seed), rarity: [4, 12, 100][seed % 3] }
+  Generator { dice: Dice(seed), rarity: [4, 12, 100][seed % 3] }
 }
 
 // Starts one program several times, and returns how each run ended.

@@ -6,62 +6,54 @@ import namedcalls {
   give, int, item, less, list, literal, receive, record, repeat_while, result_at, size, subtract,
   variable, when,
 }
-import random
 import ./comparison { Comparison, host_note }
-import ./helpers { memory_of, noting }
+import ./dice { Dice }
+import ./helpers { memory_of, noting, unused_variables }
 import ./model { Function, Model, name_of }
 
 const depth = 40
 
-type Generator { rng: random.Rng, variables: List<Text> = [], serial: Int = 0 }
-
-fn Generator.one_in(edit self, count: Int) -> Bool { @rng.below(count) == 0 }
-
-// Each number is different, so a value in the wrong place shows.
-fn Generator.fresh(edit self) -> Int {
-  @serial += 1
-  @serial
-}
+type Generator { dice: Dice, variables: List<Text> = [] }
 
 fn n() -> Expression { variable("n") }
 fn page() -> Expression { call(function("fetch")) }
 
 // Something small, though a page may be used on the way.
 fn Generator.value(edit self, nesting: Int = 1) -> Expression {
-  match @rng.below(if nesting > 0 { 10 } else { 8 }) {
-    0 => int(@fresh())
-    1 => variable(if @one_in(2) { "n" } else { "own" })
-    2 => add(int(1 << 62), add(n(), int(@fresh())))
-    3 => list([n(), int(@fresh())])
+  match @dice.below(if nesting > 0 { 10 } else { 8 }) {
+    0 => int(@dice.fresh())
+    1 => variable(if @dice.one_in(2) { "n" } else { "own" })
+    2 => add(int(1 << 62), add(n(), int(@dice.fresh())))
+    3 => list([n(), int(@dice.fresh())])
     4 => record([("a", n()), ("b", variable("own"))])
     5 => size(page())
     6 => size(list(@among(page(), 0)))
-    7 => item(list([list([n()]), variable(if @one_in(2) { "more" } else { "names" })]), int(0))
+    7 => item(list([list([n()]), variable(if @dice.one_in(2) { "more" } else { "names" })]), int(0))
     8 => size(call(function("pack"), @arguments(page(), 0)))
     else => @around(@value(0), nesting - 1)
   }
 }
 
 fn Generator.among(edit self, take inner: Expression, nesting: Int) -> List<Expression> {
-  var parts = List.filled_by(@rng.below(if nesting > 0 { 4 } else { 2 }), _ => @value(nesting))
-  parts.insert(@rng.below(parts.size + 1), inner)
+  var parts = List.filled_by(@dice.below(if nesting > 0 { 4 } else { 2 }), _ => @value(nesting))
+  parts.insert(@dice.below(parts.size + 1), inner)
   parts
 }
 
 fn Generator.arguments(edit self, take inner: Expression, nesting: Int) -> List<Argument> {
-  @among(inner, nesting).map(part => match @rng.below(7) {
+  @among(inner, nesting).map(part => match @dice.below(7) {
     0 => Argument.spread(list([part]))
-    1 => :spread_record(record([("k{@fresh()}", part)]))
-    2 | 3 => :named("k{@fresh()}", part)
+    1 => :spread_record(record([("k{@dice.fresh()}", part)]))
+    2 | 3 => :named("k{@dice.fresh()}", part)
     else => :positional(part)
   })
 }
 
 // An expression that has to wait for `inner`.
 fn Generator.around(edit self, take inner: Expression, nesting: Int) -> Expression {
-  match @rng.below(5) {
+  match @dice.below(5) {
     0 => list(@among(inner, nesting))
-    1 => record(@among(inner, nesting).map(part => ("k{@fresh()}", part)))
+    1 => record(@among(inner, nesting).map(part => ("k{@dice.fresh()}", part)))
     2 => item(list([@value(nesting)]), subtract(size(list([inner])), int(1)))
     3 => call(field(record([("a", function("pack"))]), "a"), @arguments(inner, nesting))
     else => call(function("pack"), @arguments(inner, nesting))
@@ -69,7 +61,7 @@ fn Generator.around(edit self, take inner: Expression, nesting: Int) -> Expressi
 }
 
 fn Generator.target(edit self) -> Text {
-  name = "v{@rng.below(5)}"
+  name = "v{@dice.below(5)}"
   @variables.push_unique(name)
   name
 }
@@ -78,10 +70,10 @@ fn Generator.report(self) -> Statement { noting(list(@variables.map(name => vari
 
 // No page is held once these have ended.
 fn Generator.statements(edit self) -> List<Statement> {
-  match @rng.below(6) {
+  match @dice.below(6) {
     0 => {
       name = @target()
-      [assign(name, page()), assign(name, if @one_in(2) { literal(:nil) } else { @value() })]
+      [assign(name, page()), assign(name, if @dice.one_in(2) { literal(:nil) } else { @value() })]
     }
     1 => @in_block([assign("page", page()), assign("again", list([variable("page")]))])
     2 => [receive([], function("pack"), @arguments(page(), 0))]
@@ -92,11 +84,11 @@ fn Generator.statements(edit self) -> List<Statement> {
 
 // Runs the block once.
 fn Generator.in_block(edit self, take block: List<Statement>) -> List<Statement> {
-  match @rng.below(3) {
+  match @dice.below(3) {
     0 => [when(less(int(0), size(list(@among(page(), 0)))), block, [@report()])]
     1 => [when(equal(n(), int(0)), [], block)]
     else => {
-      flag = "flag{@fresh()}"
+      flag = "flag{@dice.fresh()}"
       block.insert(0, assign(flag, literal(:bool(false))))
       [assign(flag, literal(:bool(true))), repeat_while(variable(flag), block)]
     }
@@ -105,17 +97,17 @@ fn Generator.in_block(edit self, take block: List<Statement>) -> List<Statement>
 
 // Statements that make the recursive call once.
 fn Generator.recursion(edit self, nesting: Int) -> List<Statement> {
-  var body = List.filled_by(@rng.below(4), _ => @statements()).flatten()
-  var arguments = if @one_in(3) { List<Argument>() } else { @arguments(@value(), 1) }
+  var body = List.filled_by(@dice.below(4), _ => @statements()).flatten()
+  var arguments = if @dice.one_in(3) { List<Argument>() } else { @arguments(@value(), 1) }
   arguments.insert(0, :positional(subtract(n(), int(1))))
   var deeper = call(function("f"), arguments)
-  match @rng.below(if nesting > 0 { 6 } else { 4 }) {
+  match @dice.below(if nesting > 0 { 6 } else { 4 }) {
     0 => body.push(
-      receive([result_at(@rng.below(3), @target(), Value.nil)], function("f"), arguments)
+      receive([result_at(@dice.below(3), @target(), Value.nil)], function("f"), arguments)
     )
     1 => {
       // The left side has to wait for the call.
-      condition = if @one_in(2) {
+      condition = if @dice.one_in(2) {
         less(subtract(int(depth), n()), deeper)
       } else {
         equal(subtract(n(), int(1)), deeper)
@@ -124,7 +116,7 @@ fn Generator.recursion(edit self, nesting: Int) -> List<Statement> {
       body.push(when(condition, [@report()]))
     }
     2 | 3 => {
-      for _ in 0..@rng.below(3) { deeper = @around(deeper, 1) }
+      for _ in 0..@dice.below(3) { deeper = @around(deeper, 1) }
       body.push(assign(@target(), deeper))
     }
     else => {
@@ -135,15 +127,15 @@ fn Generator.recursion(edit self, nesting: Int) -> List<Statement> {
     }
   }
 
-  if @one_in(2) { body.push(@report()) }
+  if @dice.one_in(2) { body.push(@report()) }
   body
 }
 
 // With more than a few of them, a call needs a long plan.
 fn Generator.parameters(edit self) -> List<Parameter> {
-  count = if @one_in(4) { 9 } else { @rng.below(3) }
+  count = if @dice.one_in(4) { 9 } else { @dice.below(3) }
   var parameters = List.filled_by(count, at => Parameter.optional("p{at}", :int(at)))
-  parameters.insert(@rng.below(count + 1), :rest("more"))
+  parameters.insert(@dice.below(count + 1), :rest("more"))
   parameters + [Parameter.named_rest("names")]
 }
 
@@ -158,7 +150,7 @@ fn Generator.functions(edit self) -> List<Function> {
   packed = @parameters()
 
   // These leave the function to the interpreter.
-  padding = List.filled_by(if @one_in(10) { 240 } else { 0 }, at => assign("unused{at}", int(at)))
+  padding = unused_variables(if @dice.one_in(10) { 240 } else { 0 })
   var body = [when(equal(n(), int(0)), [give([n(), n()])]), assign("own", list([n()]))].list()
   body.append(padding + @recursion(2))
   body.push(noting(listed(parameters)))
@@ -172,7 +164,7 @@ fn Generator.functions(edit self) -> List<Function> {
 
 // Compares a run with the model's, and returns the memory that the machine has come to.
 fn memory_for(seed: u64, page_size: Size) -> Int {
-  var generator = Generator { rng: random.new(seed) }
+  var generator = Generator { dice: Dice(seed) }
   fetch = Function {
     name: "fetch",
     parameters: [:optional("page", :list(List.filled(page_size, Value.nil)))],

@@ -1,7 +1,7 @@
 // What several of the test files use.
 import namedcalls {
-  Argument, BuildError, Expression, Fault, Machine, Parameter, Program, Statement, Value, add, call,
-  function, give, int, list, multiply, receive, subtract, variable,
+  Argument, BuildError, Expression, Fault, Machine, Parameter, Program, Statement, Value, add,
+  assign, call, function, give, int, list, multiply, receive, subtract, variable,
 }
 import sim
 import ./model { Outcome }
@@ -22,6 +22,11 @@ pub fn noted(take value: Expression) -> Expression { call(function("note"), [:po
 
 pub fn noting(take value: Expression) -> Statement {
   receive([], function("note"), [:positional(value)])
+}
+
+// Statements that only make a function's frame larger.
+pub fn unused_variables(count: Size) -> List<Statement> {
+  List.filled_by(count, at => assign("unused{at}", int(at)))
 }
 
 // Adds a function named main, which has no parameters and one result.

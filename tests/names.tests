@@ -6,30 +6,21 @@ import namedcalls {
   give, has_field, int, item, less, list, literal, record, remainder, repeat_while, size, variable,
   when,
 }
-import random
 import ./comparison { Comparison, ending, host_note }
-import ./helpers { noted, noting }
+import ./dice { Dice }
+import ./helpers { noted, noting, unused_variables }
 import ./model { Function, Model, name_of }
 
 // A function only calls those that came before it, so every program ends.
 type Generator {
-  rng: random.Rng,
+  dice: Dice,
   callees: List<Function> = [],
   // The parameters of the function that's being made.
   parameters: List<Parameter> = [],
-  serial: Int = 0,
-}
-
-fn Generator.one_in(edit self, n: Int) -> Bool { @rng.below(n) == 0 }
-
-// Each number is different, so a value in the wrong place shows.
-fn Generator.fresh(edit self) -> Int {
-  @serial += 1
-  @serial
 }
 
 fn Generator.count(edit self) -> Int {
-  @rng.below(if @one_in(5) { 12 } else { 4 })
+  @dice.below(if @dice.one_in(5) { 12 } else { 4 })
 }
 
 // One of the two, on alternate passes of the loop.
@@ -38,12 +29,12 @@ fn in_turn(take even: Expression, take odd: Expression) -> Expression {
 }
 
 fn Generator.expression(edit self, depth: Int) -> Expression {
-  match @rng.below(if depth > 0 { 10 } else { 7 }) {
-    0 => int(@fresh())
+  match @dice.below(if depth > 0 { 10 } else { 7 }) {
+    0 => int(@dice.fresh())
     1 => variable("x")
-    2 | 3 => add(variable("i"), int(@fresh()))
-    4 => list([int(@fresh())])
-    5 => noted(int(@fresh()))
+    2 | 3 => add(variable("i"), int(@dice.fresh()))
+    4 => list([int(@dice.fresh())])
+    5 => noted(int(@dice.fresh()))
     6 => size(noted(literal(:list(List.filled(200, Value.nil)))))
     7 => @record(["p0", "more"])
     else => @call(depth - 1)
@@ -51,12 +42,12 @@ fn Generator.expression(edit self, depth: Int) -> Expression {
 }
 
 fn Generator.record(edit self, names: [Text]) -> Expression {
-  match @rng.below(3) {
-    0 => literal(:record(names.map(name => (name, Value.int(@fresh())))))
+  match @dice.below(3) {
+    0 => literal(:record(names.map(name => (name, Value.int(@dice.fresh())))))
     1 => record(names.map(name => (name, @expression(0))))
     else => in_turn(
-      record(names.map(name => (name, int(@fresh())))),
-      record(names.reversed().map(name => (name, int(@fresh())))),
+      record(names.map(name => (name, int(@dice.fresh())))),
+      record(names.reversed().map(name => (name, int(@dice.fresh())))),
     )
   }
 }
@@ -66,31 +57,31 @@ fn Generator.names_for(edit self, parameters: [Parameter], filled: Int) -> List<
   var names = List<Text>()
   for parameter in parameters[filled..] {
     match parameter {
-      :required(name) => if not @one_in(20) { names.push(name) }
-      :optional(name, _) | :optional_from(name, _) => if @one_in(2) { names.push(name) }
+      :required(name) => if not @dice.one_in(20) { names.push(name) }
+      :optional(name, _) | :optional_from(name, _) => if @dice.one_in(2) { names.push(name) }
       :rest(_) => {}
-      :named_rest(_) => for _ in 0..@count() { names.push("n{@fresh()}") }
+      :named_rest(_) => for _ in 0..@count() { names.push("n{@dice.fresh()}") }
     }
   }
 
-  if @one_in(40) { names.push(["p0", "more", "names"][@rng.below(3)]) }
-  @rng.shuffle(edit names)
+  if @dice.one_in(40) { names.push(@dice.pick(["p0", "more", "names"])) }
+  @dice.shuffle(edit names)
   names
 }
 
 // How many parameters to fill by position, and how many items to give a rest parameter.
 fn Generator.positions_for(edit self, parameters: [Parameter]) -> (Int, Int) {
   limit = parameters.find_where(each => each is :rest(_) | :named_rest(_)) else parameters.size
-  if @one_in(2) { return (@rng.below(limit + 1), 0) }
+  if @dice.one_in(2) { return (@dice.below(limit + 1), 0) }
   (limit, if parameters.has(:rest("more")) { @count() } else { 0 })
 }
 
 fn Generator.call(edit self, depth: Int) -> Expression {
-  target = copy @callees[@rng.below(@callees.size)]
+  target = @dice.pick(@callees)
   (filled, extra) = @positions_for(target.parameters)
   var arguments = List<Argument>(), left = filled + extra
   while left > 0 {
-    taken = if @one_in(3) { 1 + @rng.below(left) } else { 0 }
+    taken = if @dice.one_in(3) { 1 + @dice.below(left) } else { 0 }
     arguments.push(
       if taken == 0 {
         :positional(@expression(depth))
@@ -103,60 +94,58 @@ fn Generator.call(edit self, depth: Int) -> Expression {
 
   var names = @names_for(target.parameters, filled)
   while names.pop() is some(name) {
-    if @one_in(2) {
+    if @dice.one_in(2) {
       arguments.push(:named(name, @expression(depth)))
     } else {
-      others = names.split_off(@rng.below(names.size + 1))
+      others = names.split_off(@dice.below(names.size + 1))
       arguments.push(:spread_record(@record(Set.of(others + [name]).keys())))
     }
   }
 
   if @parameters.has(:named_rest("names"))
       and target.parameters.has(:named_rest("names"))
-      and @one_in(2) {
+      and @dice.one_in(2) {
     arguments.push(:spread_record(variable("names")))
   }
 
-  if @one_in(10) { arguments.push(:spread_record(record([]))) }
-  if @one_in(60) {
+  if @dice.one_in(10) { arguments.push(:spread_record(record([]))) }
+  if @dice.one_in(60) {
     arguments.append([:spread_record(variable("x")), :spread(variable("x"))])
   }
 
-  @rng.shuffle(edit arguments)
-  if not @one_in(3) { return call(function(target.name), arguments) }
+  @dice.shuffle(edit arguments)
+  if not @dice.one_in(3) { return call(function(target.name), arguments) }
 
   arguments.insert(0, :positional(function(target.name)))
   call(function("traced"), arguments)
 }
 
 fn Generator.signature(edit self) -> List<Parameter> {
-  var parameters = List.filled_by(@count(), at => if @one_in(3) {
+  var parameters = List.filled_by(@count(), at => if @dice.one_in(3) {
     Parameter.required("p{at}")
   } else {
-    :optional("p{at}", :int(@fresh()))
+    :optional("p{at}", :int(@dice.fresh()))
   })
 
-  if @one_in(2) {
-    parameters.insert(@rng.below(parameters.size + 1), :rest("more"))
+  if @dice.one_in(2) {
+    parameters.insert(@dice.below(parameters.size + 1), :rest("more"))
   }
 
   for at in 1..parameters.size {
-    if parameters[at] is :optional(name, _) and @one_in(2) {
-      parameters[at] = :optional_from(name, name_of(parameters[@rng.below(at)]))
+    if parameters[at] is :optional(name, _) and @dice.one_in(2) {
+      parameters[at] = :optional_from(name, name_of(parameters[@dice.below(at)]))
     }
   }
 
-  if not @one_in(4) { parameters.push(:named_rest("names")) }
+  if not @dice.one_in(4) { parameters.push(:named_rest("names")) }
   parameters
 }
 
 // Its parameters are only reported at the end, so a named rest is on the stack during its calls.
 fn Generator.function(edit self, name: Str) -> Function {
   @parameters = @signature()
-  var body: List<Statement> = [assign("i", int(0)), assign("x", int(@fresh()))]
-  for at in 0..if @one_in(8) { 200 + @rng.below(45) } else { 0 } {
-    body.push(assign("unused{at}", int(at)))
-  }
+  var body: List<Statement> = [assign("i", int(0)), assign("x", int(@dice.fresh()))]
+  body.append(unused_variables(if @dice.one_in(8) { 200 + @dice.below(45) } else { 0 }))
 
   body.push(repeat_while(less(variable("i"), int(3)), [
     assign("x", @call(1)),
@@ -166,12 +155,12 @@ fn Generator.function(edit self, name: Str) -> Function {
   if @parameters.has(:named_rest("names")) {
     names = variable("names")
     body.append([noting(size(names)), when(has_field(names, "p0"), [noting(field(names, "p0"))])])
-    if @one_in(20) { body.push(noting(field(names, "more"))) }
-    if @one_in(40) { body.push(noting(equal(names, record([])))) }
+    if @dice.one_in(20) { body.push(noting(field(names, "more"))) }
+    if @dice.one_in(40) { body.push(noting(equal(names, record([])))) }
   }
 
   body.push(noting(list(@parameters.map(each => variable(name_of(each))))))
-  body.push(give([int(@fresh())]))
+  body.push(give([int(@dice.fresh())]))
   Function { name, parameters: @parameters, results: ["result"], body }
 }
 
@@ -204,12 +193,12 @@ fn Generator.model(edit self) -> Model {
 
 // Returns how the program ended.
 fn compare(seed: u64) -> Text {
-  var generator = Generator { rng: random.new(seed) }, model = generator.model()
+  var generator = Generator { dice: Dice(seed) }, model = generator.model()
   parameters = copy model.functions[2].parameters
   (filled, extra) = generator.positions_for(parameters)
-  positional = List.filled_by(filled + extra, _ => Value.int(generator.fresh()))
+  positional = List.filled_by(filled + extra, _ => Value.int(generator.dice.fresh()))
   names = generator.names_for(parameters, filled)
-  named = names.map(name => (name[..], Value.int(generator.fresh())))
+  named = names.map(name => (name[..], Value.int(generator.dice.fresh())))
 
   var both = Comparison(model)
   ending(both.run_twice("g", positional, named))

@@ -6,41 +6,33 @@ import namedcalls {
   item, less, list, literal, receive, remainder, repeat_while, result_at, result_named, size,
   subtract, variable, when,
 }
-import random
 import ./comparison { Comparison, host_note }
-import ./helpers { noting }
+import ./dice { Dice }
+import ./helpers { noting, unused_variables }
 import ./model { Function, Model }
 
 // Every function's first parameter is `fuel`. It only makes calls if it has some, and gives them
 // one less, so every program ends.
 type Generator {
-  rng: random.Rng,
+  dice: Dice,
   callees: List<Function> = [],
   // The variables that are in scope, apart from loops' counters.
   variables: List<Text> = [],
   has_rest: Bool = false,
-  serial: Int = 0,
 }
 
-fn Generator.one_in(edit self, n: Int) -> Bool { @rng.below(n) == 0 }
-
-fn Generator.pick<T: Copy + Owned>(edit self, choices: [T]) -> T {
-  choices[@rng.below(choices.size)]
-}
-
-// Each number is different, so a value in the wrong place shows.
-fn Generator.fresh(edit self) -> Int {
-  @serial += 1
-  @serial + if @one_in(2) { 1 << 62 } else { 0 }
+// A fresh number. Half of them are large enough to be kept in the heap.
+fn Generator.number(edit self) -> Int {
+  @dice.fresh() + if @dice.one_in(2) { 1 << 62 } else { 0 }
 }
 
 fn fuel() -> Expression { variable("fuel") }
 
 fn Generator.expression(edit self, depth: Int) -> Expression {
-  match @rng.below(if depth > 0 { 8 } else { 5 }) {
-    0 | 1 => variable(@pick(@variables))
-    2 => int(@fresh())
-    3 | 4 => add(int(@fresh()), fuel())
+  match @dice.below(if depth > 0 { 8 } else { 5 }) {
+    0 | 1 => variable(@dice.pick(@variables))
+    2 => int(@number())
+    3 | 4 => add(int(@number()), fuel())
     5 => item(list([@expression(depth - 1), @expression(0)]), remainder(fuel(), int(2)))
     6 => size(@list())
     else => {
@@ -51,14 +43,14 @@ fn Generator.expression(edit self, depth: Int) -> Expression {
 }
 
 fn Generator.list(edit self) -> Expression {
-  if @has_rest and @one_in(2) { return variable("more") }
-  list(List.filled_by(@rng.below(if @one_in(3) { 12 } else { 3 }), _ => @expression(0)))
+  if @has_rest and @dice.one_in(2) { return variable("more") }
+  list(List.filled_by(@dice.below(if @dice.one_in(3) { 12 } else { 3 }), _ => @expression(0)))
 }
 
 fn Generator.call(edit self, depth: Int, choices: [Function]) -> (Expression, List<Argument>) {
-  target = @pick(choices)
-  callee = if @one_in(10) {
-    both = Value.list([:function(target.name), :function(@pick(choices).name)])
+  target = @dice.pick(choices)
+  callee = if @dice.one_in(10) {
+    both = Value.list([:function(target.name), :function(@dice.pick(choices).name)])
     item(literal(both), remainder(fuel(), int(2)))
   } else {
     function(target.name)
@@ -66,21 +58,23 @@ fn Generator.call(edit self, depth: Int, choices: [Function]) -> (Expression, Li
 
   var positional = List<Argument>(), named = List<Argument>(), by_position = true
   for parameter in target.parameters[1..] {
-    if @one_in(target.parameters.size) { by_position = false }
+    if @dice.one_in(target.parameters.size) { by_position = false }
     match parameter {
       :rest(_) => {
-        for _ in 0..if by_position { @rng.below(4) } else { 0 } {
-          positional.push(if @one_in(2) { :spread(@list()) } else { :positional(@expression(0)) })
+        for _ in 0..if by_position { @dice.below(4) } else { 0 } {
+          positional.push(
+            if @dice.one_in(2) { :spread(@list()) } else { :positional(@expression(0)) }
+          )
         }
 
         by_position = false
       }
       :named_rest(_) => panic("these functions have none")
       :required(name) | :optional(name, _) | :optional_from(name, _) => {
-        value = @expression(if @one_in(target.parameters.size) { depth } else { 0 })
+        value = @expression(if @dice.one_in(target.parameters.size) { depth } else { 0 })
         if by_position {
-          positional.push(if @one_in(8) { :spread(list([value])) } else { :positional(value) })
-        } else if parameter is :required(_) or @one_in(2) {
+          positional.push(if @dice.one_in(8) { :spread(list([value])) } else { :positional(value) })
+        } else if parameter is :required(_) or @dice.one_in(2) {
           named.push(:named(name, value))
         }
       }
@@ -88,7 +82,7 @@ fn Generator.call(edit self, depth: Int, choices: [Function]) -> (Expression, Li
   }
 
   var arguments = positional + named
-  @rng.shuffle(edit arguments)
+  @dice.shuffle(edit arguments)
   arguments.insert(0, :positional(subtract(fuel(), int(1))))
   (callee, arguments)
 }
@@ -97,7 +91,7 @@ fn Generator.call(edit self, depth: Int, choices: [Function]) -> (Expression, Li
 fn Generator.block(edit self, depth: Int, result_count: Size) -> List<Statement> {
   outer_count = @variables.size
   var body = List<Statement>()
-  for _ in 0..1 + @rng.below(3) { body.append(@statements(depth, result_count)) }
+  for _ in 0..1 + @dice.below(3) { body.append(@statements(depth, result_count)) }
   body.push(noting(list(@all_variables())))
   @variables.truncate(outer_count)
   body
@@ -106,13 +100,13 @@ fn Generator.block(edit self, depth: Int, result_count: Size) -> List<Statement>
 fn Generator.all_variables(self) -> List<Expression> { @variables.map(name => variable(name)) }
 
 fn Generator.statements(edit self, depth: Int, result_count: Size) -> List<Statement> {
-  match @rng.below(8) {
+  match @dice.below(8) {
     0 | 1 if depth > 0 => [
       when(
-        equal(remainder(fuel(), int(2)), int(@rng.below(2))),
+        equal(remainder(fuel(), int(2)), int(@dice.below(2))),
         @block(depth - 1, result_count)
-          + if @one_in(4) { [@give(1, result_count)].list() } else { [] },
-        if @one_in(2) { [] } else { @block(depth - 1, result_count) },
+          + if @dice.one_in(4) { [@give(1, result_count)].list() } else { [] },
+        if @dice.one_in(2) { [] } else { @block(depth - 1, result_count) },
       ),
     ]
     2 if depth > 0 => {
@@ -123,26 +117,26 @@ fn Generator.statements(edit self, depth: Int, result_count: Size) -> List<State
         assign(name, int(0)),
         repeat_while(
           less(counter, int(2)),
-          if @one_in(2) { pass + [next] } else { [next].list() + pass },
+          if @dice.one_in(2) { pass + [next] } else { [next].list() + pass },
         ),
       ]
     }
     3 | 4 | 5 => {
       (callee, arguments) = @call(1, @callees)
       var names = List.filled_by(6, at => "v{at}")
-      @rng.shuffle(edit names)
-      names.truncate(@rng.below(5))
-      receivers = names.map(name => if @one_in(2) {
-        result_at(@rng.below(4), name, Value.int(@fresh()))
+      @dice.shuffle(edit names)
+      names.truncate(@dice.below(5))
+      receivers = names.map(name => if @dice.one_in(2) {
+        result_at(@dice.below(4), name, Value.int(@number()))
       } else {
-        result_named("r{@rng.below(4)}", name, Value.int(@fresh()))
+        result_named("r{@dice.below(4)}", name, Value.int(@number()))
       })
 
       for name in names { @variables.push_unique(name) }
       [receive(receivers, callee, arguments)]
     }
     else => {
-      (name, value) = ("v{@rng.below(6)}", @expression(2))
+      (name, value) = ("v{@dice.below(6)}", @expression(2))
       @variables.push_unique(name)
       [assign(name, value)]
     }
@@ -156,14 +150,14 @@ fn Generator.give(edit self, depth: Int, count: Size) -> Statement {
 // It's a host function until it's given a body. A few have about as many parameters as a step can
 // have registers.
 fn Generator.declared(edit self, name: Str, result_count: Size) -> Function {
-  count = if @one_in(30) { 225 + @rng.below(40) } else { @rng.below(@pick([4, 4, 12])) }
-  var parameters = List.filled_by(count, at => if @one_in(10) {
+  count = if @dice.one_in(30) { 225 + @dice.below(40) } else { @dice.below(@dice.pick([4, 4, 12])) }
+  var parameters = List.filled_by(count, at => if @dice.one_in(10) {
     Parameter.required("p{at}")
   } else {
-    :optional("p{at}", :int(@fresh()))
+    :optional("p{at}", :int(@number()))
   })
 
-  if @one_in(2) { parameters.insert(@rng.below(count + 1), :rest("more")) }
+  if @dice.one_in(2) { parameters.insert(@dice.below(count + 1), :rest("more")) }
   parameters.insert(0, :required("fuel"))
   Function { name, parameters, results: List.filled_by(result_count, at => "r{at}"), body: none }
 }
@@ -174,17 +168,16 @@ fn Generator.body(edit self, function: Function) -> List<Statement> {
   @variables = @variables.last_items(12).list() + ["fuel"]
 
   // These take the frame to about the most registers that a step can use.
-  padding = if @one_in(10) { 205 + @rng.below(40) } else { 0 }
+  padding = if @dice.one_in(10) { 205 + @dice.below(40) } else { 0 }
   count = function.results.size
-  List.filled_by(padding, at => assign("unused{at}", int(at)))
-    + [when(less(int(0), fuel()), @block(2, count)), @give(0, count)]
+  unused_variables(padding) + [when(less(int(0), fuel()), @block(2, count)), @give(0, count)]
 }
 
 // Returns whether the program finished.
 fn compare(seed: u64) -> Bool {
-  var generator = Generator { rng: random.new(seed) }
+  var generator = Generator { dice: Dice(seed) }
   for name in ["f", "g", "h", "host"] {
-    made = generator.declared(name, if name == "f" { 1 } else { generator.rng.below(6) })
+    made = generator.declared(name, if name == "f" { 1 } else { generator.dice.below(6) })
     generator.callees.push(made)
   }
 
