@@ -5,6 +5,7 @@ import namedcalls {
   repeat_while, result_at, result_named, size, subtract, variable, when,
 }
 import tasks
+import /tests/programs { counter, dropping_bodies, holding_body, looping, recursion, wrappers }
 
 fn check(is_right: Bool, what: Str) {
   if not is_right { panic("wrong: {what}") }
@@ -314,30 +315,6 @@ fn long_name(name_size: Size, times: Size, is_field: Bool) {
   )
 }
 
-// count(items) gives its size, and total(n) adds up the size of the host's fetch() n times.
-fn counter() -> Machine {
-  var program = Program.new()
-  (i, sum) = (variable("i"), variable("sum"))
-  program.define("count", [:required("items")], ["size"], [give([size(variable("items"))])])
-  program.declare_host("fetch", [], ["items"])
-  program.define(
-    "total",
-    [:required("n")],
-    ["sum"],
-    [
-      assign("i", int(0)),
-      assign("sum", int(0)),
-      repeat_while(less(i, variable("n")), [
-        assign("sum", add(sum, size(call(function("fetch"))))),
-        assign("i", add(i, int(1))),
-      ]),
-      give([sum]),
-    ],
-  )
-
-  Machine.new(program)
-}
-
 // If the lists were kept, a million of them would take 800 MB, and the task would be stopped.
 fn many_lists(count: Size) {
   limits = tasks.Limits { memory: 15 << 20 }
@@ -360,90 +337,24 @@ fn many_lists(count: Size) {
   check(results == [:int(100 * count)], "one run fetches {count} lists, in 15 MB")
 }
 
-// total(n) gives 0 if n is 0, and otherwise does `body`, in which fetch() gives 100,000 ints.
+// Runs a `recursion` in which fetch() gives 100,000 ints.
 fn recursive_total(depth: Size, take body: List<Statement>) -> List<Value> {
-  var program = Program.new()
-  program.declare_host("fetch", [], ["page"])
-  body.insert(0, when(equal(variable("n"), int(0)), [give([int(0)])]))
-  program.define("total", [:required("n")], ["sum"], body)
-
-  var machine = Machine.new(program)
+  var machine = recursion(int(0), body)
   page = Value.list(List.filled_by(100_000, at => Value.int(at)))
-  machine.run_with("total", [:int(depth)], [], (_, _) => [page])
+  machine.run_with("f", [:int(depth)], [], (_, _) => [page])
 }
 
 // If the lists were kept, a thousand of them would take 800 MB.
 fn lists_in_recursion(depth: Size) {
-  (n, page, fetched) = (variable("n"), variable("page"), call(function("fetch")))
-  deeper = call(function("total"), [:positional(subtract(n, int(1)))])
-  counting = [assign("page", fetched), assign("count", size(page))].list()
-  sum = give([add(variable("count"), deeper)])
-  ways: List<(Str, List<Statement>)> = [
-    ("in an expression", [give([add(size(fetched), deeper)])]),
-    ("in an earlier statement", [assign("count", size(fetched)), sum]),
-    ("in a variable that's set to nil", counting + [assign("page", literal(:nil)), sum]),
-    ("in a block that ends", [assign("count", int(0)), when(less(int(0), n), counting), sum]),
-  ]
-
-  for (way, body) in ways {
+  for (way, body) in dropping_bodies() {
     results = tasks.isolated(tasks.Limits { memory: 20 << 20 }, () => recursive_total(depth, body))
     check(results == [:int(100_000 * depth)], "{depth} levels each have a list {way}, in 20 MB")
   }
 
-  later = [assign("page", fetched), give([add(deeper, size(page))])].list()
-  check(recursive_total(100, later) == [:int(10_000_000)], "100 levels each hold on to a list")
-}
-
-// Has these, and a main(n) that does `first`, then `pass` n times with i counting from 0, and gives
-// r and x:
-//
-//     minus(a, b = 1) gives a - b
-//     traced(f, ...args, **names) gives f(...args, **names)
-//     apply(r) gives minus(**r)
-//     keep(**names) gives names
-//     again(r) gives keep(**r)
-fn wrappers(take first: Expression, take pass: Expression) -> Machine {
-  var program = Program.new()
-  (i, r) = (variable("i"), variable("r"))
-  program.define(
-    "minus",
-    [:required("a"), :optional("b", :int(1))],
-    ["result"],
-    [give([subtract(variable("a"), variable("b"))])],
+  check(
+    recursive_total(100, holding_body()) == [:int(10_000_000)],
+    "100 levels each hold on to a list",
   )
-  program.define(
-    "traced",
-    [:required("f"), :rest("args"), :named_rest("names")],
-    ["result"],
-    [give([call(variable("f"), [:spread(variable("args")), :spread_record(variable("names"))])])],
-  )
-  program.define(
-    "apply",
-    [:required("r")],
-    ["result"],
-    [give([call(function("minus"), [:spread_record(r)])])],
-  )
-  program.define("keep", [:named_rest("names")], ["names"], [give([variable("names")])])
-  program.define(
-    "again",
-    [:required("r")],
-    ["names"],
-    [give([call(function("keep"), [:spread_record(r)])])],
-  )
-  program.define(
-    "main",
-    [:required("n")],
-    ["r", "x"],
-    [
-      assign("r", first),
-      assign("i", int(0)),
-      assign("x", int(0)),
-      repeat_while(less(i, variable("n")), [assign("x", pass), assign("i", add(i, int(1)))]),
-      give([r, variable("x")]),
-    ],
-  )
-
-  Machine.new(program)
 }
 
 fn many_traced_calls() {
@@ -452,9 +363,9 @@ fn many_traced_calls() {
     :positional(variable("i")),
     :named("b", int(2)),
   ])
-  var machine = wrappers(int(0), add(variable("x"), traced))
+  var machine = looping(wrappers(), int(0), add(variable("x"), traced))
   check(
-    machine.run("main", [:int(1_000_000)])[1] == :int(499_997_500_000)
+    machine.run("main", [:int(1_000_000)])[0] == :int(499_997_500_000)
       and machine.plan_count() == 2,
     "a million calls through a wrapper have 2 plans",
   )
@@ -464,7 +375,8 @@ fn many_traced_calls() {
 fn many_records(count: Size) {
   limits = tasks.Limits { memory: 15 << 20 }
   results = tasks.isolated(limits, () => {
-    var machine = wrappers(
+    var machine = looping(
+      wrappers(),
       call(function("keep"), [:named("a", list([int(1)]))]),
       call(function("keep"), [:named("b", list([variable("i")]))]),
     )
@@ -472,11 +384,11 @@ fn many_records(count: Size) {
   })
 
   check(
-    "{results}" == "[\{a: [1]}, \{b: [{count - 1}]}]",
+    "{results}" == "[\{b: [{count - 1}]}, \{a: [1]}]",
     "{count} named rests are kept in turn, in 15 MB",
   )
   right_runs = tasks.isolated(limits, () => {
-    var machine = wrappers(int(0), int(0)), right = 0
+    var machine = Machine.new(wrappers()), right = 0
     for n in 0..count {
       right += Int(
         machine.run("apply", [:record([("a", :int(n)), ("b", :int(2))])]) == [:int(n - 2)]
@@ -493,7 +405,11 @@ fn many_records(count: Size) {
 fn wide_record(count: Size) {
   start = Clock.monotonic()
   fields = List.filled_by(count, at => ("n{at}", Value.int(at)))
-  var machine = wrappers(int(0), int(0))
+  var program = wrappers()
+  collecting = call(function("keep"), [:spread_record(variable("r"))])
+  program.define("again", [:required("r")], ["names"], [give([collecting])])
+
+  var machine = Machine.new(program)
   check(
     machine.run("again", [:record(fields)]) == [:record(fields)],
     "a record of {count} fields is spread and collected",

@@ -2,7 +2,8 @@ import namedcalls {
   Argument, BuildError, Fault, Machine, Options, Parameter, Program, Value, add, assign, field,
   function, give, has_field, int, list, receive, size, variable,
 }
-import ./helpers { calling, given, ints, named, numbers, wrappers }
+import ./helpers { calling, given, ints, named, numbers }
+import ./programs { wrappers }
 import ./recorder { Recorder }
 
 test "a named rest has the named arguments that are left over, in written order" {

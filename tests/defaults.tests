@@ -4,8 +4,9 @@ import namedcalls {
   add, assign, call, equal, function, give, int, item, list, literal, record, size, variable, when,
 }
 import random
-import ./helpers { calling, given, ints, machine_with_main, memory_of, wrappers }
+import ./helpers { calling, given, ints, machine_with_main, memory_of }
 import ./model { name_of }
+import ./programs { wrappers }
 import ./recorder { Recorder }
 
 // Adds a function that gives a list of its parameters.

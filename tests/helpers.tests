@@ -1,7 +1,7 @@
 // What several of the test files use.
 import namedcalls {
   Argument, BuildError, Expression, Fault, Machine, Parameter, Program, Statement, Value, add,
-  assign, call, function, give, int, list, multiply, receive, subtract, variable,
+  assign, call, function, give, int, multiply, receive, variable,
 }
 import sim
 import ./model { Outcome }
@@ -94,44 +94,4 @@ pub fn digit_functions() -> Program {
 
 pub fn abc(take arguments: List<Argument>) -> Value {
   value_of(call(function("abc"), arguments), digit_functions())
-}
-
-// show(a, ...more, b = 0, **names) gives [a, more, b, names].
-fn define_show(edit program: Program) {
-  program.define(
-    "show",
-    [:required("a"), :rest("more"), :optional("b", :int(0)), :named_rest("names")],
-    ["all"],
-    [give([list(["a", "more", "b", "names"].map(name => variable(name)))])],
-  )
-}
-
-// Has `show`, the host's note(v), and these:
-//
-//     minus(a, b = 1) gives a - b
-//     traced(f, ...args, **names) gives f(...args, **names)
-//     apply(r) gives minus(**r)
-pub fn wrappers() -> Program {
-  var program = Program.new()
-  define_show(edit program)
-  program.declare_host("note", [:required("v")], ["v"])
-  program.define(
-    "minus",
-    [:required("a"), :optional("b", :int(1))],
-    ["difference"],
-    [give([subtract(variable("a"), variable("b"))])],
-  )
-  program.define(
-    "traced",
-    [:required("f"), :rest("args"), :named_rest("names")],
-    ["result"],
-    [give([call(variable("f"), [:spread(variable("args")), :spread_record(variable("names"))])])],
-  )
-  program.define(
-    "apply",
-    [:required("r")],
-    ["result"],
-    [give([call(function("minus"), [:spread_record(variable("r"))])])],
-  )
-  program
 }

@@ -2,37 +2,12 @@
 // The scripts that the host gives values to make none of their own, since that would start a
 // collection too.
 import namedcalls {
-  Argument, Expression, Fault, Machine, Parameter, Program, Value, add, assign, call, field,
-  function, give, has_field, int, less, list, literal, repeat_while, size, variable, when,
+  Argument, Fault, Machine, Parameter, Program, Value, add, call, field, function, give, has_field,
+  int, list, literal, size, variable, when,
 }
 import sim
-import ./helpers { ints, memory_of, numbers, wrappers }
-
-// count(items) and count_rest(...items) give the size of `items`. total(n) adds up the size of the
-// host's fetch() n times.
-fn counter() -> Machine {
-  var program = Program.new()
-  (i, sum) = (variable("i"), variable("sum"))
-  program.define("count", [:required("items")], ["size"], [give([size(variable("items"))])])
-  program.define("count_rest", [:rest("items")], ["size"], [give([size(variable("items"))])])
-  program.declare_host("fetch", [], ["items"])
-  program.define(
-    "total",
-    [:required("n")],
-    ["sum"],
-    [
-      assign("i", int(0)),
-      assign("sum", int(0)),
-      repeat_while(less(i, variable("n")), [
-        assign("sum", add(sum, size(call(function("fetch"))))),
-        assign("i", add(i, int(1))),
-      ]),
-      give([sum]),
-    ],
-  )
-
-  Machine.new(program)
-}
+import ./helpers { ints, memory_of, numbers }
+import ./programs { counter, looping, wrappers }
 
 // The ways that the host can give a machine one list after another.
 type Way = by_position | by_name | to_rest | in_refused_runs | fetched_in_one_run | fetched_in_many
@@ -77,30 +52,9 @@ test "a machine's memory doesn't grow with the number of lists that the host has
   expect memory_of(machine) == settled
 }
 
-// main(n) does x = each_pass n times, with i counting from 0, and gives x and `kept`. The program
-// has keep(**names), which gives `names`.
-fn looping(take program: Program, take kept: Expression, take each_pass: Expression) -> Machine {
-  i = variable("i")
-  program.define("keep", [:named_rest("names")], ["names"], [give([variable("names")])])
-  program.define(
-    "main",
-    [:required("n")],
-    ["x", "kept"],
-    [
-      assign("kept", kept),
-      assign("i", int(0)),
-      assign("x", int(0)),
-      repeat_while(less(i, variable("n")), [assign("x", each_pass), assign("i", add(i, int(1)))]),
-      give([variable("x"), variable("kept")]),
-    ],
-  )
-
-  Machine.new(program)
-}
-
 test "a named rest that's kept lasts as long as it's held, and no longer" {
   var machine = looping(
-    Program.new(),
+    wrappers(),
     call(function("keep"), [:named("a", list([int(1)]))]),
     call(function("keep"), [:named("b", list([variable("i")]))]),
   )

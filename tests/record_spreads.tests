@@ -1,8 +1,8 @@
 import namedcalls {
-  Argument, Expression, Machine, Parameter, Value, call, function, give, int, list, literal, record,
-  variable,
+  Argument, Machine, Parameter, Value, call, function, give, int, list, literal, record, variable,
 }
-import ./helpers { calling, given, ints, machine_with_main, named, noted, numbers, wrappers }
+import ./helpers { calling, given, ints, machine_with_main, named, noted, numbers }
+import ./programs { wrappers }
 import ./recorder { Recorder }
 
 fn spread(fields: [(Str, Int)]) -> Argument { :spread_record(literal(numbers(fields))) }
