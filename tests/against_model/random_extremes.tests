@@ -5,10 +5,10 @@ import namedcalls {
   function, give, int, item, less, list, literal, receive, remainder, repeat_while, result_at,
   result_named, size, variable, when,
 }
-import ./comparison { Comparison, ending, host_note, recorder_for }
-import ./dice { Dice }
-import ./helpers { noting, unused_variables }
-import ./model { Function, Model }
+import /tests/comparison { Comparison, ending, host_note, recorder_for }
+import /tests/dice { Dice }
+import /tests/helpers { noting, unused_variables }
+import /tests/model { Function, Model }
 
 // A function only calls those that came before it, so every program ends.
 type Generator {

@@ -2,8 +2,8 @@
 import namedcalls { Value }
 import random
 import /bench/script { Script }
-import ./comparison { Comparison }
-import ./model { Function, Model }
+import /tests/comparison { Comparison }
+import /tests/model { Function, Model }
 
 test "the machine agrees with the model on the benchmark's script" {
   set_time_limit(120s)

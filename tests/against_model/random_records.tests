@@ -6,10 +6,10 @@ import namedcalls {
   give, has_field, int, item, less, list, literal, record, remainder, repeat_while, size, variable,
   when,
 }
-import ./comparison { Comparison, ending, host_note }
-import ./dice { Dice }
-import ./helpers { noted, noting, unused_variables }
-import ./model { Function, Model, name_of }
+import /tests/comparison { Comparison, ending, host_note }
+import /tests/dice { Dice }
+import /tests/helpers { noted, noting, unused_variables }
+import /tests/model { Function, Model, name_of }
 
 // A function only calls those that came before it, so every program ends.
 type Generator {

@@ -4,9 +4,9 @@ import namedcalls {
   Argument, Expression, Operator, Statement, Value, add, assign, call, divide, function, give, int,
   item, list, literal, multiply, receive, remainder, result_at, subtract, variable, when,
 }
-import ./comparison { Comparison }
-import ./helpers { ints }
-import ./model { Function, Model }
+import /tests/comparison { Comparison }
+import /tests/helpers { ints }
+import /tests/model { Function, Model }
 
 fn a() -> Expression { variable("a") }
 fn b() -> Expression { variable("b") }

@@ -5,10 +5,10 @@ import namedcalls {
   give, int, item, less, list, literal, receive, remainder, repeat_while, result_at, result_named,
   size, subtract, variable, when,
 }
-import ./comparison { Comparison, ending, host_note }
-import ./dice { Dice }
-import ./helpers { noted, noting }
-import ./model { Function, Model }
+import /tests/comparison { Comparison, ending, host_note }
+import /tests/dice { Dice }
+import /tests/helpers { noted, noting }
+import /tests/model { Function, Model }
 
 const names: List<Text> = ["a", "b", "c", "d"]
 

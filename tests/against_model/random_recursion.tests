@@ -6,10 +6,10 @@ import namedcalls {
   item, less, list, literal, receive, remainder, repeat_while, result_at, result_named, size,
   subtract, variable, when,
 }
-import ./comparison { Comparison, host_note }
-import ./dice { Dice }
-import ./helpers { noting, unused_variables }
-import ./model { Function, Model }
+import /tests/comparison { Comparison, host_note }
+import /tests/dice { Dice }
+import /tests/helpers { noting, unused_variables }
+import /tests/model { Function, Model }
 
 // Every function's first parameter is `fuel`. It only makes calls if it has some, and gives them
 // one less, so every program ends.
