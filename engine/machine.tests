@@ -2,21 +2,6 @@ import /tests/recorder { Recorder }
 import ./stepper { Cursor, run_steps }
 import ./syntax { Argument, Expression, Parameter, Receiver, Statement }
 
-test "memory doesn't grow with the lists that a machine has finished with" {
-  var program = Program.new()
-  program.define(
-    "wrap",
-    [:required("x")],
-    ["wrapped"],
-    [:give([:list([Expression.variable("x")])])],
-  )
-  var machine = Machine.new(program)
-  for n in 0..5000 {
-    _ = machine.run("wrap", [:list([:int(n)])])
-    expect machine.heap.size < 5000
-  }
-}
-
 test "a rest parameter that's only measured, indexed or spread makes no list" {
   var program = Program.new()
   items = Expression.variable("items")

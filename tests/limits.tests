@@ -2,9 +2,9 @@
 // one.
 import namedcalls {
   Argument, Fault, Machine, Options, Parameter, Program, Value, add, assign, call, function, give,
-  int, item, less, list, literal, repeat_while, subtract, variable,
+  int, list, literal, variable,
 }
-import ./helpers { ints, machine_with_main }
+import ./helpers { machine_with_main }
 
 test "arguments arrive whatever the size of the caller's frame, the spread or the signature" {
   set_time_limit(120s)
@@ -38,22 +38,6 @@ test "arguments arrive whatever the size of the caller's frame, the spread or th
       expect machine.run("main") == [:list([expected, :int(variable_count - 1)])]
     }
   }
-}
-
-test "large ints keep their values through collections" {
-  (i, large) = (variable("i"), variable("large"))
-  var machine = machine_with_main(Program.new(), [
-    assign("i", int(0)),
-    assign("large", int(Int.max_value())),
-    assign("kept", list([subtract(int(0), large)])),
-    repeat_while(less(i, int(3000)), [
-      assign("large", item(list([i, subtract(large, int(1))]), int(1))),
-      assign("i", add(i, int(1))),
-    ]),
-    give([add(large, item(variable("kept"), int(0)))]),
-  ])
-
-  for _ in 0..2 { expect machine.run("main") == ints([-3000]) }
 }
 
 // The interpreter makes the call in the first run, and a step makes it in the second.

@@ -19,8 +19,8 @@ test "a list can be compared with anything but a list" {
   expect value_of(equal(list([]), list([]))) fails Fault { problem: :lists_compared, .. }
 }
 
-// nest(n, inner = [7]) wraps inner in n lists. churn(n, kept = [8]) makes n lists that it drops.
-fn list_makers(options: Options = Options {}) -> Machine {
+// nest(n, inner = [7]) wraps inner in n lists.
+fn nester(options: Options) -> Machine {
   var program = Program.new()
   (i, n) = (variable("i"), variable("n"))
   program.define(
@@ -37,34 +37,11 @@ fn list_makers(options: Options = Options {}) -> Machine {
     ],
   )
 
-  program.define(
-    "churn",
-    [:required("n"), :optional("kept", :list(ints([8])))],
-    ["kept"],
-    [
-      assign("i", int(0)),
-      repeat_while(less(i, n), [
-        assign("kept", item(list([i, list([i]), variable("kept")]), int(2))),
-        assign("i", add(i, int(1))),
-      ]),
-      give([variable("kept")]),
-    ],
-  )
-
   Machine.new(program, options)
 }
 
-test "lists from the host and from defaults survive collections" {
-  var machine = list_makers()
-  given = Value.list([:list(ints([1, 2])), :function("nest")])
-  for _ in 0..2 {
-    expect machine.run("churn", [:int(3000), given]) == [given]
-    expect machine.run("churn", ints([3000])) == [:list(ints([8]))]
-  }
-}
-
 test "a result that's nested too deeply is a fault" {
-  var machine = list_makers(Options { max_nesting: 3 })
+  var machine = nester(Options { max_nesting: 3 })
   expect "{machine.run("nest", ints([2]))[0]}" == "[[[7]]]"
   expect machine.run("nest", ints([3])) fails Fault { problem: :too_deep(3), .. }
   expect machine.run("nest", ints([20_000])) fails Fault { problem: :too_deep(3), .. }

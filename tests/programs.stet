@@ -69,13 +69,14 @@ pub fn looping(
   Machine.new(program)
 }
 
-// count(items) and count_rest(...items) give the size of `items`. total(n) adds up the size of the
-// host's fetch() n times.
+// count(items) and count_rest(...items) give the size of `items`, and wrap(x) gives [x]. total(n)
+// adds up the size of the host's fetch() n times.
 pub fn counter() -> Machine {
   var program = Program.new()
   (i, sum) = (variable("i"), variable("sum"))
   program.define("count", [:required("items")], ["size"], [give([size(variable("items"))])])
   program.define("count_rest", [:rest("items")], ["size"], [give([size(variable("items"))])])
+  program.define("wrap", [:required("x")], ["wrapped"], [give([list([variable("x")])])])
   program.declare_host("fetch", [], ["items"])
   program.define(
     "total",
