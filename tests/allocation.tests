@@ -1,10 +1,12 @@
-// Checks that a call which has a plan doesn't allocate.
+// Checks that a call which has a plan doesn't allocate, and that defaults share one list.
 import namedcalls {
-  Argument, Parameter, Program, Value, add, call, field, function, give, has_field, int, literal,
-  size, variable, when,
+  Argument, Parameter, Program, Statement, Value, add, assign, call, equal, field, function, give,
+  has_field, int, list, literal, record, size, variable, when,
 }
+import random
 import sim
-import ./helpers { ints, numbers }
+import ./helpers { ints, many_of_the_rest, numbers, spreading_into, with_nil_defaults }
+import ./model { name_of }
 import ./programs { looping, wrappers }
 
 // The machine is fresh apart from its first pass, so its heap has no room to hide anything in.
@@ -57,4 +59,48 @@ test "a default that's an earlier parameter allocates nothing, even if that's th
   with_calls = sim.bytes_allocated(() => results = machine.run("main", ints([5000])))
   expect with_calls == without_calls
   expect results == ints([2 * 4999 + 2, 0]) and machine.plan_count() == 1
+}
+
+test "keeping all of those defaults costs about the same as keeping the rest parameter as often" {
+  each_default = list(List.filled_by(100, at => variable("p{at}")))
+  (memory, outcome) = spreading_into(many_of_the_rest(), [give([size(each_default)])].list())
+  expect outcome == "100"
+
+  only_items = list(List.filled(100, variable("items")))
+  expect memory < 2 * spreading_into(many_of_the_rest(), [give([size(only_items)])].list()).0
+}
+
+// Each way for a function to keep a parameter's value.
+fn keeping(edit rng: random.Rng, name: Str, at: Size) -> Statement {
+  kept = variable(name)
+  assign("v{at}", match rng.below(5) {
+    0 => kept
+    1 => list([kept])
+    2 => record([("a", kept)])
+    3 => call(function("f"), [:named("stop", literal(:bool(true))), :named("p0", kept)])
+    else => equal(kept, int(0))
+  })
+}
+
+test "a default never costs a copy of the earlier parameter, however and whenever it's kept" (
+  seed: u64,
+  is_host: Bool,
+) {
+  var rng = random.new(seed)
+  var parameters: List<Parameter> = [:optional("first", :nil), :rest("items")]
+  for at in 0..40 {
+    earlier = parameters[rng.below(parameters.size)]
+    parameters.push(:optional_from("p{at}", name_of(earlier)))
+  }
+
+  var body = List.filled_by(parameters.size, at => keeping(edit rng, name_of(parameters[at]), at))
+  rng.shuffle(edit body)
+  body.insert(0, when(variable("stop"), [give([int(0)])]))
+  body.push(give([int(1)]))
+  parameters.push(:optional("stop", :bool(false)))
+
+  script: List<Statement>? = if is_host { none } else { body }
+  (memory, outcome) = spreading_into(parameters, script)
+  (with_nil, expected) = spreading_into(with_nil_defaults(parameters), script)
+  expect outcome == expected and memory < 2 * with_nil
 }

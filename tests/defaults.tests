@@ -1,10 +1,10 @@
 // A default that's an earlier parameter.
 import namedcalls {
-  Argument, BuildError, Expression, Fault, Machine, Options, Parameter, Program, Statement, Value,
-  add, assign, call, equal, function, give, int, item, list, literal, record, size, variable, when,
+  Argument, BuildError, Expression, Fault, Machine, Parameter, Program, Value, add, assign, call,
+  function, give, int, item, list, literal, size, variable,
 }
 import random
-import ./helpers { calling, given, ints, machine_with_main, memory_of }
+import ./helpers { calling, given, ints, machine_with_main, rest_parameters, with_nil_defaults }
 import ./model { name_of }
 import ./programs { wrappers }
 import ./recorder { Recorder }
@@ -130,21 +130,11 @@ test "flaws in the parameters are reported in declared order, and then a repeate
   expect refusal([a, :optional_from("a", "a")]) == "in f: 'a' is declared twice"
 }
 
-// Has this signature, and gives `result`: f(first, ...items, all = items, again = all, head = first)
+// Has an f with the `rest_parameters`, which gives `result`.
 fn after_rest(take result: Expression) -> Program {
   var program = wrappers()
   program.define("f", rest_parameters(), ["result"], [give([result])])
   program
-}
-
-fn rest_parameters() -> List<Parameter> {
-  [
-    :required("first"),
-    :rest("items"),
-    :optional_from("all", "items"),
-    :optional_from("again", "all"),
-    :optional_from("head", "first"),
-  ]
 }
 
 test "a default can be the rest parameter" {
@@ -168,16 +158,6 @@ test "that list can be measured, indexed, spread, passed on and returned" {
     (same, "[2, 3]"),
   )
   expect calling(after_rest(result), "f", [given(1), given(2), given(3)]) == expected
-}
-
-test "a host function gets that list for each parameter, and each counts toward max_items" {
-  var program = Program.new()
-  program.declare_host("f", rest_parameters(), ["all"])
-  var machine = Machine.new(program, Options { max_items: 12 })
-  echo = machine.run_with("f", ints([1, 2]), [], (_, values) => [Value.list(copy values)])
-  expect echo[0].text() == "[1, [2], [2], [2], 1]"
-  expect machine.run("f", ints([1, 2, 3, 4, 5])) fails Fault { problem: :no_host, .. }
-  expect machine.run("f", ints([1, 2, 3, 4, 5, 6])) fails Fault { problem: :too_many_items(12), .. }
 }
 
 // Up to 12 slots, so that some plans are short and some are long.
@@ -264,114 +244,6 @@ test "calls fit or fail just as they would with constant defaults, and most of t
   }
 
   expect 500 < fitting < 950
-}
-
-// The memory that a machine has come to once main(x) has spread 5,000 items into f, and how the
-// run ended. Without a body, f is the host's.
-fn spreading_into(parameters: List<Parameter>, body: List<Statement>?) -> (Int, Text) {
-  var program = Program.new()
-  if body is some(statements) {
-    program.define("f", parameters, ["result"], statements)
-  } else {
-    program.declare_host("f", parameters, ["result"])
-  }
-
-  program.define(
-    "main",
-    [:required("x")],
-    ["result"],
-    [give([call(function("f"), [:spread(variable("x"))])])],
-  )
-  var machine = Machine.new(program, Options { max_items: 1000 })
-  outcome = machine.run("main", [:list(List.filled(5000, Value.int(7)))])[0].text() catch fault {
-    fault.text()
-  }
-
-  (memory_of(machine), outcome)
-}
-
-// ...items, p0 = items, …, p99 = items
-fn many_of_the_rest() -> List<Parameter> {
-  [Parameter.rest("items")].list()
-    + List.filled_by(100, at => Parameter.optional_from("p{at}", "items"))
-}
-
-fn with_nil_defaults(parameters: [Parameter]) -> List<Parameter> {
-  parameters.map(each => if each is :optional_from(name, _) {
-    Parameter.optional(name, :nil)
-  } else {
-    each
-  })
-}
-
-test "a refusal costs about the same whether the defaults are the rest parameter or nil" {
-  (memory, outcome) = spreading_into(many_of_the_rest(), none)
-  expect outcome == "in f: lists hold more items than max_items, which is 1000"
-  expect memory < 2 * spreading_into(with_nil_defaults(many_of_the_rest()), none).0
-}
-
-test "keeping all of those defaults costs about the same as keeping the rest parameter as often" {
-  each_default = list(List.filled_by(100, at => variable("p{at}")))
-  (memory, outcome) = spreading_into(many_of_the_rest(), [give([size(each_default)])].list())
-  expect outcome == "100"
-
-  only_items = list(List.filled(100, variable("items")))
-  expect memory < 2 * spreading_into(many_of_the_rest(), [give([size(only_items)])].list()).0
-}
-
-// Each way for a function to keep a parameter's value.
-fn keeping(edit rng: random.Rng, name: Str, at: Size) -> Statement {
-  kept = variable(name)
-  assign("v{at}", match rng.below(5) {
-    0 => kept
-    1 => list([kept])
-    2 => record([("a", kept)])
-    3 => call(function("f"), [:named("stop", literal(:bool(true))), :named("p0", kept)])
-    else => equal(kept, int(0))
-  })
-}
-
-test "a default never costs a copy of the earlier parameter, however and whenever it's kept" (
-  seed: u64,
-  is_host: Bool,
-) {
-  var rng = random.new(seed)
-  var parameters: List<Parameter> = [:optional("first", :nil), :rest("items")]
-  for at in 0..40 {
-    earlier = parameters[rng.below(parameters.size)]
-    parameters.push(:optional_from("p{at}", name_of(earlier)))
-  }
-
-  var body = List.filled_by(parameters.size, at => keeping(edit rng, name_of(parameters[at]), at))
-  rng.shuffle(edit body)
-  body.insert(0, when(variable("stop"), [give([int(0)])]))
-  body.push(give([int(1)]))
-  parameters.push(:optional("stop", :bool(false)))
-
-  script: List<Statement>? = if is_host { none } else { body }
-  (memory, outcome) = spreading_into(parameters, script)
-  (with_nil, expected) = spreading_into(with_nil_defaults(parameters), script)
-  expect outcome == expected and memory < 2 * with_nil
-}
-
-test "a host function gets the list once for each parameter, or not at all" {
-  var program = Program.new(), host = Recorder([("h", 1)])
-  program.declare_host(
-    "h",
-    [:rest("items"), :optional_from("p", "items"), :optional_from("q", "p")],
-    ["done"],
-  )
-  program.define("main", [], ["done"], [give([call(function("h"), [given(1), given(2)])])])
-
-  var machine = Machine.new(program, Options { max_items: 6 })
-  _ = host.run(edit machine, "main")
-  expect host.seen() == List.filled(3, Value.list(ints([1, 2])))
-
-  machine = Machine.new(program, Options { max_items: 5 })
-  expect machine.run_with("main", [], [], (_, _) => panic("the host was called")) fails Fault {
-    problem: :too_many_items(5),
-    ..,
-  }
 }
 
 test "parameters that start with that list are still separate variables" {

@@ -1,7 +1,7 @@
 // What several of the test files use.
 import namedcalls {
-  Argument, BuildError, Expression, Fault, Machine, Parameter, Program, Statement, Value, add,
-  assign, call, function, give, int, multiply, receive, variable,
+  Argument, BuildError, Expression, Fault, Machine, Options, Parameter, Program, Statement, Value,
+  add, assign, call, function, give, int, multiply, receive, variable,
 }
 import sim
 import ./model { Outcome }
@@ -94,4 +94,53 @@ pub fn digit_functions() -> Program {
 
 pub fn abc(take arguments: List<Argument>) -> Value {
   value_of(call(function("abc"), arguments), digit_functions())
+}
+
+// first, ...items, all = items, again = all, head = first
+pub fn rest_parameters() -> List<Parameter> {
+  [
+    :required("first"),
+    :rest("items"),
+    :optional_from("all", "items"),
+    :optional_from("again", "all"),
+    :optional_from("head", "first"),
+  ]
+}
+
+// ...items, p0 = items, …, p99 = items
+pub fn many_of_the_rest() -> List<Parameter> {
+  [Parameter.rest("items")].list()
+    + List.filled_by(100, at => Parameter.optional_from("p{at}", "items"))
+}
+
+pub fn with_nil_defaults(parameters: [Parameter]) -> List<Parameter> {
+  parameters.map(each => if each is :optional_from(name, _) {
+    Parameter.optional(name, :nil)
+  } else {
+    each
+  })
+}
+
+// The memory that a machine has come to once main(x) has spread 5,000 items into f, and how the
+// run ended. Without a body, f is the host's.
+pub fn spreading_into(parameters: List<Parameter>, body: List<Statement>?) -> (Int, Text) {
+  var program = Program.new()
+  if body is some(statements) {
+    program.define("f", parameters, ["result"], statements)
+  } else {
+    program.declare_host("f", parameters, ["result"])
+  }
+
+  program.define(
+    "main",
+    [:required("x")],
+    ["result"],
+    [give([call(function("f"), [:spread(variable("x"))])])],
+  )
+  var machine = Machine.new(program, Options { max_items: 1000 })
+  outcome = machine.run("main", [:list(List.filled(5000, Value.int(7)))])[0].text() catch fault {
+    fault.text()
+  }
+
+  (memory_of(machine), outcome)
 }

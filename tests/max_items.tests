@@ -1,10 +1,12 @@
 // Tries the limit on how many list items are copied to the host at once.
 import namedcalls {
-  Argument, Expression, Fault, Machine, Options, Program, Statement, Value, assign, function, give,
-  int, list, literal, receive, record, size, variable,
+  Argument, Expression, Fault, Machine, Options, Program, Statement, Value, assign, call, function,
+  give, int, list, literal, receive, record, size, variable,
 }
 import sim
-import ./helpers { ints }
+import ./helpers {
+  given, ints, many_of_the_rest, named, rest_parameters, spreading_into, with_nil_defaults,
+}
 import ./model { item_count }
 import ./recorder { Recorder }
 
@@ -271,4 +273,65 @@ test "the names that a host function collects count too" {
   machine = Machine.new(program, Options { max_items: 2 })
   expect machine.run_with("main", [], [], (_, _) => panic("the host was called")) fails Fault(fault)
     and fault.text() == refusal("log", 2)
+}
+
+test "a host function's named rest counts toward max_items" {
+  var program = Program.new()
+  program.declare_host("log", [:required("first"), :named_rest("names")], [])
+  program.define(
+    "main",
+    [],
+    [],
+    [
+      receive([], function("log"), [
+        :positional(list([int(1), int(2)])),
+        :named("tag", list([int(3)])),
+        named("n", 4),
+      ]),
+    ],
+  )
+
+  var machine = Machine.new(program, Options { max_items: 5 }), host = Recorder()
+  _ = host.run(edit machine, "main")
+  expect host.transcript() == ["log [[1, 2], \{tag: [3], n: 4}]"]
+
+  machine = Machine.new(program, Options { max_items: 4 })
+  expect machine.run_with("main", [], [], (_, _) => panic("the host was called")) fails Fault(fault)
+    and fault.text() == refusal("log", 4)
+}
+
+test "a host function gets that list for each parameter, and each counts toward max_items" {
+  var program = Program.new()
+  program.declare_host("f", rest_parameters(), ["all"])
+  var machine = Machine.new(program, Options { max_items: 12 })
+  echo = machine.run_with("f", ints([1, 2]), [], (_, values) => [Value.list(copy values)])
+  expect echo[0].text() == "[1, [2], [2], [2], 1]"
+  expect machine.run("f", ints([1, 2, 3, 4, 5])) fails Fault { problem: :no_host, .. }
+  expect machine.run("f", ints([1, 2, 3, 4, 5, 6])) fails Fault { problem: :too_many_items(12), .. }
+}
+
+test "a host function gets the list once for each parameter, or not at all" {
+  var program = Program.new(), host = Recorder([("h", 1)])
+  program.declare_host(
+    "h",
+    [:rest("items"), :optional_from("p", "items"), :optional_from("q", "p")],
+    ["done"],
+  )
+  program.define("main", [], ["done"], [give([call(function("h"), [given(1), given(2)])])])
+
+  var machine = Machine.new(program, Options { max_items: 6 })
+  _ = host.run(edit machine, "main")
+  expect host.seen() == List.filled(3, Value.list(ints([1, 2])))
+
+  machine = Machine.new(program, Options { max_items: 5 })
+  expect machine.run_with("main", [], [], (_, _) => panic("the host was called")) fails Fault {
+    problem: :too_many_items(5),
+    ..,
+  }
+}
+
+test "a refusal costs about the same whether the defaults are the rest parameter or nil" {
+  (memory, outcome) = spreading_into(many_of_the_rest(), none)
+  expect outcome == refusal("f", 1000)
+  expect memory < 2 * spreading_into(with_nil_defaults(many_of_the_rest()), none).0
 }

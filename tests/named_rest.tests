@@ -1,10 +1,9 @@
 import namedcalls {
-  Argument, BuildError, Fault, Machine, Options, Parameter, Program, Value, add, assign, field,
-  function, give, has_field, int, list, receive, size, variable,
+  Argument, BuildError, Fault, Machine, Parameter, Program, Value, add, assign, field, give,
+  has_field, int, list, size, variable,
 }
 import ./helpers { calling, given, ints, named, numbers }
 import ./programs { wrappers }
-import ./recorder { Recorder }
 
 test "a named rest has the named arguments that are left over, in written order" {
   expect calling(wrappers(), "show", [
@@ -87,29 +86,4 @@ test "a named rest has to be the last parameter, and to have its own name" {
   program = Program.new()
   program.declare_host("f", [:rest("a"), :named_rest("a")], [])
   expect Machine.new(program) fails BuildError { flaw: :repeated_name("a"), .. }
-}
-
-test "a host function's named rest counts toward max_items" {
-  var program = Program.new()
-  program.declare_host("log", [:required("first"), :named_rest("names")], [])
-  program.define(
-    "main",
-    [],
-    [],
-    [
-      receive([], function("log"), [
-        :positional(list([int(1), int(2)])),
-        :named("tag", list([int(3)])),
-        named("n", 4),
-      ]),
-    ],
-  )
-
-  var machine = Machine.new(program, Options { max_items: 5 }), host = Recorder()
-  _ = host.run(edit machine, "main")
-  expect host.transcript() == ["log [[1, 2], \{tag: [3], n: 4}]"]
-
-  machine = Machine.new(program, Options { max_items: 4 })
-  expect machine.run_with("main", [], [], (_, _) => panic("the host was called")) fails Fault(fault)
-    and fault.text() == "in log: lists hold more items than max_items, which is 4"
 }
