@@ -1,6 +1,6 @@
 import namedcalls {
-  Argument, BuildError, Expression, Fault, Machine, Options, Problem, Program, add, call, equal,
-  function, give, int, literal, receive, result_at, subtract, variable, when,
+  Argument, BuildError, Expression, Fault, Machine, Problem, call, function, give, int, literal,
+  receive, result_at, variable,
 }
 import ./helpers { abc, digit_functions, ints, machine_with_main, value_of }
 
@@ -100,30 +100,4 @@ test "a site keeps one plan for each target" {
   }
 
   expect machine.plan_count() == 2
-}
-
-// triangle(n) is n + triangle(n: n - 1)
-fn triangles(options: Options) -> Machine {
-  var program = Program.new()
-  smaller = call(function("triangle"), [:named("n", subtract(variable("n"), int(1)))])
-  program.define(
-    "triangle",
-    [:required("n")],
-    ["sum"],
-    [when(equal(variable("n"), int(0)), [give([int(0)])]), give([add(variable("n"), smaller)])],
-  )
-
-  Machine.new(program, options)
-}
-
-test "deep recursion grows the stack, and shares one plan" {
-  var machine = triangles(Options {})
-  expect machine.run("triangle", ints([10_000])) == ints([50_005_000])
-  expect machine.plan_count() == 1
-}
-
-test "runaway recursion is a fault, and leaves the machine usable" {
-  var machine = triangles(Options { max_stack: 100 })
-  expect machine.run("triangle", ints([-1])) fails Fault { problem: :stack_overflow(100), .. }
-  expect machine.run("triangle", ints([4])) == ints([10])
 }

@@ -1,7 +1,8 @@
 import namedcalls {
-  Argument, Fault, Machine, Options, Value, call, function, give, int, list, variable,
+  Argument, Fault, Machine, Parameter, Program, Value, add, assign, call, function, give, int, list,
+  literal, variable,
 }
-import ./helpers { abc, digit_functions, ints }
+import ./helpers { abc, digit_functions, ints, machine_with_main }
 
 fn spread(numbers: [Int]) -> Argument { :spread(list(numbers.map(number => int(number)))) }
 
@@ -17,7 +18,7 @@ test "only a list can be spread" {
 }
 
 // main(items) is cba(...items, a: 1)
-fn spreading(options: Options = Options {}) -> Machine {
+fn spreading() -> Machine {
   var program = digit_functions()
   program.define(
     "main",
@@ -25,7 +26,7 @@ fn spreading(options: Options = Options {}) -> Machine {
     ["result"],
     [give([call(function("cba"), [:spread(variable("items")), :named("a", int(1))])])],
   )
-  Machine.new(program, options)
+  Machine.new(program)
 }
 
 test "a list of another length gets its own plan, or its own fault" {
@@ -47,10 +48,38 @@ test "a list of another length gets its own plan, or its own fault" {
   expect machine.plan_count() == 2
 }
 
-test "a list that's longer than the stack's limit can't be spread" {
-  var machine = spreading(Options { max_stack: 20 })
-  expect machine.run("main", [:list(List.filled(21, Value.nil))]) fails Fault {
-    problem: :stack_overflow(20),
-    ..,
+// These are the sizes at which the machine changes from a quick way of making a call to a general
+// one.
+test "arguments arrive whatever the size of the caller's frame, the spread or the signature" {
+  set_time_limit(120s)
+  (item_count, slot_count) = (each(0, 7, 8, 9), each(1, 7, 8, 11))
+  var program = Program.new()
+  slots = List.filled_by(slot_count, at => Parameter.optional("p{at}", :int(-at)))
+  seen = List.filled_by(slot_count, at => variable("p{at}"))
+  program.define(
+    "f",
+    slots + [Parameter.rest("more")],
+    ["all"],
+    [give([list([list(seen), variable("more")])])],
+  )
+
+  given = List.filled_by(item_count + 2, at => Value.int(100 + at))
+  arguments: List<Argument> = [
+    :positional(literal(given[0])),
+    :spread(literal(:list(copy given[1..=item_count]))),
+    :positional(add(int(101), int(item_count))),
+  ]
+  expected = Value.list([
+    :list(List.filled_by(slot_count, at => given.get(at) else :int(-at))),
+    :list(copy given[min(slot_count, given.size)..]),
+  ])
+
+  for variable_count in 218..242 {
+    var body = List.filled_by(variable_count, at => assign("v{at}", int(at)))
+    body.push(give([list([call(function("f"), arguments), variable("v{variable_count - 1}")])]))
+    var machine = machine_with_main(program, body)
+    for _ in 0..2 {
+      expect machine.run("main") == [:list([expected, :int(variable_count - 1)])]
+    }
   }
 }
