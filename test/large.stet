@@ -56,8 +56,11 @@ fn many_defaults(count: Size) {
   var machine = Machine.new(program)
   expected = Value.list(List.filled(count, Value.list([:int(7), :list([:int(8)])])))
   check(machine.run("main") == [expected], "two chains of {count} defaults")
-  check(machine.run("f", [:int(7), :int(8)]) == [expected], "they're followed in the host's call")
-  check(Clock.monotonic() - start < 30s, "both take under 30 s")
+  check(
+    machine.run("f", [:int(7), :int(8)]) == [expected],
+    "two chains of {count} defaults in the host's own call",
+  )
+  check(Clock.monotonic() - start < 30s, "the chains of defaults take under 30 s")
 }
 
 // f(...items, p0 = items, …) is the host's, or else gives the size of [p0, …]. Returns how a run
@@ -211,7 +214,10 @@ fn deep_value(depth: Size) {
   var machine = Machine.new(program, Options { max_nesting: depth })
   made = machine.run("nest")
   check(depth_of(made[0]) == depth, "a result that's nested {depth} deep")
-  check("{made[0]}" == "[".repeat(depth) + "]".repeat(depth), "it's printed")
+  check(
+    "{made[0]}" == "[".repeat(depth) + "]".repeat(depth),
+    "a value that's nested {depth} deep is printed",
+  )
 
   program.declare_host("echo", [:optional("x", made[0])], ["x"])
   machine = Machine.new(program, Options { max_nesting: depth })
@@ -220,7 +226,7 @@ fn deep_value(depth: Size) {
   by_default = machine.run_with("echo", [], [], (_, values) => copy values)
   check(
     [by_position, by_name, by_default].all(results => depth_of(results[0]) == depth),
-    "it's an argument, a default, and a host function's argument and result",
+    "a deep value is an argument, a default, and a host function's argument and result",
   )
 }
 
@@ -265,7 +271,7 @@ fn deep_constant(depth: Size) {
 
   var machine = Machine.new(program)
   check(machine.run("main") == [:int(1)], "a constant that's nested {depth} deep")
-  check(machine.run("by_default") == [:int(1)], "it's a receiver's default")
+  check(machine.run("by_default") == [:int(1)], "a deep constant is a receiver's default")
 }
 
 // main(times, x = 0) does x = [x, x] that many times, and gives x.
@@ -417,9 +423,9 @@ fn wide_record(count: Size) {
   check(
     machine.run("traced", [:function("keep")], fields.map(((name, value)) => (name[..], value)))
       == [:record(fields)],
-    "the host gives that many names to a wrapper",
+    "the host gives {count} names to a wrapper",
   )
-  check(Clock.monotonic() - start < 30s, "both take under 30 s")
+  check(Clock.monotonic() - start < 30s, "the calls with {count} names take under 30 s")
 }
 
 fn deep_record(depth: Size) {
@@ -433,7 +439,7 @@ fn deep_record(depth: Size) {
   echoed = machine.run_with("echo", [nested], [], (_, values) => copy values)
   check(
     "{echoed[0]}" == "\{a: ".repeat(depth - 1) + "\{" + "}".repeat(depth),
-    "it goes each way between the machine and the host, and is printed",
+    "a deep record goes each way between the machine and the host, and is printed",
   )
 }
 
@@ -474,7 +480,7 @@ fn large_program(count: Size) {
   program.define("main", [], ["sum"], body)
   var machine = Machine.new(program)
   check(machine.run("main") == [:int(2 * count * (count - 1))], "{count} of each kind of statement")
-  check(Clock.monotonic() - start < 20s, "they're built and run within 20 s")
+  check(Clock.monotonic() - start < 20s, "a large program is built and run within 20 s")
 }
 
 fn main() {

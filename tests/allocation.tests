@@ -61,7 +61,7 @@ test "a default that's an earlier parameter allocates nothing, even if that's th
   expect results == ints([2 * 4999 + 2, 0]) and machine.plan_count() == 1
 }
 
-test "keeping all of those defaults costs about the same as keeping the rest parameter as often" {
+test "keeping 100 defaults of the rest parameter costs about the same as keeping it 100 times" {
   each_default = list(List.filled_by(100, at => variable("p{at}")))
   (memory, outcome) = spreading_into(many_of_the_rest(), [give([size(each_default)])].list())
   expect outcome == "100"

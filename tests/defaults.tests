@@ -40,14 +40,14 @@ test "a parameter that's left out has the earlier one's value, but any argument 
     == "in main: can't call rect: argument 'width' is missing"
 }
 
-test "such defaults can follow one another, and share a parameter" {
+test "defaults that name earlier parameters can follow one another, and share a parameter" {
   expect calling(shapes(), "pad", []) == "[0, 0, 0, 0]"
   expect calling(shapes(), "pad", [given(1)]) == "[1, 1, 1, 1]"
   expect calling(shapes(), "pad", [given(1), given(2)]) == "[1, 2, 1, 2]"
   expect calling(shapes(), "pad", [:named("right", int(2))]) == "[0, 2, 0, 2]"
 }
 
-test "the earlier parameter can be filled by a spread, or through a wrapper" {
+test "the parameter that a default names can be filled by a spread, or through a wrapper" {
   expect calling(shapes(), "pad", [:spread(list([int(1), int(2), int(3)]))]) == "[1, 2, 3, 2]"
   expect calling(shapes(), "traced", [
     :positional(function("pad")),
@@ -56,7 +56,7 @@ test "the earlier parameter can be filled by a spread, or through a wrapper" {
   ]) == "[1, 1, 3, 1]"
 }
 
-test "assigning to one of the two doesn't change the other" {
+test "a parameter and the one that it defaults to are separate variables" {
   (changed, expected) = each(("a", "[2, 1]"), ("b", "[1, 2]"))
   var program = Program.new()
   program.define(
@@ -68,7 +68,7 @@ test "assigning to one of the two doesn't change the other" {
   expect calling(program, "grow", [given(1)]) == expected
 }
 
-test "one plan serves every value, and the host's own call needs none" {
+test "one plan serves every value that a default copies, and the host's own call needs none" {
   var program = shapes()
   program.define(
     "main",
@@ -84,7 +84,7 @@ test "one plan serves every value, and the host's own call needs none" {
   expect machine.plan_count() == 1
 }
 
-test "a host function gets both values" {
+test "a host function's default can be an earlier parameter" {
   var program = Program.new(), host = Recorder([("draw", 1)])
   program.declare_host("draw", [:required("x"), :optional_from("y", "x")], ["done"])
   var machine = machine_with_main(program, [give([call(function("draw"), [given(7)])])])
@@ -114,7 +114,7 @@ test "a default can't name its own parameter, a later one or none at all" {
     == "in f: 'b' can't default to 'z', which isn't an earlier parameter"
 }
 
-test "nor can it name a later rest, a function, or another function's parameter" {
+test "a default can't name a later rest, a function, or another function's parameter" {
   name = each("more", "names", "rect", "width")
   var program = shapes()
   program.define("f", [:optional_from("a", name), :rest("more"), :named_rest("names")], [], [])
@@ -148,7 +148,7 @@ test "a default can be the rest parameter" {
   expect machine.run("f", ints([1, 2, 3]))[0].text() == "[[2, 3], [2, 3], [2, 3], 1]"
 }
 
-test "that list can be measured, indexed, spread, passed on and returned" {
+test "a default that's the rest parameter can be measured, indexed, spread, passed on and returned" {
   same = variable(each("all", "again"))
   (result, expected) = each(
     (size(same), "2"),
@@ -232,7 +232,7 @@ fn verdict(parameters: List<Parameter>, arguments: List<Argument>) -> Text {
   "it fits"
 }
 
-test "calls fit or fail just as they would with constant defaults, and most of these fit" {
+test "drawn calls fit or fail just as they would with constant defaults, and most of them fit" {
   var fitting = 0
   for seed in 0..1000 {
     var rng = random.new(u64(seed))
@@ -246,7 +246,7 @@ test "calls fit or fail just as they would with constant defaults, and most of t
   expect 500 < fitting < 950
 }
 
-test "parameters that start with that list are still separate variables" {
+test "parameters that share the rest parameter's list are still separate variables" {
   var program = Program.new()
   program.define(
     "g",

@@ -156,7 +156,7 @@ test "a list that an expression is waiting to use outlasts the calls below it" {
   expect "{chain}" == "[[2], {page_size}, [[1], {page_size}, []]]"
 }
 
-test "so does a list in a variable" {
+test "a list in a variable outlasts the calls below it" {
   expect recursing(100, int(0), holding_body()).0 == :int(100 * page_size)
 }
 

@@ -29,7 +29,7 @@ fn doubler(times: Size, options: Options) -> Machine {
   Machine.new(program, options)
 }
 
-test "a list that's held twice counts twice" {
+test "a list that appears twice counts twice toward max_items" {
   var machine = doubler(3, Options { max_items: 14 })
   expect "{machine.run("main")[0]}" == "[[[0, 0], [0, 0]], [[0, 0], [0, 0]]]"
 
@@ -47,7 +47,7 @@ test "a list of 2^61 items is refused by default, and the machine can be used ag
 
 fn three_values() -> List<Expression> { [list([int(1), int(2)]), int(3), list([int(4)])] }
 
-test "a host function's parameters count together, with a rest parameter's items" {
+test "a host function's parameters count together toward max_items, with a rest parameter's items" {
   var program = Program.new()
   program.declare_host("log", [:required("first"), :rest("more")], [])
   logging = receive([], function("log"), three_values().map(value => Argument.positional(value)))
@@ -62,7 +62,7 @@ test "a host function's parameters count together, with a rest parameter's items
     and fault.text() == refusal("log", 4)
 }
 
-test "a run's results count together" {
+test "a run's results count together toward max_items" {
   var program = Program.new()
   program.define("main", [], ["a", "b", "c"], [give(three_values())])
 
@@ -166,7 +166,7 @@ test "the host gets whole values if they're within max_items, and otherwise noth
   }
 }
 
-test "a refusal's memory depends on the limit, and not on how deep or wide the copy would be" {
+test "a refusal's memory depends on max_items, and not on how deep or wide the copy would be" {
   (width, times) = (each(1, 20_000), each(10, 16))
   var program = Program.new()
   wide = list([literal(:list(List.filled(width, Value.nil))), variable("x")])
@@ -188,7 +188,7 @@ type Doublings = u8 where it <= 10
 // A place for a name in a value.
 type Naming = field | listed_function | field_with_function
 
-test "the memory of a copy or a refusal depends on the limit, however long the names are" (
+test "the memory of a copy or a refusal depends on max_items, however long the names are" (
   naming: Naming,
   name_size: u16,
   times: Doublings,
@@ -251,7 +251,7 @@ test "each whole 64 bytes of a field's name counts as one more item" {
   expect echoed(value, count - 1) fails Fault(fault) and fault.text() == refusal("main", count - 1)
 }
 
-test "so does a function's, if it's in a list or a record" {
+test "a function's long name counts toward max_items only in a list or a record" {
   name = "f".repeat(64)
   f = Value.function(name)
   expect echoed(:list([f, f]), 4, name) == :list([f, f])
@@ -259,7 +259,7 @@ test "so does a function's, if it's in a list or a record" {
   expect echoed(f, 0, name) == f
 }
 
-test "the names that a host function collects count too" {
+test "the long names that a host function collects count toward max_items" {
   (name, label) = ("f".repeat(64), "n".repeat(64))
   var program = Program.new()
   program.define(name, [], [], [])
@@ -300,7 +300,7 @@ test "a host function's named rest counts toward max_items" {
     and fault.text() == refusal("log", 4)
 }
 
-test "a host function gets that list for each parameter, and each counts toward max_items" {
+test "each default that's the rest parameter counts toward max_items in the host's own call" {
   var program = Program.new()
   program.declare_host("f", rest_parameters(), ["all"])
   var machine = Machine.new(program, Options { max_items: 12 })
@@ -310,7 +310,7 @@ test "a host function gets that list for each parameter, and each counts toward 
   expect machine.run("f", ints([1, 2, 3, 4, 5, 6])) fails Fault { problem: :too_many_items(12), .. }
 }
 
-test "a host function gets the list once for each parameter, or not at all" {
+test "a host function gets the rest parameter's list once for each default, or isn't called" {
   var program = Program.new(), host = Recorder([("h", 1)])
   program.declare_host(
     "h",

@@ -22,7 +22,7 @@ test "a collected value can take the register that a parameter's argument was co
   expect calling(wrappers(), "show", computed) == "[97, [], 98, \{z: 122, y: 121}]"
 }
 
-test "the host's own call collects too" {
+test "a named rest collects the names in the host's own call" {
   var machine = Machine.new(wrappers())
   others: List<(Str, Value)> = [
     ("z", :int(3)),

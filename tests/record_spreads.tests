@@ -44,7 +44,7 @@ test "a record's fields take its place among the named arguments" {
   }
 }
 
-test "nothing overrides anything, and the first bad name is reported" {
+test "a spread record overrides no other argument, and the first bad name is reported" {
   expect calling(wrappers(), "minus", [spread([("a", 2)]), spread([("a", 3)])])
     == "in main: can't call minus: argument 'a' is given more than once"
   expect calling(wrappers(), "minus", [spread([("c", 2)]), named("a", 1), named("a", 2)])

@@ -106,7 +106,7 @@ test "a name that a record has twice is reported before any flaw in its fields" 
   expect refusals(:record([("a", first), ("a", :int(1))])) == everywhere("'a' is declared twice")
 }
 
-test "a flaw that's written before such a record still comes first" {
+test "a flaw that's written before a record with a repeated name is reported first" {
   expect refusals(:list([:function("nope"), numbers([("a", 1), ("a", 2)])]))
     == everywhere("there's no function named 'nope'")
 }

@@ -167,13 +167,15 @@ fn compare(seed: u64, max_items: Size = 10_000_000) -> Text {
   ending(both.run_twice("main"))
 }
 
-test "the machine agrees with the model" (seed: u64) { _ = compare(seed) }
+test "the machine agrees with the model on programs with every kind of call" (seed: u64) {
+  _ = compare(seed)
+}
 
 test "the machine agrees with the model when max_items is small" (seed: u64, max_items: u8) {
   _ = compare(seed, max_items)
 }
 
-test "the random programs reach every outcome, and most of them finish" {
+test "the programs with every kind of call reach every outcome, and most of them finish" {
   set_time_limit(120s)
   var outcomes = Map<Text, Int>()
   for seed in 0..200 { outcomes.increment(compare(u64(seed))) }

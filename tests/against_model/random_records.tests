@@ -209,7 +209,7 @@ test "the machine agrees with the model on programs that pass names around" (see
   _ = compare(seed)
 }
 
-test "those programs reach every fault about names, and most of them finish" {
+test "the programs that pass names around reach every fault about names, and most of them finish" {
   set_time_limit(120s)
   var outcomes = Map<Text, Int>()
   for seed in 0..1000 { outcomes.increment(compare(u64(seed))) }
