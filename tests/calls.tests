@@ -1,6 +1,6 @@
 import namedcalls {
-  Argument, BuildError, Expression, Fault, Machine, Problem, call, function, give, int, literal,
-  receive, result_at, variable,
+  Argument, BuildError, Expression, Fault, Machine, Problem, Program, call, function, give, int,
+  less, literal, receive, result_at, variable, when,
 }
 import ./helpers { abc, digit_functions, ints, machine_with_main, value_of }
 
@@ -67,6 +67,24 @@ test "a call with several problems reports the first" {
   expect refusal(f, []) == :mismatch("abc", :missing("a"))
   expect refusal(f, [a]) == :mismatch("abc", :missing("b"))
   expect refusal(f, [by_position, by_position]) == :missing_result("abc", :at(2))
+}
+
+test "a bad call is only a fault once it's reached, and saves no plan" {
+  var program = Program.new()
+  n = variable("n")
+  program.define("id", [:required("a")], ["a"], [give([variable("a")])])
+  program.define(
+    "main",
+    [:required("n")],
+    ["result"],
+    [when(less(n, int(0)), [give([call(function("id"))])], [give([n])])],
+  )
+
+  var machine = Machine.new(program)
+  expect machine.run("main", ints([1])) == ints([1])
+  expect machine.run("main", ints([-1])) fails Fault(fault)
+    and fault.text() == "in main: can't call id: argument 'a' is missing"
+  expect machine.plan_count() == 0
 }
 
 test "only a function can be called" {

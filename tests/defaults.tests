@@ -130,6 +130,17 @@ test "flaws in the parameters are reported in declared order, and then a repeate
   expect refusal([a, :optional_from("a", "a")]) == "in f: 'a' is declared twice"
 }
 
+test "a flaw in a constant default is reported in its turn among the parameters' flaws" {
+  (bad, r, s) = (Parameter.optional("b", :function("g")), Parameter.rest("r"), Parameter.rest("s"))
+  expect refusal([r, bad, s]) == "in f: there's no function named 'g'"
+  expect refusal([r, s, bad]) == "in f: 's' is a second rest parameter"
+}
+
+test "a name that the rest parameter shares is reported after one that two others do" {
+  (a, b) = (Parameter.required("a"), Parameter.required("b"))
+  expect refusal([:rest("a"), a, b, b]) == "in f: 'b' is declared twice"
+}
+
 // Has an f with the `rest_parameters`, which gives `result`.
 fn after_rest(take result: Expression) -> Program {
   var program = wrappers()

@@ -1,7 +1,7 @@
 // Tries the limit on how many list items are copied to the host at once.
 import namedcalls {
-  Argument, Expression, Fault, Machine, Options, Program, Statement, Value, assign, call, function,
-  give, int, list, literal, receive, record, size, variable,
+  Argument, Expression, Fault, Machine, Options, Parameter, Program, Statement, Value, assign, call,
+  function, give, int, list, literal, receive, record, size, variable,
 }
 import sim
 import ./helpers {
@@ -257,6 +257,38 @@ test "a function's long name counts toward max_items only in a list or a record"
   expect echoed(:list([f, f]), 4, name) == :list([f, f])
   expect echoed(:list([f, f]), 3, name) fails Fault(fault) and fault.text() == refusal("main", 3)
   expect echoed(f, 0, name) == f
+}
+
+// The host has an h with this parameter, and main calls it. The program also has a `name`.
+fn calling_host(
+  name: Str,
+  parameter: Parameter,
+  arguments: List<Argument>,
+  max_items: Size,
+) -> Machine {
+  var program = Program.new()
+  program.define(name, [], [], [])
+  program.declare_host("h", [parameter], [])
+  program.define("main", [], [], [receive([], function("h"), arguments)])
+  Machine.new(program, Options { max_items })
+}
+
+test "a function that's a host function's default doesn't count toward max_items" {
+  f = "f".repeat(64)
+  var machine = calling_host(f, :optional("g", :function(f)), [], 0), host = Recorder()
+  _ = host.run(edit machine, "main")
+  expect host.seen() == [:function(f)]
+}
+
+test "a function's long name counts toward max_items in a host function's rest parameter" {
+  f = "f".repeat(64)
+  var machine = calling_host(f, :rest("items"), [:positional(function(f))], 2), host = Recorder()
+  _ = host.run(edit machine, "main")
+  expect host.seen() == [:list([:function(f)])]
+
+  machine = calling_host(f, :rest("items"), [:positional(function(f))], 1)
+  expect host.run(edit machine, "main") fails Fault(fault) and fault.text() == refusal("h", 1)
+  expect host.calls.size == 1
 }
 
 test "the long names that a host function collects count toward max_items" {

@@ -1,9 +1,9 @@
 // Tries the limit on the stack, and the calls at which it's reached.
 import namedcalls {
   Fault, Machine, Options, Parameter, Program, Value, add, call, equal, function, give, int,
-  subtract, variable, when,
+  receive, subtract, variable, when,
 }
-import ./helpers { digit_functions, ints }
+import ./helpers { digit_functions, ints, unused_variables }
 
 // triangle(n) is n + triangle(n: n - 1)
 fn triangles(options: Options) -> Machine {
@@ -63,5 +63,29 @@ test "a list that's longer than the stack's limit can't be spread" {
   expect machine.run("main", [:list(List.filled(21, Value.nil))]) fails Fault {
     problem: :stack_overflow(20),
     ..,
+  }
+}
+
+test "the host's own call is bound before the stack is checked" {
+  var program = Program.new()
+  program.define("id", [:required("a")], ["a"], [give([variable("a")])])
+
+  var machine = Machine.new(program, Options { max_stack: 0 })
+  expect machine.run("id") fails Fault(fault)
+    and fault.text() == "can't call id: argument 'a' is missing"
+  expect machine.run("id", ints([1])) fails Fault(fault)
+    and fault.text() == "the stack needs more than max_stack, which is 0 registers"
+}
+
+test "a call that only lacks room on the stack saves its plan, once" {
+  var program = Program.new()
+  program.define("big", [], [], unused_variables(100))
+  program.define("main", [], [], [receive([], function("big"))])
+
+  var machine = Machine.new(program, Options { max_stack: 20 })
+  for _ in 0..2 {
+    expect machine.run("main") fails Fault(fault)
+      and fault.text() == "in main: the stack needs more than max_stack, which is 20 registers"
+    expect machine.plan_count() == 1
   }
 }

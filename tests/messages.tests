@@ -1,4 +1,5 @@
-import namedcalls { BuildError, Fault, Flaw, Problem }
+import namedcalls { BuildError, Fault, Flaw, Machine, Problem, Program, divide, equal, int, list }
+import ./helpers { text_of }
 
 fn fault_text(problem: Problem) -> Text { Fault { function: none, problem }.text() }
 fn flaw_text(flaw: Flaw) -> Text { BuildError { function: "f", flaw }.text() }
@@ -20,4 +21,15 @@ test flaw_text {
   :unknown_variable("x")    => "in f: variable 'x' has no value here"
   :second_rest("x")         => "in f: 'x' is a second rest parameter"
   :wrong_result_count(2, 1) => "in f: gives 2 results, but declares 1"
+}
+
+test "a fault in a run says which function it was in" {
+  expect text_of(divide(int(1), int(0))) == "in main: division by zero"
+  expect text_of(equal(list([]), list([]))) == "in main: two lists can't be compared"
+
+  var program = Program.new()
+  program.declare_host("h", [], [])
+  var machine = Machine.new(program)
+  expect machine.run("h") fails Fault(fault)
+    and fault.text() == "in h: this is a host function, so the program has to be run by run_with"
 }

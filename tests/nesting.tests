@@ -203,6 +203,19 @@ test "nesting too deeply takes the place of any other flaw in the statements" {
   }
 }
 
+test "a flaw in the parameters or in an earlier function comes before nesting too deeply" {
+  var program = Program.new()
+  program.define("main", [:required("a"), :required("a")], ["result"], sum_of(10_000))
+  expect Machine.new(program) fails BuildError(error)
+    and error.text() == "in main: 'a' is declared twice"
+
+  program = Program.new()
+  program.define("f", [], ["result"], [give([variable("y")])])
+  program.define("main", [:required("n")], ["result"], sum_of(10_000))
+  expect Machine.new(program) fails BuildError(error)
+    and error.text() == "in f: variable 'y' has no value here"
+}
+
 // Every place where a program can have a constant.
 type Place = operand | argument | spread | receiver_default | parameter_default
 

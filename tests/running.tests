@@ -1,6 +1,6 @@
 import namedcalls {
-  Fault, Machine, Program, add, assign, divide, equal, give, int, less, literal, multiply,
-  remainder, repeat_while, subtract, variable, when,
+  BuildError, Fault, Machine, Program, add, assign, divide, equal, give, int, less, literal,
+  multiply, remainder, repeat_while, subtract, variable, when,
 }
 import ./helpers { ints, machine_with_main, value_of }
 
@@ -61,6 +61,21 @@ test "a branch runs one of its blocks" {
   ])
 
   expect machine.run("main") == ints([if truth { 1 } else { 2 }])
+}
+
+test "a variable ends with its block, even if both branches assign it" {
+  body = [
+    when(literal(:bool(true)), [assign("y", int(1))], [assign("y", int(2))]),
+    give([variable("y")]),
+  ]
+  expect machine_with_main(Program.new(), body.list()) fails BuildError(error)
+    and error.text() == "in main: variable 'y' has no value here"
+}
+
+test "a function can't give its results only in a loop, even one whose condition is always true" {
+  forever = repeat_while(literal(:bool(true)), [give([int(1)])])
+  expect machine_with_main(Program.new(), [forever]) fails BuildError(error)
+    and error.text() == "in main: can end without giving its results"
 }
 
 test "arithmetic is exact, or it's a fault" {
