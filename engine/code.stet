@@ -47,8 +47,7 @@ pub type Instruction =
   | ask_host(FunctionId, first_value: Register, count: u32)
   | give(first_result: Register)
 
-// A frame begins with one register for each slot of the signature, and then one each for the rest
-// parameter and the named rest, if it has them.
+// frames.stet shows what its `frame_size` registers are for.
 pub data Function {
   name: Text,
   signature: Signature,

@@ -10,6 +10,7 @@ import ./call_terms {
 import ./cells { Cell, false_cell, has_one_meaning, true_cell }
 import ./code { Address, Code, Key, Operand, Position, Site, only_spread }
 import ./faults { Problem }
+import ./frames { link_place, place_on_stack, values_on_stack }
 import ./heap { ListHeap, large_int_size, record_size }
 import ./links {
   destination_of, frame_offset_of, host_link, long_link, max_short_results, plan_of, resume_of,
@@ -175,13 +176,13 @@ inline fn run_from(
       }
       :keep_rest(rest, shared_below) => if stack[base + rest].is_rest() {
         cell = stack[base + rest]
-        cells = rest_items(cell, stack, base)
+        cells = values_on_stack(cell, heap, stack, base)
         list = heap.try_add(cells) else return :needs_heap(cells.size)
         stack[base + rest] = list
         if shared_below > 0 { replace_all(edit stack[base..][..shared_below], cell, list) }
       } else if stack[base + rest].is_named_rest() {
         cell = stack[base + rest]
-        cells = named_rest_values(heap.shapes.all[cell.named_rest_shape()].size, stack, base)
+        cells = values_on_stack(cell, heap, stack, base)
         stack[base + rest] = heap.try_add_record(cell.named_rest_shape(), cells)
           else return :needs_heap(record_size(cells.size))
       }
@@ -280,7 +281,7 @@ inline fn run_from(
       }
       :ask_host(id, first_value, count) => return :ask_host(id, base + first_value, count)
       :give(first_result) => {
-        if stack[base - 1] == host_link { return :finished(first_result) }
+        if stack[link_place(base)] == host_link { return :finished(first_result) }
         here = leave(base, base + first_result, steps, plans, edit stack)
         continue
       }
@@ -413,13 +414,13 @@ inline fn replay(
 
   match plans.all[id].form {
     :short(plan, rest) => {
-      plan.replay(rest, plans.constants, edit stack[base - 1..][..view_size])
+      plan.replay(rest, plans.constants, edit stack[link_place(base)..][..view_size])
       Position { address: steps.origins[plan.entry], base: base + plan.parameters.to }
     }
     :long(plan) => {
       plan.entrance.shuffle.replay(edit stack, base, base)
       callee = base + plan.entrance.frame_offset
-      stack[callee - 1] = long_link(id)
+      stack[link_place(callee)] = long_link(id)
       Position { address: plan.entry, base: callee }
     }
   }
@@ -433,7 +434,7 @@ inline fn leave(
   plans: Plans,
   edit stack: [Cell],
 ) -> Position {
-  link = stack[base - 1]
+  link = stack[link_place(base)]
   if frame_offset_of(link) == 0 {
     :long(plan) = plans.all[plan_of(link)].form else panic("a long link is to a long plan")
     caller = base - plan.entrance.frame_offset
@@ -572,13 +573,6 @@ inline fn spread(site: Site, heap: ListHeap, edit stack: [Cell], base: Size) {
   }
 }
 
-// Where a rest parameter's items or a named rest's values start, and how many there are.
-pub inline fn place_on_stack(rest: Cell, heap: ListHeap, base: Size) -> (Size, Size) {
-  if rest.is_rest() { return (base - rest.rest_distance(), rest.rest_size()) }
-  size = heap.shapes.all[rest.named_rest_shape()].size
-  (base - 1 - size, size)
-}
-
 fn replace_all(edit registers: [Cell], from: Cell, to: Cell) {
   for edit cell in registers {
     if cell == from { cell = to }
@@ -623,7 +617,7 @@ inline fn items(cell: Cell, heap: ListHeap, stack: [Cell], base: Size) -> [Cell]
 
   if cell.is_list() { return heap.items(cell) }
   if not cell.is_rest() { fail Problem.wrong_kind(:list, cell.kind()) }
-  rest_items(cell, stack, base)
+  values_on_stack(cell, heap, stack, base)
 }
 
 inline fn shape(cell: Cell, heap: ListHeap) -> ShapeId fails Problem {
@@ -632,16 +626,11 @@ inline fn shape(cell: Cell, heap: ListHeap) -> ShapeId fails Problem {
 }
 
 inline fn fields(record: Cell, heap: ListHeap, stack: [Cell], base: Size) -> [Cell] {
-  if not record.is_named_rest() { return heap.fields(record) }
-  named_rest_values(heap.shapes.all[record.named_rest_shape()].size, stack, base)
-}
-
-inline fn named_rest_values(size: Size, stack: [Cell], base: Size) -> [Cell] {
-  stack[base - 1 - size..base - 1]
-}
-
-inline fn rest_items(rest: Cell, stack: [Cell], base: Size) -> [Cell] {
-  stack[base - rest.rest_distance()..][..rest.rest_size()]
+  if record.is_named_rest() {
+    values_on_stack(record, heap, stack, base)
+  } else {
+    heap.fields(record)
+  }
 }
 
 inline fn are_equal(a: Cell, b: Cell, heap: ListHeap) -> Bool fails Problem {

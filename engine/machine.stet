@@ -5,11 +5,12 @@ import ./code { Code, Position }
 import ./compiler { BuildError, compile }
 import ./convert { Allowance, UnknownFunction, to_cell, to_value }
 import ./faults { Fault, Problem }
+import ./frames { link_place, named_rest_register, named_rest_start, place_frame, rest_register }
 import ./heap { ListHeap }
 import ./interpreter { execute }
 import ./layout { steps_for }
 import ./links { host_link }
-import ./plans { Plans, named_rest_cell, place_frame, plans_stay_right }
+import ./plans { Plans, named_rest_cell, plans_stay_right }
 import ./roots { held_registers }
 import ./shapes { RepeatedName, ShapeId }
 import ./steps { Steps, view_size }
@@ -151,16 +152,20 @@ fn Machine.enter(edit self, id: FunctionId, positional: [Value], named: [(Str, V
     }
   }
 
-  if callee.signature.has_rest { @stack[base + sources.size] = placement.rest_cell(layout) }
+  if callee.signature.has_rest {
+    @stack[base + rest_register(callee.signature)] = placement.rest_cell(layout)
+  }
+
   if callee.signature.has_named_rest {
-    for at, index in left_over { @stack[base - 1 - left_over.size + at] = @arguments[index] }
+    first_value = named_rest_start(left_over.size, base)
+    for at, index in left_over { @stack[first_value + at] = @arguments[index] }
     spec earlier = @heap.shapes
-    @stack[base + callee.signature.parameter_count() - 1] =
+    @stack[base + named_rest_register(callee.signature)] =
       named_rest_cell(layout, left_over, edit @heap.shapes)
     proof plans_stay_right(@plans, @code, @steps.starting_at, earlier, @heap.shapes)
   }
 
-  @stack[base - 1] = host_link
+  @stack[link_place(base)] = host_link
   Position { address: callee.entry, base }
 }
 

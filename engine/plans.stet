@@ -3,6 +3,7 @@ import ./binding { Layout, bind, collected, collected_names, fits, is_first, is_
 import ./cells { Cell }
 import ./code { Address, Code, Destination, Function, Key, Operand, Site, only_spread }
 import ./faults { Problem }
+import ./frames { named_rest_register, named_rest_start, place_frame, rest_register }
 import ./links { destination_of, frame_offset_of, max_short_results, resume_of, short_link }
 import ./origins { Origin, origin_of }
 import ./shapes { Shapes }
@@ -307,36 +308,6 @@ fn shortened(
   :short(plan, items)
 }
 
-// Where a callee's frame goes, as offsets from the caller's base.
-pub data Placement { frame_offset: Size, stack_needed: Size, rest_size: Size }
-
-// The callee's frame usually starts in the window, so an argument that was computed in its
-// parameter's position needs no move.
-pub fn place_frame(
-  callee: Function,
-  layout: Layout,
-  collected_count: Size,
-  window: Register,
-) -> Placement {
-  // A rest parameter's items stay in the window, and a named rest's values go to the end of it. The
-  // frame then starts above all of the arguments, and a register for its link.
-  rest_size = max(layout.positional_count - callee.signature.positional_limit, 0)
-  frame_offset = if rest_size == 0 and collected_count == 0 {
-    Int(window)
-  } else {
-    window + layout.positional_count + layout.names.size + 1
-  }
-
-  // One more than the slots leaves a spare register for the moves.
-  size =
-    max(callee.frame_size, max(callee.signature.slots.size + 1, callee.signature.parameter_count()))
-  Placement { frame_offset, stack_needed: frame_offset + size, rest_size }
-}
-
-pub fn Placement.rest_cell(self, layout: Layout) -> Cell {
-  Cell.of_rest(if @rest_size == 0 { 0 } else { @rest_size + layout.names.size + 1 }, @rest_size)
-}
-
 // `left_over` has the indexes of the names that it collects, in a call that has been bound.
 pub fn named_rest_cell(layout: Layout, left_over: [Size], edit shapes: Shapes) -> Cell {
   claim shapes.extends(old shapes)
@@ -394,15 +365,17 @@ fn transfer_for(site: Site, callee: Function, layout: Layout, edit shapes: Shape
     transfer.parameters.push((frame_offset + u32(slot), operand))
   }
 
+  first_value = u32(named_rest_start(left_over.size, frame_offset))
   transfer.items = rest_moves(site, layout, operands, layout.positional_count - placement.rest_size)
-    + named_rest_moves(site, layout, operands, left_over, frame_offset - 1 - u32(left_over.size))
+    + named_rest_moves(site, layout, operands, left_over, first_value)
   if signature.has_rest {
-    transfer.parameters.push((spare, :constant(placement.rest_cell(layout))))
+    cell = placement.rest_cell(layout)
+    transfer.parameters.push((frame_offset + u32(rest_register(signature)), :constant(cell)))
   }
 
   if signature.has_named_rest {
     cell = named_rest_cell(layout, left_over, edit shapes)
-    transfer.parameters.push((spare + u32(signature.has_rest), :constant(cell)))
+    transfer.parameters.push((frame_offset + u32(named_rest_register(signature)), :constant(cell)))
   }
 
   transfer

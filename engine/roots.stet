@@ -2,8 +2,8 @@
 // may still have lists that the script has finished with.
 import ./cells { Cell }
 import ./code { Code, Position }
+import ./frames { link_place, place_on_stack }
 import ./heap { ListHeap }
-import ./interpreter { place_on_stack }
 import ./links { destination_of, frame_offset_of, host_link, max_short_results, plan_of, resume_of }
 import ./plans { Plans }
 import ./short_plans { discard }
@@ -23,9 +23,9 @@ pub fn held_registers(
   mark_frame(paused, stack, code, heap, edit is_held)
 
   // A caller holds what it will when it resumes, apart from the results that it's waiting for.
-  while stack[base - 1] != host_link {
+  while stack[link_place(base)] != host_link {
     // allow(may-not-terminate): each caller's frame is lower on the stack.
-    link = stack[base - 1]
+    link = stack[link_place(base)]
     if frame_offset_of(link) == 0 {
       saved = plans.all[plan_of(link)]
       :long(plan) = saved.form else panic("a long link is to a long plan")
@@ -49,7 +49,7 @@ pub fn held_registers(
 // Marks a frame's link, its variables, its waiting values, and the arguments that are below it.
 fn mark_frame(frame: Position, stack: [Cell], code: Code, heap: ListHeap, edit is_held: [Bool]) {
   (base, held) = (frame.base, code.held[frame.address])
-  is_held[base - 1..base + held.variable_count].fill(true)
+  is_held[link_place(base)..base + held.variable_count].fill(true)
 
   var next = held.last_waiting
   while next is some(id) {

@@ -3,6 +3,7 @@ import ./call_terms { has_entered, has_items, is_same_below, items_of }
 import ./cells { Cell, false_cell, true_cell, zero_cell }
 import ./code { Key }
 import ./formulas { Divisor, Near }
+import ./frames { link_place, named_rest_start, rest_start }
 import ./heap { ListHeap }
 import ./links { frame_offset_of, long_link, max_short_results, plan_of, resume_of }
 import ./plans { Plans }
@@ -103,7 +104,7 @@ inline fn run_from(
           if cell.is_list() {
             frame[to] = try heap.items(cell).get(position)
           } else if cell.is_rest() and 0 <= position < cell.rest_size() {
-            stack[base + to] = stack[base - cell.rest_distance() + position]
+            stack[base + to] = stack[rest_start(cell, base) + position]
             cursor.at += 1
             break
           } else {
@@ -152,7 +153,7 @@ inline fn run_from(
           plan = try settled_plan(steps[cursor.at], steps[cursor.at + 1])
           if base + plan.stack_needed > room { return none }
 
-          plan.replay(none, plans.constants, edit stack[base - 1..base - 1 + view_size])
+          plan.replay(none, plans.constants, edit stack[link_place(base)..][..view_size])
           cursor = Cursor { at: plan.entry, base: base + plan.parameters.to }
           break
         }
@@ -191,7 +192,7 @@ inline fn run_from(
           break
         }
         :give_many(first) => {
-          cursor = try if frame_offset_of(stack[base - 1]) == 0 {
+          cursor = try if frame_offset_of(stack[link_place(base)]) == 0 {
             leave_long(base + first, base, plans, edit stack)
           } else {
             leave(fetch([0, 1, 2], stack[base + first..]), base, plans, edit stack)
@@ -315,7 +316,7 @@ inline fn spread_record(
     if record.is_record() {
       heap.first_values(record)
     } else {
-      stack[base - 1 - size..][..gather_size]
+      stack[named_rest_start(size, base)..][..gather_size]
     }
   )
   count = try read_list(list, base, heap, stack, edit items)
@@ -345,7 +346,7 @@ inline fn read_list(
     items.copy_from(start[1..])
   } else if list.is_rest() {
     count = list.rest_size()
-    items.copy_from(stack[base - list.rest_distance()..][..gather_size])
+    items.copy_from(stack[rest_start(list, base)..][..gather_size])
   } else {
     return none
   }
@@ -363,7 +364,7 @@ inline fn enter(plans: Plans, id: PlanId, base: Int, edit stack: [Cell]) -> Curs
   :short(plan, items) = plans.all[id].form else return enter_long(plans, id, base, edit stack)
   if base + plan.stack_needed > stack.size - view_size { return none }
 
-  plan.replay(items, plans.constants, edit stack[base - 1..base - 1 + view_size])
+  plan.replay(items, plans.constants, edit stack[link_place(base)..][..view_size])
   Cursor { at: plan.entry, base: base + plan.parameters.to }
 }
 
@@ -373,7 +374,7 @@ inline fn leave<count>(
   plans: Plans,
   edit stack: [Cell],
 ) -> Cursor? {
-  link = stack[base - 1]
+  link = stack[link_place(base)]
   if frame_offset_of(link) == 0 {
     // A long plan needs the results side by side, and nothing's in use above the frame.
     for at in 0..count { stack[base + 256 + at] = results[at] }
@@ -393,13 +394,13 @@ fn enter_long(plans: Plans, id: u32, base: Int, edit stack: [Cell]) -> Cursor? {
 
   plan.entrance.shuffle.replay(edit stack, base, base)
   callee = base + plan.entrance.frame_offset
-  stack[callee - 1] = long_link(id)
+  stack[link_place(callee)] = long_link(id)
   Cursor { at: plan.entry_step, base: callee }
 }
 
 // The host's link has no plan.
 fn leave_long(first_result: Int, base: Int, plans: Plans, edit stack: [Cell]) -> Cursor? {
-  :long(plan) = (try plans.all.get(plan_of(stack[base - 1]))).form else return none
+  :long(plan) = (try plans.all.get(plan_of(stack[link_place(base)]))).form else return none
   if plan.resume_step == no_step { return none }
 
   caller = base - plan.entrance.frame_offset
