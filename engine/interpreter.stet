@@ -3,20 +3,17 @@
 import ./call_terms {
   are_shapes_of, has_entered, has_parameters, has_rests_below, is_call_with, is_ready,
   is_same_below, items_of, key_has_the_names, names_given, plain_call_is_ready,
-  replay_passes_the_arguments, shape_from, short_spreads_are_ready, spreads_only_lists,
-  spreads_only_records, spreads_whole_records, suits, values_around, values_from, values_in_turn,
-  values_of,
+  replay_passes_the_arguments, short_spreads_are_ready, spreads_only_lists, spreads_only_records,
+  spreads_whole_records, suits, values_around, values_from, values_in_turn, values_of,
 }
 import ./cells { Cell, false_cell, has_one_meaning, true_cell }
 import ./code { Address, Code, Key, Operand, Position, Site, only_spread }
 import ./faults { Problem }
 import ./frames { link_place, place_on_stack, values_on_stack }
 import ./heap { ListHeap, large_int_size, record_size }
-import ./links {
-  destination_of, frame_offset_of, host_link, long_link, max_short_results, plan_of, resume_of,
-}
+import ./links { host_link, is_short_link, long_link }
 import ./plans { Form, Plans, is_short }
-import ./returns { return_by_link, return_by_plan }
+import ./returns { caller_of, long_plan_of, return_by_link, return_by_plan }
 import ./shapes { ShapeId, Shapes }
 import ./short_plans { StepId }
 import ./shuffle { Register }
@@ -435,17 +432,15 @@ inline fn leave(
   edit stack: [Cell],
 ) -> Position {
   link = stack[link_place(base)]
-  if frame_offset_of(link) == 0 {
-    :long(plan) = plans.all[plan_of(link)].form else panic("a long link is to a long plan")
-    caller = base - plan.entrance.frame_offset
-    return_by_plan(plan, first_result, caller, edit stack)
-    return Position { address: plan.resume, base: caller }
+  caller = caller_of(link, base, steps, plans)
+  if is_short_link(link) {
+    results = [stack[first_result], stack[first_result + 1], stack[first_result + 2]]
+    return_by_link(link, results, edit stack[caller.base..])
+  } else {
+    return_by_plan(long_plan_of(link, plans), first_result, caller.base, edit stack)
   }
 
-  caller = base - frame_offset_of(link)
-  results = [stack[first_result], stack[first_result + 1], stack[first_result + 2]]
-  return_by_link(link, results, edit stack[caller..])
-  Position { address: steps.origins[resume_of(link)], base: caller }
+  caller
 }
 
 // How many arguments the positional operands make, or none if a spread isn't of a list.

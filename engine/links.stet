@@ -47,6 +47,8 @@ pub fn short_link(
 // It's 0 unless the link is short.
 pub inline fn frame_offset_of(link: Cell) -> Near { u8.wrap(link.bits >> 1) }
 
+pub inline fn is_short_link(link: Cell) -> Bool { frame_offset_of(link) != 0 }
+
 pub inline fn destination_of(link: Cell, position: Size) -> Near {
   require position < max_short_results
 

@@ -1,9 +1,28 @@
-// Moves a function's results to its caller. The steps and the interpreter both do it this way.
+// Finds a function's caller, and moves its results there. The steps and the interpreter both move
+// them this way.
 import ./cells { Cell }
-import ./code { Function, Site }
-import ./links { destination_of, max_short_results }
-import ./plans { LongPlan, fits_results, link_fits_results, picked }
+import ./code { Function, Position, Site }
+import ./links {
+  destination_of, frame_offset_of, is_short_link, max_short_results, plan_of, resume_of,
+}
+import ./plans { LongPlan, Plans, fits_results, link_fits_results, picked }
 import ./shuffle { Shuffle, is_moved_once, moves_apart }
+import ./steps { Steps }
+
+// Where the caller of the frame at `base` will resume. The frame's link can't be the host's.
+pub inline fn caller_of(link: Cell, base: Size, steps: Steps, plans: Plans) -> Position {
+  if is_short_link(link) {
+    return Position { address: steps.origins[resume_of(link)], base: base - frame_offset_of(link) }
+  }
+
+  plan = long_plan_of(link, plans)
+  Position { address: plan.resume, base: base - plan.entrance.frame_offset }
+}
+
+pub inline fn long_plan_of(link: Cell, plans: Plans) -> read LongPlan {
+  :long(plan) = plans.all[plan_of(link)].form else panic("a long link is to a long plan")
+  plan
+}
 
 // `frame` is the caller's. There may be fewer results than a link has room for, if that's all of
 // them.

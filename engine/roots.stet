@@ -4,8 +4,9 @@ import ./cells { Cell }
 import ./code { Code, Position }
 import ./frames { link_place, place_on_stack }
 import ./heap { ListHeap }
-import ./links { destination_of, frame_offset_of, host_link, max_short_results, plan_of, resume_of }
+import ./links { destination_of, host_link, is_short_link, max_short_results, plan_of }
 import ./plans { Plans }
+import ./returns { caller_of }
 import ./short_plans { discard }
 import ./steps { Steps }
 
@@ -26,24 +27,26 @@ pub fn held_registers(
   while stack[link_place(base)] != host_link {
     // allow(may-not-terminate): each caller's frame is lower on the stack.
     link = stack[link_place(base)]
-    if frame_offset_of(link) == 0 {
-      saved = plans.all[plan_of(link)]
-      :long(plan) = saved.form else panic("a long link is to a long plan")
-      base -= plan.entrance.frame_offset
-      mark_frame(Position { address: plan.resume, base }, stack, code, heap, edit is_held)
-      for each in code.sites[saved.key.site].destinations { is_held[base + each.to] = false }
-    } else {
-      base -= frame_offset_of(link)
-      address = steps.origins[resume_of(link)]
-      mark_frame(Position { address, base }, stack, code, heap, edit is_held)
-      for position in 0..max_short_results {
-        to = destination_of(link, position)
-        if to != discard { is_held[base + to] = false }
-      }
-    }
+    caller = caller_of(link, base, steps, plans)
+    base = caller.base
+    mark_frame(caller, stack, code, heap, edit is_held)
+    unmark_results(link, code, plans, edit is_held[base..])
   }
 
   is_held
+}
+
+// Unmarks the registers that a link sends results to. `is_held` starts at the caller's base.
+inline fn unmark_results(link: Cell, code: Code, plans: Plans, edit is_held: [Bool]) {
+  if is_short_link(link) {
+    for position in 0..max_short_results {
+      to = destination_of(link, position)
+      if to != discard { is_held[to] = false }
+    }
+  } else {
+    site = code.sites[plans.all[plan_of(link)].key.site]
+    for each in site.destinations { is_held[each.to] = false }
+  }
 }
 
 // Marks a frame's link, its variables, its waiting values, and the arguments that are below it.

@@ -5,7 +5,7 @@ import ./code { Key }
 import ./formulas { Divisor, Near }
 import ./frames { link_place, named_rest_start, rest_start }
 import ./heap { ListHeap }
-import ./links { frame_offset_of, long_link, max_short_results, plan_of, resume_of }
+import ./links { frame_offset_of, is_short_link, long_link, plan_of, resume_of }
 import ./plans { Plans }
 import ./returns { return_by_link, return_by_plan }
 import ./short_plans { fetch, gather_size }
@@ -192,7 +192,7 @@ inline fn run_from(
           break
         }
         :give_many(first) => {
-          cursor = try if frame_offset_of(stack[link_place(base)]) == 0 {
+          cursor = try if not is_short_link(stack[link_place(base)]) {
             leave_long(base + first, base, plans, edit stack)
           } else {
             leave(fetch([0, 1, 2], stack[base + first..]), base, plans, edit stack)
@@ -375,7 +375,7 @@ inline fn leave<count>(
   edit stack: [Cell],
 ) -> Cursor? {
   link = stack[link_place(base)]
-  if frame_offset_of(link) == 0 {
+  if not is_short_link(link) {
     // A long plan needs the results side by side, and nothing's in use above the frame.
     for at in 0..count { stack[base + 256 + at] = results[at] }
     return leave_long(base + 256, base, plans, edit stack)
