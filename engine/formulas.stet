@@ -1,10 +1,8 @@
 // Arithmetic that one step can do in place of several instructions.
 import ./cells { Cell }
+import ./views { Near }
 
 part formula_terms
-
-// One of the first 256 registers of a frame.
-pub type Near = u8
 
 // Sets `to` to a sum of up to three terms or a product, plus `number`, and then may divide that.
 //

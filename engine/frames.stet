@@ -10,6 +10,7 @@
 //     the other variables        those that are in scope, outermost first
 //     waiting values             with the link and the window of each call that's being prepared
 //
+// views.stet has the registers above those, which steps and short plans use for their own work.
 // The claims on calls and plans give these places in their own terms, so that they check this file.
 import ./binding { Layout, Signature }
 import ./cells { Cell }

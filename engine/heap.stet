@@ -3,7 +3,7 @@
 // int is kept as a list of its two halves, and a record as a list of its shape and then its values.
 import ./cells { Cell, zero_cell }
 import ./shapes { ShapeId, Shapes }
-import ./short_plans { gather_size }
+import ./views { gather_size }
 
 // Small heaps aren't worth collecting.
 const first_collection = 1 << 9

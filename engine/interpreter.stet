@@ -18,8 +18,9 @@ import ./shapes { ShapeId, Shapes }
 import ./short_plans { StepId }
 import ./shuffle { Register }
 import ./stepper { Cursor, run_steps }
-import ./steps { Step, Steps, no_step, settled_plan, stored, view_size }
+import ./steps { Step, Steps, no_step, settled_plan, stored }
 import ./values { FunctionId, PlanId }
+import ./views { view_size }
 
 // An instruction that needs something has changed nothing yet, so it can be run again. The machine
 // carries out `ask_host` itself.

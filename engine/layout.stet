@@ -2,7 +2,8 @@
 import ./code { Code }
 import ./formulas { Divisor, DivisorId, Modulus }
 import ./pieces { Piece, pieces_of }
-import ./steps { Fork, Step, Steps, max_frame_size, max_function_size, no_step }
+import ./steps { Fork, Step, Steps, max_function_size, no_step }
+import ./views { max_frame_size }
 
 // A jump is replaced by a copy of the steps that it leads to, if one of this many leaves by itself.
 const max_copied = 3

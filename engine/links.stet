@@ -7,9 +7,9 @@
 //     bits 9 to 32   the register that each result goes to
 //     bits 33 to 63  the step to resume at
 import ./cells { Cell, zero_cell }
-import ./formulas { Near }
 import ./short_plans { StepId }
 import ./values { PlanId }
+import ./views { Near }
 
 // A short plan can only pick from the first few results.
 pub const max_short_results = 3

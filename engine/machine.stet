@@ -13,9 +13,10 @@ import ./links { host_link }
 import ./plans { Plans, named_rest_cell, plans_stay_right }
 import ./roots { held_registers }
 import ./shapes { RepeatedName, ShapeId }
-import ./steps { Steps, view_size }
+import ./steps { Steps }
 import ./syntax { Program }
 import ./values { FunctionId, Value, items_in }
+import ./views { view_size }
 
 // Small enough that an offset into the stack fits in a Register.
 pub type StackLimit = Int where 0 <= it <= 1 << 30

@@ -1,11 +1,11 @@
 // Joins a function's instructions into steps.
 import ./cells { Cell }
 import ./code { Address, Code, Instruction, Site, SiteId, only_spread }
-import ./formulas { Addend, Division, DivisorId, Formula, Modulus, Near, Term }
+import ./formulas { Addend, Division, DivisorId, Formula, Modulus, Term }
 import ./links { max_short_results }
-import ./short_plans { gather_size }
 import ./shuffle { Register }
 import ./steps { Fork, Step, loaded, step_for, stored }
+import ./views { Near, gather_size }
 
 // The instructions in `start..end`. Nothing jumps into the middle of one.
 pub data Piece { start: Address, end: Address, step: Step, formula: Formula? = none }

@@ -7,15 +7,14 @@ import ./frames { named_rest_register, named_rest_start, place_frame, rest_regis
 import ./links { destination_of, frame_offset_of, max_short_results, resume_of, short_link }
 import ./origins { Origin, origin_of }
 import ./shapes { Shapes }
-import ./short_plans {
-  Constants, Gather, ShortPlan, StepId, discard, gather_for, gather_size, once_staged,
-}
+import ./short_plans { Constants, Gather, ShortPlan, StepId, gather_for, once_staged }
 import ./shuffle {
   Fill, Move, Register, Shuffle, in_safe_order, last_fill, moves_apart, moves_in_turn, origin,
 }
 import ./steps { Steps, no_step }
 import ./syntax { Pick }
 import ./values { PlanId }
+import ./views { discard, gather_size }
 
 part plan_terms
 

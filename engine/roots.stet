@@ -7,8 +7,8 @@ import ./heap { ListHeap }
 import ./links { destination_of, host_link, is_short_link, max_short_results, plan_of }
 import ./plans { Plans }
 import ./returns { caller_of }
-import ./short_plans { discard }
 import ./steps { Steps }
+import ./views { discard }
 
 // Says whether each register is held, up to the end of the frame that has paused.
 pub fn held_registers(

@@ -2,20 +2,11 @@
 // and those that it has no use for copy a register to itself.
 import ./cells { Cell, zero_cell }
 import ./code { Operand }
-import ./formulas { Near }
 import ./origins { Origin, origin_of }
 import ./shuffle { Register }
+import ./views { Near, gather_size, staging }
 
 pub type StepId = u32
-
-pub const gather_size = 8
-
-// A plan's constants are put in the registers from here on, so that it can fetch them like any
-// other value. When a call is made, nothing above its arguments is in use.
-pub const staging = 248
-
-// Where a result goes if nobody wants it.
-pub const discard: Near = 255
 
 // Fills consecutive registers. Every source is read before any is written, so order is no concern.
 pub data Gather { to: Near, sources: [Near; gather_size] }

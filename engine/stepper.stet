@@ -2,21 +2,27 @@
 import ./call_terms { has_entered, has_items, is_same_below, items_of }
 import ./cells { Cell, false_cell, true_cell, zero_cell }
 import ./code { Key }
-import ./formulas { Divisor, Near }
+import ./formulas { Divisor }
 import ./frames { link_place, named_rest_start, rest_start }
 import ./heap { ListHeap }
-import ./links { frame_offset_of, is_short_link, long_link, plan_of, resume_of }
+import ./links { frame_offset_of, is_short_link, long_link, max_short_results, plan_of, resume_of }
 import ./plans { Plans }
 import ./returns { return_by_link, return_by_plan }
-import ./short_plans { fetch, gather_size }
-import ./steps { Fork, Step, loaded, no_step, settled_plan, view_size }
+import ./short_plans { fetch }
+import ./steps { Fork, Step, loaded, no_step, settled_plan }
 import ./values { PlanId }
+import ./views { Near, gather_size, max_frame_size, near_count, view_size }
 
 // The step to run next, and where its frame starts on the stack.
 pub data Cursor { at: Int, base: Int }
 
 // Stands for the list in a call that only spreads a record.
 const no_items = Cell.of_rest(0, 0)
+
+// A long plan needs a function's results side by side, so they're put in the registers from here
+// on, which are in the view but above any frame that has steps.
+const long_results = near_count
+claim max_frame_size <= long_results and 1 + long_results + max_short_results <= view_size
 
 // Returns the first step that it can't do.
 pub simd fn run_steps(
@@ -376,13 +382,12 @@ inline fn leave<count>(
 ) -> Cursor? {
   link = stack[link_place(base)]
   if not is_short_link(link) {
-    // A long plan needs the results side by side, and nothing's in use above the frame.
-    for at in 0..count { stack[base + 256 + at] = results[at] }
-    return leave_long(base + 256, base, plans, edit stack)
+    for at in 0..count { stack[base + long_results + at] = results[at] }
+    return leave_long(base + long_results, base, plans, edit stack)
   }
 
   caller = base - frame_offset_of(link)
-  return_by_link(link, results, edit stack[caller..caller + 256])
+  return_by_link(link, results, edit stack[caller..caller + near_count])
   Cursor { at: resume_of(link), base: caller }
 }
 

@@ -3,17 +3,14 @@
 // those instructions in its place.
 import ./cells { Cell }
 import ./code { Address, SiteId }
-import ./formulas { Divisor, DivisorId, Formula, Near, Term }
+import ./formulas { Divisor, DivisorId, Formula, Term }
 import ./links { frame_offset_of, max_short_results }
-import ./short_plans { Gather, ShortPlan, StepId, gather_size }
+import ./short_plans { Gather, ShortPlan, StepId }
 import ./values { FunctionId, PlanId }
+import ./views { Near, gather_size }
 
-// A function with more registers or instructions than these is left to the interpreter.
-pub const max_frame_size = 240
+// A function with more instructions than this is left to the interpreter.
 pub const max_function_size = 10_000
-
-// A step works on this much of the stack, from the link on, so no register needs a bounds check.
-pub const view_size = 272
 
 // Where a step writes a register, that one comes first. An i32 or i16 that's added or compared is a
 // cell's bits. No case has more than 12 bytes, or an Int, which keeps a step to 16 bytes.
