@@ -33,9 +33,9 @@ pub type Instruction =
   // The name is an index into `field_names`.
   | field(Register, Register, name: u32)
   | has_field(Register, Register, name: u32)
-  // Moves a rest parameter's list or a named rest's record to the heap, if it isn't there yet. Any
-  // register below `shared_below` that has the same list gets that copy too.
-  | keep_rest(Register, shared_below: Register)
+  // Moves a rest parameter's list or a named rest's record to the heap, if the register still
+  // stands for one that's on the stack.
+  | keep_rest(Register, Keeping)
   | jump(Address)
   | jump_unless(Register, Address)
   | jump_unless_less(Register, Register, Address)
@@ -46,6 +46,10 @@ pub type Instruction =
   // The host replaces the values with its results.
   | ask_host(FunctionId, first_value: Register, count: u32)
   | give(first_result: Register)
+
+// What a `keep_rest` moves. If other parameters may have the same list, those that do get its copy
+// too.
+pub type Keeping = list | shared_list(parameter_count: u32) | record
 
 // frames.stet shows what its `frame_size` registers are for.
 pub data Function {

@@ -6,10 +6,11 @@
 import ./binding { Signature, Slot }
 import ./cells { Cell }
 import ./code {
-  Address, Code, Default, Destination, Function, Held, Instruction, Operand, Site, SiteId, Waiting,
-  WaitingId,
+  Address, Code, Default, Destination, Function, Held, Instruction, Keeping, Operand, Site, SiteId,
+  Waiting, WaitingId,
 }
 import ./convert { UnknownFunction, to_cell }
+import ./frames { named_rest_register, rest_register }
 import ./packing { max_level }
 import ./shapes { RepeatedName }
 import ./shuffle { Register }
@@ -76,11 +77,8 @@ type Compiler { code: Code = Code {}, frame: Frame = Frame {} }
 type Frame {
   // In the order that they were first assigned, so the innermost block's are last.
   variables: Map<Text, Register> = Map(),
-  // The rest parameter and the named rest, whose values start on the stack, and each parameter
-  // whose default leads to the rest parameter.
-  rests: Set<Register> = Set(),
-  // The end of the parameters if there's such a default, and otherwise 0.
-  shared_below: Register = 0,
+  // The parameters whose values may still be on the stack, and how each is moved to the heap.
+  rests: Map<Register, Keeping> = Map(),
   // The temporaries that have their values, in the order that they got them.
   waiting: List<WaitingId> = [],
   next_register: Register = 0,
@@ -91,7 +89,10 @@ type Frame {
 fn Compiler.function(edit self, definition: Definition) fails Flaw {
   check_distinct(definition.results)
   @frame = Frame { result_count: definition.results.size }
-  (signature, defaults) = @parameters(definition)
+  defaults = @defaults(definition.parameters)
+  signature = signature_of(definition.parameters)
+  @declare_parameters(definition.parameters)
+  @frame.rests = rests_of(signature, defaults)
 
   entry = @here()
   match definition.body {
@@ -126,68 +127,83 @@ fn Compiler.host_body(edit self, parameters: [Parameter]) fails Flaw {
   _ = @emit(:give(first))
 }
 
-fn Compiler.parameters(edit self, definition: Definition) -> (Signature, List<Default?>)
-    fails Flaw {
-  var slots = List<Slot>(), defaults = List<Default?>()
-  var rest_name: Text? = none, positional_limit = definition.parameters.size
-  var named_rest_name: Text? = none
-  for at, parameter in definition.parameters {
+// Returns each slot's default. It reads the parameters in declared order, so it also checks each
+// one's position, for the first flaw to be the one that's reported.
+fn Compiler.defaults(edit self, parameters: [Parameter]) -> List<Default?> fails Flaw {
+  var defaults = List<Default?>(), earlier = Map<Str, Default>()
+  for at, parameter in parameters {
+    check_position(parameters, at)
+    own: Default = if parameter is :rest(_) { :rest } else { :slot(defaults.size) }
     match parameter {
-      :required(name) => {
-        slots.push(Slot { name })
-        defaults.push(none)
-      }
-      :optional(name, default) => {
-        slots.push(Slot { name, has_default: true })
-        defaults.push(Default.constant(@cell(default)))
-      }
-      :optional_from(name, earlier) => {
-        default: Default = if rest_name is some(rest) and rest == earlier {
-          :rest
-        } else {
-          :slot(@frame.variables.get(earlier) else fail Flaw.not_earlier(name, earlier))
-        }
-
-        if default is :rest or (default is :slot(slot) and @frame.rests.has(u32(slot))) {
-          @frame.rests.add(u32(slots.size))
-          @frame.shared_below = u32(definition.parameters.size)
-        }
-
-        slots.push(Slot { name, has_default: true })
-        defaults.push(default)
-      }
-      :rest(name) => {
-        if rest_name is not none { fail Flaw.second_rest(name) }
-        rest_name = name
-        positional_limit = slots.size
-      }
-      :named_rest(name) => {
-        if at + 1 < definition.parameters.size { fail Flaw.not_last(name) }
-        named_rest_name = name
-        positional_limit = min(positional_limit, slots.size)
-      }
+      :required(_) => defaults.push(none)
+      :optional(_, value) => defaults.push(Default.constant(@cell(value)))
+      :optional_from(name, other) =>
+        defaults.push(earlier.get(other) else fail Flaw.not_earlier(name, other))
+      :rest(_) | :named_rest(_) => {}
     }
 
-    // A slot's register is its index, so the other two get theirs afterward.
-    if parameter is not :rest(_) | :named_rest(_) {
-      @frame.variables[parameter.label()] = @reserve(1)
-    }
+    earlier[parameter.label()] = own
   }
 
-  var names = slots.map(slot => slot.name)
-  for each in [rest_name, named_rest_name] {
-    name = each else continue
-    register = @reserve(1)
-    @frame.variables[name] = register
-    @frame.rests.add(register)
-    names.push(name)
-  }
-
-  check_distinct(names)
-  slots.shrink_to_fit()
   defaults.shrink_to_fit()
-  (has_rest, has_named_rest) = (rest_name is not none, named_rest_name is not none)
-  (Signature { slots, positional_limit, has_rest, has_named_rest }, defaults)
+  defaults
+}
+
+fn check_position(parameters: [Parameter], at: Size) fails Flaw {
+  if parameters[at] is :rest(name) and parameters[..at].any(each => each is :rest(_)) {
+    fail Flaw.second_rest(name)
+  }
+
+  if parameters[at] is :named_rest(name) and at + 1 < parameters.size { fail Flaw.not_last(name) }
+}
+
+fn signature_of(parameters: [Parameter]) -> Signature {
+  var slots = List<Slot>()
+  slots.reserve(parameters.count(each => each.is_slot()))
+  for each in parameters {
+    if each.is_slot() {
+      slots.push(Slot { name: each.label(), has_default: each is not :required(_) })
+    }
+  }
+
+  Signature {
+    slots,
+    positional_limit: parameters.find_where(each => not each.is_slot()) else parameters.size,
+    has_rest: parameters.any(each => each is :rest(_)),
+    has_named_rest: parameters.any(each => each is :named_rest(_)),
+  }
+}
+
+// Makes them the frame's first variables, with the slots before the others, as frames.stet shows.
+fn Compiler.declare_parameters(edit self, parameters: [Parameter]) fails Flaw {
+  for is_slot in [true, false] {
+    for parameter in parameters {
+      if parameter.is_slot() != is_slot { continue }
+      name = parameter.label()
+      if @frame.variables.has(name) { fail Flaw.repeated_name(name) }
+      @frame.variables[name] = @reserve(1)
+    }
+  }
+}
+
+// A slot whose default leads to the rest parameter may start with its list, and then they share one
+// copy of it. That costs a pass over the parameters, so a function with no such slot skips it.
+fn rests_of(signature: Signature, defaults: [Default?]) -> Map<Register, Keeping> {
+  var rests = Map<Register, Keeping>()
+  shared = Keeping.shared_list(u32(signature.parameter_count()))
+  for slot, default in defaults {
+    if default is some(:rest) or (default is some(:slot(earlier)) and rests.has(u32(earlier))) {
+      rests[u32(slot)] = shared
+    }
+  }
+
+  if signature.has_rest {
+    keeping: Keeping = if rests.is_empty() { :list } else { shared }
+    rests[u32(rest_register(signature))] = keeping
+  }
+
+  if signature.has_named_rest { rests[u32(named_rest_register(signature))] = :record }
+  rests
 }
 
 fn check_distinct(names: [Text]) fails Flaw {
@@ -556,7 +572,7 @@ fn binary(operator: Operator, to: Register, operands: (Register, Register)) -> I
 // Returns a variable's register, with a value in it that can outlive the frame.
 fn Compiler.variable(edit self, name: Str) -> Register fails Flaw {
   register = @frame.variables.get(name) else fail Flaw.unknown_variable(name)
-  if @frame.rests.has(register) { _ = @emit(:keep_rest(register, @frame.shared_below)) }
+  if @frame.rests.get(register) is some(keeping) { _ = @emit(:keep_rest(register, keeping)) }
   register
 }
 

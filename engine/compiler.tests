@@ -75,3 +75,15 @@ test "a comparison is fused with its jump, and a small constant with its sum" {
   ])
   expect code.instructions == [:jump_unless_less(0, 0, 2), :add_small(0, 0, -1), :give(0)]
 }
+
+test "only a function whose defaults lead to its rest parameter shares that list when it's kept" {
+  keeping = [Statement.assign("y", :variable("more")), :give([x()])].list()
+  expect compiled(keeping, [:required("a"), :rest("more"), :optional_from("x", "a")]).instructions
+    == [:keep_rest(2, :list), :move(3, 2), :give(1)]
+  expect compiled(keeping, [
+    :rest("more"),
+    :optional_from("a", "more"),
+    :optional_from("x", "a"),
+  ]).instructions
+    == [:keep_rest(2, :shared_list(3)), :move(3, 2), :keep_rest(1, :shared_list(3)), :give(1)]
+}

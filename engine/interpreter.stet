@@ -7,7 +7,7 @@ import ./call_terms {
   spreads_whole_records, suits, values_around, values_from, values_in_turn, values_of,
 }
 import ./cells { Cell, false_cell, has_one_meaning, true_cell }
-import ./code { Address, Code, Key, Operand, Position, Site, only_spread }
+import ./code { Address, Code, Keeping, Key, Operand, Position, Site, only_spread }
 import ./faults { Problem }
 import ./frames { link_place, place_on_stack, values_on_stack }
 import ./heap { ListHeap, large_int_size, record_size }
@@ -172,17 +172,8 @@ inline fn run_from(
         stack[base + to] =
           heap.try_add(stack[base + first_item..][..size]) else return :needs_heap(size)
       }
-      :keep_rest(rest, shared_below) => if stack[base + rest].is_rest() {
-        cell = stack[base + rest]
-        cells = values_on_stack(cell, heap, stack, base)
-        list = heap.try_add(cells) else return :needs_heap(cells.size)
-        stack[base + rest] = list
-        if shared_below > 0 { replace_all(edit stack[base..][..shared_below], cell, list) }
-      } else if stack[base + rest].is_named_rest() {
-        cell = stack[base + rest]
-        cells = values_on_stack(cell, heap, stack, base)
-        stack[base + rest] = heap.try_add_record(cell.named_rest_shape(), cells)
-          else return :needs_heap(record_size(cells.size))
+      :keep_rest(rest, keeping) => {
+        if keep_rest(rest, keeping, base, edit heap, edit stack) is some(pause) { return pause }
       }
       :size(to, from) => {
         cell = stack[base + from]
@@ -567,6 +558,31 @@ inline fn spread(site: Site, heap: ListHeap, edit stack: [Cell], base: Size) {
       short_spreads_are_ready(site, heap, old stack, stack, base)
     }
   }
+}
+
+// Does that instruction, or says what room it needs first.
+inline fn keep_rest(
+  rest: Register,
+  keeping: Keeping,
+  base: Size,
+  edit heap: ListHeap,
+  edit stack: [Cell],
+) -> Pause? {
+  on_stack = stack[base + rest]
+  if keeping is :record {
+    if not on_stack.is_named_rest() { return none }
+    values = values_on_stack(on_stack, heap, stack, base)
+    stack[base + rest] = heap.try_add_record(on_stack.named_rest_shape(), values)
+      else return :needs_heap(record_size(values.size))
+    return none
+  }
+
+  if not on_stack.is_rest() { return none }
+  cells = values_on_stack(on_stack, heap, stack, base)
+  in_heap = heap.try_add(cells) else return :needs_heap(cells.size)
+  stack[base + rest] = in_heap
+  if keeping is :shared_list(count) { replace_all(edit stack[base..][..count], on_stack, in_heap) }
+  none
 }
 
 fn replace_all(edit registers: [Cell], from: Cell, to: Cell) {

@@ -56,6 +56,9 @@ internal fn Parameter.label(self) -> Str {
   }
 }
 
+// Whether it takes just one value.
+internal fn Parameter.is_slot(self) -> Bool { self is not :rest(_) | :named_rest(_) }
+
 // A script that nests too deeply isn't kept. It's reported when the program is compiled.
 pub type Body = script(Packed) | too_deep | host
 
