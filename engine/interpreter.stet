@@ -7,7 +7,7 @@ import ./call_terms {
   spreads_whole_records, suits, values_around, values_from, values_in_turn, values_of,
 }
 import ./cells { Cell, false_cell, has_one_meaning, true_cell }
-import ./code { Address, Code, Keeping, Key, Operand, Position, Site, only_spread }
+import ./code { Address, Code, Keeping, Key, Operand, Position, Site, SiteId, only_spread }
 import ./faults { Problem }
 import ./frames { link_place, place_on_stack, values_on_stack }
 import ./heap { ListHeap, large_int_size, record_size }
@@ -108,25 +108,12 @@ inline fn run_from(
     every key: Key { not is_call_with(key, code, heap, stack, here) }
   }
 
+  // Found once here, they needn't be looked up in `code` for each instruction.
+  instructions = code.instructions[..]
   loop {
-    first = steps.starting_at[here.address]
-    if first != no_step {
-      stop = run_steps(
-        steps.all,
-        steps.divisors,
-        Cursor { at: first, base: here.base },
-        edit heap,
-        edit plans,
-        edit stack,
-      )
-      here = Position { address: steps.origins[stop.at], base: stop.base }
-      if steps.all[stop.at] is :first_call {
-        settle_call(edit steps.all[stop.at..], code, edit plans, here.address)
-      }
-    }
-
+    take_steps(edit here, code, edit steps, edit heap, edit plans, edit stack)
     base = here.base
-    match code.instructions[here.address] {
+    match instructions[here.address] {
       :load(to, constant) => stack[base + to] = code.constants[constant]
       :move(to, from) => stack[base + to] = stack[base + from]
       :add(to, left, right) => {
@@ -245,25 +232,9 @@ inline fn run_from(
 
         continue
       }
-      :call_spreading(site_id, callee) => {
-        target = function(stack[base + callee])
-        site = code.sites[site_id]
-        positional_count = spread_count(site.positional(), heap, stack, base)
-          else fail wrong_spread(site, stack, base)
-        var key = Key { site: site_id, target, positional_count }
-        if site.record_count > 0 {
-          edit shapes = spread_shapes[..site.names.size]
-          if not read_shapes(site.named(), heap, stack, base, edit shapes) {
-            fail wrong_spread(site, stack, base)
-          }
-
-          key.records = if only_spread(site.named()) is some((at, _)) {
-            shapes[at]
-          } else {
-            heap.shapes.find_sequence(shapes) else return :needs_sequence(shapes.size)
-          }
-        }
-
+      :call_spreading(site, callee) => {
+        key = spread_key(site, stack[base + callee], code, heap, stack, base, edit spread_shapes)
+          else return :needs_sequence(code.sites[site].names.size)
         pause = enter(key, code, steps, heap, edit plans, edit stack, edit here, spreads: true)
         if pause is some(reason) { return reason }
         continue
@@ -277,6 +248,29 @@ inline fn run_from(
     }
 
     here.address += 1
+  }
+}
+
+// Runs any steps that start here, and moves on to the first instruction that they leave undone.
+inline fn take_steps(
+  edit here: Position,
+  code: Code,
+  edit steps: Steps,
+  edit heap: ListHeap,
+  edit plans: Plans,
+  edit stack: [Cell],
+) {
+  claim identical(heap.shapes, old heap.shapes)
+  claim plans.is_same_as(old plans) and steps.starting_at == old steps.starting_at
+
+  first = steps.starting_at[here.address]
+  if first == no_step { return }
+
+  start = Cursor { at: first, base: here.base }
+  stop = run_steps(steps.all, steps.divisors, start, edit heap, edit plans, edit stack)
+  here = Position { address: steps.origins[stop.at], base: stop.base }
+  if steps.all[stop.at] is :first_call {
+    settle_call(edit steps.all[stop.at..], code, edit plans, here.address)
   }
 }
 
@@ -433,6 +427,33 @@ inline fn leave(
   }
 
   caller
+}
+
+// The key for a call that spreads lists or records. Returns none if it has several records, whose
+// shapes aren't a known sequence yet, and leaves those in `spread_shapes`.
+inline fn spread_key(
+  site_id: SiteId,
+  callee: Cell,
+  code: Code,
+  heap: ListHeap,
+  stack: [Cell],
+  base: Size,
+  edit spread_shapes: [ShapeId],
+) -> Key? fails Problem {
+  target = function(callee)
+  site = code.sites[site_id]
+  positional_count =
+    spread_count(site.positional(), heap, stack, base) else fail wrong_spread(site, stack, base)
+  key = Key { site: site_id, target, positional_count }
+  if site.record_count == 0 { return key }
+
+  edit shapes = spread_shapes[..site.names.size]
+  if not read_shapes(site.named(), heap, stack, base, edit shapes) {
+    fail wrong_spread(site, stack, base)
+  }
+
+  if only_spread(site.named()) is some((at, _)) { return Key { ..key, records: shapes[at] } }
+  Key { ..key, records: try heap.shapes.find_sequence(shapes) }
 }
 
 // How many arguments the positional operands make, or none if a spread isn't of a list.
