@@ -2,7 +2,7 @@
 import ./binding { collected_names, has_distinct_names }
 import ./cells { Cell, has_one_meaning, zero_cell }
 import ./code { Code, Function, Key, Operand, Position, Site, only_spread }
-import ./heap { ListHeap }
+import ./heap { CellHeap }
 import ./links { long_link }
 import ./plans {
   Form, Plans, argument, followed, is_named_rest_for, is_short, names_for, origin_among, parameter,
@@ -15,7 +15,7 @@ import ./values { PlanId }
 pub spec fn is_call_with(
   key: Key,
   code: Code,
-  heap: ListHeap,
+  heap: CellHeap,
   stack: [Cell],
   here: Position,
 ) -> Bool {
@@ -59,7 +59,7 @@ pub spec fn spreads_only_records(operands: [Operand], stack: [Cell], base: Int) 
 // Each record that's spread has a value for each of its names.
 pub spec fn spreads_whole_records(
   operands: [Operand],
-  heap: ListHeap,
+  heap: CellHeap,
   stack: [Cell],
   base: Int,
 ) -> Bool {
@@ -76,7 +76,7 @@ pub spec fn spreads_whole_records(
 pub spec fn stands_for_records(
   records: Int,
   site: Site,
-  heap: ListHeap,
+  heap: CellHeap,
   stack: [Cell],
   base: Int,
 ) -> Bool {
@@ -92,7 +92,7 @@ pub spec fn stands_for_records(
 pub spec fn are_shapes_of(
   shapes: [ShapeId],
   operands: [Operand],
-  heap: ListHeap,
+  heap: CellHeap,
   stack: [Cell],
   base: Int,
 ) -> Bool {
@@ -100,7 +100,7 @@ pub spec fn are_shapes_of(
     and every at, shape in shapes { shape == shape_from(operands[at], heap, stack, base) }
 }
 
-pub spec fn shape_from(operand: Operand, heap: ListHeap, stack: [Cell], base: Int) -> Int {
+pub spec fn shape_from(operand: Operand, heap: CellHeap, stack: [Cell], base: Int) -> Int {
   if operand is :spread(record) {
     heap.shape_of(stack.get(base + record) else zero_cell)
   } else {
@@ -112,7 +112,7 @@ pub spec fn shape_from(operand: Operand, heap: ListHeap, stack: [Cell], base: In
 pub spec fn names_given(
   site: Site,
   count: Int,
-  heap: ListHeap,
+  heap: CellHeap,
   stack: [Cell],
   base: Int,
 ) -> [Text] {
@@ -124,12 +124,12 @@ pub spec fn names_given(
 }
 
 // A call's arguments, with each list or record that it spreads replaced by what it holds.
-pub spec fn values_of(operands: [Operand], heap: ListHeap, stack: [Cell], base: Int) -> [Cell] {
+pub spec fn values_of(operands: [Operand], heap: CellHeap, stack: [Cell], base: Int) -> [Cell] {
   last = operands.last() else return []
   values_of(operands[..operands.size - 1], heap, stack, base) + values_from(last, heap, stack, base)
 }
 
-pub spec fn values_from(operand: Operand, heap: ListHeap, stack: [Cell], base: Int) -> [Cell] {
+pub spec fn values_from(operand: Operand, heap: CellHeap, stack: [Cell], base: Int) -> [Cell] {
   match operand {
     :register(from) => [stack.get(base + from) else zero_cell]
     :constant(cell) => [cell]
@@ -138,7 +138,7 @@ pub spec fn values_from(operand: Operand, heap: ListHeap, stack: [Cell], base: I
 }
 
 // A list's items, or a record's values.
-pub spec fn items_of(cell: Cell, heap: ListHeap, stack: [Cell], base: Int) -> [Cell] {
+pub spec fn items_of(cell: Cell, heap: CellHeap, stack: [Cell], base: Int) -> [Cell] {
   if cell.is_record() { return heap.fields_of(cell) }
   if cell.is_named_rest() {
     return part_of(stack, base - 1 - heap.names_of(cell).size, heap.names_of(cell).size)
@@ -361,7 +361,7 @@ pub proof fn wrapper_holds_its_arguments(
   values: [Cell],
   named: [Cell],
   names: [Text],
-  heap: ListHeap,
+  heap: CellHeap,
   stack: [Cell],
   frame: Size,
 ) {
@@ -396,7 +396,7 @@ pub proof fn key_has_the_names(
   key: Key,
   site: Site,
   count: Size,
-  heap: ListHeap,
+  heap: CellHeap,
   stack: [Cell],
   base: Int,
 ) {
@@ -412,7 +412,7 @@ pub proof fn key_has_the_names(
 }
 
 // A call that spreads nothing has nothing to do before its plan is replayed.
-pub proof fn plain_call_is_ready(site: Site, heap: ListHeap, stack: [Cell], base: Size) {
+pub proof fn plain_call_is_ready(site: Site, heap: CellHeap, stack: [Cell], base: Size) {
   spec values = values_of(site.positional(), heap, stack, base)
   spec named = values_of(site.named(), heap, stack, base)
 
@@ -430,7 +430,7 @@ pub proof fn plain_call_is_ready(site: Site, heap: ListHeap, stack: [Cell], base
 // to the window.
 pub proof fn short_spreads_are_ready(
   site: Site,
-  heap: ListHeap,
+  heap: CellHeap,
   before: [Cell],
   after: [Cell],
   base: Size,
@@ -463,7 +463,7 @@ pub proof fn short_spreads_are_ready(
 // starts at `first`.
 pub spec fn has_spread(
   operands: [Operand],
-  heap: ListHeap,
+  heap: CellHeap,
   before: [Cell],
   after: [Cell],
   base: Int,
@@ -475,7 +475,7 @@ pub spec fn has_spread(
 
 proof fn short_spread_is_ready(
   operands: [Operand],
-  heap: ListHeap,
+  heap: CellHeap,
   before: [Cell],
   after: [Cell],
   base: Size,
@@ -497,7 +497,7 @@ proof fn short_spread_is_ready(
   if only_spread(operands) is some((at, _)) { values_around(operands, at, heap, before, base) }
 }
 
-proof fn plain_values(operands: [Operand], heap: ListHeap, stack: [Cell], base: Int) {
+proof fn plain_values(operands: [Operand], heap: CellHeap, stack: [Cell], base: Int) {
   require every operand in operands { operand is not :spread(_) }
 
   spec values = values_of(operands, heap, stack, base)
@@ -514,7 +514,7 @@ proof fn plain_values(operands: [Operand], heap: ListHeap, stack: [Cell], base: 
 pub proof fn values_around(
   operands: [Operand],
   at: Size,
-  heap: ListHeap,
+  heap: CellHeap,
   stack: [Cell],
   base: Int,
 ) {
@@ -538,7 +538,7 @@ pub proof fn values_around(
 pub proof fn values_in_turn(
   first: [Operand],
   second: [Operand],
-  heap: ListHeap,
+  heap: CellHeap,
   stack: [Cell],
   base: Int,
 ) {

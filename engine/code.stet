@@ -1,7 +1,7 @@
 // A program once it's compiled. Nothing here changes while it runs.
 import ./binding { Signature }
 import ./cells { Cell }
-import ./heap { ListHeap }
+import ./heap { CellHeap }
 import ./shapes { ShapeId }
 import ./shuffle { Register }
 import ./syntax { Pick }
@@ -160,7 +160,9 @@ pub data Code {
   held: List<Held> = [],
   waiting: List<Waiting> = [],
   constants: List<Cell> = [],
-  constant_lists: ListHeap = ListHeap.new(),
+  // What the constants and defaults refer to, and the shapes of the program's records. A machine's
+  // heap starts as a copy of it.
+  constant_heap: CellHeap = CellHeap.new(),
   field_names: List<Text> = [],
   sites: List<Site> = [],
   functions: List<Function> = [],

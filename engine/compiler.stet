@@ -67,7 +67,7 @@ pub fn compile(program: Program) -> Code fails BuildError {
     compiler.function(definition) catch flaw { fail BuildError { function: definition.name, flaw } }
   }
 
-  compiler.code.constant_lists.make_permanent()
+  compiler.code.constant_heap.make_permanent()
   compiler.code
 }
 
@@ -362,7 +362,7 @@ fn Compiler.compute(edit self, expression: Expression, to: Register) fails Flaw 
 // Emits the code for the fields, and returns the instruction that makes the record.
 fn Compiler.record(edit self, fields: [(Text, Expression)], to: Register) -> Instruction
     fails Flaw {
-  shape = @code.constant_lists.shapes.add(fields.map(field => field.0)) catch repeated {
+  shape = @code.constant_heap.shapes.add(fields.map(field => field.0)) catch repeated {
     fail Flaw.repeated_name(repeated.name)
   }
 
@@ -582,7 +582,7 @@ fn Compiler.constant(edit self, value: Value) -> u32 fails Flaw {
 }
 
 fn Compiler.cell(edit self, value: Value) -> Cell fails Flaw {
-  to_cell(value, @code.function_ids, edit @code.constant_lists) catch error {
+  to_cell(value, @code.function_ids, edit @code.constant_heap) catch error {
     match error {
       UnknownFunction(unknown) => fail Flaw.unknown_function(unknown.name)
       RepeatedName(repeated) => fail Flaw.repeated_name(repeated.name)

@@ -3,13 +3,13 @@
 import ./cells { Cell, nil_cell, true_cell }
 import ./code { Code }
 import ./faults { Problem }
-import ./heap { ListHeap }
+import ./heap { CellHeap }
 import ./shapes { RepeatedName, ShapeId }
 import ./values { FunctionId, Value, items_as_part, items_in, items_within }
 
 pub data UnknownFunction { name: Text }
 
-pub fn to_cell(value: Value, function_ids: Map<Text, FunctionId>, edit heap: ListHeap) -> Cell
+pub fn to_cell(value: Value, function_ids: Map<Text, FunctionId>, edit heap: CellHeap) -> Cell
     fails UnknownFunction | RepeatedName {
   claim terminates
   claim heap.shapes.extends(old heap.shapes)
@@ -42,7 +42,7 @@ pub fn to_cell(value: Value, function_ids: Map<Text, FunctionId>, edit heap: Lis
 }
 
 // Inside `to_cell`'s loop, this would slow it for lists too.
-fn shape_for(fields: [(Text, Value)], edit heap: ListHeap) -> ShapeId fails RepeatedName {
+fn shape_for(fields: [(Text, Value)], edit heap: CellHeap) -> ShapeId fails RepeatedName {
   heap.shapes.add(fields.map(field => field.0))
 }
 
@@ -63,7 +63,7 @@ inline fn Allowance.spend_on_name(edit self, name: Str) fails Problem {
   @spend(name.size / name_bytes_per_item)
 }
 
-pub fn to_value(cell: Cell, code: Code, heap: ListHeap, edit allowance: Allowance) -> Value
+pub fn to_value(cell: Cell, code: Code, heap: CellHeap, edit allowance: Allowance) -> Value
     fails Problem {
   claim if succeeds { allowance.used == old allowance.used + items_in([result]) }
   claim allowance.max_items == old allowance.max_items
@@ -107,7 +107,7 @@ type Copying { source: Cell, cells: [Cell], values: List<Value> }
 
 spec fn Copying.counted(self) -> Int { @cells.size + @values.sum(value => items_as_part(value)) }
 
-fn Copying.new(source: Cell, heap: ListHeap, edit allowance: Allowance) -> Copying fails Problem {
+fn Copying.new(source: Cell, heap: CellHeap, edit allowance: Allowance) -> Copying fails Problem {
   cells = if source.is_list() { heap.items(source) } else { heap.fields(source) }
   var copying = Copying { source, cells, values: [] }
   allowance.spend(copying.cells.size)
@@ -118,7 +118,7 @@ fn Copying.new(source: Cell, heap: ListHeap, edit allowance: Allowance) -> Copyi
 inline fn finished(
   source: Cell,
   take values: List<Value>,
-  heap: ListHeap,
+  heap: CellHeap,
   edit allowance: Allowance,
 ) -> Value fails Problem {
   claim if succeeds {
@@ -145,7 +145,7 @@ inline fn finished(
   :record(fields)
 }
 
-fn to_plain_value(cell: Cell, code: Code, heap: ListHeap) -> Value {
+fn to_plain_value(cell: Cell, code: Code, heap: CellHeap) -> Value {
   match cell.kind() {
     :nil => :nil
     :bool => :bool(cell == true_cell)

@@ -15,7 +15,7 @@
 import ./binding { Layout, Signature }
 import ./cells { Cell }
 import ./code { Function }
-import ./heap { ListHeap }
+import ./heap { CellHeap }
 import ./shuffle { Register }
 
 pub inline fn link_place(base: Int) -> Int { base - 1 }
@@ -30,13 +30,13 @@ pub inline fn named_rest_register(signature: Signature) -> Int {
 }
 
 // Where a rest parameter's items or a named rest's values start, and how many there are.
-pub inline fn place_on_stack(rest: Cell, heap: ListHeap, base: Size) -> (Size, Size) {
+pub inline fn place_on_stack(rest: Cell, heap: CellHeap, base: Size) -> (Size, Size) {
   if rest.is_rest() { return (rest_start(rest, base), rest.rest_size()) }
   size = heap.shapes.all[rest.named_rest_shape()].size
   (named_rest_start(size, base), size)
 }
 
-pub inline fn values_on_stack(rest: Cell, heap: ListHeap, stack: [Cell], base: Size) -> [Cell] {
+pub inline fn values_on_stack(rest: Cell, heap: CellHeap, stack: [Cell], base: Size) -> [Cell] {
   from stack
 
   (first, size) = place_on_stack(rest, heap, base)

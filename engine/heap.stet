@@ -1,6 +1,8 @@
-// Holds lists, which never change once they're made. Each is a header followed by its items. The
-// header is the size, or during a collection the list's new cell once it has been moved. A large
-// int is kept as a list of its two halves, and a record as a list of its shape and then its values.
+// Holds what doesn't fit in a cell: lists, records and large ints, and the shapes of the records.
+// None of them changes once it's made. A list is a header followed by its items. The header is the
+// size, or during a collection the list's new cell once it has been moved. A large int is kept as a
+// list of its two halves, and a record as a list of its shape and then its values, so what's said
+// here of lists goes for those too.
 import ./cells { Cell, zero_cell }
 import ./shapes { ShapeId, Shapes }
 import ./views { gather_size }
@@ -11,7 +13,7 @@ const first_collection = 1 << 9
 // `cells[..size]` is in use, and the rest is room for new lists, apart from `gather_size` cells
 // that let a short list be copied in one piece. None of those points at freed memory. The first
 // `permanent_size` cells never move, so code and plans can refer to them.
-pub type ListHeap {
+pub type CellHeap {
   cells: List<Cell> = [],
   pub readonly size: Size = 0,
   permanent_size: Size = 0,
@@ -19,23 +21,23 @@ pub type ListHeap {
   pub shapes: Shapes = Shapes.new(),
 }
 
-pub fn ListHeap.new() -> ListHeap { ListHeap {} }
+pub fn CellHeap.new() -> CellHeap { CellHeap {} }
 
-pub inline fn ListHeap.items(self, list: Cell) -> [Cell] {
+pub inline fn CellHeap.items(self, list: Cell) -> [Cell] {
   claim result == @items_of(list)
 
   @cells[list.place() + 1..][..@cells[list.place()].small_int()]
 }
 
 // Like `items`, for claims, which need an answer for any cell.
-pub spec fn ListHeap.items_of(self, list: Cell) -> [Cell] {
+pub spec fn CellHeap.items_of(self, list: Cell) -> [Cell] {
   header = @cells.get(list.place()) else return []
   (first, size) = (list.place() + 1, header.small_int())
   if 0 <= size <= @cells.size - first { @cells[first..first + size] } else { [] }
 }
 
 // The record may be a named rest's.
-pub inline fn ListHeap.shape(self, record: Cell) -> ShapeId {
+pub inline fn CellHeap.shape(self, record: Cell) -> ShapeId {
   claim result == @shape_of(record)
 
   if record.is_named_rest() { return record.named_rest_shape() }
@@ -43,41 +45,41 @@ pub inline fn ListHeap.shape(self, record: Cell) -> ShapeId {
 }
 
 // A record's values, in the order of its names.
-pub inline fn ListHeap.fields(self, record: Cell) -> [Cell] {
+pub inline fn CellHeap.fields(self, record: Cell) -> [Cell] {
   claim result == @fields_of(record) and result.size == @names_of(record).size
 
   @cells[record.place() + 2..][..@shapes.all[@shape(record)].size]
 }
 
-pub spec fn ListHeap.shape_of(self, record: Cell) -> Int {
+pub spec fn CellHeap.shape_of(self, record: Cell) -> Int {
   if record.is_named_rest() { return record.named_rest_shape() }
   (@cells.get(record.place() + 1) else zero_cell).small_int()
 }
 
-pub spec fn ListHeap.names_of(self, record: Cell) -> [Text] {
+pub spec fn CellHeap.names_of(self, record: Cell) -> [Text] {
   @shapes.all.get(@shape_of(record)) else []
 }
 
-pub spec fn ListHeap.fields_of(self, record: Cell) -> [Cell] {
+pub spec fn CellHeap.fields_of(self, record: Cell) -> [Cell] {
   (first, size) = (record.place() + 2, @names_of(record).size)
   if size <= @cells.size - first { @cells[first..first + size] } else { [] }
 }
 
-pub fn ListHeap.large_int(self, cell: Cell) -> Int {
+pub fn CellHeap.large_int(self, cell: Cell) -> Int {
   claim if cell.is_large_int() { @int_of(cell) == result }
 
   halves = @items(cell)
   (halves[0].small_int() << 32) + halves[1].small_int()
 }
 
-pub spec fn ListHeap.int_of(self, cell: Cell) -> Int? {
+pub spec fn CellHeap.int_of(self, cell: Cell) -> Int? {
   if cell.is_small_int() { return cell.small_int() }
   [high, low, ..] = @items_of(cell) else return none
   if cell.is_large_int() { (high.small_int() << 32) + low.small_int() } else { none }
 }
 
 // Returns none if there's no room. It never allocates, and nor does `try_add_int`.
-pub inline fn ListHeap.try_add(edit self, items: [Cell]) -> Cell? {
+pub inline fn CellHeap.try_add(edit self, items: [Cell]) -> Cell? {
   claim if result is some(list) { list.is_list() and @items_of(list) == items }
 
   place = @size
@@ -89,7 +91,7 @@ pub inline fn ListHeap.try_add(edit self, items: [Cell]) -> Cell? {
   Cell.of_list(place)
 }
 
-pub fn ListHeap.try_add_record(edit self, shape: ShapeId, values: [Cell]) -> Cell? {
+pub fn CellHeap.try_add_record(edit self, shape: ShapeId, values: [Cell]) -> Cell? {
   claim if result is some(record) {
     record.is_record()
       and @shape_of(record) == shape
@@ -110,7 +112,7 @@ pub fn ListHeap.try_add_record(edit self, shape: ShapeId, values: [Cell]) -> Cel
 pub inline fn record_size(field_count: Size) -> Size { 1 + field_count }
 
 // The list has the first `size` of the cells.
-pub inline fn ListHeap.try_add_short(edit self, size: u8, cells: [Cell; gather_size]) -> Cell? {
+pub inline fn CellHeap.try_add_short(edit self, size: u8, cells: [Cell; gather_size]) -> Cell? {
   claim if result is some(list) and size <= gather_size {
     list.is_list() and @items_of(list) == cells[..size]
   }
@@ -126,22 +128,22 @@ pub inline fn ListHeap.try_add_short(edit self, size: u8, cells: [Cell; gather_s
 }
 
 // Returns a list's header and the cells after it, whether or not they're all its own.
-pub inline fn ListHeap.start_of(self, list: Cell) -> [Cell] {
+pub inline fn CellHeap.start_of(self, list: Cell) -> [Cell] {
   @cells[list.place()..][..1 + gather_size]
 }
 
 // Returns the cells from a record's first value on, whether or not they're all its own.
-pub inline fn ListHeap.first_values(self, record: Cell) -> [Cell] {
+pub inline fn CellHeap.first_values(self, record: Cell) -> [Cell] {
   @cells[record.place() + 2..][..gather_size]
 }
 
-pub inline fn ListHeap.try_add_int(edit self, number: Int) -> Cell? {
+pub inline fn CellHeap.try_add_int(edit self, number: Int) -> Cell? {
   claim if result is some(cell) { @int_of(cell) == number }
 
   Cell.of_int(number) else @try_add_large_int(number)
 }
 
-fn ListHeap.try_add_large_int(edit self, number: Int) -> Cell? {
+fn CellHeap.try_add_large_int(edit self, number: Int) -> Cell? {
   list = try @try_add([Cell { bits: 2 * (number >> 32) }, Cell.of_size(number & 0xffff_ffff)])
   Cell.of_large_int(list.place())
 }
@@ -149,17 +151,17 @@ fn ListHeap.try_add_large_int(edit self, number: Int) -> Cell? {
 // How many items' worth of room a large int takes.
 pub const large_int_size = 2
 
-pub fn ListHeap.add(edit self, items: [Cell]) -> Cell {
+pub fn CellHeap.add(edit self, items: [Cell]) -> Cell {
   @make_room(items.size)
   @try_add(items) else panic("there's room")
 }
 
-pub fn ListHeap.add_record(edit self, shape: ShapeId, values: [Cell]) -> Cell {
+pub fn CellHeap.add_record(edit self, shape: ShapeId, values: [Cell]) -> Cell {
   @make_room(record_size(values.size))
   @try_add_record(shape, values) else panic("there's room")
 }
 
-pub inline fn ListHeap.add_int(edit self, number: Int) -> Cell {
+pub inline fn CellHeap.add_int(edit self, number: Int) -> Cell {
   claim @int_of(result) == number
 
   if Cell.of_int(number) is some(cell) { return cell }
@@ -168,7 +170,7 @@ pub inline fn ListHeap.add_int(edit self, number: Int) -> Cell {
 }
 
 // Makes room for a list of that size. The room runs out by the time that a collection is due.
-pub fn ListHeap.make_room(edit self, item_count: Size) {
+pub fn CellHeap.make_room(edit self, item_count: Size) {
   needed = @size + 1 + item_count + gather_size
   if needed > @cells.size {
     @cells.grow_to(max(needed, min(2 * needed, @collect_at)), zero_cell)
@@ -176,18 +178,18 @@ pub fn ListHeap.make_room(edit self, item_count: Size) {
 }
 
 // Keeps every list so far for good.
-pub fn ListHeap.make_permanent(edit self) {
+pub fn CellHeap.make_permanent(edit self) {
   @permanent_size = @size
   @collect_at = @size + first_collection
 }
 
-pub inline fn ListHeap.is_due(self, item_count: Size = 0) -> Bool {
+pub inline fn CellHeap.is_due(self, item_count: Size = 0) -> Bool {
   @size + item_count >= @collect_at
 }
 
 // Frees each list that no held register reaches. None is held past the end of `is_held`. The other
 // registers are cleared, so that none is left pointing at freed memory.
-pub fn ListHeap.collect(edit self, edit stack: [Cell], is_held: [Bool]) {
+pub fn CellHeap.collect(edit self, edit stack: [Cell], is_held: [Bool]) {
   var kept = List<Cell>()
   for at, edit cell in stack[..is_held.size] {
     cell = if is_held[at] { @moved(cell, edit kept) } else { zero_cell }
@@ -213,7 +215,7 @@ pub fn ListHeap.collect(edit self, edit stack: [Cell], is_held: [Bool]) {
 }
 
 // Returns what a cell should hold after the collection, and moves its list if that's still to do.
-inline fn ListHeap.moved(edit self, cell: Cell, edit kept: List<Cell>) -> Cell {
+inline fn CellHeap.moved(edit self, cell: Cell, edit kept: List<Cell>) -> Cell {
   if not cell.is_in_heap() or cell.place() < @permanent_size { return cell }
 
   header = @cells[cell.place()]

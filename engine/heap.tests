@@ -1,7 +1,7 @@
 fn sizes(numbers: [Size]) -> List<Cell> { numbers.map(number => Cell.of_size(number)) }
 
 test "a collection keeps one copy of what's reached, and nothing else" {
-  var heap = ListHeap.new()
+  var heap = CellHeap.new()
   dead = heap.add(sizes([1, 2, 3]))
   shared = heap.add(sizes([4]))
   var stack = [heap.add([shared, shared]), shared, dead, dead]
@@ -14,7 +14,7 @@ test "a collection keeps one copy of what's reached, and nothing else" {
 }
 
 test "a permanent list stays where it is" {
-  var heap = ListHeap.new()
+  var heap = CellHeap.new()
   constant = heap.add(sizes([1]))
   heap.make_permanent()
   var stack = [heap.add([constant])]
@@ -26,7 +26,7 @@ test "a permanent list stays where it is" {
 
 test "a large int survives a collection" {
   number = each(1 << 62, -(1 << 62) - 1, Int.min_value(), Int.max_value())
-  var heap = ListHeap.new()
+  var heap = CellHeap.new()
   _ = heap.add([])
   var stack = [heap.add_int(number)]
   heap.collect(edit stack, [true])
@@ -35,7 +35,7 @@ test "a large int survives a collection" {
 }
 
 test "a record keeps its shape and its values through a collection" {
-  var heap = ListHeap.new()
+  var heap = CellHeap.new()
   _ = heap.add_record(heap.shapes.add(["dead"]), sizes([1]))
   shape = heap.shapes.add(["a", "b"])
   var stack = [heap.add_record(shape, [Cell.of_size(2), heap.add(sizes([3]))])]

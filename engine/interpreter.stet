@@ -10,7 +10,7 @@ import ./cells { Cell, false_cell, has_one_meaning, true_cell }
 import ./code { Address, Code, Keeping, Key, Operand, Position, Site, SiteId, only_spread }
 import ./faults { Problem }
 import ./frames { link_place, place_on_stack, values_on_stack }
-import ./heap { ListHeap, large_int_size, record_size }
+import ./heap { CellHeap, large_int_size, record_size }
 import ./links { host_link, is_short_link, long_link }
 import ./plans { Form, Plans, is_short }
 import ./returns { caller_of, long_plan_of, return_by_link, return_by_plan }
@@ -41,7 +41,7 @@ pub type Pause =
 pub fn execute(
   code: Code,
   edit steps: Steps,
-  edit heap: ListHeap,
+  edit heap: CellHeap,
   edit plans: Plans,
   edit stack: [Cell],
   edit spread_shapes: [ShapeId],
@@ -76,7 +76,7 @@ pub fn execute(
 spec fn is_needed(
   pause: Pause,
   code: Code,
-  heap: ListHeap,
+  heap: CellHeap,
   plans: Plans,
   stack: [Cell],
   here: Position,
@@ -96,7 +96,7 @@ inline fn run_from(
   edit here: Position,
   code: Code,
   edit steps: Steps,
-  edit heap: ListHeap,
+  edit heap: CellHeap,
   edit plans: Plans,
   edit stack: [Cell],
   edit spread_shapes: [ShapeId],
@@ -256,7 +256,7 @@ inline fn take_steps(
   edit here: Position,
   code: Code,
   edit steps: Steps,
-  edit heap: ListHeap,
+  edit heap: CellHeap,
   edit plans: Plans,
   edit stack: [Cell],
 ) {
@@ -316,7 +316,7 @@ inline fn enter(
   key: Key,
   code: Code,
   steps: Steps,
-  heap: ListHeap,
+  heap: CellHeap,
   edit plans: Plans,
   edit stack: [Cell],
   edit here: Position,
@@ -435,7 +435,7 @@ inline fn spread_key(
   site_id: SiteId,
   callee: Cell,
   code: Code,
-  heap: ListHeap,
+  heap: CellHeap,
   stack: [Cell],
   base: Size,
   edit spread_shapes: [ShapeId],
@@ -457,7 +457,7 @@ inline fn spread_key(
 }
 
 // How many arguments the positional operands make, or none if a spread isn't of a list.
-inline fn spread_count(operands: [Operand], heap: ListHeap, stack: [Cell], base: Size) -> Size? {
+inline fn spread_count(operands: [Operand], heap: CellHeap, stack: [Cell], base: Size) -> Size? {
   claim (result is not none) == spreads_only_lists(operands, stack, base)
   claim if result is some(count) { count == values_of(operands, heap, stack, base).size }
 
@@ -476,7 +476,7 @@ inline fn spread_count(operands: [Operand], heap: ListHeap, stack: [Cell], base:
 // Writes a shape for each of the named operands. Returns false if a spread isn't of a record.
 inline fn read_shapes(
   operands: [Operand],
-  heap: ListHeap,
+  heap: CellHeap,
   stack: [Cell],
   base: Size,
   edit shapes: [ShapeId],
@@ -507,7 +507,7 @@ fn wrong_spread(site: Site, stack: [Cell], base: Size) -> Problem {
 
 // Copies a site's arguments to its window, with each list or record that it spreads replaced by
 // what it holds.
-inline fn spread(site: Site, heap: ListHeap, edit stack: [Cell], base: Size) {
+inline fn spread(site: Site, heap: CellHeap, edit stack: [Cell], base: Size) {
   spec window = base + site.window
   spec values = values_of(site.positional(), heap, old stack, base)
   spec named = values_of(site.named(), heap, old stack, base)
@@ -586,7 +586,7 @@ inline fn keep_rest(
   rest: Register,
   keeping: Keeping,
   base: Size,
-  edit heap: ListHeap,
+  edit heap: CellHeap,
   edit stack: [Cell],
 ) -> Pause? {
   on_stack = stack[base + rest]
@@ -622,12 +622,12 @@ inline fn integers(
   base: Size,
   left: Register,
   right: Register,
-  heap: ListHeap,
+  heap: CellHeap,
 ) -> (Int, Int) fails Problem {
   (integer(stack[base + left], heap), integer(stack[base + right], heap))
 }
 
-inline fn integer(cell: Cell, heap: ListHeap) -> Int fails Problem {
+inline fn integer(cell: Cell, heap: CellHeap) -> Int fails Problem {
   if cell.is_small_int() { return cell.small_int() }
 
   if not cell.is_large_int() { fail Problem.wrong_kind(:int, cell.kind()) }
@@ -644,7 +644,7 @@ inline fn function(cell: Cell) -> FunctionId fails Problem {
   cell.function()
 }
 
-inline fn items(cell: Cell, heap: ListHeap, stack: [Cell], base: Size) -> [Cell] fails Problem {
+inline fn items(cell: Cell, heap: CellHeap, stack: [Cell], base: Size) -> [Cell] fails Problem {
   claim succeeds == (cell.is_list() or cell.is_rest())
   claim if succeeds { result == items_of(cell, heap, stack, base) }
 
@@ -653,12 +653,12 @@ inline fn items(cell: Cell, heap: ListHeap, stack: [Cell], base: Size) -> [Cell]
   values_on_stack(cell, heap, stack, base)
 }
 
-inline fn shape(cell: Cell, heap: ListHeap) -> ShapeId fails Problem {
+inline fn shape(cell: Cell, heap: CellHeap) -> ShapeId fails Problem {
   if cell.kind() != :record { fail Problem.wrong_kind(:record, cell.kind()) }
   heap.shape(cell)
 }
 
-inline fn fields(record: Cell, heap: ListHeap, stack: [Cell], base: Size) -> [Cell] {
+inline fn fields(record: Cell, heap: CellHeap, stack: [Cell], base: Size) -> [Cell] {
   if record.is_named_rest() {
     values_on_stack(record, heap, stack, base)
   } else {
@@ -666,7 +666,7 @@ inline fn fields(record: Cell, heap: ListHeap, stack: [Cell], base: Size) -> [Ce
   }
 }
 
-inline fn are_equal(a: Cell, b: Cell, heap: ListHeap) -> Bool fails Problem {
+inline fn are_equal(a: Cell, b: Cell, heap: CellHeap) -> Bool fails Problem {
   // Comparing their places would call two lists with the same items unequal.
   if a.is_list() and b.is_list() { fail Problem.lists_compared }
   if a.is_record() and b.is_record() { fail Problem.records_compared }

@@ -6,13 +6,13 @@ import ./compiler { BuildError, compile }
 import ./convert { Allowance, UnknownFunction, to_cell, to_value }
 import ./faults { Fault, Problem }
 import ./frames { link_place, named_rest_register, named_rest_start, place_frame, rest_register }
-import ./heap { ListHeap }
+import ./heap { CellHeap }
 import ./interpreter { execute }
-import ./layout { steps_for }
 import ./links { host_link }
 import ./plans { Plans, named_rest_cell, plans_stay_right }
 import ./roots { held_registers }
 import ./shapes { RepeatedName, ShapeId }
+import ./step_order { steps_for }
 import ./steps { Steps }
 import ./syntax { Program }
 import ./values { FunctionId, Value, items_in }
@@ -29,9 +29,9 @@ pub data Options {
   // copy and print any depth, but `==` and the host's own recursions can run out of stack.
   max_nesting: Size = 1000,
   // How many list items may be copied to the host at once, over all of a run's results or all of a
-  // host function's parameters. Items count at every depth, and as often as their list is held.
-  // A record counts as a list, and its fields as items. Each whole 64 bytes of a name in a list or
-  // a record, whether it's a field's or a function's, counts as one more.
+  // host function's parameters. Items count at every depth, and a list that appears twice counts
+  // twice. A record counts as a list, and its fields as items. Each whole 64 bytes of a name in a
+  // list or a record, whether it's a field's or a function's, counts as one more.
   max_items: Size = 10_000_000,
 }
 
@@ -40,7 +40,7 @@ pub type Machine {
   steps: Steps,
   options: Options,
   plans: Plans,
-  heap: ListHeap,
+  heap: CellHeap,
   // No frame reaches into its last `view_size` registers.
   stack: List<Cell> = [],
   // Where the interpreter lists the shapes of the records that a call spreads.
@@ -59,7 +59,7 @@ pub fn Machine.new(program: Program, options: Options = Options {}) -> Machine f
   Machine {
     steps: steps_for(code),
     plans: Plans.new(),
-    heap: code.constant_lists,
+    heap: code.constant_heap,
     spread_shapes: List.filled(most_names else 0, 0),
     code,
     options,

@@ -3,7 +3,7 @@
 import ./cells { Cell }
 import ./code { Code, Position }
 import ./frames { link_place, place_on_stack }
-import ./heap { ListHeap }
+import ./heap { CellHeap }
 import ./links { destination_of, host_link, is_short_link, max_short_results, plan_of }
 import ./plans { Plans }
 import ./returns { caller_of }
@@ -17,7 +17,7 @@ pub fn held_registers(
   code: Code,
   steps: Steps,
   plans: Plans,
-  heap: ListHeap,
+  heap: CellHeap,
 ) -> List<Bool> {
   var is_held = List.filled(paused.base + code.function_at(paused.address).frame_size, false)
   var base = paused.base
@@ -50,7 +50,7 @@ inline fn unmark_results(link: Cell, code: Code, plans: Plans, edit is_held: [Bo
 }
 
 // Marks a frame's link, its variables, its waiting values, and the arguments that are below it.
-fn mark_frame(frame: Position, stack: [Cell], code: Code, heap: ListHeap, edit is_held: [Bool]) {
+fn mark_frame(frame: Position, stack: [Cell], code: Code, heap: CellHeap, edit is_held: [Bool]) {
   (base, held) = (frame.base, code.held[frame.address])
   is_held[link_place(base)..base + held.variable_count].fill(true)
 

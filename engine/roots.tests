@@ -83,7 +83,7 @@ fn accesses(code: Code, address: Address) -> (List<Register>, List<Register>) {
       | :equal(to, a, b)
       | :item(to, a, b) => ([a, b], [to])
     :list(to, first, size) => (span(first, size), [to])
-    :record(to, first, shape) => (span(first, code.constant_lists.shapes.all[shape].size), [to])
+    :record(to, first, shape) => (span(first, code.constant_heap.shapes.all[shape].size), [to])
     :jump(_) => ([], [])
     :keep_rest(a, _) | :jump_unless(a, _) => ([a], [])
     :jump_unless_less(a, b, _) | :jump_unless_equal(a, b, _) => ([a, b], [])

@@ -4,7 +4,7 @@ import ./cells { Cell, false_cell, true_cell, zero_cell }
 import ./code { Key }
 import ./formulas { Divisor }
 import ./frames { link_place, named_rest_start, rest_start }
-import ./heap { ListHeap }
+import ./heap { CellHeap }
 import ./links { frame_offset_of, is_short_link, long_link, max_short_results, plan_of, resume_of }
 import ./plans { Plans }
 import ./returns { return_by_link, return_by_plan }
@@ -29,7 +29,7 @@ pub simd fn run_steps(
   steps: [Step],
   divisors: [Divisor],
   start: Cursor,
-  edit heap: ListHeap,
+  edit heap: CellHeap,
   edit plans: Plans,
   edit stack: [Cell],
 ) -> Cursor {
@@ -45,7 +45,7 @@ inline fn run_from(
   edit cursor: Cursor,
   steps: [Step],
   divisors: [Divisor],
-  edit heap: ListHeap,
+  edit heap: CellHeap,
   edit plans: Plans,
   edit stack: [Cell],
 ) -> Bool? {
@@ -220,7 +220,7 @@ inline fn spread(
   list: Cell,
   first_item: Near,
   base: Int,
-  heap: ListHeap,
+  heap: CellHeap,
   edit plans: Plans,
   edit stack: [Cell],
 ) -> Cursor? {
@@ -252,7 +252,7 @@ simd fn prepare_record_call(
   steps: [Step],
   at: Int,
   base: Int,
-  heap: ListHeap,
+  heap: CellHeap,
   edit plans: Plans,
   edit stack: [Cell],
 ) -> PlanId? {
@@ -285,7 +285,7 @@ inline fn spread_record(
   record: Cell,
   first_value: Near,
   base: Int,
-  heap: ListHeap,
+  heap: CellHeap,
   edit plans: Plans,
   edit stack: [Cell],
 ) -> PlanId? {
@@ -341,7 +341,7 @@ inline fn spread_record(
 inline fn read_list(
   list: Cell,
   base: Int,
-  heap: ListHeap,
+  heap: CellHeap,
   stack: [Cell],
   edit items: [Cell; gather_size],
 ) -> Int? {

@@ -73,7 +73,7 @@ pub type Step =
 
 pub type ShortSize = u8 where it <= gather_size
 
-// How many steps on to go. Until the steps are laid out, these count instructions from the
+// How many steps on to go. Until the steps are put in order, these count instructions from the
 // function's entry.
 pub data Fork { yes: i16, no: i16 }
 
