@@ -154,8 +154,9 @@ pub type WaitingId = u32
 
 pub data Code {
   instructions: List<Instruction> = [],
-  // For each instruction, whether its result is only there for one later instruction to read.
-  is_temporary: List<Bool> = [],
+  // For each instruction, whether its result is only there for one later instruction to read, so
+  // that a step may join the two.
+  is_joinable: List<Bool> = [],
   // For each instruction, what a collection has to keep of its frame.
   held: List<Held> = [],
   waiting: List<Waiting> = [],

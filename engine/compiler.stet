@@ -1,8 +1,12 @@
 // Turns a Program into register code.
 //
-// Registers are handed out like a stack: parameters first, then variables, then temporaries. So
-// whatever lies above an instruction's operands is dead. So is a register that has been handed out
-// but not written yet, and the collector is told which those are.
+// Registers are handed out like a stack: parameters first, then variables, then *waiting values*,
+// which an unfinished expression or statement has yet to use. So whatever lies above an
+// instruction's operands is dead. So is a register that has been handed out but not written yet,
+// and the collector is told which those are.
+//
+// A waiting value is *joinable* if just one later instruction reads it, as an operand. A step that
+// does both instructions needn't write it at all (pieces.stet).
 import ./binding { Signature, Slot }
 import ./cells { Cell }
 import ./code {
@@ -79,7 +83,7 @@ type Frame {
   variables: Map<Text, Register> = Map(),
   // The parameters whose values may still be on the stack, and how each is moved to the heap.
   rests: Map<Register, Keeping> = Map(),
-  // The temporaries that have their values, in the order that they got them.
+  // The waiting values that have been written, in that order.
   waiting: List<WaitingId> = [],
   next_register: Register = 0,
   size: Size = 0,
@@ -120,7 +124,7 @@ fn Compiler.script_body(edit self, body: [Statement]) fails Flaw {
 }
 
 fn Compiler.host_body(edit self, parameters: [Parameter]) fails Flaw {
-  first = @evaluate_all(parameters.map(parameter => Expression.variable(parameter.label())))
+  first = @compute_all_waiting(parameters.map(parameter => Expression.variable(parameter.label())))
   _ = @reserve(@frame.result_count)
   _ = @emit(:ask_host(u32(@code.functions.size), first, u32(parameters.size)))
   for at in 0..@frame.result_count { @hold(first + u32(at)) }
@@ -287,7 +291,7 @@ fn Compiler.give(edit self, results: [Expression]) fails Flaw {
   }
 
   first_free = @frame.next_register
-  first = if results is [only] { @operand(only) } else { @evaluate_all(results) }
+  first = if results is [only] { @operand(only) } else { @compute_all_waiting(results) }
   _ = @emit(:give(first))
   @release(first_free)
 }
@@ -326,15 +330,8 @@ fn Compiler.land(edit self, jump_at: Address) {
   }
 }
 
-// Computes a temporary, which is held until its register is released.
-fn Compiler.evaluate(edit self, expression: Expression, to: Register) fails Flaw {
-  claim terminates
-
-  @compute(expression, to)
-  @hold(to)
-}
-
-// Only the last instruction writes to `to`, so it can be a variable that the expression reads.
+// Emits the code that puts an expression's value in `to`. Only the last instruction writes there,
+// so it can be a variable that the expression reads.
 fn Compiler.compute(edit self, expression: Expression, to: Register) fails Flaw {
   claim terminates
 
@@ -347,7 +344,7 @@ fn Compiler.compute(edit self, expression: Expression, to: Register) fails Flaw 
     :binary(:item, list, index) if list is not :literal(_) =>
       :item(to, @read_operand(list), @operand(index))
     :binary(operator, left, right) => binary(operator, to, @operands(left, right))
-    :list(items) => :list(to, @evaluate_all(items), u32(items.size))
+    :list(items) => :list(to, @compute_all_waiting(items), u32(items.size))
     :size(list) => :size(to, @read_operand(list))
     :record(fields) => @record(fields, to)
     :field(record, name) => :field(to, @read_operand(record), @field_name(name))
@@ -359,6 +356,26 @@ fn Compiler.compute(edit self, expression: Expression, to: Register) fails Flaw 
   @release(first_free)
 }
 
+// Like `compute`, for a waiting value, which is held until its register is released.
+fn Compiler.compute_waiting(edit self, expression: Expression, to: Register) fails Flaw {
+  claim terminates
+
+  @compute(expression, to)
+  @hold(to)
+}
+
+// Like `compute_waiting`, for a joinable value.
+fn Compiler.compute_joinable(edit self, expression: Expression, to: Register) fails Flaw {
+  @compute_waiting(expression, to)
+  @code.is_joinable[@here() - 1] = true
+}
+
+// Emits one instruction that writes a joinable value to `to`.
+fn Compiler.emit_joinable(edit self, instruction: Instruction, to: Register) {
+  @code.is_joinable[@emit(instruction)] = true
+  @hold(to)
+}
+
 // Emits the code for the fields, and returns the instruction that makes the record.
 fn Compiler.record(edit self, fields: [(Text, Expression)], to: Register) -> Instruction
     fails Flaw {
@@ -367,7 +384,7 @@ fn Compiler.record(edit self, fields: [(Text, Expression)], to: Register) -> Ins
   }
 
   first = @reserve(fields.size)
-  for at, field in fields { @evaluate(field.1, first + u32(at)) }
+  for at, field in fields { @compute_waiting(field.1, first + u32(at)) }
   :record(to, first, shape)
 }
 
@@ -389,7 +406,7 @@ fn Compiler.call(
   if has_spread(arguments) and callee is :literal(value) {
     (constant, register) = (@constant(value), @reserve(1))
     site = @site(arguments, destinations)
-    @emit_temporary(:load(register, constant), register)
+    @emit_joinable(:load(register, constant), register)
     @code.sites[site].address = @here()
     return :call_spreading(site, register)
   }
@@ -466,14 +483,14 @@ fn Compiler.argument(edit self, value: Expression, place: Register) -> Operand f
   if value is :literal(constant) { return :constant(@cell(constant)) }
   if value is :variable(name) { return :register(@variable(name)) }
 
-  @evaluate(value, place)
+  @compute_waiting(value, place)
   :register(place)
 }
 
 fn Compiler.spread(edit self, value: Expression, place: Register) -> Register fails Flaw {
   if value is :variable(_) { return @read_operand(value) }
 
-  @evaluate(value, place)
+  @compute_waiting(value, place)
   place
 }
 
@@ -485,9 +502,9 @@ fn has_spread(arguments: [Argument]) -> Bool {
   arguments.any(argument => argument is :spread(_) | :spread_record(_))
 }
 
-// Evaluates into consecutive new registers, and returns the first. Variables are copied last, where
-// the copies can be joined to the instruction that reads them.
-fn Compiler.evaluate_all(edit self, expressions: [Expression]) -> Register fails Flaw {
+// Computes waiting values in consecutive new registers, and returns the first. Variables are copied
+// last, where the copies can be joined to the instruction that reads them.
+fn Compiler.compute_all_waiting(edit self, expressions: [Expression]) -> Register fails Flaw {
   first = @reserve(expressions.size)
   var copies = List<(Register, Register)>()
   for at, expression in expressions {
@@ -495,11 +512,11 @@ fn Compiler.evaluate_all(edit self, expressions: [Expression]) -> Register fails
     if expression is :variable(name) {
       copies.push((to, @variable(name)))
     } else {
-      @evaluate(expression, to)
+      @compute_waiting(expression, to)
     }
   }
 
-  for (to, from) in copies { @emit_temporary(:move(to, from), to) }
+  for (to, from) in copies { @emit_joinable(:move(to, from), to) }
   first
 }
 
@@ -509,7 +526,7 @@ fn Compiler.operand(edit self, expression: Expression) -> Register fails Flaw {
   if expression is :variable(name) { return @variable(name) }
 
   register = @reserve(1)
-  @evaluate_temporary(expression, register)
+  @compute_joinable(expression, register)
   register
 }
 
@@ -519,19 +536,8 @@ fn Compiler.operands(edit self, left: Expression, right: Expression) -> (Registe
   :literal(value) = left else return (@operand(left), @operand(right))
   (constant, first) = (@constant(value), @reserve(1))
   second = @operand(right)
-  @emit_temporary(:load(first, constant), first)
+  @emit_joinable(:load(first, constant), first)
   (first, second)
-}
-
-// `to` is the register that the instruction writes.
-fn Compiler.emit_temporary(edit self, instruction: Instruction, to: Register) {
-  @code.is_temporary[@emit(instruction)] = true
-  @hold(to)
-}
-
-fn Compiler.evaluate_temporary(edit self, expression: Expression, to: Register) fails Flaw {
-  @evaluate(expression, to)
-  @code.is_temporary[@here() - 1] = true
 }
 
 // Like `operand`, for a list or a record that's only read, so that a rest parameter or a named rest
@@ -597,7 +603,7 @@ fn Compiler.reserve(edit self, count: Size) -> Register {
   first
 }
 
-// Has collections keep a temporary, from the next instruction on.
+// Has collections keep a waiting value, from the next instruction on.
 fn Compiler.hold(edit self, register: Register) {
   @code.waiting.push(Waiting { register, earlier: @frame.waiting.last() })
   @frame.waiting.push(u32(@code.waiting.size - 1))
@@ -618,7 +624,7 @@ fn Compiler.here(self) -> Address { u32(@code.instructions.size) }
 fn Compiler.emit(edit self, instruction: Instruction) -> Address {
   address = @here()
   @code.instructions.push(instruction)
-  @code.is_temporary.push(false)
+  @code.is_joinable.push(false)
   @code.held.push(Held {
     variable_count: u32(@frame.variables.size),
     last_waiting: @frame.waiting.last(),

@@ -76,7 +76,7 @@ fn Joiner.take_divisor(edit self, register: Register) -> DivisorId? {
 
 // Takes in as many as it can of the formulas that compute this one's operands.
 fn Joiner.widen(edit self, edit formula: Formula) -> Step {
-  while @last_temporary()?.formula is some(earlier)
+  while @last_joinable()?.formula is some(earlier)
       and formula.after(earlier) is some(joined)
       and step_for(joined) is not none {
     decreases @pieces.size
@@ -236,7 +236,7 @@ fn Joiner.if_equal(edit self, left: Near, right: Near, fork: Fork) -> Step {
 }
 
 fn Joiner.take_remainder(edit self, register: Near) -> (Near, DivisorId)? {
-  :reduce(to, from, divisor) = (try @last_temporary()).step else return none
+  :reduce(to, from, divisor) = (try @last_joinable()).step else return none
   if to != register { return none }
   @absorb()
   (from, divisor)
@@ -247,7 +247,7 @@ fn Joiner.take_remainder(edit self, register: Near) -> (Near, DivisorId)? {
 fn Joiner.sources<count>(edit self, first: Register) -> [Near; count] {
   var sources = [u8(0); count]
   for at, edit source in sources { source = u8(first + at) }
-  while @last_temporary()?.step is some(:move(to, from)) and first <= to < first + count {
+  while @last_joinable()?.step is some(:move(to, from)) and first <= to < first + count {
     decreases @pieces.size
 
     sources[to - first] = from
@@ -258,14 +258,14 @@ fn Joiner.sources<count>(edit self, first: Register) -> [Near; count] {
 }
 
 // The last piece, if its result is only for one later instruction to read.
-fn Joiner.last_temporary(self) -> read Piece? {
+fn Joiner.last_joinable(self) -> read Piece? {
   last = try @pieces.last()
-  if @code.is_temporary[last.end - 1] { last } else { none }
+  if @code.is_joinable[last.end - 1] { last } else { none }
 }
 
 // The constant in a register, if the last piece does nothing but load it for this one.
 fn Joiner.last_constant(self, register: Register) -> Cell? {
-  :load(to, bits) = (try @last_temporary()).step else return none
+  :load(to, bits) = (try @last_joinable()).step else return none
   if to == register { loaded(bits) } else { none }
 }
 
