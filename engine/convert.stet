@@ -14,9 +14,11 @@ pub fn to_cell(value: Value, function_ids: Map<Text, FunctionId>, edit heap: Cel
   claim terminates
   claim heap.shapes.extends(old heap.shapes)
 
-  // The values so far of the lists and records that haven't ended. A record's shape is before its
-  // values, since a repeated name is refused before any flaw in those.
+  // The values so far of the lists and records that haven't ended.
   var cells = List<Cell>()
+
+  // The shapes of those records. The innermost is kept apart, so that one record needs no list.
+  var inner_shape: ShapeId? = none, outer_shapes = List<ShapeId>()
   value.walk((part, is_end) => match part {
     :nil => cells.push(nil_cell)
     :bool(truth) => cells.push(Cell.of_bool(truth))
@@ -31,10 +33,14 @@ pub fn to_cell(value: Value, function_ids: Map<Text, FunctionId>, edit heap: Cel
     }
     :record(fields) => if is_end {
       first = cells.size - fields.size
-      cells[first - 1] = heap.add_record(u32(cells[first - 1].small_int()), cells[first..])
+      record = heap.add_record(inner_shape else panic("the record was started"), cells[first..])
+      inner_shape = outer_shapes.pop()
       cells.truncate(first)
+      cells.push(record)
     } else {
-      cells.push(Cell.of_size(shape_for(fields, edit heap)))
+      // This can't wait for its end, since a repeated name is refused before any flaw in a field.
+      if inner_shape is some(outer) { outer_shapes.push(outer) }
+      inner_shape = shape_for(fields, edit heap)
     }
   })
 
