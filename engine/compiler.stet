@@ -305,7 +305,9 @@ fn Compiler.jump_unless(edit self, condition: Expression) -> Address fails Flaw 
       :jump_unless_less(a, b, 0)
     }
     :binary(:equal, left, right) => {
-      // The result's register isn't used, but it counts toward `max_stack`.
+      // The jump needs no register for the comparison's result, but it had one before the two were
+      // fused. A frame's size decides which call goes over `max_stack`, and users can see that, so
+      // the register is still counted.
       _ = @reserve(1)
       (a, b) = @operands(left, right)
       :jump_unless_equal(a, b, 0)

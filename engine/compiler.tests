@@ -76,6 +76,12 @@ test "a comparison is fused with its jump, and a small constant with its sum" {
   expect code.instructions == [:jump_unless_less(0, 0, 2), :add_small(0, 0, -1), :give(0)]
 }
 
+test "a condition's frame has a spare register for `equal`, and none for `less`" {
+  (operator, frame_size) = each((Operator.equal, 2), (Operator.less, 1))
+  code = compiled([:when(:binary(operator, x(), x()), [], []), :give([x()])])
+  expect code.functions[0].frame_size == frame_size
+}
+
 test "only a function whose defaults lead to its rest parameter shares that list when it's kept" {
   keeping = [Statement.assign("y", :variable("more")), :give([x()])].list()
   expect compiled(keeping, [:required("a"), :rest("more"), :optional_from("x", "a")]).instructions
