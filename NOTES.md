@@ -35,8 +35,6 @@
   default. A receiver's default is always a constant.
 - Parameters after a rest parameter can only be given by name, and the rest parameter itself can't be.
   An argument with its name, or the named rest's, is collected if the function has a named rest.
-- Passing nil doesn't bring in a default, and whether a default is a constant or an earlier parameter
-  never changes whether a call fits.
 - Flaws in the parameters are reported in declared order, except that a parameter that's declared
   twice comes after the others.
 - Nesting too deeply is reported in place of any other flaw in that function's statements. A flaw in
