@@ -7,6 +7,11 @@
 //
 // A waiting value is *joinable* if just one later instruction reads it, as an operand. A step that
 // does both instructions needn't write it at all (pieces.stet).
+//
+// The compiler recurses once for each level that a function nests, and README.md says how much of
+// the host's stack that takes. A helper that's inlined into the recursion adds its locals to every
+// level, so the bulky ones say `hint.no_inline()`. test/stack.sh checks the total.
+import hint
 import ./binding { Signature, Slot }
 import ./cells { Cell }
 import ./code {
@@ -404,8 +409,10 @@ fn Compiler.call(
   arguments: [Argument],
   take destinations: List<Destination>,
 ) -> Instruction fails Flaw {
+  is_spreading = has_spread(arguments)
+
   // A constant is loaded last, where it can be joined to the call.
-  if has_spread(arguments) and callee is :literal(value) {
+  if is_spreading and callee is :literal(value) {
     (constant, register) = (@constant(value), @reserve(1))
     site = @site(arguments, destinations)
     @emit_joinable(:load(register, constant), register)
@@ -413,7 +420,7 @@ fn Compiler.call(
     return :call_spreading(site, register)
   }
 
-  if has_spread(arguments) {
+  if is_spreading {
     register = @operand(callee)
     return :call_spreading(@site(arguments, destinations), register)
   }
@@ -439,32 +446,55 @@ fn Compiler.site(edit self, arguments: [Argument], take destinations: List<Desti
   }
 
   positional_count = count_positional(arguments)
-  var positional = List<Operand>(), named = List<Operand>(), names = List<Text?>()
-  var spreads = List<(Register, Kind)>()
+  var operands = List.filled(arguments.size, Operand.register(0))
+  var order = WindowOrder { next_named: positional_count }
   for argument in arguments {
+    at = order.next(argument)
+    operands[at] = match argument {
+      :positional(value) | :named(_, value) => @argument(value, first + u32(at))
+      :spread(value) | :spread_record(value) => :spread(@spread(value, first + u32(at)))
+    }
+  }
+
+  @add_site(arguments, window, positional_count, operands, destinations)
+}
+
+// Takes a call's arguments in written order, and says where each is in the window.
+type WindowOrder { next_positional: Size = 0, next_named: Size }
+
+fn WindowOrder.next(edit self, argument: Argument) -> Size {
+  edit next = if is_positional(argument) { @next_positional } else { @next_named }
+  next += 1
+  next - 1
+}
+
+// `operands` has one for each argument, in the window's order.
+fn Compiler.add_site(
+  edit self,
+  arguments: [Argument],
+  window: Register,
+  positional_count: Size,
+  take operands: List<Operand>,
+  take destinations: List<Destination>,
+) -> SiteId {
+  hint.no_inline()
+
+  var names = List<Text?>(), spreads = List<(Register, Kind)>()
+  names.reserve_exact(arguments.size - positional_count)
+  var order = WindowOrder { next_named: positional_count }
+  for argument in arguments {
+    at = order.next(argument)
     match argument {
-      :positional(value) => positional.push(@argument(value, first + u32(positional.size)))
-      :spread(list) => {
-        register = @spread(list, first + u32(positional.size))
-        positional.push(:spread(register))
-        spreads.push((register, :list))
-      }
-      :spread_record(record) => {
-        register = @spread(record, first + u32(positional_count + named.size))
-        named.push(:spread(register))
+      :positional(_) => {}
+      :named(name, _) => names.push(name)
+      :spread(_) => spreads.push((spread_register(operands[at]), :list))
+      :spread_record(_) => {
         names.push(none)
-        spreads.push((register, :record))
-      }
-      :named(name, value) => {
-        named.push(@argument(value, first + u32(positional_count + named.size)))
-        names.push(name)
+        spreads.push((spread_register(operands[at]), :record))
       }
     }
   }
 
-  var operands = positional + named
-  operands.shrink_to_fit()
-  names.shrink_to_fit()
   @code.sites.push(Site {
     address: @here(),
     window,
@@ -496,9 +526,13 @@ fn Compiler.spread(edit self, value: Expression, place: Register) -> Register fa
   place
 }
 
-fn count_positional(arguments: [Argument]) -> Size {
-  arguments.count(argument => argument is :positional(_) | :spread(_))
+fn spread_register(operand: Operand) -> Register {
+  :spread(register) = operand else panic("it's a spread")
+  register
 }
+
+fn is_positional(argument: Argument) -> Bool { argument is :positional(_) | :spread(_) }
+fn count_positional(arguments: [Argument]) -> Size { arguments.count(is_positional) }
 
 fn has_spread(arguments: [Argument]) -> Bool {
   arguments.any(argument => argument is :spread(_) | :spread_record(_))
@@ -518,8 +552,14 @@ fn Compiler.compute_all_waiting(edit self, expressions: [Expression]) -> Registe
     }
   }
 
-  for (to, from) in copies { @emit_joinable(:move(to, from), to) }
+  @emit_copies(copies)
   first
+}
+
+fn Compiler.emit_copies(edit self, copies: [(Register, Register)]) {
+  hint.no_inline()
+
+  for (to, from) in copies { @emit_joinable(:move(to, from), to) }
 }
 
 // Returns a register that holds the expression's value. A variable is used where it is, which is
@@ -590,6 +630,8 @@ fn Compiler.constant(edit self, value: Value) -> u32 fails Flaw {
 }
 
 fn Compiler.cell(edit self, value: Value) -> Cell fails Flaw {
+  hint.no_inline()
+
   to_cell(value, @code.function_ids, edit @code.constant_heap) catch error {
     match error {
       UnknownFunction(unknown) => fail Flaw.unknown_function(unknown.name)
