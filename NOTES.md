@@ -18,7 +18,8 @@
 8. No record holds a name twice.
 9. A call that has a plan doesn't allocate, unless the stack has to grow or it calls the host. Nor
    does a function that only spreads its named rest, reads or asks for its fields, or takes its size.
-10. However deeply my program nests, I get a machine or a `BuildError`, and never a crash.
+10. With the 8 MiB of stack that README.md asks for, however deeply my program nests, I get a machine
+    or a `BuildError`, and never a crash.
 11. I'm never handed more than `max_items` items at once, counted as README.md says, nor a value
     that's been cut short. That bounds the memory of a copy, and of a refusal, however long the
     names are and whatever the defaults.
