@@ -8,10 +8,10 @@
 // A waiting value is *joinable* if just one later instruction reads it, as an operand. A step that
 // does both instructions needn't write it at all (pieces.stet).
 //
-// The compiler recurses once for each level that a function nests, and README.md says how much of
-// the host's stack that takes. A helper that's inlined into the recursion adds its locals to every
-// level, so the bulky ones say `hint.no_inline()`. test/stack.sh checks the total.
-import hint
+// `compute` recurses once for each level that an expression nests, and README.md says how much of
+// the host's stack that takes. So the functions that lead from it to an argument or an item are
+// `inline`, and share its frame. The bulky work that follows the recursion is kept out of that
+// frame, in `add_site` and `emit_copies`. test/stack.sh checks the total.
 import ./binding { Signature, Slot }
 import ./cells { Cell }
 import ./code {
@@ -339,6 +339,7 @@ fn Compiler.land(edit self, jump_at: Address) {
 
 // Emits the code that puts an expression's value in `to`. Only the last instruction writes there,
 // so it can be a variable that the expression reads.
+// allow(deep-input): nothing deeper than `max_level` is packed.
 fn Compiler.compute(edit self, expression: Expression, to: Register) fails Flaw {
   claim terminates
 
@@ -402,8 +403,7 @@ fn Compiler.field_name(edit self, name: Str) -> u32 {
 
 // Emits the code for the callee and the arguments, and returns the call, which has to be emitted
 // next.
-// allow(deep-input): nothing deeper than `max_level` is packed.
-fn Compiler.call(
+inline fn Compiler.call(
   edit self,
   callee: Expression,
   arguments: [Argument],
@@ -435,8 +435,11 @@ fn Compiler.call(
 }
 
 // The arguments are evaluated in written order, whatever their order in the window.
-fn Compiler.site(edit self, arguments: [Argument], take destinations: List<Destination>) -> SiteId
-    fails Flaw {
+inline fn Compiler.site(
+  edit self,
+  arguments: [Argument],
+  take destinations: List<Destination>,
+) -> SiteId fails Flaw {
   // A window that anything is spread into has no fixed size, so it's above the arguments.
   lowest = @reserve(1 + arguments.size)
   (first, window) = if has_spread(arguments) {
@@ -477,8 +480,6 @@ fn Compiler.add_site(
   take operands: List<Operand>,
   take destinations: List<Destination>,
 ) -> SiteId {
-  hint.no_inline()
-
   var names = List<Text?>(), spreads = List<(Register, Kind)>()
   names.reserve_exact(arguments.size - positional_count)
   var order = WindowOrder { next_named: positional_count }
@@ -540,7 +541,8 @@ fn has_spread(arguments: [Argument]) -> Bool {
 
 // Computes waiting values in consecutive new registers, and returns the first. Variables are copied
 // last, where the copies can be joined to the instruction that reads them.
-fn Compiler.compute_all_waiting(edit self, expressions: [Expression]) -> Register fails Flaw {
+inline fn Compiler.compute_all_waiting(edit self, expressions: [Expression]) -> Register
+    fails Flaw {
   first = @reserve(expressions.size)
   var copies = List<(Register, Register)>()
   for at, expression in expressions {
@@ -557,8 +559,6 @@ fn Compiler.compute_all_waiting(edit self, expressions: [Expression]) -> Registe
 }
 
 fn Compiler.emit_copies(edit self, copies: [(Register, Register)]) {
-  hint.no_inline()
-
   for (to, from) in copies { @emit_joinable(:move(to, from), to) }
 }
 
@@ -630,8 +630,6 @@ fn Compiler.constant(edit self, value: Value) -> u32 fails Flaw {
 }
 
 fn Compiler.cell(edit self, value: Value) -> Cell fails Flaw {
-  hint.no_inline()
-
   to_cell(value, @code.function_ids, edit @code.constant_heap) catch error {
     match error {
       UnknownFunction(unknown) => fail Flaw.unknown_function(unknown.name)
