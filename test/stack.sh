@@ -10,5 +10,5 @@ trap 'rm -rf "$folder"' EXIT
 # another. So this one has to leave a quarter of the figure to spare. Asking for less than about
 # 6 MiB would test no more, since no program gets less.
 stack=$(((${mebibytes:?README.md gives no figure} << 20) * 3 / 4))
-stet build test/hosts/deepest.stet --stack "$stack" -o "$folder/deepest"
+stet build tests/deepest.stet --stack "$stack" -o "$folder/deepest"
 "$folder/deepest"
